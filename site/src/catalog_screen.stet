@@ -1,0 +1,48 @@
+// The librarians' list of books.
+import fields
+import icons { Icon }
+import extra/data_table { DataTable }
+import ../../src/catalog { Entry }
+import ./book_form { NewBookDialog }
+import ./layout { Shell }
+
+// An entry in the words that the table shows, sorts and searches.
+data Row { id: Text, title: Text, author: Text, language: Text, kind: Text, pages: Int }
+
+Row is fields.Fields
+
+fn Row.new(entry: Entry) -> Row {
+  book = entry.book
+  Row {
+    id: entry.id,
+    title: book.title,
+    author: book.author,
+    language: book.language.label,
+    kind: book.kind.label,
+    pages: book.pages,
+  }
+}
+
+view CatalogScreen() at "/catalog" in Shell {
+  live entries = await Server.catalog.list()
+  live rows = @entries.map(entry => Row(entry))
+  live columns = [
+    data_table.column("title", "Title", cell_class: "wrap"),
+    data_table.column("author", "Author", cell_class: "wrap"),
+    data_table.column("language", "Language", filter: true),
+    data_table.column("kind", "Kind", filter: true),
+    data_table.column("pages", "Pages"),
+  ]
+  live table = data_table.table(@rows, row => row.id, @columns, default_sort: "title")
+  var is_adding = false
+
+  <title>"Catalog"</title>
+  <header>
+    <h1>"Catalog"</h1>
+    <button class="primary" on.click={@is_adding = true}>
+      <Icon name={icons.plus}/>"Add a book"
+    </button>
+  </header>
+  <DataTable table={@table} label="Books" empty="The shelves are empty. Add the first book."/>
+  if @is_adding { <NewBookDialog on.close={@is_adding = false}/> }
+}
