@@ -16,6 +16,11 @@ h1 { font-size: 1.9rem }
 .brand { font-family: var(--font-heading); font-size: 1.1rem; white-space: nowrap }
 .brand svg { color: var(--sun) }
 .account-link { display: flex; align-items: center; gap: .5rem; color: inherit; text-decoration: none }
+.back { display: inline-flex; align-items: center; gap: .25rem; justify-self: start; text-decoration: none }
+.book-title { font-family: var(--font-heading); font-weight: 600; font-size: 1.05em }
+.showcase { display: flex; align-items: center; gap: clamp(1rem, 4vw, 2rem) }
+.showcase > :last-child { display: grid; gap: .35rem; min-width: 0; overflow-wrap: anywhere }
+.showcase .row { margin-top: .6rem }
 .slim { max-width: 28rem }
 .field-row { display: grid; gap: 1rem; grid-template-columns: repeat(auto-fit, minmax(8rem, 1fr)) }
 

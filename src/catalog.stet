@@ -1,21 +1,90 @@
 // The catalog, which only librarians see and change.
-import calls
+import calls { Edit, Seen }
 import server/backend { Staff, Tx }
 import ../share/books { Details }
-import ./state { Book, State }
+import ./state { Book, BookCopy, State }
 
-pub data Entry { key id: Text, book: Details }
+// A copy as a librarian sees it. The page passes this back with a decision, which is refused if the
+// copy has changed since.
+pub data ShownCopy { key id: Text, number: Int }
 
-export query list(_: Staff, db: State) -> List<Entry> {
-  db.books.all().map(row => Entry { id: row.key(), book: row.value().details })
+pub data Entry { key id: Text, book: Details, copies: List<ShownCopy> }
+
+fn shown_copy(id: Str, saved: BookCopy) -> ShownCopy { ShownCopy { id, number: saved.number } }
+
+fn copies_of(db: State, book_id: Str) -> List<ShownCopy> {
+  db.copies.all_with_key(it => it.book, book_id).map(row => shown_copy(row.key(), row.value()))
 }
 
+// Returns the saved copy, provided that it's still as the librarian saw it.
+pub fn copy_as_seen(db: State, seen: Seen<ShownCopy>) -> BookCopy {
+  id = seen.value.id
+  saved = db.copies.get(id) else fail calls.not_found("That copy has been removed.")
+  seen.check_unchanged(shown_copy(id, saved))
+  saved
+}
+
+fn is_stocked(db: State, book_id: Str) -> Bool { db.copies.count_by(it => it.book, book_id) > 0 }
+
+fn stocked_book(db: State, id: Str) -> Book {
+  if db.books.get(id) is some(book) and is_stocked(db, id) { return book }
+  fail calls.not_found("That book isn't in the catalog.")
+}
+
+// Finds the book that has this title, author and language, even if it has no copies left.
+fn known_id(db: State, book: Details) -> Text? {
+  db.books.find(it => it.identity, state.identity(book))?.0
+}
+
+export query list(_: Staff, db: State) -> List<Entry> {
+  db.books.all()
+    .map(row => Entry {
+      id: row.key(),
+      book: row.value().details,
+      copies: copies_of(db, row.key()),
+    })
+    .filter(entry => not entry.copies.is_empty())
+}
+
+export query one(_: Staff, db: State, id: Text) -> Entry {
+  Entry { id, book: stocked_book(db, id).details, copies: copies_of(db, id) }
+}
+
+// Adds a book with one copy, and returns its id.
 export mutation add(_: Staff, edit db: State, edit tx: Tx, book: Details) -> Text {
-  if db.books.find(it => it.identity, state.identity(book)) is not none {
-    fail calls.invalid("That book is already in the catalog.", field: "title")
+  id = known_id(db, book) else tx.new_id()
+  if is_stocked(db, id) {
+    fail calls.invalid(
+      "That book is already in the catalog. Open it to add a copy.",
+      field: "title",
+    )
   }
 
-  id = tx.new_id()
-  db.books.insert(id, Book { details: book })
+  db.books.put(id, Book { details: book })
+  db.copies.insert(tx.new_id(), BookCopy { book_id: id, number: 1 })
   id
+}
+
+export mutation correct(_: Staff, edit db: State, id: Text, change: Edit<Details>) -> Details {
+  details = change.over(stocked_book(db, id).details)
+  if known_id(db, details) is some(other_id) and other_id != id {
+    fail calls.invalid(
+      "Another book has had that title, author and language. Add a copy of that one instead."
+    )
+  }
+
+  db.books.put(id, Book { details })
+  details
+}
+
+export mutation add_copy(_: Staff, edit db: State, edit tx: Tx, book_id: Text) {
+  _ = stocked_book(db, book_id)
+  highest = copies_of(db, book_id).map(shown => shown.number).max() else 0
+  db.copies.insert(tx.new_id(), BookCopy { book_id, number: highest + 1 })
+}
+
+// For a copy that's lost, ruined or given away.
+export mutation remove_copy(_: Staff, edit db: State, seen: Seen<ShownCopy>) {
+  _ = copy_as_seen(db, seen)
+  db.copies.remove(seen.value.id)
 }

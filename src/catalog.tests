@@ -1,5 +1,5 @@
 import test_tabs { css }
-import server/scenarios
+import server/scenarios { TestClient }
 import ./account { joined, signed_in }
 import ./main { play }
 
@@ -11,6 +11,10 @@ pub const hobbit = Details {
   language: :english,
   kind: :fantasy,
   pages: 300,
+}
+
+pub fn first_copy(desk: TestClient, book_id: Str) -> ShownCopy {
+  copy desk.send(Server.catalog.one(book_id)).copies[0]
 }
 
 test "a book can't be entered twice, however it's typed, and only by a librarian" {
@@ -38,6 +42,58 @@ test "a librarian adds a book, and is told of a mistake" with test_tabs {
     expect tab.is_visible("Enter from 1 to 5,000 pages.")
     tab.type("Pages", "480")
     tab.click("Add to the catalog")
-    expect tab.texts(css("tbody tr")) == ["Под игото Иван Вазов Bulgarian Classics 480"]
+    expect tab.texts(css("tbody tr")) == ["Под игото Иван Вазов Bulgarian Classics 480 1"]
+  })
+}
+
+test "a book leaves the catalog with its last copy, and comes back as the same book" {
+  play(() => {
+    desk = signed_in("admin")
+    id = desk.send(Server.catalog.add(hobbit))
+    desk.send(Server.catalog.remove_copy(Seen.of(first_copy(desk, id))))
+    expect desk.send(Server.catalog.list()).is_empty()
+    expect desk.send(Server.catalog.one(id)) fails e and e.kind is :not_found
+
+    expect desk.send(Server.catalog.add(Details { ..hobbit, pages: 320 })) == id
+    expect desk.send(Server.catalog.one(id)).book.pages == 320
+  })
+}
+
+test "a correction can't make a book another's twin, or undo someone else's" {
+  play(() => {
+    desk = signed_in("admin")
+    emma = Details { ..hobbit, title: "Emma" }
+    (_, id) = (desk.send(Server.catalog.add(hobbit)), desk.send(Server.catalog.add(emma)))
+    expect desk.send(Server.catalog.correct(id, Edit.of(emma, hobbit))) fails e
+      and e.message.contains("Another book")
+
+    longer = Edit.of(emma, Details { ..emma, pages: 500 })
+    _ = desk.send(Server.catalog.correct(id, longer))
+    expect desk.send(Server.catalog.correct(id, longer)) fails e and e.code == "changed_elsewhere"
+  })
+}
+
+test "a librarian corrects a book, and adds and removes its copies" with test_tabs {
+  play(() => {
+    desk = signed_in("admin")
+    _ = desk.send(Server.catalog.add(hobbit))
+    tab = desk.open_tab("/catalog")
+    tab.click("The Hobbit")
+    tab.click("Edit")
+    tab.type("Pages", "310")
+    tab.click("Save")
+    expect tab.texts(css(".facts")) == ["English · Fantasy & sci-fi · 310 pages"]
+
+    tab.click("Add a copy")
+    tab.click("Remove copy 1")
+    tab.click("Remove")
+    tab.click("Add a copy")
+    expect tab.texts(css(".copies strong")) == ["Copy 2", "Copy 3"]
+    for number in [2, 3] {
+      tab.click("Remove copy {number}")
+      tab.click("Remove")
+    }
+
+    expect tab.address() == "/catalog" and not tab.is_visible("The Hobbit")
   })
 }

@@ -1,5 +1,6 @@
 // What the server saves, and the rules that it follows. Rows are held in memory, and each change is
 // synced to a log on disk before the reply is sent.
+import time { Date }
 import unicode
 import server/members
 import server/saved_state
@@ -11,6 +12,7 @@ import ./roles { Role }
 pub type UserName = Text
   where not it.is_blank() and it.char_count() <= 100, "Enter a name of up to 100 characters."
 
+// A book's row outlasts its last copy, so that it's the same book if it's added again.
 pub data Book { details: Details }
 
 // A book's title, author and language, without the capitals and spaces that people type
@@ -34,9 +36,25 @@ pub BookIndexes is store.Indexes<Text, Book> {
   fn add_keys(edit self, _id: Text, book: Book) { @identity.add_unique(identity(book.details)) }
 }
 
+// Someone who borrows at the desk needs no account, and then has no id.
+pub data Loan { borrower_id: Text?, since: Moment, due: Date }
+
+// One physical copy. Its number tells it from the book's other copies.
+pub data BookCopy { book_id: Text, number: Int, loan: Loan? = none }
+
+pub data CopyIndexes { book: store.Index<Text>, borrower: store.Index<Text> }
+
+pub CopyIndexes is store.Indexes<Text, BookCopy> {
+  fn add_keys(edit self, _id: Text, book_copy: BookCopy) {
+    @book.add(book_copy.book_id)
+    if book_copy.loan is some(loan) and loan.borrower_id is some(id) { @borrower.add(id) }
+  }
+}
+
 pub type State {
   pub names: store.Table<Text, UserName> = store.Table(),  // by user id
   pub books: store.Table<Text, Book, store.InMemory, BookIndexes> = store.Table(),
+  pub copies: store.Table<Text, BookCopy, store.InMemory, CopyIndexes> = store.Table(),
 }
 
 pub State is store.Tables
@@ -62,15 +80,20 @@ pub State is saved_state.Stored {
   // This runs after every change, whichever mutation, job or sign-up made it. If a rule is broken,
   // nothing is saved.
   fn rules(before: State, after: State, edit tx: saved_state.Tx) {
-    State { names, books } = after
+    State { names, books, copies } = after
     is_librarian = tx.role >= Role.staff.rank()
 
     only_own_name = names.all_changes(before.names, (user_id, _, _) => user_id == tx.user_id)
     tx.guard_rule("only a librarian sets someone else's name", only_own_name or is_librarian)
 
     same_catalog = books.all_changes(before.books, (_, _, _) => false)
+      and copies.all_changes(before.copies, (_, _, _) => false)
     kept_catalog =
       tx.keeps_rule("only a librarian changes the catalog", same_catalog or is_librarian)
     proved require kept_catalog
+
+    books_stay = books.all_changes(before.books, (_, _, book) => book is not none)
+    kept_books = tx.keeps_rule("a book is never forgotten", books_stay)
+    proved require kept_books
   }
 }

@@ -12,6 +12,7 @@ const solaris = Details {
 fn sample_state() -> State {
   var sample = State {}
   sample.books.insert("solaris", Book { details: solaris })
+  sample.copies.insert("first", BookCopy { book_id: "solaris", number: 1 })
   sample
 }
 
@@ -36,6 +37,11 @@ test "only a librarian changes the catalog" {
   retitled = Book { details: Details { ..solaris, title: "Eden" } }
   expect is_allowed(user_id, db => db.books.put(each("solaris", "eden"), retitled))
     == (user_id == "lia")
+  expect is_allowed(user_id, db => db.copies.remove("first")) == (user_id == "lia")
+}
+
+test "a book is never forgotten" {
+  expect not is_allowed("lia", db => db.books.remove("solaris"))
 }
 
 expect identity(Details { ..solaris, title: " SOLA ris\u{a0}", pages: 9 }) == identity(solaris)

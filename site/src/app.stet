@@ -3,6 +3,7 @@ import calls { CallError }
 import site
 import ./layout { Layout, Shell }
 import ./account_screen
+import ./book_screen
 import ./catalog_screen
 import ./people_screen
 import ./reset_screens

@@ -30,6 +30,28 @@ pub view NewBookDialog(on.close) {
   </dialog.Dialog>
 }
 
+pub view EditBookDialog(id: Text, book: Details, on.close) {
+  var draft = Draft.of(book)
+
+  <dialog.Dialog aria-label="Edit this book" on.close={on.close()}>
+    <h2>"Edit this book"</h2>
+    <form
+      edits={edit @draft}
+      key={id}
+      on.submit={
+        await Server.catalog.correct(id, form)
+        on.close()
+      }
+    >
+      <BookFields book={edit @draft}/>
+      <footer>
+        <button type="button" on.click={on.close()}>"Cancel"</button>
+        <button class="primary">"Save"</button>
+      </footer>
+    </form>
+  </dialog.Dialog>
+}
+
 view BookFields(edit book: Draft<Details>) {
   <Field label="Title" value={edit @book.title} required autofocus autocomplete="off"/>
   <Field label="Author" value={edit @book.author} required autocomplete="off"/>

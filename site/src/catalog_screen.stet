@@ -7,7 +7,15 @@ import ./book_form { NewBookDialog }
 import ./layout { Shell }
 
 // An entry in the words that the table shows, sorts and searches.
-data Row { id: Text, title: Text, author: Text, language: Text, kind: Text, pages: Int }
+data Row {
+  id: Text,
+  title: Text,
+  author: Text,
+  language: Text,
+  kind: Text,
+  pages: Int,
+  copies: Int,
+}
 
 Row is fields.Fields
 
@@ -20,6 +28,7 @@ fn Row.new(entry: Entry) -> Row {
     language: book.language.label,
     kind: book.kind.label,
     pages: book.pages,
+    copies: entry.copies.size,
   }
 }
 
@@ -32,6 +41,7 @@ view CatalogScreen() at "/catalog" in Shell {
     data_table.column("language", "Language", filter: true),
     data_table.column("kind", "Kind", filter: true),
     data_table.column("pages", "Pages"),
+    data_table.column("copies", "Copies"),
   ]
   live table = data_table.table(@rows, row => row.id, @columns, default_sort: "title")
   var is_adding = false
@@ -43,6 +53,13 @@ view CatalogScreen() at "/catalog" in Shell {
       <Icon name={icons.plus}/>"Add a book"
     </button>
   </header>
-  <DataTable table={@table} label="Books" empty="The shelves are empty. Add the first book."/>
+  <DataTable table={@table} label="Books" empty="The shelves are empty. Add the first book.">
+    view cell(row, field) {
+      match field {
+        "title" => <a class="row-link book-title" href="/catalog/{row.id}">{row.title}</a>
+        else => "{@table.cell_text(row, field)}"
+      }
+    }
+  </DataTable>
   if @is_adding { <NewBookDialog on.close={@is_adding = false}/> }
 }
