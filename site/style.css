@@ -21,6 +21,7 @@ h1 { font-size: 1.9rem }
 .showcase { display: flex; align-items: center; gap: clamp(1rem, 4vw, 2rem) }
 .showcase > :last-child { display: grid; gap: .35rem; min-width: 0; overflow-wrap: anywhere }
 .showcase .row { margin-top: .6rem }
+.whereabouts { display: grid; gap: .2rem }
 .slim { max-width: 28rem }
 .field-row { display: grid; gap: 1rem; grid-template-columns: repeat(auto-fit, minmax(8rem, 1fr)) }
 

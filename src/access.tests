@@ -1,7 +1,12 @@
+import calls { Seen }
 import server/access_test { Customer }
 import server/scenarios { anonymous }
 import server/two_worlds
+import ../share/books { Details }
 import ./account { joined, signed_in }
+import ./calendar { march }
+import ./catalog { first_copy, hobbit }
+import ./loans { lend_until }
 import ./main { play }
 import ./people { invited }
 
@@ -44,10 +49,13 @@ fn set_up_users(name: Str) -> Customer {
   expect signed_out.post("/_calls/sign_out", "").status() == 204
   ((clerk, _), (leaver, leaver_id)) =
     (invited("clerk-{name}", :staff), invited("left-{name}", :staff))
+  book_id = admin.send(Server.catalog.add(Details { ..hobbit, title: "Lent by {name}" }))
+  lend_until(admin, book_id, march(5))
+  admin.send(Server.loans.move_due(Seen.of(first_copy(admin, book_id)), march(6)))
   Customer {
     people: [user],
     staff: [copy admin, copy clerk],  // They may see every user's data.
-    staff_only: ["/_calls/people/*", "/_calls/catalog/*"],
+    staff_only: ["/_calls/people/*", "/_calls/catalog/*", "/_calls/loans/*"],
     refused: [(signed_out, "/_calls/account/me"), (clerk, only_for_admins)],
     leavers: [(leaver, admin.new_call(Server.people.set_disabled(leaver_id, true)))],
   }

@@ -1,26 +1,38 @@
 // The catalog, which only librarians see and change.
 import calls { Edit, Seen }
+import time { Date }
 import server/backend { Staff, Tx }
 import ../share/books { Details }
+import ./account
 import ./state { Book, BookCopy, State }
 
 // A copy as a librarian sees it. The page passes this back with a decision, which is refused if the
 // copy has changed since.
-pub data ShownCopy { key id: Text, number: Int }
+pub data ShownCopy { key id: Text, number: Int, loan: ShownLoan? }
+
+pub data ShownLoan { borrower: Text?, since: Moment, due: Date }
 
 pub data Entry { key id: Text, book: Details, copies: List<ShownCopy> }
 
-fn shown_copy(id: Str, saved: BookCopy) -> ShownCopy { ShownCopy { id, number: saved.number } }
+pub fn shown_copy(db: State, id: Str, saved: BookCopy) -> ShownCopy {
+  loan = saved.loan.map(it => ShownLoan {
+    borrower: it.borrower_id.map(borrower_id => account.name_of(db, borrower_id)),
+    since: it.since,
+    due: it.due,
+  })
+
+  ShownCopy { id, number: saved.number, loan }
+}
 
 fn copies_of(db: State, book_id: Str) -> List<ShownCopy> {
-  db.copies.all_with_key(it => it.book, book_id).map(row => shown_copy(row.key(), row.value()))
+  db.copies.all_with_key(it => it.book, book_id).map(row => shown_copy(db, row.key(), row.value()))
 }
 
 // Returns the saved copy, provided that it's still as the librarian saw it.
 pub fn copy_as_seen(db: State, seen: Seen<ShownCopy>) -> BookCopy {
   id = seen.value.id
   saved = db.copies.get(id) else fail calls.not_found("That copy has been removed.")
-  seen.check_unchanged(shown_copy(id, saved))
+  seen.check_unchanged(shown_copy(db, id, saved))
   saved
 }
 

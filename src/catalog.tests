@@ -42,7 +42,8 @@ test "a librarian adds a book, and is told of a mistake" with test_tabs {
     expect tab.is_visible("Enter from 1 to 5,000 pages.")
     tab.type("Pages", "480")
     tab.click("Add to the catalog")
-    expect tab.texts(css("tbody tr")) == ["Под игото Иван Вазов Bulgarian Classics 480 1"]
+    expect tab.texts(css("tbody tr"))
+      == ["Под игото Иван Вазов Bulgarian Classics 480 On the shelf"]
   })
 }
 

@@ -2,14 +2,18 @@
 import calls
 import icons { Icon }
 import router
+import time { Date }
 import widgets/dialog
+import ../../src/calendar
 import ../../src/catalog { ShownCopy }
 import ./book_form { EditBookDialog }
 import ./books { Cover, Facts }
 import ./layout { Shell }
+import ./loan_controls { CopyStatus, LoanButtons }
 
 view BookScreen(id: Text) at "/catalog/{id}" in Shell {
   live entry = await Server.catalog.one(id)
+  live today = await Server.calendar.library_day()
   var is_editing = false
 
   <title>{@entry.book.title}</title>
@@ -30,7 +34,7 @@ view BookScreen(id: Text) at "/catalog/{id}" in Shell {
   </div>
   <ul class="list card copies">
     for shown in @entry.copies {
-      <CopyRow shown={shown} is_last={@entry.copies.size == 1}/>
+      <CopyRow shown={shown} today={@today} is_last={@entry.copies.size == 1}/>
     }
   </ul>
   if @is_editing {
@@ -38,7 +42,7 @@ view BookScreen(id: Text) at "/catalog/{id}" in Shell {
   }
 }
 
-view CopyRow(shown: ShownCopy, is_last: Bool) {
+view CopyRow(shown: ShownCopy, today: Date, is_last: Bool) {
   live decision = calls.deciding_on(shown)
 
   action remove() {
@@ -54,7 +58,14 @@ view CopyRow(shown: ShownCopy, is_last: Bool) {
   }
 
   <li>
-    <div><strong>"Copy {shown.number}"</strong></div>
+    <div>
+      <strong>"Copy {shown.number}"</strong>
+      if shown.loan is some(loan) {
+        <small>"With {loan.borrower else "a walk-in reader"}"</small>
+      }
+    </div>
+    <CopyStatus shown={shown} today={today}/>
+    <LoanButtons shown={shown} name="copy {shown.number}" today={today}/>
     <button
       class="ghost icon"
       aria-label="Remove copy {shown.number}"

@@ -2,20 +2,14 @@
 import fields
 import icons { Icon }
 import extra/data_table { DataTable }
+import ../../src/calendar
 import ../../src/catalog { Entry }
 import ./book_form { NewBookDialog }
 import ./layout { Shell }
+import ./loan_controls { CopyStatus }
 
 // An entry in the words that the table shows, sorts and searches.
-data Row {
-  id: Text,
-  title: Text,
-  author: Text,
-  language: Text,
-  kind: Text,
-  pages: Int,
-  copies: Int,
-}
+data Row { id: Text, title: Text, author: Text, language: Text, kind: Text, pages: Int }
 
 Row is fields.Fields
 
@@ -28,12 +22,13 @@ fn Row.new(entry: Entry) -> Row {
     language: book.language.label,
     kind: book.kind.label,
     pages: book.pages,
-    copies: entry.copies.size,
   }
 }
 
 view CatalogScreen() at "/catalog" in Shell {
   live entries = await Server.catalog.list()
+  live today = await Server.calendar.library_day()
+  live copies = Map.of(@entries, entry => (entry.id, entry.copies))
   live rows = @entries.map(entry => Row(entry))
   live columns = [
     data_table.column("title", "Title", cell_class: "wrap"),
@@ -41,7 +36,7 @@ view CatalogScreen() at "/catalog" in Shell {
     data_table.column("language", "Language", filter: true),
     data_table.column("kind", "Kind", filter: true),
     data_table.column("pages", "Pages"),
-    data_table.column("copies", "Copies"),
+    data_table.column("copies", "Copies", has_data: false),
   ]
   live table = data_table.table(@rows, row => row.id, @columns, default_sort: "title")
   var is_adding = false
@@ -57,6 +52,9 @@ view CatalogScreen() at "/catalog" in Shell {
     view cell(row, field) {
       match field {
         "title" => <a class="row-link book-title" href="/catalog/{row.id}">{row.title}</a>
+        "copies" => <div class="whereabouts">
+          for shown in @copies.get(row.id) else [] { <CopyStatus shown={shown} today={@today}/> }
+        </div>
         else => "{@table.cell_text(row, field)}"
       }
     }

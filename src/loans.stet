@@ -1,0 +1,39 @@
+// Lending a copy at the desk, and taking it back.
+import calls { Edit, Seen }
+import time { Date }
+import server/backend { Now, Staff }
+import ./calendar
+import ./catalog { ShownCopy }
+import ./state { BookCopy, Loan, State }
+
+fn check_due(due: Date, now: Moment) {
+  if due < calendar.today(now) {
+    fail calls.invalid("That day has passed. Choose today or later.", field: "due")
+  }
+
+  calendar.check_within_a_year(due, now, "due")
+}
+
+// For someone who has picked a book themselves, and needs no account.
+export mutation lend(_: Staff, edit db: State, now: Now, seen: Seen<ShownCopy>, due: Date) {
+  saved = catalog.copy_as_seen(db, seen)
+  if saved.loan is not none { fail calls.invalid("That copy is already out.") }
+  check_due(due, now)
+  db.copies.put(seen.value.id, BookCopy {
+    ..saved,
+    loan: Loan { borrower_id: none, since: now, due },
+  })
+}
+
+export mutation move_due(_: Staff, edit db: State, now: Now, seen: Seen<ShownCopy>, due: Date) {
+  saved = catalog.copy_as_seen(db, seen)
+  loan = saved.loan else fail calls.invalid("That copy is on the shelf.")
+  check_due(due, now)
+  db.copies.put(seen.value.id, BookCopy { ..saved, loan: Loan { ..loan, due } })
+}
+
+export mutation take_back(_: Staff, edit db: State, seen: Seen<ShownCopy>) {
+  saved = catalog.copy_as_seen(db, seen)
+  if saved.loan is none { fail calls.invalid("That copy is on the shelf.") }
+  db.copies.put(seen.value.id, BookCopy { ..saved, loan: none })
+}
