@@ -1,14 +1,16 @@
-import calls { Seen }
+import calls { Edit, Seen }
 import server/access_test { Customer }
 import server/scenarios { anonymous }
 import server/two_worlds
 import ../share/books { Details }
+import ../share/reading { Wishes }
 import ./account { joined, signed_in }
 import ./calendar { march }
 import ./catalog { first_copy, hobbit }
 import ./loans { lend_until }
 import ./main { play }
 import ./people { invited }
+import ./requests { a_week }
 
 // This fails if a user can see or change what's another's, or use what's only for staff. It finds
 // each export by itself.
@@ -52,6 +54,9 @@ fn set_up_users(name: Str) -> Customer {
   book_id = admin.send(Server.catalog.add(Details { ..hobbit, title: "Lent by {name}" }))
   lend_until(admin, book_id, march(5))
   admin.send(Server.loans.move_due(Seen.of(first_copy(admin, book_id)), march(6)))
+  wishes = Wishes { ..a_week, kinds: [:crime, :humor], note: "Umbrella of {name}" }
+  user.send(Server.requests.ask(a_week))
+  _ = user.send(Server.requests.change(Edit.of(a_week, wishes)))
   Customer {
     people: [user],
     staff: [copy admin, copy clerk],  // They may see every user's data.

@@ -3,9 +3,11 @@
 import time { Date }
 import unicode
 import server/members
+import server/private_rows { Private }
 import server/saved_state
 import server/store
 import ../share/books { Details }
+import ../share/reading { Wishes }
 import ./roles { Role }
 
 // A form shows the message that follows each `where`.
@@ -51,13 +53,25 @@ pub CopyIndexes is store.Indexes<Text, BookCopy> {
   }
 }
 
+pub type RequestStatus = open | closed
+
+// All that the library knows about a visitor's reading. It has their latest request.
+pub data Card { wishes: Wishes, status: RequestStatus, asked_at: Moment }
+
+pub fn Card.is_asking(self, today: Date) -> Bool { @status is :open and today < @wishes.leaves }
+
 pub type State {
   pub names: store.Table<Text, UserName> = store.Table(),  // by user id
   pub books: store.Table<Text, Book, store.InMemory, BookIndexes> = store.Table(),
   pub copies: store.Table<Text, BookCopy, store.InMemory, CopyIndexes> = store.Table(),
+  pub cards: store.Table<Text, Private<Card>> = store.Table(),  // by user id
 }
 
 pub State is store.Tables
+
+pub fn State.put_card(edit self, visitor_id: Str, take card: Card) {
+  @cards.put(visitor_id, Private(visitor_id, card))
+}
 
 pub const database = saved_state.Database<State>.new()
 
@@ -80,7 +94,7 @@ pub State is saved_state.Stored {
   // This runs after every change, whichever mutation, job or sign-up made it. If a rule is broken,
   // nothing is saved.
   fn rules(before: State, after: State, edit tx: saved_state.Tx) {
-    State { names, books, copies } = after
+    State { names, books, copies, cards } = after
     is_librarian = tx.role >= Role.staff.rank()
 
     only_own_name = names.all_changes(before.names, (user_id, _, _) => user_id == tx.user_id)
@@ -95,5 +109,18 @@ pub State is saved_state.Stored {
     books_stay = books.all_changes(before.books, (_, _, book) => book is not none)
     kept_books = tx.keeps_rule("a book is never forgotten", books_stay)
     proved require kept_books
+
+    only_own_wishes = cards.all_changes(before.cards, (visitor_id, old_card, new_card) => {
+      reader = private_rows.read_as(visitor_id)
+      visitor_id == tx.user_id
+        or (is_librarian and opened(old_card, reader)?.wishes == opened(new_card, reader)?.wishes)
+    })
+
+    kept_wishes = tx.keeps_rule("only a visitor says what they want", only_own_wishes)
+    proved require kept_wishes
   }
+}
+
+fn opened(stored: Private<Card>?, reader: private_rows.Reader) -> Card? {
+  (try stored).read(reader)
 }

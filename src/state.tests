@@ -1,5 +1,6 @@
 // These tests break each rule in `State.rules` on purpose. The mutations never do, so nothing else
 // would notice if a rule were weakened or removed.
+import ./calendar { march }
 
 const solaris = Details {
   title: "Solaris",
@@ -9,10 +10,17 @@ const solaris = Details {
   pages: 200,
 }
 
+const anns_card = Card {
+  wishes: Wishes { languages: [:polish], pace: 50, leaves: march(5) },
+  status: :open,
+  asked_at: Moment.epoch(),
+}
+
 fn sample_state() -> State {
   var sample = State {}
   sample.books.insert("solaris", Book { details: solaris })
   sample.copies.insert("first", BookCopy { book_id: "solaris", number: 1 })
+  sample.put_card("ann", anns_card)
   sample
 }
 
@@ -42,6 +50,17 @@ test "only a librarian changes the catalog" {
 
 test "a book is never forgotten" {
   expect not is_allowed("lia", db => db.books.remove("solaris"))
+}
+
+test "only a visitor says what they want" {
+  faster = Card { ..anns_card, wishes: Wishes { ..anns_card.wishes, pace: 90 } }
+  expect is_allowed("ann", db => db.put_card("ann", faster))
+  expect not is_allowed(each("bo", "lia"), db => db.put_card("ann", faster))
+  expect not is_allowed(each("ann", "lia"), db => db.put_card("cy", faster))
+
+  closed = Card { ..anns_card, status: :closed }
+  expect is_allowed("lia", db => db.put_card("ann", closed))
+  expect not is_allowed("bo", db => db.put_card("ann", closed))
 }
 
 expect identity(Details { ..solaris, title: " SOLA ris\u{a0}", pages: 9 }) == identity(solaris)

@@ -55,6 +55,7 @@ pub view LoanButtons(shown: ShownCopy, name: Str, today: Date) {
   if @is_choosing_day {
     <dialog.Dialog aria-label="Expected return" on.close={@is_choosing_day = false}>
       <h2>"When will {name} be back?"</h2>
+      // allow(unchecked-edit): The call is given the copy as it was seen, which has the old date.
       <form on.submit={await save(form)}>
         <Field
           label="Expected back"

@@ -1,0 +1,19 @@
+// Who may see a visitor's card. Queries and mutations get cards from here, and main.stet claims
+// that they have no other way. What only librarians may do is in the exports that take `Staff`.
+import server/backend { Staff, User }
+import server/private_rows
+import ./state { Card, State }
+
+// Returns none if they have never asked for a book.
+pub fn own_card(db: State, user: User) -> Card? {
+  claim if result is not none { db.cards.row(user.id)?.owner == user.id }
+
+  stored = try db.cards.get(user.id)
+  stored.read(private_rows.read_as(user.id))
+}
+
+// Only the server library can make a `Staff`, and only for a librarian.
+pub fn card_for_librarian(db: State, _: Staff, visitor_id: Str) -> Card? {
+  stored = try db.cards.get(visitor_id)
+  stored.read(private_rows.read_as(visitor_id))
+}

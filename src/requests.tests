@@ -1,0 +1,77 @@
+import server/scenarios { TestClient, anonymous, wait }
+import ./account { joined }
+import ./calendar { march }
+import ./main { play }
+
+with scenarios
+
+// Seven days at 50 pages is time for 350.
+pub const a_week = Wishes { languages: [:english], pace: 50, leaves: march(8) }
+
+// Returns a new visitor who has asked for a book.
+pub fn asking(name: Str, wishes: Wishes = a_week) -> TestClient {
+  visitor = joined(name)
+  visitor.send(Server.requests.ask(wishes))
+  visitor
+}
+
+pub fn stage(visitor: TestClient) -> Stage { visitor.send(Server.requests.mine()).stage }
+
+pub fn request_of(visitor: TestClient) -> Request {
+  :waiting(request) = stage(visitor) else panic("they have no open request")
+  request
+}
+
+test "a departure has to be from tomorrow to a year away" {
+  play(() => {
+    ann = joined("ann")
+    expect ann.send(Server.requests.ask(Wishes { ..a_week, leaves: march(1) })) fails e
+      and e.message == "Choose a day after today, so that there's time to read."
+    never_leaves = Wishes { ..a_week, leaves: Date.of(9999, 12, 31) else never }
+    expect ann.send(Server.requests.ask(never_leaves)) fails e and e.message.contains("a year away")
+
+    tomorrow = Wishes { ..a_week, leaves: march(2) }
+    ann.send(Server.requests.ask(tomorrow))
+    expect ann.send(Server.requests.change(Edit.of(tomorrow, never_leaves))) fails e
+      and e.field == "leaves"
+  })
+}
+
+test "wishes that the form wouldn't send are refused" {
+  play(() => {
+    (good, bad) = each(
+      (`["english"]`, `[]`),
+      (`["english"]`, `["english","english"]`),
+      (`"pace":50`, `"pace":0`),
+    )
+    call = Server.requests.ask(a_week)
+    expect call.body.contains(good)
+    expect joined("ann").post(call.path, call.body.replace(good, bad)).status() == 400
+    expect anonymous().send(call) fails e and e.kind is :signed_out
+  })
+}
+
+test "a visitor has one request, and a late cancel doesn't end their next" {
+  play(() => {
+    ann = asking("ann")
+    expect ann.send(Server.requests.ask(a_week)) fails e and e.message.contains("already asked")
+    canceling = Server.requests.cancel(Seen.of(request_of(ann)))
+    ann.send(canceling)
+    expect ann.send(canceling) fails e and e.message == "You have no open request."
+
+    wait(1m)
+    ann.send(Server.requests.ask(a_week))
+    expect ann.send(canceling) fails e and e.code == "changed_elsewhere"
+  })
+}
+
+test "a request ends at midnight in Bulgaria, as the day of departure begins" {
+  play(() => {
+    ann = asking("ann", Wishes { ..a_week, leaves: march(2) })
+    wait(12h + 50m)
+    expect stage(ann) is :waiting(_)
+    wait(15m)
+    expect stage(ann) is :not_asking(_)
+    ann.send(Server.requests.ask(a_week))
+  })
+}
