@@ -22,6 +22,7 @@ h1 { font-size: 1.9rem }
 .showcase > :last-child { display: grid; gap: .35rem; min-width: 0; overflow-wrap: anywhere }
 .showcase .row { margin-top: .6rem }
 .whereabouts { display: grid; gap: .2rem }
+.my-book { --gap: 1.25rem; width: 100%; max-width: 44rem; margin-inline: auto }
 .slim { max-width: 28rem }
 .field-row { display: grid; gap: 1rem; grid-template-columns: repeat(auto-fit, minmax(8rem, 1fr)) }
 

@@ -1,5 +1,6 @@
+import test_tabs { BrowserTab, css, open_tab, role }
 import server/scenarios { TestClient, anonymous, wait }
-import ./account { joined }
+import ./account { join_by_form, joined }
 import ./calendar { march }
 import ./main { play }
 
@@ -73,5 +74,52 @@ test "a request ends at midnight in Bulgaria, as the day of departure begins" {
     wait(15m)
     expect stage(ann) is :not_asking(_)
     ann.send(Server.requests.ask(a_week))
+  })
+}
+
+// ## Through the page
+
+fn pick_language(tab: BrowserTab, typed: Str, option: Str) {
+  tab.type("Languages you read", typed)
+  tab.click(role(:option, option))
+}
+
+test "a newcomer asks for a book, changes their pace and cancels" with test_tabs {
+  play(() => {
+    tab = open_tab("/")
+    join_by_form(tab, "ann")
+    pick_language(tab, "deu", "German · Deutsch")
+    pick_language(tab, "eng", "English")
+    tab.click("Crime")
+    tab.type("Pages a day", "40")
+    tab.type("The day you leave", "2027-03-07")
+    expect tab.texts(css(".allowance"))
+      == ["That's 6 days of reading, or a book of up to 240 pages."]
+    tab.click("Ask the librarian")
+    expect tab.texts(css(".wish-summary dd"))
+      == ["German or English", "Crime", "Sun, Mar 7", "240 pages 6 days at 40 a day"]
+
+    tab.click("Change")
+    tab.type("Pages a day", "55")
+    tab.click("Save")
+    expect tab.has_text(css(".wish-summary"), "330 pages")
+
+    tab.click("Cancel request")
+    tab.click("Yes, cancel it")
+    expect tab.is_visible("What would you like to read?") and tab.value("Pages a day") == "55"
+    tab.click("Ask the librarian")
+    expect tab.has_text(css(".wish-summary"), "German or English")
+  })
+}
+
+test "the form explains a missing language and a day that has passed" with test_tabs {
+  play(() => {
+    tab = joined("ann").open_tab("/")
+    tab.type("The day you leave", "2027-02-20")
+    tab.click("Ask the librarian")
+    expect tab.has_text(css("form"), "Choose at least one language.")
+    pick_language(tab, "бъл", "Bulgarian · Български")
+    tab.click("Ask the librarian")
+    expect tab.has_text(css("form"), "Choose a day after today, so that there's time to read.")
   })
 }

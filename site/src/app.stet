@@ -1,17 +1,16 @@
 // The page. Each screen is a view with an address, in one of the files that's imported here.
 import calls { CallError }
 import site
-import ./layout { Layout, Shell }
+import ./layout { Layout }
 import ./account_screen
 import ./book_screen
 import ./catalog_screen
+import ./my_book_screen
 import ./people_screen
 import ./reset_screens
 import ./sign_in { SignInForm }
 
 const config = site.Config {}
-
-view Home() at "/" in Shell { <h1>"Welcome to the beach library"</h1> }
 
 // This takes a screen's place if there's no such address, or if a query that the screen awaits is
 // refused.

@@ -7,7 +7,7 @@ import widgets/dialog
 import ../../src/calendar
 import ../../src/catalog { ShownCopy }
 import ./book_form { EditBookDialog }
-import ./books { Cover, Facts }
+import ./book_views { Cover, Facts }
 import ./layout { Shell }
 import ./loan_controls { CopyStatus, LoanButtons }
 

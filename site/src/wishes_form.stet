@@ -1,0 +1,118 @@
+// The forms in which a visitor says what they'd like.
+import editing { Draft }
+import text_search
+import time { Date }
+import widgets/combobox
+import ../../share/books { Kind, Language }
+import ../../share/reading { Wishes }
+import ../../src/requests
+import ./book_views { KindIcon }
+import ./layout { Field }
+
+pub view AskForm(last_wishes: Wishes?, today: Date) {
+  var draft = Draft<Wishes>.blank().preset((edit new) => {
+    last = last_wishes else return
+    new.languages.set(last.languages)
+    new.kinds.set(last.kinds)
+    new.pace.set(last.pace)
+    if today < last.leaves { new.leaves.set(last.leaves) }
+  })
+
+  <form class="card wishes" edits={edit @draft} key={1} on.submit={await Server.requests.ask(form)}>
+    <WishFields wishes={edit @draft} today={today}/>
+    <footer><button class="primary">"Ask the librarian"</button></footer>
+  </form>
+}
+
+pub view ChangeForm(wishes: Wishes, today: Date, on.close) {
+  var draft = Draft.of(wishes)
+
+  <form
+    class="card wishes"
+    edits={edit @draft}
+    key={1}
+    on.submit={
+      await Server.requests.change(form)
+      on.close()
+    }
+  >
+    <WishFields wishes={edit @draft} today={today}/>
+    <footer>
+      <button type="button" on.click={on.close()}>"Keep it as it was"</button>
+      <button class="primary">"Save"</button>
+    </footer>
+  </form>
+}
+
+view WishFields(edit wishes: Draft<Wishes>, today: Date) {
+  <LanguagePicker wishes={edit @wishes}/>
+  <fieldset class="kinds">
+    <legend>"What do you like? " <span class="muted">"Pick any, or none."</span></legend>
+    for kind in Kind.all {
+      <label>
+        <input class="sr-only" type="checkbox" value={kind.name} checked={edit @wishes.kinds}/>
+        <KindIcon kind={kind}/>
+        {kind.label}
+      </label>
+    }
+  </fieldset>
+  <div class="field-row">
+    <Field label="Pages a day" inputmode="numeric" value={edit @wishes.pace} required/>
+    <Field label="The day you leave" type="date" value={edit @wishes.leaves} required/>
+  </div>
+  <p class="allowance" role="status">
+    if @wishes.pace.value() is some(pace)
+        and @wishes.leaves.value() is some(leaves)
+        and today < leaves {
+      days = reading.reading_days(today, leaves)
+      "That's {days.with_noun("day", "days")} of reading, or a book of up to "
+      <strong>{(days * pace).with_noun("page", "pages")}</strong>
+      "."
+    } else {
+      "An hour on the sand is about 30 pages."
+    }
+  </p>
+  <Field
+    label="Anything else? (optional)"
+    placeholder="Nothing sad, please"
+    value={edit @wishes.note}
+    autocomplete="off"
+  />
+}
+
+fn option_for(language: Language) -> combobox.Option {
+  label: Text = if language.label == language.own_name {
+    language.label
+  } else {
+    "{language.label} · {language.own_name}"
+  }
+
+  combobox.Option { value: language.name, label }
+}
+
+view LanguagePicker(edit wishes: Draft<Wishes>) {
+  var search = ""
+  live chosen = @wishes.languages.filter_map(it => it.value()).map(option_for)
+  live options = Language.all.map(option_for).filter(it => text_search.contains(it.label, @search))
+
+  fn choose(picked: List<combobox.Option>) {
+    @wishes.languages.clear()
+    for option in picked {
+      if Language.from_name(option.value) is some(language) {
+        @wishes.languages.push(Draft.of(language))
+      }
+    }
+  }
+
+  <div class="languages" form-part={edit @wishes.languages}>
+    <label for="languages">"Languages you read"</label>
+    <combobox.MultiSelect
+      id="languages"
+      placeholder="Add a language"
+      chosen={@chosen}
+      options={@options}
+      on.search={@search = value}
+      on.change={choose(value)}
+    />
+  </div>
+}
