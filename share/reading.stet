@@ -1,7 +1,7 @@
 // What a visitor asks for, and the arithmetic of finishing a book in time. A form shows the message
 // that follows each `where`.
 import time { Date }
-import ./books { Kind, Language }
+import ./books { Kind, Language, Pages }
 
 pub type Languages = List<Language>
   where not it.is_empty() and Set.of(it).size == it.size, "Choose at least one language."
@@ -24,4 +24,27 @@ pub fn reading_days(start: Date, leaves: Date) -> Int {
   claim result == leaves.day_number() - start.day_number()
 
   Int(leaves.day_number()) - start.day_number()
+}
+
+// Part of a day counts as a day.
+pub fn days_to_read(pages: Pages, pace: Pace) -> Int {
+  claim (result - 1) * pace < pages <= result * pace
+
+  pages.ceil_div(pace)
+}
+
+pub fn can_finish(pages: Pages, wishes: Wishes, start: Date) -> Bool {
+  claim result == (pages <= wishes.pace * (wishes.leaves.day_number() - start.day_number()))
+
+  days_to_read(pages, wishes.pace) <= reading_days(start, wishes.leaves)
+}
+
+// The first day that a copy can be read. `due` is none for one on the shelf. The best that can be
+// hoped of an overdue copy is that it comes back today.
+pub fn first_day(due: Date?, today: Date) -> Date {
+  claim result == today or result == due
+  claim result.day_number() >= today.day_number()
+  claim if due is some(day) { result.day_number() >= day.day_number() }
+
+  if due is some(day) and day.day_number() > today.day_number() { day } else { today }
 }

@@ -48,7 +48,8 @@ export mutation ask(user: User, edit db: State, now: Now, wishes: Wishes) {
   }
 
   check_departure(wishes.leaves, now)
-  db.put_card(user.id, Card { wishes, status: :open, asked_at: now })
+  (declined, borrowed) = (earlier?.declined else [], earlier?.borrowed else [])
+  db.put_card(user.id, Card { wishes, status: :open, asked_at: now, declined, borrowed })
 }
 
 export mutation change(user: User, edit db: State, now: Now, change: Edit<Wishes>) -> Wishes {

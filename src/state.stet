@@ -55,10 +55,29 @@ pub CopyIndexes is store.Indexes<Text, BookCopy> {
 
 pub type RequestStatus = open | closed
 
-// All that the library knows about a visitor's reading. It has their latest request.
-pub data Card { wishes: Wishes, status: RequestStatus, asked_at: Moment }
+// All that the library knows about a visitor's reading. It has their latest request, and the ids of
+// the books that they've ever declined or borrowed.
+pub data Card {
+  wishes: Wishes,
+  status: RequestStatus,
+  asked_at: Moment,
+  declined: List<Text> = [],
+  borrowed: List<Text> = [],
+}
 
 pub fn Card.is_asking(self, today: Date) -> Bool { @status is :open and today < @wishes.leaves }
+
+// The brief's rule for a suggestion, for a copy that can be started on `start`.
+pub fn Card.suits(self, book_id: Str, book: Details, start: Date) -> Bool {
+  claim result
+    == (@wishes.languages.has(book.language)
+      and book.pages <= @wishes.pace * (@wishes.leaves.day_number() - start.day_number())
+      and not @declined.has(book_id))
+
+  @wishes.languages.has(book.language)
+    and reading.can_finish(book.pages, @wishes, start)
+    and not @declined.has(book_id)
+}
 
 pub type State {
   pub names: store.Table<Text, UserName> = store.Table(),  // by user id

@@ -1,0 +1,111 @@
+// Which books a visitor could still finish, and who should be served first. These functions are
+// given plain values, and read nothing themselves.
+import time { Date }
+import ../share/books { Details }
+import ../share/reading { can_finish, first_day }
+import ./state { Card }
+
+// `due` is none for a copy that's on the shelf.
+pub data StockCopy { id: Text, number: Int, due: Date?, is_on_offer: Bool }
+
+pub data Stock { book_id: Text, book: Details, copies: List<StockCopy> }
+
+// A book that could be offered, with the copy that can be started first. `has_spare` says that
+// another copy would do too.
+pub data Choice { book_id: Text, book: Details, best: StockCopy, has_spare: Bool }
+
+fn StockCopy.is_overdue(self, today: Date) -> Bool { @due is some(due) and due < today }
+
+pub fn can_suggest(card: Card, stock: Stock, candidate: StockCopy, today: Date) -> Bool {
+  claim result
+    == (card.suits(stock.book_id, stock.book, first_day(candidate.due, today))
+      and not card.borrowed.has(stock.book_id)
+      and not candidate.is_on_offer
+      and (candidate.due else today) >= today)
+
+  if candidate.is_on_offer or candidate.is_overdue(today) { return false }
+  if card.borrowed.has(stock.book_id) { return false }
+  card.suits(stock.book_id, stock.book, first_day(candidate.due, today))
+}
+
+fn choice_from(card: Card, stock: Stock, today: Date) -> Choice? {
+  claim (result is none) == stock.copies.all(it => not can_suggest(card, stock, it, today))
+  claim if result is some(choice) {
+    choice.book_id == stock.book_id
+      and choice.book == stock.book
+      and can_suggest(card, stock, choice.best, today)
+  }
+
+  usable = stock.copies.filter(it => can_suggest(card, stock, it, today))
+  best = try usable.min_by(it => it.due?.day_number() else Int.min_value())
+  Choice { book_id: stock.book_id, book: stock.book, best, has_spare: usable.size > 1 }
+}
+
+pub fn choices(card: Card, shelves: [Stock], today: Date) -> List<Choice> {
+  // No book that could be suggested is left out.
+  claim every stock in shelves {
+    if stock.copies.any(it => can_suggest(card, stock, it, today)) {
+      result.any(choice => choice.book_id == stock.book_id)
+    }
+  }
+
+  // Nobody is shown a book that they can't read, have refused or can't have.
+  claim every choice in result {
+    card.wishes.languages.has(choice.book.language)
+      and not card.declined.has(choice.book_id)
+      and not choice.best.is_on_offer
+  }
+
+  // Nobody has to leave a book unfinished, even after waiting for it to come back.
+  claim every choice in result {
+    can_finish(choice.book.pages, card.wishes, today)
+      and can_finish(choice.book.pages, card.wishes, choice.best.due else today)
+  }
+
+  shelves.filter_map(stock => choice_from(card, stock, today))
+}
+
+// ## Why not
+
+pub type Obstacle =
+  | other_language
+  | declined
+  | borrowed
+  | too_long
+  | on_offer
+  | overdue
+  | back_too_late
+
+// Says what most plainly keeps a book from being a choice, or none if it is one.
+pub fn obstacle(card: Card, stock: Stock, today: Date) -> Obstacle? {
+  claim (result is none) == stock.copies.any(it => can_suggest(card, stock, it, today))
+
+  if choice_from(card, stock, today) is not none { return none }
+  if not card.wishes.languages.has(stock.book.language) { return :other_language }
+  if card.declined.has(stock.book_id) { return :declined }
+  if card.borrowed.has(stock.book_id) { return :borrowed }
+  if not can_finish(stock.book.pages, card.wishes, today) { return :too_long }
+
+  in_time =
+    stock.copies.filter(it => can_finish(stock.book.pages, card.wishes, first_day(it.due, today)))
+  if in_time.is_empty() { return :back_too_late }
+  if in_time.any(it => it.is_on_offer) { :on_offer } else { :overdue }
+}
+
+// ## The queue
+
+pub data Waiting { visitor_id: Text, card: Card, choices: List<Choice> }
+
+pub fn in_queue_order(take waiting: List<Waiting>) -> List<Waiting> {
+  claim is_permutation(result, old waiting)
+  claim every i in 1..result.size { result[i - 1].choices.size <= result[i].choices.size }
+
+  waiting.sorted_by(
+    it => (it.choices.size, it.card.wishes.leaves.day_number(), it.card.asked_at.ms())
+  )
+}
+
+// Whether this visitor would have nothing left if the copy went to someone else.
+pub fn Waiting.depends_on(self, copy_id: Str) -> Bool {
+  @choices is [only] and only.best.id == copy_id and not only.has_spare
+}
