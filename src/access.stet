@@ -1,5 +1,7 @@
 // Who may see a visitor's card. Queries and mutations get cards from here, and main.stet claims
 // that they have no other way. What only librarians may do is in the exports that take `Staff`.
+import calls
+import time { Date }
 import server/backend { Staff, User }
 import server/private_rows
 import ./state { Card, State }
@@ -7,6 +9,7 @@ import ./state { Card, State }
 // Returns none if they have never asked for a book.
 pub fn own_card(db: State, user: User) -> Card? {
   claim if result is not none { db.cards.row(user.id)?.owner == user.id }
+  claim identical(result, db.card_of(user.id))
 
   stored = try db.cards.get(user.id)
   stored.read(private_rows.read_as(user.id))
@@ -14,6 +17,16 @@ pub fn own_card(db: State, user: User) -> Card? {
 
 // Only the server library can make a `Staff`, and only for a librarian.
 pub fn card_for_librarian(db: State, _: Staff, visitor_id: Str) -> Card? {
+  claim identical(result, db.card_of(visitor_id))
+
   stored = try db.cards.get(visitor_id)
   stored.read(private_rows.read_as(visitor_id))
+}
+
+pub fn open_card_for_librarian(db: State, staff: Staff, visitor_id: Str, today: Date) -> Card {
+  if card_for_librarian(db, staff, visitor_id) is some(card) and card.is_asking(today) {
+    return card
+  }
+
+  fail calls.not_found("That request is no longer open.")
 }

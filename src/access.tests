@@ -9,6 +9,7 @@ import ./calendar { march }
 import ./catalog { first_copy, hobbit }
 import ./loans { lend_until }
 import ./main { play }
+import ./offers { offer }
 import ./people { invited }
 import ./requests { a_week }
 
@@ -57,10 +58,12 @@ fn set_up_users(name: Str) -> Customer {
   wishes = Wishes { ..a_week, kinds: [:crime, :humor], note: "Umbrella of {name}" }
   user.send(Server.requests.ask(a_week))
   _ = user.send(Server.requests.change(Edit.of(a_week, wishes)))
+  spare_id = admin.send(Server.catalog.add(Details { ..hobbit, title: "Offered to {name}" }))
+  offer(admin, name, spare_id)
   Customer {
     people: [user],
     staff: [copy admin, copy clerk],  // They may see every user's data.
-    staff_only: ["/_calls/people/*", "/_calls/catalog/*", "/_calls/loans/*"],
+    staff_only: ["/_calls/people/*", "/_calls/catalog/*", "/_calls/loans/*", "/_calls/offers/*"],
     refused: [(signed_out, "/_calls/account/me"), (clerk, only_for_admins)],
     leavers: [(leaver, admin.new_call(Server.people.set_disabled(leaver_id, true)))],
   }

@@ -18,6 +18,10 @@ fn check_due(due: Date, now: Moment) {
 export mutation lend(_: Staff, edit db: State, now: Now, seen: Seen<ShownCopy>, due: Date) {
   saved = catalog.copy_as_seen(db, seen)
   if saved.loan is not none { fail calls.invalid("That copy is already out.") }
+  if db.is_on_offer(seen.value.id) {
+    fail calls.invalid("That copy is on offer to a visitor. Withdraw the offer before you lend it.")
+  }
+
   check_due(due, now)
   db.copies.put(seen.value.id, BookCopy {
     ..saved,

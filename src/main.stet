@@ -21,6 +21,7 @@ import ./state { database }
 claim never uses private_rows.read_as except [
   access.own_card,
   access.card_for_librarian,
+  state.State.add_to_change,
   state.State.rules,
 ]
 

@@ -50,6 +50,7 @@ export mutation ask(user: User, edit db: State, now: Now, wishes: Wishes) {
   check_departure(wishes.leaves, now)
   (declined, borrowed) = (earlier?.declined else [], earlier?.borrowed else [])
   db.put_card(user.id, Card { wishes, status: :open, asked_at: now, declined, borrowed })
+  db.offers.remove(user.id)
 }
 
 export mutation change(user: User, edit db: State, now: Now, change: Edit<Wishes>) -> Wishes {
@@ -64,4 +65,5 @@ export mutation cancel(user: User, edit db: State, now: Now, seen: Seen<Request>
   card = open_card(db, user, now)
   seen.check_unchanged(request_on(card))
   db.put_card(user.id, Card { ..card, status: :closed })
+  db.offers.remove(user.id)
 }

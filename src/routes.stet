@@ -1,11 +1,13 @@
 // The server's routes.
 import server/backend
 import server/http
+import server/jobs
 import ./account
 import ./account_mail
 import ./calendar
 import ./catalog
 import ./loans
+import ./offers
 import ./people
 import ./requests
 import ./reset
@@ -24,12 +26,16 @@ pub fn add(edit router: backend.Router) {
   calendar.add_routes(edit router)
   catalog.add_routes(edit router)
   loans.add_routes(edit router)
+  offers.add_routes(edit router)
   people.add_routes(edit router)
   requests.add_routes(edit router)
   reset.add_routes(edit router)
   backend.add_sign_out(edit router, database)
   router.background(() => account_mail.send_codes(database))
   router.background(() => account_mail.send_links(database))
+
+  // Like any change, this empty one lets spoiled offers lapse, and refreshes the open screens.
+  router.background(() => jobs.daily(database, "new day", calendar.library_zone, (_, _) => {}))
 }
 
 // Says who sent each request.

@@ -1,5 +1,7 @@
-// What the server saves, and the rules that it follows. Rows are held in memory, and each change is
-// synced to a log on disk before the reply is sent.
+// What the server saves. Rows are held in memory, and each change is synced to a log on disk before
+// the reply is sent.
+part rules
+
 import time { Date }
 import unicode
 import server/members
@@ -8,6 +10,7 @@ import server/saved_state
 import server/store
 import ../share/books { Details }
 import ../share/reading { Wishes }
+import ./calendar
 import ./roles { Role }
 
 // A form shows the message that follows each `where`.
@@ -79,17 +82,73 @@ pub fn Card.suits(self, book_id: Str, book: Details, start: Date) -> Bool {
     and not @declined.has(book_id)
 }
 
+// An offer that's withdrawn or has lapsed is kept until the next, to tell its visitor what
+// happened.
+pub type OfferStatus = offered | taken | withdrawn | lapsed
+
+pub data Offer { id: Text, book_id: Text, copy_id: Text, librarian_id: Text, status: OfferStatus }
+
+pub fn Offer.is_open(self) -> Bool { @status is :offered | :taken }
+
+pub data OfferIndexes { held_copy: store.Index<Text> }
+
+pub OfferIndexes is store.Indexes<Text, Offer> {
+  fn add_keys(edit self, _visitor_id: Text, offer: Offer) {
+    if offer.is_open() { @held_copy.add_unique(offer.copy_id) }
+  }
+}
+
 pub type State {
   pub names: store.Table<Text, UserName> = store.Table(),  // by user id
   pub books: store.Table<Text, Book, store.InMemory, BookIndexes> = store.Table(),
   pub copies: store.Table<Text, BookCopy, store.InMemory, CopyIndexes> = store.Table(),
-  pub cards: store.Table<Text, Private<Card>> = store.Table(),  // by user id
+  pub cards: store.Table<Text, Private<Card>> = store.Table(),                         // by user id
+  pub offers: store.Table<Text, Offer, store.InMemory, OfferIndexes> = store.Table(),  // by visitor
 }
 
 pub State is store.Tables
 
+// What's inside a visitor's card, for proofs.
+pub spec fn State.card_of(self, visitor_id: Str) -> Card? {
+  opened(@cards.row(visitor_id), private_rows.read_as(visitor_id))
+}
+
 pub fn State.put_card(edit self, visitor_id: Str, take card: Card) {
+  claim identical(@card_of(visitor_id), some(old card))
+
   @cards.put(visitor_id, Private(visitor_id, card))
+}
+
+pub fn State.details_of(self, book_id: Str) -> Details {
+  @books.get(book_id)?.details else panic("a book is never forgotten")
+}
+
+pub fn State.is_on_offer(self, copy_id: Str) -> Bool {
+  @offers.count_by(it => it.held_copy, copy_id) > 0
+}
+
+// Whether this offer is still right for the visitor who has this card.
+pub fn State.is_sound(self, offer: Offer, card: Card, today: Date) -> Bool {
+  claim result
+    == (card.status is :open
+      and @books.row(offer.book_id) is some(book)
+      and @copies.row(offer.copy_id) is some(offered)
+      and offered.book_id == offer.book_id
+      and card.suits(offer.book_id, book.details, reading.first_day(offered.loan?.due, today)))
+
+  book = @books.get(offer.book_id) else return false
+  offered = @copies.get(offer.copy_id) else return false
+  start = reading.first_day(offered.loan?.due, today)
+  card.status is :open
+    and offered.book_id == offer.book_id
+    and card.suits(offer.book_id, book.details, start)
+}
+
+// The visitor's offer, if it can still be acted on. This doesn't count on the change at midnight,
+// which may be late.
+pub fn State.standing_offer(self, visitor_id: Str, card: Card, today: Date) -> Offer? {
+  offer = try @offers.get(visitor_id)
+  if offer.is_open() and @is_sound(offer, card, today) { offer } else { none }
 }
 
 pub const database = saved_state.Database<State>.new()
@@ -103,43 +162,4 @@ pub const store_options: saved_state.Options = saved_state.Options {
     // the rest, so say that in your README.
     top_role: Role.admin.rank(),
   },
-}
-
-pub State is saved_state.Stored {
-  keeps_members = true
-  keeps_jobs = true
-  staff_role = Role.staff.rank()  // The lowest rank for an export that takes `Staff`.
-
-  // This runs after every change, whichever mutation, job or sign-up made it. If a rule is broken,
-  // nothing is saved.
-  fn rules(before: State, after: State, edit tx: saved_state.Tx) {
-    State { names, books, copies, cards } = after
-    is_librarian = tx.role >= Role.staff.rank()
-
-    only_own_name = names.all_changes(before.names, (user_id, _, _) => user_id == tx.user_id)
-    tx.guard_rule("only a librarian sets someone else's name", only_own_name or is_librarian)
-
-    same_catalog = books.all_changes(before.books, (_, _, _) => false)
-      and copies.all_changes(before.copies, (_, _, _) => false)
-    kept_catalog =
-      tx.keeps_rule("only a librarian changes the catalog", same_catalog or is_librarian)
-    proved require kept_catalog
-
-    books_stay = books.all_changes(before.books, (_, _, book) => book is not none)
-    kept_books = tx.keeps_rule("a book is never forgotten", books_stay)
-    proved require kept_books
-
-    only_own_wishes = cards.all_changes(before.cards, (visitor_id, old_card, new_card) => {
-      reader = private_rows.read_as(visitor_id)
-      visitor_id == tx.user_id
-        or (is_librarian and opened(old_card, reader)?.wishes == opened(new_card, reader)?.wishes)
-    })
-
-    kept_wishes = tx.keeps_rule("only a visitor says what they want", only_own_wishes)
-    proved require kept_wishes
-  }
-}
-
-fn opened(stored: Private<Card>?, reader: private_rows.Reader) -> Card? {
-  (try stored).read(reader)
 }

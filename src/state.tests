@@ -16,11 +16,21 @@ const anns_card = Card {
   asked_at: Moment.epoch(),
 }
 
+fn offer_of(copy_id: Str, status: OfferStatus = :offered) -> Offer {
+  Offer { id: "an offer", book_id: "solaris", copy_id, librarian_id: "lia", status }
+}
+
+// It's March 1. Three visitors have just enough time for Solaris. Ann has been offered its first
+// copy, and Di has declined it.
 fn sample_state() -> State {
   var sample = State {}
   sample.books.insert("solaris", Book { details: solaris })
   sample.copies.insert("first", BookCopy { book_id: "solaris", number: 1 })
+  sample.copies.insert("second", BookCopy { book_id: "solaris", number: 2 })
   sample.put_card("ann", anns_card)
+  sample.put_card("bo", anns_card)
+  sample.put_card("di", Card { ..anns_card, declined: ["solaris"] })
+  sample.offers.insert("ann", offer_of("first"))
   sample
 }
 
@@ -29,7 +39,7 @@ fn sample_state() -> State {
 fn is_allowed(user_id: Str, make_edit: fn(edit State)) -> Bool {
   before = sample_state()
   role = if user_id == "lia" { Role.staff } else { Role.member }
-  var after = copy before, tx = saved_state.fake_tx(user_id, Moment.epoch(), role.rank())
+  var after = copy before, tx = saved_state.fake_tx(user_id, march(1).start_of_day(), role.rank())
   make_edit(edit after)
   saved_state.run_rules(before, after, edit tx)
   tx.broken_rule is none
@@ -45,11 +55,14 @@ test "only a librarian changes the catalog" {
   retitled = Book { details: Details { ..solaris, title: "Eden" } }
   expect is_allowed(user_id, db => db.books.put(each("solaris", "eden"), retitled))
     == (user_id == "lia")
-  expect is_allowed(user_id, db => db.copies.remove("first")) == (user_id == "lia")
+  expect is_allowed(user_id, db => db.copies.remove("second")) == (user_id == "lia")
 }
 
 test "a book is never forgotten" {
-  expect not is_allowed("lia", db => db.books.remove("solaris"))
+  expect not is_allowed("lia", db => {
+    db.offers.remove("ann")
+    db.books.remove("solaris")
+  })
 }
 
 test "only a visitor says what they want" {
@@ -59,8 +72,52 @@ test "only a visitor says what they want" {
   expect not is_allowed(each("ann", "lia"), db => db.put_card("cy", faster))
 
   closed = Card { ..anns_card, status: :closed }
-  expect is_allowed("lia", db => db.put_card("ann", closed))
-  expect not is_allowed("bo", db => db.put_card("ann", closed))
+  expect is_allowed("lia", db => db.put_card("bo", closed))
+  expect not is_allowed("ann", db => db.put_card("bo", closed))
+}
+
+test "a decline is never forgotten" {
+  expect is_allowed("di", db => db.put_card("di", Card {
+    ..anns_card,
+    declined: ["solaris", "eden"],
+  }))
+
+  expect not is_allowed(each("di", "lia"), db => db.put_card("di", anns_card))
+  expect not is_allowed("di", db => db.cards.remove("di"))
+}
+
+test "only a librarian offers a book, and only its visitor takes it" {
+  user_id = each("ann", "bo", "lia")
+  expect is_allowed(user_id, db => db.offers.put("bo", offer_of("second"))) == (user_id == "lia")
+  expect is_allowed(user_id, db => db.offers.put("ann", offer_of("first", :taken)))
+    == (user_id == "ann")
+  expect not is_allowed(user_id, db => db.offers.put("bo", offer_of("second", :taken)))
+  expect is_allowed(user_id, db => db.offers.remove("ann")) == (user_id != "bo")
+}
+
+test "a copy that's on offer isn't offered or lent to anyone else" {
+  expect not is_allowed("lia", db => db.offers.put("bo", offer_of("first")))
+  loan = Loan { borrower_id: each(none, some("bo")), since: Moment.epoch(), due: march(1) }
+  expect is_allowed("lia", db => _ = db.copies.update("second", it => { it.loan = loan }))
+  expect not is_allowed("lia", db => _ = db.copies.update("first", it => { it.loan = loan }))
+}
+
+// A spoiled offer lapses before the rules see it, so this tries the test that both of them use.
+fn may_stay(visitor_id: Str, make_edit: fn(edit State)) -> Bool {
+  var after = sample_state()
+  make_edit(edit after)
+  after.offer_may_stay(private_rows.read_as(visitor_id), march(1))
+}
+
+test "every open offer suits its visitor today" {
+  visitor_id = each("bo", "di", "nobody")
+  expect may_stay(visitor_id, db => db.offers.put(visitor_id, offer_of("second")))
+    == (visitor_id == "bo")
+  expect not may_stay("ann", db => db.copies.remove("first"))
+  expect not may_stay("ann", db => db.put_card("ann", Card { ..anns_card, status: :closed }))
+
+  spoiled = each(Details { ..solaris, pages: 201 }, Details { ..solaris, language: :czech })
+  expect not may_stay("ann", db => db.books.put("solaris", Book { details: spoiled }))
 }
 
 expect identity(Details { ..solaris, title: " SOLA ris\u{a0}", pages: 9 }) == identity(solaris)

@@ -1,0 +1,51 @@
+// A librarian's side of an offer.
+import calls
+import server/backend { Staff, Tx }
+import ./access
+import ./calendar
+import ./matching { Obstacle, Stock }
+import ./shelves
+import ./state { Offer, State }
+
+table refusal(obstacle: Obstacle) -> Str {
+  :other_language => "That book isn't in one of their languages."
+  :declined       => "They have declined that book."
+  :borrowed       => "They have borrowed that book before."
+  :too_long       => "They can't finish that book before they leave."
+  :on_offer       => "That copy is on offer to another visitor."
+  :overdue        => "That copy is overdue. Check it in or give it a new date first."
+  :back_too_late  => "That copy won't be back in time for them to finish it."
+}
+
+// The librarian's screen may be out of date, so everything is tested again here.
+export mutation make(staff: Staff, edit db: State, edit tx: Tx, visitor_id: Text, copy_id: Text) {
+  today = calendar.today(tx.now)
+  card = access.open_card_for_librarian(db, staff, visitor_id, today)
+  if db.standing_offer(visitor_id, card, today) is not none {
+    fail calls.invalid("They already have an offer.")
+  }
+
+  saved = db.copies.get(copy_id) else fail calls.not_found("That copy has been removed.")
+  book_id = saved.book_id
+  stock = Stock {
+    book_id,
+    book: db.details_of(book_id),
+    copies: [shelves.stock_copy(db, copy_id, saved)],
+  }
+
+  if matching.obstacle(card, stock, today) is some(obstacle) {
+    fail calls.invalid(refusal(obstacle))
+  }
+
+  offer = Offer { id: tx.new_id(), book_id, copy_id, librarian_id: staff.id, status: :offered }
+  db.offers.put(visitor_id, offer)
+}
+
+// This puts the request back in the queue, and doesn't count as a decline.
+export mutation withdraw(_: Staff, edit db: State, visitor_id: Text, offer_id: Text) {
+  if db.offers.get(visitor_id) is some(offer) and offer.id == offer_id and offer.is_open() {
+    return db.offers.put(visitor_id, Offer { ..offer, status: :withdrawn })
+  }
+
+  fail calls.invalid("That offer has already ended.")
+}

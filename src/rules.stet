@@ -1,0 +1,118 @@
+// What every change to the State has to follow, whichever mutation, job or sign-up made it.
+part of state
+
+pub State is saved_state.Stored {
+  keeps_members = true
+  keeps_jobs = true
+  staff_role = Role.staff.rank()  // The lowest rank for an export that takes `Staff`.
+
+  // A later return, a longer book, a slower pace or a new day can each spoil an offer. So no
+  // mutation has to think of that, and every change ends by letting such offers lapse.
+  fn add_to_change(_before: State, edit after: State, edit tx: saved_state.Tx) {
+    today = calendar.today(tx.now)
+    visitor_ids = after.offers.all().keys()
+    for done, visitor_id in visitor_ids {
+      invariant every id: Text {
+        visitor_ids[done..].has(id) or after.offer_may_stay(private_rows.read_as(id), today)
+      }
+
+      if after.offer_may_stay(private_rows.read_as(visitor_id), today) { continue }
+      offer = after.offers.get(visitor_id) else continue
+      after.offers.put(visitor_id, Offer { ..offer, status: :lapsed })
+    }
+  }
+
+  // If a rule is broken, nothing is saved.
+  fn rules(before: State, after: State, edit tx: saved_state.Tx) {
+    State { names, books, copies, cards, offers } = after
+    is_librarian = tx.role >= Role.staff.rank()
+
+    only_own_name = names.all_changes(before.names, (user_id, _, _) => user_id == tx.user_id)
+    tx.guard_rule("only a librarian sets someone else's name", only_own_name or is_librarian)
+
+    same_catalog = books.all_changes(before.books, (_, _, _) => false)
+      and copies.all_changes(before.copies, (_, _, _) => false)
+    kept_catalog =
+      tx.keeps_rule("only a librarian changes the catalog", same_catalog or is_librarian)
+    proved require kept_catalog
+
+    books_stay = books.all_changes(before.books, (_, _, book) => book is not none)
+    kept_books = tx.keeps_rule("a book is never forgotten", books_stay)
+    proved require kept_books
+
+    only_own_wishes = cards.all_changes(before.cards, (visitor_id, old_card, new_card) => {
+      reader = private_rows.read_as(visitor_id)
+      visitor_id == tx.user_id
+        or (is_librarian and opened(old_card, reader)?.wishes == opened(new_card, reader)?.wishes)
+    })
+
+    kept_wishes = tx.keeps_rule("only a visitor says what they want", only_own_wishes)
+    proved require kept_wishes
+
+    declines_stay = cards.all_changes(before.cards, (visitor_id, old_card, new_card) => {
+      reader = private_rows.read_as(visitor_id)
+      earlier = opened(old_card, reader) else return true
+      opened(new_card, reader) is some(card) and card.declined.starts_with(earlier.declined)
+    })
+
+    kept_declines = tx.keeps_rule("a decline is never forgotten", declines_stay)
+    proved require kept_declines
+
+    right_people = offers.all_changes(before.offers, (visitor_id, old_offer, new_offer) => {
+      offer = new_offer else return is_librarian or visitor_id == tx.user_id
+      match offer.status {
+        :offered | :withdrawn => is_librarian
+        :taken => visitor_id == tx.user_id and old_offer == Offer { ..offer, status: :offered }
+        :lapsed => true
+      }
+    })
+
+    kept_people =
+      tx.keeps_rule("only a librarian offers a book, and only its visitor takes it", right_people)
+    proved require kept_people
+
+    today = calendar.today(tx.now)
+    offers_suit =
+      offers.all().keys().all(id => after.offer_may_stay(private_rows.read_as(id), today))
+    kept_suitable = tx.keeps_rule("every open offer suits its visitor today", offers_suit)
+    proved require kept_suitable
+
+    // The index of held copies is unique too, which stops two offers that are made in one change.
+    one_visitor_each = offers.all_changes(before.offers, (_, old_offer, new_offer) => {
+      offer = new_offer else return true
+      was_theirs =
+        old_offer is some(earlier) and earlier.is_open() and earlier.copy_id == offer.copy_id
+      not offer.is_open() or was_theirs or not before.is_on_offer(offer.copy_id)
+    })
+
+    kept_one_visitor =
+      tx.keeps_rule("a copy that's on offer isn't offered to anyone else", one_visitor_each)
+    proved require kept_one_visitor
+
+    lent_as_promised = copies.all_changes(before.copies, (id, old_copy, new_copy) => {
+      if old_copy is none { return true }
+      loan = new_copy?.loan else return true
+      old_copy?.loan is not none
+        or not before.is_on_offer(id)
+        or (loan.borrower_id is some(borrower_id)
+          and before.offers.get(borrower_id) is some(offer)
+          and offer.status is :taken
+          and offer.copy_id == id)
+    })
+
+    kept_promise =
+      tx.keeps_rule("a copy that's on offer isn't lent to anyone else", lent_as_promised)
+    proved require kept_promise
+  }
+}
+
+fn opened(stored: Private<Card>?, reader: private_rows.Reader) -> Card? {
+  (try stored).read(reader)
+}
+
+// Tests the offer of the visitor whom `reader` is for, if they have one that's open.
+fn State.offer_may_stay(self, reader: private_rows.Reader, today: Date) -> Bool {
+  offer = @offers.get(reader.owner) else return true
+  if not offer.is_open() { return true }
+  opened(@cards.get(reader.owner), reader) is some(card) and @is_sound(offer, card, today)
+}
