@@ -1,17 +1,16 @@
 import calls { Edit, Seen }
 import server/access_test { Customer }
-import server/scenarios { anonymous }
+import server/scenarios { TestClient, anonymous }
 import server/two_worlds
-import ../share/books { Details }
 import ../share/reading { Wishes }
 import ./account { joined, signed_in }
+import ./answers { offer_to, say_no, say_yes }
 import ./calendar { march }
-import ./catalog { first_copy, hobbit }
 import ./loans { lend_until }
 import ./main { play }
-import ./offers { offer }
-import ./people { invited }
-import ./requests { a_week }
+import ./offers { offer, shelve }
+import ./people { id_of, invited }
+import ./requests { a_week, asking, queued }
 
 // This fails if a user can see or change what's another's, or use what's only for staff. It finds
 // each export by itself.
@@ -23,9 +22,8 @@ test "each route keeps users apart" with scenarios {
   ])
 }
 
-// The test above lets a `:shared` route send anything. This one plays a scene twice, changing only
-// a secret, and fails if any route then sends an outsider something different. Copy it for each
-// thing that your app hides, such as a private title or a bid.
+// The next two tests play a scene twice, changing only a secret, and fail if any route then sends
+// an outsider something different.
 test "only staff can tell what a member's email address is" with scenarios {
   set_time_limit(5m)
   two_worlds.run(play, worlds => {
@@ -36,6 +34,34 @@ test "only staff can tell what a member's email address is" with scenarios {
       () => admin.post_call(Server.people.invite("Ann", "ann@example.com", :member)),
       () => admin.post_call(Server.people.invite("Ann", "amy@example.com", :member)),
     )
+  })
+}
+
+test "a visitor can't tell what another has asked for, or declined" with scenarios {
+  set_time_limit(5m)
+  two_worlds.run(play, worlds => {
+    (desk, ann, bo) = (signed_in("admin"), asking("ann"), asking("bo"))
+    offer(desk, "bo", shelve(desk, "Dracula"))
+    offer(desk, "ann", shelve(desk, "Emma"))
+    anns_offer = offer_to(ann)
+    desk.send(Server.offers.withdraw(id_of(desk, "ann"), anns_offer.id))
+    secret = Wishes {
+      languages: [:german],
+      kinds: [:romance],
+      pace: 9,
+      leaves: march(3),
+      note: "Room 12",
+    }
+
+    _ = worlds.secretly(owner: ann, outsiders: [bo, anonymous()], () => {
+      ann.send(Server.answers.decline(anns_offer.id))
+      ann.post_call(Server.requests.change(Edit.of(a_week, secret)))
+    })
+
+    say_yes(bo)
+    say_no(bo)
+    _ = bo.send(Server.requests.change(Edit.of(a_week, secret)))
+    bo.send(Server.requests.cancel(Seen.of(queued(bo).request)))
   })
 }
 
@@ -52,14 +78,7 @@ fn set_up_users(name: Str) -> Customer {
   expect signed_out.post("/_calls/sign_out", "").status() == 204
   ((clerk, _), (leaver, leaver_id)) =
     (invited("clerk-{name}", :staff), invited("left-{name}", :staff))
-  book_id = admin.send(Server.catalog.add(Details { ..hobbit, title: "Lent by {name}" }))
-  lend_until(admin, book_id, march(5))
-  admin.send(Server.loans.move_due(Seen.of(first_copy(admin, book_id)), march(6)))
-  wishes = Wishes { ..a_week, kinds: [:crime, :humor], note: "Umbrella of {name}" }
-  user.send(Server.requests.ask(a_week))
-  _ = user.send(Server.requests.change(Edit.of(a_week, wishes)))
-  spare_id = admin.send(Server.catalog.add(Details { ..hobbit, title: "Offered to {name}" }))
-  offer(admin, name, spare_id)
+  use_the_library(admin, user, name)
   Customer {
     people: [user],
     staff: [copy admin, copy clerk],  // They may see every user's data.
@@ -67,4 +86,16 @@ fn set_up_users(name: Str) -> Customer {
     refused: [(signed_out, "/_calls/account/me"), (clerk, only_for_admins)],
     leavers: [(leaver, admin.new_call(Server.people.set_disabled(leaver_id, true)))],
   }
+}
+
+// Gives the test a request that works for each export.
+fn use_the_library(desk: TestClient, visitor: TestClient, name: Str) {
+  wishes = Wishes { ..a_week, kinds: [:crime, :humor], note: "Umbrella of {name}" }
+  visitor.send(Server.requests.ask(a_week))
+  _ = visitor.send(Server.requests.change(Edit.of(a_week, wishes)))
+
+  // Every visitor may see what's in the catalog, so these titles leave out the name.
+  lent_id = shelve(desk, "Lent {name.size}")
+  lend_until(desk, lent_id, march(5))
+  offer(desk, name, shelve(desk, "Offered {name.size}"))
 }

@@ -65,6 +65,19 @@ pub fn choices(card: Card, shelves: [Stock], today: Date) -> List<Choice> {
   shelves.filter_map(stock => choice_from(card, stock, today))
 }
 
+// Puts favorite kinds first, and then whatever can be started sooner.
+pub fn best_first(found: [Choice], card: Card, today: Date) -> List<Choice> {
+  claim is_permutation(result, found)
+
+  found.sorted_by(
+    it => (
+      not card.wishes.kinds.has(it.book.kind),
+      first_day(it.best.due, today).day_number(),
+      it.book.title[..],
+    )
+  )
+}
+
 // ## Why not
 
 pub type Obstacle =

@@ -1,11 +1,14 @@
 // A librarian's side of an offer.
 import calls
-import server/backend { Staff, Tx }
+import server/backend { Now, Staff, Tx }
+import ../share/reading
 import ./access
 import ./calendar
 import ./matching { Obstacle, Stock }
 import ./shelves
-import ./state { Offer, State }
+import ./state { BookCopy, Loan, Offer, State }
+
+const offer_has_ended = "That offer has already ended."
 
 table refusal(obstacle: Obstacle) -> Str {
   :other_language => "That book isn't in one of their languages."
@@ -47,5 +50,39 @@ export mutation withdraw(_: Staff, edit db: State, visitor_id: Text, offer_id: T
     return db.offers.put(visitor_id, Offer { ..offer, status: :withdrawn })
   }
 
-  fail calls.invalid("That offer has already ended.")
+  fail calls.invalid(offer_has_ended)
+}
+
+// Lends a visitor the copy that they've taken. It's due on the morning after they should finish it.
+export mutation hand_over(
+  staff: Staff,
+  edit db: State,
+  now: Now,
+  visitor_id: Text,
+  offer_id: Text,
+) {
+  today = calendar.today(now)
+  var card = access.open_card_for_librarian(db, staff, visitor_id, today)
+  offer = db.standing_offer(visitor_id, card, today) else fail calls.invalid(offer_has_ended)
+  if offer.id != offer_id { fail calls.invalid(offer_has_ended) }
+  if offer.status is not :taken {
+    fail calls.invalid("They haven't said that they'll take it yet.")
+  }
+
+  saved = db.copies.get(offer.copy_id) else panic("a standing offer has a copy")
+  if saved.loan is not none {
+    fail calls.invalid("That copy is still out. Check it in first.")
+  }
+
+  days = reading.days_to_read(db.details_of(offer.book_id).pages, card.wishes.pace)
+  due = today.plus_days(days) else panic("that's no later than they leave")
+  db.copies.put(offer.copy_id, BookCopy {
+    ..saved,
+    loan: Loan { borrower_id: visitor_id, since: now, due },
+  })
+
+  card.status = :closed
+  card.borrowed.push(offer.book_id)
+  db.put_card(visitor_id, card)
+  db.offers.remove(visitor_id)
 }

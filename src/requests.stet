@@ -2,16 +2,34 @@
 import calls { Edit, Seen }
 import time { Date }
 import server/backend { Now, User }
+import ../share/books { Details }
 import ../share/reading { Wishes }
 import ./access
+import ./answers { ShownOffer }
 import ./calendar
+import ./matching
+import ./shelves
 import ./state { Card, State }
 
 // The page passes this back to cancel, so that a late call can't cancel a newer request.
 pub data Request { asked_at: Moment, wishes: Wishes }
 
+// A book that the visitor could still finish. `due` is none for one that's on the shelf.
+pub data Possibility { key id: Text, book: Details, due: Date? }
+
+// An offer that ended before the visitor had the book.
+pub data Setback { title: Text, was_withdrawn: Bool }
+
+pub data Queued { request: Request, possibilities: List<Possibility>, setback: Setback? }
+pub data Offered { request: Request, offer: ShownOffer }
+pub data Reading { book: Details, due: Date }
+
 // Where a visitor stands. `last_wishes` saves them typing it all again.
-pub type Stage = not_asking(last_wishes: Wishes?) | waiting(Request)
+pub type Stage =
+  | not_asking(last_wishes: Wishes?)
+  | queued(Queued)
+  | offered(Offered)
+  | reading(Reading)
 
 pub data MyBook { today: Date, stage: Stage }
 
@@ -21,9 +39,32 @@ export query mine(user: User, db: State, now: Now) -> MyBook {
 }
 
 fn stage_of(db: State, user: User, today: Date) -> Stage {
+  if book_in_hand(db, user) is some(in_hand) { return :reading(in_hand) }
   card = access.own_card(db, user) else return :not_asking(none)
   if not card.is_asking(today) { return :not_asking(card.wishes) }
-  :waiting(request_on(card))
+
+  request = request_on(card)
+  if db.standing_offer(user.id, card, today) is some(offer) {
+    return :offered(Offered { request, offer: answers.shown(db, offer) })
+  }
+
+  setback = db.offers.get(user.id).map(ended => Setback {
+    title: db.details_of(ended.book_id).title,
+    was_withdrawn: ended.status is :withdrawn,
+  })
+
+  :queued(Queued { request, possibilities: possibilities(db, card, today), setback })
+}
+
+fn book_in_hand(db: State, user: User) -> Reading? {
+  lent = db.copies.all_with_key(it => it.borrower, user.id).values()
+  held = try lent.first()
+  Reading { book: db.details_of(held.book_id), due: try held.loan?.due }
+}
+
+fn possibilities(db: State, card: Card, today: Date) -> List<Possibility> {
+  found = matching.best_first(matching.choices(card, shelves.stock(db), today), card, today)
+  found.map(choice => Possibility { id: choice.book_id, book: choice.book, due: choice.best.due })
 }
 
 fn request_on(card: Card) -> Request { Request { asked_at: card.asked_at, wishes: card.wishes } }
@@ -42,6 +83,10 @@ fn check_departure(leaves: Date, now: Moment) {
 }
 
 export mutation ask(user: User, edit db: State, now: Now, wishes: Wishes) {
+  if book_in_hand(db, user) is some(in_hand) {
+    fail calls.invalid("Bring “{in_hand.book.title}” back first, and then ask for your next book.")
+  }
+
   earlier = access.own_card(db, user)
   if earlier is some(card) and card.is_asking(calendar.today(now)) {
     fail calls.invalid("You've already asked for a book. You can change that request.")

@@ -18,9 +18,9 @@ pub fn asking(name: Str, wishes: Wishes = a_week) -> TestClient {
 
 pub fn stage(visitor: TestClient) -> Stage { visitor.send(Server.requests.mine()).stage }
 
-pub fn request_of(visitor: TestClient) -> Request {
-  :waiting(request) = stage(visitor) else panic("they have no open request")
-  request
+pub fn queued(visitor: TestClient) -> Queued {
+  :queued(in_queue) = stage(visitor) else panic("they aren't in the queue")
+  in_queue
 }
 
 test "a departure has to be from tomorrow to a year away" {
@@ -56,7 +56,7 @@ test "a visitor has one request, and a late cancel doesn't end their next" {
   play(() => {
     ann = asking("ann")
     expect ann.send(Server.requests.ask(a_week)) fails e and e.message.contains("already asked")
-    canceling = Server.requests.cancel(Seen.of(request_of(ann)))
+    canceling = Server.requests.cancel(Seen.of(queued(ann).request))
     ann.send(canceling)
     expect ann.send(canceling) fails e and e.message == "You have no open request."
 
@@ -70,7 +70,7 @@ test "a request ends at midnight in Bulgaria, as the day of departure begins" {
   play(() => {
     ann = asking("ann", Wishes { ..a_week, leaves: march(2) })
     wait(12h + 50m)
-    expect stage(ann) is :waiting(_)
+    expect stage(ann) is :queued(_)
     wait(15m)
     expect stage(ann) is :not_asking(_)
     ann.send(Server.requests.ask(a_week))

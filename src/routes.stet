@@ -4,6 +4,7 @@ import server/http
 import server/jobs
 import ./account
 import ./account_mail
+import ./answers
 import ./calendar
 import ./catalog
 import ./loans
@@ -23,6 +24,7 @@ pub fn config() -> http.Config {
 // A file's add_routes serves its queries and mutations.
 pub fn add(edit router: backend.Router) {
   account.add_routes(edit router)
+  answers.add_routes(edit router)
   calendar.add_routes(edit router)
   catalog.add_routes(edit router)
   loans.add_routes(edit router)

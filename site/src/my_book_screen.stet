@@ -3,7 +3,7 @@ import calls
 import time { Date }
 import widgets/dialog
 import ../../share/reading { Wishes }
-import ../../src/requests { Request }
+import ../../src/requests { Offered, Queued, Request }
 import ./layout { Shell }
 import ./wish_summary { WishSummary }
 import ./wishes_form { AskForm, ChangeForm }
@@ -14,13 +14,14 @@ view MyBookScreen() at "/" in Shell {
   <div class="my-book stack">
     match @mine.stage {
       :not_asking(last_wishes) => <Asking last_wishes={last_wishes} today={@mine.today}/>
-      :waiting(request) => {
+      :queued(Queued { request, .. }) | :offered(Offered { request, .. }) => {
         <hgroup>
           <h1>"A librarian is choosing for you"</h1>
           <p>"Their suggestion will appear here. Go and enjoy the sea."</p>
         </hgroup>
         <MyRequest request={request} today={@mine.today}/>
       }
+      :reading(in_hand) => <h1>"Enjoy {in_hand.book.title}"</h1>
     }
   </div>
 }

@@ -1,0 +1,48 @@
+// A visitor's side of an offer.
+import calls { Seen }
+import time { Date }
+import server/backend { Now, User }
+import ../share/books { Details }
+import ./access
+import ./account
+import ./calendar
+import ./state { Card, Offer, State }
+
+// The page passes this back to take a book, so that nobody agrees to a wait that they weren't
+// shown. `due` is none for a copy that's on the shelf.
+pub data ShownOffer { key id: Text, book: Details, due: Date?, librarian: Text, is_taken: Bool }
+
+pub fn shown(db: State, offer: Offer) -> ShownOffer {
+  ShownOffer {
+    id: offer.id,
+    book: db.details_of(offer.book_id),
+    due: db.copies.get(offer.copy_id)?.loan?.due,
+    librarian: account.name_of(db, offer.librarian_id),
+    is_taken: offer.status is :taken,
+  }
+}
+
+const offer_has_ended = "That book is no longer on offer to you."
+
+export mutation accept(user: User, edit db: State, now: Now, seen: Seen<ShownOffer>) {
+  card = access.own_card(db, user) else fail calls.invalid(offer_has_ended)
+  offer =
+    db.standing_offer(user.id, card, calendar.today(now)) else fail calls.invalid(offer_has_ended)
+  if offer.id != seen.value.id { fail calls.invalid(offer_has_ended) }
+  if offer.status is :taken { return }
+
+  seen.check_unchanged(shown(db, offer))
+  db.offers.put(user.id, Offer { ..offer, status: :taken })
+}
+
+// The request goes back in the queue. A decline counts even if the offer has just lapsed or been
+// withdrawn, since the visitor has still said no to that book.
+export mutation decline(user: User, edit db: State, offer_id: Text) {
+  var card = access.own_card(db, user) else fail calls.invalid(offer_has_ended)
+  offer = db.offers.get(user.id) else fail calls.invalid(offer_has_ended)
+  if offer.id != offer_id { fail calls.invalid(offer_has_ended) }
+
+  card.declined.push(offer.book_id)
+  db.put_card(user.id, card)
+  db.offers.remove(user.id)
+}

@@ -1,0 +1,140 @@
+import calls { Seen }
+import server/scenarios { TestClient, kill, start, wait }
+import ../share/reading { Wishes }
+import ./account { signed_in }
+import ./calendar { march }
+import ./catalog { first_copy, hobbit }
+import ./loans { lend_until }
+import ./main { play }
+import ./offers { offer, shelve }
+import ./people { id_of }
+import ./requests { a_week, asking, queued, stage }
+
+with scenarios
+
+pub fn offer_to(visitor: TestClient) -> ShownOffer {
+  :offered(offered) = stage(visitor) else panic("they have no offer")
+  offered.offer
+}
+
+pub fn say_yes(visitor: TestClient) {
+  visitor.send(Server.answers.accept(Seen.of(offer_to(visitor))))
+}
+
+pub fn say_no(visitor: TestClient) { visitor.send(Server.answers.decline(offer_to(visitor).id)) }
+
+fn titles_for(visitor: TestClient) -> List<Text> {
+  queued(visitor).possibilities.map(it => it.book.title)
+}
+
+test "a declined book stays declined, through new copies, a new request and a restart" {
+  play(() => {
+    (desk, ann) = (signed_in("admin"), asking("ann"))
+    (book_id, _) = (desk.send(Server.catalog.add(hobbit)), shelve(desk, "Emma"))
+    offer(desk, "ann", book_id)
+    say_no(ann)
+    expect titles_for(ann) == ["Emma"]
+
+    desk.send(Server.catalog.remove_copy(Seen.of(first_copy(desk, book_id))))
+    again_id = shelve(desk, "THE HOBBIT")
+    ann.send(Server.requests.cancel(Seen.of(queued(ann).request)))
+    kill()
+    start([])
+    ann.send(Server.requests.ask(a_week))
+    expect titles_for(ann) == ["Emma"]
+    expect offer(desk, "ann", again_id) fails e and e.message == "They have declined that book."
+    expect titles_for(asking("bo")) == ["Emma", "THE HOBBIT"]
+  })
+}
+
+test "an answer to one offer does nothing to another, or to someone else's" {
+  play(() => {
+    (desk, ann, bo) = (signed_in("admin"), asking("ann"), asking("bo"))
+    offer(desk, "ann", shelve(desk, "Emma"))
+    first = offer_to(ann)
+    desk.send(Server.offers.withdraw(id_of(desk, "ann"), first.id))
+    offer(desk, "ann", shelve(desk, "Dracula"))
+    second = offer_to(ann)
+
+    (visitor, seen) = each((copy ann, copy first), (copy bo, copy second), (copy desk, copy second))
+    expect visitor.send(Server.answers.accept(Seen.of(seen))) fails e
+      and e.message == offer_has_ended
+    expect visitor.send(Server.answers.decline(seen.id)) fails e and e.message == offer_has_ended
+    expect desk.send(Server.offers.withdraw(id_of(desk, "ann"), first.id)) fails _
+    expect offer_to(ann) == second
+  })
+}
+
+test "a withdrawn book is still a choice, unless the visitor was declining it just then" {
+  play(() => {
+    (desk, ann) = (signed_in("admin"), asking("ann"))
+    offer(desk, "ann", shelve(desk, "Emma"))
+    id = offer_to(ann).id
+    desk.send(Server.offers.withdraw(id_of(desk, "ann"), id))
+    expect titles_for(ann) == ["Emma"]
+    ann.send(Server.answers.decline(id))
+    expect titles_for(ann).is_empty()
+  })
+}
+
+test "a book can't be taken once there's no time left for it, even if the server was down" {
+  play(() => {
+    (desk, ann) = (signed_in("admin"), asking("ann"))
+    offer(desk, "ann", shelve(desk, "Emma", 350))
+    seen = offer_to(ann)
+    kill()
+    wait(24h)
+    start([])
+    expect ann.send(Server.answers.accept(Seen.of(seen))) fails e and e.message == offer_has_ended
+    expect queued(ann).setback?.title == "Emma"
+  })
+}
+
+test "nobody takes a book without seeing that its return has slipped" {
+  play(() => {
+    (desk, ann) = (signed_in("admin"), asking("ann"))
+    book_id = shelve(desk, "Emma", 100)
+    lend_until(desk, book_id, march(2))
+    offer(desk, "ann", book_id)
+    seen = offer_to(ann)
+    desk.send(Server.loans.move_due(Seen.of(first_copy(desk, book_id)), march(6)))
+    expect ann.send(Server.answers.accept(Seen.of(seen))) fails e and e.code == "changed_elsewhere"
+    say_yes(ann)
+  })
+}
+
+test "a book is handed over once it's taken and back, and is due when it should be finished" {
+  play(() => {
+    (desk, ann) = (signed_in("admin"), asking("ann"))
+    book_id = shelve(desk, "Emma", 101)
+    lend_until(desk, book_id, march(2))
+    offer(desk, "ann", book_id)
+    handing = Server.offers.hand_over(id_of(desk, "ann"), offer_to(ann).id)
+    expect desk.send(handing) fails e and e.message.contains("haven't said")
+    say_yes(ann)
+    expect desk.send(handing) fails e and e.message.contains("still out")
+
+    wait(48h)  // It comes back a day late, which leaves enough time.
+    desk.send(Server.loans.take_back(Seen.of(first_copy(desk, book_id))))
+    expect ann.send(handing) fails e and e.kind is :forbidden
+    desk.send(handing)
+    expect stage(ann) is :reading(in_hand) and in_hand.due == march(6)
+    expect ann.send(Server.requests.ask(a_week)) fails e and e.message.contains("Bring “Emma” back")
+
+    desk.send(Server.loans.take_back(Seen.of(first_copy(desk, book_id))))
+    ann.send(Server.requests.ask(Wishes { ..a_week, leaves: march(20) }))
+    expect titles_for(ann).is_empty()
+  })
+}
+
+test "a decline is saved once, even if the server crashes or its disk fails" {
+  play(() => {
+    (desk, ann) = (signed_in("admin"), asking("ann"))
+    offer(desk, "ann", shelve(desk, "Emma"))
+    declining = Server.answers.decline(offer_to(ann).id)
+    same_call = ann.with_header("idempotency-key", "no-thanks")
+    _ = simulate(() => same_call.post_call(declining))
+    same_call.send(declining)
+    expect titles_for(ann).is_empty()
+  })
+}
