@@ -18,11 +18,10 @@ h1 { font-size: 1.9rem }
 .account-link { display: flex; align-items: center; gap: .5rem; color: inherit; text-decoration: none }
 .back { display: inline-flex; align-items: center; gap: .25rem; justify-self: start; text-decoration: none }
 .book-title { font-family: var(--font-heading); font-weight: 600; font-size: 1.05em }
-.showcase { display: flex; align-items: center; gap: clamp(1rem, 4vw, 2rem) }
-.showcase > :last-child { display: grid; gap: .35rem; min-width: 0; overflow-wrap: anywhere }
-.showcase .row { margin-top: .6rem }
 .whereabouts { display: grid; gap: .2rem }
 .my-book { --gap: 1.25rem; width: 100%; max-width: 44rem; margin-inline: auto }
+.offer { --gap: 1.4rem; padding: clamp(1rem, 4vw, 2rem) }
+.possibilities { display: grid; grid-template-columns: repeat(auto-fill, minmax(17rem, 1fr)); gap: 1.25rem; padding: 0; list-style: none }
 .slim { max-width: 28rem }
 .field-row { display: grid; gap: 1rem; grid-template-columns: repeat(auto-fit, minmax(8rem, 1fr)) }
 

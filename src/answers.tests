@@ -1,5 +1,7 @@
 import calls { Seen }
-import server/scenarios { TestClient, kill, start, wait }
+import test_tabs { css }
+import server/scenarios { TestClient, becomes_true, kill, start, wait }
+import ../share/books { Details }
 import ../share/reading { Wishes }
 import ./account { signed_in }
 import ./calendar { march }
@@ -136,5 +138,77 @@ test "a decline is saved once, even if the server crashes or its disk fails" {
     _ = simulate(() => same_call.post_call(declining))
     same_call.send(declining)
     expect titles_for(ann).is_empty()
+  })
+}
+
+// ## Through the page
+
+test "a visitor sees what they could finish, with favorites and then the soonest first"
+    with test_tabs {
+  play(() => {
+    desk = signed_in("admin")
+    tab = asking("ann", Wishes { ..a_week, kinds: [:crime] }).open_tab("/")
+    expect tab.is_visible("Nothing fits just yet")
+
+    (_, _) = (shelve(desk, "Too long", 351), shelve(desk, "Walden", 350))
+    lend_until(desk, shelve(desk, "Emma", 200), march(4))
+    lend_until(desk, shelve(desk, "Too late", 200), march(5))
+    _ = desk.send(Server.catalog.add(Details { ..hobbit, title: "Zodiac", kind: :crime }))
+    expect becomes_true(10s, () => tab.is_visible("3 books you could still finish"))
+    expect tab.texts(css("li .book-title")) == ["Zodiac", "Walden", "Emma"]
+    expect tab.texts(css("li .status")) == ["On the shelf", "On the shelf", "Due back Thu, Mar 4"]
+  })
+}
+
+test "a visitor declines one book, takes the next, waits for it and reads it" with test_tabs {
+  play(() => {
+    (desk, ann) = (signed_in("admin"), asking("ann"))
+    offer(desk, "ann", shelve(desk, "Walden", 350))
+    tab = ann.open_tab("/")
+    expect tab.texts(css(".legend span")) == ["7 days to read", "none to spare"]
+    tab.click("Ask for another")
+    tab.click("Yes, ask again")
+    expect tab.is_visible("Nothing fits just yet")
+
+    emma = shelve(desk, "Emma", 151)
+    lend_until(desk, emma, march(3))
+    offer(desk, "ann", emma)
+    expect becomes_true(10s, () => tab.is_visible("How about this one?"))
+    expect tab.texts(css(".legend span")) == ["2 days to wait", "4 days to read", "1 to spare"]
+    for (part, days) in [("waiting", 2), ("reading", 4), ("spare", 1)] {
+      expect tab.attribute(css(".bar .{part}"), "style") is some(style) and style.contains("{days}")
+    }
+
+    tab.click("I'll take it")
+    expect tab.has_text(css("hgroup"), "It's due back Wed, Mar 3.")
+    desk.send(Server.loans.take_back(Seen.of(first_copy(desk, emma))))
+    expect becomes_true(10s, () => tab.is_visible("Come to the desk and give your name."))
+    desk.send(Server.offers.hand_over(id_of(desk, "ann"), offer_to(ann).id))
+    expect becomes_true(10s, () => tab.is_visible("Happy reading"))
+    expect tab.is_visible("Due back Fri, Mar 5")
+  })
+}
+
+test "an open page shows that an offer has lapsed overnight" with test_tabs {
+  play(() => {
+    (desk, ann) = (signed_in("admin"), asking("ann"))
+    offer(desk, "ann", shelve(desk, "Walden", 350))
+    wait(12h + 58m)
+    tab = ann.open_tab("/")
+    expect tab.is_visible("I'll take it")
+    expect becomes_true(3m, () => not tab.is_visible("I'll take it"))
+    expect tab.has_text(css(".alert"), "“Walden” no longer works for your stay")
+  })
+}
+
+test "a book is taken once, whatever the network does" with test_tabs {
+  play(() => {
+    (desk, ann) = (signed_in("admin"), asking("ann"))
+    offer(desk, "ann", shelve(desk, "Emma"))
+    tab = ann.open_tab("/")
+    tab.set_network(each(:lost_request(1), :lost_reply(1), :repeat(5s)))
+    tab.click("I'll take it")
+    wait(45s)
+    expect tab.is_visible("It's being kept for you") and offer_to(ann).is_taken
   })
 }

@@ -7,9 +7,10 @@ import widgets/dialog
 import ../../src/calendar
 import ../../src/catalog { ShownCopy }
 import ./book_form { EditBookDialog }
-import ./book_views { Cover, Facts }
+import ./book_views { Showcase }
 import ./layout { Shell }
-import ./loan_controls { CopyStatus, LoanButtons }
+import ./loan_controls { LoanButtons }
+import ./timeline { Availability }
 
 view BookScreen(id: Text) at "/catalog/{id}" in Shell {
   live entry = await Server.catalog.one(id)
@@ -18,20 +19,12 @@ view BookScreen(id: Text) at "/catalog/{id}" in Shell {
 
   <title>{@entry.book.title}</title>
   <a class="back" href="/catalog"><Icon name={icons.chevron_left}/>"Catalog"</a>
-  <div class="showcase">
-    <Cover book={@entry.book} is_large={true}/>
-    <div>
-      <h1>{@entry.book.title}</h1>
-      <p>{@entry.book.author}</p>
-      <Facts book={@entry.book}/>
-      <div class="row">
-        <button on.click={@is_editing = true}><Icon name={icons.pencil}/>"Edit"</button>
-        <button on.click={await Server.catalog.add_copy(id)}>
-          <Icon name={icons.plus}/>"Add a copy"
-        </button>
-      </div>
-    </div>
-  </div>
+  <Showcase book={@entry.book}>
+    <button on.click={@is_editing = true}><Icon name={icons.pencil}/>"Edit"</button>
+    <button on.click={await Server.catalog.add_copy(id)}>
+      <Icon name={icons.plus}/>"Add a copy"
+    </button>
+  </Showcase>
   <ul class="list card copies">
     for shown in @entry.copies {
       <CopyRow shown={shown} today={@today} is_last={@entry.copies.size == 1}/>
@@ -64,8 +57,8 @@ view CopyRow(shown: ShownCopy, today: Date, is_last: Bool) {
         <small>"With {loan.borrower else "a walk-in reader"}"</small>
       }
     </div>
-    <CopyStatus shown={shown} today={today}/>
-    <LoanButtons shown={shown} name="copy {shown.number}" today={today}/>
+    <Availability due={shown.loan?.due} today={today}/>
+    <LoanButtons shown={shown} name="copy {shown.number}"/>
     <button
       class="ghost icon"
       aria-label="Remove copy {shown.number}"

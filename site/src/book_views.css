@@ -38,3 +38,11 @@
 .kind-children { --cloth: #2f6fc0 }
 
 .facts { font-size: .875rem }
+
+.showcase { display: flex; align-items: center; gap: clamp(1rem, 4vw, 2rem) }
+.showcase > :last-child { display: grid; gap: .35rem; min-width: 0; overflow-wrap: anywhere }
+.showcase .row { margin-top: .6rem }
+.showcase h2 { font-size: clamp(1.3rem, 5vw, 1.8rem); line-height: 1.15 }
+
+.book-line { display: flex; align-items: flex-start; gap: .9rem; min-width: 0 }
+.book-line > :last-child { flex: 1; display: grid; gap: .15rem; min-width: 0; overflow-wrap: anywhere }

@@ -18,15 +18,42 @@ pub view KindIcon(kind: Kind) {
 }
 
 // The catalog has no pictures, so each book gets a cloth binding in the color of its kind.
-pub view Cover(book: Details, is_large: Bool = false) {
+view Cover(book: Details, is_large: Bool = false) {
   <div class="cover kind-{book.kind.name}" class.large={is_large} aria-hidden="true">
     <KindIcon kind={book.kind}/>
     if is_large { <span>{book.title}</span> }
   </div>
 }
 
-pub view Facts(book: Details) {
+view Facts(book: Details) {
   <p class="facts muted">
     "{book.language.label} · {book.kind.label} · {book.pages.with_noun("page", "pages")}"
   </p>
+}
+
+// A book that's the subject of its screen. `children` go under its facts.
+pub view Showcase(book: Details, children: view()) {
+  <div class="showcase">
+    <Cover book={book} is_large={true}/>
+    <div>
+      <h2>{book.title}</h2>
+      <p>{book.author}</p>
+      <Facts book={book}/>
+      <div class="row">children()</div>
+    </div>
+  </div>
+}
+
+// A book in a list. `children` go under its facts.
+pub view BookLine(book: Details, children: view()) {
+  <div class="book-line">
+    <Cover book={book}/>
+    <div>
+      <p>
+        <span class="book-title">{book.title}</span> <span class="muted">" {book.author}"</span>
+      </p>
+      <Facts book={book}/>
+      children()
+    </div>
+  </div>
 }

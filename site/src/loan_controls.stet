@@ -1,24 +1,13 @@
-// Where a copy is, and the buttons that change that.
+// The buttons that lend a copy and take it back.
 import calls
 import time { Date }
 import widgets/dialog
 import ../../src/catalog { ShownCopy, ShownLoan }
 import ../../src/loans
-import ./days
 import ./layout { Field }
 
-pub view CopyStatus(shown: ShownCopy, today: Date) {
-  match shown.loan {
-    none => <span class="status success">"On the shelf"</span>
-    some(loan) if loan.due < today => <span class="status danger">
-      "Overdue, was due {days.named(loan.due, today)}"
-    </span>
-    some(loan) => <span class="status warning">"Due back {days.named(loan.due, today)}"</span>
-  }
-}
-
 // `name` tells this copy's buttons from the others' for a screen reader.
-pub view LoanButtons(shown: ShownCopy, name: Str, today: Date) {
+pub view LoanButtons(shown: ShownCopy, name: Str) {
   live decision = calls.deciding_on(shown)
   var is_choosing_day = false
 

@@ -4,7 +4,10 @@ import time { Date }
 import widgets/dialog
 import ../../share/reading { Wishes }
 import ../../src/requests { Offered, Queued, Request }
+import ./book_views { BookLine }
 import ./layout { Shell }
+import ./my_offer { MyOffer, NowReading }
+import ./timeline { Availability }
 import ./wish_summary { WishSummary }
 import ./wishes_form { AskForm, ChangeForm }
 
@@ -14,14 +17,12 @@ view MyBookScreen() at "/" in Shell {
   <div class="my-book stack">
     match @mine.stage {
       :not_asking(last_wishes) => <Asking last_wishes={last_wishes} today={@mine.today}/>
-      :queued(Queued { request, .. }) | :offered(Offered { request, .. }) => {
-        <hgroup>
-          <h1>"A librarian is choosing for you"</h1>
-          <p>"Their suggestion will appear here. Go and enjoy the sea."</p>
-        </hgroup>
+      :queued(queued) => <InQueue queued={queued} today={@mine.today}/>
+      :offered(Offered { request, offer }) => {
+        <MyOffer key={offer.id} offer={offer} wishes={request.wishes} today={@mine.today}/>
         <MyRequest request={request} today={@mine.today}/>
       }
-      :reading(in_hand) => <h1>"Enjoy {in_hand.book.title}"</h1>
+      :reading(in_hand) => <NowReading in_hand={in_hand} today={@mine.today}/>
     }
   </div>
 }
@@ -34,6 +35,44 @@ view Asking(last_wishes: Wishes?, today: Date) {
     </p>
   </hgroup>
   <AskForm last_wishes={last_wishes} today={today}/>
+}
+
+view InQueue(queued: Queued, today: Date) {
+  live count = queued.possibilities.size
+
+  <hgroup>
+    if @count == 0 {
+      <h1>"Nothing fits just yet"</h1>
+      <p>
+        "You're at the front of the queue for when something does. Another language or a few more pages a day may help."
+      </p>
+    } else {
+      <h1>"A librarian is choosing for you"</h1>
+      <p>"Their suggestion will appear here. Go and enjoy the sea."</p>
+    }
+  </hgroup>
+  if queued.setback is some(setback) {
+    <p class="alert warning">
+      if setback.was_withdrawn {
+        "The desk has taken back its offer of “{setback.title}”, so you're in the queue again."
+      } else {
+        "“{setback.title}” no longer works for your stay, so you're in the queue again."
+      }
+    </p>
+  }
+  <MyRequest request={queued.request} today={today}/>
+  if @count > 0 {
+    <h2>"{@count.with_noun("book", "books")} you could still finish"</h2>
+    <ul class="possibilities">
+      for possibility in queued.possibilities {
+        <li>
+          <BookLine book={possibility.book}>
+            <Availability due={possibility.due} today={today}/>
+          </BookLine>
+        </li>
+      }
+    </ul>
+  }
 }
 
 view MyRequest(request: Request, today: Date) {
