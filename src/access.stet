@@ -30,3 +30,14 @@ pub fn open_card_for_librarian(db: State, staff: Staff, visitor_id: Str, today: 
 
   fail calls.not_found("That request is no longer open.")
 }
+
+// The cards of everyone who is asking for a book, by their ids.
+pub fn open_cards(db: State, staff: Staff, today: Date) -> Map<Text, Card> {
+  var cards = Map<Text, Card>()
+  for visitor_id in db.cards.all().keys() {
+    card = card_for_librarian(db, staff, visitor_id) else continue
+    if card.is_asking(today) { cards[visitor_id] = card }
+  }
+
+  cards
+}

@@ -6,6 +6,7 @@ import ../share/reading { Wishes }
 import ./account { joined, signed_in }
 import ./answers { offer_to, say_no, say_yes }
 import ./calendar { march }
+import ./catalog { first_copy }
 import ./loans { lend_until }
 import ./main { play }
 import ./offers { offer, shelve }
@@ -82,7 +83,10 @@ fn set_up_users(name: Str) -> Customer {
   Customer {
     people: [user],
     staff: [copy admin, copy clerk],  // They may see every user's data.
-    staff_only: ["/_calls/people/*", "/_calls/catalog/*", "/_calls/loans/*", "/_calls/offers/*"],
+    staff_only: [
+      "/_calls/people/*", "/_calls/catalog/*", "/_calls/desk/*", "/_calls/loans/*",
+      "/_calls/offers/*",
+    ],
     refused: [(signed_out, "/_calls/account/me"), (clerk, only_for_admins)],
     leavers: [(leaver, admin.new_call(Server.people.set_disabled(leaver_id, true)))],
   }
@@ -90,12 +94,17 @@ fn set_up_users(name: Str) -> Customer {
 
 // Gives the test a request that works for each export.
 fn use_the_library(desk: TestClient, visitor: TestClient, name: Str) {
+  // Every visitor may see what's in the catalog, so these titles leave out the name.
+  read_id = shelve(desk, "Read {name.size}")
+  visitor.send(Server.requests.ask(a_week))
+  offer(desk, name, read_id)
+  say_yes(visitor)
+  desk.send(Server.offers.hand_over(id_of(desk, name), offer_to(visitor).id))
+  desk.send(Server.loans.take_back(Seen.of(first_copy(desk, read_id))))
+
   wishes = Wishes { ..a_week, kinds: [:crime, :humor], note: "Umbrella of {name}" }
   visitor.send(Server.requests.ask(a_week))
   _ = visitor.send(Server.requests.change(Edit.of(a_week, wishes)))
-
-  // Every visitor may see what's in the catalog, so these titles leave out the name.
-  lent_id = shelve(desk, "Lent {name.size}")
-  lend_until(desk, lent_id, march(5))
+  lend_until(desk, shelve(desk, "Lent {name.size}"), march(5))
   offer(desk, name, shelve(desk, "Offered {name.size}"))
 }

@@ -81,8 +81,6 @@ export mutation hand_over(
     loan: Loan { borrower_id: visitor_id, since: now, due },
   })
 
-  card.status = :closed
   card.borrowed.push(offer.book_id)
-  db.put_card(visitor_id, card)
-  db.offers.remove(visitor_id)
+  db.close_request(visitor_id, card, :closed)
 }

@@ -20,16 +20,15 @@ pub data Possibility { key id: Text, book: Details, due: Date? }
 // An offer that ended before the visitor had the book.
 pub data Setback { title: Text, was_withdrawn: Bool }
 
+// `last_wishes` saves them typing it all again.
+pub data Idle { last_wishes: Wishes? = none, was_closed_by_desk: Bool = false }
+
 pub data Queued { request: Request, possibilities: List<Possibility>, setback: Setback? }
 pub data Offered { request: Request, offer: ShownOffer }
 pub data Reading { book: Details, due: Date }
 
-// Where a visitor stands. `last_wishes` saves them typing it all again.
-pub type Stage =
-  | not_asking(last_wishes: Wishes?)
-  | queued(Queued)
-  | offered(Offered)
-  | reading(Reading)
+// Where a visitor stands.
+pub type Stage = not_asking(Idle) | queued(Queued) | offered(Offered) | reading(Reading)
 
 pub data MyBook { today: Date, stage: Stage }
 
@@ -40,8 +39,13 @@ export query mine(user: User, db: State, now: Now) -> MyBook {
 
 fn stage_of(db: State, user: User, today: Date) -> Stage {
   if book_in_hand(db, user) is some(in_hand) { return :reading(in_hand) }
-  card = access.own_card(db, user) else return :not_asking(none)
-  if not card.is_asking(today) { return :not_asking(card.wishes) }
+  card = access.own_card(db, user) else return :not_asking(Idle {})
+  if not card.is_asking(today) {
+    return :not_asking(Idle {
+      last_wishes: card.wishes,
+      was_closed_by_desk: card.status is :closed_by_desk,
+    })
+  }
 
   request = request_on(card)
   if db.standing_offer(user.id, card, today) is some(offer) {
@@ -109,6 +113,5 @@ export mutation change(user: User, edit db: State, now: Now, change: Edit<Wishes
 export mutation cancel(user: User, edit db: State, now: Now, seen: Seen<Request>) {
   card = open_card(db, user, now)
   seen.check_unchanged(request_on(card))
-  db.put_card(user.id, Card { ..card, status: :closed })
-  db.offers.remove(user.id)
+  db.close_request(user.id, card, :closed)
 }

@@ -7,6 +7,7 @@ import ./account_mail
 import ./answers
 import ./calendar
 import ./catalog
+import ./desk
 import ./loans
 import ./offers
 import ./people
@@ -27,6 +28,7 @@ pub fn add(edit router: backend.Router) {
   answers.add_routes(edit router)
   calendar.add_routes(edit router)
   catalog.add_routes(edit router)
+  desk.add_routes(edit router)
   loans.add_routes(edit router)
   offers.add_routes(edit router)
   people.add_routes(edit router)

@@ -56,7 +56,7 @@ pub CopyIndexes is store.Indexes<Text, BookCopy> {
   }
 }
 
-pub type RequestStatus = open | closed
+pub type RequestStatus = open | closed | closed_by_desk
 
 // All that the library knows about a visitor's reading. It has their latest request, and the ids of
 // the books that they've ever declined or borrowed.
@@ -117,6 +117,12 @@ pub fn State.put_card(edit self, visitor_id: Str, take card: Card) {
   claim identical(@card_of(visitor_id), some(old card))
 
   @cards.put(visitor_id, Private(visitor_id, card))
+}
+
+// Ends a request, along with any offer that was made for it.
+pub fn State.close_request(edit self, visitor_id: Str, card: Card, status: RequestStatus) {
+  @put_card(visitor_id, Card { ..card, status })
+  @offers.remove(visitor_id)
 }
 
 pub fn State.details_of(self, book_id: Str) -> Details {

@@ -2,8 +2,7 @@
 import calls
 import time { Date }
 import widgets/dialog
-import ../../share/reading { Wishes }
-import ../../src/requests { Offered, Queued, Request }
+import ../../src/requests { Idle, Offered, Queued, Request }
 import ./book_views { BookLine }
 import ./layout { Shell }
 import ./my_offer { MyOffer, NowReading }
@@ -16,7 +15,7 @@ view MyBookScreen() at "/" in Shell {
 
   <div class="my-book stack">
     match @mine.stage {
-      :not_asking(last_wishes) => <Asking last_wishes={last_wishes} today={@mine.today}/>
+      :not_asking(idle) => <Asking idle={idle} today={@mine.today}/>
       :queued(queued) => <InQueue queued={queued} today={@mine.today}/>
       :offered(Offered { request, offer }) => {
         <MyOffer key={offer.id} offer={offer} wishes={request.wishes} today={@mine.today}/>
@@ -27,14 +26,17 @@ view MyBookScreen() at "/" in Shell {
   </div>
 }
 
-view Asking(last_wishes: Wishes?, today: Date) {
+view Asking(idle: Idle, today: Date) {
   <hgroup>
     <h1>"What would you like to read?"</h1>
     <p>
       "Tell us a little, and a librarian will find a book that you can finish before you leave."
     </p>
   </hgroup>
-  <AskForm last_wishes={last_wishes} today={today}/>
+  if idle.was_closed_by_desk {
+    <p class="alert warning">"The desk closed your last request. You're welcome to ask again."</p>
+  }
+  <AskForm last_wishes={idle.last_wishes} today={today}/>
 }
 
 view InQueue(queued: Queued, today: Date) {

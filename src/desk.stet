@@ -1,0 +1,129 @@
+// The request desk: who is waiting, and what each of them could be offered.
+import calls { Seen }
+import time { Date }
+import server/backend { Now, Staff }
+import ../share/books { Details }
+import ../share/reading { Wishes }
+import ./access
+import ./account
+import ./answers { ShownOffer }
+import ./calendar
+import ./matching { Choice, Obstacle, Stock, Waiting }
+import ./shelves
+import ./state { Card, Offer, State }
+
+pub data Asker { key id: Text, name: Text, asked_at: Moment, wishes: Wishes }
+
+pub data InLine { asker: Asker, choice_count: Int }
+pub data Pending { asker: Asker, offer: ShownOffer, copy_number: Int }
+
+// `waiting` has those with no offer, in the order that they should be served.
+pub data Queue { today: Date, waiting: List<InLine>, pending: List<Pending> }
+
+fn asker_of(db: State, id: Str, card: Card) -> Asker {
+  Asker { id, name: account.name_of(db, id), asked_at: card.asked_at, wishes: card.wishes }
+}
+
+fn pending_of(db: State, asker: Asker, offer: Offer) -> Pending {
+  offered = db.copies.get(offer.copy_id) else panic("a standing offer has a copy")
+  Pending { asker, offer: answers.shown(db, offer), copy_number: offered.number }
+}
+
+fn waiting_line(db: State, staff: Staff, stock: [Stock], today: Date) -> List<Waiting> {
+  var waiting = List<Waiting>()
+  for visitor_id, card in access.open_cards(db, staff, today) {
+    if db.standing_offer(visitor_id, card, today) is not none { continue }
+    waiting.push(Waiting { visitor_id, card, choices: matching.choices(card, stock, today) })
+  }
+
+  matching.in_queue_order(waiting)
+}
+
+export query queue(staff: Staff, db: State, now: Now) -> Queue {
+  claim if succeeds {
+    every i in 1..result.waiting.size {
+      result.waiting[i - 1].choice_count <= result.waiting[i].choice_count
+    }
+  }
+
+  today = calendar.today(now)
+  waiting = waiting_line(db, staff, shelves.stock(db), today).map(it => InLine {
+    asker: asker_of(db, it.visitor_id, it.card),
+    choice_count: it.choices.size,
+  })
+
+  var pending = List<Pending>()
+  for visitor_id, card in access.open_cards(db, staff, today) {
+    offer = db.standing_offer(visitor_id, card, today) else continue
+    pending.push(pending_of(db, asker_of(db, visitor_id, card), offer))
+  }
+
+  pending.sort_by(it => it.asker.wishes.leaves)
+  Queue { today, waiting, pending }
+}
+
+// ## One request
+
+// `needed_by` names the other visitors who would be left with no choice.
+pub data Suggestion {
+  key copy_id: Text,
+  book: Details,
+  due: Date?,
+  is_favorite: Bool,
+  needed_by: List<Text>,
+}
+
+// A book in one of their languages that can't be offered.
+pub data RuledOut { key book_id: Text, book: Details, obstacle: Obstacle }
+
+pub data Options { suggestions: List<Suggestion>, ruled_out: List<RuledOut> }
+pub type Progress = choosing(Options) | pending(Pending)
+pub data OpenRequest { today: Date, asker: Asker, progress: Progress }
+
+// Returns none once the request has ended, which may happen while a librarian is looking at it.
+export query request(staff: Staff, db: State, now: Now, visitor_id: Text) -> OpenRequest? {
+  today = calendar.today(now)
+  card = try access.card_for_librarian(db, staff, visitor_id)
+  if not card.is_asking(today) { return none }
+
+  asker = asker_of(db, visitor_id, card)
+  if db.standing_offer(visitor_id, card, today) is some(offer) {
+    return OpenRequest { today, asker, progress: :pending(pending_of(db, asker, offer)) }
+  }
+
+  stock = shelves.stock(db)
+  others = waiting_line(db, staff, stock, today).filter(it => it.visitor_id != visitor_id)
+  found = matching.best_first(matching.choices(card, stock, today), card, today)
+  suggestions = found
+    .map(choice => suggestion(db, card, choice, others))
+    .sorted_by(it => not it.needed_by.is_empty())
+  options = Options { suggestions, ruled_out: ruled_out(card, stock, today) }
+  OpenRequest { today, asker, progress: :choosing(options) }
+}
+
+fn suggestion(db: State, card: Card, choice: Choice, others: [Waiting]) -> Suggestion {
+  dependents = others.filter(other => other.depends_on(choice.best.id))
+  Suggestion {
+    copy_id: choice.best.id,
+    book: choice.book,
+    due: choice.best.due,
+    is_favorite: card.wishes.kinds.has(choice.book.kind),
+    needed_by: dependents.map(other => account.name_of(db, other.visitor_id)),
+  }
+}
+
+fn ruled_out(card: Card, stock: [Stock], today: Date) -> List<RuledOut> {
+  stock.filter_map(it => {
+    obstacle = try matching.obstacle(card, it, today)
+    if obstacle is :other_language { return none }
+    RuledOut { book_id: it.book_id, book: it.book, obstacle }
+  })
+}
+
+// For a visitor who has left early, or never answers.
+export mutation close(staff: Staff, edit db: State, now: Now, seen: Seen<Asker>) {
+  visitor_id = seen.value.id
+  card = access.open_card_for_librarian(db, staff, visitor_id, calendar.today(now))
+  seen.check_unchanged(asker_of(db, visitor_id, card))
+  db.close_request(visitor_id, card, :closed_by_desk)
+}
