@@ -1,11 +1,13 @@
-import server/scenarios { TestClient, wait }
+import test_tabs { css }
+import server/scenarios { TestClient, becomes_true, wait }
 import ./account { signed_in }
 import ./answers { say_no, say_yes }
 import ./calendar { march }
 import ./catalog { first_copy, hobbit }
+import ./loans { lend_until }
 import ./main { play }
 import ./offers { offer, shelve }
-import ./people { id_of }
+import ./people { id_of, invited }
 import ./requests { a_week, asking, stage }
 
 with scenarios
@@ -75,5 +77,95 @@ test "closing a request, or disabling its visitor, frees the copy that they had 
     }
 
     expect line(desk) == ["bo 1"] and desk.send(Server.desk.request(asker.id)) is none
+  })
+}
+
+// ## Through the page
+
+test "the desk shows the queue, each visitor's choices and why the rest are ruled out"
+    with test_tabs {
+  play(() => {
+    desk = signed_in("admin")
+    tab = desk.open_tab("/")
+    expect tab.address() == "/desk" and tab.is_visible("Nobody is waiting for a suggestion.")
+
+    (_, _) = (shelve(desk, "Short", 100), shelve(desk, "Long", 351))
+    lend_until(desk, shelve(desk, "Soon back", 120), march(4))
+    lend_until(desk, shelve(desk, "Late back", 120), march(6))
+    _ = desk.send(Server.catalog.add(Details { ..hobbit, title: "Zodiac", kind: :crime }))
+    _ = desk.send(Server.catalog.add(Details { ..hobbit, title: "Momo", language: :german }))
+    _ = asking("ann", Wishes { ..a_week, kinds: [:crime], note: "Nothing sad" })
+    _ = asking("bo", Wishes { languages: [:english, :polish], pace: 100, leaves: march(2) })
+    tab.reload()
+    expect tab.texts(css(".queue a")) == [
+      "1 choice bo English or Polish Leaves tomorrow",
+      "3 choices ann English Leaves Mon, Mar 8",
+    ]
+
+    tab.click(css(".queue a", showing: "ann"))
+    expect tab.is_visible("3 books they could finish") and tab.is_visible("“Nothing sad”")
+    expect tab.texts(css(".suggestions .book-title")) == ["Zodiac", "Soon back", "Short"]
+    expect tab.texts(css(".suggestions .marks")) == [
+      "On the shelf Their kind of book",
+      "Due back Thu, Mar 4",
+      "On the shelf Only choice for bo",
+    ]
+    expect tab.texts(css(".legend")) == [
+      "6 days to read 1 to spare",
+      "3 days to wait 3 days to read 1 to spare",
+      "2 days to read 5 to spare",
+    ]
+    tab.click(css("summary"))
+    expect tab.texts(css(".ruled-out li"))
+      == ["Long 351 pages Too long to finish", "Late back 120 pages Back too late"]
+  })
+}
+
+test "a librarian offers, withdraws, offers again and hands the book over" with test_tabs {
+  play(() => {
+    (desk, ann) = (signed_in("admin"), asking("ann"))
+    _ = shelve(desk, "Emma")
+    (tab, anns_tab) = (desk.open_tab("/desk/{id_of(desk, "ann")}"), ann.open_tab("/"))
+    tab.click("Offer Emma")
+    expect tab.texts(css(".queue a")) == ["ann Emma Deciding"]
+      and not tab.is_visible("Hand it over")
+    tab.click("Withdraw the offer")
+    expect becomes_true(10s, () => anns_tab.has_text(css("main"), "taken back its offer of “Emma”"))
+
+    tab.click("Offer Emma")
+    expect becomes_true(10s, () => anns_tab.is_visible("I'll take it"))
+    anns_tab.click("I'll take it")
+    expect becomes_true(10s, () => tab.texts(css(".queue a")) == ["ann Emma To collect"])
+    tab.click("Hand it over")
+    expect tab.address() == "/desk" and tab.count(css(".queue a")) == 0
+    expect stage(ann) is :reading(_)
+  })
+}
+
+test "of two librarians who offer the same copy, the slower is told what happened" with test_tabs {
+  play(() => {
+    (desk, (lia, _)) = (signed_in("admin"), invited("lia", :staff))
+    (_, _, _) = (asking("ann"), asking("bo"), shelve(desk, "Emma"))
+    slow = desk.open_tab("/desk/{id_of(desk, "ann")}")
+    quick = lia.open_tab("/desk/{id_of(desk, "bo")}")
+    slow.set_network(:late_request(2s))
+    slow.click("Offer Emma")
+    quick.click("Offer Emma")
+    expect becomes_true(10s, () => slow.is_visible("That copy is on offer to another visitor."))
+    expect line(desk) == ["ann 0"]
+  })
+}
+
+test "a librarian closes a request, and its visitor is told" with test_tabs {
+  play(() => {
+    (desk, ann) = (signed_in("admin"), asking("ann"))
+    screen = "/desk/{id_of(desk, "ann")}"
+    expect not ann.open_tab(screen).is_visible("Close request")
+    tab = desk.open_tab(screen)
+    tab.click("Close request")
+    tab.click("Close it")
+    expect ann.open_tab("/").has_text(css(".alert"), "The desk closed your last request.")
+    tab.visit(screen)
+    expect tab.is_visible("That request is no longer open.")
   })
 }

@@ -5,8 +5,10 @@ import ./layout { Layout }
 import ./account_screen
 import ./book_screen
 import ./catalog_screen
+import ./desk_screen
 import ./my_book_screen
 import ./people_screen
+import ./request_screen
 import ./reset_screens
 import ./sign_in { SignInForm }
 

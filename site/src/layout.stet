@@ -35,11 +35,17 @@ pub view Shell(children: view()) in Layout {
       <a class="brand" href="/"><Icon name={icons.umbrella}/>"A Book Before I Leave"</a>
       if @me.role is not :member {
         <nav>
+          <a href="/desk" aria-current={if is_at("desk") { "page" }}>
+            <Icon name={icons.concierge_bell}/>"Desk"
+          </a>
           <a href="/catalog" aria-current={if is_at("catalog") { "page" }}>
             <Icon name={icons.library_big}/>"Catalog"
           </a>
           <a href="/people" aria-current={if is_at("people") { "page" }}>
             <Icon name={icons.users}/>"People"
+          </a>
+          <a href="/my-book" aria-current={if is_at("my-book") { "page" }}>
+            <Icon name={icons.book_open}/>"My book"
           </a>
         </nav>
       }

@@ -1,7 +1,9 @@
 // A visitor's one screen, which follows their request from asking to reading.
 import calls
+import router
 import time { Date }
 import widgets/dialog
+import ../../src/account
 import ../../src/requests { Idle, Offered, Queued, Request }
 import ./book_views { BookLine }
 import ./layout { Shell }
@@ -10,7 +12,15 @@ import ./timeline { Availability }
 import ./wish_summary { WishSummary }
 import ./wishes_form { AskForm, ChangeForm }
 
-view MyBookScreen() at "/" in Shell {
+view Home() at "/" in Shell {
+  live me = await Server.account.me()
+
+  task move_on {
+    if @me.role is :member { router.replace("/my-book") } else { router.replace("/desk") }
+  }
+}
+
+view MyBookScreen() at "/my-book" in Shell {
   live mine = await Server.requests.mine()
 
   <div class="my-book stack">

@@ -1,0 +1,181 @@
+// One visitor's request, and the books that a librarian could offer them.
+import calls
+import icons { Icon }
+import locale
+import router
+import time { Date }
+import widgets/dialog
+import widgets/relative_time
+import widgets/toasts
+import ../../src/desk { Asker, Options, Pending, Suggestion }
+import ../../src/matching { Obstacle }
+import ../../src/offers
+import ./book_views { BookLine, Showcase }
+import ./desk_layout { DeskLayout }
+import ./timeline { Availability, Timeline }
+import ./wish_summary { WishSummary }
+
+view RequestScreen(visitor_id: Text) at "/desk/{visitor_id}" in DeskLayout {
+  live request = await Server.desk.request(visitor_id)
+
+  <title>"Request desk"</title>
+  <a class="back" href="/desk"><Icon name={icons.chevron_left}/>"Desk"</a>
+  if @request is some(request) {
+    <AskerCard asker={request.asker} today={request.today}/>
+    match request.progress {
+      :choosing(options) => <Choosing
+        asker={request.asker}
+        options={options}
+        today={request.today}
+      />
+      :pending(pending) => <PendingOffer pending={pending} today={request.today}/>
+    }
+  } else {
+    <p class="empty">"That request is no longer open."</p>
+  }
+}
+
+view AskerCard(asker: Asker, today: Date) {
+  live decision = calls.deciding_on(asker)
+
+  action close() {
+    skip if running
+
+    detail = "Any offer ends with it. They can ask again."
+    if await dialog.confirm(
+      "Close {asker.name}'s request?",
+      detail,
+      accept: "Close it",
+      is_destructive: true,
+    ) {
+      await Server.desk.close(@decision.seen)
+      router.replace("/desk")
+    }
+  }
+
+  <section class="card stack" aria-label="Request">
+    <div class="row">
+      <h2 class="person">{asker.name}</h2>
+      <small class="muted">
+        "asked " <relative_time.RelativeTime at={asker.asked_at} is_past={true}/>
+      </small>
+      <button class="small ghost end" on.click={close()}>"Close request"</button>
+    </div>
+    <WishSummary wishes={asker.wishes} today={today}/>
+  </section>
+}
+
+table reason(obstacle: Obstacle) -> Str {
+  :other_language => "Not in their languages"
+  :declined       => "They declined it"
+  :borrowed       => "They've borrowed it before"
+  :too_long       => "Too long to finish"
+  :on_offer       => "On offer to someone else"
+  :overdue        => "Overdue"
+  :back_too_late  => "Back too late"
+}
+
+view Choosing(asker: Asker, options: Options, today: Date) {
+  live count = options.suggestions.size
+
+  if @count == 0 {
+    <p class="empty">
+      if options.ruled_out.is_empty() {
+        "The catalog has nothing in their languages."
+      } else {
+        "There's nothing that they could finish. A return or a new book may change that."
+      }
+    </p>
+  } else {
+    <h2>"{@count.with_noun("book", "books")} they could finish"</h2>
+    <ul class="suggestions card">
+      for suggestion in options.suggestions {
+        <SuggestionRow asker={asker} suggestion={suggestion} today={today}/>
+      }
+    </ul>
+  }
+  if not options.ruled_out.is_empty() {
+    <details open={@count == 0}>
+      <summary>"Why not the others in their languages? ({options.ruled_out.size})"</summary>
+      <ul class="list ruled-out">
+        for it in options.ruled_out {
+          <li>
+            <div>{it.book.title} <small>{it.book.pages.with_noun("page", "pages")}</small></div>
+            <span class="badge">{reason(it.obstacle)}</span>
+          </li>
+        }
+      </ul>
+    </details>
+  }
+}
+
+view SuggestionRow(asker: Asker, suggestion: Suggestion, today: Date) {
+  <li>
+    <BookLine book={suggestion.book}>
+      <div class="row marks">
+        <Availability due={suggestion.due} today={today}/>
+        if suggestion.is_favorite { <span class="badge primary">"Their kind of book"</span> }
+        if not suggestion.needed_by.is_empty() {
+          <span class="badge warning">"Only choice for {locale.list(suggestion.needed_by)}"</span>
+        }
+      </div>
+    </BookLine>
+    <Timeline
+      pages={suggestion.book.pages}
+      wishes={asker.wishes}
+      due={suggestion.due}
+      today={today}
+    />
+    <button
+      aria-label="Offer {suggestion.book.title}"
+      on.click={await Server.offers.make(asker.id, suggestion.copy_id)}
+    >
+      "Offer"
+    </button>
+  </li>
+}
+
+view PendingOffer(pending: Pending, today: Date) {
+  live offer = pending.offer
+  live name = pending.asker.name
+
+  action hand_over() {
+    skip if running
+
+    done = "{@name} has “{@offer.book.title}”."
+    await Server.offers.hand_over(pending.asker.id, @offer.id)
+    toasts.show(done, kind: :success)
+    router.replace("/desk")
+  }
+
+  <h2>
+    if not @offer.is_taken {
+      "Waiting for {@name} to answer"
+    } else if @offer.due is none {
+      "Keep copy {pending.copy_number} for {@name}"
+    } else {
+      "{@name} will take it when it's back"
+    }
+  </h2>
+  <article class="card stack offer">
+    <Showcase book={@offer.book}>
+      <span class="badge">"Copy {pending.copy_number}"</span>
+      <Availability due={@offer.due} today={today}/>
+    </Showcase>
+    <Timeline
+      pages={@offer.book.pages}
+      wishes={pending.asker.wishes}
+      due={@offer.due}
+      today={today}
+    />
+    <div class="row">
+      if @offer.is_taken and @offer.due is none {
+        <button class="primary" on.click={hand_over()}>"Hand it over"</button>
+      }
+      <button on.click={await Server.offers.withdraw(pending.asker.id, @offer.id)}>
+        "Withdraw the offer"
+      </button>
+      <small class="muted end">"Offered by {@offer.librarian}"</small>
+    </div>
+  </article>
+}
