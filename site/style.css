@@ -22,6 +22,7 @@ h1 { font-size: 1.9rem }
 .my-book { --gap: 1.25rem; width: 100%; max-width: 44rem; margin-inline: auto }
 .offer { --gap: 1.4rem; padding: clamp(1rem, 4vw, 2rem) }
 .possibilities { display: grid; grid-template-columns: repeat(auto-fill, minmax(17rem, 1fr)); gap: 1.25rem; padding: 0; list-style: none }
+.row.tight { --gap: .2rem .6rem }
 .slim { max-width: 28rem }
 .field-row { display: grid; gap: 1rem; grid-template-columns: repeat(auto-fit, minmax(8rem, 1fr)) }
 

@@ -8,7 +8,7 @@ import ./state { Book, BookCopy, State }
 
 // A copy as a librarian sees it. The page passes this back with a decision, which is refused if the
 // copy has changed since.
-pub data ShownCopy { key id: Text, number: Int, loan: ShownLoan? }
+pub data ShownCopy { key id: Text, number: Int, loan: ShownLoan?, offered_to: Text? }
 
 pub data ShownLoan { borrower: Text?, since: Moment, due: Date }
 
@@ -21,7 +21,9 @@ pub fn shown_copy(db: State, id: Str, saved: BookCopy) -> ShownCopy {
     due: it.due,
   })
 
-  ShownCopy { id, number: saved.number, loan }
+  offered_to =
+    db.offers.find(it => it.held_copy, id).map(((visitor_id, _)) => account.name_of(db, visitor_id))
+  ShownCopy { id, number: saved.number, loan, offered_to }
 }
 
 fn copies_of(db: State, book_id: Str) -> List<ShownCopy> {

@@ -169,3 +169,36 @@ test "a librarian closes a request, and its visitor is told" with test_tabs {
     expect tab.is_visible("That request is no longer open.")
   })
 }
+
+test "the desk counts the day's work, and says whom a returned copy is for" with test_tabs {
+  play(() => {
+    desk = signed_in("admin")
+    for (title, due) in [("Walden", 9), ("Emma", 2), ("Ulysses", 1), ("Dracula", 2), ("Kim", 2)] {
+      lend_until(desk, shelve(desk, title, 100), march(due))
+    }
+
+    (ann, bo, _) = (asking("ann"), asking("bo"), asking("cy"))
+    (_, _, _) = (asking("di"), asking("ed"), shelve(desk, "Shelved"))
+    books = desk.send(Server.catalog.list())
+    offer(desk, "ann", books[1].id)
+    offer(desk, "bo", books[5].id)
+    offer(desk, "cy", shelve(desk, "Unanswered"))
+    say_yes(ann)
+    say_yes(bo)
+    lend_until(desk, shelve(desk, "Beloved"), march(1))
+    wait(24h)
+
+    tab = desk.open_tab("/desk")
+    expect tab.texts(css(".stats div"))
+      == ["Waiting 2", "To collect 1", "Due back today 3", "Overdue 2"]
+    expect tab.texts(css(".out .book-title"))
+      == ["Ulysses", "Beloved", "Emma", "Dracula", "Kim", "Walden"]
+    expect tab.texts(css(".pending .badge")) == ["Not back yet", "To collect", "Deciding"]
+    tab.click("Check in Emma, copy 1")
+    expect tab.is_visible("Checked in. Put it aside for ann.")
+    expect tab.texts(css(".stats dd")) == ["2", "2", "2", "2"]
+
+    tab.visit("/catalog/{books[1].id}")
+    expect tab.is_visible("On offer to ann") and not tab.is_visible("Lend copy 1")
+  })
+}

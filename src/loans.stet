@@ -2,9 +2,27 @@
 import calls { Edit, Seen }
 import time { Date }
 import server/backend { Now, Staff }
+import ../share/books { Details }
 import ./calendar
 import ./catalog { ShownCopy }
 import ./state { BookCopy, Loan, State }
+
+pub data OutCopy { book: Details, shown: ShownCopy }
+
+// The copies that are out, with the one that's due first at the top.
+export query out(_: Staff, db: State) -> List<OutCopy> {
+  var lent = List<OutCopy>()
+  for row in db.copies.all() {
+    saved = row.value()
+    if saved.loan is none { continue }
+    lent.push(OutCopy {
+      book: db.details_of(saved.book_id),
+      shown: catalog.shown_copy(db, row.key(), saved),
+    })
+  }
+
+  lent.sorted_by(it => it.shown.loan?.due.day_number() else 0)
+}
 
 fn check_due(due: Date, now: Moment) {
   if due < calendar.today(now) {

@@ -9,8 +9,7 @@ import ../../src/catalog { ShownCopy }
 import ./book_form { EditBookDialog }
 import ./book_views { Showcase }
 import ./layout { Shell }
-import ./loan_controls { LoanButtons }
-import ./timeline { Availability }
+import ./loan_controls { CopyBadges, LoanButtons }
 
 view BookScreen(id: Text) at "/catalog/{id}" in Shell {
   live entry = await Server.catalog.one(id)
@@ -57,7 +56,7 @@ view CopyRow(shown: ShownCopy, today: Date, is_last: Bool) {
         <small>"With {loan.borrower else "a walk-in reader"}"</small>
       }
     </div>
-    <Availability due={shown.loan?.due} today={today}/>
+    <CopyBadges shown={shown} today={today}/>
     <LoanButtons shown={shown} name="copy {shown.number}"/>
     <button
       class="ghost icon"

@@ -6,7 +6,7 @@ import ../../src/calendar
 import ../../src/catalog { Entry }
 import ./book_form { NewBookDialog }
 import ./layout { Shell }
-import ./timeline { Availability }
+import ./loan_controls { CopyBadges }
 
 // An entry in the words that the table shows, sorts and searches.
 data Row { id: Text, title: Text, author: Text, language: Text, kind: Text, pages: Int }
@@ -54,7 +54,7 @@ view CatalogScreen() at "/catalog" in Shell {
         "title" => <a class="row-link book-title" href="/catalog/{row.id}">{row.title}</a>
         "copies" => <div class="whereabouts">
           for shown in @copies.get(row.id) else [] {
-            <Availability due={shown.loan?.due} today={@today}/>
+            <div class="row tight"><CopyBadges shown={shown} today={@today}/></div>
           }
         </div>
         else => "{@table.cell_text(row, field)}"

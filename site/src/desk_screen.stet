@@ -1,7 +1,56 @@
 // What a librarian sees beside the queue when no request is open.
+import locale
+import time { Date }
+import ../../src/desk
+import ../../src/loans { OutCopy }
+import ./book_views { BookLine }
 import ./desk_layout { DeskLayout }
+import ./loan_controls { CopyBadges, LoanButtons }
 
 view DeskScreen() at "/desk" in DeskLayout {
+  live queue = await Server.desk.queue()
+  live out = await Server.loans.out()
+  live today = @queue.today
+
   <title>"Request desk"</title>
-  <p class="empty">"Open a request to see what they could finish."</p>
+  <hgroup>
+    <h1>"Today at the desk"</h1>
+    <p>{locale.date(@today, :full)}</p>
+  </hgroup>
+  <dl class="stats card">
+    <Figure label="Waiting" count={@queue.waiting.size}/>
+    <Figure
+      label="To collect"
+      count={@queue.pending.count(it => it.offer.is_taken and it.offer.due is none)}
+    />
+    <Figure label="Due back today" count={@out.count(it => it.shown.loan?.due == @today)}/>
+    <Figure
+      label="Overdue"
+      count={@out.count(it => it.shown.loan is some(loan) and loan.due < @today)}
+    />
+  </dl>
+  <h2>"Out on the beach"</h2>
+  if @out.is_empty() {
+    <p class="empty">"Nothing is out. To lend a book without a request, open it in the catalog."</p>
+  } else {
+    <ul class="list card out">
+      for it in @out key it.shown.id { <OutRow out={it} today={@today}/> }
+    </ul>
+  }
+}
+
+view Figure(label: Str, count: Int) { <div><dt>{label}</dt><dd>"{count}"</dd></div> }
+
+view OutRow(out: OutCopy, today: Date) {
+  <li>
+    <BookLine book={out.book}>
+      <div class="row tight">
+        <CopyBadges shown={out.shown} today={today}/>
+        <small class="muted">
+          "Copy {out.shown.number}, with {out.shown.loan?.borrower else "a walk-in reader"}"
+        </small>
+      </div>
+    </BookLine>
+    <LoanButtons shown={out.shown} name="{out.book.title}, copy {out.shown.number}"/>
+  </li>
 }

@@ -1,10 +1,19 @@
-// The buttons that lend a copy and take it back.
+// Where a copy is, and the buttons that lend it and take it back.
 import calls
 import time { Date }
 import widgets/dialog
+import widgets/toasts
 import ../../src/catalog { ShownCopy, ShownLoan }
 import ../../src/loans
 import ./layout { Field }
+import ./timeline { Availability }
+
+pub view CopyBadges(shown: ShownCopy, today: Date) {
+  <Availability due={shown.loan?.due} today={today}/>
+  if shown.offered_to is some(visitor) {
+    <span class="badge primary">"On offer to {visitor}"</span>
+  }
+}
 
 // `name` tells this copy's buttons from the others' for a screen reader.
 pub view LoanButtons(shown: ShownCopy, name: Str) {
@@ -21,11 +30,19 @@ pub view LoanButtons(shown: ShownCopy, name: Str) {
     @is_choosing_day = false
   }
 
-  if shown.loan is none {
+  action check_in() {
+    skip if running
+
+    reminder = shown.offered_to.map(visitor => "Put it aside for {visitor}.")
+    await Server.loans.take_back(@decision.seen)
+    toasts.show("Checked in. {reminder else "It can go back on the shelf."}", kind: :success)
+  }
+
+  if shown.loan is none and shown.offered_to is none {
     <button class="small" aria-label="Lend {name}" on.click={@is_choosing_day = true}>
       "Lend"
     </button>
-  } else {
+  } else if shown.loan is not none {
     <button
       class="small ghost"
       aria-label="Change date for {name}"
@@ -33,13 +50,7 @@ pub view LoanButtons(shown: ShownCopy, name: Str) {
     >
       "Change date"
     </button>
-    <button
-      class="small"
-      aria-label="Check in {name}"
-      on.click={await Server.loans.take_back(@decision.seen)}
-    >
-      "Check in"
-    </button>
+    <button class="small" aria-label="Check in {name}" on.click={check_in()}>"Check in"</button>
   }
   if @is_choosing_day {
     <dialog.Dialog aria-label="Expected return" on.close={@is_choosing_day = false}>
