@@ -24,7 +24,7 @@ view BookScreen(id: Text) at "/catalog/{id}" in Shell {
       <Icon name={icons.plus}/>"Add a copy"
     </button>
   </Showcase>
-  <ul class="list card copies">
+  <ul class="rows card copies">
     for shown in @entry.copies {
       <CopyRow shown={shown} today={@today} is_last={@entry.copies.size == 1}/>
     }
@@ -50,13 +50,13 @@ view CopyRow(shown: ShownCopy, today: Date, is_last: Bool) {
   }
 
   <li>
-    <div>
+    <div class="row tight">
       <strong>"Copy {shown.number}"</strong>
+      <CopyBadges shown={shown} today={today}/>
       if shown.loan is some(loan) {
-        <small>"With {loan.borrower else "a walk-in reader"}"</small>
+        <small class="muted">"with {loan.borrower else "a walk-in reader"}"</small>
       }
     </div>
-    <CopyBadges shown={shown} today={today}/>
     <LoanButtons shown={shown} name="copy {shown.number}"/>
     <button
       class="ghost icon"

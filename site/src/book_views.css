@@ -46,3 +46,4 @@
 
 .book-line { display: flex; align-items: flex-start; gap: .9rem; min-width: 0 }
 .book-line > :last-child { flex: 1; display: grid; gap: .15rem; min-width: 0; overflow-wrap: anywhere }
+p { margin: 0 }

@@ -48,18 +48,20 @@ view CatalogScreen() at "/catalog" in Shell {
       <Icon name={icons.plus}/>"Add a book"
     </button>
   </header>
-  <DataTable table={@table} label="Books" empty="The shelves are empty. Add the first book.">
-    view cell(row, field) {
-      match field {
-        "title" => <a class="row-link book-title" href="/catalog/{row.id}">{row.title}</a>
-        "copies" => <div class="whereabouts">
-          for shown in @copies.get(row.id) else [] {
-            <div class="row tight"><CopyBadges shown={shown} today={@today}/></div>
-          }
-        </div>
-        else => "{@table.cell_text(row, field)}"
+  <div class="card stack table-card">
+    <DataTable table={@table} label="Books" empty="The shelves are empty. Add the first book.">
+      view cell(row, field) {
+        match field {
+          "title" => <a class="row-link book-title" href="/catalog/{row.id}">{row.title}</a>
+          "copies" => <div class="whereabouts">
+            for shown in @copies.get(row.id) else [] {
+              <div class="row tight"><CopyBadges shown={shown} today={@today}/></div>
+            }
+          </div>
+          else => "{@table.cell_text(row, field)}"
+        }
       }
-    }
-  </DataTable>
+    </DataTable>
+  </div>
   if @is_adding { <NewBookDialog on.close={@is_adding = false}/> }
 }

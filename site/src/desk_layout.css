@@ -1,6 +1,7 @@
 .desk { display: grid; grid-template-columns: 20rem minmax(0, 1fr); align-items: start; gap: 2rem }
 aside { --gap: .75rem }
 .pane { display: grid; grid-template-columns: minmax(0, 1fr); gap: 1.25rem }
+.pane > :global(*) { margin-block: 0 }
 .queue { display: grid; grid-template-columns: minmax(0, 1fr); gap: .5rem; padding: 0; list-style: none }
 .queue:empty { display: none }
 

@@ -33,7 +33,7 @@ view DeskScreen() at "/desk" in DeskLayout {
   if @out.is_empty() {
     <p class="empty">"Nothing is out. To lend a book without a request, open it in the catalog."</p>
   } else {
-    <ul class="list card out">
+    <ul class="rows card out">
       for it in @out key it.shown.id { <OutRow out={it} today={@today}/> }
     </ul>
   }

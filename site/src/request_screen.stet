@@ -55,10 +55,10 @@ view AskerCard(asker: Asker, today: Date) {
 
   <section class="card stack" aria-label="Request">
     <div class="row">
-      <h2 class="person">{asker.name}</h2>
-      <small class="muted">
-        "asked " <relative_time.RelativeTime at={asker.asked_at} is_past={true}/>
-      </small>
+      <div class="person">
+        <h2>{asker.name}</h2>
+        <small class="muted">"Asked " <relative_time.RelativeTime at={asker.asked_at} is_past={true}/></small>
+      </div>
       <button class="small ghost end" on.click={close()}>"Close request"</button>
     </div>
     <WishSummary wishes={asker.wishes} today={today}/>

@@ -19,4 +19,4 @@
 .kinds label:hover { border-color: var(--primary) }
 .kinds label:has(:checked) { border-color: var(--primary); background: var(--primary); color: var(--primary-foreground) }
 .kinds label:has(:focus-visible) { outline: 2px solid var(--ring); outline-offset: 2px }
-.allowance { padding: .7rem 1rem; border-radius: var(--radius); background: var(--selected) }
+.allowance { max-width: none; margin: 0; padding: .7rem 1rem; border-radius: var(--radius); background: var(--selected) }

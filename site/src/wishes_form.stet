@@ -108,7 +108,7 @@ view LanguagePicker(edit wishes: Draft<Wishes>) {
     <label for="languages">"Languages you read"</label>
     <combobox.MultiSelect
       id="languages"
-      placeholder="Add a language"
+      placeholder={if @chosen.is_empty() { "English, Deutsch, Български…" }}
       chosen={@chosen}
       options={@options}
       on.search={@search = value}

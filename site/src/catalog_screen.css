@@ -1,0 +1,1 @@
+.whereabouts { display: grid; gap: .2rem; padding-block: .3rem }

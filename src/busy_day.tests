@@ -1,0 +1,118 @@
+// A realistic morning at the library, for testing the layout and for taking screenshots.
+import server/scenarios { TestClient, anonymous, checkpoint, wait }
+import ../share/books { Details, Kind, Language, Pages }
+import ../share/reading { Wishes }
+import ./account { mailed_code, signed_in }
+import ./answers { say_yes }
+import ./calendar { march }
+import ./loans { lend_until }
+import ./people { id_of }
+import ./roles { Role }
+import ./catalog { first_copy }
+import ./reset
+import ./requests
+import ./offers
+
+pub type BusyDay {
+  pub desk: TestClient,
+  pub queued: TestClient,
+  pub offered: TestClient,
+  pub queued_id: Text,
+  pub taken_id: Text,
+  pub book_id: Text,
+}
+
+fn stock(
+  desk: TestClient,
+  title: Str,
+  author: Str,
+  language: Language,
+  kind: Kind,
+  pages: Pages,
+) -> Text {
+  desk.send(Server.catalog.add(Details { title, author, language, kind, pages }))
+}
+
+fn named(name: Str, login: Str, role: Role) -> TestClient {
+  since = checkpoint()
+  signed_in("admin").send(Server.people.invite(name, "{login}@example.com", role))
+  anonymous().send(Server.reset.set_password(mailed_code(login, since), "a-password"))
+  signed_in(login)
+}
+
+fn arrive(desk: TestClient, name: Str, login: Str, wishes: Wishes) -> (TestClient, Text) {
+  visitor = named(name, login, :member)
+  visitor.send(Server.requests.ask(wishes))
+  (visitor, id_of(desk, login))
+}
+
+pub fn busy_morning() -> BusyDay {
+  desk = named("Elena Dimitrova", "elena", :admin)
+  nile = stock(desk, "Death on the Nile", "Agatha Christie", :english, :crime, 288)
+  club = stock(desk, "The Thursday Murder Club", "Richard Osman", :english, :crime, 382)
+  _ = stock(desk, "Three Men in a Boat", "Jerome K. Jerome", :english, :humor, 184)
+  _ = stock(desk, "The Old Man and the Sea", "Ernest Hemingway", :english, :classics, 127)
+  border = stock(
+    desk,
+    "Border: A Journey to the Edge of Europe",
+    "Kapka Kassabova",
+    :english,
+    :travel,
+    400,
+  )
+  _ = stock(desk, "Middlemarch", "George Eliot", :english, :classics, 880)
+  _ = stock(desk, "Schachnovelle", "Stefan Zweig", :german, :classics, 112)
+  tschick = stock(desk, "Tschick", "Wolfgang Herrndorf", :german, :fiction, 256)
+  shelter = stock(desk, "Времеубежище", "Георги Господинов", :bulgarian, :fiction, 372)
+  _ = stock(desk, "Бай Ганьо", "Алеко Константинов", :bulgarian, :humor, 176)
+  _ = stock(desk, "Solaris", "Stanisław Lem", :polish, :fantasy, 340)
+  desk.send(Server.catalog.add_copy(nile))
+  for (id, due) in [(copy club, 4), (copy tschick, 1), (copy nile, 2), (copy border, 5)] {
+    lend_until(desk, id, march(due))
+  }
+
+  (queued, queued_id) = arrive(desk, "Hannah Becker", "hannah", Wishes {
+    languages: [:german, :english],
+    kinds: [:crime, :humor],
+    pace: 60,
+    leaves: march(13),
+    note: "Nothing sad, please. I'm on holiday!",
+  })
+
+  _ = arrive(desk, "Oliver Whitcombe", "oliver", Wishes {
+    languages: [:english],
+    pace: 45,
+    leaves: march(5),
+  })
+
+  _ = arrive(desk, "Ioana Popescu", "ioana", Wishes {
+    languages: [:romanian],
+    kinds: [:romance],
+    leaves: march(9),
+  })
+
+  _ = arrive(desk, "Katarzyna Wiśniewska-Nowak", "kasia", Wishes {
+    languages: [:polish, :english, :russian],
+    pace: 40,
+    leaves: march(11),
+  })
+
+  (offered, offered_id) = arrive(desk, "Tom Ridley", "tom", Wishes {
+    languages: [:english],
+    kinds: [:travel],
+    pace: 70,
+    leaves: march(14),
+  })
+
+  (taker, taken_id) = arrive(desk, "Мария Иванова", "maria", Wishes {
+    languages: [:bulgarian],
+    pace: 80,
+    leaves: march(10),
+  })
+
+  desk.send(Server.offers.make(offered_id, first_copy(desk, border).id))
+  desk.send(Server.offers.make(taken_id, first_copy(desk, shelter).id))
+  say_yes(taker)
+  wait(24h)
+  BusyDay { desk, queued, offered, queued_id, taken_id, book_id: nile }
+}
