@@ -34,6 +34,7 @@ Suggestions:
 - An overdue copy isn't suggested until it's back or has a new date. An offer that was already made stands while the book could still be finished if it came back today.
 - An offer lapses, and the request goes back in the queue, as soon as the book no longer suits: a day passes, its return slips, its details or the request change, or the copy is removed. A lapsed or withdrawn offer isn't a decline, and nor is canceling a request.
 - A book that a visitor takes is kept for them until a librarian hands it over. They can still decline it until then. It's then expected back on the morning after they should finish it.
+- A visitor is mailed when a book is offered to them, and when one that they've taken comes back. Other news is only on their page.
 - Librarians can also lend a copy to someone who has no account.
 - A book leaves the catalog with its last copy. If it's added again it's the same book, so declines still count. Capitals and spacing don't make a title or an author different.
 - Disabling an account closes its request, and frees any copy that was on offer to it.

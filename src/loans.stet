@@ -1,10 +1,11 @@
 // Lending a copy at the desk, and taking it back.
 import calls { Edit, Seen }
 import time { Date }
-import server/backend { Now, Staff }
+import server/backend { Now, Staff, Tx }
 import ../share/books { Details }
 import ./calendar
 import ./catalog { ShownCopy }
+import ./offer_mail
 import ./state { BookCopy, Loan, State }
 
 pub data OutCopy { book: Details, shown: ShownCopy }
@@ -54,8 +55,9 @@ export mutation move_due(_: Staff, edit db: State, now: Now, seen: Seen<ShownCop
   db.copies.put(seen.value.id, BookCopy { ..saved, loan: Loan { ..loan, due } })
 }
 
-export mutation take_back(_: Staff, edit db: State, seen: Seen<ShownCopy>) {
+export mutation take_back(_: Staff, edit db: State, edit tx: Tx, seen: Seen<ShownCopy>) {
   saved = catalog.copy_as_seen(db, seen)
   if saved.loan is none { fail calls.invalid("That copy is on the shelf.") }
   db.copies.put(seen.value.id, BookCopy { ..saved, loan: none })
+  offer_mail.announce_return(db, edit tx, seen.value.id)
 }

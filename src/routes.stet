@@ -9,6 +9,7 @@ import ./calendar
 import ./catalog
 import ./desk
 import ./loans
+import ./offer_mail
 import ./offers
 import ./people
 import ./requests
@@ -37,6 +38,7 @@ pub fn add(edit router: backend.Router) {
   backend.add_sign_out(edit router, database)
   router.background(() => account_mail.send_codes(database))
   router.background(() => account_mail.send_links(database))
+  router.background(() => offer_mail.send_all())
 
   // Like any change, this empty one lets spoiled offers lapse, and refreshes the open screens.
   router.background(() => jobs.daily(database, "new day", calendar.library_zone, (_, _) => {}))

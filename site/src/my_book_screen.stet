@@ -60,7 +60,7 @@ view InQueue(queued: Queued, today: Date) {
       </p>
     } else {
       <h1>"A librarian is choosing for you"</h1>
-      <p>"Their suggestion will appear here. Go and enjoy the sea."</p>
+      <p>"We'll email you their suggestion, so go and enjoy the sea."</p>
     }
   </hgroup>
   if queued.setback is some(setback) {

@@ -53,7 +53,7 @@ fn where_to_collect(due: Date?, today: Date) -> Text {
     return "It's late coming back. If time runs short, we'll look for another."
   }
 
-  "It's due back {days.named(day, today)}. This page will say when you can collect it."
+  "It's due back {days.named(day, today)}. We'll email you when you can collect it."
 }
 
 pub view NowReading(in_hand: Reading, today: Date) {

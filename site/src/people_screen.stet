@@ -1,10 +1,11 @@
-// The librarians' list of accounts. For anyone else the query is refused, and they get the error page.
+// The librarians' list of accounts. For anyone else the query is refused, and they get the error
+// page.
 import fields
 import icons { Icon }
+import extra/data_table { DataTable }
 import widgets/dialog
 import widgets/menus
 import widgets/toasts
-import extra/data_table { DataTable }
 import ../../src/account
 import ../../src/people { Person }
 import ../../src/roles { Role }
@@ -12,8 +13,8 @@ import ./layout { Field, Shell }
 
 table title_of(role: Role) -> Str {
   :member => "Visitor"
-  :staff => "Librarian"
-  :admin => "Head librarian"
+  :staff  => "Librarian"
+  :admin  => "Head librarian"
 }
 
 // A person in the words that the table shows, sorts and searches.
@@ -22,8 +23,21 @@ data Row { id: Text, name: Text, email: Text, role: Text, account: Text }
 Row is fields.Fields
 
 fn Row.new(person: Person) -> Row {
-  standing = if person.is_disabled { "Disabled" } else if person.is_invited { "Invited" } else { "Active" }
-  Row { id: person.id, name: person.name, email: person.email, role: title_of(person.role), account: standing }
+  standing = if person.is_disabled {
+    "Disabled"
+  } else if person.is_invited {
+    "Invited"
+  } else {
+    "Active"
+  }
+
+  Row {
+    id: person.id,
+    name: person.name,
+    email: person.email,
+    role: title_of(person.role),
+    account: standing,
+  }
 }
 
 view PeopleScreen() at "/people" in Shell {
@@ -44,20 +58,25 @@ view PeopleScreen() at "/people" in Shell {
   <title>"People"</title>
   <header>
     <h1>"People"</h1>
-    <button class="primary" on.click={@is_inviting = true}><Icon name={icons.mail}/>"Invite someone"</button>
+    <button class="primary" on.click={@is_inviting = true}>
+      <Icon name={icons.mail}/>"Invite someone"
+    </button>
   </header>
   <div class="card stack table-card">
     <DataTable table={@table} label="People">
       view cell(row, field) {
         if field != "actions" {
           "{@table.cell_text(row, field)}"
-        } else if @everyone.first_where(it => it.id == row.id) is some(person) and person.may_change {
+        } else if @everyone.first_where(it => it.id == row.id) is some(person)
+            and person.may_change {
           <PersonMenu person={person} is_head={@is_head}/>
         }
       }
     </DataTable>
   </div>
-  if @is_inviting { <InviteDialog is_head={@is_head} on.close={@is_inviting = false}/> }
+  if @is_inviting {
+    <InviteDialog is_head={@is_head} on.close={@is_inviting = false}/>
+  }
 }
 
 view PersonMenu(person: Person, is_head: Bool) {
@@ -72,7 +91,9 @@ view PersonMenu(person: Person, is_head: Bool) {
       if person.is_disabled { "Enable" } else { "Disable" }
     </menus.MenuItem>
     if person.is_invited {
-      <menus.MenuItem on.click={await Server.people.withdraw(person.id)}>"Withdraw the invitation"</menus.MenuItem>
+      <menus.MenuItem on.click={await Server.people.withdraw(person.id)}>
+        "Withdraw the invitation"
+      </menus.MenuItem>
     }
   </menus.Menu>
 }

@@ -57,7 +57,9 @@ view AskerCard(asker: Asker, today: Date) {
     <div class="row">
       <div class="person">
         <h2>{asker.name}</h2>
-        <small class="muted">"Asked " <relative_time.RelativeTime at={asker.asked_at} is_past={true}/></small>
+        <small class="muted">
+          "Asked " <relative_time.RelativeTime at={asker.asked_at} is_past={true}/>
+        </small>
       </div>
       <button class="small ghost end" on.click={close()}>"Close request"</button>
     </div>
