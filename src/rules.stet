@@ -12,6 +12,7 @@ pub State is saved_state.Stored {
     today = calendar.today(tx.now)
     visitor_ids = after.offers.all().keys()
     for done, visitor_id in visitor_ids {
+      // Every offer that the loop has passed may stay.
       invariant every id: Text {
         visitor_ids[done..].has(id) or after.offer_may_stay(private_rows.read_as(id), today)
       }
@@ -59,12 +60,7 @@ pub State is saved_state.Stored {
     proved require kept_declines
 
     right_people = offers.all_changes(before.offers, (visitor_id, old_offer, new_offer) => {
-      offer = new_offer else return is_librarian or visitor_id == tx.user_id
-      match offer.status {
-        :offered | :withdrawn => is_librarian
-        :taken => visitor_id == tx.user_id and old_offer == Offer { ..offer, status: :offered }
-        :lapsed => true
-      }
+      may_change_offer(old_offer, new_offer, is_librarian, visitor_id == tx.user_id)
     })
 
     kept_people =
@@ -79,10 +75,8 @@ pub State is saved_state.Stored {
 
     // The index of held copies is unique too, which stops two offers that are made in one change.
     one_visitor_each = offers.all_changes(before.offers, (_, old_offer, new_offer) => {
-      offer = new_offer else return true
-      was_theirs =
-        old_offer is some(earlier) and earlier.is_open() and earlier.copy_id == offer.copy_id
-      not offer.is_open() or was_theirs or not before.is_on_offer(offer.copy_id)
+      copy_id = held_copy(new_offer) else return true
+      held_copy(old_offer) == copy_id or not before.is_on_offer(copy_id)
     })
 
     kept_one_visitor =
@@ -90,20 +84,39 @@ pub State is saved_state.Stored {
     proved require kept_one_visitor
 
     lent_as_promised = copies.all_changes(before.copies, (id, old_copy, new_copy) => {
-      if old_copy is none { return true }
+      was_on_shelf = old_copy is some(earlier) and earlier.loan is none
       loan = new_copy?.loan else return true
-      old_copy?.loan is not none
-        or not before.is_on_offer(id)
-        or (loan.borrower_id is some(borrower_id)
-          and before.offers.get(borrower_id) is some(offer)
-          and offer.status is :taken
-          and offer.copy_id == id)
+      not was_on_shelf or before.may_lend(id, loan.borrower_id)
     })
 
     kept_promise =
       tx.keeps_rule("a copy that's on offer isn't lent to anyone else", lent_as_promised)
     proved require kept_promise
   }
+}
+
+fn may_change_offer(
+  old_offer: Offer?,
+  new_offer: Offer?,
+  is_librarian: Bool,
+  is_its_visitor: Bool,
+) -> Bool {
+  offer = new_offer else return is_librarian or is_its_visitor
+  match offer.status {
+    :offered | :withdrawn => is_librarian
+    :taken => is_its_visitor and old_offer == Offer { ..offer, status: :offered }
+    :lapsed => true
+  }
+}
+
+fn held_copy(offer: Offer?) -> Text? {
+  if offer is some(made) and made.is_open() { made.copy_id } else { none }
+}
+
+fn State.may_lend(self, copy_id: Str, borrower_id: Text?) -> Bool {
+  if not @is_on_offer(copy_id) { return true }
+  visitor_id = borrower_id else return false
+  @offers.get(visitor_id) is some(offer) and offer.status is :taken and offer.copy_id == copy_id
 }
 
 fn opened(stored: Private<Card>?, reader: private_rows.Reader) -> Card? {
