@@ -48,3 +48,8 @@ pub fn first_day(due: Date?, today: Date) -> Date {
 
   if due is some(day) and day.day_number() > today.day_number() { day } else { today }
 }
+
+// The last day on which someone could start a book and still finish it.
+pub fn last_day_to_start(pages: Pages, wishes: Wishes) -> Date? {
+  wishes.leaves.plus_days(-days_to_read(pages, wishes.pace))
+}

@@ -166,6 +166,7 @@ test "a visitor declines one book, takes the next, waits for it and reads it" wi
     offer(desk, "ann", shelve(desk, "Walden", 350))
     tab = ann.open_tab("/")
     expect tab.texts(css(".legend span")) == ["7 days to read", "none to spare"]
+    expect tab.is_visible("Your last day to collect it is today.")
     tab.click("Ask for another")
     tab.click("Yes, ask again")
     expect tab.is_visible("Nothing fits just yet")
@@ -175,6 +176,7 @@ test "a visitor declines one book, takes the next, waits for it and reads it" wi
     offer(desk, "ann", emma)
     expect becomes_true(10s, () => tab.is_visible("How about this one?"))
     expect tab.texts(css(".legend span")) == ["2 days to wait", "4 days to read", "1 to spare"]
+    expect tab.is_visible("Your last day to collect it is Thu, Mar 4.")
     for (part, days) in [("waiting", 2), ("reading", 4), ("spare", 1)] {
       expect tab.attribute(css(".bar .{part}"), "style") is some(style) and style.contains("{days}")
     }
@@ -197,7 +199,7 @@ test "an open page shows that an offer has lapsed overnight" with test_tabs {
     tab = ann.open_tab("/")
     expect tab.is_visible("I'll take it")
     expect becomes_true(3m, () => not tab.is_visible("I'll take it"))
-    expect tab.has_text(css(".alert"), "“Walden” no longer works for your stay")
+    expect tab.has_text(css(".alert"), "“Walden” no longer fits your request")
   })
 }
 

@@ -202,3 +202,16 @@ test "the desk counts the day's work, and says whom a returned copy is for" with
     expect tab.is_visible("On offer to ann") and not tab.is_visible("Lend copy 1")
   })
 }
+
+test "a librarian is warned before removing a copy that's on offer" with test_tabs {
+  play(() => {
+    (desk, _) = (signed_in("admin"), asking("ann"))
+    emma = shelve(desk, "Emma")
+    offer(desk, "ann", emma)
+    tab = desk.open_tab("/catalog/{emma}")
+    tab.click("Remove copy 1")
+    expect tab.has_text(css("dialog"), "ann will go back in the queue.")
+    tab.click("Remove")
+    expect line(desk) == ["ann 0"]
+  })
+}

@@ -41,7 +41,7 @@ view CopyRow(shown: ShownCopy, today: Date, is_last: Bool) {
     skip if running
 
     leaves_catalog = is_last
-    detail = if leaves_catalog { "It's the last one, so the book leaves the catalog." } else { "" }
+    detail = consequences(shown, leaves_catalog)
     question = "Remove copy {shown.number}?"
     if await dialog.confirm(question, detail, accept: "Remove", is_destructive: true) {
       await Server.catalog.remove_copy(@decision.seen)
@@ -67,4 +67,15 @@ view CopyRow(shown: ShownCopy, today: Date, is_last: Bool) {
       <Icon name={icons.trash}/>
     </button>
   </li>
+}
+
+fn consequences(removed: ShownCopy, is_last: Bool) -> Text {
+  var sentences = List<Text>()
+  if removed.loan is not none { sentences.push("It will no longer be expected back.") }
+  if removed.offered_to is some(visitor) { sentences.push("{visitor} will go back in the queue.") }
+  if is_last {
+    sentences.push("It's the last copy, so the book leaves the catalog.")
+  }
+
+  sentences.join(" ")
 }

@@ -68,7 +68,7 @@ view InQueue(queued: Queued, today: Date) {
       if setback.was_withdrawn {
         "The desk has taken back its offer of “{setback.title}”, so you're in the queue again."
       } else {
-        "“{setback.title}” no longer works for your stay, so you're in the queue again."
+        "“{setback.title}” no longer fits your request, or can't be had in time. You're in the queue again."
       }
     </p>
   }

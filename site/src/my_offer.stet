@@ -43,6 +43,11 @@ pub view MyOffer(offer: ShownOffer, wishes: Wishes, today: Date) {
         </button>
       }
       <button on.click={decline()}>"Ask for another"</button>
+      if reading.last_day_to_start(offer.book.pages, wishes) is some(last_day) {
+        <small class="deadline muted end">
+          "Your last day to collect it is {days.named(last_day, today)}."
+        </small>
+      }
     </div>
   </article>
 }
