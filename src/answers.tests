@@ -92,6 +92,16 @@ test "a book can't be taken once there's no time left for it, even if the server
   })
 }
 
+test "a visitor who returns for another vacation isn't told about the last one's offer" {
+  play(() => {
+    (desk, ann) = (signed_in("admin"), asking("ann", Wishes { ..a_week, leaves: march(2) }))
+    offer(desk, "ann", shelve(desk, "Emma", 50))
+    wait(48h)
+    ann.send(Server.requests.ask(a_week))
+    expect queued(ann).setback is none and titles_for(ann) == ["Emma"]
+  })
+}
+
 test "nobody takes a book without seeing that its return has slipped" {
   play(() => {
     (desk, ann) = (signed_in("admin"), asking("ann"))

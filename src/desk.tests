@@ -215,3 +215,27 @@ test "a librarian is warned before removing a copy that's on offer" with test_ta
     expect line(desk) == ["ann 0"]
   })
 }
+
+test "each screen names the right copy, librarian and borrower" with test_tabs {
+  play(() => {
+    (desk, (lia, _)) = (signed_in("admin"), invited("lia", :staff))
+    (ann, _) = (asking("ann", Wishes { ..a_week, leaves: march(9) }), asking("bo"))
+    emma = shelve(desk, "Emma")
+    desk.send(Server.catalog.add_copy(emma))
+    lend_until(desk, emma, march(1))
+    tab = lia.open_tab("/desk/{id_of(desk, "ann")}")
+    tab.click("Offer Emma")
+    offer(desk, "bo", emma)
+    expect ann.open_tab("/").has_text(css("hgroup"), "lia picked it for you.")
+    say_yes(ann)
+    tab.reload()
+    expect tab.texts(css(".pending strong")) == ["bo", "ann"]
+      and tab.is_visible("Keep copy 2 for ann")
+
+    tab.click("Hand it over")
+    expect tab.texts(css(".out .row")) == [
+      "Due back today On offer to bo Copy 1, with a walk-in reader",
+      "Due back Sun, Mar 7 Copy 2, with ann",
+    ]
+  })
+}
