@@ -6,11 +6,12 @@ The brief leaves these open. Each says what the app does until the owner decides
 - **Is the day of departure a reading day?** No. A book has to be finished by the evening before, so that it can come back that morning. Today is a reading day, and so is the day that a book is expected back.
 - **Are favorite kinds a condition?** No. The brief's rule names only language and time, so favorites are listed first, and other kinds still count as choices.
 - **Is a translation the same book?** No. A book is a title, an author and a language, so someone who declines *The Hobbit* may still be offered *Der Hobbit*.
+- **Should the app be translated?** Its own words are in English, though its language picker also has each language's own name.
 - **How soon is "due back soon"?** Soon enough that this visitor can still finish it. There's no other limit.
 
 ## Rules that always hold
 Who may see and do what:
-- A **visitor** is anyone who has joined. They ask for a book, change or cancel their own request, and take or decline what they're offered. They never see another visitor's name, request, offer or loan.
+- A **visitor** is anyone who has joined. They ask for a book, change or cancel their own request, and take or decline what they're offered. They see which books they could finish, but only a librarian can offer one. They never see another visitor's name, request, offer or loan.
 - A **librarian** keeps the catalog, sees every request, makes and withdraws offers, hands books over and takes them back. They can close a request, but can't change what a visitor asked for, or answer for them.
 - The **head librarian** is a librarian who also appoints the others.
 - Someone who isn't signed in sees nothing of the library.
@@ -27,14 +28,15 @@ Suggestions:
 - Days are those of the library, in Bulgaria, whatever a visitor's phone says.
 - A visitor has one request, one offer and one book at a time. They can ask again once the book is back.
 - A departure has to be from tomorrow to a year away, and an expected return from today to a year away.
+- A book has up to 5,000 pages, and a pace is up to 1,000 a day. Languages and kinds come from fixed lists.
 - A request leaves the desk on the day that its visitor does.
 - Choices are counted in books, not copies. A copy that's on offer to someone else isn't a choice, and nor is a book that the visitor has borrowed before.
 - Among requests with as many choices, the earlier departure comes first, and then whoever has waited longer.
-- A visitor's choices are listed with their favorite kinds first, and then by how soon they can start. A book goes last, with a warning, if offering it would leave another waiting visitor with nothing.
+- A visitor's choices are listed with their favorite kinds first, and then by how soon they can start. At the desk a book goes last, with a warning, if offering it would leave another waiting visitor with nothing.
 - An overdue copy isn't suggested until it's back or has a new date. An offer that was already made stands while the book could still be finished if it came back today.
 - An offer lapses, and the request goes back in the queue, as soon as the book no longer suits: a day passes, its return slips, its details or the request change, or the copy is removed. A lapsed or withdrawn offer isn't a decline, and nor is canceling a request.
 - A book that a visitor takes is kept for them until a librarian hands it over. They can still decline it until then. It's then expected back on the morning after they should finish it.
 - A visitor is mailed when a book is offered to them, and when one that they've taken comes back. Other news is only on their page.
 - Librarians can also lend a copy to someone who has no account.
-- A book leaves the catalog with its last copy. If it's added again it's the same book, so declines still count. Capitals and spacing don't make a title or an author different.
+- A book leaves the catalog with its last copy. If it's added again it's the same book, so declines still count. Capitals and spacing don't make a title or an author different. Editing a book corrects it, and its declines stay with it.
 - Disabling an account closes its request, and frees any copy that was on offer to it.
