@@ -84,9 +84,8 @@ pub State is saved_state.Stored {
     proved require kept_one_visitor
 
     lent_as_promised = copies.all_changes(before.copies, (id, old_copy, new_copy) => {
-      was_on_shelf = old_copy is some(earlier) and earlier.loan is none
       loan = new_copy?.loan else return true
-      not was_on_shelf or before.may_lend(id, loan.borrower_id)
+      is_same_loan(old_copy?.loan, loan) or before.may_lend(id, loan.borrower_id)
     })
 
     kept_promise =
@@ -111,6 +110,11 @@ fn may_change_offer(
 
 fn held_copy(offer: Offer?) -> Text? {
   if offer is some(made) and made.is_open() { made.copy_id } else { none }
+}
+
+// A loan that's only been given a new date is still the same loan.
+fn is_same_loan(old_loan: Loan?, loan: Loan) -> Bool {
+  old_loan is some(earlier) and loan == Loan { ..earlier, due: loan.due }
 }
 
 fn State.may_lend(self, copy_id: Str, borrower_id: Text?) -> Bool {

@@ -34,15 +34,30 @@ fn sample_state() -> State {
   sample
 }
 
-// Returns whether the rules let this person make this edit. Lia is a librarian, and the rest are
-// visitors.
-fn is_allowed(user_id: Str, make_edit: fn(edit State)) -> Bool {
-  before = sample_state()
+// Returns the name of the first rule that this person's edit breaks. Lia is a librarian, and the
+// rest are visitors.
+fn broken_by(user_id: Str, before: State, make_edit: fn(edit State)) -> Text? {
   role = if user_id == "lia" { Role.staff } else { Role.member }
   var after = copy before, tx = saved_state.fake_tx(user_id, march(1).start_of_day(), role.rank())
   make_edit(edit after)
   saved_state.run_rules(before, after, edit tx)
-  tx.broken_rule is none
+  tx.broken_rule.map(rule => "{rule.text()}")
+}
+
+fn is_allowed(user_id: Str, make_edit: fn(edit State)) -> Bool {
+  broken_by(user_id, sample_state(), make_edit) is none
+}
+
+fn sample_with(make_edit: fn(edit State)) -> State {
+  var sample = sample_state()
+  make_edit(edit sample)
+  sample
+}
+
+const walk_in = Loan { borrower_id: none, since: Moment.epoch(), due: march(1) }
+
+fn State.lend(edit self, copy_id: Str, loan: Loan) {
+  _ = @copies.update(copy_id, it => { it.loan = loan })
 }
 
 test "only a librarian sets someone else's name" {
@@ -100,6 +115,19 @@ test "a copy that's on offer isn't offered or lent to anyone else" {
   loan = Loan { borrower_id: each(none, some("bo")), since: Moment.epoch(), due: march(1) }
   expect is_allowed("lia", db => _ = db.copies.update("second", it => { it.loan = loan }))
   expect not is_allowed("lia", db => _ = db.copies.update("first", it => { it.loan = loan }))
+}
+
+test "a copy that's out and on offer doesn't go straight to another borrower" {
+  before = sample_with(db => db.lend("first", walk_in))
+  next_loan = each(
+    Loan { ..walk_in, borrower_id: "bo" },
+    Loan { ..walk_in, borrower_id: "ann" },  // She hasn't taken it yet.
+    Loan { ..walk_in, since: Moment.epoch() + 1h },
+  )
+
+  expect broken_by("lia", before, db => db.lend("first", next_loan))
+    == "a copy that's on offer isn't lent to anyone else"
+  expect broken_by("lia", before, db => db.lend("first", Loan { ..walk_in, due: march(2) })) is none
 }
 
 // A spoiled offer lapses before the rules see it, so this tries the test that both of them use.
