@@ -23,6 +23,7 @@ claim never uses private_rows.read_as except [
   access.card_for_librarian,
   state.State.add_to_change,
   state.State.rules,
+  state.State.invariants,
 ]
 
 fn main() {

@@ -73,7 +73,6 @@ pub State is saved_state.Stored {
     kept_suitable = tx.keeps_rule("every open offer suits its visitor today", offers_suit)
     proved require kept_suitable
 
-    // The index of held copies is unique too, which stops two offers that are made in one change.
     one_visitor_each = offers.all_changes(before.offers, (_, old_offer, new_offer) => {
       copy_id = held_copy(new_offer) else return true
       held_copy(old_offer) == copy_id or not before.is_on_offer(copy_id)
@@ -91,6 +90,18 @@ pub State is saved_state.Stored {
     kept_promise =
       tx.keeps_rule("a copy that's on offer isn't lent to anyone else", lent_as_promised)
     proved require kept_promise
+
+    // No change breaks the invariants below.
+    if not tx.skips_proof {
+      proved require if before.is_valid() { after.is_valid() }
+    }
+  }
+
+  // These are true of the rows themselves, so a release also tests them on the rows that it finds.
+  fn invariants(_before: State, after: State, edit checks: saved_state.Checks) {
+    checks.guard_rule("a copy is on offer to one visitor at a time", after.has_one_offer_per_copy())
+    checks.guard_rule("a visitor has one book at a time", after.has_one_book_per_visitor())
+    checks.guard_rule("a visitor who has a book has no request", after.has_no_borrower_asking())
   }
 }
 

@@ -113,8 +113,13 @@ test "only a librarian offers a book, and only its visitor takes it" {
 test "a copy that's on offer isn't offered or lent to anyone else" {
   expect not is_allowed("lia", db => db.offers.put("bo", offer_of("first")))
   loan = Loan { borrower_id: each(none, some("bo")), since: Moment.epoch(), due: march(1) }
-  expect is_allowed("lia", db => _ = db.copies.update("second", it => { it.loan = loan }))
-  expect not is_allowed("lia", db => _ = db.copies.update("first", it => { it.loan = loan }))
+  expect is_allowed("lia", db => {
+    db.close_request("bo", anns_card, :closed)
+    db.lend("second", loan)
+  })
+
+  expect broken_by("lia", sample_state(), db => db.lend("first", loan))
+    == "a copy that's on offer isn't lent to anyone else"
 }
 
 test "a copy that's out and on offer doesn't go straight to another borrower" {
@@ -128,6 +133,31 @@ test "a copy that's out and on offer doesn't go straight to another borrower" {
   expect broken_by("lia", before, db => db.lend("first", next_loan))
     == "a copy that's on offer isn't lent to anyone else"
   expect broken_by("lia", before, db => db.lend("first", Loan { ..walk_in, due: march(2) })) is none
+}
+
+test "one change can't offer a copy to two visitors" {
+  before = sample_with(db => db.put_card("cy", anns_card))
+  expect broken_by("lia", before, db => {
+    db.offers.put("bo", offer_of("second"))
+    db.offers.put("cy", offer_of("second"))
+  }) == "a copy is on offer to one visitor at a time"
+}
+
+test "a visitor has one book at a time, and asks again once it's back" {
+  bos_loan = Loan { ..walk_in, borrower_id: "bo" }
+  reading = sample_with(db => {
+    db.copies.insert("third", BookCopy { book_id: "solaris", number: 3 })
+    db.close_request("bo", anns_card, :closed)
+    db.lend("second", bos_loan)
+  })
+
+  expect broken_by("lia", reading, db => db.lend("third", walk_in)) is none
+  expect broken_by("lia", reading, db => db.lend("third", bos_loan))
+    == "a visitor has one book at a time"
+  expect broken_by("bo", reading, db => db.put_card("bo", anns_card))
+    == "a visitor who has a book has no request"
+  expect broken_by("lia", sample_state(), db => db.lend("second", bos_loan))
+    == "a visitor who has a book has no request"
 }
 
 // A spoiled offer lapses before the rules see it, so this tries the test that both of them use.
