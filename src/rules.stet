@@ -11,10 +11,19 @@ pub State is saved_state.Stored {
   fn add_to_change(_before: State, edit after: State, edit tx: saved_state.Tx) {
     today = calendar.today(tx.now)
     visitor_ids = after.offers.all().keys()
+    spec proposed = after
     for done, visitor_id in visitor_ids {
       // Every offer that the loop has passed may stay.
       invariant every id: Text {
         visitor_ids[done..].has(id) or after.offer_may_stay(private_rows.read_as(id), today)
+      }
+
+      // Only spoiled offers have changed, and only in their status.
+      invariant every id: Text {
+        after.offers.row(id) == proposed.offers.row(id)
+          or (not proposed.offer_may_stay(private_rows.read_as(id), today)
+            and proposed.offers.row(id) is some(spoiled)
+            and after.offers.row(id) == Offer { ..spoiled, status: :lapsed })
       }
 
       if after.offer_may_stay(private_rows.read_as(visitor_id), today) { continue }
@@ -68,6 +77,18 @@ pub State is saved_state.Stored {
     proved require kept_people
 
     today = calendar.today(tx.now)
+    good_offers_stay = offers.all_changes(before.offers, (visitor_id, old_offer, new_offer) => {
+      offer = old_offer else return true
+      reader = private_rows.read_as(visitor_id)
+      is_good = offer.is_open()
+        and before.suits_reader(offer, reader, today)
+        and after.suits_reader(offer, reader, today)
+      not is_good or new_offer?.status is some(:taken | :withdrawn)
+    })
+
+    kept_good_offers = tx.keeps_rule("an offer stands for as long as it suits", good_offers_stay)
+    proved require kept_good_offers
+
     offers_suit =
       offers.all().keys().all(id => after.offer_may_stay(private_rows.read_as(id), today))
     kept_suitable = tx.keeps_rule("every open offer suits its visitor today", offers_suit)
@@ -112,10 +133,13 @@ fn may_change_offer(
   is_its_visitor: Bool,
 ) -> Bool {
   offer = new_offer else return is_librarian or is_its_visitor
+  was_offered = old_offer == Offer { ..offer, status: :offered }
+  was_open = was_offered or old_offer == Offer { ..offer, status: :taken }
   match offer.status {
-    :offered | :withdrawn => is_librarian
-    :taken => is_its_visitor and old_offer == Offer { ..offer, status: :offered }
-    :lapsed => true
+    :offered => is_librarian
+    :taken => is_its_visitor and was_offered
+    :withdrawn => is_librarian and was_open
+    :lapsed => was_open  // Anyone's change may be the first of a new day.
   }
 }
 
@@ -141,6 +165,9 @@ fn opened(stored: Private<Card>?, reader: private_rows.Reader) -> Card? {
 // Tests the offer of the visitor whom `reader` is for, if they have one that's open.
 fn State.offer_may_stay(self, reader: private_rows.Reader, today: Date) -> Bool {
   offer = @offers.get(reader.owner) else return true
-  if not offer.is_open() { return true }
+  not offer.is_open() or @suits_reader(offer, reader, today)
+}
+
+fn State.suits_reader(self, offer: Offer, reader: private_rows.Reader, today: Date) -> Bool {
   opened(@cards.get(reader.owner), reader) is some(card) and @is_sound(offer, card, today)
 }

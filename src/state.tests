@@ -107,7 +107,39 @@ test "only a librarian offers a book, and only its visitor takes it" {
   expect is_allowed(user_id, db => db.offers.put("ann", offer_of("first", :taken)))
     == (user_id == "ann")
   expect not is_allowed(user_id, db => db.offers.put("bo", offer_of("second", :taken)))
-  expect is_allowed(user_id, db => db.offers.remove("ann")) == (user_id != "bo")
+  expect is_allowed(user_id, db => db.offers.put("ann", offer_of("first", :withdrawn)))
+    == (user_id == "lia")
+
+  ended = sample_with(db => db.offers.put("ann", offer_of("first", :withdrawn)))
+  expect (broken_by(user_id, ended, db => db.offers.remove("ann")) is none) == (user_id != "bo")
+  expect is_allowed(user_id, db => db.close_request("ann", anns_card, :closed)) == (user_id != "bo")
+}
+
+test "an offer stands for as long as it suits" {
+  user_id = each("ann", "bo", "lia")
+  expect broken_by(user_id, sample_state(), db => db.offers.put("ann", offer_of("first", :lapsed)))
+    == "an offer stands for as long as it suits"
+  expect not is_allowed(user_id, db => db.offers.remove("ann"))
+  expect not is_allowed(user_id, db => db.offers.put("ann", offer_of("second")))
+
+  spoiled = sample_with(db => db.lend("first", Loan { ..walk_in, due: march(2) }))
+  expect broken_by(user_id, spoiled, db => db.offers.put("ann", offer_of("first", :lapsed))) is none
+}
+
+test "a librarian can withdraw a taken offer, but can't undo the answer" {
+  taken = sample_with(db => db.offers.put("ann", offer_of("first", :taken)))
+  expect broken_by("lia", taken, db => db.offers.put("ann", offer_of("first", :withdrawn))) is none
+  expect broken_by("lia", taken, db => db.offers.put("ann", offer_of("first")))
+    == "an offer stands for as long as it suits"
+}
+
+test "an offer that has ended is one that was made" {
+  ended = offer_of("second", each(OfferStatus.lapsed, :withdrawn))
+  expect broken_by(
+    each("ann", "bo", "lia"),
+    sample_state(),
+    db => db.offers.put(each("ann", "bo"), ended),
+  ) == "only a librarian offers a book, and only its visitor takes it"
 }
 
 test "a copy that's on offer isn't offered or lent to anyone else" {
