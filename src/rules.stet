@@ -38,7 +38,9 @@ pub State is saved_state.Stored {
     is_librarian = tx.role >= Role.staff.rank()
 
     only_own_name = names.all_changes(before.names, (user_id, _, _) => user_id == tx.user_id)
-    tx.guard_rule("only a librarian sets someone else's name", only_own_name or is_librarian)
+    kept_names =
+      tx.keeps_rule("only a librarian sets someone else's name", only_own_name or is_librarian)
+    proved require kept_names
 
     same_catalog = books.all_changes(before.books, (_, _, _) => false)
       and copies.all_changes(before.copies, (_, _, _) => false)
@@ -50,14 +52,24 @@ pub State is saved_state.Stored {
     kept_books = tx.keeps_rule("a book is never forgotten", books_stay)
     proved require kept_books
 
-    only_own_wishes = cards.all_changes(before.cards, (visitor_id, old_card, new_card) => {
-      reader = private_rows.read_as(visitor_id)
-      visitor_id == tx.user_id
-        or (is_librarian and opened(old_card, reader)?.wishes == opened(new_card, reader)?.wishes)
+    // Otherwise a declined copy could come back under another book.
+    copies_stay = copies.all_changes(before.copies, (_, old_copy, new_copy) => {
+      book_id = new_copy?.book_id else return true
+      if old_copy is some(earlier) { earlier.book_id == book_id } else { books.has(book_id) }
     })
 
-    kept_wishes = tx.keeps_rule("only a visitor says what they want", only_own_wishes)
-    proved require kept_wishes
+    kept_copies = tx.keeps_rule("a copy is always of the same book", copies_stay)
+    proved require kept_copies
+
+    only_own_card = cards.all_changes(before.cards, (visitor_id, old_card, new_card) => {
+      reader = private_rows.read_as(visitor_id)
+      visitor_id == tx.user_id
+        or (is_librarian and only_closes(opened(old_card, reader), opened(new_card, reader)))
+    })
+
+    kept_cards =
+      tx.keeps_rule("only a visitor asks, changes their request or declines", only_own_card)
+    proved require kept_cards
 
     declines_stay = cards.all_changes(before.cards, (visitor_id, old_card, new_card) => {
       reader = private_rows.read_as(visitor_id)
@@ -67,6 +79,23 @@ pub State is saved_state.Stored {
 
     kept_declines = tx.keeps_rule("a decline is never forgotten", declines_stay)
     proved require kept_declines
+
+    history_is_true = cards.all_changes(before.cards, (visitor_id, old_card, new_card) => {
+      reader = private_rows.read_as(visitor_id)
+      (earlier, card) = (opened(old_card, reader), opened(new_card, reader))
+      offer = before.offers.get(visitor_id)
+      is_lent = offer is some(made) and borrower_of(copies.get(made.copy_id)) == visitor_id
+      adds_at_most(earlier?.declined else [], card?.declined else [], offer?.book_id)
+        and adds_at_most(
+          earlier?.borrowed else [],
+          card?.borrowed else [],
+          if is_lent { offer?.book_id } else { none },
+        )
+    })
+
+    kept_history =
+      tx.keeps_rule("a card lists only the books that were declined or lent", history_is_true)
+    proved require kept_history
 
     right_people = offers.all_changes(before.offers, (visitor_id, old_offer, new_offer) => {
       may_change_offer(old_offer, new_offer, is_librarian, visitor_id == tx.user_id)
@@ -124,6 +153,18 @@ pub State is saved_state.Stored {
     checks.guard_rule("a visitor has one book at a time", after.has_one_book_per_visitor())
     checks.guard_rule("a visitor who has a book has no request", after.has_no_borrower_asking())
   }
+}
+
+// All that a librarian may do to a visitor's card is to close it, and note a book that was lent.
+fn only_closes(old_card: Card?, new_card: Card?) -> Bool {
+  earlier = old_card else return false
+  card = new_card else return false
+  card.status is not :open
+    and card == Card { ..earlier, status: card.status, borrowed: card.borrowed }
+}
+
+fn adds_at_most(old_ids: List<Text>, new_ids: List<Text>, book_id: Text?) -> Bool {
+  new_ids == old_ids or (book_id is some(id) and new_ids == old_ids + [id])
 }
 
 fn may_change_offer(

@@ -80,6 +80,19 @@ test "a book is never forgotten" {
   })
 }
 
+test "a copy is always of the same book" {
+  before =
+    sample_with(db => db.books.put("eden", Book { details: Details { ..solaris, title: "Eden" } }))
+  expect broken_by("lia", before, db => db.copies.put("third", BookCopy {
+    book_id: "eden",
+    number: 1,
+  })) is none
+
+  (copy_id, book_id) = each(("second", "eden"), ("third", "no such book"))
+  expect broken_by("lia", before, db => db.copies.put(copy_id, BookCopy { book_id, number: 1 }))
+    == "a copy is always of the same book"
+}
+
 test "only a visitor says what they want" {
   faster = Card { ..anns_card, wishes: Wishes { ..anns_card.wishes, pace: 90 } }
   expect is_allowed("ann", db => db.put_card("ann", faster))
@@ -91,11 +104,57 @@ test "only a visitor says what they want" {
   expect not is_allowed("ann", db => db.put_card("bo", closed))
 }
 
+test "a librarian can't decline for a visitor, or change their place in the queue" {
+  forged = each(
+    Card { ..anns_card, declined: ["solaris"] },
+    Card { ..anns_card, asked_at: Moment.epoch() + 1h },
+  )
+  status = each(RequestStatus.all)
+  expect broken_by(each("bo", "lia"), sample_state(), db => db.put_card("ann", Card {
+    ..forged,
+    status,
+  })) == "only a visitor asks, changes their request or declines"
+}
+
+test "a librarian can't reopen a request" {
+  closed = sample_with(db => db.close_request("bo", anns_card, :closed))
+  user_id = each("bo", "lia")
+  expect (broken_by(user_id, closed, db => db.put_card("bo", anns_card)) is none)
+    == (user_id == "bo")
+}
+
+test "a card lists only the books that were declined or lent" {
+  rule = "a card lists only the books that were declined or lent"
+  declining = Card { ..anns_card, declined: ["solaris"] }
+  expect is_allowed("ann", db => db.put_card("ann", declining))
+  expect broken_by("bo", sample_state(), db => db.put_card("bo", declining)) == rule
+  expect broken_by("ann", sample_state(), db => db.put_card("ann", Card {
+    ..anns_card,
+    declined: ["eden"],
+  })) == rule
+
+  taken = sample_with(db => db.offers.put("ann", offer_of("first", :taken)))
+  has_read = Card { ..anns_card, borrowed: ["solaris"] }
+  expect broken_by("lia", taken, db => db.close_request("ann", has_read, :closed)) == rule
+  expect broken_by("lia", taken, db => {
+    db.lend("first", Loan { ..walk_in, borrower_id: "ann" })
+    db.close_request("ann", has_read, :closed)
+  }) is none
+
+  returned = sample_with(db => db.put_card("bo", has_read))
+  expect broken_by("bo", returned, db => db.put_card("bo", anns_card)) == rule
+}
+
 test "a decline is never forgotten" {
-  expect is_allowed("di", db => db.put_card("di", Card {
+  offered_eden = sample_with(db => db.offers.put("di", Offer {
+    ..offer_of("third", :withdrawn),
+    book_id: "eden",
+  }))
+
+  expect broken_by("di", offered_eden, db => db.put_card("di", Card {
     ..anns_card,
     declined: ["solaris", "eden"],
-  }))
+  })) is none
 
   expect not is_allowed(each("di", "lia"), db => db.put_card("di", anns_card))
   expect not is_allowed("di", db => db.cards.remove("di"))
