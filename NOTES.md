@@ -38,5 +38,5 @@ Suggestions:
 - A book that a visitor takes is kept for them until a librarian hands it over. They can still decline it until then. It's then expected back on the morning after they should finish it.
 - A visitor is mailed when a book is offered to them, and when one that they've taken comes back. Other news is only on their page.
 - Librarians can also lend a copy to someone who has no account.
-- A book leaves the catalog with its last copy. If it's added again it's the same book, so declines still count. Capitals and spacing don't make a title or an author different. Editing a book corrects it, and its declines stay with it.
+- A book leaves the catalog with its last copy. If it's added again it's the same book, so declines still count. Capitals, accents, punctuation and spacing don't make a title or an author different, so volumes 1.5 and 15 need other words to tell them apart. Two spellings that an earlier release saved as two books stay two books. Editing a book corrects it, and its declines stay with it.
 - Disabling an account closes its request, and frees any copy that was on offer to it.

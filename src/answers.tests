@@ -49,6 +49,20 @@ test "a declined book stays declined, through new copies, a new request and a re
   })
 }
 
+test "a declined book stays declined when it's entered again on another keyboard" {
+  play(() => {
+    (desk, ann) = (signed_in("admin"), asking("ann"))
+    book_id = shelve(desk, "Salem's Lot")
+    offer(desk, "ann", book_id)
+    say_no(ann)
+    expect shelve(desk, "Salem’s Lot") fails e and e.message.contains("already in the catalog")
+
+    desk.send(Server.catalog.remove_copy(Seen.of(first_copy(desk, book_id))))
+    expect shelve(desk, "Salem’s Lot") == book_id
+    expect titles_for(ann).is_empty()
+  })
+}
+
 test "an answer to one offer does nothing to another, or to someone else's" {
   play(() => {
     (desk, ann, bo) = (signed_in("admin"), asking("ann"), asking("bo"))

@@ -45,9 +45,10 @@ fn stocked_book(db: State, id: Str) -> Book {
   fail calls.not_found("That book isn't in the catalog.")
 }
 
-// Finds the book that has this title, author and language, even if it has no copies left.
-fn known_id(db: State, book: Details) -> Text? {
-  db.books.find(it => it.identity, state.identity(book))?.0
+// Finds the books that have this title, author and language, even if they have no copies left.
+// There are only several if an earlier release told their spellings apart.
+fn known_ids(db: State, book: Details) -> List<Text> {
+  db.books.all_with_key(it => it.identity, state.identity(book)).keys()
 }
 
 export query list(_: Staff, db: State) -> List<Entry> {
@@ -66,14 +67,15 @@ export query one(_: Staff, db: State, id: Text) -> Entry {
 
 // Adds a book with one copy, and returns its id.
 export mutation add(_: Staff, edit db: State, edit tx: Tx, book: Details) -> Text {
-  id = known_id(db, book) else tx.new_id()
-  if is_stocked(db, id) {
+  known = known_ids(db, book)
+  if known.any(it => is_stocked(db, it)) {
     fail calls.invalid(
       "That book is already in the catalog. Open it to add a copy.",
       field: "title",
     )
   }
 
+  id = known.min_by(it => db.details_of(it).title != book.title) else tx.new_id()
   db.books.put(id, Book { details: book })
   db.copies.insert(tx.new_id(), BookCopy { book_id: id, number: 1 })
   id
@@ -81,7 +83,8 @@ export mutation add(_: Staff, edit db: State, edit tx: Tx, book: Details) -> Tex
 
 export mutation correct(_: Staff, edit db: State, id: Text, change: Edit<Details>) -> Details {
   details = change.over(stocked_book(db, id).details)
-  if known_id(db, details) is some(other_id) and other_id != id {
+  known = known_ids(db, details)
+  if not known.is_empty() and not known.has(id) {
     fail calls.invalid(
       "Another book has had that title, author and language. Add a copy of that one instead."
     )

@@ -52,6 +52,14 @@ pub State is saved_state.Stored {
     kept_books = tx.keeps_rule("a book is never forgotten", books_stay)
     proved require kept_books
 
+    no_new_twins = books.all_new_values(
+      before.books,
+      book => identity(book.details),
+      key => books.count_by(it => it.identity, key) == 1,
+    )
+    kept_twins = tx.keeps_rule("a book isn't entered twice", no_new_twins)
+    proved require kept_twins
+
     // Otherwise a declined copy could come back under another book.
     copies_stay = copies.all_changes(before.copies, (_, old_copy, new_copy) => {
       book_id = new_copy?.book_id else return true

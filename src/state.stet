@@ -3,6 +3,7 @@
 part invariants
 part rules
 
+import text_search
 import time { Date }
 import unicode
 import server/members
@@ -21,25 +22,37 @@ pub type UserName = Text
 // A book's row outlasts its last copy, so that it's the same book if it's added again.
 pub data Book { details: Details }
 
-// A book's title, author and language, without the capitals and spaces that people type
-// differently. No two books share one, or a declined book could come back as its twin.
+// A book's title, author and language, without what people and keyboards type differently. No new
+// book may have another's, or a declined book could come back as its twin.
 pub fn identity(book: Details) -> (Text, Text, Text) {
   (plain(book.title), plain(book.author), book.language.name)
 }
 
+// Accents go too, since Greek capitals leave them out and Turkish ones add a dot.
 fn plain(name: Str) -> Text {
   var letters = ""
-  for letter in unicode.name_key(name).chars {
-    if not letter.is_space() { letters.push_char(letter) }
+  for letter in text_search.fold(unicode.nfkd(unicode.name_key(name))).chars {
+    if not is_passed_over(letter) { letters.push_char(letter) }
   }
 
   letters
 }
 
+fn is_passed_over(letter: Char) -> Bool {
+  match unicode.category(letter) {
+    :connector_punctuation | :dash_punctuation | :open_punctuation | :close_punctuation
+      | :initial_punctuation | :final_punctuation | :other_punctuation => true
+    :nonspacing_mark | :modifier_letter | :modifier_symbol => true  // accents, and ʼ or ` for '
+    else => letter.is_space() or unicode.is_default_ignorable(letter)
+  }
+}
+
 pub data BookIndexes { identity: store.Index<(Text, Text, Text)> }
 
+// A rule keeps out new twins. If this index were unique, the server wouldn't start on two spellings
+// that an earlier release took for two books.
 pub BookIndexes is store.Indexes<Text, Book> {
-  fn add_keys(edit self, _id: Text, book: Book) { @identity.add_unique(identity(book.details)) }
+  fn add_keys(edit self, _id: Text, book: Book) { @identity.add(identity(book.details)) }
 }
 
 // Someone who borrows at the desk needs no account, and then has no id.

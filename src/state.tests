@@ -1,5 +1,6 @@
 // These tests break each rule in `State.rules` on purpose. The mutations never do, so nothing else
 // would notice if a rule were weakened or removed.
+import ../share/books { Title }
 import ./calendar { march }
 
 const solaris = Details {
@@ -78,6 +79,22 @@ test "a book is never forgotten" {
     db.offers.remove("ann")
     db.books.remove("solaris")
   })
+}
+
+test "a book isn't entered twice" {
+  twin = Book { details: Details { ..solaris, title: "“Solaris”" } }
+  with_eden =
+    sample_with(db => db.books.put("eden", Book { details: Details { ..solaris, title: "Eden" } }))
+  expect broken_by("lia", with_eden, db => db.books.put(each("eden", "new"), twin))
+    == "a book isn't entered twice"
+}
+
+test "twins that an earlier release saved can still be corrected" {
+  twin = Details { ..solaris, title: "“Solaris”" }
+  with_twin = sample_with(db => db.books.put("twin", Book { details: twin }))
+  expect broken_by("lia", with_twin, db => db.books.put("twin", Book {
+    details: Details { ..twin, pages: 190 },
+  })) is none
 }
 
 test "a copy is always of the same book" {
@@ -271,3 +288,31 @@ test "every open offer suits its visitor today" {
 
 expect identity(Details { ..solaris, title: " SOLA ris\u{a0}", pages: 9 }) == identity(solaris)
 expect identity(Details { ..solaris, language: :english }) != identity(solaris)
+
+fn is_one_title(title: Title, retyped: Title) -> Bool {
+  identity(Details { ..solaris, title }) == identity(Details { ..solaris, title: retyped })
+}
+
+test is_one_title {
+  "Salem's Lot", "Salem’s Lot"           => true
+  "'Salem's Lot", "Salems Lot"           => true
+  "Salem`s Lot", "Salem´s Lot"           => true
+  "Сім'я", "Сімʼя"                       => true
+  "Catch-22", "Catch–22"                 => true
+  "„Под игото“", "«Под игото»"           => true
+  "Eat, Pray, Love", "Eat Pray Love"     => true
+  "And Then...", "And Then…"             => true
+  "Schach\u{ad}novelle", "Schachnovelle" => true
+  "Işık", "IŞIK"                         => true
+  "Οδύσσεια", "ΟΔΥΣΣΕΙΑ"                 => true
+  "Moromeții", "Moromeţii"               => true
+  "Мёртвые души", "Мертвые души"         => true
+  "Dune", "Dune Messiah"                 => false
+  "Volume 1", "Volume 2"                 => false
+  "C", "C++"                             => false
+  "Под игото", "Под иглото"              => false
+}
+
+test "capitals don't make a title different" (title: Text) {
+  expect plain(unicode.upper(title)) == plain(title) and plain(unicode.lower(title)) == plain(title)
+}
