@@ -82,6 +82,12 @@ pub data OpenRequest { today: Date, asker: Asker, progress: Progress }
 
 // Returns none once the request has ended, which may happen while a librarian is looking at it.
 export query request(staff: Staff, db: State, now: Now, visitor_id: Text) -> OpenRequest? {
+  claim succeeds
+  claim if succeeds and result?.progress is some(:choosing(options)) {
+    db.card_of(visitor_id) is some(card)
+      and are_the_choices(options.suggestions, db, card, calendar.today(now))
+  }
+
   today = calendar.today(now)
   card = try access.card_for_librarian(db, staff, visitor_id)
   if not card.is_asking(today) { return none }
@@ -93,12 +99,42 @@ export query request(staff: Staff, db: State, now: Now, visitor_id: Text) -> Ope
 
   stock = shelves.stock(db)
   others = waiting_line(db, staff, stock, today).filter(it => it.visitor_id != visitor_id)
-  found = matching.best_first(matching.choices(card, stock, today), card, today)
-  suggestions = found
+  options = Options {
+    suggestions: suggestions(db, stock, card, others, today),
+    ruled_out: ruled_out(card, stock, today),
+  }
+
+  OpenRequest { today, asker, progress: :choosing(options) }
+}
+
+// Whether this list has one copy of each book that the visitor could have, and no other.
+spec fn are_the_choices(listed: [Suggestion], db: State, card: Card, today: Date) -> Bool {
+  are_true = every it in listed {
+    db.copies.row(it.copy_id) is some(saved)
+      and shelves.could_have(db, card, saved.book_id, it.copy_id, today)
+      and db.books.row(saved.book_id)?.details == it.book
+      and saved.loan?.due == it.due
+  }
+
+  are_true
+    and listed.all_distinct(it => db.copies.row(it.copy_id)?.book_id)
+    and listed.size == shelves.choice_count(db, card, today)
+}
+
+fn suggestions(
+  db: State,
+  stock: [Stock],
+  card: Card,
+  others: [Waiting],
+  today: Date,
+) -> List<Suggestion> {
+  proved require shelves.is_catalog(db, stock)
+
+  claim are_the_choices(result, db, card, today)
+
+  matching.best_first(shelves.choices(db, stock, card, today), card, today)
     .map(choice => suggestion(db, card, choice, others))
     .sorted_by(it => not it.needed_by.is_empty())
-  options = Options { suggestions, ruled_out: ruled_out(card, stock, today) }
-  OpenRequest { today, asker, progress: :choosing(options) }
 }
 
 fn suggestion(db: State, card: Card, choice: Choice, others: [Waiting]) -> Suggestion {

@@ -28,11 +28,18 @@ pub fn can_suggest(card: Card, stock: Stock, candidate: StockCopy, today: Date) 
   card.suits(stock.book_id, stock.book, first_day(candidate.due, today))
 }
 
+// A copy that's on the shelf comes before any that's out.
+pub spec fn is_sooner(due: Date?, other_due: Date?) -> Bool {
+  other_due is some(later)
+    and (due is none or (due is some(day) and day.day_number() < later.day_number()))
+}
+
 fn choice_from(card: Card, stock: Stock, today: Date) -> Choice? {
   claim (result is none) == stock.copies.all(it => not can_suggest(card, stock, it, today))
   claim if result is some(choice) {
     choice.book_id == stock.book_id
       and choice.book == stock.book
+      and stock.copies.has(choice.best)
       and can_suggest(card, stock, choice.best, today)
   }
 
@@ -48,6 +55,24 @@ pub fn choices(card: Card, shelves: [Stock], today: Date) -> List<Choice> {
       result.any(choice => choice.book_id == stock.book_id)
     }
   }
+
+  // Each is a book from the shelves, with the one of its copies that can be had first.
+  claim every choice in result {
+    any stock in shelves {
+      stock.book_id == choice.book_id
+        and stock.book == choice.book
+        and stock.copies.has(choice.best)
+        and can_suggest(card, stock, choice.best, today)
+        and stock.copies.all(
+          it => not can_suggest(card, stock, it, today) or not is_sooner(it.due, choice.best.due)
+        )
+    }
+  }
+
+  // A book counts once, however many copies it has.
+  claim result.size
+    == shelves.count(stock => stock.copies.any(it => can_suggest(card, stock, it, today)))
+  claim if shelves.all_distinct(it => it.book_id) { result.all_distinct(it => it.book_id) }
 
   // Nobody is shown a book that they can't read, have refused or can't have.
   claim every choice in result {
@@ -68,6 +93,15 @@ pub fn choices(card: Card, shelves: [Stock], today: Date) -> List<Choice> {
 // Puts favorite kinds first, and then whatever can be started sooner.
 pub fn best_first(found: [Choice], card: Card, today: Date) -> List<Choice> {
   claim is_permutation(result, found)
+  claim every i in 1..result.size {
+    (earlier, later) = (result[i - 1], result[i])
+    if card.wishes.kinds.has(earlier.book.kind) == card.wishes.kinds.has(later.book.kind) {
+      first_day(earlier.best.due, today).day_number()
+        <= first_day(later.best.due, today).day_number()
+    } else {
+      card.wishes.kinds.has(earlier.book.kind)
+    }
+  }
 
   found.sorted_by(
     it => (

@@ -33,6 +33,12 @@ pub type Stage = not_asking(Idle) | queued(Queued) | offered(Offered) | reading(
 pub data MyBook { today: Date, stage: Stage }
 
 export query mine(user: User, db: State, now: Now) -> MyBook {
+  claim succeeds
+  claim if succeeds and result.stage is :queued(in_queue) {
+    db.card_of(user.id) is some(card)
+      and are_the_choices(in_queue.possibilities, db, card, calendar.today(now))
+  }
+
   today = calendar.today(now)
   MyBook { today, stage: stage_of(db, user, today) }
 }
@@ -66,8 +72,24 @@ fn book_in_hand(db: State, user: User) -> Reading? {
   Reading { book: db.details_of(held.book_id), due: try held.loan?.due }
 }
 
+// Whether this list has each book that the visitor could have, once, and no other.
+spec fn are_the_choices(listed: [Possibility], db: State, card: Card, today: Date) -> Bool {
+  are_true = every it in listed {
+    db.books.row(it.id)?.details == it.book and any copy_id: Text {
+      shelves.could_have(db, card, it.id, copy_id, today)
+        and db.copies.row(copy_id)?.loan?.due == it.due
+    }
+  }
+
+  are_true
+    and listed.all_distinct(it => it.id)
+    and listed.size == shelves.choice_count(db, card, today)
+}
+
 fn possibilities(db: State, card: Card, today: Date) -> List<Possibility> {
-  found = matching.best_first(matching.choices(card, shelves.stock(db), today), card, today)
+  claim are_the_choices(result, db, card, today)
+
+  found = matching.best_first(shelves.choices(db, shelves.stock(db), card, today), card, today)
   found.map(choice => Possibility { id: choice.book_id, book: choice.book, due: choice.best.due })
 }
 

@@ -1,7 +1,47 @@
-// The catalog in the form that matching.stet works on.
-import ../share/books { Details }
-import ./matching { Stock, StockCopy }
-import ./state { BookCopy, State }
+// The catalog in the form that matching.stet works on, and what a visitor's choices have to be in
+// terms of the saved rows.
+import time { Date }
+import ./matching
+import ./matching { Choice, Stock, StockCopy }
+import ./state { BookCopy, Card, State }
+
+// Whether this copy of this book could be offered to the visitor who has this card. It's worded
+// from NOTES.md, and uses none of the code that it checks.
+pub spec fn could_have(db: State, card: Card, book_id: Str, copy_id: Str, today: Date) -> Bool {
+  book = db.books.row(book_id)?.details else return false
+  saved = db.copies.row(copy_id) else return false
+  start = (saved.loan?.due else today).day_number()
+  saved.book_id == book_id
+    and card.wishes.languages.has(book.language)
+    and start >= today.day_number()
+    and book.pages <= card.wishes.pace * (card.wishes.leaves.day_number() - start)
+    and not card.declined.has(book_id)
+    and not card.borrowed.has(book_id)
+    and not db.is_on_offer(copy_id)
+}
+
+pub spec fn is_choice(db: State, card: Card, book_id: Str, today: Date) -> Bool {
+  any copy_id: Text { could_have(db, card, book_id, copy_id, today) }
+}
+
+pub spec fn choice_count(db: State, card: Card, today: Date) -> Int {
+  db.books.entries().count(row => is_choice(db, card, row.0, today))
+}
+
+spec fn is_true_to(db: State, stock: Stock) -> Bool {
+  has_only_its_copies = every listed in stock.copies {
+    db.copies.row(listed.id) is some(saved)
+      and saved.book_id == stock.book_id
+      and listed.due == saved.loan?.due
+      and listed.is_on_offer == db.is_on_offer(listed.id)
+  }
+
+  has_all_its_copies = every id: Text {
+    if db.copies.row(id)?.book_id == stock.book_id { stock.copies.any(it => it.id == id) }
+  }
+
+  db.books.row(stock.book_id)?.details == stock.book and has_only_its_copies and has_all_its_copies
+}
 
 pub fn stock_copy(db: State, id: Str, saved: BookCopy) -> StockCopy {
   StockCopy { id, number: saved.number, due: saved.loan?.due, is_on_offer: db.is_on_offer(id) }
@@ -9,14 +49,92 @@ pub fn stock_copy(db: State, id: Str, saved: BookCopy) -> StockCopy {
 
 // Returns every book that has a copy.
 pub fn stock(db: State) -> List<Stock> {
-  db.books.all()
-    .map(row => stock_of(db, row.key(), row.value().details))
-    .filter(it => not it.copies.is_empty())
+  claim is_catalog(db, result)
+
+  db.books.all().keys().map(id => stock_of(db, id)).filter(it => not it.copies.is_empty())
 }
 
-fn stock_of(db: State, book_id: Str, book: Details) -> Stock {
+pub spec fn is_catalog(db: State, shelves: [Stock]) -> Bool {
+  (every stock in shelves { is_true_to(db, stock) })
+    and shelves.all_distinct(it => it.book_id)
+    and every id: Text {
+      if db.copies.row(id) is some(saved) and db.books.has(saved.book_id) {
+        shelves.any(it => it.book_id == saved.book_id)
+      }
+    }
+}
+
+fn stock_of(db: State, book_id: Str) -> Stock {
+  claim result.book_id == book_id and is_true_to(db, result)
+
   copies = db.copies
     .all_with_key(it => it.book, book_id)
-    .map(row => stock_copy(db, row.key(), row.value()))
-  Stock { book_id, book, copies }
+    .to_list()
+    .map(((id, saved)) => stock_copy(db, id, saved))
+  Stock { book_id, book: db.details_of(book_id), copies }
+}
+
+proof fn suggests_as_saved(db: State, card: Card, stock: Stock, today: Date) {
+  require is_true_to(db, stock)
+
+  claim every it in stock.copies {
+    matching.can_suggest(card, stock, it, today)
+      == could_have(db, card, stock.book_id, it.id, today)
+  }
+}
+
+// The catalog is read once for a whole queue, so this takes it as well as the store.
+pub fn choices(db: State, shelves: [Stock], card: Card, today: Date) -> List<Choice> {
+  proved require is_catalog(db, shelves)
+
+  claim every choice in result {
+    could_have(db, card, choice.book_id, choice.best.id, today)
+      and db.books.row(choice.book_id)?.details == choice.book
+      and db.copies.row(choice.best.id)?.loan?.due == choice.best.due
+  }
+
+  claim every book_id: Text {
+    if is_choice(db, card, book_id, today) { result.any(it => it.book_id == book_id) }
+  }
+
+  claim result.all_distinct(it => it.book_id)
+  claim result.size == choice_count(db, card, today)
+
+  prove every stock in shelves {
+    every it in stock.copies {
+      matching.can_suggest(card, stock, it, today)
+        == could_have(db, card, stock.book_id, it.id, today)
+    }
+  } by {
+    suggests_as_saved(db, card, stock, today)
+  }
+
+  found = matching.choices(card, shelves, today)
+  prove every choice in found { could_have(db, card, choice.book_id, choice.best.id, today) }
+  prove every book_id: Text {
+    if is_choice(db, card, book_id, today) { found.any(it => it.book_id == book_id) }
+  }
+
+  proof counts_each_once(db, card, today, found.map(it => it.book_id))
+  found
+}
+
+proof fn counts_each_once(db: State, card: Card, today: Date, book_ids: [Text]) {
+  require book_ids.all_distinct(id => id)
+  require every id in book_ids { is_choice(db, card, id, today) }
+  require every id: Text {
+    if is_choice(db, card, id, today) { book_ids.has(id) }
+  }
+
+  claim book_ids.size == choice_count(db, card, today)
+
+  rows = db.books.entries().filter(row => is_choice(db, card, row.0, today))
+  filter_is(db.books.entries(), row => is_choice(db, card, row.0, today))
+  prove every id in book_ids { db.books.row(id) is not none }
+  prove every id in book_ids { db.books.entries().any(row => row.0 == id) }
+  prove every id in book_ids { rows.any(row => row.0 == id) }
+  pigeonhole(book_ids, id => id, rows.map(row => row.0))
+  prove db.books.entries().all_distinct(row => row.0)
+  prove rows.all_distinct(row => row.0)
+  pigeonhole(rows, row => row.0, book_ids)
 }
