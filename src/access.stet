@@ -33,6 +33,13 @@ pub fn open_card_for_librarian(db: State, staff: Staff, visitor_id: Str, today: 
 
 // The cards of everyone who is asking for a book, by their ids.
 pub fn open_cards(db: State, staff: Staff, today: Date) -> Map<Text, Card> {
+  claim every id: Text {
+    identical(
+      result.get(id),
+      if db.card_of(id) is some(card) and card.is_asking(today) { some(card) } else { none },
+    )
+  }
+
   var cards = Map<Text, Card>()
   for visitor_id in db.cards.all().keys() {
     card = card_for_librarian(db, staff, visitor_id) else continue

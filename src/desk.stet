@@ -29,21 +29,78 @@ fn pending_of(db: State, asker: Asker, offer: Offer) -> Pending {
   Pending { asker, offer: answers.shown(db, offer), copy_number: offered.number }
 }
 
+// Whether this visitor has an open request, and no offer that they could act on.
+spec fn is_waiting(db: State, visitor_id: Str, today: Date) -> Bool {
+  db.card_of(visitor_id) is some(card)
+    and card.is_asking(today)
+    and db.standing_offer(visitor_id, card, today) is none
+}
+
+// Fewer choices go first, then the earlier departure, and then whoever has waited longer.
+spec fn may_precede(first: InLine, second: InLine) -> Bool {
+  if first.choice_count != second.choice_count { return first.choice_count < second.choice_count }
+  (leaves, other_leaves) =
+    (first.asker.wishes.leaves.day_number(), second.asker.wishes.leaves.day_number())
+  if leaves != other_leaves { return leaves < other_leaves }
+  first.asker.asked_at.ms() <= second.asker.asked_at.ms()
+}
+
 fn waiting_line(db: State, staff: Staff, stock: [Stock], today: Date) -> List<Waiting> {
+  proved require shelves.is_catalog(db, stock)
+
+  claim every it in result {
+    is_waiting(db, it.visitor_id, today)
+      and identical(db.card_of(it.visitor_id), some(it.card))
+      and it.choices.size == shelves.choice_count(db, it.card, today)
+  }
+
+  claim every id: Text {
+    if is_waiting(db, id, today) { result.any(it => it.visitor_id == id) }
+  }
+
+  claim result.all_distinct(it => it.visitor_id)
+  claim every i in 1..result.size { matching.may_precede(result[i - 1], result[i]) }
+
   var waiting = List<Waiting>()
-  for visitor_id, card in access.open_cards(db, staff, today) {
+  cards = access.open_cards(db, staff, today)
+  for visitor_id, card in cards {
+    invariant every id: Text {
+      if is_waiting(db, id, today) and not _rest.has(id) { waiting.any(it => it.visitor_id == id) }
+    }
+
+    invariant waiting.all_distinct(it => it.visitor_id)
+      and waiting.all(it => not _rest.has(it.visitor_id))
+
     if db.standing_offer(visitor_id, card, today) is not none { continue }
-    waiting.push(Waiting { visitor_id, card, choices: matching.choices(card, stock, today) })
+    waiting.push(Waiting { visitor_id, card, choices: shelves.choices(db, stock, card, today) })
   }
 
   matching.in_queue_order(waiting)
 }
 
 export query queue(staff: Staff, db: State, now: Now) -> Queue {
+  spec day = calendar.today(now)
+  claim succeeds
+
+  // Everyone who waits is listed once, with their true count of choices, and nobody else is.
   claim if succeeds {
-    every i in 1..result.waiting.size {
-      result.waiting[i - 1].choice_count <= result.waiting[i].choice_count
+    every id: Text {
+      is_waiting(db, id, day) == result.waiting.any(it => it.asker.id == id)
     }
+  }
+
+  claim if succeeds { result.waiting.all_distinct(it => it.asker.id) }
+  claim if succeeds {
+    every it in result.waiting {
+      db.card_of(it.asker.id) is some(card)
+        and it.choice_count == shelves.choice_count(db, card, day)
+        and it.asker.wishes == card.wishes
+        and it.asker.asked_at == card.asked_at
+    }
+  }
+
+  claim if succeeds {
+    every i in 1..result.waiting.size { may_precede(result.waiting[i - 1], result.waiting[i]) }
   }
 
   today = calendar.today(now)

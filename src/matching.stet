@@ -143,9 +143,18 @@ pub fn obstacle(card: Card, stock: Stock, today: Date) -> Obstacle? {
 
 pub data Waiting { visitor_id: Text, card: Card, choices: List<Choice> }
 
+// Fewer choices go first, then the earlier departure, and then whoever has waited longer.
+pub spec fn may_precede(first: Waiting, second: Waiting) -> Bool {
+  if first.choices.size != second.choices.size { return first.choices.size < second.choices.size }
+  (leaves, other_leaves) =
+    (first.card.wishes.leaves.day_number(), second.card.wishes.leaves.day_number())
+  if leaves != other_leaves { return leaves < other_leaves }
+  first.card.asked_at.ms() <= second.card.asked_at.ms()
+}
+
 pub fn in_queue_order(take waiting: List<Waiting>) -> List<Waiting> {
   claim is_permutation(result, old waiting)
-  claim every i in 1..result.size { result[i - 1].choices.size <= result[i].choices.size }
+  claim every i in 1..result.size { may_precede(result[i - 1], result[i]) }
 
   waiting.sorted_by(
     it => (it.choices.size, it.card.wishes.leaves.day_number(), it.card.asked_at.ms())

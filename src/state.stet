@@ -82,7 +82,11 @@ pub data Card {
   borrowed: List<Text> = [],
 }
 
-pub fn Card.is_asking(self, today: Date) -> Bool { @status is :open and today < @wishes.leaves }
+pub fn Card.is_asking(self, today: Date) -> Bool {
+  claim result == (@status is :open and today.day_number() < @wishes.leaves.day_number())
+
+  @status is :open and today < @wishes.leaves
+}
 
 // The brief's rule for a suggestion, for a copy that can be started on `start`.
 pub fn Card.suits(self, book_id: Str, book: Details, start: Date) -> Bool {
@@ -174,6 +178,14 @@ pub fn State.is_sound(self, offer: Offer, card: Card, today: Date) -> Bool {
 // The visitor's offer, if it can still be acted on. This doesn't count on the change at midnight,
 // which may be late.
 pub fn State.standing_offer(self, visitor_id: Str, card: Card, today: Date) -> Offer? {
+  claim if @offers.row(visitor_id) is some(offer)
+      and offer.status is :offered | :taken
+      and @is_sound(offer, card, today) {
+    result == offer
+  } else {
+    result is none
+  }
+
   offer = try @offers.get(visitor_id)
   if offer.is_open() and @is_sound(offer, card, today) { offer } else { none }
 }
