@@ -25,6 +25,16 @@ pub fn shown(db: State, offer: Offer) -> ShownOffer {
 const offer_has_ended = "That book is no longer on offer to you."
 
 export mutation accept(user: User, edit db: State, now: Now, seen: Seen<ShownOffer>) {
+  // A visitor can take a standing offer, provided that they've seen it as it is now.
+  spec standing = (old db).standing_offer_to(user.id, calendar.today(now))
+  claim succeeds
+    == (standing is some(made)
+      and made.id == seen.value.id
+      and (made.status is :taken or seen.value == shown(old db, made)))
+  claim if succeeds and standing is some(made) {
+    db.standing_offer_to(user.id, calendar.today(now)) == Offer { ..made, status: :taken }
+  }
+
   card = access.own_card(db, user) else fail calls.invalid(offer_has_ended)
   offer =
     db.standing_offer(user.id, card, calendar.today(now)) else fail calls.invalid(offer_has_ended)
@@ -38,6 +48,19 @@ export mutation accept(user: User, edit db: State, now: Now, seen: Seen<ShownOff
 // The request goes back in the queue. A decline counts even if the offer has just lapsed or been
 // withdrawn, since the visitor has still said no to that book.
 export mutation decline(user: User, edit db: State, offer_id: Text) {
+  claim succeeds
+    == (old db.card_of(user.id) is not none and old db.offers.row(user.id)?.id == offer_id)
+
+  // It's saved against the book that was offered, and they keep their place in the queue.
+  claim if succeeds {
+    old db.offers.row(user.id) is some(refused)
+      and old db.card_of(user.id) is some(earlier)
+      and db.card_of(user.id) is some(later)
+      and later.declined == earlier.declined + [refused.book_id]
+      and later == Card { ..earlier, declined: later.declined }
+      and db.offers.row(user.id) is none
+  }
+
   var card = access.own_card(db, user) else fail calls.invalid(offer_has_ended)
   offer = db.offers.get(user.id) else fail calls.invalid(offer_has_ended)
   if offer.id != offer_id { fail calls.invalid(offer_has_ended) }

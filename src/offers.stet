@@ -23,6 +23,24 @@ table refusal(obstacle: Obstacle) -> Str {
 
 // The librarian's screen may be out of date, so everything is tested again here.
 export mutation make(staff: Staff, edit db: State, edit tx: Tx, visitor_id: Text, copy_id: Text) {
+  spec day = calendar.today(old tx.now)
+
+  // Any of a waiting visitor's choices can be offered to them, and nothing else can.
+  claim succeeds
+    == (old db.card_of(visitor_id) is some(asking)
+      and asking.is_asking(day)
+      and (old db).standing_offer(visitor_id, asking, day) is none
+      and old db.copies.row(copy_id) is some(chosen)
+      and shelves.could_have(old db, asking, chosen.book_id, copy_id, day))
+
+  // The offer stands, so it won't lapse as the change ends.
+  claim if succeeds {
+    db.card_of(visitor_id) is some(asking)
+      and db.standing_offer(visitor_id, asking, day) is some(made)
+      and made.copy_id == copy_id
+      and made.status is :offered
+  }
+
   today = calendar.today(tx.now)
   card = access.open_card_for_librarian(db, staff, visitor_id, today)
   if db.standing_offer(visitor_id, card, today) is not none {
@@ -63,6 +81,22 @@ export mutation hand_over(
   visitor_id: Text,
   offer_id: Text,
 ) {
+  spec standing = (old db).standing_offer_to(visitor_id, calendar.today(now))
+  claim succeeds
+    == (standing is some(taken)
+      and taken.id == offer_id
+      and taken.status is :taken
+      and old db.copies.row(taken.copy_id)?.loan is none)
+
+  // It's lent to them, is due no later than they leave, and won't be suggested to them again.
+  claim if succeeds and standing is some(taken) {
+    db.copies.row(taken.copy_id)?.loan is some(loan)
+      and loan.borrower_id == visitor_id
+      and db.card_of(visitor_id) is some(closed)
+      and loan.due.day_number() <= closed.wishes.leaves.day_number()
+      and closed.borrowed.has(taken.book_id)
+  }
+
   today = calendar.today(now)
   var card = access.open_card_for_librarian(db, staff, visitor_id, today)
   offer = db.standing_offer(visitor_id, card, today) else fail calls.invalid(offer_has_ended)

@@ -34,6 +34,27 @@ pub data MyBook { today: Date, stage: Stage }
 
 export query mine(user: User, db: State, now: Now) -> MyBook {
   claim succeeds
+
+  // The book that they're shown is the one that their answer will be about.
+  claim if succeeds and result.stage is :offered(offered) {
+    db.standing_offer_to(user.id, calendar.today(now)) is some(offer)
+      and offered.offer.id == offer.id
+      and db.books.row(offer.book_id)?.details == offered.offer.book
+      and db.copies.row(offer.copy_id)?.loan?.due == offered.offer.due
+  }
+
+  // Someone who is asking is shown their offer, or else their choices.
+  claim if succeeds
+      and db.card_of(user.id) is some(card)
+      and card.is_asking(calendar.today(now))
+      and not db.has_lent_to(user.id) {
+    if db.standing_offer_to(user.id, calendar.today(now)) is none {
+      result.stage is :queued(_)
+    } else {
+      result.stage is :offered(_)
+    }
+  }
+
   claim if succeeds and result.stage is :queued(in_queue) {
     db.card_of(user.id) is some(card)
       and are_the_choices(in_queue.possibilities, db, card, calendar.today(now))
@@ -67,6 +88,8 @@ fn stage_of(db: State, user: User, today: Date) -> Stage {
 }
 
 fn book_in_hand(db: State, user: User) -> Reading? {
+  claim (result is not none) == db.has_lent_to(user.id)
+
   lent = db.copies.all_with_key(it => it.borrower, user.id).values()
   held = try lent.first()
   Reading { book: db.details_of(held.book_id), due: try held.loan?.due }
@@ -109,6 +132,18 @@ fn check_departure(leaves: Date, now: Moment) {
 }
 
 export mutation ask(user: User, edit db: State, now: Now, wishes: Wishes) {
+  spec day = calendar.today(now)
+  claim succeeds
+    == (not (old db).has_lent_to(user.id)
+      and not (old db.card_of(user.id) is some(asking) and asking.is_asking(day))
+      and 1 <= wishes.leaves.day_number() - day.day_number() <= 366)
+  claim if succeeds {
+    db.card_of(user.id) is some(saved)
+      and saved.is_asking(day)
+      and saved.wishes == wishes
+      and saved.asked_at == now
+  }
+
   if book_in_hand(db, user) is some(in_hand) {
     fail calls.invalid("Bring “{in_hand.book.title}” back first, and then ask for your next book.")
   }

@@ -190,6 +190,14 @@ pub fn State.standing_offer(self, visitor_id: Str, card: Card, today: Date) -> O
   if offer.is_open() and @is_sound(offer, card, today) { offer } else { none }
 }
 
+pub spec fn State.standing_offer_to(self, visitor_id: Str, today: Date) -> Offer? {
+  @standing_offer(visitor_id, try @card_of(visitor_id), today)
+}
+
+pub spec fn State.has_lent_to(self, visitor_id: Str) -> Bool {
+  any copy_id: Text { @copies.row(copy_id)?.loan?.borrower_id == visitor_id }
+}
+
 pub const database = saved_state.Database<State>.new()
 
 // Users sign in with an email address that they've shown is theirs. Their session is in a cookie.
