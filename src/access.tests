@@ -1,6 +1,6 @@
 import calls { Edit, Seen }
 import server/access_test { Customer }
-import server/scenarios { TestClient, anonymous }
+import server/scenarios { Reply, TestClient, anonymous }
 import server/two_worlds
 import ../share/reading { Wishes }
 import ./account { joined, signed_in }
@@ -23,7 +23,7 @@ test "each route keeps users apart" with scenarios {
   ])
 }
 
-// The next two tests play a scene twice, changing only a secret, and fail if any route then sends
+// The next tests play a scene twice, changing only a secret, and fail if any route then sends
 // an outsider something different.
 test "only staff can tell what a member's email address is" with scenarios {
   set_time_limit(5m)
@@ -64,6 +64,37 @@ test "a visitor can't tell what another has asked for, or declined" with scenari
     _ = bo.send(Server.requests.change(Edit.of(a_week, secret)))
     bo.send(Server.requests.cancel(Seen.of(queued(bo).request)))
   })
+}
+
+// Ann and Cy have both asked. Bo can tell that Emma is on offer or out, but not who has it.
+test "a visitor can't tell who has been offered a book, or has borrowed it" with scenarios {
+  set_time_limit(5m)
+  is_lent = each(false, true)
+  two_worlds.run(play, worlds => {
+    (desk, ann, bo, cy) = (signed_in("admin"), asking("ann"), asking("bo"), asking("cy"))
+    offer(desk, "bo", shelve(desk, "Dracula"))
+    copy_id = first_copy(desk, shelve(desk, "Emma", 100)).id
+    (ann_id, cy_id) = (id_of(desk, "ann"), id_of(desk, "cy"))
+    _ = worlds.secretly_either(
+      owner: desk,
+      outsiders: [bo, anonymous()],
+      () => give(desk, ann, ann_id, copy_id, is_lent),
+      () => give(desk, cy, cy_id, copy_id, is_lent),
+    )
+
+    say_yes(bo)
+    say_no(bo)
+    _ = bo.send(Server.requests.change(Edit.of(a_week, Wishes { ..a_week, pace: 60 })))
+    bo.send(Server.requests.cancel(Seen.of(queued(bo).request)))
+    bo.send(Server.requests.ask(a_week))
+  })
+}
+
+fn give(desk: TestClient, visitor: TestClient, id: Str, copy_id: Str, is_lent: Bool) -> Reply {
+  offering = desk.post_call(Server.offers.make(id, copy_id))
+  if not is_lent { return offering }
+  say_yes(visitor)
+  desk.post_call(Server.offers.hand_over(id, offer_to(visitor).id))
 }
 
 // List what a lower role may use after `except`, so that a route that's added later is refused too.

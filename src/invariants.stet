@@ -2,7 +2,7 @@
 // function that only walks the open offers or the visitors' loans.
 part of state
 
-spec fn State.is_valid(self) -> Bool {
+pub spec fn State.is_valid(self) -> Bool {
   @no_copy_is_offered_twice() and @nobody_has_two_books() and @no_borrower_is_asking()
 }
 

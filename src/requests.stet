@@ -87,8 +87,17 @@ fn stage_of(db: State, user: User, today: Date) -> Stage {
   :queued(Queued { request, possibilities: possibilities(db, card, today), setback })
 }
 
-fn book_in_hand(db: State, user: User) -> Reading? {
+pub fn book_in_hand(db: State, user: User) -> Reading? {
   claim (result is not none) == db.has_lent_to(user.id)
+  claim if result is some(in_hand) {
+    any copy_id: Text {
+      db.copies.row(copy_id) is some(saved)
+        and saved.loan is some(loan)
+        and loan.borrower_id == user.id
+        and loan.due == in_hand.due
+        and db.books.row(saved.book_id)?.details == in_hand.book
+    }
+  }
 
   lent = db.copies.all_with_key(it => it.borrower, user.id).values()
   held = try lent.first()
@@ -109,7 +118,7 @@ spec fn are_the_choices(listed: [Possibility], db: State, card: Card, today: Dat
     and listed.size == shelves.choice_count(db, card, today)
 }
 
-fn possibilities(db: State, card: Card, today: Date) -> List<Possibility> {
+pub fn possibilities(db: State, card: Card, today: Date) -> List<Possibility> {
   claim are_the_choices(result, db, card, today)
 
   found = matching.best_first(shelves.choices(db, shelves.stock(db), card, today), card, today)

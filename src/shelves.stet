@@ -17,7 +17,7 @@ pub spec fn could_have(db: State, card: Card, book_id: Str, copy_id: Str, today:
     and book.pages <= card.wishes.pace * (card.wishes.leaves.day_number() - start)
     and not card.declined.has(book_id)
     and not card.borrowed.has(book_id)
-    and not db.is_on_offer(copy_id)
+    and not db.has_offer_of(copy_id)
 }
 
 pub spec fn is_choice(db: State, card: Card, book_id: Str, today: Date) -> Bool {
@@ -32,15 +32,19 @@ spec fn is_true_to(db: State, stock: Stock) -> Bool {
   has_only_its_copies = every listed in stock.copies {
     db.copies.row(listed.id) is some(saved)
       and saved.book_id == stock.book_id
+      and listed.number == saved.number
       and listed.due == saved.loan?.due
-      and listed.is_on_offer == db.is_on_offer(listed.id)
+      and listed.is_on_offer == db.has_offer_of(listed.id)
   }
 
   has_all_its_copies = every id: Text {
     if db.copies.row(id)?.book_id == stock.book_id { stock.copies.any(it => it.id == id) }
   }
 
-  db.books.row(stock.book_id)?.details == stock.book and has_only_its_copies and has_all_its_copies
+  db.books.row(stock.book_id)?.details == stock.book
+    and has_only_its_copies
+    and has_all_its_copies
+    and stock.copies.strictly_sorted((a, b) => a.id < b.id)
 }
 
 pub fn stock_copy(db: State, id: Str, saved: BookCopy) -> StockCopy {
@@ -55,8 +59,8 @@ pub fn stock(db: State) -> List<Stock> {
 }
 
 pub spec fn is_catalog(db: State, shelves: [Stock]) -> Bool {
-  (every stock in shelves { is_true_to(db, stock) })
-    and shelves.all_distinct(it => it.book_id)
+  (every stock in shelves { is_true_to(db, stock) and not stock.copies.is_empty() })
+    and shelves.strictly_sorted((a, b) => a.book_id < b.book_id)
     and every id: Text {
       if db.copies.row(id) is some(saved) and db.books.has(saved.book_id) {
         shelves.any(it => it.book_id == saved.book_id)
@@ -137,4 +141,43 @@ proof fn counts_each_once(db: State, card: Card, today: Date, book_ids: [Text]) 
   prove db.books.entries().all_distinct(row => row.0)
   prove rows.all_distinct(row => row.0)
   pigeonhole(rows, row => row.0, book_ids)
+}
+
+pub spec fn have_same_copies(one: State, other: State) -> Bool {
+  every id: Text {
+    (here, there) = (one.copies.row(id), other.copies.row(id))
+    here?.book_id == there?.book_id
+      and here?.number == there?.number
+      and here?.loan?.due == there?.loan?.due
+      and one.has_offer_of(id) == other.has_offer_of(id)
+  }
+}
+
+pub proof fn catalogs_agree(one: State, other: State, here: [Stock], there: [Stock]) {
+  require identical(one.books, other.books) and have_same_copies(one, other)
+  require is_catalog(one, here) and is_catalog(other, there)
+
+  claim identical(here, there)
+
+  prove every a in here {
+    every b in there {
+      if a.book_id == b.book_id { identical(a, b) }
+    }
+  } by {
+    stocks_agree(one, other, a, b)
+  }
+
+  prove every a in here { there.any(b => b.book_id == a.book_id) }
+  prove every b in there { here.any(a => b.book_id == a.book_id) }
+
+  same_members_sorted(here, there, (a, b) => a.book_id < b.book_id)
+}
+
+proof fn stocks_agree(one: State, other: State, here: Stock, there: Stock) {
+  require identical(one.books, other.books) and have_same_copies(one, other)
+  require is_true_to(one, here) and is_true_to(other, there) and here.book_id == there.book_id
+
+  claim identical(here, there)
+
+  same_members_sorted(here.copies, there.copies, (a, b) => a.id < b.id)
 }

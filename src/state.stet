@@ -147,13 +147,17 @@ pub fn State.details_of(self, book_id: Str) -> Details {
   @books.get(book_id)?.details else panic("a book is never forgotten")
 }
 
-pub fn State.is_on_offer(self, copy_id: Str) -> Bool {
-  // The rules and the mutations both call this, so only this claim would notice a mistake in it.
-  claim result == any visitor_id: Text {
+pub spec fn State.has_offer_of(self, copy_id: Str) -> Bool {
+  any visitor_id: Text {
     @offers.row(visitor_id) is some(offer)
       and offer.status is :offered | :taken
       and offer.copy_id == copy_id
   }
+}
+
+pub fn State.is_on_offer(self, copy_id: Str) -> Bool {
+  // The rules and the mutations both call this, so only this claim would notice a mistake in it.
+  claim result == @has_offer_of(copy_id)
 
   @offers.count_by(it => it.held_copy, copy_id) > 0
 }
