@@ -4,12 +4,13 @@ import server/scenarios { TestClient, wait }
 import ../share/books { Details, Pages }
 import ../share/reading { Wishes }
 import ./account { joined, signed_in }
+import ./answers { offer_to, say_yes }
 import ./calendar { march }
 import ./catalog { first_copy, hobbit }
 import ./loans { lend_until }
 import ./main { play }
 import ./people { id_of }
-import ./requests { a_week, asking }
+import ./requests { a_week, asking, queued, stage }
 
 with scenarios
 
@@ -57,17 +58,60 @@ test "only a librarian offers, and only to someone who is asking" {
 
 test "when one copy is offered to four visitors at once, just one gets it" {
   play(() => {
-    simulate(only: [], () => {
-      desk = signed_in("admin")
-      copy_id = first_copy(desk, shelve(desk, "Emma")).id
-      ids = ["ann", "bo", "cy", "di"].map(name => {
-        _ = asking(name)
-        id_of(desk, name)
-      })
+    desk = signed_in("admin")
+    copy_id = first_copy(desk, shelve(desk, "Emma")).id
+    ids = ["ann", "bo", "cy", "di"].map(name => {
+      _ = asking(name)
+      id_of(desk, name)
+    })
 
+    simulate(only: [], () => {
       replies = tasks.map_index(ids.size, i => desk.post_call(Server.offers.make(ids[i], copy_id)))
       expect replies.count(reply => reply.contains("on offer to another visitor")) == 3
       expect replies.count(reply => reply.status() == 200) == 1
+    })
+  })
+}
+
+test "a copy that's offered and lent at the same moment goes just one way" {
+  play(() => {
+    (desk, ann) = (signed_in("admin"), asking("ann"))
+    book_id = shelve(desk, "Emma")
+    (shelved, ann_id) = (first_copy(desk, book_id), id_of(desk, "ann"))
+    simulate(only: [], () => {
+      // She couldn't finish it if it came back on the 7th.
+      replies = tasks.map_index(2, i => if i == 0 {
+        desk.post_call(Server.offers.make(ann_id, shelved.id))
+      } else {
+        desk.post_call(Server.loans.lend(Seen.of(shelved), march(7)))
+      })
+
+      (is_offered, is_lent) = (replies[0].status() == 200, replies[1].status() == 200)
+      expect is_offered != is_lent and replies.all(it => it.status() < 500)
+      expect (stage(ann) is :offered(_)) == is_offered
+      expect (first_copy(desk, book_id).loan is not none) == is_lent
+    })
+  })
+}
+
+test "a book that's declined as it's handed over is either declined or lent, and not both" {
+  play(() => {
+    (desk, ann) = (signed_in("admin"), asking("ann"))
+    book_id = shelve(desk, "Emma")
+    offer(desk, "ann", book_id)
+    say_yes(ann)
+    (offer_id, ann_id) = (offer_to(ann).id, id_of(desk, "ann"))
+    simulate(only: [], () => {
+      replies = tasks.map_index(2, i => if i == 0 {
+        ann.post_call(Server.answers.decline(offer_id))
+      } else {
+        desk.post_call(Server.offers.hand_over(ann_id, offer_id))
+      })
+
+      (is_declined, is_lent) = (replies[0].status() == 200, replies[1].status() == 200)
+      expect is_declined != is_lent and replies.all(it => it.status() < 500)
+      expect (first_copy(desk, book_id).loan is not none) == is_lent
+      expect if is_lent { stage(ann) is :reading(_) } else { queued(ann).possibilities.is_empty() }
     })
   })
 }
