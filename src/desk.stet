@@ -140,6 +140,10 @@ pub data OpenRequest { today: Date, asker: Asker, progress: Progress }
 // Returns none once the request has ended, which may happen while a librarian is looking at it.
 export query request(staff: Staff, db: State, now: Now, visitor_id: Text) -> OpenRequest? {
   claim succeeds
+  claim if succeeds and is_waiting(db, visitor_id, calendar.today(now)) {
+    result?.progress is some(:choosing(_))
+  }
+
   claim if succeeds and result?.progress is some(:choosing(options)) {
     db.card_of(visitor_id) is some(card)
       and are_the_choices(options.suggestions, db, card, calendar.today(now))

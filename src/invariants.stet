@@ -27,8 +27,8 @@ fn State.has_one_offer_per_copy(self) -> Bool {
 
 spec fn State.nobody_has_two_books(self) -> Bool {
   every one: Text, other: Text {
-    if borrower_of(@copies.row(one)) is some(visitor_id) and one != other {
-      borrower_of(@copies.row(other)) != visitor_id
+    if @copies.row(one)?.loan?.borrower_id is some(visitor_id) and one != other {
+      @copies.row(other)?.loan?.borrower_id != visitor_id
     }
   }
 }
@@ -43,10 +43,8 @@ fn State.has_one_book_per_visitor(self) -> Bool {
 }
 
 spec fn State.no_borrower_is_asking(self) -> Bool {
-  every copy_id: Text {
-    if borrower_of(@copies.row(copy_id)) is some(visitor_id) {
-      @card_of(visitor_id)?.status != :open
-    }
+  every visitor_id: Text {
+    not @has_lent_to(visitor_id) or @card_of(visitor_id)?.status != :open
   }
 }
 

@@ -193,6 +193,8 @@ fn may_change_offer(
 }
 
 fn held_copy(offer: Offer?) -> Text? {
+  claim result == if offer?.status is some(:offered | :taken) { offer?.copy_id } else { none }
+
   if offer is some(made) and made.is_open() { made.copy_id } else { none }
 }
 
@@ -208,6 +210,8 @@ fn State.may_lend(self, copy_id: Str, borrower_id: Text?) -> Bool {
 }
 
 fn opened(stored: Private<Card>?, reader: private_rows.Reader) -> Card? {
+  claim (result is not none) == (stored?.owner == reader.owner)
+
   (try stored).read(reader)
 }
 
