@@ -12,7 +12,7 @@ The brief leaves these open. Each says what the app does until the owner decides
 ## Rules that always hold
 Who may see and do what:
 - A **visitor** is anyone who has joined. They ask for a book, change or cancel their own request, and take or decline what they're offered. They see which books they could finish, but only a librarian can offer one. They never see another visitor's name, request, offer or loan.
-- A **librarian** keeps the catalog, sees every request, makes and withdraws offers, hands books over and takes them back. They can close a request, but can't change what a visitor asked for, or answer for them.
+- A **librarian** keeps the catalog, sees every request, makes and withdraws offers, hands books over and takes them back. They can close a request, but can't reopen it, change what a visitor asked for or when, or answer for them.
 - The **head librarian** is a librarian who also appoints the others.
 - Someone who isn't signed in sees nothing of the library.
 
@@ -22,11 +22,12 @@ Suggestions:
 3. A book that I've declined is never suggested to me again, whichever copy it is, and even on a later vacation.
 4. Those three hold for as long as the offer stands, and not just when it's made.
 5. A copy is on offer to only one visitor at a time, and isn't lent to anyone else meanwhile.
-6. The desk lists the requests with the fewest choices first.
+6. The desk lists everyone who is waiting, with the fewest choices first.
+7. An offer that still suits me stands until I decline it, a librarian withdraws it or my request closes.
+8. I have one request, one offer and one book at a time, and can ask again once the book is back.
 
 ## Other rules that a user would notice
 - Days are those of the library, in Bulgaria, whatever a visitor's phone says.
-- A visitor has one request, one offer and one book at a time. They can ask again once the book is back.
 - A departure has to be from tomorrow to a year away, and an expected return from today to a year away.
 - A book has up to 5,000 pages, and a pace is up to 1,000 a day. Languages and kinds come from fixed lists.
 - A request leaves the desk on the day that its visitor does.

@@ -10,25 +10,39 @@ Anyone can join as a visitor. Under People, a head librarian appoints librarians
 
 ## What's proved and what's tested
 
-`stet prove` shows the following, taking the store and the sign-in library on trust. `stet test --scripts` runs the tests.
+`stet prove` shows the following, taking the store and the sign-in library on trust. `stet test --scripts` runs the tests. Every proof takes today's date as given: which day it is in Bulgaria is only tested.
+
+**For every change,** including any that's added later. These are also checked as each change is saved, and no code may skip them.
 
 | Proved | Only tested |
 |-|-|
-| After every change, each open offer is in one of its visitor's languages, can be finished before they leave, and isn't a book that they've declined. That's because each change ends by letting any other offer lapse | Which day it is in Bulgaria, that offers lapse at midnight, and that a good offer goes through and stays |
-| A saved decline is never lost, and nor is the book that it names | That declining saves one, and that a book which is entered again is recognized |
-| A copy that's on offer isn't offered or lent to anyone else | The refusal's words, and librarians acting at the same moment |
-| From a given catalog, a visitor's choices are all in their languages, finishable, undeclined and not on offer. No such book is left out, unless it's overdue or they've borrowed it | Reading the catalog from the store, picking the soonest copy, and the order of the choices |
-| The queue that's sent to the desk is in order of its counts of choices | Who is in it, their counts, and ties |
-| Only librarians change the catalog or make an offer. Only its visitor takes one, or changes what a request asks for | That nobody can decline for someone else |
+| Each open offer is in one of its visitor's languages, can be finished before they leave, and isn't a book that they've declined. That's because each change ends by letting any other offer lapse | That a change runs at midnight |
+| An offer that still suits never lapses. It stays until it's declined or withdrawn, or its request closes | That withdrawing it, and changing, canceling or closing a request, go through |
+| No copy is on offer to two visitors. A copy that's on offer, whether it's in or out, gets no new loan except to the visitor who has taken it | The refusals' words, and people acting at the same moment |
+| A visitor has at most one book, and no open request while they have it | Lending to a walk-in reader, changing a date and checking in |
+| A saved decline is never lost, and nor is the book that it names. A copy stays with its book, and no book is added or edited to match another | Which spellings match. A misspelled title is another book |
+| Only librarians change the catalog, or make or withdraw an offer. Only a visitor asks, changes what or when they asked, takes an offer or declines one. A librarian can only close their request, and note the book that was lent | Who may appoint or disable whom |
 
-The compiler checks that only src/access.stet and the rules can open a visitor's saved request and declines. That no reply shows one visitor another's request, offer or loan is only tested. A visitor can tell that a book is out or unavailable, but not who has it.
+Those proofs are about changes, and not about rows that an earlier release saved. A release checks that those rows have no copy on offer twice, and no visitor with two books, or with a book and a request. It won't start if they do.
 
-Mail, crashes, lost replies and what the screens show are tested. On the page, only the sums behind the bar of reading days are proved.
+**For today's calls,** from the saved rows to the reply.
+
+| Proved | Only tested |
+|-|-|
+| The choices that a visitor or the desk is sent are just the catalog's books that they could have, each once: in their languages, finishable, not declined or borrowed before, and with a copy that's neither overdue nor on offer | Their order in the reply, the warning that a book is someone else's only choice, and the reasons that the rest are ruled out |
+| The queue has everyone who is waiting, once, and nobody else. Each has their true count of choices. It goes by that count, then by departure, then by who asked first | The list of those who have an offer |
+| Asking, offering, taking, declining and handing over each succeed exactly when they should. So any of a waiting visitor's choices can be offered, and that offer stands. A decline is saved against the book that was offered, which is the one that they're shown | That the server passes each call on, and that a save survives a crash or a lost reply |
+| A visitor's own page, and the replies and refusals when they ask, change, cancel, take or decline, don't depend on another visitor's name, request, offer or loan, beyond when each copy is due and whether it's on offer | That other routes, or ones added later, tell a visitor nothing, and that the librarians' queries refuse them |
+
+So a visitor can tell that a book is out or unavailable, but not who has it. A due date comes from its borrower's pace, and a book comes free when someone's offer ends, so those hint at requests without saying whose. The proof says nothing of timing or mail. The compiler also checks that only src/access.stet and the rules can open a visitor's saved request and declines.
+
+The whole server is tested against a plain model, over generated days at the library. Mail and what the screens show are tested. On the page, only the sums behind the bar of reading days are proved.
 
 ## The code
 
-- src/state.stet has the saved data, and src/rules.stet what every change has to follow.
-- src/matching.stet and share/reading.stet decide what can be finished, and who goes first.
+- src/state.stet has the saved data, src/rules.stet what every change has to follow, and src/invariants.stet what's always true of the rows.
+- src/matching.stet and share/reading.stet decide what can be finished, and who goes first. src/shelves.stet ties that to the saved catalog.
+- src/privacy.stet proves what a visitor can't learn.
 - Visitors call src/requests.stet and src/answers.stet. Librarians call desk, offers, loans, catalog and people.
 - site/ is the page, which starts in site/src/app.stet. It's in English only.
 
