@@ -27,8 +27,8 @@ fn State.has_one_offer_per_copy(self) -> Bool {
 
 spec fn State.nobody_has_two_books(self) -> Bool {
   every one: Text, other: Text {
-    if @copies.row(one)?.loan?.borrower_id is some(visitor_id) and one != other {
-      @copies.row(other)?.loan?.borrower_id != visitor_id
+    if borrower_of(@copies.row(one)) is some(visitor_id) and one != other {
+      borrower_of(@copies.row(other)) != visitor_id
     }
   }
 }
@@ -36,10 +36,18 @@ spec fn State.nobody_has_two_books(self) -> Bool {
 fn State.has_one_book_per_visitor(self) -> Bool {
   claim result == @nobody_has_two_books()
 
-  @copies.all_by(it => it.borrower).keys().all(copy_id => {
-    visitor_id = borrower_of(@copies.get(copy_id)) else return true
-    @copies.all_with_key(it => it.borrower, visitor_id).keys().all(id => id == copy_id)
-  })
+  @copies.all_by(it => it.borrower).keys().all(copy_id => @is_borrowers_only_book(copy_id))
+}
+
+fn State.is_borrowers_only_book(self, copy_id: Text) -> Bool {
+  claim result == every other: Text {
+    if borrower_of(@copies.row(copy_id)) is some(visitor_id) and copy_id != other {
+      borrower_of(@copies.row(other)) != visitor_id
+    }
+  }
+
+  visitor_id = borrower_of(@copies.get(copy_id)) else return true
+  @copies.all_with_key(it => it.borrower, visitor_id).keys().all(id => id == copy_id)
 }
 
 spec fn State.no_borrower_is_asking(self) -> Bool {
@@ -57,4 +65,9 @@ fn State.has_no_borrower_asking(self) -> Bool {
   })
 }
 
-fn borrower_of(book_copy: BookCopy?) -> Text? { book_copy?.loan?.borrower_id }
+fn borrower_of(book_copy: BookCopy?) -> Text? {
+  claim result
+    == if book_copy is some(saved) and saved.loan is some(loan) { loan.borrower_id } else { none }
+
+  book_copy?.loan?.borrower_id
+}
