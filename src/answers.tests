@@ -1,4 +1,4 @@
-import calls { Seen }
+import calls { Edit, Seen }
 import test_tabs { css }
 import server/scenarios { TestClient, becomes_true, kill, start, wait }
 import ../share/books { Details }
@@ -60,6 +60,22 @@ test "a declined book stays declined when it's entered again on another keyboard
     desk.send(Server.catalog.remove_copy(Seen.of(first_copy(desk, book_id))))
     expect shelve(desk, "Salem’s Lot") == book_id
     expect titles_for(ann).is_empty()
+  })
+}
+
+test "a declined book stays declined when its entry is corrected, and it's then added again" {
+  play(() => {
+    (desk, ann) = (signed_in("admin"), asking("ann"))
+    book_id = desk.send(Server.catalog.add(hobbit))
+    offer(desk, "ann", book_id)
+    say_no(ann)
+
+    // That copy turns out to be in German, and later someone donates an English one.
+    german = Details { ..hobbit, language: :german }
+    _ = desk.send(Server.catalog.correct(book_id, Edit.of(hobbit, german)))
+    donated_id = desk.send(Server.catalog.add(hobbit))
+    expect titles_for(ann).is_empty()
+    expect offer(desk, "ann", donated_id) fails e and e.message == "They have declined that book."
   })
 }
 
