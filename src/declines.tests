@@ -1,0 +1,117 @@
+// Plays generated changes to the catalog around a visitor who declines books, and checks what she's
+// suggested against her own memory of them.
+import calls { Edit, Seen }
+import server/scenarios { TestClient }
+import ../share/books { Details }
+import ../share/reading { Wishes }
+import ./account { signed_in }
+import ./answers { say_no }
+import ./catalog { Entry, hobbit }
+import ./main { play }
+import ./offers { offer }
+import ./requests { a_week, asking, queued }
+
+with scenarios
+
+// `book` is the same for the wordings that a reader would take for one book.
+table Wording  | book: Int {
+  usual        | 1
+  in_capitals  | 1
+  other_title  | 2
+  other_author | 3
+  translated   | 4
+}
+
+table details_of(wording: Wording) -> Details {
+  :usual        => hobbit
+  :in_capitals  => Details { ..hobbit, title: "THE HOBBIT", kind: :children, pages: 280 }
+  :other_title  => Details { ..hobbit, title: "The Silmarillion" }
+  :other_author => Details { ..hobbit, author: "Chuck Dixon" }
+  :translated   => Details { ..hobbit, language: :german }
+}
+
+fn book_of(entry: Entry) -> Int {
+  (Wording.all.first_where(it => details_of(it) == entry.book) else panic("it was entered")).book
+}
+
+// A number picks one of the catalog's entries.
+type Step = add(Wording) | correct(u8, Wording) | remove(u8) | decline(u8) | ask_again
+type Steps = List<Step> where it.size <= 12
+
+// The entries that she has declined, and which books they were then.
+data Memory { entry_ids: List<Text> = [], books: List<Int> = [] }
+
+fn Memory.has_declined(self, entry: Entry) -> Bool {
+  @entry_ids.has(entry.id) or @books.has(book_of(entry))
+}
+
+const bilingual = Wishes { ..a_week, languages: [:english, :german] }
+
+fn take_step(desk: TestClient, ann: TestClient, edit memory: Memory, step: Step) {
+  match step {
+    // These two are refused if they would enter a book twice.
+    :add(wording) => expect desk.post_call(Server.catalog.add(details_of(wording))).status() < 500
+    :correct(number, wording) => {
+      entry = pick(desk, number) else return
+      correction = Server.catalog.correct(entry.id, Edit.of(entry.book, details_of(wording)))
+      expect desk.post_call(correction).status() < 500
+    }
+    :remove(number) => {
+      entry = pick(desk, number) else return
+      desk.send(Server.catalog.remove_copy(Seen.of(entry.copies[0])))
+    }
+    :decline(number) => {
+      entry = pick(desk, number) else return
+      if memory.has_declined(entry) {
+        expect offer(desk, "ann", entry.id) fails e and e.message == "They have declined that book."
+        return
+      }
+
+      offer(desk, "ann", entry.id)
+      say_no(ann)
+      memory.entry_ids.push(entry.id)
+      memory.books.push(book_of(entry))
+    }
+    :ask_again => {
+      ann.send(Server.requests.cancel(Seen.of(queued(ann).request)))
+      ann.send(Server.requests.ask(bilingual))
+    }
+  }
+}
+
+fn pick(desk: TestClient, number: u8) -> Entry? {
+  entries = desk.send(Server.catalog.list())
+  if entries.is_empty() { none } else { entries[Int(number) % entries.size] }
+}
+
+// After each step, she has to be suggested every book but those that she has declined.
+fn play_out(steps: [Step]) {
+  play(() => {
+    (desk, ann) = (signed_in("admin"), asking("ann", bilingual))
+    var memory = Memory {}
+    for step in steps {
+      take_step(desk, ann, edit memory, step)
+      wanted = desk.send(Server.catalog.list()).filter(it => not memory.has_declined(it))
+      expect queued(ann).possibilities.map(it => it.id).sorted() == wanted.map(it => it.id)
+    }
+  })
+}
+
+test "a decline covers just that book, whatever its entry becomes and whatever is added next" {
+  set_time_limit(2m)
+  (corrected, added) = (each(Wording.all), each(Wording.all))
+  play_out([
+    :add(:usual),
+    :decline(0),
+    :correct(0, corrected),
+    :add(added),
+    :ask_again,
+    :decline(1),
+  ])
+}
+
+test "a decline covers just that book, however the catalog changes" (steps: Steps) {
+  set_time_limit(2m)
+  opening: List<Step> = [:add(:usual), :add(:other_title), :decline(0)]
+  play_out(opening + steps)
+}
