@@ -19,7 +19,7 @@ Who may see and do what:
 Suggestions:
 1. A book that's suggested to me is in one of my languages.
 2. I can finish it at my pace before I leave, counting from the day that I can have it.
-3. A book that I've declined is never suggested to me again, whichever copy it is, and even on a later vacation.
+3. A book that I've declined is never suggested to me again, whichever copy or catalog entry it is, and even on a later vacation.
 4. Those three hold for as long as the offer stands, and not just when it's made.
 5. A copy is on offer to only one visitor at a time, and isn't lent to anyone else meanwhile.
 6. The desk lists everyone who is waiting, with the fewest choices first.
@@ -39,5 +39,6 @@ Suggestions:
 - A book that a visitor takes is kept for them until a librarian hands it over. They can still decline it until then. It's then expected back on the morning after they should finish it.
 - A visitor is mailed when a book is offered to them, and when one that they've taken comes back. Other news is only on their page.
 - Librarians can also lend a copy to someone who has no account.
-- A book leaves the catalog with its last copy. If it's added again it's the same book, so declines still count. Capitals, accents, punctuation and spacing don't make a title or an author different, so volumes 1.5 and 15 need other words to tell them apart. Two spellings that an earlier release saved as two books stay two books. Editing a book corrects it, and its declines stay with it.
+- A book leaves the catalog with its last copy. If it's added again it's the same book, so declines still count. Capitals, accents, punctuation and spacing don't make a title or an author different, so volumes 1.5 and 15 need other words to tell them apart. Two spellings that an earlier release saved as two books stay two entries, though declining one rules out both.
+- Editing a book corrects it, and its declines stay with it. They also still cover the title, author and language that it had when it was declined, in case that book is added later. A decline that an earlier release saved covers only its own entry.
 - Disabling an account closes its request, and frees any copy that was on offer to it.

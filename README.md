@@ -20,7 +20,7 @@ Anyone can join as a visitor. Under People, a head librarian appoints librarians
 | An offer that still suits never lapses. It stays until it's declined or withdrawn, or its request closes | That withdrawing it, and changing, canceling or closing a request, go through |
 | No copy is on offer to two visitors. A copy that's on offer, whether it's in or out, gets no new loan except to the visitor who has taken it | The refusals' words, and people acting at the same moment |
 | A visitor has at most one book, and no open request while they have it | Lending to a walk-in reader, changing a date and checking in |
-| A saved decline is never lost, and nor is the book that it names. A copy stays with its book, and no book is added or edited to match another | Which spellings match. A misspelled title is another book |
+| A decline saves both the catalog's entry and the title, author and language that it then has. Neither is ever lost, and a book that matches either counts as declined. A copy stays with its book, and no book is added or edited to match another | Which spellings match. A misspelled title is another book |
 | Only librarians change the catalog, or make or withdraw an offer. Only a visitor asks, changes what or when they asked, takes an offer or declines one. A librarian can only close their request, and note the book that was lent | Who may appoint or disable whom |
 
 Those proofs are about changes, and not about rows that an earlier release saved. A release checks that those rows have no copy on offer twice, and no visitor with two books, or with a book and a request. It won't start if they do.
@@ -31,12 +31,12 @@ Those proofs are about changes, and not about rows that an earlier release saved
 |-|-|
 | The choices that a visitor or the desk is sent are just the catalog's books that they could have, each once: in their languages, finishable, not declined or borrowed before, and with a copy that's neither overdue nor on offer | Their order in the reply, the warning that a book is someone else's only choice, and the reasons that the rest are ruled out |
 | The queue has everyone who is waiting, once, and nobody else. Each has their true count of choices. It goes by that count, then by departure, then by who asked first | The list of those who have an offer |
-| Asking, offering, taking, declining and handing over each succeed exactly when they should. So any of a waiting visitor's choices can be offered, and that offer stands. A decline is saved against the book that was offered, which is the one that they're shown | That the server passes each call on, and that a save survives a crash or a lost reply |
+| Asking, offering, taking, declining and handing over each succeed exactly when they should. So any of a waiting visitor's choices can be offered, and that offer stands. A decline is saved against the entry that was offered, which is the one that they're shown, as it reads when the decline arrives | That the server passes each call on, and that a save survives a crash or a lost reply |
 | A visitor's own page, and the replies and refusals when they ask, change, cancel, take or decline, don't depend on another visitor's name, request, offer or loan, beyond when each copy is due and whether it's on offer | That other routes, or ones added later, tell a visitor nothing, and that the librarians' queries refuse them |
 
 So a visitor can tell that a book is out or unavailable, but not who has it. A due date comes from its borrower's pace, and a book comes free when someone's offer ends, so those hint at requests without saying whose. The proof says nothing of timing or mail. The compiler also checks that only src/access.stet and the rules can open a visitor's saved request and declines.
 
-The whole server is tested against a plain model, over generated days at the library. Mail and what the screens show are tested. On the page, only the sums behind the bar of reading days are proved.
+The whole server is tested against a plain model, over generated days at the library, and declines over generated changes to the catalog. Mail and what the screens show are tested. On the page, only the sums behind the bar of reading days are proved.
 
 ## The code
 

@@ -57,7 +57,9 @@ export mutation decline(user: User, edit db: State, offer_id: Text) {
       and old db.card_of(user.id) is some(earlier)
       and db.card_of(user.id) is some(later)
       and later.declined == earlier.declined + [refused.book_id]
-      and later == Card { ..earlier, declined: later.declined }
+      and old db.books.row(refused.book_id) is some(book)
+      and later.declined_as == earlier.declined_as + [state.identity(book.details)]
+      and later == Card { ..earlier, declined: later.declined, declined_as: later.declined_as }
       and db.offers.row(user.id) is none
   }
 
@@ -66,6 +68,7 @@ export mutation decline(user: User, edit db: State, offer_id: Text) {
   if offer.id != offer_id { fail calls.invalid(offer_has_ended) }
 
   card.declined.push(offer.book_id)
+  card.declined_as.push(state.identity(db.details_of(offer.book_id)))
   db.put_card(user.id, card)
   db.offers.remove(user.id)
 }

@@ -3,12 +3,13 @@
 import time { Date }
 import ../share/books { Details }
 import ../share/reading { can_finish, first_day }
-import ./state { Card }
+import ./state { Card, Identity }
 
 // `due` is none for a copy that's on the shelf.
 pub data StockCopy { id: Text, number: Int, due: Date?, is_on_offer: Bool }
 
-pub data Stock { book_id: Text, book: Details, copies: List<StockCopy> }
+// `identity` is worked out once, since it would be slow to do that for each visitor in a queue.
+pub data Stock { book_id: Text, book: Details, identity: Identity, copies: List<StockCopy> }
 
 // A book that could be offered, with the copy that can be started first. `has_spare` says that
 // another copy would do too.
@@ -18,14 +19,16 @@ fn StockCopy.is_overdue(self, today: Date) -> Bool { @due is some(due) and due <
 
 pub fn can_suggest(card: Card, stock: Stock, candidate: StockCopy, today: Date) -> Bool {
   claim result
-    == (card.suits(stock.book_id, stock.book, first_day(candidate.due, today))
+    == (card.can_read(stock.book, first_day(candidate.due, today))
+      and not card.has_declined(stock.book_id, stock.identity)
       and not card.borrowed.has(stock.book_id)
       and not candidate.is_on_offer
       and (candidate.due else today) >= today)
 
   if candidate.is_on_offer or candidate.is_overdue(today) { return false }
   if card.borrowed.has(stock.book_id) { return false }
-  card.suits(stock.book_id, stock.book, first_day(candidate.due, today))
+  card.can_read(stock.book, first_day(candidate.due, today))
+    and not card.has_declined(stock.book_id, stock.identity)
 }
 
 // A copy that's on the shelf comes before any that's out.
@@ -129,7 +132,7 @@ pub fn obstacle(card: Card, stock: Stock, today: Date) -> Obstacle? {
 
   if choice_from(card, stock, today) is not none { return none }
   if not card.wishes.languages.has(stock.book.language) { return :other_language }
-  if card.declined.has(stock.book_id) { return :declined }
+  if card.has_declined(stock.book_id, stock.identity) { return :declined }
   if card.borrowed.has(stock.book_id) { return :borrowed }
   if not can_finish(stock.book.pages, card.wishes, today) { return :too_long }
 

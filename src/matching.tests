@@ -16,7 +16,12 @@ fn due_on(day: Int, number: Int = 1) -> StockCopy {
 }
 
 fn stock_of(pages: Pages, copies: List<StockCopy>) -> Stock {
-  Stock { book_id: "hobbit", book: Details { ..hobbit, pages }, copies }
+  Stock {
+    book_id: "hobbit",
+    book: Details { ..hobbit, pages },
+    identity: state.identity(hobbit),
+    copies,
+  }
 }
 
 fn why_not(
@@ -50,6 +55,8 @@ test "language, declines, earlier loans and other offers each rule a book out" {
   }) == :other_language
 
   expect why_not(50, [shelved(), shelved(2)], Card { ..reader, declined: ["hobbit"] }) == :declined
+  expect why_not(50, [shelved()], Card { ..reader, declined_as: [state.identity(hobbit)] })
+    == :declined
   expect why_not(50, [shelved()], Card { ..reader, borrowed: ["hobbit"] }) == :borrowed
   promised = StockCopy { ..shelved(), is_on_offer: true }
   expect why_not(50, [promised, due_on(20, 2)]) == :on_offer

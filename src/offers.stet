@@ -48,10 +48,11 @@ export mutation make(staff: Staff, edit db: State, edit tx: Tx, visitor_id: Text
   }
 
   saved = db.copies.get(copy_id) else fail calls.not_found("That copy has been removed.")
-  book_id = saved.book_id
+  (book_id, book) = (saved.book_id, db.details_of(saved.book_id))
   stock = Stock {
     book_id,
-    book: db.details_of(book_id),
+    book,
+    identity: state.identity(book),
     copies: [shelves.stock_copy(db, copy_id, saved)],
   }
 

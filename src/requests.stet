@@ -163,8 +163,11 @@ export mutation ask(user: User, edit db: State, now: Now, wishes: Wishes) {
   }
 
   check_departure(wishes.leaves, now)
-  (declined, borrowed) = (earlier?.declined else [], earlier?.borrowed else [])
-  db.put_card(user.id, Card { wishes, status: :open, asked_at: now, declined, borrowed })
+  db.put_card(user.id, match earlier {
+    some(card) => Card { ..card, wishes, status: :open, asked_at: now }
+    none => Card { wishes, status: :open, asked_at: now }
+  })
+
   db.offers.remove(user.id)
 }
 

@@ -82,7 +82,9 @@ pub State is saved_state.Stored {
     declines_stay = cards.all_changes(before.cards, (visitor_id, old_card, new_card) => {
       reader = private_rows.read_as(visitor_id)
       earlier = opened(old_card, reader) else return true
-      opened(new_card, reader) is some(card) and card.declined.starts_with(earlier.declined)
+      opened(new_card, reader) is some(card)
+        and card.declined.starts_with(earlier.declined)
+        and card.declined_as.starts_with(earlier.declined_as)
     })
 
     kept_declines = tx.keeps_rule("a decline is never forgotten", declines_stay)
@@ -93,7 +95,7 @@ pub State is saved_state.Stored {
       (earlier, card) = (opened(old_card, reader), opened(new_card, reader))
       offer = before.offers.get(visitor_id)
       is_lent = offer is some(made) and borrower_of(copies.get(made.copy_id)) == visitor_id
-      adds_at_most(earlier?.declined else [], card?.declined else [], offer?.book_id)
+      before.declines_at_most(earlier, card, offer?.book_id)
         and adds_at_most(
           earlier?.borrowed else [],
           card?.borrowed else [],
@@ -169,6 +171,16 @@ fn only_closes(old_card: Card?, new_card: Card?) -> Bool {
   card = new_card else return false
   card.status is not :open
     and card == Card { ..earlier, status: card.status, borrowed: card.borrowed }
+}
+
+// A decline saves both the entry and which book it is, so that neither can be suggested again.
+fn State.declines_at_most(self, old_card: Card?, new_card: Card?, book_id: Text?) -> Bool {
+  (old_ids, new_ids) = (old_card?.declined else [], new_card?.declined else [])
+  (old_books, new_books) = (old_card?.declined_as else [], new_card?.declined_as else [])
+  if new_ids == old_ids { return new_books == old_books }
+  id = book_id else return false
+  book = @books.get(id) else return false
+  new_ids == old_ids + [id] and new_books == old_books + [identity(book.details)]
 }
 
 fn adds_at_most(old_ids: List<Text>, new_ids: List<Text>, book_id: Text?) -> Bool {

@@ -18,6 +18,7 @@ pub spec fn could_have(db: State, card: Card, book_id: Str, copy_id: Str, today:
     and start >= today.day_number()
     and book.pages <= card.wishes.pace * (card.wishes.leaves.day_number() - start)
     and not card.declined.has(book_id)
+    and not card.declined_as.has(state.identity(book))
     and not card.borrowed.has(book_id)
     and not db.has_offer_of(copy_id)
 }
@@ -44,6 +45,7 @@ spec fn is_true_to(db: State, stock: Stock) -> Bool {
   }
 
   db.books.row(stock.book_id)?.details == stock.book
+    and stock.identity == state.identity(stock.book)
     and has_only_its_copies
     and has_all_its_copies
     and stock.copies.strictly_sorted((a, b) => a.id < b.id)
@@ -78,7 +80,8 @@ fn stock_of(db: State, book_id: Str) -> Stock {
     .all_with_key(it => it.book, book_id)
     .to_list()
     .map(((id, saved)) => stock_copy(db, id, saved))
-  Stock { book_id, book: db.details_of(book_id), copies }
+  book = db.details_of(book_id)
+  Stock { book_id, book, identity: state.identity(book), copies }
 }
 
 // The catalog is read once for a whole queue, so this takes it as well as the store.

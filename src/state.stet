@@ -23,8 +23,10 @@ pub type UserName = Text
 pub data Book { details: Details }
 
 // A book's title, author and language, without what people and keyboards type differently. No new
-// book may have another's, or a declined book could come back as its twin.
-pub fn identity(book: Details) -> (Text, Text, Text) {
+// book may have another's. Cards save these, so a change to `plain` has to convert theirs.
+pub type Identity = (Text, Text, Text)
+
+pub fn identity(book: Details) -> Identity {
   (plain(book.title), plain(book.author), book.language.name)
 }
 
@@ -47,7 +49,7 @@ fn is_passed_over(letter: Char) -> Bool {
   }
 }
 
-pub data BookIndexes { identity: store.Index<(Text, Text, Text)> }
+pub data BookIndexes { identity: store.Index<Identity> }
 
 // A rule keeps out new twins. If this index were unique, the server wouldn't start on two spellings
 // that an earlier release took for two books.
@@ -73,13 +75,15 @@ pub CopyIndexes is store.Indexes<Text, BookCopy> {
 pub type RequestStatus = open | closed | closed_by_desk
 
 // All that the library knows about a visitor's reading. It has their latest request, and the ids of
-// the books that they've ever declined or borrowed.
+// the books that they've ever declined or borrowed. A correction can turn an entry into another
+// book, so `declined_as` has which books they were when they were declined.
 pub data Card {
   wishes: Wishes,
   status: RequestStatus,
   asked_at: Moment,
   declined: List<Text> = [],
   borrowed: List<Text> = [],
+  declined_as: List<Identity> = [],
 }
 
 pub fn Card.is_asking(self, today: Date) -> Bool {
@@ -88,16 +92,17 @@ pub fn Card.is_asking(self, today: Date) -> Bool {
   @status is :open and today < @wishes.leaves
 }
 
-// The brief's rule for a suggestion, for a copy that can be started on `start`.
-pub fn Card.suits(self, book_id: Str, book: Details, start: Date) -> Bool {
+pub fn Card.has_declined(self, book_id: Str, book: Identity) -> Bool {
+  @declined.has(book_id) or @declined_as.has(book)
+}
+
+// Whether they could read this book in time, if they started on `start`.
+pub fn Card.can_read(self, book: Details, start: Date) -> Bool {
   claim result
     == (@wishes.languages.has(book.language)
-      and book.pages <= @wishes.pace * (@wishes.leaves.day_number() - start.day_number())
-      and not @declined.has(book_id))
+      and book.pages <= @wishes.pace * (@wishes.leaves.day_number() - start.day_number()))
 
-  @wishes.languages.has(book.language)
-    and reading.can_finish(book.pages, @wishes, start)
-    and not @declined.has(book_id)
+  @wishes.languages.has(book.language) and reading.can_finish(book.pages, @wishes, start)
 }
 
 // An offer that's withdrawn or has lapsed is kept until the next, to tell its visitor what
@@ -169,14 +174,17 @@ pub fn State.is_sound(self, offer: Offer, card: Card, today: Date) -> Bool {
       and @books.row(offer.book_id) is some(book)
       and @copies.row(offer.copy_id) is some(offered)
       and offered.book_id == offer.book_id
-      and card.suits(offer.book_id, book.details, reading.first_day(offered.loan?.due, today)))
+      and card.can_read(book.details, reading.first_day(offered.loan?.due, today))
+      and not card.declined.has(offer.book_id)
+      and not card.declined_as.has(identity(book.details)))
 
   book = @books.get(offer.book_id) else return false
   offered = @copies.get(offer.copy_id) else return false
   start = reading.first_day(offered.loan?.due, today)
   card.status is :open
     and offered.book_id == offer.book_id
-    and card.suits(offer.book_id, book.details, start)
+    and card.can_read(book.details, start)
+    and not card.has_declined(offer.book_id, identity(book.details))
 }
 
 // The visitor's offer, if it can still be acted on. This doesn't count on the change at midnight,

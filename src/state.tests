@@ -11,6 +11,8 @@ const solaris = Details {
   pages: 200,
 }
 
+const eden = Details { ..solaris, title: "Eden" }
+
 const anns_card = Card {
   wishes: Wishes { languages: [:polish], pace: 50, leaves: march(5) },
   status: :open,
@@ -68,7 +70,7 @@ test "only a librarian sets someone else's name" {
 
 test "only a librarian changes the catalog" {
   user_id = each("ann", "lia")
-  retitled = Book { details: Details { ..solaris, title: "Eden" } }
+  retitled = Book { details: eden }
   expect is_allowed(user_id, db => db.books.put(each("solaris", "eden"), retitled))
     == (user_id == "lia")
   expect is_allowed(user_id, db => db.copies.remove("second")) == (user_id == "lia")
@@ -83,8 +85,7 @@ test "a book is never forgotten" {
 
 test "a book isn't entered twice" {
   twin = Book { details: Details { ..solaris, title: "“Solaris”" } }
-  with_eden =
-    sample_with(db => db.books.put("eden", Book { details: Details { ..solaris, title: "Eden" } }))
+  with_eden = sample_with(db => db.books.put("eden", Book { details: eden }))
   expect broken_by("lia", with_eden, db => db.books.put(each("eden", "new"), twin))
     == "a book isn't entered twice"
 }
@@ -98,8 +99,7 @@ test "twins that an earlier release saved can still be corrected" {
 }
 
 test "a copy is always of the same book" {
-  before =
-    sample_with(db => db.books.put("eden", Book { details: Details { ..solaris, title: "Eden" } }))
+  before = sample_with(db => db.books.put("eden", Book { details: eden }))
   expect broken_by("lia", before, db => db.copies.put("third", BookCopy {
     book_id: "eden",
     number: 1,
@@ -142,13 +142,16 @@ test "a librarian can't reopen a request" {
 
 test "a card lists only the books that were declined or lent" {
   rule = "a card lists only the books that were declined or lent"
-  declining = Card { ..anns_card, declined: ["solaris"] }
+  declining = Card { ..anns_card, declined: ["solaris"], declined_as: [identity(solaris)] }
   expect is_allowed("ann", db => db.put_card("ann", declining))
   expect broken_by("bo", sample_state(), db => db.put_card("bo", declining)) == rule
-  expect broken_by("ann", sample_state(), db => db.put_card("ann", Card {
-    ..anns_card,
-    declined: ["eden"],
-  })) == rule
+  forged = each(
+    Card { ..declining, declined: ["eden"] },
+    Card { ..declining, declined: [] },
+    Card { ..declining, declined_as: [identity(eden)] },
+    Card { ..declining, declined_as: [] },
+  )
+  expect broken_by("ann", sample_state(), db => db.put_card("ann", forged)) == rule
 
   taken = sample_with(db => db.offers.put("ann", offer_of("first", :taken)))
   has_read = Card { ..anns_card, borrowed: ["solaris"] }
@@ -163,15 +166,17 @@ test "a card lists only the books that were declined or lent" {
 }
 
 test "a decline is never forgotten" {
-  offered_eden = sample_with(db => db.offers.put("di", Offer {
-    ..offer_of("third", :withdrawn),
-    book_id: "eden",
-  }))
+  offered_eden = sample_with(db => {
+    db.books.put("eden", Book { details: eden })
+    db.offers.put("di", Offer { ..offer_of("third", :withdrawn), book_id: "eden" })
+  })
 
-  expect broken_by("di", offered_eden, db => db.put_card("di", Card {
-    ..anns_card,
-    declined: ["solaris", "eden"],
-  })) is none
+  twice = Card { ..anns_card, declined: ["solaris", "eden"], declined_as: [identity(eden)] }
+  expect broken_by("di", offered_eden, db => db.put_card("di", twice)) is none
+  expect broken_by("di", sample_with(db => db.put_card("di", twice)), db => db.put_card("di", Card {
+    ..twice,
+    declined_as: [],
+  })) == "a decline is never forgotten"
 
   expect not is_allowed(each("di", "lia"), db => db.put_card("di", anns_card))
   expect not is_allowed("di", db => db.cards.remove("di"))
@@ -281,6 +286,10 @@ test "every open offer suits its visitor today" {
     == (visitor_id == "bo")
   expect not may_stay("ann", db => db.copies.remove("first"))
   expect not may_stay("ann", db => db.put_card("ann", Card { ..anns_card, status: :closed }))
+
+  // She declined another entry for this book, such as a twin that an earlier release saved.
+  wary = Card { ..anns_card, declined: ["twin"], declined_as: [identity(solaris)] }
+  expect not may_stay("ann", db => db.put_card("ann", wary))
 
   spoiled = each(Details { ..solaris, pages: 201 }, Details { ..solaris, language: :czech })
   expect not may_stay("ann", db => db.books.put("solaris", Book { details: spoiled }))
