@@ -1,0 +1,69 @@
+#!/usr/bin/env node
+// Fills the built server with 1,500 books, and 500 visitors who could each read all of them.
+// Anyone can join and wait for a year, so one stranger could make such a queue.
+import assert from "node:assert/strict";
+import { spawn } from "node:child_process";
+import { randomUUID } from "node:crypto";
+import { setTimeout as sleep } from "node:timers/promises";
+
+const [bookCount, visitorCount, password] = [1500, 500, "a-password"];
+const server = spawn(process.env.PROGRAM, {
+  env: { ...process.env, SMTP: "log", ADMIN_EMAIL: "admin@example.com", ADMIN_PASSWORD: password },
+  stdio: ["ignore", "ignore", "pipe"],
+});
+process.on("exit", () => server.kill());
+
+let log = "";
+server.stderr.on("data", (text) => (log += text));
+
+async function eventually(what, find) {
+  for (const deadline = Date.now() + 60_000; Date.now() < deadline; await sleep(2)) {
+    const found = await find();
+    if (found) return found;
+  }
+
+  assert.fail(`gave up waiting for ${what}`);
+}
+
+// Returns a function that makes calls as one browser would.
+function newClient() {
+  let cookie = "";
+  return async (name, body = {}) => {
+    const reply = await fetch(`${process.env.URL}/_calls/${name}`, {
+      method: "POST",
+      headers: { cookie, "content-type": "application/json", "idempotency-key": randomUUID() },
+      body: JSON.stringify(body),
+    });
+
+    const text = await reply.text();
+    assert.equal(reply.status, 200, `${name} got ${reply.status}: ${text}`);
+    cookie = reply.headers.getSetCookie()[0]?.split(";")[0] ?? cookie;
+    return text && JSON.parse(text);
+  };
+}
+
+await eventually("the server", () => fetch(`${process.env.URL}/healthz`).catch(() => null));
+const desk = newClient();
+await desk("account/sign_in", { email: "admin@example.com", password });
+for (let number = 0; number < bookCount; number++) {
+  const title = `The Long Summer at the Seaside, part ${number}`;
+  const book = { title, author: "Agatha Christie", language: "english", kind: "crime", pages: 200 };
+  await desk("catalog/add", { book });
+}
+
+const leaves = new Date(Date.now() + 14 * 86_400_000).toISOString().slice(0, 10);
+for (let number = 0; number < visitorCount; number++) {
+  const visitor = newClient();
+  const joining = { name: `Visitor ${number}`, email: `visitor${number}@example.com`, password };
+  log = "";
+  await visitor("account/join", joining);
+  const [, code] = await eventually("a code", () => log.match(/mail: +(\w{4}-\w{4}-\w{4})\n/));
+  await visitor("account/join", { ...joining, code });
+  await visitor("requests/ask", { wishes: { languages: ["english"], pace: 50, leaves } });
+}
+
+const { waiting } = await desk("desk/queue");
+assert.equal(waiting.filter((it) => it.choice_count === bookCount).length, visitorCount);
+const request = await desk("desk/request", { visitor_id: waiting[0].asker.id });
+assert.equal(request.progress.choosing.suggestions.length, bookCount);
+process.exit(0);
