@@ -1,14 +1,22 @@
 #!/usr/bin/env node
 // Fills the built server with 1,500 books, and 500 visitors who could each read all of them.
-// Anyone can join and wait for a year, so one stranger could make such a queue.
+// Anyone can join and wait for a year, so one stranger could make such a queue. Every query
+// then has to answer, in far too little memory to hold something for each visitor and each book.
 import assert from "node:assert/strict";
 import { spawn } from "node:child_process";
 import { randomUUID } from "node:crypto";
+import { readdirSync, readFileSync } from "node:fs";
 import { setTimeout as sleep } from "node:timers/promises";
 
 const [bookCount, visitorCount, password] = [1500, 500, "a-password"];
 const server = spawn(process.env.PROGRAM, {
-  env: { ...process.env, SMTP: "log", ADMIN_EMAIL: "admin@example.com", ADMIN_PASSWORD: password },
+  env: {
+    ...process.env,
+    STET_MEMORY: "128M",
+    SMTP: "log",
+    ADMIN_EMAIL: "admin@example.com",
+    ADMIN_PASSWORD: password,
+  },
   stdio: ["ignore", "ignore", "pipe"],
 });
 process.on("exit", () => server.kill());
@@ -52,6 +60,7 @@ for (let number = 0; number < bookCount; number++) {
 }
 
 const leaves = new Date(Date.now() + 14 * 86_400_000).toISOString().slice(0, 10);
+const wishes = { languages: ["english"], pace: 50, leaves };
 for (let number = 0; number < visitorCount; number++) {
   const visitor = newClient();
   const joining = { name: `Visitor ${number}`, email: `visitor${number}@example.com`, password };
@@ -59,11 +68,28 @@ for (let number = 0; number < visitorCount; number++) {
   await visitor("account/join", joining);
   const [, code] = await eventually("a code", () => log.match(/mail: +(\w{4}-\w{4}-\w{4})\n/));
   await visitor("account/join", { ...joining, code });
-  await visitor("requests/ask", { wishes: { languages: ["english"], pace: 50, leaves } });
+  await visitor("requests/ask", { wishes });
 }
 
 const { waiting } = await desk("desk/queue");
 assert.equal(waiting.filter((it) => it.choice_count === bookCount).length, visitorCount);
 const request = await desk("desk/request", { visitor_id: waiting[0].asker.id });
 assert.equal(request.progress.choosing.suggestions.length, bookCount);
+
+// The queries are found in the source, so that one which is added later is tried too.
+await desk("requests/ask", { wishes });
+const argumentsOf = {
+  "catalog/one": { id: (await desk("catalog/list"))[0].id },
+  "desk/request": { visitor_id: waiting[0].asker.id },
+};
+
+const source = new URL("../src/", import.meta.url);
+for (const file of readdirSync(source).filter((name) => name.endsWith(".stet"))) {
+  const code = readFileSync(new URL(file, source), "utf8");
+  for (const [, query] of code.matchAll(/^export query (\w+)/gm)) {
+    const name = `${file.replace(".stet", "")}/${query}`;
+    await desk(name, argumentsOf[name]);
+  }
+}
+
 process.exit(0);
