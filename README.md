@@ -36,7 +36,7 @@ Those proofs are about changes, and not about rows that an earlier release saved
 
 So a visitor can tell that a book is out or unavailable, but not who has it. A due date comes from its borrower's pace, and a book comes free when someone's offer ends, so those hint at requests without saying whose. The proof says nothing of timing or mail. The compiler also checks that only src/access.stet and the rules can open a visitor's saved request and declines.
 
-The whole server is tested against a plain model, over generated days at the library, and declines over generated changes to the catalog. Mail and what the screens show are tested. On the page, only the sums behind the bar of reading days are proved.
+The whole server is tested against a plain model, over generated days at the library, and declines over generated changes to the catalog. Mail and what the screens show are tested, and so is each query's memory with 1,500 books and 500 visitors waiting. On the page, only the sums behind the bar of reading days are proved.
 
 ## The code
 

@@ -51,7 +51,7 @@ fn waiting_line(db: State, staff: Staff, stock: [Stock], today: Date) -> List<Wa
   claim every it in result {
     is_waiting(db, it.visitor_id, today)
       and identical(db.card_of(it.visitor_id), some(it.card))
-      and it.choices.size == shelves.choice_count(db, it.card, today)
+      and it.choice_count == shelves.choice_count(db, it.card, today)
   }
 
   claim every id: Text {
@@ -72,7 +72,7 @@ fn waiting_line(db: State, staff: Staff, stock: [Stock], today: Date) -> List<Wa
       and waiting.all(it => not _rest.has(it.visitor_id))
 
     if db.standing_offer(visitor_id, card, today) is not none { continue }
-    waiting.push(Waiting { visitor_id, card, choices: shelves.choices(db, stock, card, today) })
+    waiting.push(Waiting(visitor_id, card, shelves.choices(db, stock, card, today)))
   }
 
   matching.in_queue_order(waiting)
@@ -106,7 +106,7 @@ export query queue(staff: Staff, db: State, now: Now) -> Queue {
   today = calendar.today(now)
   waiting = waiting_line(db, staff, shelves.stock(db), today).map(it => InLine {
     asker: asker_of(db, it.visitor_id, it.card),
-    choice_count: it.choices.size,
+    choice_count: it.choice_count,
   })
 
   var pending = List<Pending>()
@@ -199,7 +199,7 @@ fn suggestions(
 }
 
 fn suggestion(db: State, card: Card, choice: Choice, others: [Waiting]) -> Suggestion {
-  dependents = others.filter(other => other.depends_on(choice.best.id))
+  dependents = others.filter(other => other.only_copy_id == choice.best.id)
   Suggestion {
     copy_id: choice.best.id,
     book: choice.book,

@@ -144,11 +144,18 @@ pub fn obstacle(card: Card, stock: Stock, today: Date) -> Obstacle? {
 
 // ## The queue
 
-pub data Waiting { visitor_id: Text, card: Card, choices: List<Choice> }
+// This sums up a visitor's choices, since a long queue has no room for everyone's list.
+// `only_copy_id` is the copy without which they would have nothing left, if there's one.
+pub data Waiting { visitor_id: Text, card: Card, choice_count: Int, only_copy_id: Text? }
+
+pub fn Waiting.new(visitor_id: Str, card: Card, found: [Choice]) -> Waiting {
+  only_copy_id = if found is [only] and not only.has_spare { some(copy only.best.id) } else { none }
+  Waiting { visitor_id, card, choice_count: found.size, only_copy_id }
+}
 
 // Fewer choices go first, then the earlier departure, and then whoever has waited longer.
 pub spec fn may_precede(first: Waiting, second: Waiting) -> Bool {
-  if first.choices.size != second.choices.size { return first.choices.size < second.choices.size }
+  if first.choice_count != second.choice_count { return first.choice_count < second.choice_count }
   (leaves, other_leaves) =
     (first.card.wishes.leaves.day_number(), second.card.wishes.leaves.day_number())
   if leaves != other_leaves { return leaves < other_leaves }
@@ -160,11 +167,6 @@ pub fn in_queue_order(take waiting: List<Waiting>) -> List<Waiting> {
   claim every i in 1..result.size { may_precede(result[i - 1], result[i]) }
 
   waiting.sorted_by(
-    it => (it.choices.size, it.card.wishes.leaves.day_number(), it.card.asked_at.ms())
+    it => (it.choice_count, it.card.wishes.leaves.day_number(), it.card.asked_at.ms())
   )
-}
-
-// Whether this visitor would have nothing left if the copy went to someone else.
-pub fn Waiting.depends_on(self, copy_id: Str) -> Bool {
-  @choices is [only] and only.best.id == copy_id and not only.has_spare
 }

@@ -100,7 +100,7 @@ fn waiting_for(
     asked_at: Moment.epoch() + asked_after,
   }
 
-  Waiting { visitor_id: name, card, choices: choices(card, shelves, march(1)) }
+  Waiting(name, card, choices(card, shelves, march(1)))
 }
 
 test "the queue goes by choices, then by departure, then by who asked first" {
@@ -118,8 +118,7 @@ test "the queue goes by choices, then by departure, then by who asked first" {
 
 test "someone depends on a copy only if nothing else would do" {
   lone = stock_of(300, [shelved(), due_on(7, 2)])
-  expect waiting_for("ann", [lone]).depends_on("copy 1")
-  expect not waiting_for("ann", [lone]).depends_on("copy 2")
-  expect not waiting_for("ann", [lone], leaves: 20).depends_on("copy 1")
-  expect not waiting_for("ann", [lone, stock_of(50, [shelved(3)])]).depends_on("copy 1")
+  expect waiting_for("ann", [lone]).only_copy_id == "copy 1"
+  expect waiting_for("ann", [lone], leaves: 20).only_copy_id is none
+  expect waiting_for("ann", [lone, stock_of(50, [shelved(3)])]).only_copy_id is none
 }
