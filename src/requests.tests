@@ -1,8 +1,9 @@
 import test_tabs { BrowserTab, css, open_tab, role }
-import server/scenarios { TestClient, anonymous, wait }
-import ./account { join_by_form, joined }
+import server/scenarios { TestClient, anonymous, becomes_true, wait }
+import ./account { join_by_form, joined, signed_in }
 import ./calendar { march }
 import ./main { play }
+import ./offers { offer, shelve }
 
 with scenarios
 
@@ -109,6 +110,22 @@ test "a newcomer asks for a book, changes their pace and cancels" with test_tabs
     expect tab.is_visible("What would you like to read?") and tab.value("Pages a day") == "55"
     tab.click("Ask the librarian")
     expect tab.has_text(css(".wish-summary"), "German or English")
+  })
+}
+
+test "a visitor can finish changing their departure when an offer arrives" with test_tabs {
+  play(() => {
+    (desk, ann) = (signed_in("admin"), asking("ann"))
+    tab = ann.open_tab("/")
+    tab.click("Change")
+    tab.type("The day you leave", "2027-03-04")
+    offer(desk, "ann", shelve(desk, "Emma"))
+    expect becomes_true(10s, () => tab.is_visible("How about this one?"))
+    expect tab.is_visible("Save")
+
+    wait(1s)
+    tab.click("Save")
+    expect queued(ann).request.wishes.leaves == march(4) and queued(ann).setback?.title == "Emma"
   })
 }
 
