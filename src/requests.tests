@@ -1,9 +1,12 @@
 import test_tabs { BrowserTab, css, open_tab, role }
 import server/scenarios { TestClient, anonymous, becomes_true, wait }
 import ./account { join_by_form, joined, signed_in }
+import ./answers { offer_to, say_no, say_yes }
 import ./calendar { march }
+import ./catalog { first_copy }
 import ./main { play }
 import ./offers { offer, shelve }
+import ./people { id_of }
 
 with scenarios
 
@@ -126,6 +129,38 @@ test "a visitor can finish changing their departure when an offer arrives" with 
     wait(1s)
     tab.click("Save")
     expect queued(ann).request.wishes.leaves == march(4) and queued(ann).setback?.title == "Emma"
+  })
+}
+
+// What can happen elsewhere while a request stays open. Its visitor may have a second device.
+type News = book_added | offered | taken | declined | withdrawn | lapsed
+
+test "a half-made change survives whatever else happens to the request" with test_tabs {
+  set_time_limit(2m)
+  play(() => {
+    (desk, ann, news) = (signed_in("admin"), asking("ann"), each(News.all))
+    emma = shelve(desk, "Emma")
+    if news is not :book_added | :offered { offer(desk, "ann", emma) }
+    tab = ann.open_tab("/")
+    tab.click("Change")
+    pick_language(tab, "deu", "German · Deutsch")
+    tab.click("Crime")
+    tab.type("Pages a day", "70")
+
+    match news {
+      :book_added => _ = shelve(desk, "Walden")
+      :offered => offer(desk, "ann", emma)
+      :taken => say_yes(ann)
+      :declined => say_no(ann)
+      :withdrawn => desk.send(Server.offers.withdraw(id_of(desk, "ann"), offer_to(ann).id))
+      :lapsed => desk.send(Server.catalog.remove_copy(Seen.of(first_copy(desk, emma))))
+    }
+
+    wait(5s)
+    expect tab.is_visible("Save")
+    tab.click("Save")
+    expect tab.texts(css(".wish-summary dd"))
+      == ["English or German", "Crime", "Mon, Mar 8", "490 pages 7 days at 70 a day"]
   })
 }
 
