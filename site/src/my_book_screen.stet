@@ -4,7 +4,7 @@ import router
 import time { Date }
 import widgets/dialog
 import ../../src/account
-import ../../src/requests { Idle, Offered, Queued, Request }
+import ../../src/requests { Idle, Offered, Possibility, Queued, Request, Stage }
 import ./book_views { BookLine }
 import ./layout { Shell }
 import ./my_offer { MyOffer, NowReading }
@@ -26,14 +26,29 @@ view MyBookScreen() at "/my-book" in Shell {
   <div class="my-book stack">
     match @mine.stage {
       :not_asking(idle) => <Asking idle={idle} today={@mine.today}/>
-      :queued(queued) => <InQueue queued={queued} today={@mine.today}/>
+      :queued(queued) => <InQueue queued={queued}/>
       :offered(Offered { request, offer }) => {
         <MyOffer key={offer.id} offer={offer} wishes={request.wishes} today={@mine.today}/>
-        <MyRequest request={request} today={@mine.today}/>
       }
       :reading(in_hand) => <NowReading in_hand={in_hand} today={@mine.today}/>
     }
+
+    // This is outside the match, so that a half-made change stays when an offer comes or goes.
+    if open_request(@mine.stage) is some(request) {
+      <MyRequest request={request} today={@mine.today}/>
+    }
+    if @mine.stage is :queued(queued) and not queued.possibilities.is_empty() {
+      <Possibilities possibilities={queued.possibilities} today={@mine.today}/>
+    }
   </div>
+}
+
+fn open_request(stage: Stage) -> Request? {
+  match stage {
+    :queued(queued) => queued.request
+    :offered(offered) => offered.request
+    :not_asking(_) | :reading(_) => none
+  }
 }
 
 view Asking(idle: Idle, today: Date) {
@@ -49,11 +64,9 @@ view Asking(idle: Idle, today: Date) {
   <AskForm last_wishes={idle.last_wishes} today={today}/>
 }
 
-view InQueue(queued: Queued, today: Date) {
-  live count = queued.possibilities.size
-
+view InQueue(queued: Queued) {
   <hgroup>
-    if @count == 0 {
+    if queued.possibilities.is_empty() {
       <h1>"Nothing fits just yet"</h1>
       <p>
         "You're at the front of the queue for when something does. Another language or a few more pages a day may help."
@@ -72,19 +85,19 @@ view InQueue(queued: Queued, today: Date) {
       }
     </p>
   }
-  <MyRequest request={queued.request} today={today}/>
-  if @count > 0 {
-    <h2>"{@count.with_noun("book", "books")} you could still finish"</h2>
-    <ul class="possibilities">
-      for possibility in queued.possibilities {
-        <li>
-          <BookLine book={possibility.book}>
-            <Availability due={possibility.due} today={today}/>
-          </BookLine>
-        </li>
-      }
-    </ul>
-  }
+}
+
+view Possibilities(possibilities: List<Possibility>, today: Date) {
+  <h2>"{possibilities.size.with_noun("book", "books")} you could still finish"</h2>
+  <ul class="possibilities">
+    for possibility in possibilities {
+      <li>
+        <BookLine book={possibility.book}>
+          <Availability due={possibility.due} today={today}/>
+        </BookLine>
+      </li>
+    }
+  </ul>
 }
 
 view MyRequest(request: Request, today: Date) {
