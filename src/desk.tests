@@ -170,6 +170,19 @@ test "a librarian closes a request, and its visitor is told" with test_tabs {
   })
 }
 
+test "a request isn't closed for want of an answer once its visitor has answered" with test_tabs {
+  play(() => {
+    (desk, ann) = (signed_in("admin"), asking("ann"))
+    offer(desk, "ann", shelve(desk, "Emma"))
+    tab = desk.open_tab("/desk/{id_of(desk, "ann")}")
+    tab.click("Close request")
+    say_yes(ann)
+    wait(5s)
+    tab.click("Close it")
+    expect stage(ann) is :offered(kept) and kept.offer.is_taken
+  })
+}
+
 test "the desk counts the day's work, and says whom a returned copy is for" with test_tabs {
   play(() => {
     desk = signed_in("admin")
