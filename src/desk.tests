@@ -1,4 +1,4 @@
-import test_tabs { css }
+import test_tabs { BrowserTab, css }
 import server/scenarios { TestClient, becomes_true, wait }
 import ./account { signed_in }
 import ./answers { say_no, say_yes }
@@ -180,6 +180,52 @@ test "a request isn't closed for want of an answer once its visitor has answered
     wait(5s)
     tab.click("Close it")
     expect stage(ann) is :offered(kept) and kept.offer.is_taken
+  })
+}
+
+type Ending = withdraw | close
+type News = nothing | taken | back | replaced
+
+fn press(tab: BrowserTab, ending: Ending) {
+  if ending is :withdraw { return tab.click("Withdraw the offer") }
+  tab.click("Close request")
+  tab.click("Close it")
+}
+
+test "the desk only ends an offer that's as the librarian saw it" with test_tabs {
+  set_time_limit(2m)
+  (ending, news, is_press_late) = (each(Ending.all), each(News.all), each(true, false))
+  play(() => {
+    (desk, ann) = (signed_in("admin"), asking("ann"))
+    (emma, walden) = (shelve(desk, "Emma", 100), shelve(desk, "Walden"))
+    lend_until(desk, emma, march(3))
+    offer(desk, "ann", emma)
+    tab = desk.open_tab("/desk/{id_of(desk, "ann")}")
+
+    // Either the press is still on its way when the news comes, or the news has only just shown.
+    if is_press_late {
+      tab.set_network(:late_request(1s))
+      press(tab, ending)
+    }
+
+    match news {
+      :nothing => {}
+      :taken => say_yes(ann)
+      :back => desk.send(Server.loans.take_back(Seen.of(first_copy(desk, emma))))
+      :replaced => {
+        say_no(ann)
+        offer(desk, "ann", walden)
+      }
+    }
+
+    wait(5s)
+    tab.set_network(:ok)
+    if not is_press_late { press(tab, ending) }
+    expect (stage(ann) is :offered(_)) == (news is not :nothing)
+
+    // Once they've been told, they can still go ahead.
+    if news is not :nothing { press(tab, ending) }
+    expect if ending is :close { stage(ann) is :not_asking(_) } else { stage(ann) is :queued(_) }
   })
 }
 
