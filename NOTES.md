@@ -36,6 +36,7 @@ Suggestions:
 - A visitor's choices are listed with their favorite kinds first, and then by how soon they can start. At the desk a book goes last, with a warning, if offering it would leave another waiting visitor with nothing.
 - An overdue copy isn't suggested until it's back or has a new date. An offer that was already made stands while the book could still be finished if it came back today.
 - An offer lapses, and the request goes back in the queue, as soon as the book no longer suits: a day passes, its return slips, its details or the request change, or the copy is removed. A lapsed or withdrawn offer isn't a decline, and nor is canceling a request.
+- Withdrawing an offer or closing a request is refused if the offer has changed since the librarian saw it, as when it has just been taken. They can then press again.
 - A book that a visitor takes is kept for them until a librarian hands it over. They can still decline it until then. It's then expected back on the morning after they should finish it.
 - A visitor is mailed when a book is offered to them, and when one that they've taken comes back. Other news is only on their page.
 - Librarians can also lend a copy to someone who has no account.

@@ -45,7 +45,7 @@ test "a visitor can't tell what another has asked for, or declined" with scenari
     offer(desk, "bo", shelve(desk, "Dracula"))
     offer(desk, "ann", shelve(desk, "Emma"))
     anns_offer = offer_to(ann)
-    desk.send(Server.offers.withdraw(id_of(desk, "ann"), anns_offer.id))
+    desk.send(Server.offers.withdraw(id_of(desk, "ann"), Seen.of(anns_offer)))
     secret = Wishes {
       languages: [:german],
       kinds: [:romance],

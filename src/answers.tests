@@ -84,7 +84,7 @@ test "an answer to one offer does nothing to another, or to someone else's" {
     (desk, ann, bo) = (signed_in("admin"), asking("ann"), asking("bo"))
     offer(desk, "ann", shelve(desk, "Emma"))
     first = offer_to(ann)
-    desk.send(Server.offers.withdraw(id_of(desk, "ann"), first.id))
+    desk.send(Server.offers.withdraw(id_of(desk, "ann"), Seen.of(first)))
     offer(desk, "ann", shelve(desk, "Dracula"))
     second = offer_to(ann)
 
@@ -92,7 +92,7 @@ test "an answer to one offer does nothing to another, or to someone else's" {
     expect visitor.send(Server.answers.accept(Seen.of(seen))) fails e
       and e.message == offer_has_ended
     expect visitor.send(Server.answers.decline(seen.id)) fails e and e.message == offer_has_ended
-    expect desk.send(Server.offers.withdraw(id_of(desk, "ann"), first.id)) fails _
+    expect desk.send(Server.offers.withdraw(id_of(desk, "ann"), Seen.of(first))) fails _
     expect offer_to(ann) == second
   })
 }
@@ -101,10 +101,10 @@ test "a withdrawn book is still a choice, unless the visitor was declining it ju
   play(() => {
     (desk, ann) = (signed_in("admin"), asking("ann"))
     offer(desk, "ann", shelve(desk, "Emma"))
-    id = offer_to(ann).id
-    desk.send(Server.offers.withdraw(id_of(desk, "ann"), id))
+    shown = offer_to(ann)
+    desk.send(Server.offers.withdraw(id_of(desk, "ann"), Seen.of(shown)))
     expect titles_for(ann) == ["Emma"]
-    ann.send(Server.answers.decline(id))
+    ann.send(Server.answers.decline(shown.id))
     expect titles_for(ann).is_empty()
   })
 }

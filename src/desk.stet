@@ -217,10 +217,14 @@ fn ruled_out(card: Card, stock: [Stock], today: Date) -> List<RuledOut> {
   })
 }
 
+// The page passes this back to close a request, since its offer ends with it.
+pub data ShownRequest { asker: Asker, offer: ShownOffer? }
+
 // For a visitor who has left early, or never answers.
-export mutation close(staff: Staff, edit db: State, now: Now, seen: Seen<Asker>) {
-  visitor_id = seen.value.id
-  card = access.open_card_for_librarian(db, staff, visitor_id, calendar.today(now))
-  seen.check_unchanged(asker_of(db, visitor_id, card))
+export mutation close(staff: Staff, edit db: State, now: Now, seen: Seen<ShownRequest>) {
+  (visitor_id, today) = (seen.value.asker.id, calendar.today(now))
+  card = access.open_card_for_librarian(db, staff, visitor_id, today)
+  offer = db.standing_offer(visitor_id, card, today).map(it => answers.shown(db, it))
+  seen.check_unchanged(ShownRequest { asker: asker_of(db, visitor_id, card), offer })
   db.close_request(visitor_id, card, :closed_by_desk)
 }

@@ -67,10 +67,11 @@ test "closing a request, or disabling its visitor, frees the copy that they had 
     say_yes(ann)
     expect line(desk) == ["bo 0"]
 
-    asker = copy desk.send(Server.desk.queue()).pending[0].asker
-    expect ann.send(Server.desk.close(Seen.of(asker))) fails e and e.kind is :forbidden
+    Pending { asker, offer: taken, .. } = copy desk.send(Server.desk.queue()).pending[0]
+    closing = Server.desk.close(Seen.of(ShownRequest { asker, offer: taken }))
+    expect ann.send(closing) fails e and e.kind is :forbidden
     if each(true, false) {
-      desk.send(Server.desk.close(Seen.of(asker)))
+      desk.send(closing)
       expect stage(ann) is :not_asking(idle) and idle.was_closed_by_desk
     } else {
       desk.send(Server.people.set_disabled(asker.id, true))

@@ -173,7 +173,7 @@ fn Library.take_step(self, edit model: Model, step: Step) {
       model.readers[Int(who)].ruled_out.push(volume.title)
     }
     :withdraw(who) => if model.readers[Int(who)].offer.take() is not none {
-      @desk.send(Server.offers.withdraw(@ids[Int(who)], offer_to(@visitors[Int(who)]).id))
+      @desk.send(Server.offers.withdraw(@ids[Int(who)], Seen.of(offer_to(@visitors[Int(who)]))))
     }
     :collect(who) => {
       reader = copy model.readers[Int(who)]

@@ -1,8 +1,10 @@
 // A librarian's side of an offer.
-import calls
+import calls { Seen }
 import server/backend { Now, Staff, Tx }
 import ../share/reading
 import ./access
+import ./answers
+import ./answers { ShownOffer }
 import ./calendar
 import ./matching { Obstacle, Stock }
 import ./offer_mail
@@ -66,12 +68,12 @@ export mutation make(staff: Staff, edit db: State, edit tx: Tx, visitor_id: Text
 }
 
 // This puts the request back in the queue, and doesn't count as a decline.
-export mutation withdraw(_: Staff, edit db: State, visitor_id: Text, offer_id: Text) {
-  if db.offers.get(visitor_id) is some(offer) and offer.id == offer_id and offer.is_open() {
-    return db.offers.put(visitor_id, Offer { ..offer, status: :withdrawn })
-  }
+export mutation withdraw(_: Staff, edit db: State, visitor_id: Text, seen: Seen<ShownOffer>) {
+  offer = db.offers.get(visitor_id) else fail calls.invalid(offer_has_ended)
+  if not offer.is_open() { fail calls.invalid(offer_has_ended) }
 
-  fail calls.invalid(offer_has_ended)
+  seen.check_unchanged(answers.shown(db, offer))
+  db.offers.put(visitor_id, Offer { ..offer, status: :withdrawn })
 }
 
 // Lends a visitor the copy that they've taken. It's due on the morning after they should finish it.

@@ -152,7 +152,7 @@ test "a half-made change survives whatever else happens to the request" with tes
       :offered => offer(desk, "ann", emma)
       :taken => say_yes(ann)
       :declined => say_no(ann)
-      :withdrawn => desk.send(Server.offers.withdraw(id_of(desk, "ann"), offer_to(ann).id))
+      :withdrawn => desk.send(Server.offers.withdraw(id_of(desk, "ann"), Seen.of(offer_to(ann))))
       :lapsed => desk.send(Server.catalog.remove_copy(Seen.of(first_copy(desk, emma))))
     }
 

@@ -7,7 +7,8 @@ import time { Date }
 import widgets/dialog
 import widgets/relative_time
 import widgets/toasts
-import ../../src/desk { Asker, Options, Pending, Suggestion }
+import ../../src/answers { ShownOffer }
+import ../../src/desk { Asker, Options, Pending, ShownRequest, Suggestion }
 import ../../src/matching { Obstacle }
 import ../../src/offers
 import ./book_views { BookLine, Showcase }
@@ -21,7 +22,8 @@ view RequestScreen(visitor_id: Text) at "/desk/{visitor_id}" in DeskLayout {
   <title>"Request desk"</title>
   <a class="back" href="/desk"><Icon name={icons.chevron_left}/>"Desk"</a>
   if @request is some(request) {
-    <AskerCard asker={request.asker} today={request.today}/>
+    offer = if request.progress is :pending(pending) { some(pending.offer) } else { none }
+    <AskerCard asker={request.asker} offer={offer} today={request.today}/>
     match request.progress {
       :choosing(options) => <Choosing
         asker={request.asker}
@@ -35,8 +37,8 @@ view RequestScreen(visitor_id: Text) at "/desk/{visitor_id}" in DeskLayout {
   }
 }
 
-view AskerCard(asker: Asker, today: Date) {
-  live decision = calls.deciding_on(asker)
+view AskerCard(asker: Asker, offer: ShownOffer?, today: Date) {
+  live decision = calls.deciding_on(ShownRequest { asker, offer })
 
   action close() {
     skip if running
@@ -140,6 +142,7 @@ view SuggestionRow(asker: Asker, suggestion: Suggestion, today: Date) {
 view PendingOffer(pending: Pending, today: Date) {
   live offer = pending.offer
   live name = pending.asker.name
+  live decision = calls.deciding_on(pending.offer)
 
   action hand_over() {
     skip if running
@@ -174,7 +177,7 @@ view PendingOffer(pending: Pending, today: Date) {
       if @offer.is_taken and @offer.due is none {
         <button class="primary" on.click={hand_over()}>"Hand it over"</button>
       }
-      <button on.click={await Server.offers.withdraw(pending.asker.id, @offer.id)}>
+      <button on.click={await Server.offers.withdraw(pending.asker.id, @decision.seen)}>
         "Withdraw the offer"
       </button>
       <small class="muted end">"Offered by {@offer.librarian}"</small>
