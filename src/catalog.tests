@@ -74,6 +74,17 @@ test "a correction can't make a book another's twin, or undo someone else's" {
   })
 }
 
+test "a librarian isn't told to add a copy of a book that has left the catalog" {
+  play(() => {
+    desk = signed_in("admin")
+    gone_id = desk.send(Server.catalog.add(hobbit))
+    desk.send(Server.catalog.remove_copy(Seen.of(first_copy(desk, gone_id))))
+    typo = Details { ..hobbit, title: "The Hobit" }
+    correcting = Server.catalog.correct(desk.send(Server.catalog.add(typo)), Edit.of(typo, hobbit))
+    expect desk.send(correcting) fails e and e.message.contains("Add it again")
+  })
+}
+
 test "a librarian corrects a book, and adds and removes its copies" with test_tabs {
   play(() => {
     desk = signed_in("admin")
