@@ -85,6 +85,28 @@ test "a librarian isn't told to add a copy of a book that has left the catalog" 
   })
 }
 
+test "a librarian who is refused a twin can do as they're told, and so stock the first book" {
+  (is_in_stock, is_correction) = (each(true, false), each(true, false))
+  play(() => {
+    desk = signed_in("admin")
+    emma = Details { ..hobbit, title: "Emma" }
+    (id, emma_id) = (desk.send(Server.catalog.add(hobbit)), desk.send(Server.catalog.add(emma)))
+    if not is_in_stock {
+      desk.send(Server.catalog.remove_copy(Seen.of(first_copy(desk, id))))
+    }
+
+    reply = if is_correction {
+      desk.post_call(Server.catalog.correct(emma_id, Edit.of(emma, hobbit)))
+    } else {
+      desk.post_call(Server.catalog.add(hobbit))
+    }
+
+    if reply.body.lower_ascii().contains("add a copy") { desk.send(Server.catalog.add_copy(id)) }
+    if reply.contains("Add it again") { _ = desk.send(Server.catalog.add(hobbit)) }
+    expect desk.send(Server.catalog.one(id)).copies.size == if is_in_stock { 2 } else { 1 }
+  })
+}
+
 test "a librarian corrects a book, and adds and removes its copies" with test_tabs {
   play(() => {
     desk = signed_in("admin")
