@@ -86,7 +86,11 @@ export mutation correct(_: Staff, edit db: State, id: Text, change: Edit<Details
   known = known_ids(db, details)
   if not known.is_empty() and not known.has(id) {
     fail calls.invalid(
-      "Another book has had that title, author and language. Add a copy of that one instead."
+      if known.any(it => is_stocked(db, it)) {
+        "Another book has that title, author and language. Add a copy of that one instead."
+      } else {
+        "That book was in the catalog before. Add it again, and then remove this one."
+      }
     )
   }
 
