@@ -31,7 +31,7 @@ Those proofs are about changes, and not about rows that an earlier release saved
 |-|-|
 | The choices that a visitor or the desk is sent are just the catalog's books that they could have, each once: in their languages, finishable, not declined or borrowed before, and with a copy that's neither overdue nor on offer | Their order in the reply, the warning that a book is someone else's only choice, and the reasons that the rest are ruled out |
 | The queue has everyone who is waiting, once, and nobody else. Each has their true count of choices. It goes by that count, then by departure, then by who asked first | The list of those who have an offer |
-| Asking, offering, taking, declining and handing over each succeed exactly when they should. So any of a waiting visitor's choices can be offered, and that offer stands. A decline is saved against the entry that was offered, which is the one that they're shown, as it reads when the decline arrives | That the server passes each call on, and that a save survives a crash or a lost reply |
+| Asking, offering, taking, declining and handing over each succeed exactly when they should. So any of a waiting visitor's choices can be offered, and that offer stands. A book that's handed over is due once it could be finished. Changing a request doesn't change when it was made. A decline is saved against the entry that was offered, which is the one that they're shown, as it reads when the decline arrives | That the server passes each call on, and that a save survives a crash or a lost reply |
 | A visitor's own page, and the replies and refusals when they ask, change, cancel, take or decline, don't depend on another visitor's name, request, offer or loan, beyond when each copy is due and whether it's on offer | That other routes, or ones added later, tell a visitor nothing, and that the librarians' queries refuse them |
 
 So a visitor can tell that a book is out or unavailable, but not who has it. A due date comes from its borrower's pace, and a book comes free when someone's offer ends, so those hint at requests without saying whose. The proof says nothing of timing or mail. The compiler also checks that only src/access.stet and the rules can open a visitor's saved request and declines.

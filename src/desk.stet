@@ -68,6 +68,12 @@ fn waiting_line(db: State, staff: Staff, stock: [Stock], today: Date) -> List<Wa
       if is_waiting(db, id, today) and not _rest.has(id) { waiting.any(it => it.visitor_id == id) }
     }
 
+    invariant every it in waiting {
+      is_waiting(db, it.visitor_id, today)
+        and identical(db.card_of(it.visitor_id), some(it.card))
+        and it.choice_count == shelves.choice_count(db, it.card, today)
+    }
+
     invariant waiting.all_distinct(it => it.visitor_id)
       and waiting.all(it => not _rest.has(it.visitor_id))
 

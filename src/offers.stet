@@ -100,6 +100,15 @@ export mutation hand_over(
       and closed.borrowed.has(taken.book_id)
   }
 
+  // It isn't expected back before they could finish it, so nobody else is promised it too soon.
+  claim if succeeds and standing is some(taken) {
+    db.copies.row(taken.copy_id)?.loan is some(loan)
+      and db.books.row(taken.book_id) is some(book)
+      and old db.card_of(visitor_id) is some(asking)
+      and reading.days_to_read(book.details.pages, asking.wishes.pace)
+        == loan.due.day_number() - calendar.today(now).day_number()
+  }
+
   today = calendar.today(now)
   var card = access.open_card_for_librarian(db, staff, visitor_id, today)
   offer = db.standing_offer(visitor_id, card, today) else fail calls.invalid(offer_has_ended)

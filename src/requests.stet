@@ -172,6 +172,13 @@ export mutation ask(user: User, edit db: State, now: Now, wishes: Wishes) {
 }
 
 export mutation change(user: User, edit db: State, now: Now, change: Edit<Wishes>) -> Wishes {
+  // Only the wishes change, so nobody loses their place in the queue or gains an earlier one.
+  claim if succeeds {
+    old db.card_of(user.id) is some(earlier)
+      and db.card_of(user.id) == Card { ..earlier, wishes: result }
+      and 1 <= result.leaves.day_number() - calendar.today(now).day_number() <= 366
+  }
+
   card = open_card(db, user, now)
   wishes = change.over(card.wishes)
   check_departure(wishes.leaves, now)

@@ -59,7 +59,14 @@ pub fn stock_copy(db: State, id: Str, saved: BookCopy) -> StockCopy {
 pub fn stock(db: State) -> List<Stock> {
   claim is_catalog(db, result)
 
-  db.books.all().keys().map(id => stock_of(db, id)).filter(it => not it.copies.is_empty())
+  entries = db.books.all().keys().map(id => stock_of(db, id))
+  prove every entry in entries { is_true_to(db, entry) }
+  prove entries.strictly_sorted((a, b) => a.book_id < b.book_id)
+  prove every id: Text {
+    if db.books.has(id) { entries.any(it => it.book_id == id) }
+  }
+
+  entries.filter(it => not it.copies.is_empty())
 }
 
 // Whether these are just the books that have copies, each once and as it's saved.
