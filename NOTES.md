@@ -8,6 +8,12 @@ The brief leaves these open. Each says what the app does until the owner decides
 - **Is a translation the same book?** No. A book is a title, an author and a language, so someone who declines *The Hobbit* may still be offered *Der Hobbit*.
 - **Should the app be translated?** Its own words are in English, though its language picker also has each language's own name.
 - **How soon is "due back soon"?** Soon enough that this visitor can still finish it. There's no other limit.
+- **Should librarians be able to merge two entries?** They can't, so "Pride & Prejudice" and "Pride and Prejudice" are two books, and someone who declines one may be offered the other. The same goes for a typo. A merge would join their copies and declines.
+- **Should punctuation between digits tell titles apart?** It doesn't, so "Naruto 12" is refused as a twin of "Naruto 1-2", and needs other words. If it did, a decline of "20,000 Leagues" wouldn't cover "20000 Leagues".
+- **Is a book that was borrowed before still a choice?** No, even if it came back unread or was handed over by mistake. The brief only rules out declined books.
+- **Should a visitor be mailed when a book that they've taken is no longer kept for them?** They aren't, so they may come to the desk for nothing.
+- **Does a decline count if it arrives after the next offer, or after the request has closed?** No. It's refused, the visitor is told, and the book may be suggested again. Counting it would mean keeping every past offer.
+- **Should one account's use be capped?** Only by Stet's limit of 100,000 saves a day. Those can take 160 MB of memory and 200 MB of disk, so a few dozen hostile accounts could stop a small server from saving for a day.
 
 ## Rules that always hold
 Who may see and do what:
@@ -31,7 +37,7 @@ Suggestions:
 - A departure has to be from tomorrow to a year away, and an expected return from today to a year away.
 - A book has up to 5,000 pages, and a pace is up to 1,000 a day. Languages and kinds come from fixed lists.
 - A request leaves the desk on the day that its visitor does.
-- Choices are counted in books, not copies. A copy that's on offer to someone else isn't a choice, and nor is a book that the visitor has borrowed before.
+- Choices are counted in books, not copies. A copy that's on offer to someone else isn't a choice.
 - Among requests with as many choices, the earlier departure comes first, and then whoever has waited longer.
 - A visitor's choices are listed with their favorite kinds first, and then by how soon they can start. At the desk a book goes last, with a warning, if offering it would leave another waiting visitor with nothing.
 - An overdue copy isn't suggested until it's back or has a new date. An offer that was already made stands while the book could still be finished if it came back today.
@@ -40,6 +46,6 @@ Suggestions:
 - A book that a visitor takes is kept for them until a librarian hands it over. They can still decline it until then. It's then expected back on the morning after they should finish it.
 - A visitor is mailed when a book is offered to them, and when one that they've taken comes back. Other news is only on their page.
 - Librarians can also lend a copy to someone who has no account.
-- A book leaves the catalog with its last copy. If it's added again it's the same book, so declines still count. Capitals, accents, punctuation and spacing don't make a title or an author different, so volumes 1.5 and 15 need other words to tell them apart. Two spellings that an earlier release saved as two books stay two entries, though declining one rules out both.
+- A book leaves the catalog with its last copy. If it's added again it's the same book, so declines still count. Capitals, accents, punctuation and spacing don't make a title or an author different. Two spellings that an earlier release saved as two books stay two entries, though declining one rules out both.
 - Editing a book corrects it, and its declines stay with it. They also still cover the title, author and language that it had when it was declined, in case that book is added later. A decline that an earlier release saved covers only its own entry.
 - Disabling an account closes its request, and frees any copy that was on offer to it.
