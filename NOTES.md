@@ -1,20 +1,5 @@
 # Notes
 
-## Open questions
-The brief leaves these open. Each says what the app does until the owner decides otherwise.
-
-- **Is the day of departure a reading day?** No. A book has to be finished by the evening before, so that it can come back that morning. Today is a reading day, and so is the day that a book is expected back.
-- **Are favorite kinds a condition?** No. The brief's rule names only language and time, so favorites are listed first, and other kinds still count as choices.
-- **Is a translation the same book?** No. A book is a title, an author and a language, so someone who declines *The Hobbit* may still be offered *Der Hobbit*.
-- **Should the app be translated?** Its own words are in English, though its language picker also has each language's own name.
-- **How soon is "due back soon"?** Soon enough that this visitor can still finish it. There's no other limit.
-- **Should librarians be able to merge two entries?** They can't, so "Pride & Prejudice" and "Pride and Prejudice" are two books, and someone who declines one may be offered the other. The same goes for a typo. A merge would join their copies and declines.
-- **Should punctuation between digits tell titles apart?** It doesn't, so "Naruto 12" is refused as a twin of "Naruto 1-2", and needs other words. If it did, a decline of "20,000 Leagues" wouldn't cover "20000 Leagues".
-- **Is a book that was borrowed before still a choice?** No, even if it came back unread or was handed over by mistake. The brief only rules out declined books.
-- **Should a visitor be mailed when a book that they've taken is no longer kept for them?** They aren't, so they may come to the desk for nothing.
-- **Does a decline count if it arrives after the next offer, or after the request has closed?** No. It's refused, the visitor is told, and the book may be suggested again. Counting it would mean keeping every past offer.
-- **Should one account's use be capped?** Only by Stet's limit of 100,000 saves a day. Those can take 160 MB of memory and 200 MB of disk, so a few dozen hostile accounts could stop a small server from saving for a day.
-
 ## Rules that always hold
 Who may see and do what:
 - A **visitor** is anyone who has joined. They ask for a book, change or cancel their own request, and take or decline what they're offered. They see which books they could finish, but only a librarian can offer one. They never see another visitor's name, request, offer or loan.
@@ -34,6 +19,11 @@ Suggestions:
 
 ## Other rules that a user would notice
 - Days are those of the library, in Bulgaria, whatever a visitor's phone says.
+- The day of departure isn't a reading day, so that the book can come back that morning. Today is one, and so is the day that a book is expected back.
+- A book that's out is due back "soon" if this visitor can still finish it. There's no other limit.
+- Favorite kinds only rank the choices, and rule none out.
+- A book that a visitor has borrowed before isn't a choice, even if it came back unread.
+- A translation is another book, so someone who declines *The Hobbit* may still be offered *Der Hobbit*.
 - A departure has to be from tomorrow to a year away, and an expected return from today to a year away.
 - A book has up to 5,000 pages, and a pace is up to 1,000 a day. Languages and kinds come from fixed lists.
 - A request leaves the desk on the day that its visitor does.
@@ -42,10 +32,12 @@ Suggestions:
 - A visitor's choices are listed with their favorite kinds first, and then by how soon they can start. At the desk a book goes last, with a warning, if offering it would leave another waiting visitor with nothing.
 - An overdue copy isn't suggested until it's back or has a new date. An offer that was already made stands while the book could still be finished if it came back today.
 - An offer lapses, and the request goes back in the queue, as soon as the book no longer suits: a day passes, its return slips, its details or the request change, or the copy is removed. A lapsed or withdrawn offer isn't a decline, and nor is canceling a request.
+- A decline that arrives after the next offer, or after the request has closed, is refused and doesn't count. The visitor is told.
 - Withdrawing an offer or closing a request is refused if the offer has changed since the librarian saw it, as when it has just been taken. They can then press again.
 - A book that a visitor takes is kept for them until a librarian hands it over. They can still decline it until then. It's then expected back on the morning after they should finish it.
 - A visitor is mailed when a book is offered to them, and when one that they've taken comes back. Other news is only on their page.
+- Any visitor may see when a copy is due, though that can hint at its borrower's pace.
 - Librarians can also lend a copy to someone who has no account.
 - A book leaves the catalog with its last copy. If it's added again it's the same book, so declines still count. Capitals, accents, punctuation and spacing don't make a title or an author different. Two spellings that an earlier release saved as two books stay two entries, though declining one rules out both.
-- Editing a book corrects it, and its declines stay with it. They also still cover the title, author and language that it had when it was declined, in case that book is added later. A decline that an earlier release saved covers only its own entry.
+- Editing a book corrects it, and its declines stay with it. They also still cover the title, author and language that it had when it was declined, in case that book is added later. A decline that an earlier release saved covers only its own entry, and isn't backfilled.
 - Disabling an account closes its request, and frees any copy that was on offer to it.

@@ -8,6 +8,12 @@ Open http://127.0.0.1:8081, sign in with those, and add a few books. To be a vis
 
 Anyone can join as a visitor. Under People, a head librarian appoints librarians, and can demote or disable any other head librarian.
 
+## Limits
+
+- Entries can't be merged, so another spelling is another book. Someone who declines "Pride & Prejudice" may be offered "Pride and Prejudice".
+- Punctuation between digits doesn't tell titles apart. "Naruto 12" is refused as a twin of "Naruto 1-2", and needs other words.
+- The page is in English only.
+
 ## What's proved and what's tested
 
 `stet prove` shows the following, taking the store and the sign-in library on trust. `stet test --scripts` runs the tests. Every proof takes today's date as given: which day it is in Bulgaria is only tested.
@@ -44,7 +50,7 @@ The whole server is tested against a plain model, over generated days at the lib
 - src/matching.stet and share/reading.stet decide what can be finished, and who goes first. src/shelves.stet ties that to the saved catalog.
 - src/privacy.stet proves what a visitor can't learn.
 - Visitors call src/requests.stet and src/answers.stet. Librarians call desk, offers, loans, catalog and people.
-- site/ is the page, which starts in site/src/app.stet. It's in English only.
+- site/ is the page, which starts in site/src/app.stet.
 
 The page uses Stet's look, data table, dialogs, toasts, menus, MultiSelect and icons. It leaves three parts that might have fitted. The desk's two columns aren't extra/panes, since they need no resizing and become separate screens on a phone. Suggestions and loans aren't data tables, since their order is the desk's advice and each row is a card. Favorite kinds are checkboxes and not a MultiSelect, so that all ten are in view.
 
