@@ -1,5 +1,5 @@
 import calls { Seen }
-import server/scenarios { Checkpoint, checkpoint, last_as_reply, wait }
+import server/scenarios { Checkpoint, TestClient, checkpoint, kill, last_as_reply, start, wait }
 import ./account { signed_in }
 import ./answers { say_yes }
 import ./calendar { march }
@@ -7,7 +7,7 @@ import ./catalog { first_copy }
 import ./loans { lend_until }
 import ./main { play }
 import ./offers { offer, shelve }
-import ./requests { asking }
+import ./requests { asking, queued }
 import ./state { OfferStatus }
 
 fn mail_to(name: Str, since: Checkpoint) -> List<Text> {
@@ -53,4 +53,63 @@ test "no mail is sent about an offer that has ended or been replaced" {
 
   letter = Letter { visitor_id: "ann", offer_id: "first", news: :offered }
   expect (words_for(db, letter) is not none) == (id == "first" and status is :offered)
+}
+
+// ## A book that Ann has taken
+
+pub data Received { subject: Text, text: Text }
+
+// Returns the mail that has reached them by now. Several are sent at once, so it's sorted.
+pub fn inbox(name: Str, since: Checkpoint) -> List<Received> {
+  since.outgoing_calls("MAIL {name}@example.com")
+    .map(call => Received {
+      subject: call.header("subject"),
+      text: last_as_reply([copy call]).body,
+    })
+    .sorted_by(it => (it.subject[..], it.text[..]))
+}
+
+const emma_is_not_kept = Received {
+  subject: "Your book is no longer kept",
+  text: "“Emma” by J. R. R. Tolkien is no longer being kept for you. See where things stand:\n\n"
+    + "https://app.example/my-book\n",
+}
+
+type Scene { desk: TestClient, ann: TestClient, emma: Text, since: Checkpoint }
+
+// Ann has taken Emma, which is out until March 3. Her last day to collect it is March 4.
+fn ann_waits_for_emma() -> Scene {
+  (desk, ann) = (signed_in("admin"), asking("ann"))
+  emma = shelve(desk, "Emma", 200)
+  lend_until(desk, emma, march(3))
+  offer(desk, "ann", emma)
+  say_yes(ann)
+  wait(30s)
+  Scene { desk, ann, emma, since: checkpoint() }
+}
+
+fn Scene.anns_mail(self) -> List<Received> {
+  wait(30s)
+  inbox("ann", @since)
+}
+
+fn Scene.move_return(self, day: Int) {
+  @desk.send(Server.loans.move_due(Seen.of(first_copy(@desk, @emma)), march(day)))
+}
+
+test "a visitor is mailed once when their book's return slips too far" with scenarios {
+  play(() => {
+    scene = ann_waits_for_emma()
+    scene.move_return(5)
+    expect queued(scene.ann).setback?.title == "Emma"
+    expect scene.anns_mail() == [emma_is_not_kept]
+
+    scene.move_return(6)
+    _ = shelve(scene.desk, "Kim", 100)
+    wait(24h)
+    kill()
+    start([])
+    scene.move_return(3)
+    expect scene.anns_mail() == [emma_is_not_kept]
+  })
 }
