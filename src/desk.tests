@@ -22,6 +22,13 @@ fn options_for(desk: TestClient, name: Str) -> Options {
   options
 }
 
+// Closes a request as it stands now.
+pub fn close_request(desk: TestClient, visitor_id: Str) {
+  open = desk.send(Server.desk.request(visitor_id)) else panic("they aren't asking")
+  shown = if open.progress is :pending(pending) { some(copy pending.offer) } else { none }
+  desk.send(Server.desk.close(Seen.of(ShownRequest { asker: open.asker, offer: shown })))
+}
+
 test "the queue follows offers, declines and the passing days" {
   play(() => {
     desk = signed_in("admin")

@@ -1,18 +1,20 @@
 // Plays generated days at the library on the real server and on a plain model of NOTES.md, and
-// compares what everyone is shown after each step. The model uses none of the server's code.
+// compares what everyone is shown and mailed after each step. The model uses none of the server's
+// code.
 import calls { Edit, Seen }
-import server/scenarios { Reply, TestClient, wait }
+import server/scenarios { Checkpoint, Reply, TestClient, checkpoint, wait }
 import ../share/reading { Wishes }
 import ./account { signed_in }
 import ./answers { offer_to, say_no, say_yes }
 import ./calendar { march }
 import ./main { play }
+import ./offer_mail { inbox }
 import ./offers { shelve }
 import ./people { id_of }
 import ./requests { a_week, asking, stage }
 import ./catalog { ShownCopy }
 import ./loans
-import ./desk
+import ./desk { close_request }
 
 type Who = ann | bo
 
@@ -38,6 +40,7 @@ type Step =
   | take_offer(Who)
   | decline(Who)
   | withdraw(Who)
+  | close(Who)
   | collect(Who)
   | lend(Volume, Days)
   | take_back(Volume)
@@ -54,6 +57,13 @@ data Reader {
   has_taken: Bool = false,
   in_hand: Volume? = none,
   ruled_out: List<Text> = [],
+  mail: List<(Text, Text)> = [],  // each one's subject, and the title that it names
+}
+
+fn Reader.lose_offer(edit self) {
+  if @offer.take() is some(volume) and @has_taken {
+    @mail.push(("Your book is no longer kept", volume.title))
+  }
 }
 
 data Model {
@@ -87,11 +97,12 @@ fn Model.choices(self, reader: Reader) -> List<Text> {
   titles.filter(title => Volume.all.any(it => it.title == title and @could_have(reader, it)))
 }
 
-fn Model.let_offers_lapse(edit self) {
+fn Model.let_offers_lapse(edit self, step: Step) {
   for i in 0..@readers.size {
     if @readers[i].offer is some(volume)
         and not (@readers[i].is_open and @fits(@readers[i], volume)) {
-      @readers[i].offer = none
+      is_own_doing = step is :ask(who, _) | :cancel(who) | :collect(who) and Int(who) == i
+      if is_own_doing { @readers[i].offer = none } else { @readers[i].lose_offer() }
     }
   }
 }
@@ -115,7 +126,7 @@ fn screen(visitor: TestClient) -> Text {
   }
 }
 
-type Library { desk: TestClient, visitors: List<TestClient>, ids: List<Text> }
+type Library { desk: TestClient, visitors: List<TestClient>, ids: List<Text>, opened: Checkpoint }
 
 fn Library.shown(self, volume: Volume) -> Seen<ShownCopy> {
   Seen.of(@desk.send(Server.catalog.list()).flat_map(it => it.copies)[Int(volume)])
@@ -162,6 +173,7 @@ fn Library.take_step(self, edit model: Model, step: Step) {
       reply = @desk.post_call(Server.offers.make(@ids[Int(who)], @shown(volume).value.id))
       if is_accepted(reply, is_good) {
         model.readers[Int(who)] = Reader { ..reader, offer: volume, has_taken: false }
+        model.readers[Int(who)].mail.push(("A book for you", volume.title))
       }
     }
     :take_offer(who) => if model.readers[Int(who)].offer is not none {
@@ -172,8 +184,13 @@ fn Library.take_step(self, edit model: Model, step: Step) {
       say_no(@visitors[Int(who)])
       model.readers[Int(who)].ruled_out.push(volume.title)
     }
-    :withdraw(who) => if model.readers[Int(who)].offer.take() is not none {
+    :withdraw(who) => if model.readers[Int(who)].offer is not none {
       @desk.send(Server.offers.withdraw(@ids[Int(who)], Seen.of(offer_to(@visitors[Int(who)]))))
+      model.readers[Int(who)].lose_offer()
+    }
+    :close(who) => if model.is_asking(model.readers[Int(who)]) {
+      close_request(@desk, @ids[Int(who)])
+      model.readers[Int(who)].is_open = false
     }
     :collect(who) => {
       reader = copy model.readers[Int(who)]
@@ -207,6 +224,9 @@ fn Library.take_step(self, edit model: Model, step: Step) {
       if not is_accepted(reply, model.due[Int(volume)].take() is not none) { return }
       for edit reader in model.readers {
         if reader.in_hand == volume { reader.in_hand = none }
+        if reader.offer == volume and reader.has_taken {
+          reader.mail.push(("Your book is back", volume.title))
+        }
       }
     }
     :next_day => {
@@ -221,7 +241,10 @@ fn is_accepted(reply: Reply, is_allowed: Bool) -> Bool {
   is_allowed
 }
 
+fn title_in(text: Str) -> Text { (text.cut_text("“").1 else "").cut_text("”").0 }
+
 fn Library.expect_to_match(self, model: Model) {
+  wait(2s)  // for the mail
   queue = @desk.send(Server.desk.queue())
   for who in Who.all {
     (reader, id) = (model.readers[Int(who)], @ids[Int(who)])
@@ -230,6 +253,8 @@ fn Library.expect_to_match(self, model: Model) {
     expect queue.waiting.first_where(it => it.asker.id == id)?.choice_count
       == if is_waiting { some(model.choices(reader).size) } else { none }
     expect queue.pending.any(it => it.asker.id == id) == (reader.offer is not none)
+    mail = inbox(who.name, @opened).map(it => (it.subject, title_in(it.text)))
+    expect mail.sorted() == reader.mail.sorted()
   }
 }
 
@@ -240,11 +265,11 @@ fn play_out(steps: [Step]) {
     _ = shelve(desk, "Walden", 300)
     visitors = Who.all.map(who => asking(who.name))
     ids = Who.all.map(who => id_of(desk, who.name))
-    library = Library { desk, visitors, ids }
+    library = Library { desk, visitors, ids, opened: checkpoint() }
     var model = Model {}
     for step in steps {
       library.take_step(edit model, step)
-      model.let_offers_lapse()
+      model.let_offers_lapse(step)
       library.expect_to_match(model)
     }
   })
@@ -257,6 +282,7 @@ test "the server agrees with a plain model of the library" (steps: Steps) with s
     [],
     [:lend(:emma, 2), :offer(:ann, :emma), :offer(:bo, :walden), :take_offer(:bo)],
     [:offer(:ann, :emma), :take_offer(:ann), :collect(:ann), :offer(:bo, :emma)],
+    [:lend(:emma, 2), :offer(:ann, :emma), :take_offer(:ann)],
   )
 
   play_out(opening + steps)

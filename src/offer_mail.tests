@@ -1,13 +1,17 @@
-import calls { Seen }
+import calls { Edit, Seen }
 import server/scenarios { Checkpoint, TestClient, checkpoint, kill, last_as_reply, start, wait }
+import ../share/books { Details, Pages, Title }
+import ../share/reading { Wishes }
 import ./account { signed_in }
-import ./answers { say_yes }
+import ./answers { say_no, say_yes }
 import ./calendar { march }
-import ./catalog { first_copy }
+import ./catalog { first_copy, hobbit }
+import ./desk { close_request }
 import ./loans { lend_until }
 import ./main { play }
 import ./offers { offer, shelve }
-import ./requests { asking, queued }
+import ./people { id_of }
+import ./requests { a_week, asking, queued, stage }
 import ./state { OfferStatus }
 
 fn mail_to(name: Str, since: Checkpoint) -> List<Text> {
@@ -78,12 +82,12 @@ const emma_is_not_kept = Received {
 type Scene { desk: TestClient, ann: TestClient, emma: Text, since: Checkpoint }
 
 // Ann has taken Emma, which is out until March 3. Her last day to collect it is March 4.
-fn ann_waits_for_emma() -> Scene {
+fn ann_waits_for_emma(has_taken: Bool = true) -> Scene {
   (desk, ann) = (signed_in("admin"), asking("ann"))
   emma = shelve(desk, "Emma", 200)
   lend_until(desk, emma, march(3))
   offer(desk, "ann", emma)
-  say_yes(ann)
+  if has_taken { say_yes(ann) }
   wait(30s)
   Scene { desk, ann, emma, since: checkpoint() }
 }
@@ -111,5 +115,72 @@ test "a visitor is mailed once when their book's return slips too far" with scen
     start([])
     scene.move_return(3)
     expect scene.anns_mail() == [emma_is_not_kept]
+  })
+}
+
+fn Scene.check_in(self) {
+  @desk.send(Server.loans.take_back(Seen.of(first_copy(@desk, @emma))))
+}
+
+fn Scene.correct(self, title: Title, pages: Pages) {
+  entered = Details { ..hobbit, title: "Emma", pages: 200 }
+  _ = @desk.send(Server.catalog.correct(@emma, Edit.of(entered, Details {
+    ..hobbit,
+    title,
+    pages,
+  })))
+}
+
+// Each way for her offer to end, and whether that's news to her if she has taken it.
+table Ending      | is_news: Bool {
+  return_slips    | true
+  time_runs_out   | true
+  withdrawn       | true
+  closed          | true
+  copy_removed    | true
+  book_is_longer  | true
+  book_is_another | true
+  declined        | false
+  canceled        | false
+  pace_drops      | false
+  handed_over     | false
+  disabled        | false
+}
+
+fn Scene.end(self, ending: Ending) {
+  ann_id = id_of(@desk, "ann")
+  :offered(offered) = stage(@ann) else panic("she has no offer")
+  match ending {
+    :return_slips => @move_return(5)
+    :time_runs_out => wait(96h)
+    :withdrawn => @desk.send(Server.offers.withdraw(ann_id, Seen.of(offered.offer)))
+    :closed => close_request(@desk, ann_id)
+    :copy_removed => @desk.send(Server.catalog.remove_copy(Seen.of(first_copy(@desk, @emma))))
+    :book_is_longer => @correct("Emma", 400)
+    :book_is_another => @correct("Middlemarch", 880)
+    :declined => say_no(@ann)
+    :canceled => @ann.send(Server.requests.cancel(Seen.of(offered.request)))
+    :pace_drops =>
+      _ = @ann.send(Server.requests.change(Edit.of(a_week, Wishes { ..a_week, pace: 10 })))
+    :handed_over => {
+      @check_in()
+      say_yes(@ann)
+      @desk.send(Server.offers.hand_over(ann_id, offered.offer.id))
+    }
+    :disabled => @desk.send(Server.people.set_disabled(ann_id, true))
+  }
+
+  expect @desk.send(Server.desk.queue()).pending.is_empty()
+}
+
+test "a visitor is mailed when a book that they've taken is lost to them, and only then"
+    with scenarios {
+  set_time_limit(2m)
+  play(() => {
+    (has_taken, ending) = (each(true, false), each(Ending.all))
+    scene = ann_waits_for_emma(has_taken)
+    scene.end(ending)
+    expect scene.anns_mail().filter(it => it.subject != "Your book is back")
+      == if has_taken and ending.is_news { [emma_is_not_kept] } else { [] }
   })
 }
