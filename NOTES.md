@@ -17,6 +17,9 @@ Suggestions:
 7. An offer that still suits me stands until I decline it, a librarian withdraws it or my request closes.
 8. I have one request, one offer and one book at a time, and can ask again once the book is back.
 
+Mail:
+1. If a book that I've taken stops being kept for me, and that wasn't my own doing, I'm mailed once, unless my account is disabled.
+
 ## Other rules that a user would notice
 - Days are those of the library, in Bulgaria, whatever a visitor's phone says.
 - The day of departure isn't a reading day, so that the book can come back that morning. Today is one, and so is the day that a book is expected back.
@@ -35,7 +38,9 @@ Suggestions:
 - A decline that arrives after the next offer, or after the request has closed, is refused and doesn't count. The visitor is told.
 - Withdrawing an offer or closing a request is refused if the offer has changed since the librarian saw it, as when it has just been taken. They can then press again.
 - A book that a visitor takes is kept for them until a librarian hands it over. They can still decline it until then. It's then expected back on the morning after they should finish it.
-- A visitor is mailed when a book is offered to them, and when one that they've taken comes back. Other news is only on their page.
+- A visitor is mailed when a book is offered to them, and when one that they've taken comes back or is no longer kept. Other news, such as the end of an offer that they never took, is only on their page.
+- "Your book is no longer kept" names the book as it was before any correction that ended the offer, and links to their page. It goes out even if they've since had another offer, or their request has ended. The other two mails are dropped if their offer ends first.
+- A visitor's own doing is declining, canceling or changing their request while the offer still stands. They get no mail for that, or for a hand-over. A librarian whose own offer ends at the desk is mailed like anyone else.
 - Any visitor may see when a copy is due, though that can hint at its borrower's pace.
 - Librarians can also lend a copy to someone who has no account.
 - A book leaves the catalog with its last copy. If it's added again it's the same book, so declines still count. Capitals, accents, punctuation and spacing don't make a title or an author different. Two spellings that an earlier release saved as two books stay two entries, though declining one rules out both.

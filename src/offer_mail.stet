@@ -1,15 +1,17 @@
 // Visitors are on the beach and not watching the page, so they're mailed when a book is offered,
-// and again when one that they've taken comes back.
+// and again when one that they've taken comes back or is no longer kept for them.
 import error
 import json { Json }
 import smtp
 import server/backend { Tx }
 import server/jobs
 import server/mail
+import ../share/books { Details }
 import ./mail_settings { Mailer }
 import ./state { State, database }
 
-type News = offered | back
+// `not_kept` has the words that name the book, since its offer and its entry may both be replaced.
+type News = offered | back | not_kept(book: Text)
 
 // The words are made when it's sent, since the offer may have ended by then.
 data Letter { visitor_id: Text, offer_id: Text, news: News }
@@ -34,28 +36,44 @@ pub fn announce_return(db: State, edit tx: Tx, copy_id: Str) {
   Letters {}.add(edit tx, visitor_id, Letter { visitor_id, offer_id: offer.id, news: :back })
 }
 
+pub fn announce_loss(edit tx: Tx, visitor_id: Str, offer_id: Str, book: Details) {
+  Letters {}.add(edit tx, visitor_id, Letter { visitor_id, offer_id, news: :not_kept(named(book)) })
+}
+
+fn named(book: Details) -> Text { "“{book.title}” by {book.author}" }
+
 // Sends the mail until the server stops. account_mail.stet logs what's wrong with the settings.
 pub fn send_all() {
   (mailer, site_url) = (mail_settings.mailer(), mail_settings.site_url()) catch _ { return }
-  Letters {}.run_calls(database, :one_peer, job => send(mailer, site_url, job.value))
+  Letters {}.run_calls(database, :one_peer, job => send(mailer, site_url, job))
 }
 
 // Returns the subject and the first paragraph, or none if the news is stale.
 fn words_for(db: State, letter: Letter) -> (Text, Text)? {
-  offer = try db.offers.get(letter.visitor_id)
-  if offer.id != letter.offer_id or not offer.is_open() { return none }
-
-  book = db.details_of(offer.book_id)
-  named = "“{book.title}” by {book.author}"
   match letter.news {
-    :offered => ("A book for you", "How about {named}? Take it, or ask for another:")
-    :back => ("Your book is back", "{named} is waiting for you at the desk.")
+    :offered =>
+      ("A book for you", "How about {try on_offer(db, letter)}? Take it, or ask for another:")
+    :back => ("Your book is back", "{try on_offer(db, letter)} is waiting for you at the desk.")
+    :not_kept(book) => (
+      "Your book is no longer kept",
+      "{book} is no longer being kept for you. See where things stand:",
+    )
   }
 }
 
-fn send(mailer: Mailer, site_url: Href, letter: Letter) {
+// Names the letter's book, unless its offer has ended.
+fn on_offer(db: State, letter: Letter) -> Text? {
+  offer = try db.offers.get(letter.visitor_id)
+  if offer.id != letter.offer_id or not offer.is_open() { return none }
+  named(db.details_of(offer.book_id))
+}
+
+fn send(mailer: Mailer, site_url: Href, job: jobs.Job<Letter>) {
+  letter = job.value
   (subject, paragraph) = words_for(database.state(), letter) else return
   visitor = database.members().get(letter.visitor_id) else return
+  if visitor.disabled { return }
+
   address = smtp.Address.parse_international(visitor.name)
     else fail jobs.give_up(error.other("bad address"))
   link: Href = "{site_url}/my-book"
@@ -66,5 +84,7 @@ fn send(mailer: Mailer, site_url: Href, letter: Letter) {
     text: "{paragraph}\n\n{link}\n",
   }
 
-  with mail.Transport = mailer.relay { jobs.require_sent(mail.try_send("", message)) }
+  // A key lets a mailbox hide a repeat, so it only suits a mail that's the same at every try.
+  key = if letter.news is :not_kept(_) { copy job.idempotency_key } else { "" }
+  with mail.Transport = mailer.relay { jobs.require_sent(mail.try_send(key, message)) }
 }

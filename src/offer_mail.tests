@@ -1,9 +1,12 @@
 import calls { Edit, Seen }
-import server/scenarios { Checkpoint, TestClient, checkpoint, kill, last_as_reply, start, wait }
+import tasks
+import server/scenarios {
+  Checkpoint, TestClient, checkpoint, kill, last_as_reply, move_clock, set_peer, start, wait,
+}
 import ../share/books { Details, Pages, Title }
 import ../share/reading { Wishes }
 import ./account { signed_in }
-import ./answers { say_no, say_yes }
+import ./answers { offer_to, say_no, say_yes }
 import ./calendar { march }
 import ./catalog { first_copy, hobbit }
 import ./desk { close_request }
@@ -73,10 +76,23 @@ pub fn inbox(name: Str, since: Checkpoint) -> List<Received> {
     .sorted_by(it => (it.subject[..], it.text[..]))
 }
 
+fn offer_of(title: Str) -> Received {
+  Received {
+    subject: "A book for you",
+    text: "How about “{title}” by J. R. R. Tolkien? Take it, or ask for another:{link}",
+  }
+}
+
+const link = "\n\nhttps://app.example/my-book\n"
+
+const emma_is_back = Received {
+  subject: "Your book is back",
+  text: "“Emma” by J. R. R. Tolkien is waiting for you at the desk.{link}",
+}
+
 const emma_is_not_kept = Received {
   subject: "Your book is no longer kept",
-  text: "“Emma” by J. R. R. Tolkien is no longer being kept for you. See where things stand:\n\n"
-    + "https://app.example/my-book\n",
+  text: "“Emma” by J. R. R. Tolkien is no longer being kept for you. See where things stand:{link}",
 }
 
 type Scene { desk: TestClient, ann: TestClient, emma: Text, since: Checkpoint }
@@ -182,5 +198,121 @@ test "a visitor is mailed when a book that they've taken is lost to them, and on
     scene.end(ending)
     expect scene.anns_mail().filter(it => it.subject != "Your book is back")
       == if has_taken and ending.is_news { [emma_is_not_kept] } else { [] }
+  })
+}
+
+test "a book that's never collected is given up at midnight, with nobody at the desk"
+    with scenarios {
+  play(() => {
+    scene = ann_waits_for_emma()
+    wait(48h)
+    scene.check_in()
+    wait(36h + 49m)
+    expect scene.anns_mail() == [emma_is_back]  // It's 23:50 on March 4.
+    wait(19m)
+    expect scene.anns_mail() == [emma_is_back, emma_is_not_kept]
+  })
+}
+
+test "a correction that still suits sends no mail" with scenarios {
+  play(() => {
+    scene = ann_waits_for_emma()
+    scene.check_in()
+    scene.correct("Emma", 210)
+    expect scene.anns_mail() == [emma_is_back]
+  })
+}
+
+test "the news of a lost book outlasts an outage, a restart and whatever comes next"
+    with scenarios {
+  play(() => {
+    (scene, is_down, is_canceled) = (ann_waits_for_emma(), each(false, true), each(false, true))
+    kim = shelve(scene.desk, "Kim", 100)
+    if is_down { set_peer("smtp", :down) }
+    scene.end(:withdrawn)
+    if is_canceled {
+      scene.ann.send(Server.requests.cancel(Seen.of(queued(scene.ann).request)))
+    } else {
+      offer(scene.desk, "ann", kim)
+    }
+
+    if is_down {
+      wait(1m)
+      kill()
+      set_peer("smtp", :ok)
+      start([])
+      wait(10m)
+    }
+
+    expect scene.anns_mail()
+      == if is_canceled { [emma_is_not_kept] } else { [offer_of("Kim"), emma_is_not_kept] }
+  })
+}
+
+test "mail that's still waiting isn't sent to an account that has been disabled" with scenarios {
+  play(() => {
+    scene = ann_waits_for_emma()
+    set_peer("smtp", :down)
+    scene.end(:withdrawn)
+    scene.desk.send(Server.people.set_disabled(id_of(scene.desk, "ann"), true))
+    wait(1m)
+    set_peer("smtp", :ok)
+    wait(10m)
+    expect scene.anns_mail().is_empty()
+  })
+}
+
+type FirstCall = change | cancel | decline | new_offer | new_request
+
+// The clock jumps, so each of these calls arrives before the change that's made at midnight.
+test "a visitor is mailed once, whichever change is the first after their time ran out"
+    with scenarios {
+  play(() => {
+    scene = ann_waits_for_emma()
+    (kim, ann_id) =
+      (first_copy(scene.desk, shelve(scene.desk, "Kim", 100)), id_of(scene.desk, "ann"))
+    :offered(offered) = stage(scene.ann) else panic("she has no offer")
+    first = each(FirstCall.all)
+    move_clock(if first is :new_request { 168h } else { 96h })
+    match first {
+      :change =>
+        _ = scene.ann.send(Server.requests.change(Edit.of(a_week, Wishes { ..a_week, note: "Hi" })))
+      :cancel => scene.ann.send(Server.requests.cancel(Seen.of(offered.request)))
+      :decline => scene.ann.send(Server.answers.decline(offered.offer.id))
+      :new_offer => scene.desk.send(Server.offers.make(ann_id, kim.id))
+      :new_request => scene.ann.send(Server.requests.ask(Wishes { ..a_week, leaves: march(20) }))
+    }
+
+    expect scene.anns_mail().filter(it => it != offer_of("Kim")) == [emma_is_not_kept]
+  })
+}
+
+test "a librarian who ends their own offer at the desk is mailed too" with scenarios {
+  play(() => {
+    (scene, ending) = (ann_waits_for_emma(), each(Ending.return_slips, :withdrawn, :closed))
+    scene.desk.send(Server.people.set_role(id_of(scene.desk, "ann"), :staff))
+    ann = signed_in("ann")
+    Scene { ..scene, desk: ann, ann }.end(ending)
+    expect scene.anns_mail() == [emma_is_not_kept]
+  })
+}
+
+test "of several who end an offer at once, only the first counts" with scenarios {
+  play(() => {
+    scene = ann_waits_for_emma()
+    (ann_id, taken) = (id_of(scene.desk, "ann"), offer_to(scene.ann))
+    out = first_copy(scene.desk, scene.emma)
+    simulate(only: [], () => {
+      replies = tasks.map_index(3, i => match i {
+        0 => scene.desk.post_call(Server.offers.withdraw(ann_id, Seen.of(taken)))
+        1 => scene.desk.post_call(Server.catalog.remove_copy(Seen.of(out)))
+        else => scene.ann.post_call(Server.answers.decline(taken.id))
+      })
+
+      // The desk's calls are both refused once the offer has ended.
+      desk_endings = replies[..2].count(it => it.status() == 200)
+      expect desk_endings <= 1 and replies.all(it => it.status() < 500)
+      expect scene.anns_mail() == List.filled(desk_endings, emma_is_not_kept)
+    })
   })
 }

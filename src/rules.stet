@@ -8,7 +8,7 @@ pub State is saved_state.Stored {
 
   // A later return, a longer book, a slower pace or a new day can each spoil an offer. So no
   // mutation has to think of that, and every change ends by letting such offers lapse.
-  fn add_to_change(_before: State, edit after: State, edit tx: saved_state.Tx) {
+  fn add_to_change(before: State, edit after: State, edit tx: saved_state.Tx) {
     today = calendar.today(tx.now)
     visitor_ids = after.offers.all().keys()
     spec proposed = after
@@ -30,6 +30,8 @@ pub State is saved_state.Stored {
       offer = after.offers.get(visitor_id) else continue
       after.offers.put(visitor_id, Offer { ..offer, status: :lapsed })
     }
+
+    announce_losses(before, after, edit tx)
   }
 
   // If a rule is broken, nothing is saved.

@@ -1,6 +1,7 @@
 // What the server saves. Rows are held in memory, and each change is synced to a log on disk before
 // the reply is sent.
 part invariants
+part losses
 part rules
 
 import text_search
@@ -13,6 +14,7 @@ import server/store
 import ../share/books { Details }
 import ../share/reading { Wishes }
 import ./calendar
+import ./offer_mail
 import ./roles { Role }
 
 // A form shows the message that follows each `where`.
