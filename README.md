@@ -12,6 +12,7 @@ Anyone can join as a visitor. Under People, a head librarian appoints librarians
 
 - Entries can't be merged, so another spelling is another book. Someone who declines "Pride & Prejudice" may be offered "Pride and Prejudice".
 - Punctuation between digits doesn't tell titles apart. "Naruto 12" is refused as a twin of "Naruto 1-2", and needs other words.
+- A mail is given up if the relay refuses it, or is out of reach for three days. One can be sent twice if the server dies just as the relay takes it.
 - The page is in English only.
 
 ## What's proved and what's tested
@@ -42,12 +43,19 @@ Those proofs are about changes, and not about rows that an earlier release saved
 
 So a visitor can tell that a book is out or unavailable, but not who has it. A due date comes from its borrower's pace, and a book comes free when someone's offer ends, so those hint at requests without saying whose. The proof says nothing of timing or mail. The compiler also checks that only src/access.stet and the rules can open a visitor's saved request and declines.
 
-The whole server is tested against a plain model, over generated days at the library, and declines over generated changes to the catalog. Mail and what the screens show are tested, and so is each query's memory with 1,500 books and 500 visitors waiting. On the page, only the sums behind the bar of reading days are proved.
+**For mail about an offer.**
+
+| Proved | Only tested |
+|-|-|
+| Given the rows before and after a change, one "no longer kept" letter is queued for each visitor whose taken offer has ended, about their own book. The exceptions are a hand-over, a disabled account, and a visitor's own change to their request or declines while the offer stood. None is queued for an offer that's still kept, was never taken or was handed over, or for a disabled account | That every change ends with that step, that declining, canceling and changing a request send nothing, and that a queued letter is sent through an outage or a restart |
+
+The whole server is tested against a plain model, over generated days at the library, and declines over generated changes to the catalog. The model includes each visitor's mail. What the screens show is tested, and so is each query's memory with 1,500 books and 500 visitors waiting. On the page, only the sums behind the bar of reading days are proved.
 
 ## The code
 
 - src/state.stet has the saved data, src/rules.stet what every change has to follow, and src/invariants.stet what's always true of the rows.
 - src/matching.stet and share/reading.stet decide what can be finished, and who goes first. src/shelves.stet ties that to the saved catalog.
+- src/losses.stet finds who has lost a book that they'd taken, and src/offer_mail.stet writes to them.
 - src/privacy.stet proves what a visitor can't learn.
 - Visitors call src/requests.stet and src/answers.stet. Librarians call desk, offers, loans, catalog and people.
 - site/ is the page, which starts in site/src/app.stet.

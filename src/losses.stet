@@ -3,16 +3,57 @@
 part of state
 
 fn announce_losses(before: State, after: State, edit tx: saved_state.Tx) {
-  for visitor_id in before.offers.all_by(it => it.held_copy).keys() {
-    offer = lost_offer(before, after, tx, visitor_id) else continue
+  // Everyone who has lost a book gets one letter, and nobody else gets any.
+  claim every id: Text {
+    lost_offer(before, after, old tx, id) is none or offer_mail.announce_loss(visitor_id: id) called
+  }
 
-    // A correction may have ended the offer, so this names the book as they knew it.
+  claim before offer_mail.announce_loss(_, id, _, _) {
+    lost_offer(before, after, old tx, id) is not none
+      and not offer_mail.announce_loss(visitor_id: id) called
+  }
+
+  // It names their own book as they knew it, since a correction may be what ended the offer.
+  claim before offer_mail.announce_loss(_, id, _, book) {
+    before.offers.row(id) is some(lost) and before.books.row(lost.book_id)?.details == book
+  }
+
+  visitor_ids =
+    before.offers.all().keys().filter(id => lost_offer(before, after, tx, id) is not none)
+  prove visitor_ids.strictly_sorted((a, b) => a < b)
+  for done, visitor_id in visitor_ids {
+    invariant every id: Text {
+      (offer_mail.announce_loss(visitor_id: id) called) == visitor_ids[..done].has(id)
+    }
+
+    prove not visitor_ids[..done].has(visitor_id)
+    prove lost_offer(before, after, old tx, visitor_id) is not none
+
+    offer = before.offers.get(visitor_id) else panic("they had an offer")
     offer_mail.announce_loss(edit tx, visitor_id, offer.id, before.details_of(offer.book_id))
   }
 }
 
 // Returns the offer that this visitor had taken, if the change has ended it and they need telling.
 fn lost_offer(before: State, after: State, tx: saved_state.Tx, visitor_id: Str) -> Offer? {
+  spec earlier = before.offers.row(visitor_id)
+  spec is_gone = earlier is some(taken)
+    and taken.status is :taken
+    and after.offers.row(visitor_id) != taken
+    and after.copies.row(taken.copy_id)?.loan?.borrower_id != visitor_id
+  spec is_disabled_now = tx.members.get(visitor_id)?.disabled == true
+
+  // Nobody is told that a book is lost if they never took it, still have it kept or are holding it.
+  claim if result is not none { result == earlier and is_gone and not is_disabled_now }
+
+  // Nobody waits for a book that isn't coming, unless they ended it in time and by themselves.
+  claim if is_gone and not is_disabled_now and result is none {
+    tx.user_id == visitor_id
+      and before.standing_offer_to(visitor_id, calendar.today(tx.now)) is not none
+      and after.card_of(visitor_id) != before.card_of(visitor_id)
+      and after.card_of(visitor_id)?.status != :closed_by_desk
+  }
+
   offer = try before.offers.get(visitor_id)
   if offer.status is not :taken or after.offers.get(visitor_id) == offer { return none }
 
