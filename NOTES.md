@@ -19,6 +19,7 @@ Suggestions:
 
 Mail:
 1. If a book that I've taken stops being kept for me, and that wasn't my own doing, I'm mailed once, unless my account is disabled.
+2. A mail never says that my book is back while it's out.
 
 ## Other rules that a user would notice
 - Days are those of the library, in Bulgaria, whatever a visitor's phone says.

@@ -48,6 +48,7 @@ So a visitor can tell that a book is out or unavailable, but not who has it. A d
 | Proved | Only tested |
 |-|-|
 | Given the rows before and after a change, one "no longer kept" letter is queued for each visitor whose taken offer has ended, about their own book. The exceptions are a hand-over, a disabled account, and a visitor's own change to their request or declines while the offer stood. None is queued for an offer that's still kept, was never taken or was handed over, or for a disabled account | That every change ends with that step, that declining, canceling and changing a request send nothing, and that a queued letter is sent through an outage or a restart |
+| A return is only announced for a copy that's on the shelf. By the rules above, it then isn't lent while the offer is open | That checking in announces it, that no other mail says so, and that the mail is dropped once the offer has ended |
 
 The whole server is tested against a plain model, over generated days at the library, and declines over generated changes to the catalog. The model includes each visitor's mail. What the screens show is tested, and so is each query's memory with 1,500 books and 500 visitors waiting. On the page, only the sums behind the bar of reading days are proved.
 

@@ -214,6 +214,17 @@ test "a book that's never collected is given up at midnight, with nobody at the 
   })
 }
 
+test "a visitor is told that their book is back when it's checked in, and not before"
+    with scenarios {
+  play(() => {
+    scene = ann_waits_for_emma()
+    scene.move_return(4)
+    expect offer_to(scene.ann).is_taken and scene.anns_mail().is_empty()
+    scene.check_in()
+    expect scene.anns_mail() == [emma_is_back]
+  })
+}
+
 test "a correction that still suits sends no mail" with scenarios {
   play(() => {
     scene = ann_waits_for_emma()
