@@ -2,7 +2,7 @@
 
 ## Rules that always hold
 Who may see and do what:
-- A **visitor** is anyone who has joined. They ask for a book, change or cancel their own request, and take or decline what they're offered. They see which books they could finish, but only a librarian can offer one. They never see another visitor's name, request, offer or loan.
+- A **visitor** is anyone who has joined. They ask for a book, change or cancel their own request, and take or decline what they're offered. They see which books they could finish, but only a librarian can offer one. They never see another visitor's name, request, offer or loan, on the page or in a mail.
 - A **librarian** keeps the catalog, sees every request, makes and withdraws offers, hands books over and takes them back. They can close a request, but can't reopen it, change what a visitor asked for or when, or answer for them.
 - The **head librarian** is a librarian who also appoints the others.
 - Someone who isn't signed in sees nothing of the library.
@@ -19,7 +19,7 @@ Suggestions:
 
 Mail:
 1. If a book that I've taken stops being kept for me, and that wasn't my own doing, I'm mailed once, unless my account is disabled.
-2. A mail never says that my book is back while it's out.
+2. A mail tells me nothing about another visitor, and never says that my book is back while it's out.
 
 ## Other rules that a user would notice
 - Days are those of the library, in Bulgaria, whatever a visitor's phone says.

@@ -41,7 +41,7 @@ Those proofs are about changes, and not about rows that an earlier release saved
 | Asking, offering, taking, declining and handing over each succeed exactly when they should. So any of a waiting visitor's choices can be offered, and that offer stands. A book that's handed over is due once it could be finished. Changing a request doesn't change when it was made. A decline is saved against the entry that was offered, which is the one that they're shown, as it reads when the decline arrives | That the server passes each call on, and that a save survives a crash or a lost reply |
 | A visitor's own page, and the replies and refusals when they ask, change, cancel, take or decline, don't depend on another visitor's name, request, offer or loan, beyond when each copy is due and whether it's on offer | That other routes, or ones added later, tell a visitor nothing, and that the librarians' queries refuse them |
 
-So a visitor can tell that a book is out or unavailable, but not who has it. A due date comes from its borrower's pace, and a book comes free when someone's offer ends, so those hint at requests without saying whose. The proof says nothing of timing or mail. The compiler also checks that only src/access.stet and the rules can open a visitor's saved request and declines.
+So a visitor can tell that a book is out or unavailable, but not who has it. A due date comes from its borrower's pace, and a book comes free when someone's offer ends, so those hint at requests without saying whose. The proof says nothing of timing. The compiler also checks that only src/access.stet and the rules can open a visitor's saved request and declines.
 
 **For mail about an offer.**
 
@@ -49,6 +49,7 @@ So a visitor can tell that a book is out or unavailable, but not who has it. A d
 |-|-|
 | Given the rows before and after a change, one "no longer kept" letter is queued for each visitor whose taken offer has ended, about their own book. The exceptions are a hand-over, a disabled account, and a visitor's own change to their request or declines while the offer stood. None is queued for an offer that's still kept, was never taken or was handed over, or for a disabled account | That every change ends with that step, that declining, canceling and changing a request send nothing, and that a queued letter is sent through an outage or a restart |
 | A return is only announced for a copy that's on the shelf. By the rules above, it then isn't lent while the offer is open | That checking in announces it, that no other mail says so, and that the mail is dropped once the offer has ended |
+| The subject and paragraph that each letter is given don't depend on another visitor's name, request, offer or loan, beyond when each copy is due and whether it's on offer | That nothing else is added but the link, and that it goes to the right address |
 
 The whole server is tested against a plain model, over generated days at the library, and declines over generated changes to the catalog. The model includes each visitor's mail. What the screens show is tested, and so is each query's memory with 1,500 books and 500 visitors waiting. On the page, only the sums behind the bar of reading days are proved.
 

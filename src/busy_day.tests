@@ -33,7 +33,7 @@ fn stock(
   desk.send(Server.catalog.add(Details { title, author, language, kind, pages }))
 }
 
-fn named(name: Str, login: Str, role: Role) -> TestClient {
+pub fn named(name: Str, login: Str, role: Role) -> TestClient {
   since = checkpoint()
   signed_in("admin").send(Server.people.invite(name, "{login}@example.com", role))
   anonymous().send(Server.reset.set_password(mailed_code(login, since), "a-password"))

@@ -11,12 +11,12 @@ import ./mail_settings { Mailer }
 import ./state { State, database }
 
 // `not_kept` has the words that name the book, since its offer and its entry may both be replaced.
-type News = offered | back | not_kept(book: Text)
+pub type News = offered | back | not_kept(book: Text)
 
 // The words are made when it's sent, since the offer may have ended by then.
-data Letter { visitor_id: Text, offer_id: Text, news: News }
+pub data Letter { visitor_id: Text, offer_id: Text, news: News }
 
-Letter is Json { is_saved = true }
+pub Letter is Json { is_saved = true }
 
 data Letters {}
 
@@ -51,8 +51,9 @@ pub fn send_all() {
   Letters {}.run_calls(database, :one_peer, job => send(mailer, site_url, job))
 }
 
-// Returns the subject and the first paragraph, or none if the news is stale.
-fn words_for(db: State, letter: Letter) -> (Text, Text)? {
+// Returns the subject and the first paragraph, or none if the news is stale. privacy.stet proves
+// that they tell nothing about anyone else, so whatever a mail takes from the store goes here.
+pub fn words_for(db: State, letter: Letter) -> (Text, Text)? {
   match letter.news {
     :offered =>
       ("A book for you", "How about {try on_offer(db, letter)}? Take it, or ask for another:")

@@ -7,6 +7,7 @@ import ../share/books { Details, Pages, Title }
 import ../share/reading { Wishes }
 import ./account { signed_in }
 import ./answers { offer_to, say_no, say_yes }
+import ./busy_day
 import ./calendar { march }
 import ./catalog { first_copy, hobbit }
 import ./desk { close_request }
@@ -186,7 +187,7 @@ fn Scene.end(self, ending: Ending) {
     :disabled => @desk.send(Server.people.set_disabled(ann_id, true))
   }
 
-  expect @desk.send(Server.desk.queue()).pending.is_empty()
+  expect @desk.send(Server.desk.queue()).pending.all(it => it.asker.id != ann_id)
 }
 
 test "a visitor is mailed when a book that they've taken is lost to them, and only then"
@@ -326,4 +327,33 @@ test "of several who end an offer at once, only the first counts" with scenarios
       expect scene.anns_mail() == List.filled(desk_endings, emma_is_not_kept)
     })
   })
+}
+
+test "a visitor's mail is the same whoever else uses the library" with scenarios {
+  play(() => {
+    (desk, has_bo, since) = (signed_in("admin"), each(false, true), checkpoint())
+    if has_bo {
+      bo = busy_day.named("Bo Petrov", "bo", :member)
+      bo.send(Server.requests.ask(Wishes { ..a_week, note: "Room 12" }))
+      offer(desk, "bo", shelve(desk, "Dracula"))
+    }
+
+    scene = ann_waits_for_emma()
+    scene.check_in()
+    expect scene.anns_mail() == [emma_is_back]
+    scene.end(:withdrawn)
+    wait(30s)
+    expect mail_about_books("ann", since) == [offer_of("Emma"), emma_is_back, emma_is_not_kept]
+    expect mail_about_books("bo", since) == if has_bo { [offer_of("Dracula")] } else { [] }
+
+    // Nor do the headers have anything of his.
+    for secret in ["Petrov", "bo@example.com", "Room 12", "Dracula"] {
+      expect not since.outgoing_calls("MAIL ann@example.com").any(it => it.contains(secret))
+    }
+  })
+}
+
+fn mail_about_books(name: Str, since: Checkpoint) -> List<Received> {
+  inbox(name, since)
+    .filter(it => it.subject != "Your code to join" and it.subject != "You're invited")
 }

@@ -1,7 +1,7 @@
 // Proves that what a visitor is sent doesn't depend on another visitor's name, request, offer or
-// loan. Each function makes one call on two stores that look alike, and compares the replies or
-// refusals. After a write they still look alike, so nothing was copied for a later reply to show.
-// Nothing calls this code. Add a function for each new export that a visitor can call.
+// loan. Each function makes one call on two stores that look alike, and compares the replies,
+// refusals or mails. After a write they still look alike, so nothing was copied for a later reply
+// to show. Nothing calls this code. Add a function for each new export that a visitor can call.
 import calls { CallError, Edit, Seen }
 import server/backend { Now, User }
 import ../share/reading { Wishes }
@@ -11,6 +11,8 @@ import ./account { Me }
 import ./answers
 import ./answers { ShownOffer }
 import ./calendar
+import ./offer_mail
+import ./offer_mail { Letter }
 import ./requests
 import ./requests { MyBook, Request }
 import ./shelves
@@ -153,5 +155,15 @@ pub fn declining_tells_nothing(
 
   here = outcome(() => answers.decline(user, edit one, offer_id))
   there = outcome(() => answers.decline(user, edit other, offer_id))
+  proof_only(identical(here, there))
+}
+
+pub fn mail_tells_nothing(one: State, other: State, user: User, letter: Letter) -> ProofOnly<Bool>
+    fails nothing {
+  proved require letter.visitor_id == user.id and look_alike(one, other, user)
+  claim result
+
+  here = offer_mail.words_for(one, letter)
+  there = offer_mail.words_for(other, letter)
   proof_only(identical(here, there))
 }
