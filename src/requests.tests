@@ -1,5 +1,5 @@
 import test_tabs { BrowserTab, css, open_tab, role }
-import server/scenarios { TestClient, anonymous, becomes_true, wait }
+import server/scenarios { TestClient, anonymous, becomes_true, kill, start, wait }
 import ./account { join_by_form, joined, signed_in }
 import ./answers { offer_to, say_no, say_yes }
 import ./calendar { march }
@@ -173,5 +173,39 @@ test "the form explains a missing language and a day that has passed" with test_
     pick_language(tab, "бъл", "Bulgarian · Български")
     tab.click("Ask the librarian")
     expect tab.has_text(css("form"), "Choose a day after today, so that there's time to read.")
+  })
+}
+
+test "an account can save 5,000 times a day, and its limit stops nobody else" with test_tabs {
+  set_time_limit(3m)
+  play(() => {
+    (desk, ann, bo) = (signed_in("admin"), asking("ann"), asking("bo"))
+    var wishes = a_week
+    for saves in 2..=5_000 {  // Asking was the first.
+      wishes =
+        bo.send(Server.requests.change(Edit.of(wishes, Wishes { ..a_week, note: "{saves}" })))
+    }
+
+    tab = bo.open_tab("/")
+    tab.click("Change")
+    tab.type("Pages a day", "55")
+    tab.click("Save")
+    expect tab.is_visible("There have been too many tries. Please wait a while, and try again.")
+    expect bo.post_call(Server.requests.cancel(Seen.of(queued(bo).request))).status() == 429
+    expect queued(bo).request.wishes == Wishes { ..a_week, note: "5000" }
+    tab.close()
+
+    faster = Wishes { ..a_week, pace: 60 }
+    expect ann.send(Server.requests.change(Edit.of(a_week, faster))) == faster
+    offer(desk, "bo", shelve(desk, "Emma", 200))
+    expect offer_to(bo).book.title == "Emma"
+
+    // A restart doesn't give him a new allowance.
+    kill()
+    start([])
+    changing = Server.requests.change(Edit.of(wishes, faster))
+    expect bo.post_call(changing).status() == 429
+    wait(25h)
+    expect bo.send(changing) == faster
   })
 }
