@@ -10,6 +10,10 @@ Anyone can join as a visitor. Under People, a head librarian appoints librarians
 
 ## Limits
 
+- Each account, even a librarian's, can save 5,000 times in a day. A save beyond that is refused and changes nothing, and the page says to wait and try again. The account can still read, and others can still save. That's tested, and not proved. It doesn't cover:
+  - Several accounts. Anyone can join with another address, and each account's 5,000 saves can take about 10 MB of memory and 10 MB of disk.
+  - A script that leaves out the Idempotency-Key header, which the page always sends. Its saves aren't counted or refused. They hold no memory, and the store rewrites its log as that grows, but they keep the server busy.
+  - Reading, calls that are refused, joining, signing in, and changing or resetting a password. To limit how often anyone may call, use a proxy.
 - Entries can't be merged, so another spelling is another book. Someone who declines "Pride & Prejudice" may be offered "Pride and Prejudice".
 - Punctuation between digits doesn't tell titles apart. "Naruto 12" is refused as a twin of "Naruto 1-2", and needs other words.
 - A mail is given up if the relay refuses it, or is out of reach for three days. One can be sent twice if the server dies just as the relay takes it.

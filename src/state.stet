@@ -223,4 +223,7 @@ pub const store_options: saved_state.Options = saved_state.Options {
     // the rest, so say that in your README.
     top_role: Role.admin.rank(),
   },
+  // Each save from a page has a key, which is held for a day with its reply. Anyone can join, so
+  // this keeps one account from crowding the server.
+  max_idempotency_keys_per_caller: 5_000,
 }
