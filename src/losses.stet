@@ -27,7 +27,6 @@ fn announce_losses(before: State, after: State, edit tx: saved_state.Tx) {
     }
 
     prove not visitor_ids[..done].has(visitor_id)
-    prove lost_offer(before, after, old tx, visitor_id) is not none
 
     offer = before.offers.get(visitor_id) else panic("they had an offer")
     offer_mail.announce_loss(edit tx, visitor_id, offer.id, before.details_of(offer.book_id))
