@@ -10,7 +10,7 @@ Anyone can join as a visitor. Under People, a head librarian appoints librarians
 
 ## Limits
 
-- Each account, even a librarian's, can save 5,000 times in a day. A save beyond that is refused and changes nothing, and the page says to wait and try again. The account can still read, and others can still save. That's tested, and not proved. It doesn't cover:
+- Each account, even a librarian's, can save 5,000 times in a day. A save beyond that is refused and changes nothing, and the page says to wait and try again. The account can still read, and others can still save. That's tested for a visitor, and not proved. The limit doesn't cover:
   - Several accounts. Anyone can join with another address, and each account's 5,000 saves can take about 10 MB of memory and 10 MB of disk.
   - A script that leaves out the Idempotency-Key header, which the page always sends. Its saves aren't counted or refused. They hold no memory, and the store rewrites its log as that grows, but they keep the server busy.
   - Reading, calls that are refused, joining, signing in, and changing or resetting a password. To limit how often anyone may call, use a proxy.
@@ -51,9 +51,9 @@ So a visitor can tell that a book is out or unavailable, but not who has it. A d
 
 | Proved | Only tested |
 |-|-|
-| Given the rows before and after a change, one "no longer kept" letter is queued for each visitor whose taken offer has ended, about their own book. The exceptions are a hand-over, a disabled account, and a visitor's own change to their request or declines while the offer stood. None is queued for an offer that's still kept, was never taken or was handed over, or for a disabled account | That every change ends with that step, that declining, canceling and changing a request send nothing, and that a queued letter is sent through an outage or a restart |
+| Given the rows before and after a change, each visitor whose taken offer has ended is picked, once, for a "no longer kept" mail about their own book. The exceptions are a hand-over, a disabled account, and a visitor's own change to their request or declines while the offer stood. Nobody is picked whose offer is still kept, was never taken or was handed over, or whose account is disabled | That every change ends with that step, that declining, canceling and changing a request send nothing, and that the mail is then queued and sent, even through an outage or a restart |
 | A return is only announced for a copy that's on the shelf. By the rules above, it then isn't lent while the offer is open | That checking in announces it, that no other mail says so, and that the mail is dropped once the offer has ended |
-| The subject and paragraph that each letter is given don't depend on another visitor's name, request, offer or loan, beyond when each copy is due and whether it's on offer | That nothing else is added but the link, and that it goes to the right address |
+| The subject and paragraph that a queued mail is given as it's sent don't depend on another visitor's name, request, offer or loan, beyond when each copy is due and whether it's on offer | That only the book's name is saved with it, that only the link is added, and that it goes to the right address |
 
 The whole server is tested against a plain model, over generated days at the library, and declines over generated changes to the catalog. The model includes each visitor's mail. What the screens show is tested, and so is each query's memory with 1,500 books and 500 visitors waiting. On the page, only the sums behind the bar of reading days are proved.
 
