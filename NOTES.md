@@ -3,14 +3,15 @@
 ## Rules that always hold
 Who may see and do what:
 - A **visitor** is anyone who has joined. They ask for a book, change or cancel their own request, and take or decline what they're offered. They see which books they could finish, but only a librarian can offer one. They never see another visitor's name, request, offer or loan, on the page or in a mail.
-- A **librarian** keeps the catalog, sees every request, makes and withdraws offers, hands books over and takes them back. They can close a request, but can't reopen it, change what a visitor asked for or when, or answer for them.
+- A **desk card** makes a visitor of someone who has no account. Its holder is in the same queue, under the same rules. Only librarians see cards.
+- A **librarian** keeps the catalog, sees every request, makes and withdraws offers, hands books over and takes them back. They can close any request. They can ask, change a request or answer only for a desk card, and never for someone else's account, even one that a card has moved to.
 - The **head librarian** is a librarian who also appoints the others.
 - Someone who isn't signed in sees nothing of the library.
 
 Suggestions:
 1. A book that's suggested to me is in one of my languages.
 2. I can finish it at my pace before I leave, counting from the day that I can have it.
-3. A book that I've declined is never suggested to me again, whichever copy or catalog entry it is, and even on a later vacation.
+3. A book that I've declined is never suggested to me again, whichever copy or catalog entry it is, even on a later vacation, and whether I declined it on my card or in the account that it moved to.
 4. Those three hold for as long as the offer stands, and not just when it's made.
 5. A copy is on offer to only one visitor at a time, and isn't lent to anyone else meanwhile.
 6. The desk lists everyone who is waiting, with the fewest choices first.
@@ -18,8 +19,16 @@ Suggestions:
 8. I have one request, one offer and one book at a time, and can ask again once the book is back.
 
 Mail:
-1. If a book that I've taken stops being kept for me, and that wasn't my own doing, I'm mailed once, unless my account is disabled.
+1. If a book that I've taken stops being kept for me, and that wasn't my own doing, I'm mailed once, unless my account is disabled. A card gets no mail, so the desk lists it and the book under "To tell" instead, until a librarian presses "Told".
 2. A mail tells me nothing about another visitor, and never says that my book is back while it's out.
+
+Moving a card to an account:
+1. A card moves whole or not at all, once, and only to someone who enters its code.
+2. The account keeps its name, declines and borrowed books, and gains the card's. It also gains the card's open request, with its place in the queue and its offer, or the book that the card has out, with its due date.
+3. If either has declined the book that's on offer, that offer lapses. Otherwise it stands, taken or not.
+4. The move is refused if the card has an open request or a book out, and so has the account. Nothing changes, the visitor is told why, and the code still works.
+5. A wrong, used, replaced or expired code gets one and the same refusal.
+6. After the move, the card is gone from the desk and from "To tell". The move itself sends no mail.
 
 ## Other rules that a user would notice
 - Days are those of the library, in Bulgaria, whatever a visitor's phone says.
@@ -41,9 +50,16 @@ Mail:
 - A book that a visitor takes is kept for them until a librarian hands it over. They can still decline it until then. It's then expected back on the morning after they should finish it.
 - A visitor is mailed when a book is offered to them, and when one that they've taken comes back or is no longer kept. Other news, such as the end of an offer that they never took, is only on their page.
 - "Your book is no longer kept" names the book as it was before any correction that ended the offer, and links to their page. It goes out even if they've since had another offer, or their request has ended. The other two mails are dropped if their offer ends first.
-- A visitor's own doing is declining, canceling or changing their request while the offer still stands. They get no mail for that, or for a hand-over. A librarian whose own offer ends at the desk is mailed like anyone else.
+- A visitor's own doing is declining, canceling or changing their request, or entering a card's code, while the offer still stands. So is a decline or a change that's entered for a card. They get no mail for that, or for a hand-over. A librarian whose own offer ends at the desk is mailed like anyone else.
 - Any visitor may see when a copy is due, though that can hint at its borrower's pace.
-- Librarians can also lend a copy to someone who has no account.
+- Librarians can also lend a copy to a walk-in reader, who has neither an account nor a card.
 - A book leaves the catalog with its last copy. If it's added again it's the same book, so declines still count. Capitals, accents, punctuation and spacing don't make a title or an author different. Two spellings that an earlier release saved as two books stay two entries, though declining one rules out both.
 - Editing a book corrects it, and its declines stay with it. They also still cover the title, author and language that it had when it was declined, in case that book is added later. A decline that an earlier release saved covers only its own entry, and isn't backfilled.
 - Disabling an account closes its request, and frees any copy that was on offer to it.
+- Cards are numbered from 1, and no number is used twice. A name has up to 100 characters, may repeat and can be corrected. The desk shows it as "Maria (card 7)".
+- A search finds the card that has exactly that number, and then each whose name has that text, ignoring capitals and accents, with the latest departure first. A blank search finds none. "New request" makes the same search as the name is typed, and doesn't stop a second card.
+- For a card, one press takes an offer and hands the copy over. If the copy is out, that's refused, and the offer isn't taken.
+- A card's request can't be canceled, only closed by the desk. If they had taken a book, that's listed under "To tell".
+- "To tell" has a line for each book that was lost, even if the card has since had another offer, or its request has ended.
+- A code is 12 random letters and digits, in which capitals and spaces don't matter. It has none that look alike (0, O, 1, I and L). It works once, for 7 times 24 hours, and a new one replaces it. It's only shown once.
+- A request whose day of departure has come isn't open, so it doesn't stop a move. An account keeps its own last wishes unless it has none, or the card brings a request or a book.
