@@ -254,3 +254,22 @@ test "a book is taken once, whatever the network does" with test_tabs {
     expect tab.is_visible("It's being kept for you") and offer_to(ann).is_taken
   })
 }
+
+test "the last day to collect lines up with the buttons on a phone" with test_tabs {
+  play(() => {
+    (desk, ann) = (signed_in("admin"), asking("ann"))
+    offer(desk, "ann", shelve(desk, "Emma", 200))
+    tab = ann.open_tab("/")
+    for first_button in ["I'll take it", "Ask for another"] {
+      tab.resize(390, 800)
+      (button, deadline) = (tab.bounding_box(first_button), tab.bounding_box(css(".deadline")))
+      expect deadline.x == button.x and deadline.y >= button.y + button.height
+
+      // With room to spare, it's still at the end of their row.
+      tab.resize(1200, 800)
+      (row, beside) = (tab.bounding_box(css(".offer > .row")), tab.bounding_box(css(".deadline")))
+      expect (beside.x + beside.width - (row.x + row.width)).abs() < 1.0
+      if tab.is_visible("I'll take it") { tab.click("I'll take it") }
+    }
+  })
+}

@@ -42,9 +42,9 @@ pub view MyOffer(offer: ShownOffer, wishes: Wishes, today: Date) {
           <Icon name={icons.check}/>"I'll take it"
         </button>
       }
-      <button on.click={decline()}>"Ask for another"</button>
+      <button class="last" on.click={decline()}>"Ask for another"</button>
       if reading.last_day_to_start(offer.book.pages, wishes) is some(last_day) {
-        <small class="deadline muted end">
+        <small class="deadline muted">
           "Your last day to collect it is {days.named(last_day, today)}."
         </small>
       }
