@@ -4,7 +4,7 @@ import calls
 import time { Date }
 import server/backend { Staff, User }
 import server/private_rows
-import ./state { Card, State }
+import ./state { Card, DeskCard, State }
 
 // Returns none if they have never asked for a book.
 pub fn own_card(db: State, user: User) -> Card? {
@@ -29,6 +29,15 @@ pub fn open_card_for_librarian(db: State, staff: Staff, visitor_id: Str, today: 
   }
 
   fail calls.not_found("That request is no longer open.")
+}
+
+// The only visitors for whom a librarian may speak are those that this finds.
+pub fn desk_card(db: State, staff: Staff, visitor_id: Str) -> (DeskCard, Card) {
+  claim succeeds == db.desk_cards.has(visitor_id)
+
+  holder = db.desk_cards.get(visitor_id)
+    else fail calls.not_found("There's no such desk card. It may have moved to an account.")
+  (holder, card_for_librarian(db, staff, visitor_id) else panic("a desk card has asked for a book"))
 }
 
 // The cards of everyone who is asking for a book, by their ids.

@@ -3,7 +3,7 @@ import calls { Edit, Seen }
 import time { Date }
 import server/backend { Staff, Tx }
 import ../share/books { Details }
-import ./account
+import ./desk_cards { visitor_name }
 import ./state { Book, BookCopy, State }
 
 // A copy as a librarian sees it. The page passes this back with a decision, which is refused if the
@@ -16,13 +16,13 @@ pub data Entry { key id: Text, book: Details, copies: List<ShownCopy> }
 
 pub fn shown_copy(db: State, id: Str, saved: BookCopy) -> ShownCopy {
   loan = saved.loan.map(it => ShownLoan {
-    borrower: it.borrower_id.map(borrower_id => account.name_of(db, borrower_id)),
+    borrower: it.borrower_id.map(borrower_id => visitor_name(db, borrower_id)),
     since: it.since,
     due: it.due,
   })
 
   offered_to =
-    db.offers.find(it => it.held_copy, id).map(((visitor_id, _)) => account.name_of(db, visitor_id))
+    db.offers.find(it => it.held_copy, id).map(((visitor_id, _)) => visitor_name(db, visitor_id))
   ShownCopy { id, number: saved.number, loan, offered_to }
 }
 

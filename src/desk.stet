@@ -5,9 +5,9 @@ import server/backend { Now, Staff }
 import ../share/books { Details }
 import ../share/reading { Wishes }
 import ./access
-import ./account
 import ./answers { ShownOffer }
 import ./calendar
+import ./desk_cards { visitor_name }
 import ./matching { Choice, Obstacle, Stock, Waiting }
 import ./shelves
 import ./state { Card, Offer, State }
@@ -21,7 +21,7 @@ pub data Pending { asker: Asker, offer: ShownOffer, copy_number: Int }
 pub data Queue { today: Date, waiting: List<InLine>, pending: List<Pending> }
 
 fn asker_of(db: State, id: Str, card: Card) -> Asker {
-  Asker { id, name: account.name_of(db, id), asked_at: card.asked_at, wishes: card.wishes }
+  Asker { id, name: visitor_name(db, id), asked_at: card.asked_at, wishes: card.wishes }
 }
 
 fn pending_of(db: State, asker: Asker, offer: Offer) -> Pending {
@@ -211,7 +211,7 @@ fn suggestion(db: State, card: Card, choice: Choice, others: [Waiting]) -> Sugge
     book: choice.book,
     due: choice.best.due,
     is_favorite: card.wishes.kinds.has(choice.book.kind),
-    needed_by: dependents.map(other => account.name_of(db, other.visitor_id)),
+    needed_by: dependents.map(other => visitor_name(db, other.visitor_id)),
   }
 }
 

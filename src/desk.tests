@@ -12,12 +12,14 @@ import ./requests { a_week, asking, stage }
 
 with scenarios
 
-fn line(desk: TestClient) -> List<Text> {
+pub fn line(desk: TestClient) -> List<Text> {
   desk.send(Server.desk.queue()).waiting.map(it => "{it.asker.name} {it.choice_count}")
 }
 
-fn options_for(desk: TestClient, name: Str) -> Options {
-  opened = desk.send(Server.desk.request(id_of(desk, name))) else panic("it isn't open")
+fn options_for(desk: TestClient, name: Str) -> Options { options_of(desk, id_of(desk, name)) }
+
+pub fn options_of(desk: TestClient, visitor_id: Str) -> Options {
+  opened = desk.send(Server.desk.request(visitor_id)) else panic("it isn't open")
   :choosing(options) = opened.progress else panic("they have an offer")
   options
 }

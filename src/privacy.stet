@@ -65,7 +65,8 @@ pub fn my_book_tells_nothing(one: State, other: State, user: User, now: Now) -> 
   // that code which builds a list returns.
   (stock_here, stock_there) = (shelves.stock(one), shelves.stock(other))
   proof shelves.catalogs_agree(one, other, stock_here, stock_there)
-  (held_here, held_there) = (requests.book_in_hand(one, user), requests.book_in_hand(other, user))
+  (held_here, held_there) =
+    (requests.book_in_hand(one, user.id), requests.book_in_hand(other, user.id))
   prove identical(held_here, held_there)
   if access.own_card(one, user) is some(card) {
     today = calendar.today(now)

@@ -65,7 +65,7 @@ export query mine(user: User, db: State, now: Now) -> MyBook {
 }
 
 fn stage_of(db: State, user: User, today: Date) -> Stage {
-  if book_in_hand(db, user) is some(in_hand) { return :reading(in_hand) }
+  if book_in_hand(db, user.id) is some(in_hand) { return :reading(in_hand) }
   card = access.own_card(db, user) else return :not_asking(Idle {})
   if not card.is_asking(today) {
     return :not_asking(Idle {
@@ -87,19 +87,19 @@ fn stage_of(db: State, user: User, today: Date) -> Stage {
   :queued(Queued { request, possibilities: possibilities(db, card, today), setback })
 }
 
-pub fn book_in_hand(db: State, user: User) -> Reading? {
-  claim (result is not none) == db.has_lent_to(user.id)
+pub fn book_in_hand(db: State, visitor_id: Str) -> Reading? {
+  claim (result is not none) == db.has_lent_to(visitor_id)
   claim if result is some(in_hand) {
     any copy_id: Text {
       db.copies.row(copy_id) is some(saved)
         and saved.loan is some(loan)
-        and loan.borrower_id == user.id
+        and loan.borrower_id == visitor_id
         and loan.due == in_hand.due
         and db.books.row(saved.book_id)?.details == in_hand.book
     }
   }
 
-  lent = db.copies.all_with_key(it => it.borrower, user.id).values()
+  lent = db.copies.all_with_key(it => it.borrower, visitor_id).values()
   held = try lent.first()
   Reading { book: db.details_of(held.book_id), due: try held.loan?.due }
 }
@@ -153,7 +153,7 @@ export mutation ask(user: User, edit db: State, now: Now, wishes: Wishes) {
       and saved.asked_at == now
   }
 
-  if book_in_hand(db, user) is some(in_hand) {
+  if book_in_hand(db, user.id) is some(in_hand) {
     fail calls.invalid("Bring “{in_hand.book.title}” back first, and then ask for your next book.")
   }
 
@@ -162,13 +162,18 @@ export mutation ask(user: User, edit db: State, now: Now, wishes: Wishes) {
     fail calls.invalid("You've already asked for a book. You can change that request.")
   }
 
+  open_request(edit db, user.id, earlier, wishes, now)
+}
+
+// `earlier` is their saved card, whose declines and borrowed books they keep.
+pub fn open_request(edit db: State, visitor_id: Str, earlier: Card?, wishes: Wishes, now: Moment) {
   check_departure(wishes.leaves, now)
-  db.put_card(user.id, match earlier {
+  db.put_card(visitor_id, match earlier {
     some(card) => Card { ..card, wishes, status: :open, asked_at: now }
     none => Card { wishes, status: :open, asked_at: now }
   })
 
-  db.offers.remove(user.id)
+  db.offers.remove(visitor_id)
 }
 
 export mutation change(user: User, edit db: State, now: Now, change: Edit<Wishes>) -> Wishes {

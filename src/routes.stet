@@ -8,6 +8,7 @@ import ./answers
 import ./calendar
 import ./catalog
 import ./desk
+import ./desk_cards
 import ./loans
 import ./offer_mail
 import ./offers
@@ -30,6 +31,7 @@ pub fn add(edit router: backend.Router) {
   calendar.add_routes(edit router)
   catalog.add_routes(edit router)
   desk.add_routes(edit router)
+  desk_cards.add_routes(edit router)
   loans.add_routes(edit router)
   offers.add_routes(edit router)
   people.add_routes(edit router)

@@ -36,7 +36,7 @@ pub State is saved_state.Stored {
 
   // If a rule is broken, nothing is saved.
   fn rules(before: State, after: State, edit tx: saved_state.Tx) {
-    State { names, books, copies, cards, offers } = after
+    State { names, books, copies, cards, offers, desk_cards, last_card_number } = after
     is_librarian = tx.role >= Role.staff.rank()
 
     only_own_name = names.all_changes(before.names, (user_id, _, _) => user_id == tx.user_id)
@@ -71,9 +71,35 @@ pub State is saved_state.Stored {
     kept_copies = tx.keeps_rule("a copy is always of the same book", copies_stay)
     proved require kept_copies
 
+    desk_keeps_cards = desk_cards.all_changes(before.desk_cards, (_, _, desk_card) => {
+      is_librarian and desk_card is not none
+    })
+
+    kept_desk_cards = tx.keeps_rule("only a librarian makes or edits a desk card", desk_keeps_cards)
+    proved require kept_desk_cards
+
+    numbers_are_new = last_card_number >= before.last_card_number
+      and desk_cards.all_changes(before.desk_cards, (id, old_card, new_card) => {
+        number = new_card?.number else return true
+        if old_card is some(earlier) { return number == earlier.number }
+        before.last_card_number < number <= last_card_number and id == desk_card_id(number)
+      })
+
+    kept_numbers = tx.keeps_rule("no card number is used twice", numbers_are_new)
+    proved require kept_numbers
+
+    // Otherwise a librarian could speak for anyone, by calling them a desk card.
+    cards_are_nobodys = desk_cards.all_changes(before.desk_cards, (id, old_card, _) => {
+      old_card is not none or (tx.members.get(id) is none and not before.cards.has(id))
+    })
+
+    kept_accounts = tx.keeps_rule("an account never becomes a desk card", cards_are_nobodys)
+    proved require kept_accounts
+
     only_own_card = cards.all_changes(before.cards, (visitor_id, old_card, new_card) => {
       reader = private_rows.read_as(visitor_id)
       visitor_id == tx.user_id
+        or (is_librarian and desk_cards.has(visitor_id))
         or (is_librarian and only_closes(opened(old_card, reader), opened(new_card, reader)))
     })
 
@@ -167,7 +193,7 @@ pub State is saved_state.Stored {
   }
 }
 
-// All that a librarian may do to a visitor's card is to close it, and note a book that was lent.
+// All that a librarian may do to an account's card is to close it, and note a book that was lent.
 fn only_closes(old_card: Card?, new_card: Card?) -> Bool {
   earlier = old_card else return false
   card = new_card else return false

@@ -107,6 +107,12 @@ pub fn Card.can_read(self, book: Details, start: Date) -> Bool {
   @wishes.languages.has(book.language) and reading.can_finish(book.pages, @wishes, start)
 }
 
+// Stands in for the account of a visitor who has none. Their Card, offer and loan are saved like
+// anyone's, under the id that `desk_card_id` gives.
+pub data DeskCard { number: Int, name: UserName }
+
+pub fn desk_card_id(number: Int) -> Text { "card-{number}" }
+
 // An offer that's withdrawn or has lapsed is kept until the next, to tell its visitor what
 // happened.
 pub type OfferStatus = offered | taken | withdrawn | lapsed
@@ -127,8 +133,10 @@ pub type State {
   pub names: store.Table<Text, UserName> = store.Table(),  // by user id
   pub books: store.Table<Text, Book, store.InMemory, BookIndexes> = store.Table(),
   pub copies: store.Table<Text, BookCopy, store.InMemory, CopyIndexes> = store.Table(),
-  pub cards: store.Table<Text, Private<Card>> = store.Table(),                         // by user id
+  pub cards: store.Table<Text, Private<Card>> = store.Table(),                         // by visitor
   pub offers: store.Table<Text, Offer, store.InMemory, OfferIndexes> = store.Table(),  // by visitor
+  pub desk_cards: store.Table<Text, DeskCard> = store.Table(),                         // by visitor
+  pub last_card_number: Int = 0,
 }
 
 pub State is store.Tables

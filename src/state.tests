@@ -325,3 +325,49 @@ test is_one_title {
 test "capitals don't make a title different" (title: Text) {
   expect plain(unicode.upper(title)) == plain(title) and plain(unicode.lower(title)) == plain(title)
 }
+
+// ## Desk cards
+
+const maria = DeskCard { number: 1, name: "Maria" }
+
+fn State.add_desk_card(edit self, id: Str, holder: DeskCard) {
+  @last_card_number = holder.number
+  @desk_cards.put(id, holder)
+  @put_card(id, anns_card)
+}
+
+fn with_maria() -> State { sample_with(db => db.add_desk_card("card-1", maria)) }
+
+test "only a librarian makes or edits a desk card" {
+  user_id = each("ann", "lia")
+  expect is_allowed(user_id, db => db.add_desk_card("card-1", maria)) == (user_id == "lia")
+  renamed = DeskCard { ..maria, name: "Mariya" }
+  expect (broken_by(user_id, with_maria(), db => db.desk_cards.put("card-1", renamed)) is none)
+    == (user_id == "lia")
+  expect broken_by(user_id, with_maria(), db => db.desk_cards.remove("card-1")) is not none
+}
+
+test "no card number is used twice" {
+  rule = "no card number is used twice"
+  used = sample_with(db => { db.last_card_number = 1 })
+  expect broken_by("lia", used, db => db.add_desk_card("card-1", maria)) == rule
+  expect broken_by("lia", used, db => { db.last_card_number = 0 }) == rule
+  expect broken_by("lia", sample_state(), db => db.desk_cards.put("card-1", maria)) == rule
+  second = DeskCard { ..maria, number: 2 }
+  expect broken_by("lia", each(used, with_maria()), db => db.add_desk_card("card-1", second))
+    == rule
+}
+
+test "an account never becomes a desk card" {
+  expect not is_allowed("lia", db => db.add_desk_card(each("bo", "cy"), maria))
+  namesake = sample_with(db => db.put_card("card-1", anns_card))
+  expect broken_by("lia", namesake, db => db.add_desk_card("card-1", maria))
+    == "an account never becomes a desk card"
+}
+
+test "a librarian says what a desk card wants, and another visitor doesn't" {
+  (user_id, id) = (each("ann", "lia"), each("card-1", "bo"))
+  faster = Card { ..anns_card, wishes: Wishes { ..anns_card.wishes, pace: 90 } }
+  expect (broken_by(user_id, with_maria(), db => db.put_card(id, faster)) is none)
+    == (user_id == "lia" and id == "card-1")
+}

@@ -81,6 +81,8 @@ await desk("requests/ask", { wishes });
 const argumentsOf = {
   "catalog/one": { id: (await desk("catalog/list"))[0].id },
   "desk/request": { visitor_id: waiting[0].asker.id },
+  "desk_cards/find": { typed: "maria" },
+  "desk_cards/one": { visitor_id: await desk("desk_cards/make", { wishes, name: "Maria" }) },
 };
 
 const source = new URL("../src/", import.meta.url);
