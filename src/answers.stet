@@ -39,10 +39,14 @@ export mutation accept(user: User, edit db: State, now: Now, seen: Seen<ShownOff
   offer =
     db.standing_offer(user.id, card, calendar.today(now)) else fail calls.invalid(offer_has_ended)
   if offer.id != seen.value.id { fail calls.invalid(offer_has_ended) }
+  take_offer(edit db, user.id, offer, seen)
+}
+
+pub fn take_offer(edit db: State, visitor_id: Str, offer: Offer, seen: Seen<ShownOffer>) {
   if offer.status is :taken { return }
 
   seen.check_unchanged(shown(db, offer))
-  db.offers.put(user.id, Offer { ..offer, status: :taken })
+  db.offers.put(visitor_id, Offer { ..offer, status: :taken })
 }
 
 // The request goes back in the queue. A decline counts even if the offer has just lapsed or been
@@ -63,12 +67,16 @@ export mutation decline(user: User, edit db: State, offer_id: Text) {
       and db.offers.row(user.id) is none
   }
 
-  var card = access.own_card(db, user) else fail calls.invalid(offer_has_ended)
+  card = access.own_card(db, user) else fail calls.invalid(offer_has_ended)
   offer = db.offers.get(user.id) else fail calls.invalid(offer_has_ended)
   if offer.id != offer_id { fail calls.invalid(offer_has_ended) }
+  decline_offer(edit db, user.id, card, offer)
+}
 
-  card.declined.push(offer.book_id)
-  card.declined_as.push(state.identity(db.details_of(offer.book_id)))
-  db.put_card(user.id, card)
-  db.offers.remove(user.id)
+pub fn decline_offer(edit db: State, visitor_id: Str, card: Card, offer: Offer) {
+  var declining = copy card
+  declining.declined.push(offer.book_id)
+  declining.declined_as.push(state.identity(db.details_of(offer.book_id)))
+  db.put_card(visitor_id, declining)
+  db.offers.remove(visitor_id)
 }

@@ -1,55 +1,18 @@
 import tasks
-import server/scenarios { Checkpoint, TestClient, checkpoint, kill, start, wait }
-import ../share/books { Details }
-import ./account { joined, signed_in }
+import server/scenarios { kill, start }
+import ./beach { at_the_beach, new_card }
 import ./calendar { march }
-import ./catalog { first_copy, hobbit }
+import ./catalog { first_copy }
 import ./desk { line, options_of }
 import ./main { play }
-import ./offers { shelve }
 import ./people { id_of }
 import ./requests { a_week }
 
 with scenarios
 
-// Maria has card 1, and her choices are Emma and Kim. Ann and Bo have accounts, and no request.
-pub data Beach {
-  desk: TestClient,
-  ann: TestClient,
-  bo: TestClient,
-  maria: Text,
-  book_ids: Map<Text, Text>,  // by title
-  since: Checkpoint,
-}
-
-pub fn beach() -> Beach {
-  (desk, ann, bo) = (signed_in("admin"), joined("ann"), joined("bo"))
-  var book_ids = Map<Text, Text>()
-  book_ids["Emma"] = shelve(desk, "Emma", 200)
-  book_ids["Kim"] = shelve(desk, "Kim", 100)
-  book_ids["Ulysses"] = shelve(desk, "Ulysses", 700)
-  momo = Details { ..hobbit, title: "Momo", language: :german, pages: 150 }
-  book_ids["Momo"] = desk.send(Server.catalog.add(momo))
-  Beach { desk, ann, bo, maria: new_card(desk, "Maria"), book_ids, since: checkpoint() }
-}
-
-pub fn new_card(desk: TestClient, name: UserName, wishes: Wishes = a_week) -> Text {
-  desk.send(Server.desk_cards.make(wishes, name))
-}
-
-pub fn Beach.book_id(self, title: Str) -> Text { @book_ids.get(title) else panic("no such book") }
-
-pub fn Beach.offer(self, visitor_id: Str, title: Str) {
-  @desk.send(Server.offers.make(visitor_id, first_copy(@desk, @book_id(title)).id))
-}
-
-pub fn Beach.find(self, typed: Str) -> List<Text> {
-  @desk.send(Server.desk_cards.find(typed)).map(it => it.label)
-}
-
 test "cards and accounts share one queue, and a card is found by its name or number" {
   play(() => {
-    scene = beach()
+    scene = at_the_beach()
     desk = scene.desk
     scene.ann.send(Server.requests.ask(Wishes { ..a_week, languages: [:english, :german] }))
     call = Server.desk_cards.make(a_week, "Maria")
@@ -71,7 +34,7 @@ test "cards and accounts share one queue, and a card is found by its name or num
 
 test "a search puts the exact number first, and then the latest departure" {
   play(() => {
-    scene = beach()
+    scene = at_the_beach()
     _ = new_card(scene.desk, "Мария, room 1", Wishes { ..a_week, leaves: march(9) })
     for _ in 3..=10 { _ = new_card(scene.desk, "Łucja") }
     _ = new_card(scene.desk, "MARI\u{301}A Jesús", Wishes { ..a_week, leaves: march(20) })
@@ -84,7 +47,7 @@ test "a search puts the exact number first, and then the latest departure" {
 
 test "a corrected name shows wherever the card does, and an account can't be renamed" {
   play(() => {
-    scene = beach()
+    scene = at_the_beach()
     scene.offer(scene.maria, "Kim")
     correction = Edit<UserName>.of("Maria", "Mariya")
     expect scene.desk.send(Server.desk_cards.rename(scene.maria, correction)) == "Mariya"
@@ -101,7 +64,7 @@ test "a corrected name shows wherever the card does, and an account can't be ren
 
 test "cards that are made at the same moment, or after a restart, each get the next number" {
   play(() => {
-    scene = beach()
+    scene = at_the_beach()
     simulate(only: [], () => {
       _ = tasks.map_index(3, _ => new_card(scene.desk, "Maria"))
       kill()

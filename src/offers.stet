@@ -11,7 +11,7 @@ import ./offer_mail
 import ./shelves
 import ./state { BookCopy, Loan, Offer, State }
 
-const offer_has_ended = "That offer has already ended."
+pub const offer_has_ended = "That offer has already ended."
 
 table refusal(obstacle: Obstacle) -> Str {
   :other_language => "That book isn't in one of their languages."

@@ -12,6 +12,7 @@ import ./desk_cards
 import ./loans
 import ./offer_mail
 import ./offers
+import ./on_behalf
 import ./people
 import ./requests
 import ./reset
@@ -34,6 +35,7 @@ pub fn add(edit router: backend.Router) {
   desk_cards.add_routes(edit router)
   loans.add_routes(edit router)
   offers.add_routes(edit router)
+  on_behalf.add_routes(edit router)
   people.add_routes(edit router)
   requests.add_routes(edit router)
   reset.add_routes(edit router)

@@ -98,8 +98,7 @@ pub State is saved_state.Stored {
 
     only_own_card = cards.all_changes(before.cards, (visitor_id, old_card, new_card) => {
       reader = private_rows.read_as(visitor_id)
-      visitor_id == tx.user_id
-        or (is_librarian and desk_cards.has(visitor_id))
+      after.is_word_of(visitor_id, tx)
         or (is_librarian and only_closes(opened(old_card, reader), opened(new_card, reader)))
     })
 
@@ -136,7 +135,7 @@ pub State is saved_state.Stored {
     proved require kept_history
 
     right_people = offers.all_changes(before.offers, (visitor_id, old_offer, new_offer) => {
-      may_change_offer(old_offer, new_offer, is_librarian, visitor_id == tx.user_id)
+      may_change_offer(old_offer, new_offer, is_librarian, after.is_word_of(visitor_id, tx))
     })
 
     kept_people =
@@ -193,6 +192,11 @@ pub State is saved_state.Stored {
   }
 }
 
+// Whether this change speaks for the visitor. A librarian does so for a desk card.
+fn State.is_word_of(self, visitor_id: Str, tx: saved_state.Tx) -> Bool {
+  visitor_id == tx.user_id or (tx.role >= Role.staff.rank() and @desk_cards.has(visitor_id))
+}
+
 // All that a librarian may do to an account's card is to close it, and note a book that was lent.
 fn only_closes(old_card: Card?, new_card: Card?) -> Bool {
   earlier = old_card else return false
@@ -246,7 +250,11 @@ fn is_same_loan(old_loan: Loan?, loan: Loan) -> Bool {
 fn State.may_lend(self, copy_id: Str, borrower_id: Text?) -> Bool {
   if not @is_on_offer(copy_id) { return true }
   visitor_id = borrower_id else return false
-  @offers.get(visitor_id) is some(offer) and offer.status is :taken and offer.copy_id == copy_id
+  offer = @offers.get(visitor_id) else return false
+
+  // For a desk card, one change can both take the offer and hand the copy over.
+  offer.copy_id == copy_id
+    and (offer.status is :taken or (offer.status is :offered and @desk_cards.has(visitor_id)))
 }
 
 fn opened(stored: Private<Card>?, reader: private_rows.Reader) -> Card? {

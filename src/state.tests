@@ -371,3 +371,21 @@ test "a librarian says what a desk card wants, and another visitor doesn't" {
   expect (broken_by(user_id, with_maria(), db => db.put_card(id, faster)) is none)
     == (user_id == "lia" and id == "card-1")
 }
+
+test "a librarian answers for a desk card, and can lend it its own offer at once" {
+  offered = sample_with(db => {
+    db.add_desk_card("card-1", maria)
+    db.offers.put("card-1", offer_of("second"))
+  })
+
+  user_id = each("ann", "lia")
+  expect (broken_by(user_id, offered, db => db.offers.put("card-1", offer_of("second", :taken)))
+      is none)
+    == (user_id == "lia")
+
+  (borrower_id, copy_id) = (each("ann", "card-1"), each("first", "second"))
+  expect (broken_by("lia", offered, db => {
+    db.close_request(borrower_id, anns_card, :closed)
+    db.lend(copy_id, Loan { ..walk_in, borrower_id })
+  }) is none) == (borrower_id == "card-1" and copy_id == "second")
+}

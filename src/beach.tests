@@ -1,0 +1,86 @@
+// The scene that the tests of desk cards start from.
+import calls { Seen }
+import server/scenarios { Checkpoint, TestClient, checkpoint, wait }
+import ../share/books { Details }
+import ../share/reading { Wishes }
+import ./account { UserName, joined, signed_in }
+import ./answers { ShownOffer }
+import ./catalog { first_copy, hobbit }
+import ./desk
+import ./desk_cards
+import ./loans
+import ./offers { shelve }
+import ./on_behalf
+import ./requests { a_week }
+
+// Maria has card 1, and her choices are Emma and Kim. Ann and Bo have accounts, and no request.
+pub data Beach {
+  desk: TestClient,
+  ann: TestClient,
+  bo: TestClient,
+  maria: Text,
+  book_ids: Map<Text, Text>,  // by title
+  since: Checkpoint,
+}
+
+pub fn at_the_beach() -> Beach {
+  (desk, ann, bo) = (signed_in("admin"), joined("ann"), joined("bo"))
+  var book_ids = Map<Text, Text>()
+  book_ids["Emma"] = shelve(desk, "Emma", 200)
+  book_ids["Kim"] = shelve(desk, "Kim", 100)
+  book_ids["Ulysses"] = shelve(desk, "Ulysses", 700)
+  momo = Details { ..hobbit, title: "Momo", language: :german, pages: 150 }
+  book_ids["Momo"] = desk.send(Server.catalog.add(momo))
+  Beach { desk, ann, bo, maria: new_card(desk, "Maria"), book_ids, since: checkpoint() }
+}
+
+pub fn new_card(desk: TestClient, name: UserName, wishes: Wishes = a_week) -> Text {
+  desk.send(Server.desk_cards.make(wishes, name))
+}
+
+pub fn Beach.book_id(self, title: Str) -> Text { @book_ids.get(title) else panic("no such book") }
+
+pub fn Beach.offer(self, visitor_id: Str, title: Str) {
+  @desk.send(Server.offers.make(visitor_id, first_copy(@desk, @book_id(title)).id))
+}
+
+pub fn Beach.find(self, typed: Str) -> List<Text> {
+  @desk.send(Server.desk_cards.find(typed)).map(it => it.label)
+}
+
+pub fn Beach.offer_to(self, visitor_id: Str) -> ShownOffer {
+  pending = @desk.send(Server.desk.queue()).pending
+  copy (pending.first_where(it => it.asker.id == visitor_id) else panic("they have no offer")).offer
+}
+
+pub fn Beach.maria_takes(self) {
+  @desk.send(Server.on_behalf.accept(@maria, Seen.of(@offer_to(@maria))))
+}
+
+pub fn Beach.maria_declines(self) {
+  @desk.send(Server.on_behalf.decline(@maria, @offer_to(@maria).id))
+}
+
+pub fn Beach.maria_borrows(self) {
+  @desk.send(Server.on_behalf.lend(@maria, Seen.of(@offer_to(@maria))))
+}
+
+pub fn Beach.check_in(self, title: Str) {
+  @desk.send(Server.loans.take_back(Seen.of(first_copy(@desk, @book_id(title)))))
+}
+
+pub fn Beach.is_free_of_mail(self) -> Bool {
+  wait(30s)
+  @since.outgoing_calls("MAIL").is_empty()
+}
+
+// Everything that the desk and the accounts are shown.
+pub fn Beach.screens(self) -> List<Text> {
+  [
+    @desk.post_call(Server.desk.queue()).body,
+    @desk.post_call(Server.catalog.list()).body,
+    @desk.post_call(Server.desk_cards.find("a")).body,
+    @ann.post_call(Server.requests.mine()).body,
+    @bo.post_call(Server.requests.mine()).body,
+  ]
+}

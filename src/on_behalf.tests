@@ -1,0 +1,150 @@
+import tasks
+import server/scenarios { kill, start, wait }
+import ./account { signed_in }
+import ./answers { offer_to }
+import ./beach { at_the_beach }
+import ./calendar { march }
+import ./catalog { first_copy }
+import ./desk { line, options_of }
+import ./loans { lend_until }
+import ./main { play }
+import ./people { id_of, invited }
+import ./requests { a_week }
+import ./desk_cards
+
+with scenarios
+
+test "a card remembers what was declined and borrowed, on a later vacation" {
+  play(() => {
+    scene = at_the_beach()
+    (desk, maria) = (scene.desk, scene.maria)
+    expect desk.send(Server.on_behalf.ask(maria, a_week)) fails e
+      and e.message.contains("already asked")
+    scene.offer(maria, "Emma")
+    scene.maria_declines()
+    scene.offer(maria, "Kim")
+    scene.maria_borrows()
+    expect desk.send(Server.loans.out()) is [out]
+      and out.book.title == "Kim"
+      and out.shown.loan?.borrower == "Maria (card 1)"
+      and out.shown.loan?.due == march(3)
+    expect desk.send(Server.on_behalf.ask(maria, a_week)) fails e
+      and e.message == "They still have “Kim”. Check it in first."
+    scene.check_in("Kim")
+
+    kill()
+    start([])
+    wait(19 * 24h)
+    later = signed_in("admin")
+    [found] = later.send(Server.desk_cards.find("maria")) else panic("she has one card")
+    expect found.standing is :not_asking and found.wishes.leaves == march(8)
+    later.send(Server.on_behalf.ask(found.id, Wishes { ..a_week, leaves: march(27) }))
+    expect line(later) == ["Maria (card 1) 0"]
+    expect options_of(later, maria).ruled_out.map(it => "{it.book.title} {it.obstacle.name}")
+      == ["Emma declined", "Kim borrowed", "Ulysses too_long"]
+    expect scene.is_free_of_mail()
+  })
+}
+
+test "a librarian can't speak for an account, and a visitor can't use a card" {
+  play(() => {
+    scene = at_the_beach()
+    (desk, ann, maria) = (scene.desk, scene.ann, scene.maria)
+    (ann_id, bo_id) = (id_of(desk, "ann"), id_of(desk, "bo"))
+    ann.send(Server.requests.ask(a_week))
+    scene.offer(ann_id, "Emma")
+    expect scene.offer(maria, "Emma") fails e and e.message.contains("on offer to another visitor")
+    scene.offer(maria, "Kim")
+    (emma, kim, before) = (offer_to(ann), scene.offer_to(maria), scene.screens())
+    faster = Edit.of(a_week, Wishes { ..a_week, pace: 60 })
+
+    for reply in [
+      desk.post_call(Server.on_behalf.accept(ann_id, Seen.of(emma))),
+      desk.post_call(Server.on_behalf.decline(ann_id, emma.id)),
+      desk.post_call(Server.on_behalf.lend(ann_id, Seen.of(emma))),
+      desk.post_call(Server.on_behalf.change(ann_id, faster)),
+      desk.post_call(Server.on_behalf.ask(bo_id, a_week)),
+    ] {
+      expect reply.status() == 404 and reply.contains("no such desk card")
+    }
+
+    for reply in [
+      ann.post_call(Server.desk_cards.find("Maria")),
+      ann.post_call(Server.desk_cards.one(maria)),
+      ann.post_call(Server.desk_cards.make(a_week, "Ann")),
+      ann.post_call(Server.desk_cards.rename(maria, Edit.of("Maria", "Ann"))),
+      ann.post_call(Server.on_behalf.ask(maria, a_week)),
+      ann.post_call(Server.on_behalf.change(maria, faster)),
+      ann.post_call(Server.on_behalf.accept(maria, Seen.of(kim))),
+      ann.post_call(Server.on_behalf.decline(maria, kim.id)),
+      ann.post_call(Server.on_behalf.lend(maria, Seen.of(kim))),
+    ] {
+      expect reply.status() == 403
+    }
+
+    expect scene.screens() == before
+    expect not ann.post_call(Server.requests.mine()).contains("Maria")
+  })
+}
+
+test "a card isn't an account that can be disabled, promoted or removed" {
+  play(() => {
+    scene = at_the_beach()
+    expect scene.desk.send(Server.people.set_disabled(scene.maria, true)) fails _
+    expect scene.desk.send(Server.people.set_role(scene.maria, :staff)) fails _
+    expect scene.desk.send(Server.people.withdraw(scene.maria)) fails _
+    expect line(scene.desk) == ["Maria (card 1) 2"]
+  })
+}
+
+test "a copy that's out isn't lent in one press, and stays untaken" {
+  play(() => {
+    scene = at_the_beach()
+    lend_until(scene.desk, scene.book_id("Emma"), march(3))
+    scene.offer(scene.maria, "Emma")
+    seen = scene.offer_to(scene.maria)
+    expect scene.maria_borrows() fails e and e.message.contains("still out")
+    expect scene.offer_to(scene.maria) == seen and not seen.is_taken
+
+    // Nor is it taken on a date that the librarian didn't see.
+    out = first_copy(scene.desk, scene.book_id("Emma"))
+    scene.desk.send(Server.loans.move_due(Seen.of(out), march(4)))
+    expect scene.desk.send(Server.on_behalf.accept(scene.maria, Seen.of(seen))) fails e
+      and e.code == "changed_elsewhere"
+  })
+}
+
+test "any librarian changes a card's request, within the usual limits, and it keeps its place" {
+  play(() => {
+    (scene, (lia, _)) = (at_the_beach(), invited("lia", :staff))
+    scene.ann.send(Server.requests.ask(a_week))
+    leaving = Edit.of(a_week, Wishes { ..a_week, leaves: march(1) })
+    expect lia.send(Server.on_behalf.change(scene.maria, leaving)) fails e and e.field == "leaves"
+    _ = lia.send(Server.on_behalf.change(scene.maria, Edit.of(a_week, Wishes {
+      ..a_week,
+      pace: 60,
+    })))
+
+    expect line(lia) == ["Maria (card 1) 2", "ann 2"]
+  })
+}
+
+test "a book that two librarians decline and lend at once goes just one way" {
+  play(() => {
+    (scene, (lia, _)) = (at_the_beach(), invited("lia", :staff))
+    scene.offer(scene.maria, "Kim")
+    kim = scene.offer_to(scene.maria)
+    simulate(only: [], () => {
+      replies = tasks.map_index(2, i => if i == 0 {
+        lia.post_call(Server.on_behalf.decline(scene.maria, kim.id))
+      } else {
+        scene.desk.post_call(Server.on_behalf.lend(scene.maria, Seen.of(kim)))
+      })
+
+      (is_declined, is_lent) = (replies[0].status() == 200, replies[1].status() == 200)
+      expect is_declined != is_lent and replies.all(it => it.status() < 500)
+      expect (first_copy(lia, scene.book_id("Kim")).loan is not none) == is_lent
+      expect line(lia) == if is_lent { [] } else { ["Maria (card 1) 1"] }
+    })
+  })
+}
