@@ -116,7 +116,7 @@ fn set_up_users(name: Str) -> Customer {
     staff: [copy admin, copy clerk],  // They may see every user's data.
     staff_only: [
       "/_calls/people/*", "/_calls/catalog/*", "/_calls/desk/*", "/_calls/loans/*",
-      "/_calls/offers/*", "/_calls/desk_cards/*", "/_calls/on_behalf/*",
+      "/_calls/offers/*", "/_calls/desk_cards/*", "/_calls/on_behalf/*", "/_calls/to_tell/*",
     ],
     refused: [(signed_out, "/_calls/account/me"), (clerk, only_for_admins)],
     leavers: [(leaver, admin.new_call(Server.people.set_disabled(leaver_id, true)))],

@@ -12,6 +12,7 @@ import ./loans
 import ./offers { shelve }
 import ./on_behalf
 import ./requests { a_week }
+import ./to_tell
 
 // Maria has card 1, and her choices are Emma and Kim. Ann and Bo have accounts, and no request.
 pub data Beach {
@@ -67,6 +68,14 @@ pub fn Beach.maria_borrows(self) {
 
 pub fn Beach.check_in(self, title: Str) {
   @desk.send(Server.loans.take_back(Seen.of(first_copy(@desk, @book_id(title)))))
+}
+
+pub fn Beach.to_tell(self) -> List<Text> {
+  @desk.send(Server.to_tell.list()).map(it => "{it.name}: {it.book.title}")
+}
+
+pub fn Beach.withdraw(self, visitor_id: Str) {
+  @desk.send(Server.offers.withdraw(visitor_id, Seen.of(@offer_to(visitor_id))))
 }
 
 pub fn Beach.is_free_of_mail(self) -> Bool {

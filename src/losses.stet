@@ -3,13 +3,14 @@
 part of state
 
 fn announce_losses(before: State, after: State, edit tx: saved_state.Tx) {
-  // Everyone who has lost a book gets one letter, and nobody else gets any.
+  // Every account that has lost a book gets one letter, and nobody else gets any.
   claim every id: Text {
-    lost_offer(before, after, old tx, id) is none or offer_mail.announce_loss(visitor_id: id) called
+    lost_offer(before, after, old tx, id) is none or after.desk_cards.has(id) or offer_mail.announce_loss(visitor_id: id) called
   }
 
   claim before offer_mail.announce_loss(_, id, _, _) {
     lost_offer(before, after, old tx, id) is not none
+      and not after.desk_cards.has(id)
       and not offer_mail.announce_loss(visitor_id: id) called
   }
 
@@ -18,8 +19,10 @@ fn announce_losses(before: State, after: State, edit tx: saved_state.Tx) {
     before.offers.row(id) is some(lost) and before.books.row(lost.book_id)?.details == book
   }
 
-  visitor_ids =
-    before.offers.all().keys().filter(id => lost_offer(before, after, tx, id) is not none)
+  visitor_ids = before.offers.all().keys().filter(id => {
+    lost_offer(before, after, tx, id) is not none and not after.desk_cards.has(id)
+  })
+
   prove visitor_ids.strictly_sorted((a, b) => a < b)
   for done, visitor_id in visitor_ids {
     invariant every id: Text {
@@ -30,6 +33,20 @@ fn announce_losses(before: State, after: State, edit tx: saved_state.Tx) {
 
     offer = before.offers.get(visitor_id) else panic("they had an offer")
     offer_mail.announce_loss(edit tx, visitor_id, offer.id, before.details_of(offer.book_id))
+  }
+}
+
+// A desk card gets no mail, so the desk is given its loss to pass on.
+fn list_losses(before: State, edit after: State, tx: saved_state.Tx) {
+  visitor_ids = before.offers.all().keys().filter(id => {
+    after.desk_cards.has(id) and lost_offer(before, after, tx, id) is not none
+  })
+
+  for visitor_id in visitor_ids {
+    offer = before.offers.get(visitor_id) else panic("they had an offer")
+    var losses = after.to_tell.get(visitor_id) else []
+    losses.push(Loss { offer_id: offer.id, book: before.details_of(offer.book_id) })
+    after.to_tell.put(visitor_id, losses)
   }
 }
 
@@ -47,7 +64,7 @@ fn lost_offer(before: State, after: State, tx: saved_state.Tx, visitor_id: Str) 
 
   // Nobody waits for a book that isn't coming, unless they ended it in time and by themselves.
   claim if is_gone and not is_disabled_now and result is none {
-    tx.user_id == visitor_id
+    (tx.user_id == visitor_id or after.desk_cards.has(visitor_id))
       and before.standing_offer_to(visitor_id, calendar.today(tx.now)) is not none
       and after.card_of(visitor_id) != before.card_of(visitor_id)
       and after.card_of(visitor_id)?.status != :closed_by_desk
@@ -64,7 +81,7 @@ fn lost_offer(before: State, after: State, tx: saved_state.Tx, visitor_id: Str) 
   // ends their own offer from the desk does so as the desk.
   reader = private_rows.read_as(visitor_id)
   card = opened(after.cards.get(visitor_id), reader)
-  is_own_doing = visitor_id == tx.user_id
+  is_own_doing = after.is_word_of(visitor_id, tx)
     and before.suits_reader(offer, reader, calendar.today(tx.now))
     and card != opened(before.cards.get(visitor_id), reader)
     and card?.status != :closed_by_desk

@@ -64,7 +64,7 @@ export mutation make(staff: Staff, edit db: State, edit tx: Tx, visitor_id: Text
 
   offer = Offer { id: tx.new_id(), book_id, copy_id, librarian_id: staff.id, status: :offered }
   db.offers.put(visitor_id, offer)
-  offer_mail.announce_offer(edit tx, visitor_id, offer.id)
+  if not db.desk_cards.has(visitor_id) { offer_mail.announce_offer(edit tx, visitor_id, offer.id) }
 }
 
 // This puts the request back in the queue, and doesn't count as a decline.

@@ -10,6 +10,7 @@ import ./loans { lend_until }
 import ./main { play }
 import ./people { id_of, invited }
 import ./requests { a_week }
+import ./to_tell
 import ./desk_cards
 
 with scenarios
@@ -78,6 +79,8 @@ test "a librarian can't speak for an account, and a visitor can't use a card" {
       ann.post_call(Server.on_behalf.accept(maria, Seen.of(kim))),
       ann.post_call(Server.on_behalf.decline(maria, kim.id)),
       ann.post_call(Server.on_behalf.lend(maria, Seen.of(kim))),
+      ann.post_call(Server.to_tell.list()),
+      ann.post_call(Server.to_tell.told(maria, kim.id)),
     ] {
       expect reply.status() == 403
     }

@@ -31,12 +31,13 @@ pub State is saved_state.Stored {
       after.offers.put(visitor_id, Offer { ..offer, status: :lapsed })
     }
 
+    list_losses(before, edit after, tx)
     announce_losses(before, after, edit tx)
   }
 
   // If a rule is broken, nothing is saved.
   fn rules(before: State, after: State, edit tx: saved_state.Tx) {
-    State { names, books, copies, cards, offers, desk_cards, last_card_number } = after
+    State { names, books, copies, cards, offers, desk_cards, last_card_number, to_tell: _ } = after
     is_librarian = tx.role >= Role.staff.rank()
 
     only_own_name = names.all_changes(before.names, (user_id, _, _) => user_id == tx.user_id)

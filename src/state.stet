@@ -113,6 +113,9 @@ pub data DeskCard { number: Int, name: UserName }
 
 pub fn desk_card_id(number: Int) -> Text { "card-{number}" }
 
+// A book that a desk card's holder had taken, and that's no longer kept for them.
+pub data Loss { offer_id: Text, book: Details }
+
 // An offer that's withdrawn or has lapsed is kept until the next, to tell its visitor what
 // happened.
 pub type OfferStatus = offered | taken | withdrawn | lapsed
@@ -137,6 +140,7 @@ pub type State {
   pub offers: store.Table<Text, Offer, store.InMemory, OfferIndexes> = store.Table(),  // by visitor
   pub desk_cards: store.Table<Text, DeskCard> = store.Table(),                         // by visitor
   pub last_card_number: Int = 0,
+  pub to_tell: store.Table<Text, List<Loss>> = store.Table(),  // by visitor
 }
 
 pub State is store.Tables
