@@ -40,6 +40,21 @@ pub fn desk_card(db: State, staff: Staff, visitor_id: Str) -> (DeskCard, Card) {
   (holder, card_for_librarian(db, staff, visitor_id) else panic("a desk card has asked for a book"))
 }
 
+// A visitor can open the desk card whose code they've entered. Returns its visitor's id too.
+pub fn card_with_code(db: State, hash: Str, now: Moment) -> (Text, Card)? {
+  claim if result is some((id, card)) {
+    db.has_live_code(id, hash, now) and identical(db.card_of(id), some(card))
+  } else {
+    every id: Text { not db.has_live_code(id, hash, now) }
+  }
+
+  (visitor_id, holder) = try db.desk_cards.find(it => it.code, hash)
+  if now >= try holder.code?.expires { return none }
+  stored = db.cards.get(visitor_id) else panic("a desk card has asked for a book")
+  card = stored.read(private_rows.read_as(visitor_id)) else panic("a card is its visitor's")
+  (visitor_id, card)
+}
+
 // The cards of everyone who is asking for a book, by their ids.
 pub fn open_cards(db: State, staff: Staff, today: Date) -> Map<Text, Card> {
   claim every id: Text {

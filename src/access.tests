@@ -4,14 +4,20 @@ import server/scenarios { Reply, TestClient, anonymous }
 import server/two_worlds
 import ../share/reading { Wishes }
 import ./account { joined, signed_in }
-import ./answers { offer_to, say_no, say_yes }
+import ./answers { ShownOffer, offer_to, say_no, say_yes }
+import ./beach { new_card, pending_offer }
 import ./calendar { march }
 import ./catalog { first_copy }
+import ./desk { close_request }
 import ./loans { lend_until }
 import ./main { play }
 import ./offers { offer, shelve }
 import ./people { id_of, invited }
 import ./requests { a_week, asking, queued }
+import ./moves
+import ./codes
+import ./desk_cards
+import ./on_behalf
 
 // This fails if a user can see or change what's another's, or use what's only for staff. It finds
 // each export by itself.
@@ -20,6 +26,7 @@ test "each route keeps users apart" with scenarios {
   access_test.run(play, set_up_users, [
     :shared("/_calls/account/join"),
     :shared("/_calls/reset/*"),
+    :shared_input("POST /_calls/moves/enter_code", "code"),  // A card goes to whoever has its code.
   ])
 }
 
@@ -117,6 +124,7 @@ fn set_up_users(name: Str) -> Customer {
     staff_only: [
       "/_calls/people/*", "/_calls/catalog/*", "/_calls/desk/*", "/_calls/loans/*",
       "/_calls/offers/*", "/_calls/desk_cards/*", "/_calls/on_behalf/*", "/_calls/to_tell/*",
+      "/_calls/codes/*",
     ],
     refused: [(signed_out, "/_calls/account/me"), (clerk, only_for_admins)],
     leavers: [(leaver, admin.new_call(Server.people.set_disabled(leaver_id, true)))],
@@ -127,6 +135,7 @@ fn set_up_users(name: Str) -> Customer {
 fn use_the_library(desk: TestClient, visitor: TestClient, name: Str) {
   // Every visitor may see what's in the catalog, so these titles leave out the name.
   read_id = shelve(desk, "Read {name.size}")
+  visitor.send(Server.moves.enter_code(desk.send(Server.codes.issue(served_card(desk, name)))))
   visitor.send(Server.requests.ask(a_week))
   offer(desk, name, read_id)
   say_yes(visitor)
@@ -138,4 +147,24 @@ fn use_the_library(desk: TestClient, visitor: TestClient, name: Str) {
   _ = visitor.send(Server.requests.change(Edit.of(a_week, wishes)))
   lend_until(desk, shelve(desk, "Lent {name.size}"), march(5))
   offer(desk, name, shelve(desk, "Offered {name.size}"))
+}
+
+// Returns a desk card that has been through each export, and has no request or book left.
+fn served_card(desk: TestClient, name: Str) -> Text {
+  wishes = Wishes { ..a_week, kinds: [:crime, :humor] }
+  (id, book_id) = (new_card(desk, "Card", wishes), shelve(desk, "For a card {name.size}"))
+  _ = desk.send(Server.desk_cards.rename(id, Edit.of("Card", "Card of {name}")))
+  _ = desk.send(Server.on_behalf.change(id, Edit.of(wishes, Wishes { ..wishes, pace: 60 })))
+  desk.send(Server.on_behalf.accept(id, offer_to_card(desk, id, book_id)))
+  desk.send(Server.offers.withdraw(id, Seen.of(pending_offer(desk, id))))
+  close_request(desk, id)
+  desk.send(Server.on_behalf.ask(id, wishes))
+  desk.send(Server.on_behalf.lend(id, offer_to_card(desk, id, book_id)))
+  desk.send(Server.loans.take_back(Seen.of(first_copy(desk, book_id))))
+  id
+}
+
+fn offer_to_card(desk: TestClient, id: Str, book_id: Str) -> Seen<ShownOffer> {
+  desk.send(Server.offers.make(id, first_copy(desk, book_id).id))
+  Seen.of(pending_offer(desk, id))
 }

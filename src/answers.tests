@@ -25,7 +25,7 @@ pub fn say_yes(visitor: TestClient) {
 
 pub fn say_no(visitor: TestClient) { visitor.send(Server.answers.decline(offer_to(visitor).id)) }
 
-fn titles_for(visitor: TestClient) -> List<Text> {
+pub fn titles_for(visitor: TestClient) -> List<Text> {
   queued(visitor).possibilities.map(it => it.book.title)
 }
 

@@ -6,6 +6,7 @@ import ../share/reading { Wishes }
 import ./account { UserName, joined, signed_in }
 import ./answers { ShownOffer }
 import ./catalog { first_copy, hobbit }
+import ./codes
 import ./desk
 import ./desk_cards
 import ./loans
@@ -49,8 +50,10 @@ pub fn Beach.find(self, typed: Str) -> List<Text> {
   @desk.send(Server.desk_cards.find(typed)).map(it => it.label)
 }
 
-pub fn Beach.offer_to(self, visitor_id: Str) -> ShownOffer {
-  pending = @desk.send(Server.desk.queue()).pending
+pub fn Beach.offer_to(self, visitor_id: Str) -> ShownOffer { pending_offer(@desk, visitor_id) }
+
+pub fn pending_offer(desk: TestClient, visitor_id: Str) -> ShownOffer {
+  pending = desk.send(Server.desk.queue()).pending
   copy (pending.first_where(it => it.asker.id == visitor_id) else panic("they have no offer")).offer
 }
 
@@ -69,6 +72,8 @@ pub fn Beach.maria_borrows(self) {
 pub fn Beach.check_in(self, title: Str) {
   @desk.send(Server.loans.take_back(Seen.of(first_copy(@desk, @book_id(title)))))
 }
+
+pub fn Beach.code(self) -> Text { @desk.send(Server.codes.issue(@maria)) }
 
 pub fn Beach.to_tell(self) -> List<Text> {
   @desk.send(Server.to_tell.list()).map(it => "{it.name}: {it.book.title}")

@@ -5,7 +5,9 @@ part of state
 fn announce_losses(before: State, after: State, edit tx: saved_state.Tx) {
   // Every account that has lost a book gets one letter, and nobody else gets any.
   claim every id: Text {
-    lost_offer(before, after, old tx, id) is none or after.desk_cards.has(id) or offer_mail.announce_loss(visitor_id: id) called
+    lost_offer(before, after, old tx, id) is none
+      or after.desk_cards.has(id)
+      or offer_mail.announce_loss(visitor_id: id) called
   }
 
   claim before offer_mail.announce_loss(_, id, _, _) {
@@ -57,6 +59,7 @@ fn lost_offer(before: State, after: State, tx: saved_state.Tx, visitor_id: Str) 
     and taken.status is :taken
     and after.offers.row(visitor_id) != taken
     and after.copies.row(taken.copy_id)?.loan?.borrower_id != visitor_id
+    and not has_moved(before, after, visitor_id)  // Its offer goes with a desk card.
   spec is_disabled_now = tx.members.get(visitor_id)?.disabled == true
 
   // Nobody is told that a book is lost if they never took it, still have it kept or are holding it.
@@ -75,7 +78,7 @@ fn lost_offer(before: State, after: State, tx: saved_state.Tx, visitor_id: Str) 
 
   is_handed_over = borrower_of(after.copies.get(offer.copy_id)) == visitor_id
   is_disabled = tx.members.get(visitor_id)?.disabled == true
-  if is_handed_over or is_disabled { return none }
+  if is_handed_over or is_disabled or has_moved(before, after, visitor_id) { return none }
 
   // If midnight had already spoiled the offer, their change only noticed that. A librarian who
   // ends their own offer from the desk does so as the desk.

@@ -5,6 +5,7 @@ import ./answers { offer_to }
 import ./beach { at_the_beach }
 import ./calendar { march }
 import ./catalog { first_copy }
+import ./codes
 import ./desk { line, options_of }
 import ./loans { lend_until }
 import ./main { play }
@@ -65,6 +66,7 @@ test "a librarian can't speak for an account, and a visitor can't use a card" {
       desk.post_call(Server.on_behalf.lend(ann_id, Seen.of(emma))),
       desk.post_call(Server.on_behalf.change(ann_id, faster)),
       desk.post_call(Server.on_behalf.ask(bo_id, a_week)),
+      desk.post_call(Server.codes.issue(ann_id)),
     ] {
       expect reply.status() == 404 and reply.contains("no such desk card")
     }
@@ -79,6 +81,7 @@ test "a librarian can't speak for an account, and a visitor can't use a card" {
       ann.post_call(Server.on_behalf.accept(maria, Seen.of(kim))),
       ann.post_call(Server.on_behalf.decline(maria, kim.id)),
       ann.post_call(Server.on_behalf.lend(maria, Seen.of(kim))),
+      ann.post_call(Server.codes.issue(maria)),
       ann.post_call(Server.to_tell.list()),
       ann.post_call(Server.to_tell.told(maria, kim.id)),
     ] {

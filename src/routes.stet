@@ -7,9 +7,11 @@ import ./account_mail
 import ./answers
 import ./calendar
 import ./catalog
+import ./codes
 import ./desk
 import ./desk_cards
 import ./loans
+import ./moves
 import ./offer_mail
 import ./offers
 import ./on_behalf
@@ -32,9 +34,11 @@ pub fn add(edit router: backend.Router) {
   answers.add_routes(edit router)
   calendar.add_routes(edit router)
   catalog.add_routes(edit router)
+  codes.add_routes(edit router)
   desk.add_routes(edit router)
   desk_cards.add_routes(edit router)
   loans.add_routes(edit router)
+  moves.add_routes(edit router)
   offers.add_routes(edit router)
   on_behalf.add_routes(edit router)
   people.add_routes(edit router)

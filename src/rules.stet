@@ -40,13 +40,24 @@ pub State is saved_state.Stored {
     State { names, books, copies, cards, offers, desk_cards, last_card_number, to_tell: _ } = after
     is_librarian = tx.role >= Role.staff.rank()
 
+    moves_are_whole = desk_cards.all_changes(before.desk_cards, (id, _, desk_card) => {
+      desk_card is not none or is_whole_move(before, after, id, tx)
+    })
+
+    kept_moves = tx.keeps_rule("a desk card only leaves by moving whole", moves_are_whole)
+    proved require kept_moves
+
+    // That rule says all that a move does to the copies, and to its card's and its caller's rows.
+    is_move =
+      not desk_cards.all_changes(before.desk_cards, (_, _, desk_card) => desk_card is not none)
+
     only_own_name = names.all_changes(before.names, (user_id, _, _) => user_id == tx.user_id)
     kept_names =
       tx.keeps_rule("only a librarian sets someone else's name", only_own_name or is_librarian)
     proved require kept_names
 
     same_catalog = books.all_changes(before.books, (_, _, _) => false)
-      and copies.all_changes(before.copies, (_, _, _) => false)
+      and (is_move or copies.all_changes(before.copies, (_, _, _) => false))
     kept_catalog =
       tx.keeps_rule("only a librarian changes the catalog", same_catalog or is_librarian)
     proved require kept_catalog
@@ -73,7 +84,7 @@ pub State is saved_state.Stored {
     proved require kept_copies
 
     desk_keeps_cards = desk_cards.all_changes(before.desk_cards, (_, _, desk_card) => {
-      is_librarian and desk_card is not none
+      is_librarian or desk_card is none
     })
 
     kept_desk_cards = tx.keeps_rule("only a librarian makes or edits a desk card", desk_keeps_cards)
@@ -100,6 +111,7 @@ pub State is saved_state.Stored {
     only_own_card = cards.all_changes(before.cards, (visitor_id, old_card, new_card) => {
       reader = private_rows.read_as(visitor_id)
       after.is_word_of(visitor_id, tx)
+        or has_moved(before, after, visitor_id)
         or (is_librarian and only_closes(opened(old_card, reader), opened(new_card, reader)))
     })
 
@@ -110,6 +122,7 @@ pub State is saved_state.Stored {
     declines_stay = cards.all_changes(before.cards, (visitor_id, old_card, new_card) => {
       reader = private_rows.read_as(visitor_id)
       earlier = opened(old_card, reader) else return true
+      if has_moved(before, after, visitor_id) { return true }
       opened(new_card, reader) is some(card)
         and card.declined.starts_with(earlier.declined)
         and card.declined_as.starts_with(earlier.declined_as)
@@ -119,6 +132,10 @@ pub State is saved_state.Stored {
     proved require kept_declines
 
     history_is_true = cards.all_changes(before.cards, (visitor_id, old_card, new_card) => {
+      if has_moved(before, after, visitor_id) or (is_move and visitor_id == tx.user_id) {
+        return true
+      }
+
       reader = private_rows.read_as(visitor_id)
       (earlier, card) = (opened(old_card, reader), opened(new_card, reader))
       offer = before.offers.get(visitor_id)
@@ -136,6 +153,10 @@ pub State is saved_state.Stored {
     proved require kept_history
 
     right_people = offers.all_changes(before.offers, (visitor_id, old_offer, new_offer) => {
+      if has_moved(before, after, visitor_id) or (is_move and visitor_id == tx.user_id) {
+        return true
+      }
+
       may_change_offer(old_offer, new_offer, is_librarian, after.is_word_of(visitor_id, tx))
     })
 
@@ -161,8 +182,9 @@ pub State is saved_state.Stored {
     kept_suitable = tx.keeps_rule("every open offer suits its visitor today", offers_suit)
     proved require kept_suitable
 
-    one_visitor_each = offers.all_changes(before.offers, (_, old_offer, new_offer) => {
+    one_visitor_each = offers.all_changes(before.offers, (visitor_id, old_offer, new_offer) => {
       copy_id = held_copy(new_offer) else return true
+      if is_move and visitor_id == tx.user_id { return true }
       held_copy(old_offer) == copy_id or not before.is_on_offer(copy_id)
     })
 
@@ -172,7 +194,7 @@ pub State is saved_state.Stored {
 
     lent_as_promised = copies.all_changes(before.copies, (id, old_copy, new_copy) => {
       loan = new_copy?.loan else return true
-      is_same_loan(old_copy?.loan, loan) or before.may_lend(id, loan.borrower_id)
+      is_move or is_same_loan(old_copy?.loan, loan) or before.may_lend(id, loan.borrower_id)
     })
 
     kept_promise =

@@ -2,6 +2,7 @@
 // the reply is sent.
 part invariants
 part losses
+part move_rule
 part rules
 
 import text_search
@@ -109,7 +110,18 @@ pub fn Card.can_read(self, book: Details, start: Date) -> Bool {
 
 // Stands in for the account of a visitor who has none. Their Card, offer and loan are saved like
 // anyone's, under the id that `desk_card_id` gives.
-pub data DeskCard { number: Int, name: UserName }
+pub data DeskCard { number: Int, name: UserName, code: SavedCode? = none }
+
+// Whoever enters the code before it expires gets the card, so only its hash is saved.
+pub data SavedCode { hash: Text, expires: Moment }
+
+pub data DeskCardIndexes { code: store.Index<Text> }
+
+pub DeskCardIndexes is store.Indexes<Text, DeskCard> {
+  fn add_keys(edit self, _visitor_id: Text, holder: DeskCard) {
+    if holder.code is some(code) { @code.add_unique(code.hash) }
+  }
+}
 
 pub fn desk_card_id(number: Int) -> Text { "card-{number}" }
 
@@ -138,7 +150,8 @@ pub type State {
   pub copies: store.Table<Text, BookCopy, store.InMemory, CopyIndexes> = store.Table(),
   pub cards: store.Table<Text, Private<Card>> = store.Table(),                         // by visitor
   pub offers: store.Table<Text, Offer, store.InMemory, OfferIndexes> = store.Table(),  // by visitor
-  pub desk_cards: store.Table<Text, DeskCard> = store.Table(),                         // by visitor
+  // by visitor
+  pub desk_cards: store.Table<Text, DeskCard, store.InMemory, DeskCardIndexes> = store.Table(),
   pub last_card_number: Int = 0,
   pub to_tell: store.Table<Text, List<Loss>> = store.Table(),  // by visitor
 }
@@ -222,6 +235,10 @@ pub spec fn State.standing_offer_to(self, visitor_id: Str, today: Date) -> Offer
 
 pub spec fn State.has_lent_to(self, visitor_id: Str) -> Bool {
   any copy_id: Text { @copies.row(copy_id)?.loan?.borrower_id == visitor_id }
+}
+
+pub spec fn State.has_live_code(self, visitor_id: Str, hash: Str, now: Moment) -> Bool {
+  @desk_cards.row(visitor_id)?.code is some(code) and code.hash == hash and now < code.expires
 }
 
 pub const database = saved_state.Database<State>.new()

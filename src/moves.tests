@@ -1,0 +1,294 @@
+import calls { Seen }
+import tasks
+import server/scenarios { TestClient, checkpoint, kill, move_clock, start, wait }
+import ../share/reading { Wishes }
+import ./answers { offer_to, say_no, say_yes, titles_for }
+import ./beach { Beach, at_the_beach, new_card }
+import ./calendar { march }
+import ./desk { close_request, line }
+import ./main { play }
+import ./offer_mail { inbox }
+import ./offers
+import ./on_behalf
+import ./people { id_of }
+import ./requests { a_week, queued, stage }
+import ./account
+import ./desk_cards
+
+with scenarios
+
+fn enter(visitor: TestClient, code: Str) { visitor.send(Server.moves.enter_code(code)) }
+
+fn cancel(visitor: TestClient) {
+  visitor.send(Server.requests.cancel(Seen.of(queued(visitor).request)))
+}
+
+// Ann asks, and is offered this book.
+fn Beach.offer_to_ann(self, title: Str) {
+  @ann.send(Server.requests.ask(a_week))
+  @offer(id_of(@desk, "ann"), title)
+  wait(30s)  // for her mail
+}
+
+fn Beach.subjects_after(self, step: fn()) -> List<Text> {
+  wait(30s)
+  since = checkpoint()
+  step()
+  wait(30s)
+  inbox("ann", since).map(it => it.subject)
+}
+
+test "a card brings its declines, its taken offer and its place in the queue" {
+  play(() => {
+    scene = at_the_beach()
+    (desk, ann, bo) = (scene.desk, scene.ann, scene.bo)
+    scene.offer(scene.maria, "Emma")
+    scene.maria_declines()
+    scene.offer(scene.maria, "Kim")
+    scene.maria_takes()
+    bo.send(Server.requests.ask(Wishes { ..a_week, languages: [:german, :english] }))
+    for title in ["Momo", "Emma"] {
+      scene.offer(id_of(desk, "bo"), title)
+      say_no(bo)
+    }
+
+    (kim, code) = (scene.offer_to(scene.maria), scene.code().lower_ascii())
+    expect scene.subjects_after(() => enter(ann, "{code[..6]} {code[6..]}")).is_empty()
+    expect offer_to(ann) == kim and kim.is_taken and ann.send(Server.account.me()).name == "ann"
+    expect scene.find("1").is_empty()
+      and scene.find("Maria").is_empty()
+      and scene.to_tell().is_empty()
+    for id in [scene.maria, id_of(desk, "ann")] {
+      expect desk.send(Server.on_behalf.decline(id, kim.id)) fails e and e.kind is :not_found
+    }
+
+    expect scene.subjects_after(() => scene.withdraw(id_of(desk, "ann")))
+      == ["Your book is no longer kept"]
+    expect titles_for(ann) == ["Kim"] and titles_for(bo) == ["Kim"]
+    expect line(desk) == ["ann 1", "bo 1"]
+    _ = new_card(desk, "Ivo")
+    expect scene.find("Ivo") == ["Ivo (card 2)"]
+  })
+}
+
+test "a card's offer lapses, with no mail, if the account has declined that book" {
+  play(() => {
+    scene = at_the_beach()
+    scene.offer_to_ann("Kim")
+    say_no(scene.ann)
+    cancel(scene.ann)
+    scene.offer(scene.maria, "Kim")
+    scene.maria_takes()
+    expect scene.subjects_after(() => enter(scene.ann, scene.code())).is_empty()
+    expect titles_for(scene.ann) == ["Emma"] and queued(scene.ann).setback?.title == "Kim"
+    expect line(scene.desk) == ["ann 1"] and scene.to_tell().is_empty()
+  })
+}
+
+test "an account's offer lapses, with no mail, just if the card has declined that book" {
+  play(() => {
+    (scene, title, has_taken) = (at_the_beach(), each("Emma", "Kim"), each(false, true))
+    scene.offer(scene.maria, "Emma")
+    scene.maria_declines()
+    close_request(scene.desk, scene.maria)
+    scene.offer_to_ann(title)
+    if has_taken { say_yes(scene.ann) }
+    before = stage(scene.ann)
+    expect scene.subjects_after(() => enter(scene.ann, scene.code())).is_empty()
+    expect if title == "Emma" {
+      titles_for(scene.ann) == ["Kim"]
+    } else {
+      stage(scene.ann) == before
+    }
+  })
+}
+
+fn Beach.lend_to_ann(self, title: Str) {
+  @offer_to_ann(title)
+  say_yes(@ann)
+  @desk.send(Server.offers.hand_over(id_of(@desk, "ann"), offer_to(@ann).id))
+}
+
+test "a card's offer stands even if the account has borrowed that book before" {
+  play(() => {
+    scene = at_the_beach()
+    scene.lend_to_ann("Kim")
+    scene.check_in("Kim")
+    scene.offer(scene.maria, "Kim")
+    kim = scene.offer_to(scene.maria)
+    enter(scene.ann, scene.code())
+    expect offer_to(scene.ann) == kim and not kim.is_taken
+    scene.withdraw(id_of(scene.desk, "ann"))
+    expect titles_for(scene.ann) == ["Emma"]
+  })
+}
+
+test "a card brings its book, once the account has no request" {
+  play(() => {
+    scene = at_the_beach()
+    scene.offer(scene.maria, "Kim")
+    scene.maria_borrows()
+    scene.ann.send(Server.requests.ask(a_week))
+    code = scene.code()
+    expect enter(scene.ann, code) fails _
+    cancel(scene.ann)
+    enter(scene.ann, code)
+    expect stage(scene.ann) is :reading(held) and held.book.title == "Kim" and held.due == march(3)
+    expect scene.ann.send(Server.requests.ask(a_week)) fails e and e.message.contains("“Kim” back")
+    scene.check_in("Kim")
+    scene.ann.send(Server.requests.ask(a_week))
+    expect titles_for(scene.ann) == ["Emma"]
+  })
+}
+
+test "a move is refused, with the reason, if both have a request or a book" {
+  play(() => {
+    scene = at_the_beach()
+    (card_has_book, ann_has_book, reason) = each(
+      (false, false, "Your card has an open request, and so do you."),
+      (true, false, "Your card has a book out, and you have an open request."),
+      (false, true, "Your card has an open request, and you have a book out."),
+      (true, true, "Your card has a book out, and so do you."),
+    )
+
+    scene.offer(scene.maria, "Kim")
+    if card_has_book { scene.maria_borrows() }
+    if ann_has_book { scene.lend_to_ann("Emma") } else { scene.offer_to_ann("Emma") }
+    (code, before) = (scene.code(), scene.screens())
+    expect enter(scene.ann, code) fails e and e.message.starts_with(reason)
+    expect scene.screens() == before
+    enter(scene.bo, code)
+  })
+}
+
+test "a request whose day of departure has come doesn't stop a move" {
+  play(() => {
+    (scene, does_ann_leave) = (at_the_beach(), each(true, false))
+    leaving = Wishes { ..a_week, leaves: march(2) }
+    if does_ann_leave {
+      scene.ann.send(Server.requests.ask(leaving))
+      scene.offer(scene.maria, "Kim")
+      scene.maria_borrows()
+    } else {
+      scene.lend_to_ann("Kim")
+      _ = scene.desk.send(Server.on_behalf.change(scene.maria, calls.Edit.of(a_week, leaving)))
+    }
+
+    wait(24h)
+    enter(scene.ann, scene.code())
+    expect stage(scene.ann) is :reading(held) and held.due == march(3)
+  })
+}
+
+test "a card that moves leaves \"To tell\", and its page says what happened" {
+  play(() => {
+    scene = at_the_beach()
+    scene.offer(scene.maria, "Kim")
+    scene.maria_takes()
+    scene.withdraw(scene.maria)
+    expect scene.to_tell() == ["Maria (card 1): Kim"]
+    expect scene.subjects_after(() => enter(scene.ann, scene.code())).is_empty()
+    expect scene.to_tell().is_empty() and queued(scene.ann).setback?.title == "Kim"
+  })
+}
+
+// The clock jumps, so the move arrives before the change that's made at midnight.
+test "a move neither revives an account's spoiled offer nor keeps back its mail" {
+  play(() => {
+    scene = at_the_beach()
+    scene.ann.send(Server.requests.ask(Wishes { ..a_week, leaves: march(3) }))
+    scene.offer(id_of(scene.desk, "ann"), "Kim")
+    say_yes(scene.ann)
+    code = scene.code()
+    expect scene.subjects_after(() => {
+      move_clock(48h)
+      enter(scene.ann, code)
+    }) == ["Your book is no longer kept"]
+
+    expect titles_for(scene.ann) == ["Emma", "Kim"] and queued(scene.ann).setback is none
+  })
+}
+
+// ## Codes
+
+test "a wrong, used, replaced or expired code gets one and the same refusal" {
+  play(() => {
+    scene = at_the_beach()
+    (replaced, used) = (scene.code(), scene.code())
+    refusal = scene.ann.post_call(Server.moves.enter_code("ABCD2345EFGH"))
+    expect refusal.status() == 400 and refusal.contains("That code doesn't work.")
+    expect scene.ann.post_call(Server.moves.enter_code(replaced)).body == refusal.body
+
+    // Bo's request is still open, but he isn't told that it's in the way of a code that has
+    // expired.
+    later = Wishes { ..a_week, leaves: march(20) }
+    scene.bo.send(Server.requests.ask(later))
+    expired = scene.desk.send(Server.codes.issue(new_card(scene.desk, "Ivo", later)))
+    enter(scene.ann, used)
+    for code in [used, ""] {
+      expect scene.ann.post_call(Server.moves.enter_code(code)).body == refusal.body
+    }
+
+    wait(each(7 * 24h + 1m, 8 * 24h))
+    expect scene.bo.post_call(Server.moves.enter_code(expired)).body == refusal.body
+  })
+}
+
+test "a code works for seven days, through a restart and a corrected name" {
+  play(() => {
+    scene = at_the_beach()
+    code = scene.code()
+    _ = scene.desk.send(Server.desk_cards.rename(scene.maria, calls.Edit.of("Maria", "Mariya")))
+    kill()
+    start([])
+    wait(each(6 * 24h, 7 * 24h - 1m))
+    enter(scene.ann, "\u{a0}{code[..4]}\t{code[4..]}\n")
+    expect scene.find("1").is_empty()
+  })
+}
+
+test "codes are 12 letters and digits, and don't repeat" {
+  play(() => {
+    scene = at_the_beach()
+    drawn = List.filled_by(50, _ => scene.code())
+    expect Set.of(drawn).size == 50 and drawn.all(it => it.size == 12)
+    expect Set.of(drawn.join("").bytes) == Set.of("23456789ABCDEFGHJKMNPQRSTUVWXYZ".bytes)
+  })
+}
+
+test "of two who enter a code at the same moment, just one gets the card" {
+  play(() => {
+    scene = at_the_beach()
+    scene.offer(scene.maria, "Kim")
+    (visitors, code) = ([scene.ann, scene.bo], scene.code())
+    simulate(only: [], () => {
+      replies = tasks.map_index(2, i => visitors[i].post_call(Server.moves.enter_code(code)))
+      expect replies.map(it => it.status()).sorted() == [200, 400]
+      for i, visitor in visitors {
+        expect (stage(visitor) is :offered(_)) == (replies[i].status() == 200)
+      }
+    })
+  })
+}
+
+test "a decline that's entered as a card moves either goes with it or is refused" {
+  play(() => {
+    scene = at_the_beach()
+    scene.offer(scene.maria, "Kim")
+    (kim, code) = (scene.offer_to(scene.maria), scene.code())
+    simulate(only: [], () => {
+      replies = tasks.map_index(2, i => if i == 0 {
+        scene.desk.post_call(Server.on_behalf.decline(scene.maria, kim.id))
+      } else {
+        scene.ann.post_call(Server.moves.enter_code(code))
+      })
+
+      expect replies[0].status() is 200 | 404 and replies[1].status() == 200
+      expect if replies[0].status() == 200 {
+        titles_for(scene.ann) == ["Emma"]
+      } else {
+        offer_to(scene.ann) == kim
+      }
+    })
+  })
+}
