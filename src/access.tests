@@ -97,6 +97,27 @@ test "a visitor can't tell who has been offered a book, or has borrowed it" with
   })
 }
 
+// Bo has the card's code, but his own request stops the move.
+test "a visitor can't tell what's on a desk card" with scenarios {
+  set_time_limit(5m)
+  two_worlds.run(play, worlds => {
+    (desk, bo) = (signed_in("admin"), asking("bo"))
+    _ = shelve(desk, "Emma")
+    id = new_card(desk, "Maria")
+    code = desk.send(Server.codes.issue(id))
+    _ = worlds.secretly(owner: desk, outsiders: [bo, anonymous()], () => {
+      _ = desk.send(Server.on_behalf.change(id, Edit.of(a_week, Wishes {
+        ..a_week,
+        note: "Room 12",
+      })))
+
+      desk.post_call(Server.desk_cards.rename(id, Edit.of("Maria", "Ivana")))
+    })
+
+    expect bo.send(Server.moves.enter_code(code)) fails _
+  })
+}
+
 fn give(desk: TestClient, visitor: TestClient, id: Str, copy_id: Str, is_lent: Bool) -> Reply {
   offering = desk.post_call(Server.offers.make(id, copy_id))
   if not is_lent { return offering }

@@ -389,3 +389,127 @@ test "a librarian answers for a desk card, and can lend it its own offer at once
     db.lend(copy_id, Loan { ..walk_in, borrower_id })
   }) is none) == (borrower_id == "card-1" and copy_id == "second")
 }
+
+// ## Moving a desk card
+
+const marias_card = Card {
+  ..anns_card,
+  asked_at: Moment.epoch() + 1h,
+  declined: ["eden"],
+  declined_as: [identity(eden)],
+  borrowed: ["fiasco"],
+}
+
+const eds_card = Card { ..anns_card, status: :closed, declined: ["golem"], borrowed: ["peace"] }
+
+const merged_card = Card {
+  ..marias_card,
+  declined: ["golem", "eden"],
+  borrowed: ["peace", "fiasco"],
+}
+
+const coded = DeskCard {
+  ..maria,
+  code: SavedCode { hash: "a hash", expires: march(2).start_of_day() },
+}
+
+// Maria has taken the second copy, and has a code. Ed has an account, and no open request.
+fn before_move() -> State {
+  sample_with(db => {
+    db.add_desk_card("card-1", coded)
+    db.put_card("card-1", marias_card)
+    db.offers.put("card-1", offer_of("second", :taken))
+    db.to_tell.put("card-1", [Loss { offer_id: "an earlier offer", book: eden }])
+    db.put_card("ed", eds_card)
+  })
+}
+
+fn State.forget_maria(edit self) {
+  @desk_cards.remove("card-1")
+  @cards.remove("card-1")
+  @offers.remove("card-1")
+  @to_tell.remove("card-1")
+}
+
+fn State.move_to_ed(edit self) {
+  @forget_maria()
+  @put_card("ed", merged_card)
+  @offers.put("ed", offer_of("second", :taken))
+}
+
+const move_rule = "a desk card only leaves by moving whole"
+
+test "a desk card only moves to the caller, and while it has a code" {
+  expect broken_by("ed", before_move(), db => db.move_to_ed()) is none
+  expect broken_by(each("bo", "lia", ""), before_move(), db => db.move_to_ed()) == move_rule
+
+  var before = before_move()
+  expired = SavedCode { hash: "a hash", expires: march(1).start_of_day() }
+  before.desk_cards.put("card-1", DeskCard { ..maria, code: each(none, some(expired)) })
+  expect broken_by("ed", before, db => db.move_to_ed()) == move_rule
+}
+
+test "a move leaves nothing out, and makes nothing up" {
+  forged = each(
+    Card { ..merged_card, declined: ["golem"] },
+    Card { ..merged_card, declined: ["eden"] },
+    Card { ..merged_card, declined_as: [] },
+    Card { ..merged_card, borrowed: ["peace"] },
+    Card { ..merged_card, borrowed: ["fiasco"] },
+    Card { ..merged_card, asked_at: Moment.epoch() },
+    Card { ..merged_card, wishes: Wishes { ..merged_card.wishes, pace: 90 } },
+  )
+
+  expect broken_by("ed", before_move(), db => {
+    db.move_to_ed()
+    db.put_card("ed", forged)
+  }) == move_rule
+}
+
+type Slip = drops_offer | untakes | lapses | keeps_request | keeps_line | lends | removes_copy
+
+test "a move takes the offer as it stands, leaves nothing behind and does nothing else" {
+  slip = each(Slip.all)
+  expect broken_by("ed", before_move(), db => {
+    db.move_to_ed()
+    match slip {
+      :drops_offer => db.offers.remove("ed")
+      :untakes => db.offers.put("ed", offer_of("second"))
+      :lapses => db.offers.put("ed", offer_of("second", :lapsed))
+      :keeps_request => db.put_card("card-1", marias_card)
+      :keeps_line => db.to_tell.put("card-1", [])
+      :lends => db.lend("second", Loan { ..walk_in, borrower_id: "ed" })
+      :removes_copy => db.copies.remove("first")
+    }
+  }) == move_rule
+}
+
+test "a move doesn't replace an open request, or let off anyone else's rows" {
+  var before = before_move()
+  before.put_card("ed", Card { ..eds_card, status: :open })
+  expect broken_by("ed", before, db => db.move_to_ed()) == move_rule
+
+  victim = each(0..3)
+  expect broken_by("ed", before_move(), db => {
+    db.move_to_ed()
+    match victim {
+      0 => db.put_card("di", anns_card)
+      1 => db.offers.put("ann", offer_of("first", :taken))
+      else => db.books.put("eden", Book { details: eden })
+    }
+  }) is not none
+}
+
+test "a card's book moves with its due date" {
+  marias_loan = Loan { ..walk_in, borrower_id: "card-1" }
+  var before = before_move()
+  before.close_request("card-1", marias_card, :closed)
+  before.lend("second", marias_loan)
+  eds_loan = Loan { ..marias_loan, borrower_id: "ed" }
+  loan = each(eds_loan, marias_loan, walk_in, Loan { ..eds_loan, due: march(9) })
+  expect broken_by("ed", before, db => {
+    db.forget_maria()
+    db.put_card("ed", Card { ..merged_card, status: :closed })
+    db.lend("second", loan)
+  }) == if loan == eds_loan { none } else { some(move_rule) }
+}
