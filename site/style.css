@@ -36,6 +36,7 @@ h2 { font-family: var(--font-heading); font-size: 1.3rem }
 .slim { max-width: 28rem }
 .field-row { display: grid; gap: 1rem; grid-template-columns: repeat(auto-fit, minmax(8rem, 1fr)) }
 .offer { --gap: 1.4rem; padding: clamp(1rem, 4vw, 2rem) }
+.wishes { gap: 1.25rem }
 .table-card { --background: var(--card) }
 
 /* A card of rows, each with its subject and then its buttons, which wrap under it on a phone. */

@@ -1,5 +1,6 @@
 import tasks
-import server/scenarios { kill, start }
+import test_tabs { css, role }
+import server/scenarios { kill, start, wait }
 import ./beach { at_the_beach, new_card }
 import ./calendar { march }
 import ./catalog { first_copy }
@@ -72,5 +73,61 @@ test "cards that are made at the same moment, or after a restart, each get the n
       _ = new_card(scene.desk, "Maria")
       expect scene.find("Maria") == [1, 2, 3, 4, 5].map(number => "Maria (card {number})")
     })
+  })
+}
+
+// ## Through the page
+
+test "a librarian is shown matching cards as they type a name, and makes another" with test_tabs {
+  play(() => {
+    scene = at_the_beach()
+    tab = scene.desk.open_tab("/desk")
+    tab.click("New request")
+    tab.type("Languages they read", "deu")
+    tab.click(role(:option, "German · Deutsch"))
+    tab.type("The day they leave", "2027-03-01")
+    tab.click("Make a card and ask")
+    expect tab.has_text(css("form"), "Enter a name of up to 100 characters.")
+
+    tab.type("Name", "Ivo")
+    expect tab.count(css(".found li")) == 0
+    tab.type("Name", "mar")
+    expect tab.texts(css(".found li"))
+      == ["Maria (card 1) Leaves Mon, Mar 8 Waiting for a book in English"]
+    tab.type("Name", "Maria")
+    tab.click("Make a card and ask")
+    expect tab.has_text(css("form"), "Choose a day after today")
+
+    tab.type("The day they leave", "2027-03-08")
+    tab.set_network(each(:ok, :lost_reply(1)), only: "desk_cards/make")
+    tab.click("Make a card and ask")
+    wait(45s)
+    expect tab.texts(css(".queue strong")) == ["Maria (card 2)", "Maria (card 1)"]
+    expect tab.is_visible("Offer Momo")
+    tab.click("New request")
+    expect tab.value("Name") == ""
+  })
+}
+
+test "each card that's found shows its departure, and its request or book" with test_tabs {
+  play(() => {
+    scene = at_the_beach()
+    scene.offer(scene.maria, "Kim")
+    scene.maria_borrows()
+    _ = new_card(scene.desk, "Marin", Wishes { ..a_week, leaves: march(2) })
+    scene.offer(new_card(scene.desk, "Tamara", Wishes { ..a_week, leaves: march(20) }), "Emma")
+    wait(48h)
+    tab = scene.desk.open_tab("/desk")
+    tab.click("Find a card")
+    tab.type("Number or name", "MAR")
+    expect tab.texts(css(".found li")) == [
+      "Tamara (card 3) Leaves Sat, Mar 20 Offered “Emma”",
+      "Maria (card 1) Leaves Mon, Mar 8 Has “Kim”, due today",
+      "Marin (card 2) Left Mar 2, 2027 No request",
+    ]
+
+    tab.type("Number or name", "4")
+    expect tab.is_visible("No card has that number or name.") and tab.count(css(".found li")) == 0
+    expect not scene.ann.open_tab("/desk/cards?search=mar").screen().contains("Maria")
   })
 }

@@ -4,6 +4,7 @@ import site
 import ./layout { Layout }
 import ./account_screen
 import ./book_screen
+import ./card_search
 import ./catalog_screen
 import ./desk_screen
 import ./my_book_screen

@@ -20,8 +20,8 @@ aside { --gap: .75rem }
 .queue a:hover { border-color: var(--primary) }
 .queue a[aria-current] { border-color: var(--primary); box-shadow: 0 0 0 1px var(--primary) }
 .who { flex: 1; display: grid; min-width: 0; line-height: 1.35 }
-.who > * { overflow: hidden; text-overflow: ellipsis; white-space: nowrap }
-.who small { color: var(--muted-foreground) }
+.who strong { overflow-wrap: anywhere } /* A long name wraps, since a card's number is at its end. */
+.who small { overflow: hidden; color: var(--muted-foreground); text-overflow: ellipsis; white-space: nowrap }
 
 .count {
   flex: none;

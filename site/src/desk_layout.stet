@@ -1,4 +1,5 @@
 // The queue of requests, which stays beside whichever one is open.
+import icons { Icon }
 import router
 import time { Date }
 import ../../src/desk { Asker, InLine, Pending }
@@ -15,6 +16,10 @@ pub view DeskLayout(children: view()) in Shell {
         <h1>"Requests"</h1>
         <p>"Fewest choices first"</p>
       </hgroup>
+      <div class="row">
+        <a class="button" href="/desk/new"><Icon name={icons.plus}/>"New request"</a>
+        <a class="button ghost" href="/desk/cards"><Icon name={icons.search}/>"Find a card"</a>
+      </div>
       if @queue.waiting.is_empty() { <p class="empty">"Nobody is waiting for a suggestion."</p> }
       <ul class="queue waiting">
         for in_line in @queue.waiting key in_line.asker.id {

@@ -1,4 +1,3 @@
-.wishes { gap: 1.25rem }
 .languages { display: grid; gap: .4rem }
 .kinds { display: flex; flex-flow: row wrap; gap: .5rem; padding: 0; border: 0 }
 .kinds legend { margin-bottom: .5rem; padding: 0 }

@@ -44,10 +44,11 @@ pub view ChangeForm(wishes: Wishes, today: Date, on.close) {
   </form>
 }
 
-view WishFields(edit wishes: Draft<Wishes>, today: Date) {
-  <LanguagePicker wishes={edit @wishes}/>
+// `who` is "they" when a librarian is typing.
+pub view WishFields(edit wishes: Draft<Wishes>, today: Date, who: Str = "you") {
+  <LanguagePicker wishes={edit @wishes} who={who}/>
   <fieldset class="kinds">
-    <legend>"What do you like? " <span class="muted">"Pick any, or none."</span></legend>
+    <legend>"What do {who} like? " <span class="muted">"Pick any, or none."</span></legend>
     for kind in Kind.all {
       <label>
         <input class="sr-only" type="checkbox" value={kind.name} checked={edit @wishes.kinds}/>
@@ -58,7 +59,7 @@ view WishFields(edit wishes: Draft<Wishes>, today: Date) {
   </fieldset>
   <div class="field-row">
     <Field label="Pages a day" inputmode="numeric" value={edit @wishes.pace} required/>
-    <Field label="The day you leave" type="date" value={edit @wishes.leaves} required/>
+    <Field label="The day {who} leave" type="date" value={edit @wishes.leaves} required/>
   </div>
   <p class="allowance" role="status">
     if @wishes.pace.value() is some(pace)
@@ -90,7 +91,7 @@ fn option_for(language: Language) -> combobox.Option {
   combobox.Option { value: language.name, label }
 }
 
-view LanguagePicker(edit wishes: Draft<Wishes>) {
+view LanguagePicker(edit wishes: Draft<Wishes>, who: Str) {
   var search = ""
   live chosen = @wishes.languages.filter_map(it => it.value()).map(option_for)
   live options = Language.all.map(option_for).filter(it => text_search.contains(it.label, @search))
@@ -105,7 +106,7 @@ view LanguagePicker(edit wishes: Draft<Wishes>) {
   }
 
   <div class="languages" form-part={edit @wishes.languages}>
-    <label for="languages">"Languages you read"</label>
+    <label for="languages">"Languages {who} read"</label>
     <combobox.MultiSelect
       id="languages"
       placeholder={if @chosen.is_empty() { "English, Deutsch, Български…" }}
