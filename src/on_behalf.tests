@@ -1,4 +1,5 @@
 import tasks
+import test_tabs { css }
 import server/scenarios { kill, start, wait }
 import ./account { signed_in }
 import ./answers { offer_to }
@@ -152,5 +153,62 @@ test "a book that two librarians decline and lend at once goes just one way" {
       expect (first_copy(lia, scene.book_id("Kim")).loan is not none) == is_lent
       expect line(lia) == if is_lent { [] } else { ["Maria (card 1) 1"] }
     })
+  })
+}
+
+// ## Through the page
+
+test "a librarian declines for a card, lends in one press, corrects its name and asks again"
+    with test_tabs {
+  play(() => {
+    scene = at_the_beach()
+    tab = scene.desk.open_tab("/desk/{scene.maria}")
+    tab.click("Offer Emma")
+    tab.click("They decline it")
+    tab.click("Yes, decline it")
+    expect tab.texts(css(".suggestions .book-title")) == ["Kim"]
+    tab.click("Offer Kim")
+    tab.click("Lend it now")
+    expect tab.texts(css(".out .row")) == ["Due back Wed, Mar 3 Copy 1, with Maria (card 1)"]
+
+    tab.visit("/desk/{scene.maria}")
+    expect tab.has_text(css("section"), "Kim") and not tab.is_visible("Ask again")
+    tab.click("Correct the name")
+    tab.type("Name", "Mariya")
+    tab.click("Save the name")
+    expect tab.texts(css(".person h2")) == ["Mariya (card 1)"]
+
+    scene.check_in("Kim")
+    wait(5s)
+    tab.type("Pages a day", "100")
+    tab.click("Ask again")
+    expect tab.texts(css(".suggestions .book-title")) == ["Ulysses"]
+  })
+}
+
+test "a librarian keeps a book for a card, and changes its request" with test_tabs {
+  play(() => {
+    scene = at_the_beach()
+    lend_until(scene.desk, scene.book_id("Emma"), march(3))
+    tab = scene.desk.open_tab("/desk/{scene.maria}")
+    tab.click("Offer Emma")
+    expect not tab.is_visible("Lend it now")
+    tab.click("Keep it for them")
+    expect tab.is_visible("Maria (card 1) will take it when it's back")
+
+    tab.click("Change")
+    tab.type("The day they leave", "2027-03-04")
+    tab.click("Save")
+    expect tab.texts(css(".queue a")) == ["1 choice Maria (card 1) English Leaves Thu, Mar 4"]
+  })
+}
+
+test "an account's request has none of a card's buttons" with test_tabs {
+  play(() => {
+    scene = at_the_beach()
+    scene.ann.send(Server.requests.ask(a_week))
+    tab = scene.desk.open_tab("/desk/{id_of(scene.desk, "ann")}")
+    tab.click("Offer Emma")
+    expect tab.texts(css(".pane button")) == ["Close request", "Withdraw the offer"]
   })
 }

@@ -188,7 +188,13 @@ export mutation change(user: User, edit db: State, now: Now, change: Edit<Wishes
   change_wishes(edit db, user.id, card, change, now)
 }
 
-pub fn change_wishes(edit db: State, visitor_id: Str, card: Card, change: Edit<Wishes>, now: Moment) -> Wishes {
+pub fn change_wishes(
+  edit db: State,
+  visitor_id: Str,
+  card: Card,
+  change: Edit<Wishes>,
+  now: Moment,
+) -> Wishes {
   wishes = change.over(card.wishes)
   check_departure(wishes.leaves, now)
   db.put_card(visitor_id, Card { ..card, wishes })

@@ -1,4 +1,5 @@
 import calls { Edit, Seen }
+import test_tabs { css }
 import server/scenarios { kill, move_clock, start, wait }
 import ../share/reading { Wishes }
 import ./beach { Beach, at_the_beach }
@@ -116,5 +117,20 @@ test "a card is listed just when an account would be mailed" {
     scene.end(ending)
     expect scene.to_tell() == if has_taken and ending.is_news { emma_is_listed } else { [] }
     expect scene.is_free_of_mail()
+  })
+}
+
+test "the desk shows whom to tell, until a librarian has" with test_tabs {
+  play(() => {
+    scene = maria_waits_for_emma()
+    tab = scene.desk.open_tab("/desk")
+    expect not tab.is_visible("To tell")
+    scene.emma_slips()
+    wait(5s)
+    expect tab.is_visible("To tell")
+    expect tab.texts(css(".to-tell li"))
+      == ["Maria (card 1) “Emma” by J. R. R. Tolkien is no longer kept for them. Told"]
+    tab.click("Told Maria (card 1) about Emma")
+    expect not tab.is_visible("To tell") and scene.to_tell().is_empty()
   })
 }

@@ -49,7 +49,7 @@ view NewRequestScreen() at "/desk/new" in DeskLayout {
   >
     <Field label="Name" name="name" on.input={@typed_name = value} autocomplete="off" autofocus/>
     <Matches typed={@typed_name} today={@today} if_any="Do they already have one of these cards?"/>
-    <WishFields wishes={edit @draft} today={@today} who="they"/>
+    <WishFields wishes={edit @draft} today={@today} is_at_desk={true}/>
     <footer><button class="primary">"Make a card and ask"</button></footer>
   </form>
 }
@@ -78,9 +78,13 @@ view Match(card: ShownCard, today: Date) {
     </div>
     match card.standing {
       :not_asking => <span class="badge">"No request"</span>
-      :waiting => <span class="badge primary">"Waiting for a book in {languages_of(card.wishes)}"</span>
+      :waiting => <span class="badge primary">
+        "Waiting for a book in {languages_of(card.wishes)}"
+      </span>
       :offered(title) => <span class="badge primary">"Offered “{title}”"</span>
-      :reading(held) => <span class="badge success">"Has “{held.book.title}”, due {days.named(held.due, today)}"</span>
+      :reading(held) => <span class="badge success">
+        "Has “{held.book.title}”, due {days.named(held.due, today)}"
+      </span>
     }
   </li>
 }

@@ -3,6 +3,7 @@ import locale
 import time { Date }
 import ../../src/desk
 import ../../src/loans { OutCopy }
+import ../../src/to_tell { Untold }
 import ./book_views { BookLine }
 import ./desk_layout { DeskLayout }
 import ./loan_controls { CopyBadges, LoanButtons }
@@ -10,6 +11,7 @@ import ./loan_controls { CopyBadges, LoanButtons }
 view DeskScreen() at "/desk" in DeskLayout {
   live queue = await Server.desk.queue()
   live out = await Server.loans.out()
+  live untold = await Server.to_tell.list()
   live today = @queue.today
 
   <title>"Request desk"</title>
@@ -29,6 +31,12 @@ view DeskScreen() at "/desk" in DeskLayout {
       count={@out.count(it => it.shown.loan is some(loan) and loan.due < @today)}
     />
   </dl>
+  if not @untold.is_empty() {
+    <h2>"To tell"</h2>
+    <ul class="rows card to-tell">
+      for it in @untold { <UntoldRow untold={it}/> }
+    </ul>
+  }
   <h2>"Out on the beach"</h2>
   if @out.is_empty() {
     <p class="empty">"Nothing is out. To lend a book without a request, open it in the catalog."</p>
@@ -40,6 +48,24 @@ view DeskScreen() at "/desk" in DeskLayout {
 }
 
 view Figure(label: Str, count: Int) { <div><dt>{label}</dt><dd>"{count}"</dd></div> }
+
+view UntoldRow(untold: Untold) {
+  <li>
+    <div>
+      <a href="/desk/{untold.visitor_id}">{untold.name}</a>
+      <small class="muted">
+        "“{untold.book.title}” by {untold.book.author} is no longer kept for them."
+      </small>
+    </div>
+    <button
+      class="small"
+      aria-label="Told {untold.name} about {untold.book.title}"
+      on.click={await Server.to_tell.told(untold.visitor_id, untold.offer_id)}
+    >
+      "Told"
+    </button>
+  </li>
+}
 
 view OutRow(out: OutCopy, today: Date) {
   <li>

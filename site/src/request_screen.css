@@ -1,5 +1,3 @@
-.person { flex: 1; overflow-wrap: anywhere }
-.person h2 { margin: 0; font-size: 1.5rem }
 .suggestions { display: block; container-type: inline-size; padding: 0; list-style: none }
 
 .suggestions > li {

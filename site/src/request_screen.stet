@@ -8,37 +8,55 @@ import widgets/dialog
 import widgets/relative_time
 import widgets/toasts
 import ../../src/answers { ShownOffer }
+import ../../src/calendar
 import ../../src/desk { Asker, Options, Pending, ShownRequest, Suggestion }
+import ../../src/desk_cards
 import ../../src/matching { Obstacle }
 import ../../src/offers
+import ../../src/on_behalf
 import ./book_views { BookLine, Showcase }
+import ./card_views { CardTools, IdleCard }
 import ./desk_layout { DeskLayout }
 import ./timeline { Availability, Timeline }
 import ./wish_summary { WishSummary }
+import ./wishes_form { ChangeForm }
 
 view RequestScreen(visitor_id: Text) at "/desk/{visitor_id}" in DeskLayout {
   live request = await Server.desk.request(visitor_id)
+  live card = await Server.desk_cards.one(visitor_id)
+  live today = await Server.calendar.library_day()
+  live has_card = @card is not none
 
   <title>"Request desk"</title>
-  <a class="back" href="/desk"><Icon name={icons.chevron_left}/>"Desk"</a>
+  <div class="row">
+    <a class="back" href="/desk"><Icon name={icons.chevron_left}/>"Desk"</a>
+    if @card is some(card) { <CardTools card={card}/> }
+  </div>
   if @request is some(request) {
     offer = if request.progress is :pending(pending) { some(pending.offer) } else { none }
-    <AskerCard asker={request.asker} offer={offer} today={request.today}/>
+    <AskerCard asker={request.asker} offer={offer} today={request.today} has_card={@has_card}/>
     match request.progress {
       :choosing(options) => <Choosing
         asker={request.asker}
         options={options}
         today={request.today}
       />
-      :pending(pending) => <PendingOffer pending={pending} today={request.today}/>
+      :pending(pending) => <PendingOffer
+        pending={pending}
+        today={request.today}
+        has_card={@has_card}
+      />
     }
+  } else if @card is some(card) {
+    <IdleCard card={card} today={@today}/>
   } else {
     <p class="empty">"That request is no longer open."</p>
   }
 }
 
-view AskerCard(asker: Asker, offer: ShownOffer?, today: Date) {
+view AskerCard(asker: Asker, offer: ShownOffer?, today: Date, has_card: Bool) {
   live decision = calls.deciding_on(ShownRequest { asker, offer })
+  var is_changing = false
 
   action close() {
     skip if running
@@ -63,10 +81,21 @@ view AskerCard(asker: Asker, offer: ShownOffer?, today: Date) {
           "Asked " <relative_time.RelativeTime at={asker.asked_at} is_past={true}/>
         </small>
       </div>
-      <button class="small ghost end" on.click={close()}>"Close request"</button>
+      if has_card and not @is_changing {
+        <button class="small" on.click={@is_changing = true}>"Change"</button>
+      }
+      <button class="small ghost" on.click={close()}>"Close request"</button>
     </div>
     <WishSummary wishes={asker.wishes} today={today}/>
   </section>
+  if @is_changing {
+    <ChangeForm
+      wishes={asker.wishes}
+      today={today}
+      card_id={asker.id}
+      on.close={@is_changing = false}
+    />
+  }
 }
 
 table reason(obstacle: Obstacle) -> Str {
@@ -139,7 +168,7 @@ view SuggestionRow(asker: Asker, suggestion: Suggestion, today: Date) {
   </li>
 }
 
-view PendingOffer(pending: Pending, today: Date) {
+view PendingOffer(pending: Pending, today: Date, has_card: Bool) {
   live offer = pending.offer
   live name = pending.asker.name
   live decision = calls.deciding_on(pending.offer)
@@ -148,9 +177,25 @@ view PendingOffer(pending: Pending, today: Date) {
     skip if running
 
     done = "{@name} has “{@offer.book.title}”."
-    await Server.offers.hand_over(pending.asker.id, @offer.id)
+    if @offer.is_taken {
+      await Server.offers.hand_over(pending.asker.id, @offer.id)
+    } else {
+      await Server.on_behalf.lend(pending.asker.id, @decision.seen)
+    }
+
     toasts.show(done, kind: :success)
     router.replace("/desk")
+  }
+
+  action decline() {
+    skip if running
+
+    offer_id = @offer.id
+    question = "Does {@name} decline “{@offer.book.title}”?"
+    detail = "It won't be suggested to them again."
+    if await dialog.confirm(question, detail, accept: "Yes, decline it", decline: "Not yet") {
+      await Server.on_behalf.decline(pending.asker.id, offer_id)
+    }
   }
 
   <h2>
@@ -176,7 +221,18 @@ view PendingOffer(pending: Pending, today: Date) {
     <div class="row">
       if @offer.is_taken and @offer.due is none {
         <button class="primary" on.click={hand_over()}>"Hand it over"</button>
+      } else if has_card and @offer.due is none {
+        <button class="primary" on.click={hand_over()}>"Lend it now"</button>
       }
+      if has_card and not @offer.is_taken {
+        <button
+          class.primary={@offer.due is not none}
+          on.click={await Server.on_behalf.accept(pending.asker.id, @decision.seen)}
+        >
+          "Keep it for them"
+        </button>
+      }
+      if has_card { <button on.click={decline()}>"They decline it"</button> }
       <button on.click={await Server.offers.withdraw(pending.asker.id, @decision.seen)}>
         "Withdraw the offer"
       </button>

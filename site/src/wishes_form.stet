@@ -1,15 +1,17 @@
-// The forms in which a visitor says what they'd like.
+// The forms in which a visitor says what they'd like. With a `card_id`, a librarian says it for
+// them.
 import editing { Draft }
 import text_search
 import time { Date }
 import widgets/combobox
 import ../../share/books { Kind, Language }
 import ../../share/reading { Wishes }
+import ../../src/on_behalf
 import ../../src/requests
 import ./book_views { KindIcon }
 import ./layout { Field }
 
-pub view AskForm(last_wishes: Wishes?, today: Date) {
+pub view AskForm(last_wishes: Wishes?, today: Date, card_id: Str? = none) {
   var draft = Draft<Wishes>.blank().preset((edit new) => {
     last = last_wishes else return
     new.languages.set(last.languages)
@@ -18,13 +20,28 @@ pub view AskForm(last_wishes: Wishes?, today: Date) {
     if today < last.leaves { new.leaves.set(last.leaves) }
   })
 
-  <form class="card wishes" edits={edit @draft} key={1} on.submit={await Server.requests.ask(form)}>
-    <WishFields wishes={edit @draft} today={today}/>
-    <footer><button class="primary">"Ask the librarian"</button></footer>
+  <form
+    class="card wishes"
+    edits={edit @draft}
+    key={1}
+    on.submit={
+      if card_id is some(id) {
+        await Server.on_behalf.ask(id, form)
+      } else {
+        await Server.requests.ask(form)
+      }
+    }
+  >
+    <WishFields wishes={edit @draft} today={today} is_at_desk={card_id is not none}/>
+    <footer>
+      <button class="primary">
+        if card_id is none { "Ask the librarian" } else { "Ask again" }
+      </button>
+    </footer>
   </form>
 }
 
-pub view ChangeForm(wishes: Wishes, today: Date, on.close) {
+pub view ChangeForm(wishes: Wishes, today: Date, card_id: Str? = none, on.close) {
   var draft = Draft.of(wishes)
 
   <form
@@ -32,11 +49,15 @@ pub view ChangeForm(wishes: Wishes, today: Date, on.close) {
     edits={edit @draft}
     key={1}
     on.submit={
-      await Server.requests.change(form)
+      if card_id is some(id) {
+        await Server.on_behalf.change(id, form)
+      } else {
+        await Server.requests.change(form)
+      }
       on.close()
     }
   >
-    <WishFields wishes={edit @draft} today={today}/>
+    <WishFields wishes={edit @draft} today={today} is_at_desk={card_id is not none}/>
     <footer>
       <button type="button" on.click={on.close()}>"Keep it as it was"</button>
       <button class="primary">"Save"</button>
@@ -44,11 +65,12 @@ pub view ChangeForm(wishes: Wishes, today: Date, on.close) {
   </form>
 }
 
-// `who` is "they" when a librarian is typing.
-pub view WishFields(edit wishes: Draft<Wishes>, today: Date, who: Str = "you") {
-  <LanguagePicker wishes={edit @wishes} who={who}/>
+pub view WishFields(edit wishes: Draft<Wishes>, today: Date, is_at_desk: Bool) {
+  live who: Str = if is_at_desk { "they" } else { "you" }
+
+  <LanguagePicker wishes={edit @wishes} who={@who}/>
   <fieldset class="kinds">
-    <legend>"What do {who} like? " <span class="muted">"Pick any, or none."</span></legend>
+    <legend>"What do {@who} like? " <span class="muted">"Pick any, or none."</span></legend>
     for kind in Kind.all {
       <label>
         <input class="sr-only" type="checkbox" value={kind.name} checked={edit @wishes.kinds}/>
@@ -59,7 +81,7 @@ pub view WishFields(edit wishes: Draft<Wishes>, today: Date, who: Str = "you") {
   </fieldset>
   <div class="field-row">
     <Field label="Pages a day" inputmode="numeric" value={edit @wishes.pace} required/>
-    <Field label="The day {who} leave" type="date" value={edit @wishes.leaves} required/>
+    <Field label="The day {@who} leave" type="date" value={edit @wishes.leaves} required/>
   </div>
   <p class="allowance" role="status">
     if @wishes.pace.value() is some(pace)
