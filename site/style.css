@@ -36,7 +36,8 @@ h2 { font-family: var(--font-heading); font-size: 1.3rem }
 .slim { max-width: 28rem }
 .field-row { display: grid; gap: 1rem; grid-template-columns: repeat(auto-fit, minmax(8rem, 1fr)) }
 .offer { --gap: 1.4rem; padding: clamp(1rem, 4vw, 2rem) }
-.person { flex: 1 1 9rem; overflow-wrap: anywhere }
+.person { overflow-wrap: anywhere }
+.row > .person { flex: 1 1 9rem }
 .person h2 { margin: 0; font-size: 1.5rem }
 .wishes { gap: 1.25rem }
 .table-card { --background: var(--card) }

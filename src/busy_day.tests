@@ -1,10 +1,13 @@
 // A realistic morning at the library, for testing the layout and for taking screenshots.
+import calls { Seen }
 import server/scenarios { TestClient, anonymous, checkpoint, wait }
 import ../share/books { Details, Kind, Language, Pages }
 import ../share/reading { Wishes }
 import ./account { mailed_code, signed_in }
 import ./answers { say_yes }
+import ./beach { new_card, pending_offer }
 import ./calendar { march }
+import ./desk { close_request }
 import ./loans { lend_until }
 import ./people { id_of }
 import ./roles { Role }
@@ -12,6 +15,7 @@ import ./catalog { first_copy }
 import ./reset
 import ./requests
 import ./offers
+import ./on_behalf
 
 pub type BusyDay {
   pub desk: TestClient,
@@ -20,6 +24,8 @@ pub type BusyDay {
   pub queued_id: Text,
   pub taken_id: Text,
   pub book_id: Text,
+  pub card_id: Text,
+  pub idle_card_id: Text,
 }
 
 fn stock(
@@ -50,7 +56,7 @@ pub fn busy_morning() -> BusyDay {
   desk = named("Elena Dimitrova", "elena", :admin)
   nile = stock(desk, "Death on the Nile", "Agatha Christie", :english, :crime, 288)
   club = stock(desk, "The Thursday Murder Club", "Richard Osman", :english, :crime, 382)
-  _ = stock(desk, "Three Men in a Boat", "Jerome K. Jerome", :english, :humor, 184)
+  boat = stock(desk, "Three Men in a Boat", "Jerome K. Jerome", :english, :humor, 184)
   _ = stock(desk, "The Old Man and the Sea", "Ernest Hemingway", :english, :classics, 127)
   border = stock(
     desk,
@@ -113,6 +119,15 @@ pub fn busy_morning() -> BusyDay {
   desk.send(Server.offers.make(offered_id, first_copy(desk, border).id))
   desk.send(Server.offers.make(taken_id, first_copy(desk, shelter).id))
   say_yes(taker)
+
+  // One desk card has an offer, and the other has yet to hear that its request was closed.
+  in_english = Wishes { languages: [:english], leaves: march(12) }
+  card_id = new_card(desk, "Maria Fernanda de los Ángeles Castellanos", in_english)
+  idle_card_id = new_card(desk, "Marius", in_english)
+  desk.send(Server.offers.make(idle_card_id, first_copy(desk, boat).id))
+  desk.send(Server.on_behalf.accept(idle_card_id, Seen.of(pending_offer(desk, idle_card_id))))
+  close_request(desk, idle_card_id)
+  desk.send(Server.offers.make(card_id, first_copy(desk, boat).id))
   wait(24h)
-  BusyDay { desk, queued, offered, queued_id, taken_id, book_id: nile }
+  BusyDay { desk, queued, offered, queued_id, taken_id, book_id: nile, card_id, idle_card_id }
 }

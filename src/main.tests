@@ -27,6 +27,10 @@ test "every screen fits a phone" with scenarios, test_tabs {
       "/desk",
       "/desk/{day.queued_id}",
       "/desk/{day.taken_id}",
+      "/desk/{day.card_id}",
+      "/desk/{day.idle_card_id}",
+      "/desk/new",
+      "/desk/cards?search=mari",
       "/catalog",
       "/catalog/{day.book_id}",
       "/people",

@@ -1,5 +1,6 @@
 import calls { Seen }
 import tasks
+import test_tabs { BrowserTab, css }
 import server/scenarios { TestClient, checkpoint, kill, move_clock, start, wait }
 import ../share/reading { Wishes }
 import ./answers { offer_to, say_no, say_yes, titles_for }
@@ -290,5 +291,53 @@ test "a decline that's entered as a card moves either goes with it or is refused
         offer_to(scene.ann) == kim
       }
     })
+  })
+}
+
+// ## Through the page
+
+fn enter_by_form(tab: BrowserTab, code: Str) {
+  if tab.is_visible("Enter its code") { tab.click("Enter its code") }
+  tab.type("Your card's code", code)
+  tab.click("Move my card")
+}
+
+test "a librarian gets a code, and the visitor enters it on their own page" with test_tabs {
+  play(() => {
+    scene = at_the_beach()
+    scene.offer(scene.maria, "Kim")
+    scene.maria_takes()
+    scene.ann.send(Server.requests.ask(a_week))
+    (desk, ann) = (scene.desk.open_tab("/desk/{scene.maria}"), scene.ann.open_tab("/"))
+    desk.click("Get a code")
+    code = desk.texts(css(".code"))[0]
+    desk.click("Done")
+
+    enter_by_form(ann, "ABCD 2345 EFGH")
+    expect ann.has_text(css("form"), "That code doesn't work.")
+    enter_by_form(ann, code)
+    expect ann.has_text(css("form"), "Your card has an open request, and so do you.")
+    ann.click("Cancel request")
+    ann.click("Yes, cancel it")
+    ann.set_network(each(:ok, :lost_reply(1)), only: "moves/enter_code")
+    enter_by_form(ann, code.lower_ascii())
+    wait(45s)
+    expect ann.is_visible("It's being kept for you") and ann.has_text(css(".offer"), "Kim")
+    expect ann.is_visible("Enter its code") and not ann.screen().contains("Maria")
+    expect desk.texts(css(".queue a")) == ["ann Kim To collect"]
+    expect desk.is_visible("That request is no longer open.") and not desk.is_visible("Get a code")
+  })
+}
+
+test "a librarian whose code was lost on the way can get another" with test_tabs {
+  play(() => {
+    scene = at_the_beach()
+    desk = scene.desk.open_tab("/desk/{scene.maria}")
+    desk.set_network(:lost_reply(1), only: "codes/issue")
+    desk.click("Get a code")
+    wait(45s)
+    expect desk.screen().contains("the server's reply was lost") and desk.count(css(".code")) == 0
+    desk.click("Get a code")
+    enter(scene.ann, desk.texts(css(".code"))[0])
   })
 }

@@ -1,3 +1,4 @@
+.alert { max-width: none; margin: 0 }
 .found div { display: grid; overflow-wrap: anywhere }
 .found > li { justify-content: start }
 .found a { font-weight: 600 }

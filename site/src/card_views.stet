@@ -3,6 +3,7 @@ import editing { Draft }
 import icons { Icon }
 import time { Date }
 import widgets/dialog
+import ../../src/codes
 import ../../src/desk_cards { ShownCard }
 import ./book_views { BookLine }
 import ./card_search { departure }
@@ -12,13 +13,31 @@ import ./wishes_form { AskForm }
 
 pub view CardTools(card: ShownCard) {
   var is_renaming = false
+  var code: Text? = none
 
   <button class="small ghost end" on.click={@is_renaming = true}>
     <Icon name={icons.pencil}/>"Correct the name"
   </button>
+  <button class="small ghost" on.click={@code = await Server.codes.issue(card.id)}>
+    <Icon name={icons.key_round}/>"Get a code"
+  </button>
+  if @code is some(code) {
+    <CodeDialog label={card.label} code={code} on.close={@code = none}/>
+  }
   if @is_renaming {
     <RenameDialog card={card} on.close={@is_renaming = false}/>
   }
+}
+
+view CodeDialog(label: Str, code: Str, on.close) {
+  <dialog.Dialog aria-label="Code" on.close={on.close()}>
+    <h2>"The code for {label}"</h2>
+    <p class="code" translate="no">"{code[..4]} {code[4..8]} {code[8..]}"</p>
+    <p>
+      "Once they have an account, they enter this on their own page, and the card moves there. It works once, for 7 days, and replaces any earlier code. Write it down for them, since it isn't shown again."
+    </p>
+    <footer><button class="primary" on.click={on.close()}>"Done"</button></footer>
+  </dialog.Dialog>
 }
 
 view RenameDialog(card: ShownCard, on.close) {
@@ -57,6 +76,6 @@ pub view IdleCard(card: ShownCard, today: Date) {
   </section>
   if card.standing is :not_asking {
     <h2>"What would they like now?"</h2>
-    <AskForm last_wishes={card.wishes} today={today} card_id={card.id}/>
+    <AskForm last_wishes={copy card.wishes} today={today} card_id={card.id}/>
   }
 }

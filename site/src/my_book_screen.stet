@@ -3,10 +3,12 @@ import calls
 import router
 import time { Date }
 import widgets/dialog
+import widgets/toasts
 import ../../src/account
+import ../../src/moves
 import ../../src/requests { Idle, Offered, Possibility, Queued, Request, Stage }
 import ./book_views { BookLine }
-import ./layout { Shell }
+import ./layout { Field, Shell }
 import ./my_offer { MyOffer, NowReading }
 import ./timeline { Availability }
 import ./wish_summary { WishSummary }
@@ -37,6 +39,7 @@ view MyBookScreen() at "/my-book" in Shell {
     if open_request(@mine.stage) is some(request) {
       <MyRequest request={request} today={@mine.today}/>
     }
+    <CodeEntry/>
     if @mine.stage is :queued(queued) and not queued.possibilities.is_empty() {
       <Possibilities possibilities={queued.possibilities} today={@mine.today}/>
     }
@@ -125,5 +128,43 @@ view MyRequest(request: Request, today: Date) {
       </div>
       <WishSummary wishes={request.wishes} today={today}/>
     </section>
+  }
+}
+
+view CodeEntry() {
+  var is_entering = false
+
+  if @is_entering {
+    <form
+      class="card"
+      data-never-store=""
+      on.submit={
+        await Server.moves.enter_code(form)
+        @is_entering = false
+        toasts.show("Your desk card has moved to this account.", kind: :success)
+      }
+    >
+      <p class="muted">
+        "A librarian can give you a code for your card. Its request, its book and all that you've declined or borrowed then move to this account."
+      </p>
+      <Field
+        label="Your card's code"
+        name="code"
+        autocomplete="off"
+        autocapitalize="characters"
+        spellcheck="false"
+        required
+        autofocus
+      />
+      <footer>
+        <button type="button" on.click={@is_entering = false}>"Not now"</button>
+        <button class="primary">"Move my card"</button>
+      </footer>
+    </form>
+  } else {
+    <p class="muted">
+      "Have a desk card? "
+      <button class="link" on.click={@is_entering = true}>"Enter its code"</button>
+    </p>
   }
 }

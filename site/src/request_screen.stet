@@ -81,10 +81,12 @@ view AskerCard(asker: Asker, offer: ShownOffer?, today: Date, has_card: Bool) {
           "Asked " <relative_time.RelativeTime at={asker.asked_at} is_past={true}/>
         </small>
       </div>
-      if has_card and not @is_changing {
-        <button class="small" on.click={@is_changing = true}>"Change"</button>
-      }
-      <button class="small ghost" on.click={close()}>"Close request"</button>
+      <div class="row">
+        if has_card and not @is_changing {
+          <button class="small" on.click={@is_changing = true}>"Change"</button>
+        }
+        <button class="small ghost" on.click={close()}>"Close request"</button>
+      </div>
     </div>
     <WishSummary wishes={asker.wishes} today={today}/>
   </section>

@@ -1,5 +1,4 @@
-// The forms in which a visitor says what they'd like. With a `card_id`, a librarian says it for
-// them.
+// The forms in which a visitor says what they'd like, or a librarian says it for a desk card.
 import editing { Draft }
 import text_search
 import time { Date }
