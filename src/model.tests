@@ -5,7 +5,8 @@ import calls { Edit, Seen }
 import server/scenarios { Checkpoint, Reply, TestClient, checkpoint, wait }
 import ../share/reading { Wishes }
 import ./account { signed_in }
-import ./answers { offer_to, say_no, say_yes }
+import ./answers { ShownOffer, say_no, say_yes }
+import ./beach { new_card, pending_offer }
 import ./calendar { march }
 import ./main { play }
 import ./offer_mail { inbox }
@@ -14,9 +15,16 @@ import ./people { id_of }
 import ./requests { a_week, asking, stage }
 import ./catalog { ShownCopy }
 import ./loans
-import ./desk { close_request }
+import ./desk { close_request, options_of }
+import ./codes
+import ./desk_cards
+import ./moves
+import ./on_behalf
+import ./to_tell
 
-type Who = ann | bo
+// Maria has a desk card. Whenever it moves to an account, another Maria gets a new one.
+type Who = ann | bo | maria
+type Account = ann | bo
 
 // Emma has two copies.
 table Volume | title: Str | pages: Int {
@@ -45,6 +53,9 @@ type Step =
   | lend(Volume, Days)
   | take_back(Volume)
   | next_day
+  | lend_to_maria
+  | tell_maria
+  | move_to(Account)
 
 type Steps = List<Step> where it.size <= 20
 
@@ -53,22 +64,25 @@ data Reader {
   is_open: Bool = true,
   pace: Int = 50,
   leaves: Int = 8,
+  turn: Int,  // how many requests were made before theirs
   offer: Volume? = none,
   has_taken: Bool = false,
   in_hand: Volume? = none,
-  ruled_out: List<Text> = [],
+  declined: List<Text> = [],
+  borrowed: List<Text> = [],
   mail: List<(Text, Text)> = [],  // each one's subject, and the title that it names
 }
 
+const not_kept = "Your book is no longer kept"
+
 fn Reader.lose_offer(edit self) {
-  if @offer.take() is some(volume) and @has_taken {
-    @mail.push(("Your book is no longer kept", volume.title))
-  }
+  if @offer.take() is some(volume) and @has_taken { @mail.push((not_kept, volume.title)) }
 }
 
 data Model {
   today: Int = 1,
-  readers: List<Reader> = [Reader {}, Reader {}],
+  readers: List<Reader> = [Reader { turn: 0 }, Reader { turn: 1 }, Reader { turn: 2 }],
+  requests_made: Int = 3,
   due: List<Int?> = [none, none, none],
 }
 
@@ -89,7 +103,8 @@ fn Model.could_have(self, reader: Reader, volume: Volume) -> Bool {
   @fits(reader, volume)
     and not is_overdue
     and not @is_held(volume)
-    and not reader.ruled_out.has(volume.title)
+    and not reader.declined.has(volume.title)
+    and not reader.borrowed.has(volume.title)
 }
 
 fn Model.choices(self, reader: Reader) -> List<Text> {
@@ -101,10 +116,38 @@ fn Model.let_offers_lapse(edit self, step: Step) {
   for i in 0..@readers.size {
     if @readers[i].offer is some(volume)
         and not (@readers[i].is_open and @fits(@readers[i], volume)) {
-      is_own_doing = step is :ask(who, _) | :cancel(who) | :collect(who) and Int(who) == i
+      is_own_doing = step is :ask(who, _) | :cancel(who) and Int(who) == i
       if is_own_doing { @readers[i].offer = none } else { @readers[i].lose_offer() }
     }
   }
+}
+
+fn Model.next_turn(edit self) -> Int {
+  @requests_made += 1
+  @requests_made - 1
+}
+
+fn Model.is_busy(self, reader: Reader) -> Bool { @is_asking(reader) or reader.in_hand is not none }
+
+fn Model.move_to(edit self, account: Account) {
+  (card, own) = (copy @readers[Int(Who.maria)], copy @readers[Int(account)])
+  var merged = if @is_busy(card) { copy card } else { copy own }
+  merged.declined = own.declined + card.declined
+  merged.borrowed = own.borrowed + card.borrowed
+  merged.mail = own.mail
+  if merged.offer is some(volume) and merged.declined.has(volume.title) { merged.offer = none }
+  @readers[Int(account)] = merged
+  turn = @next_turn()
+  @readers[Int(Who.maria)] = Reader { leaves: @today + 7, turn }
+}
+
+fn Model.hand_over(edit self, who: Who, volume: Volume) {
+  edit reader = @readers[Int(who)]
+  @due[Int(volume)] = @today + volume.pages.ceil_div(reader.pace)
+  reader.is_open = false
+  reader.offer = none
+  reader.in_hand = volume
+  reader.borrowed.push(volume.title)
 }
 
 fn Model.screen(self, reader: Reader) -> Text {
@@ -126,35 +169,62 @@ fn screen(visitor: TestClient) -> Text {
   }
 }
 
+fn card_screen(desk: TestClient, id: Str) -> Text {
+  match (desk.send(Server.desk_cards.one(id)) else panic("it hasn't moved")).standing {
+    :reading(held) => "reading {held.book.title} until {held.due.day}"
+    :not_asking => "idle"
+    :waiting => {
+      titles = options_of(desk, id).suggestions.map(it => it.book.title)
+      "choosing from {titles.sorted().join(", ")}"
+    }
+    :offered(title) => "offered {title}, taken: {pending_offer(desk, id).is_taken}"
+  }
+}
+
 type Library { desk: TestClient, visitors: List<TestClient>, ids: List<Text>, opened: Checkpoint }
 
 fn Library.shown(self, volume: Volume) -> Seen<ShownCopy> {
   Seen.of(@desk.send(Server.catalog.list()).flat_map(it => it.copies)[Int(volume)])
 }
 
+fn Library.offer_to(self, who: Who) -> Seen<ShownOffer> {
+  Seen.of(pending_offer(@desk, @ids[Int(who)]))
+}
+
 // Takes the step on both, and expects the server to accept just what the model does.
-fn Library.take_step(self, edit model: Model, step: Step) {
+fn Library.take_step(edit self, edit model: Model, step: Step) {
+  card_id = copy @ids[Int(Who.maria)]
   match step {
     :ask(who, speed) => {
-      (visitor, reader) = (@visitors[Int(who)], copy model.readers[Int(who)])
+      reader = copy model.readers[Int(who)]
       wishes = Wishes { ..a_week, pace: speed.pace, leaves: march(model.today + 7) }
       if model.is_asking(reader) {
         earlier = Wishes { ..a_week, pace: reader.pace, leaves: march(reader.leaves) }
-        _ = visitor.send(Server.requests.change(Edit.of(earlier, wishes)))
-      } else if not is_accepted(
-        visitor.post_call(Server.requests.ask(wishes)),
-        reader.in_hand is none,
-      ) {
-        return
+        _ = if who is :maria {
+          @desk.send(Server.on_behalf.change(card_id, Edit.of(earlier, wishes)))
+        } else {
+          @visitors[Int(who)].send(Server.requests.change(Edit.of(earlier, wishes)))
+        }
+      } else {
+        reply = if who is :maria {
+          @desk.post_call(Server.on_behalf.ask(card_id, wishes))
+        } else {
+          @visitors[Int(who)].post_call(Server.requests.ask(wishes))
+        }
+
+        if not is_accepted(reply, reader.in_hand is none) { return }
       }
 
+      turn = if model.is_asking(reader) { reader.turn } else { model.next_turn() }
       model.readers[Int(who)] = Reader {
         ..reader,
+        turn,
         is_open: true,
         pace: speed.pace,
         leaves: model.today + 7,
       }
     }
+    :cancel(:maria) => {}  // Only the desk closes a card's request.
     :cancel(who) => {
       visitor = @visitors[Int(who)]
       request = match stage(visitor) {
@@ -177,15 +247,25 @@ fn Library.take_step(self, edit model: Model, step: Step) {
       }
     }
     :take_offer(who) => if model.readers[Int(who)].offer is not none {
-      say_yes(@visitors[Int(who)])
+      if who is :maria {
+        @desk.send(Server.on_behalf.accept(card_id, @offer_to(who)))
+      } else {
+        say_yes(@visitors[Int(who)])
+      }
+
       model.readers[Int(who)].has_taken = true
     }
     :decline(who) => if model.readers[Int(who)].offer.take() is some(volume) {
-      say_no(@visitors[Int(who)])
-      model.readers[Int(who)].ruled_out.push(volume.title)
+      if who is :maria {
+        @desk.send(Server.on_behalf.decline(card_id, @offer_to(who).value.id))
+      } else {
+        say_no(@visitors[Int(who)])
+      }
+
+      model.readers[Int(who)].declined.push(volume.title)
     }
     :withdraw(who) => if model.readers[Int(who)].offer is not none {
-      @desk.send(Server.offers.withdraw(@ids[Int(who)], Seen.of(offer_to(@visitors[Int(who)]))))
+      @desk.send(Server.offers.withdraw(@ids[Int(who)], @offer_to(who)))
       model.readers[Int(who)].lose_offer()
     }
     :close(who) => if model.is_asking(model.readers[Int(who)]) {
@@ -195,16 +275,9 @@ fn Library.take_step(self, edit model: Model, step: Step) {
     :collect(who) => {
       reader = copy model.readers[Int(who)]
       volume = reader.offer else return
-      reply =
-        @desk.post_call(Server.offers.hand_over(@ids[Int(who)], offer_to(@visitors[Int(who)]).id))
+      reply = @desk.post_call(Server.offers.hand_over(@ids[Int(who)], @offer_to(who).value.id))
       if not is_accepted(reply, reader.has_taken and model.due[Int(volume)] is none) { return }
-      model.due[Int(volume)] = model.today + volume.pages.ceil_div(reader.pace)
-      model.readers[Int(who)] = Reader {
-        ..reader,
-        is_open: false,
-        in_hand: volume,
-        ruled_out: reader.ruled_out + [volume.title],
-      }
+      model.hand_over(who, volume)
     }
     :lend(volume, days) => {
       (seen, due) = (@shown(volume), march(model.today + days))
@@ -233,6 +306,28 @@ fn Library.take_step(self, edit model: Model, step: Step) {
       wait(24h)
       model.today += 1
     }
+    :lend_to_maria => {
+      volume = copy (model.readers[Int(Who.maria)].offer else return)
+      reply = @desk.post_call(Server.on_behalf.lend(card_id, @offer_to(:maria)))
+      if is_accepted(reply, model.due[Int(volume)] is none) { model.hand_over(:maria, volume) }
+    }
+    :tell_maria => {
+      for it in @desk.send(Server.to_tell.list()) {
+        @desk.send(Server.to_tell.told(it.visitor_id, it.offer_id))
+      }
+
+      model.readers[Int(Who.maria)].mail.clear()
+    }
+    :move_to(account) => {
+      code = @desk.send(Server.codes.issue(card_id))
+      reply = @visitors[Int(account)].post_call(Server.moves.enter_code(code))
+      is_clash =
+        model.is_busy(model.readers[Int(Who.maria)]) and model.is_busy(model.readers[Int(account)])
+      if not is_accepted(reply, not is_clash) { return }
+      model.move_to(account)
+      @ids[Int(Who.maria)] =
+        new_card(@desk, "Maria", Wishes { ..a_week, leaves: march(model.today + 7) })
+    }
   }
 }
 
@@ -248,14 +343,27 @@ fn Library.expect_to_match(self, model: Model) {
   queue = @desk.send(Server.desk.queue())
   for who in Who.all {
     (reader, id) = (model.readers[Int(who)], @ids[Int(who)])
-    expect screen(@visitors[Int(who)]) == model.screen(reader)
+    shown = if who is :maria { card_screen(@desk, id) } else { screen(@visitors[Int(who)]) }
+    expect shown == model.screen(reader)
     is_waiting = model.is_asking(reader) and reader.offer is none
     expect queue.waiting.first_where(it => it.asker.id == id)?.choice_count
       == if is_waiting { some(model.choices(reader).size) } else { none }
     expect queue.pending.any(it => it.asker.id == id) == (reader.offer is not none)
-    mail = inbox(who.name, @opened).map(it => (it.subject, title_in(it.text)))
-    expect mail.sorted() == reader.mail.sorted()
+    if who is :maria {
+      expect @desk.send(Server.to_tell.list()).map(it => "{it.visitor_id} {it.book.title}")
+        == reader.mail.filter(it => it.0 == not_kept).map(it => "{id} {it.1}")
+    } else {
+      mail = inbox(who.name, @opened).map(it => (it.subject, title_in(it.text)))
+      expect mail.sorted() == reader.mail.sorted()
+    }
   }
+
+  places = queue.waiting.map(it => {
+    reader = model.readers[@ids.find(it.asker.id) else panic("a card that has moved is gone")]
+    (model.choices(reader).size, reader.leaves, reader.turn)
+  })
+
+  expect places == places.sorted()
 }
 
 fn play_out(steps: [Step]) {
@@ -263,9 +371,9 @@ fn play_out(steps: [Step]) {
     desk = signed_in("admin")
     desk.send(Server.catalog.add_copy(shelve(desk, "Emma", 100)))
     _ = shelve(desk, "Walden", 300)
-    visitors = Who.all.map(who => asking(who.name))
-    ids = Who.all.map(who => id_of(desk, who.name))
-    library = Library { desk, visitors, ids, opened: checkpoint() }
+    visitors = Account.all.map(who => asking(who.name))
+    ids = Account.all.map(who => id_of(desk, who.name)) + [new_card(desk, "Maria")]
+    var library = Library { desk, visitors, ids, opened: checkpoint() }
     var model = Model {}
     for step in steps {
       library.take_step(edit model, step)
@@ -283,6 +391,21 @@ test "the server agrees with a plain model of the library" (steps: Steps) with s
     [:lend(:emma, 2), :offer(:ann, :emma), :offer(:bo, :walden), :take_offer(:bo)],
     [:offer(:ann, :emma), :take_offer(:ann), :collect(:ann), :offer(:bo, :emma)],
     [:lend(:emma, 2), :offer(:ann, :emma), :take_offer(:ann)],
+  )
+
+  play_out(opening + steps)
+}
+
+test "the model covers desk cards, and their moves" (steps: Steps) with scenarios {
+  set_time_limit(2m)
+  opening: List<Step> = each(
+    [:lend(:emma, 2), :offer(:maria, :emma), :take_offer(:maria), :cancel(:ann)],
+    [:offer(:maria, :emma), :lend_to_maria, :cancel(:bo), :move_to(:bo)],
+    [
+      :offer(:maria, :walden), :decline(:maria), :close(:maria), :offer(:ann, :walden),
+      :move_to(:ann),
+    ],
+    [:offer(:bo, :emma), :decline(:bo), :cancel(:bo), :offer(:maria, :other_emma), :move_to(:bo)],
   )
 
   play_out(opening + steps)
