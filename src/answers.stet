@@ -35,6 +35,9 @@ export mutation accept(user: User, edit db: State, now: Now, seen: Seen<ShownOff
     db.standing_offer_to(user.id, calendar.today(now)) == Offer { ..made, status: :taken }
   }
 
+  claim identical(db, State { ..old db, offers: db.offers })
+  claim db.offers.differs_only_at(old db.offers, user.id)
+
   card = access.own_card(db, user) else fail calls.invalid(offer_has_ended)
   offer =
     db.standing_offer(user.id, card, calendar.today(now)) else fail calls.invalid(offer_has_ended)

@@ -11,7 +11,7 @@ import ./account { UserName }
 import ./calendar
 import ./requests
 import ./requests { Reading }
-import ./state { DeskCard, State }
+import ./state { Card, DeskCard, State }
 
 // What the desk calls a visitor, whether they have an account or a card.
 pub fn visitor_name(db: State, visitor_id: Str) -> Text {
@@ -27,6 +27,13 @@ export mutation make(
   wishes: Wishes,
   name: UserName,
 ) -> Text {
+  claim succeeds
+    == (1 <= wishes.leaves.day_number() - calendar.today(old tx.now).day_number() <= 366)
+  claim if succeeds {
+    db.desk_cards.row(result) == DeskCard { number: old db.last_card_number + 1, name }
+      and db.card_of(result) == Card { wishes, status: :open, asked_at: old tx.now }
+  }
+
   number = db.last_card_number + 1
   id = state.desk_card_id(number)
   if tx.members.get(id) is not none

@@ -40,16 +40,56 @@ fn announce_losses(before: State, after: State, edit tx: saved_state.Tx) {
 
 // A desk card gets no mail, so the desk is given its loss to pass on.
 fn list_losses(before: State, edit after: State, tx: saved_state.Tx) {
+  claim identical(after, State { ..old after, to_tell: after.to_tell })
+  claim every id: Text {
+    after.desk_cards.has(id) or after.to_tell.row(id) == (old after).to_tell.row(id)
+  }
+
+  claim lists_each_loss(before, old after, after, tx)
+
   visitor_ids = before.offers.all().keys().filter(id => {
     after.desk_cards.has(id) and lost_offer(before, after, tx, id) is not none
   })
 
-  for visitor_id in visitor_ids {
+  prove visitor_ids.strictly_sorted((a, b) => a < b)
+  for done, visitor_id in visitor_ids {
+    invariant every id: Text {
+      if visitor_ids[..done].has(id) {
+        is_listed_anew(before, old after, after, id)
+      } else {
+        after.to_tell.row(id) == (old after).to_tell.row(id)
+      }
+    }
+
+    prove not visitor_ids[..done].has(visitor_id)
+
     offer = before.offers.get(visitor_id) else panic("they had an offer")
     var losses = after.to_tell.get(visitor_id) else []
     losses.push(Loss { offer_id: offer.id, book: before.details_of(offer.book_id) })
     after.to_tell.put(visitor_id, losses)
   }
+}
+
+// Each card that has lost a book has one more line, about that book, and no other line has changed.
+spec fn lists_each_loss(before: State, unlisted: State, listed: State, tx: saved_state.Tx) -> Bool {
+  opaque  // The rules don't need this, and it slows their proofs.
+
+  every id: Text {
+    if unlisted.desk_cards.has(id) and lost_offer(before, unlisted, tx, id) is not none {
+      is_listed_anew(before, unlisted, listed, id)
+    } else {
+      listed.to_tell.row(id) == unlisted.to_tell.row(id)
+    }
+  }
+}
+
+spec fn is_listed_anew(before: State, unlisted: State, listed: State, visitor_id: Str) -> Bool {
+  before.offers.row(visitor_id) is some(lost)
+    and before.books.row(lost.book_id) is some(book)
+    and listed.to_tell.row(visitor_id) is some(losses)
+    and losses
+      == (unlisted.to_tell.row(visitor_id) else [])
+        + [Loss { offer_id: lost.id, book: book.details }]
 }
 
 // Returns the offer that this visitor had taken, if the change has ended it and they need telling.

@@ -6,12 +6,21 @@ import ./access
 import ./calendar
 import ./codes
 import ./requests
-import ./state { BookCopy, Card, Loan, State }
+import ./state { BookCopy, Card, Identity, Loan, State }
 
 // Nobody has more than one of these, so a card and an account can't both have one.
 type Business = request | book
 
 fn business_of(db: State, visitor_id: Str, card: Card?, today: Date) -> Business? {
+  claim result
+    == if db.has_lent_to(visitor_id) {
+      some(Business.book)
+    } else if card is some(saved) and saved.is_asking(today) {
+      some(Business.request)
+    } else {
+      none
+    }
+
   if requests.book_in_hand(db, visitor_id) is not none { return :book }
   if card is some(saved) and saved.is_asking(today) { :request } else { none }
 }
@@ -23,9 +32,43 @@ table clash(of_card: Business, of_account: Business) -> Str {
   :book    | :book    => "Your card has a book out, and so do you. Bring one back, and enter the code again."
 }
 
+spec fn is_served(db: State, visitor_id: Str, today: Date) -> Bool {
+  db.has_lent_to(visitor_id) or (db.card_of(visitor_id) is some(card) and card.is_asking(today))
+}
+
 const bad_code = "That code doesn't work. Check it, or ask at the desk for a new one."
 
 export mutation enter_code(user: User, edit db: State, now: Now, code: Text) {
+  spec hash = codes.hash(code)
+  spec day = calendar.today(now)
+
+  // A code works just when it's a card's, is in time, and only one of the two is being served.
+  claim succeeds == any id: Text {
+    (old db).has_live_code(id, hash, now)
+      and not (is_served(old db, id, day) and is_served(old db, user.id, day))
+  }
+
+  claim succeeds or identical(db, old db)
+
+  // It moves that card, and no other.
+  claim if succeeds {
+    every id: Text {
+      db.desk_cards.row(id)
+        == if (old db).has_live_code(id, hash, now) { none } else { (old db).desk_cards.row(id) }
+    }
+  }
+
+  // No book that either of them has declined can be suggested afterward.
+  claim if succeeds {
+    every id: Text, book_id: Text, book: Identity {
+      if (id == user.id or (old db).has_live_code(id, hash, now))
+          and (old db).card_of(id) is some(earlier)
+          and earlier.has_declined(book_id, book) {
+        db.card_of(user.id) is some(later) and later.has_declined(book_id, book)
+      }
+    }
+  }
+
   (card_id, card) = access.card_with_code(db, codes.hash(code), now)
     else fail calls.invalid(bad_code, field: "code")
   if user.id == "" or db.desk_cards.has(user.id) { panic("the caller has an account") }
@@ -61,6 +104,16 @@ export mutation enter_code(user: User, edit db: State, now: Now, code: Text) {
 }
 
 fn move_loan(edit db: State, card_id: Str, account_id: Str) {
+  claim every id: Text {
+    if (old db).copies.row(id) is some(lent)
+        and lent.loan is some(loan)
+        and loan.borrower_id == card_id {
+      db.copies.row(id) == BookCopy { ..lent, loan: Loan { ..loan, borrower_id: account_id } }
+    } else {
+      db.copies.row(id) == (old db).copies.row(id)
+    }
+  }
+
   copy_ids = db.copies.all_with_key(it => it.borrower, card_id).keys()
   if copy_ids.size > 1 { panic("a visitor has one book at a time") }
   copy_id = copy_ids.first() else return

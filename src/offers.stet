@@ -9,7 +9,7 @@ import ./calendar
 import ./matching { Obstacle, Stock }
 import ./offer_mail
 import ./shelves
-import ./state { BookCopy, Loan, Offer, State }
+import ./state { BookCopy, Card, Loan, Offer, State }
 
 pub const offer_has_ended = "That offer has already ended."
 
@@ -110,25 +110,28 @@ export mutation hand_over(
   }
 
   today = calendar.today(now)
-  var card = access.open_card_for_librarian(db, staff, visitor_id, today)
+  card = access.open_card_for_librarian(db, staff, visitor_id, today)
   offer = db.standing_offer(visitor_id, card, today) else fail calls.invalid(offer_has_ended)
   if offer.id != offer_id { fail calls.invalid(offer_has_ended) }
   if offer.status is not :taken {
     fail calls.invalid("They haven't said that they'll take it yet.")
   }
 
+  lend_offered_copy(edit db, visitor_id, card, offer, now)
+}
+
+pub fn lend_offered_copy(edit db: State, visitor_id: Str, card: Card, offer: Offer, now: Moment) {
   saved = db.copies.get(offer.copy_id) else panic("a standing offer has a copy")
   if saved.loan is not none {
     fail calls.invalid("That copy is still out. Check it in first.")
   }
 
   days = reading.days_to_read(db.details_of(offer.book_id).pages, card.wishes.pace)
-  due = today.plus_days(days) else panic("that's no later than they leave")
+  due = calendar.today(now).plus_days(days) else panic("that's no later than they leave")
   db.copies.put(offer.copy_id, BookCopy {
     ..saved,
     loan: Loan { borrower_id: visitor_id, since: now, due },
   })
 
-  card.borrowed.push(offer.book_id)
-  db.close_request(visitor_id, card, :closed)
+  db.close_request(visitor_id, Card { ..card, borrowed: card.borrowed + [offer.book_id] }, :closed)
 }

@@ -10,9 +10,20 @@ import ./calendar
 import ./offers
 import ./offers { offer_has_ended }
 import ./requests
-import ./state { State }
+import ./state { Card, Offer, State }
 
 export mutation ask(staff: Staff, edit db: State, now: Now, visitor_id: Text, wishes: Wishes) {
+  spec day = calendar.today(now)
+  claim succeeds
+    == (old db.desk_cards.has(visitor_id)
+      and not (old db).has_lent_to(visitor_id)
+      and not (old db.card_of(visitor_id) is some(asking) and asking.is_asking(day))
+      and 1 <= wishes.leaves.day_number() - day.day_number() <= 366)
+  claim if succeeds {
+    old db.card_of(visitor_id) is some(earlier)
+      and db.card_of(visitor_id) == Card { ..earlier, wishes, status: :open, asked_at: now }
+  }
+
   (_, card) = access.desk_card(db, staff, visitor_id)
   if requests.book_in_hand(db, visitor_id) is some(in_hand) {
     fail calls.invalid("They still have “{in_hand.book.title}”. Check it in first.")
@@ -32,9 +43,34 @@ export mutation change(
   visitor_id: Text,
   change: Edit<Wishes>,
 ) -> Wishes {
+  // Only the wishes change, so the card keeps its place in the queue.
+  claim if succeeds {
+    old db.desk_cards.has(visitor_id)
+      and old db.card_of(visitor_id) is some(earlier)
+      and db.card_of(visitor_id) == Card { ..earlier, wishes: result }
+      and 1 <= result.leaves.day_number() - calendar.today(now).day_number() <= 366
+  }
+
   (_, card) = access.desk_card(db, staff, visitor_id)
   if not card.is_asking(calendar.today(now)) { fail calls.invalid("They have no open request.") }
   requests.change_wishes(edit db, visitor_id, card, change, now)
+}
+
+fn offer_with_id(db: State, visitor_id: Str, card: Card, offer_id: Str, now: Moment) -> Offer {
+  if db.standing_offer(visitor_id, card, calendar.today(now)) is some(offer)
+      and offer.id == offer_id {
+    return offer
+  }
+
+  fail calls.invalid(offer_has_ended)
+}
+
+// A card's standing offer can be taken, provided that the librarian has seen it as it is now.
+spec fn may_take(db: State, visitor_id: Str, standing: Offer?, seen: Seen<ShownOffer>) -> Bool {
+  db.desk_cards.has(visitor_id)
+    and standing is some(made)
+    and made.id == seen.value.id
+    and (made.status is :taken or seen.value == answers.shown(db, made))
 }
 
 export mutation accept(
@@ -44,14 +80,18 @@ export mutation accept(
   visitor_id: Text,
   seen: Seen<ShownOffer>,
 ) {
+  spec standing = (old db).standing_offer_to(visitor_id, calendar.today(now))
+  claim succeeds == may_take(old db, visitor_id, standing, seen)
+  claim if succeeds and standing is some(made) {
+    db.standing_offer_to(visitor_id, calendar.today(now)) == Offer { ..made, status: :taken }
+  }
+
   (_, card) = access.desk_card(db, staff, visitor_id)
-  offer = db.standing_offer(visitor_id, card, calendar.today(now))
-    else fail calls.invalid(offer_has_ended)
-  if offer.id != seen.value.id { fail calls.invalid(offer_has_ended) }
+  offer = offer_with_id(db, visitor_id, card, seen.value.id, now)
   answers.take_offer(edit db, visitor_id, offer, seen)
 }
 
-// Takes the offer and hands the copy over. If the copy is out, neither is saved.
+// Takes the offer and hands the copy over. If the copy is out, it does neither.
 export mutation lend(
   staff: Staff,
   edit db: State,
@@ -59,12 +99,36 @@ export mutation lend(
   visitor_id: Text,
   seen: Seen<ShownOffer>,
 ) {
-  accept(staff, edit db, now, visitor_id, seen)
-  offers.hand_over(staff, edit db, now, visitor_id, seen.value.id)
+  spec standing = (old db).standing_offer_to(visitor_id, calendar.today(now))
+  claim succeeds
+    == (may_take(old db, visitor_id, standing, seen)
+      and standing is some(made)
+      and old db.copies.row(made.copy_id)?.loan is none)
+  claim if succeeds and standing is some(made) {
+    db.copies.row(made.copy_id)?.loan?.borrower_id == visitor_id
+  }
+
+  (_, card) = access.desk_card(db, staff, visitor_id)
+  offer = offer_with_id(db, visitor_id, card, seen.value.id, now)
+  if offer.status is not :taken { seen.check_unchanged(answers.shown(db, offer)) }
+  offers.lend_offered_copy(edit db, visitor_id, card, offer, now)
 }
 
 // Like a visitor's own decline, this counts even if the offer has just lapsed or been withdrawn.
 export mutation decline(staff: Staff, edit db: State, visitor_id: Text, offer_id: Text) {
+  claim succeeds
+    == (old db.desk_cards.has(visitor_id) and old db.offers.row(visitor_id)?.id == offer_id)
+  claim if succeeds {
+    old db.offers.row(visitor_id) is some(refused)
+      and old db.books.row(refused.book_id) is some(book)
+      and old db.card_of(visitor_id) is some(earlier)
+      and db.card_of(visitor_id) is some(later)
+      and later.declined == earlier.declined + [refused.book_id]
+      and later.declined_as == earlier.declined_as + [state.identity(book.details)]
+      and later == Card { ..earlier, declined: later.declined, declined_as: later.declined_as }
+      and db.offers.row(visitor_id) is none
+  }
+
   (_, card) = access.desk_card(db, staff, visitor_id)
   offer = db.offers.get(visitor_id) else fail calls.invalid(offer_has_ended)
   if offer.id != offer_id { fail calls.invalid(offer_has_ended) }

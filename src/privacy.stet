@@ -11,6 +11,8 @@ import ./account { Me }
 import ./answers
 import ./answers { ShownOffer }
 import ./calendar
+import ./codes
+import ./moves
 import ./offer_mail
 import ./offer_mail { Letter }
 import ./requests
@@ -20,13 +22,13 @@ import ./state { State }
 
 // Two stores look alike to a visitor if they agree on the catalog, on when each copy is due and
 // whether it's on offer, and on that visitor's own rows. All else may differ.
-pub spec fn look_alike(one: State, other: State, user: User) -> Bool {
+spec fn look_alike_to(one: State, other: State, visitor_id: Str) -> Bool {
   same_loan = every id: Text {
-    (one.copies.row(id)?.loan?.borrower_id == user.id)
-      == (other.copies.row(id)?.loan?.borrower_id == user.id)
+    (one.copies.row(id)?.loan?.borrower_id == visitor_id)
+      == (other.copies.row(id)?.loan?.borrower_id == visitor_id)
   }
 
-  same_librarian = if one.offers.row(user.id) is some(offer) {
+  same_librarian = if one.offers.row(visitor_id) is some(offer) {
     one.names.row(offer.librarian_id) == other.names.row(offer.librarian_id)
   } else {
     true
@@ -34,11 +36,15 @@ pub spec fn look_alike(one: State, other: State, user: User) -> Bool {
 
   identical(one.books, other.books)
     and shelves.have_same_copies(one, other)
-    and one.names.row(user.id) == other.names.row(user.id)
-    and identical(one.card_of(user.id), other.card_of(user.id))
-    and one.offers.row(user.id) == other.offers.row(user.id)
+    and one.names.row(visitor_id) == other.names.row(visitor_id)
+    and identical(one.card_of(visitor_id), other.card_of(visitor_id))
+    and one.offers.row(visitor_id) == other.offers.row(visitor_id)
     and same_loan
     and same_librarian
+}
+
+pub spec fn look_alike(one: State, other: State, user: User) -> Bool {
+  look_alike_to(one, other, user.id)
 }
 
 type Outcome<T, E> = replied(T) | refused(E)
@@ -157,6 +163,68 @@ pub fn declining_tells_nothing(
   here = outcome(() => answers.decline(user, edit one, offer_id))
   there = outcome(() => answers.decline(user, edit other, offer_id))
   proof_only(identical(here, there))
+}
+
+// The stores agree on the card that this code would move, if there's one. So a code that's used,
+// replaced or expired in one gets the same refusal as a code that the other has never known.
+pub fn entering_a_code_tells_nothing(
+  edit one: State,
+  edit other: State,
+  user: User,
+  now: Now,
+  code: Text,
+) -> ProofOnly<Bool> fails nothing {
+  proved require one.is_valid() and other.is_valid() and look_alike(one, other, user)
+  proved require every id: Text {
+    if one.has_live_code(id, codes.hash(code), now) {
+      other.has_live_code(id, codes.hash(code), now) and look_alike_to(one, other, id)
+    } else {
+      not other.has_live_code(id, codes.hash(code), now)
+    }
+  }
+
+  claim result
+  claim look_alike(one, other, user)
+
+  found_here = access.card_with_code(one, codes.hash(code), now)
+  found_there = access.card_with_code(other, codes.hash(code), now)
+  prove identical(found_here, found_there)
+  prove one.has_lent_to(user.id) == other.has_lent_to(user.id)
+  prove if found_here is some((id, _)) { one.has_lent_to(id) == other.has_lent_to(id) }
+
+  here = outcome(() => moves.enter_code(user, edit one, now, code))
+  there = outcome(() => moves.enter_code(user, edit other, now, code))
+
+  if here is :replied(_) and found_here is some((card_id, card)) {
+    is_asking = card.is_asking(calendar.today(now))
+    proof frees_one_copy(old one, one, card_id, user.id, is_asking)
+    proof frees_one_copy(old other, other, card_id, user.id, is_asking)
+  }
+
+  proof_only(identical(here, there))
+}
+
+// A move leaves the same copies on offer, apart from that of the one offer that it drops.
+proof fn frees_one_copy(
+  before: State,
+  after: State,
+  card_id: Text,
+  account_id: Text,
+  is_asking: Bool,
+) {
+  require before.is_valid() and card_id != account_id
+  require after.offers.row(card_id) is none
+  require after.offers.row(account_id)
+    == before.offers.row(if is_asking { card_id } else { account_id })
+  require every id: Text {
+    id == card_id or id == account_id or after.offers.row(id) == before.offers.row(id)
+  }
+
+  claim every copy_id: Text {
+    dropped = before.offers.row(if is_asking { account_id } else { card_id })
+    is_freed = dropped is some(offer) and offer.is_open() and offer.copy_id == copy_id
+    after.has_offer_of(copy_id) == (before.has_offer_of(copy_id) and not is_freed)
+  }
 }
 
 pub fn mail_tells_nothing(one: State, other: State, user: User, letter: Letter) -> ProofOnly<Bool>
