@@ -1,5 +1,6 @@
 #!/usr/bin/env node
 // Fills the built server with 1,500 books, and 500 visitors who could each read all of them.
+// There are also 1,000 desk cards, with the longest names and notes, which one search finds.
 // Anyone can join and wait for a year, so one stranger could make such a queue. Every query
 // then has to answer, in far too little memory to hold something for each visitor and each book.
 import assert from "node:assert/strict";
@@ -8,7 +9,7 @@ import { randomUUID } from "node:crypto";
 import { readdirSync, readFileSync } from "node:fs";
 import { setTimeout as sleep } from "node:timers/promises";
 
-const [bookCount, visitorCount, password] = [1500, 500, "a-password"];
+const [bookCount, visitorCount, cardCount, password] = [1500, 500, 1000, "a-password"];
 const server = spawn(process.env.PROGRAM, {
   env: {
     ...process.env,
@@ -71,18 +72,29 @@ for (let number = 0; number < visitorCount; number++) {
   await visitor("requests/ask", { wishes });
 }
 
+const longest = { ...wishes, languages: ["greek"], note: "я".repeat(300) };
+const cardIds = [];
+for (let number = 0; number < cardCount; number++) {
+  cardIds.push(await desk("desk_cards/make", { wishes: longest, name: "Мария".repeat(20) }));
+}
+
+assert.equal((await desk("desk_cards/find", { typed: "МАР" })).length, cardCount);
+
 const { waiting } = await desk("desk/queue");
 assert.equal(waiting.filter((it) => it.choice_count === bookCount).length, visitorCount);
-const request = await desk("desk/request", { visitor_id: waiting[0].asker.id });
+const visitorId = waiting.at(-1).asker.id;
+const request = await desk("desk/request", { visitor_id: visitorId });
 assert.equal(request.progress.choosing.suggestions.length, bookCount);
 
+await desk("moves/enter_code", { code: await desk("codes/issue", { visitor_id: cardIds.pop() }) });
+await desk("requests/change", { change: { was: longest, now: wishes } });
+
 // The queries are found in the source, so that one which is added later is tried too.
-await desk("requests/ask", { wishes });
 const argumentsOf = {
   "catalog/one": { id: (await desk("catalog/list"))[0].id },
-  "desk/request": { visitor_id: waiting[0].asker.id },
-  "desk_cards/find": { typed: "maria" },
-  "desk_cards/one": { visitor_id: await desk("desk_cards/make", { wishes, name: "Maria" }) },
+  "desk/request": { visitor_id: visitorId },
+  "desk_cards/find": { typed: "мария" },
+  "desk_cards/one": { visitor_id: cardIds[0] },
 };
 
 const source = new URL("../src/", import.meta.url);
