@@ -78,6 +78,14 @@ export mutation add(_: Staff, edit db: State, edit tx: Tx, book: Details) -> Tex
   id = known.min_by(it => db.details_of(it).title != book.title) else tx.new_id()
   db.books.put(id, Book { details: book })
   db.copies.insert(tx.new_id(), BookCopy { book_id: id, number: 1 })
+
+  // It's either the only such book, or an entry that was already this book.
+  prove if known.is_empty() {
+    db.books.count_by(it => it.identity, state.identity(book)) == 1
+  } else {
+    (old db).books.row(id) is some(entry) and state.identity(entry.details) == state.identity(book)
+  }
+
   id
 }
 
