@@ -47,7 +47,7 @@ Those proofs are about changes, and not about rows that an earlier release saved
 | The queue has everyone who is waiting, once, and nobody else. Each has their true count of choices. It goes by that count, then by departure, then by who asked first | The list of those who have an offer |
 | Asking, offering, taking, declining and handing over each succeed exactly when they should. So any of a waiting visitor's choices can be offered, and that offer stands. A book that's handed over is due once it could be finished. Changing a request doesn't change when it was made. A decline is saved against the entry that was offered, which is the one that they're shown, as it reads when the decline arrives | That the server passes each call on, and that a save survives a crash or a lost reply |
 | For a desk card, making it, asking again, taking, declining and lending in one press each succeed exactly when they should. None of them, nor a change, works on an account | That a change goes through, and correcting a name |
-| Entering a code succeeds exactly when its hash is a card's, it hasn't expired, and the card and the account don't both have a request or a book. That card moves, and no other. A refusal changes nothing, and is the same for every code that's no card's or has expired | The reason that's given when both have a request or a book |
+| Entering a code succeeds exactly when its hash is a card's, it hasn't expired, and the card and the account don't both have a request or a book. That card moves, and no other. A refusal changes nothing, and doesn't show whether a code was never given, or is used, replaced or expired | The refusals' words |
 | A visitor's own page, and the replies and refusals when they ask, change, cancel, take, decline or enter a code, don't depend on another visitor's name, request, offer or loan, beyond when each copy is due and whether it's on offer. That includes every desk card but the one whose code they enter | That other routes, or ones added later, tell a visitor nothing, and that the librarians' queries refuse them |
 
 So a visitor can tell that a book is out or unavailable, but not who has it. A due date comes from its borrower's pace, and a book comes free when someone's offer ends, so those hint at requests without saying whose. The proof says nothing of timing. The compiler also checks that only src/access.stet and the rules can open a visitor's saved request and declines.
