@@ -18,6 +18,10 @@ Suggestions:
 7. An offer that still suits me stands until I decline it, a librarian withdraws it or my request closes.
 8. I have one request, one offer and one book at a time, and can ask again once the book is back.
 
+Switching an offer to another copy:
+1. My offer only switches from a copy that's out to a copy of the same book that's on the shelf. It's still the same offer.
+2. A switch never takes or declines a book for me, and never tells me, or "To tell", that my book is no longer kept.
+
 Mail:
 1. If a book that I've taken stops being kept for me, and that wasn't my own doing, I'm mailed once, unless my account is disabled. A card gets no mail, so the desk lists it and the book under "To tell" instead, until a librarian presses "Told".
 2. A mail tells me nothing about another visitor, and never says that my book is back while it's out.
@@ -44,6 +48,10 @@ Moving a card to an account:
 - Among requests with as many choices, the earlier departure comes first, and then whoever has waited longer.
 - A visitor's choices are listed with their favorite kinds first, and then by how soon they can start. At the desk a book goes last, with a warning, if offering it would leave another waiting visitor with nothing.
 - An overdue copy isn't suggested until it's back or has a new date. An offer that was already made stands while the book could still be finished if it came back today.
+- When a copy is checked in or added, an offer for another copy of that catalog entry that's still out, overdue or not, switches to it. All then goes as if that visitor's own copy had been checked in. The copy that they were waiting for keeps its reader and its date, and can be suggested to others.
+- Of several who are waiting, the copy goes to one who has taken their offer, then to the earlier departure, and then to whoever asked first. But a copy that comes back while it's on offer stays with that visitor, even if they haven't answered.
+- Nothing else switches an offer, so a copy that's freed on the shelf, as by a decline, doesn't. An offer that has ended isn't revived. One that midnight has spoiled counts as ended even if a check-in is the day's first change, so its copy goes to whoever else is waiting.
+- The desk says who to put a copy aside for as it's checked in or added, even if the screen was out of date. An added copy that nobody is waiting for gets no message.
 - An offer lapses, and the request goes back in the queue, as soon as the book no longer suits: a day passes, its return slips, its details or the request change, or the copy is removed. A lapsed or withdrawn offer isn't a decline, and nor is canceling a request.
 - A decline that arrives after the next offer, or after the request has closed, is refused and doesn't count. The visitor is told.
 - Withdrawing an offer or closing a request is refused if the offer has changed since the librarian saw it, as when it has just been taken. They can then press again.
@@ -57,7 +65,7 @@ Moving a card to an account:
 - Editing a book corrects it, and its declines stay with it. They also still cover the title, author and language that it had when it was declined, in case that book is added later. A decline that an earlier release saved covers only its own entry, and isn't backfilled.
 - Disabling an account closes its request, and frees any copy that was on offer to it.
 - Cards are numbered from 1, and no number is used twice. A name has up to 100 characters, may repeat and can be corrected. The desk shows it as "Maria (card 7)".
-- A search finds the card that has exactly that number, and then each whose name has that text, ignoring capitals and accents, with the latest departure first. A blank search finds none. "New request" makes the same search as the name is typed, and doesn't stop a second card.
+- A search finds the card that has exactly that number, and then each whose name has that text, ignoring capitals and accents, with the latest departure first and no cap. A blank search finds none. "New request" makes the same search as the name is typed, and doesn't stop a second card.
 - For a card, one press takes an offer and hands the copy over. If the copy is out, that's refused, and the offer isn't taken.
 - A card's request can't be canceled, only closed by the desk. If they had taken a book, that's listed under "To tell".
 - "To tell" has a line for each book that was lost, even if the card has since had another offer, or its request has ended.
