@@ -15,6 +15,7 @@ Anyone can join as a visitor. Under People, a head librarian appoints librarians
   - A script that leaves out the Idempotency-Key header, which the page always sends. Its saves aren't counted or refused. They hold no memory, and the store rewrites its log as that grows, but they keep the server busy.
   - Reading, calls that are refused, joining, signing in, and changing or resetting a password. To limit how often anyone may call, use a proxy.
 - Without a code, the library can't know that two cards, or a card and an account, are one person. Each has its own request, book and declines, so a book that was declined on one may be suggested to the other.
+- An account may be named like a card, such as "Maria (card 7)". The desk then shows the two alike, in the queue and when it says who to put a copy aside for. The account gets none of a card's buttons, and a search for cards doesn't find it.
 - Entries can't be merged, so another spelling is another book. Someone who declines "Pride & Prejudice" may be offered "Pride and Prejudice".
 - Punctuation between digits doesn't tell titles apart. "Naruto 12" is refused as a twin of "Naruto 1-2", and needs other words.
 - A mail is given up if the relay refuses it, or is out of reach for three days. One can be sent twice if the server dies just as the relay takes it.
