@@ -97,13 +97,17 @@ fn lost_offer(before: State, after: State, tx: saved_state.Tx, visitor_id: Str) 
   spec earlier = before.offers.row(visitor_id)
   spec is_gone = earlier is some(taken)
     and taken.status is :taken
-    and after.offers.row(visitor_id) != taken
+    and not (after.offers.row(visitor_id) is some(kept)
+      and kept == Offer { ..taken, copy_id: kept.copy_id })
     and after.copies.row(taken.copy_id)?.loan?.borrower_id != visitor_id
     and not has_moved(before, after, visitor_id)  // Its offer goes with a desk card.
   spec is_disabled_now = tx.members.get(visitor_id)?.disabled == true
 
   // Nobody is told that a book is lost if they never took it, still have it kept or are holding it.
   claim if result is not none { result == earlier and is_gone and not is_disabled_now }
+
+  // Nor is anyone whose offer has only switched to another copy.
+  claim if is_switch(before, after, visitor_id, calendar.today(tx.now)) { result is none }
 
   // Nobody waits for a book that isn't coming, unless they ended it in time and by themselves.
   claim if is_gone and not is_disabled_now and result is none {
@@ -114,7 +118,9 @@ fn lost_offer(before: State, after: State, tx: saved_state.Tx, visitor_id: Str) 
   }
 
   offer = try before.offers.get(visitor_id)
-  if offer.status is not :taken or after.offers.get(visitor_id) == offer { return none }
+  is_kept = after.offers.get(visitor_id) is some(later)
+    and later == Offer { ..offer, copy_id: later.copy_id }
+  if offer.status is not :taken or is_kept { return none }
 
   is_handed_over = borrower_of(after.copies.get(offer.copy_id)) == visitor_id
   is_disabled = tx.members.get(visitor_id)?.disabled == true

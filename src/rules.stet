@@ -152,30 +152,45 @@ pub State is saved_state.Stored {
       tx.keeps_rule("a card lists only the books that were declined or lent", history_is_true)
     proved require kept_history
 
+    today = calendar.today(tx.now)
     right_people = offers.all_changes(before.offers, (visitor_id, old_offer, new_offer) => {
       if has_moved(before, after, visitor_id) or (is_move and visitor_id == tx.user_id) {
         return true
       }
 
       may_change_offer(old_offer, new_offer, is_librarian, after.is_word_of(visitor_id, tx))
+        or (is_librarian and is_switch(before, after, visitor_id, today))
     })
 
     kept_people =
       tx.keeps_rule("only a librarian offers a book, and only its visitor takes it", right_people)
     proved require kept_people
 
-    today = calendar.today(tx.now)
     good_offers_stay = offers.all_changes(before.offers, (visitor_id, old_offer, new_offer) => {
       offer = old_offer else return true
       reader = private_rows.read_as(visitor_id)
       is_good = offer.is_open()
         and before.suits_reader(offer, reader, today)
         and after.suits_reader(offer, reader, today)
-      not is_good or new_offer?.status is some(:taken | :withdrawn)
+      not is_good
+        or new_offer?.status is some(:taken | :withdrawn)
+        or is_switch(before, after, visitor_id, today)
     })
 
     kept_good_offers = tx.keeps_rule("an offer stands for as long as it suits", good_offers_stay)
     proved require kept_good_offers
+
+    switches_are_right = offers.all_changes(before.offers, (visitor_id, old_offer, new_offer) => {
+      offer = old_offer else return true
+      copy_id = new_offer?.copy_id else return true
+      was_standing =
+        offer.is_open() and before.suits_reader(offer, private_rows.read_as(visitor_id), today)
+      copy_id == offer.copy_id or not was_standing or is_switch(before, after, visitor_id, today)
+    })
+
+    kept_switches =
+      tx.keeps_rule("an offer only switches to a copy that has come in", switches_are_right)
+    proved require kept_switches
 
     offers_suit =
       offers.all().keys().all(id => after.offer_may_stay(private_rows.read_as(id), today))
@@ -185,7 +200,10 @@ pub State is saved_state.Stored {
     one_visitor_each = offers.all_changes(before.offers, (visitor_id, old_offer, new_offer) => {
       copy_id = held_copy(new_offer) else return true
       if is_move and visitor_id == tx.user_id { return true }
-      held_copy(old_offer) == copy_id or not before.is_on_offer(copy_id)
+      held_copy(old_offer) == copy_id
+        or not before.is_on_offer(copy_id)
+        or (is_switch(before, after, visitor_id, today)
+          and is_freed_by_lapse(before, after, copy_id))
     })
 
     kept_one_visitor =

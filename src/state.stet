@@ -4,6 +4,7 @@ part invariants
 part losses
 part move_rule
 part rules
+part switch_rule
 
 import text_search
 import time { Date }

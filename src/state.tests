@@ -326,6 +326,98 @@ test "capitals don't make a title different" (title: Text) {
   expect plain(unicode.upper(title)) == plain(title) and plain(unicode.lower(title)) == plain(title)
 }
 
+// ## Switching an offer
+
+// Both copies are out, and Ann's offer is for the first.
+fn before_switch(status: OfferStatus) -> State {
+  sample_with(db => {
+    db.lend("first", walk_in)
+    db.lend("second", walk_in)
+    db.offers.put("ann", offer_of("first", status))
+  })
+}
+
+fn State.check_in(edit self, copy_id: Str) {
+  _ = @copies.update(copy_id, it => { it.loan = none })
+}
+
+fn State.switch_ann(edit self, status: OfferStatus) {
+  @check_in("second")
+  @offers.put("ann", offer_of("second", status))
+}
+
+test "a librarian switches an offer to a copy that comes in, and its answer stays" {
+  (status, new_status) = (each(OfferStatus.offered, :taken), each(OfferStatus.all))
+  user_id = each("ann", "lia")
+  expect (broken_by(user_id, before_switch(status), db => db.switch_ann(new_status)) is none)
+    == (user_id == "lia" and new_status == status)
+  expect broken_by("lia", before_switch(status), db => {
+    db.copies.insert("third", BookCopy { book_id: "solaris", number: 3 })
+    db.offers.put("ann", offer_of("third", status))
+  }) is none
+}
+
+type BadSwitch =
+  | to_a_copy_thats_out
+  | to_a_copy_that_was_in
+  | to_another_book
+  | from_the_shelf
+  | from_a_copy_thats_back
+  | from_a_removed_copy
+  | to_a_new_offer
+  | with_a_new_request
+
+test "an offer only switches from a copy that's out to one of its book that has come in" {
+  (status, slip) = (each(OfferStatus.offered, :taken), each(BadSwitch.all))
+  var before = before_switch(status)
+  before.books.put("eden", Book { details: eden })
+  if slip is :to_a_copy_that_was_in { before.check_in("second") }
+  if slip is :from_the_shelf { before.check_in("first") }
+
+  // A librarian speaks for her, so only the rule for switches keeps her request as it was.
+  before.desk_cards.put("ann", maria)
+  expect broken_by("lia", before, db => {
+    db.switch_ann(status)
+    switched = offer_of("second", status)
+    match slip {
+      :to_a_copy_that_was_in | :from_the_shelf => {}
+      :to_a_copy_thats_out => db.lend("second", walk_in)
+      :to_another_book => {
+        db.copies.insert("third", BookCopy { book_id: "eden", number: 1 })
+        db.offers.put("ann", Offer { ..switched, book_id: "eden", copy_id: "third" })
+      }
+      :from_a_copy_thats_back => db.check_in("first")
+      :from_a_removed_copy => db.copies.remove("first")
+      :to_a_new_offer => db.offers.put("ann", Offer { ..switched, id: "another" })
+      :with_a_new_request => db.put_card("ann", Card { ..anns_card, asked_at: Moment.epoch() + 1h })
+    }
+  }) is not none
+}
+
+test "a switch doesn't revive an offer that has ended, or that no longer suits" {
+  var before = before_switch(each(OfferStatus.taken, :withdrawn, :lapsed))
+  if before.offers.get("ann")?.status == :taken {
+    before.lend("first", Loan { ..walk_in, due: march(2) })
+  }
+
+  expect broken_by("lia", before, db => db.switch_ann(:taken))
+    == "only a librarian offers a book, and only its visitor takes it"
+}
+
+test "a switch only takes a copy from someone whose offer has lapsed" {
+  (is_spoiled, status) = (each(true, false), each(OfferStatus.lapsed, :withdrawn))
+  var before = before_switch(:taken)
+  before.offers.put("bo", offer_of("second"))
+  if is_spoiled {
+    before.put_card("bo", Card { ..anns_card, wishes: Wishes { ..anns_card.wishes, pace: 49 } })
+  }
+
+  expect (broken_by("lia", before, db => {
+    db.offers.put("bo", offer_of("second", status))
+    db.switch_ann(:taken)
+  }) is none) == (is_spoiled and status is :lapsed)
+}
+
 // ## Desk cards
 
 const maria = DeskCard { number: 1, name: "Maria" }

@@ -1,0 +1,30 @@
+// What a change has to do if it gives a standing offer another copy. This uses none of the code
+// that chooses whose offer switches.
+part of state
+
+fn is_switch(before: State, after: State, visitor_id: Str, today: Date) -> Bool {
+  offer = before.offers.get(visitor_id) else return false
+  switched = after.offers.get(visitor_id) else return false
+  arrived = after.copies.get(switched.copy_id) else return false
+  reader = private_rows.read_as(visitor_id)
+
+  was_standing = offer.is_open() and before.suits_reader(offer, reader, today)
+  is_still_out = before.is_out(offer.copy_id) and after.is_out(offer.copy_id)
+  has_come_in = arrived.book_id == offer.book_id
+    and arrived.loan is none
+    and (before.is_out(switched.copy_id) or not before.copies.has(switched.copy_id))
+
+  // So it neither takes the book nor declines it.
+  is_all_else_kept = switched == Offer { ..offer, copy_id: switched.copy_id }
+    and opened(after.cards.get(visitor_id), reader) == opened(before.cards.get(visitor_id), reader)
+
+  was_standing and is_still_out and has_come_in and is_all_else_kept
+}
+
+fn State.is_out(self, copy_id: Str) -> Bool { @copies.get(copy_id)?.loan is not none }
+
+// Midnight may have spoiled the offer that held this copy, which then lapses in the same change.
+fn is_freed_by_lapse(before: State, after: State, copy_id: Str) -> Bool {
+  (visitor_id, _) = before.offers.find(it => it.held_copy, copy_id) else return false
+  after.offers.get(visitor_id)?.status == :lapsed
+}
