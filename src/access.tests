@@ -161,7 +161,7 @@ fn use_the_library(desk: TestClient, visitor: TestClient, name: Str) {
   offer(desk, name, read_id)
   say_yes(visitor)
   desk.send(Server.offers.hand_over(id_of(desk, name), offer_to(visitor).id))
-  desk.send(Server.loans.take_back(Seen.of(first_copy(desk, read_id))))
+  _ = desk.send(Server.loans.take_back(Seen.of(first_copy(desk, read_id))))
 
   wishes = Wishes { ..a_week, kinds: [:crime, :humor], note: "Umbrella of {name}" }
   visitor.send(Server.requests.ask(a_week))
@@ -181,7 +181,7 @@ fn served_card(desk: TestClient, name: Str) -> Text {
   close_request(desk, id)
   desk.send(Server.on_behalf.ask(id, wishes))
   desk.send(Server.on_behalf.lend(id, offer_to_card(desk, id, book_id)))
-  desk.send(Server.loans.take_back(Seen.of(first_copy(desk, book_id))))
+  _ = desk.send(Server.loans.take_back(Seen.of(first_copy(desk, book_id))))
   id
 }
 

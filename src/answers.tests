@@ -157,13 +157,13 @@ test "a book is handed over once it's taken and back, and is due when it should 
     expect desk.send(handing) fails e and e.message.contains("still out")
 
     wait(48h)  // It comes back a day late, which leaves enough time.
-    desk.send(Server.loans.take_back(Seen.of(first_copy(desk, book_id))))
+    _ = desk.send(Server.loans.take_back(Seen.of(first_copy(desk, book_id))))
     expect ann.send(handing) fails e and e.kind is :forbidden
     desk.send(handing)
     expect stage(ann) is :reading(in_hand) and in_hand.due == march(6)
     expect ann.send(Server.requests.ask(a_week)) fails e and e.message.contains("Bring “Emma” back")
 
-    desk.send(Server.loans.take_back(Seen.of(first_copy(desk, book_id))))
+    _ = desk.send(Server.loans.take_back(Seen.of(first_copy(desk, book_id))))
     ann.send(Server.requests.ask(Wishes { ..a_week, leaves: march(20) }))
     expect titles_for(ann).is_empty()
   })
@@ -223,7 +223,7 @@ test "a visitor declines one book, takes the next, waits for it and reads it" wi
 
     tab.click("I'll take it")
     expect tab.has_text(css("hgroup"), "It's due back Wed, Mar 3.")
-    desk.send(Server.loans.take_back(Seen.of(first_copy(desk, emma))))
+    _ = desk.send(Server.loans.take_back(Seen.of(first_copy(desk, emma))))
     expect becomes_true(10s, () => tab.is_visible("Come to the desk and give your name."))
     desk.send(Server.offers.hand_over(id_of(desk, "ann"), offer_to(ann).id))
     expect becomes_true(10s, () => tab.is_visible("Happy reading"))

@@ -70,7 +70,7 @@ pub fn Beach.maria_borrows(self) {
 }
 
 pub fn Beach.check_in(self, title: Str) {
-  @desk.send(Server.loans.take_back(Seen.of(first_copy(@desk, @book_id(title)))))
+  _ = @desk.send(Server.loans.take_back(Seen.of(first_copy(@desk, @book_id(title)))))
 }
 
 pub fn Beach.code(self) -> Text { @desk.send(Server.codes.issue(@maria)) }

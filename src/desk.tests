@@ -221,7 +221,7 @@ test "the desk only ends an offer that's as the librarian saw it" with test_tabs
     match news {
       :nothing => {}
       :taken => say_yes(ann)
-      :back => desk.send(Server.loans.take_back(Seen.of(first_copy(desk, emma))))
+      :back => _ = desk.send(Server.loans.take_back(Seen.of(first_copy(desk, emma))))
       :replaced => {
         say_no(ann)
         offer(desk, "ann", walden)

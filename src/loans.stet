@@ -3,9 +3,9 @@ import calls { Edit, Seen }
 import time { Date }
 import server/backend { Now, Staff, Tx }
 import ../share/books { Details }
+import ./arrivals { Arrival }
 import ./calendar
 import ./catalog { ShownCopy }
-import ./offer_mail
 import ./state { BookCopy, Loan, State }
 
 pub data OutCopy { book: Details, shown: ShownCopy }
@@ -55,9 +55,14 @@ export mutation move_due(_: Staff, edit db: State, now: Now, seen: Seen<ShownCop
   db.copies.put(seen.value.id, BookCopy { ..saved, loan: Loan { ..loan, due } })
 }
 
-export mutation take_back(_: Staff, edit db: State, edit tx: Tx, seen: Seen<ShownCopy>) {
+export mutation take_back(
+  staff: Staff,
+  edit db: State,
+  edit tx: Tx,
+  seen: Seen<ShownCopy>,
+) -> Arrival {
   saved = catalog.copy_as_seen(db, seen)
   if saved.loan is none { fail calls.invalid("That copy is on the shelf.") }
   db.copies.put(seen.value.id, BookCopy { ..saved, loan: none })
-  offer_mail.announce_return(db, edit tx, seen.value.id)
+  arrivals.receive(edit db, staff, edit tx, seen.value.id)
 }

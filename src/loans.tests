@@ -32,7 +32,7 @@ test "a late check-in doesn't end the next person's loan" {
     id = desk.send(Server.catalog.add(hobbit))
     lend_until(desk, id, march(5))
     checking_in = Server.loans.take_back(Seen.of(first_copy(desk, id)))
-    desk.send(checking_in)
+    _ = desk.send(checking_in)
     on_shelf = Seen.of(first_copy(desk, id))
     expect desk.send(Server.loans.take_back(on_shelf)) fails e
       and e.message.contains("on the shelf")

@@ -150,6 +150,31 @@ fn Model.hand_over(edit self, who: Who, volume: Volume) {
   reader.borrowed.push(volume.title)
 }
 
+fn Reader.goes_before(self, other: Reader) -> Bool {
+  if @has_taken != other.has_taken { return @has_taken }
+  if @leaves != other.leaves { @leaves < other.leaves } else { @turn < other.turn }
+}
+
+fn Model.come_in(edit self, volume: Volume) {
+  if not @is_held(volume) {
+    waiting = @readers.filter(it => {
+      it.offer is some(other) and other.title == volume.title and @due[Int(other)] is not none
+    })
+
+    for edit reader in @readers {
+      if waiting.has(reader) and not waiting.any(it => it.goes_before(reader)) {
+        reader.offer = volume
+      }
+    }
+  }
+
+  for edit reader in @readers {
+    if reader.offer == volume and reader.has_taken {
+      reader.mail.push(("Your book is back", volume.title))
+    }
+  }
+}
+
 fn Model.screen(self, reader: Reader) -> Text {
   if reader.in_hand is some(volume) {
     return "reading {volume.title} until {@due[Int(volume)] else 0}"
@@ -297,10 +322,9 @@ fn Library.take_step(edit self, edit model: Model, step: Step) {
       if not is_accepted(reply, model.due[Int(volume)].take() is not none) { return }
       for edit reader in model.readers {
         if reader.in_hand == volume { reader.in_hand = none }
-        if reader.offer == volume and reader.has_taken {
-          reader.mail.push(("Your book is back", volume.title))
-        }
       }
+
+      model.come_in(volume)
     }
     :next_day => {
       wait(24h)
@@ -358,6 +382,15 @@ fn Library.expect_to_match(self, model: Model) {
     }
   }
 
+  for volume in Volume.all {
+    shown = @shown(volume).value
+    holder_id = model.readers.find_where(it => it.offer == volume).map(i => @ids[i])
+    expect shown.loan?.due == model.due[Int(volume)].map(day => march(day))
+    expect queue.pending.first_where(
+      it => it.offer.book.title == volume.title and it.copy_number == shown.number
+    )?.asker.id == holder_id
+  }
+
   places = queue.waiting.map(it => {
     reader = model.readers[@ids.find(it.asker.id) else panic("a card that has moved is gone")]
     (model.choices(reader).size, reader.leaves, reader.turn)
@@ -409,4 +442,16 @@ test "the model covers desk cards, and their moves" (steps: Steps) with scenario
   )
 
   play_out(opening + steps)
+}
+
+test "the model covers offers that switch" (steps: Steps) with scenarios {
+  set_time_limit(2m)
+  opening: List<Step> = each(
+    [:offer(:ann, :emma), :take_offer(:ann), :take_back(:other_emma)],
+    [:offer(:maria, :other_emma), :next_day, :next_day, :take_back(:emma)],
+    [:offer(:ann, :emma), :offer(:bo, :other_emma), :take_offer(:bo)],
+  )
+
+  both_are_out: List<Step> = [:lend(:emma, 2), :lend(:other_emma, 1)]
+  play_out(both_are_out + opening + steps)
 }

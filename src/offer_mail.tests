@@ -36,7 +36,7 @@ test "a visitor is mailed their offer, and its return if they've taken it" with 
 
     (has_taken, before_return) = (each(true, false), checkpoint())
     if has_taken { say_yes(ann) }
-    desk.send(Server.loans.take_back(Seen.of(first_copy(desk, emma))))
+    _ = desk.send(Server.loans.take_back(Seen.of(first_copy(desk, emma))))
     expect mail_to("ann", before_return).map(it => it.contains("waiting for you at the desk"))
       == if has_taken { [true] } else { [] }
     expect mail_to("bo", before_offer).is_empty()
@@ -136,7 +136,7 @@ test "a visitor is mailed once when their book's return slips too far" with scen
 }
 
 fn Scene.check_in(self) {
-  @desk.send(Server.loans.take_back(Seen.of(first_copy(@desk, @emma))))
+  _ = @desk.send(Server.loans.take_back(Seen.of(first_copy(@desk, @emma))))
 }
 
 fn Scene.correct(self, title: Title, pages: Pages) {

@@ -151,7 +151,7 @@ test "an offer that no longer suits frees its copy for someone else" {
       :slower_pace =>
         _ = ann.send(Server.requests.change(Edit.of(a_week, Wishes { ..a_week, pace: 49 })))
       :two_days => {
-        desk.send(Server.loans.take_back(Seen.of(first_copy(desk, book_id))))
+        _ = desk.send(Server.loans.take_back(Seen.of(first_copy(desk, book_id))))
         wait(48h)
       }
     }

@@ -1,5 +1,5 @@
 // What a change has to do if it gives a standing offer another copy. This uses none of the code
-// that chooses whose offer switches.
+// in arrivals.stet.
 part of state
 
 fn is_switch(before: State, after: State, visitor_id: Str, today: Date) -> Bool {

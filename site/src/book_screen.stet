@@ -9,7 +9,7 @@ import ../../src/catalog { ShownCopy }
 import ./book_form { EditBookDialog }
 import ./book_views { Showcase }
 import ./layout { Shell }
-import ./loan_controls { CopyBadges, LoanButtons }
+import ./loan_controls { CopyBadges, LoanButtons, row_key }
 
 view BookScreen(id: Text) at "/catalog/{id}" in Shell {
   live entry = await Server.catalog.one(id)
@@ -25,7 +25,7 @@ view BookScreen(id: Text) at "/catalog/{id}" in Shell {
     </button>
   </Showcase>
   <ul class="rows card copies">
-    for shown in @entry.copies {
+    for shown in @entry.copies key row_key(shown) {
       <CopyRow shown={shown} today={@today} is_last={@entry.copies.size == 1}/>
     }
   </ul>

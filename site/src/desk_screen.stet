@@ -6,7 +6,7 @@ import ../../src/loans { OutCopy }
 import ../../src/to_tell { Untold }
 import ./book_views { BookLine }
 import ./desk_layout { DeskLayout }
-import ./loan_controls { CopyBadges, LoanButtons }
+import ./loan_controls { CopyBadges, LoanButtons, row_key }
 
 view DeskScreen() at "/desk" in DeskLayout {
   live queue = await Server.desk.queue()
@@ -42,7 +42,7 @@ view DeskScreen() at "/desk" in DeskLayout {
     <p class="empty">"Nothing is out. To lend a book without a request, open it in the catalog."</p>
   } else {
     <ul class="rows card out">
-      for it in @out key it.shown.id { <OutRow out={it} today={@today}/> }
+      for it in @out key row_key(it.shown) { <OutRow out={it} today={@today}/> }
     </ul>
   }
 }

@@ -8,6 +8,14 @@ import ../../src/loans
 import ./layout { Field }
 import ./timeline { Availability }
 
+var freed_ids = List<Text>()
+
+// A check-in can take an offer off another copy. That copy's row then starts over, or the page
+// would stop its next press as if someone else had changed it.
+pub fn row_key(shown: ShownCopy) -> (Text, Int) {
+  (shown.id, @freed_ids.count(it => it == shown.id))
+}
+
 pub view CopyBadges(shown: ShownCopy, today: Date) {
   <Availability due={shown.loan?.due} today={today}/>
   if shown.offered_to is some(visitor) {
@@ -33,8 +41,9 @@ pub view LoanButtons(shown: ShownCopy, name: Str) {
   action check_in() {
     skip if running
 
-    reminder = shown.offered_to.map(visitor => "Put it aside for {visitor}.")
-    await Server.loans.take_back(@decision.seen)
+    arrival = await Server.loans.take_back(@decision.seen)
+    if arrival.freed_copy_id is some(id) { @freed_ids.push(id) }
+    reminder = arrival.kept_for.map(visitor => "Put it aside for {visitor}.")
     toasts.show("Checked in. {reminder else "It can go back on the shelf."}", kind: :success)
   }
 

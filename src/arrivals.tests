@@ -1,0 +1,284 @@
+import calls { Seen }
+import tasks
+import test_tabs { css }
+import server/scenarios {
+  Checkpoint, TestClient, becomes_true, checkpoint, kill, move_clock, start, wait,
+}
+import ../share/books { Details }
+import ../share/reading { Wishes }
+import ./account { signed_in }
+import ./answers { offer_to, say_no, say_yes }
+import ./beach { new_card, pending_offer }
+import ./calendar { march }
+import ./catalog { ShownCopy, first_copy, hobbit }
+import ./loans { lend_until }
+import ./main { play }
+import ./offer_mail { inbox }
+import ./offers { shelve }
+import ./on_behalf
+import ./people { id_of }
+import ./requests { a_week, asking, queued, stage }
+import ./to_tell
+
+with scenarios
+
+const is_back = "Your book is back"
+const not_kept = "Your book is no longer kept"
+
+type Scene { desk: TestClient, emma: Text, since: Checkpoint }
+
+// Emma's two copies are with walk-in readers, until March 3 and March 4.
+fn emma_is_out() -> Scene {
+  desk = signed_in("admin")
+  scene = Scene { desk, emma: shelve(desk, "Emma", 200), since: checkpoint() }
+  desk.send(Server.catalog.add_copy(scene.emma))
+  for number in [1, 2] {
+    desk.send(Server.loans.lend(scene.seen(number), march(2 + number)))
+  }
+
+  scene
+}
+
+// Returns a new visitor, who has been offered this copy and has had the mail about that.
+fn Scene.offered(self, name: Str, number: Int, wishes: Wishes = a_week) -> TestClient {
+  visitor = asking(name, wishes)
+  @desk.send(Server.offers.make(id_of(@desk, name), @seen(number).value.id))
+  wait(30s)
+  visitor
+}
+
+fn Scene.copies(self) -> List<ShownCopy> { @desk.send(Server.catalog.one(@emma)).copies }
+fn Scene.seen(self, number: Int) -> Seen<ShownCopy> { Seen.of(@copies()[number - 1]) }
+
+fn Scene.check_in(self, number: Int) -> Text? {
+  @desk.send(Server.loans.take_back(@seen(number))).kept_for
+}
+
+// Says whom each copy is on offer to.
+fn Scene.holders(self) -> List<Text> { @copies().map(it => it.offered_to else "nobody") }
+
+fn Scene.hand_over(self, visitor_id: Str) {
+  @desk.send(Server.offers.hand_over(visitor_id, pending_offer(@desk, visitor_id).id))
+}
+
+// The subjects of their mail about what became of an offer.
+fn Scene.news_for(self, name: Str) -> List<Text> {
+  wait(30s)
+  inbox(name, @since).map(it => it.subject).filter(it => it.starts_with("Your book"))
+}
+
+fn choices_of(visitor: TestClient) -> List<(Text, Date?)> {
+  queued(visitor).possibilities.map(it => (it.book.title, it.due))
+}
+
+test "a visitor who has taken a book gets the copy that comes back first" with test_tabs {
+  play(() => {
+    scene = emma_is_out()
+    ann = scene.offered("ann", 1)
+    say_yes(ann)
+    (bo, taken, first_loan) = (asking("bo"), offer_to(ann), copy scene.copies()[0].loan)
+    expect choices_of(bo) == [("Emma", march(4))]
+
+    tab = scene.desk.open_tab("/desk")
+    tab.click("Check in Emma, copy 2")
+    expect tab.is_visible("Checked in. Put it aside for ann.")
+    expect tab.texts(css(".stats div")).has("To collect 1")
+    expect scene.news_for("ann") == [is_back] and scene.news_for("bo").is_empty()
+    expect offer_to(ann).id == taken.id
+    expect ann.open_tab("/").is_visible("Come to the desk and give your name.")
+    expect choices_of(bo) == [("Emma", march(3))]
+
+    tab.visit("/desk/{id_of(scene.desk, "ann")}")
+    expect tab.is_visible("Keep copy 2 for ann")
+    tab.click("Hand it over")
+    [first, second] = scene.copies() else panic("it has two copies")
+    expect second.loan?.borrower == "ann" and second.loan?.due == march(5)
+    expect first.loan == first_loan and first.loan?.due == march(3)
+  })
+}
+
+test "an unanswered offer switches, and is still unanswered" {
+  play(() => {
+    scene = emma_is_out()
+    (ann, ann_id) = (scene.offered("ann", 1), id_of(scene.desk, "ann"))
+    since = checkpoint()
+    expect scene.check_in(2) == "ann" and scene.holders() == ["nobody", "ann"]
+    expect scene.hand_over(ann_id) fails e
+      and e.message == "They haven't said that they'll take it yet."
+
+    if each(true, false) {
+      say_yes(ann)
+      scene.hand_over(ann_id)
+      expect scene.copies()[1].loan?.borrower == "ann"
+    } else {
+      say_no(ann)
+      expect choices_of(ann).is_empty()
+      scene.desk.send(Server.loans.lend(scene.seen(2), march(5)))
+    }
+
+    wait(30s)
+    expect inbox("ann", since).is_empty()
+  })
+}
+
+test "a switch outlasts a restart, and whatever becomes of the first copy" with test_tabs {
+  play(() => {
+    scene = emma_is_out()
+    ann = scene.offered("ann", 1)
+    say_yes(ann)
+    expect scene.check_in(2) == "ann" and scene.news_for("ann") == [is_back]
+
+    kill()
+    start([])
+    scene.desk.send(Server.loans.move_due(scene.seen(1), march(10)))
+    expect scene.holders() == ["nobody", "ann"] and offer_to(ann).is_taken
+
+    tab = scene.desk.open_tab("/desk")
+    tab.click("Check in Emma, copy 1")
+    expect tab.is_visible("Checked in. It can go back on the shelf.")
+    expect scene.holders() == ["nobody", "ann"] and scene.news_for("ann") == [is_back]
+  })
+}
+
+// If the clock jumps, the next call arrives before the change that's made at midnight.
+fn pass_days(days: Int) {
+  if each(true, false) { wait(24h * days) } else { move_clock(24h * days) }
+}
+
+test "an offer switches from an overdue copy, on its last day" {
+  play(() => {
+    scene = emma_is_out()
+    say_yes(scene.offered("ann", 1))
+    pass_days(3)
+    expect scene.check_in(2) == "ann" and scene.news_for("ann") == [is_back]
+    scene.hand_over(id_of(scene.desk, "ann"))
+    expect scene.copies()[1].loan?.due == march(8)
+  })
+}
+
+test "an offer that has lapsed isn't revived" {
+  play(() => {
+    scene = emma_is_out()
+    ann = scene.offered("ann", 1)
+    say_yes(ann)
+    pass_days(4)
+    expect scene.check_in(2) is none
+    expect scene.news_for("ann") == [not_kept] and choices_of(ann).is_empty()
+  })
+}
+
+test "a copy whose own offer has run out of time goes to whoever else is waiting" {
+  play(() => {
+    scene = emma_is_out()
+    say_yes(scene.offered("ann", 1, Wishes { ..a_week, leaves: march(9) }))
+    say_yes(scene.offered("bo", 2))
+    pass_days(4)
+    expect scene.check_in(2) == "ann" and scene.holders() == ["nobody", "ann"]
+    expect scene.news_for("ann") == [is_back] and scene.news_for("bo") == [not_kept]
+  })
+}
+
+test "a copy stays with its own visitor, and switches nobody when they decline it" {
+  play(() => {
+    scene = emma_is_out()
+    say_yes(scene.offered("ann", 1))
+    bo = scene.offered("bo", 2, Wishes { ..a_week, leaves: march(20) })
+    expect scene.check_in(2) == "bo" and scene.holders() == ["ann", "bo"]
+    say_no(bo)
+    expect scene.holders() == ["ann", "nobody"] and scene.news_for("ann").is_empty()
+  })
+}
+
+test "a desk card's offer switches, with no mail and nothing to tell" with test_tabs {
+  play(() => {
+    scene = emma_is_out()
+    maria = new_card(scene.desk, "Maria")
+    scene.desk.send(Server.offers.make(maria, scene.seen(1).value.id))
+    scene.desk.send(Server.on_behalf.accept(maria, Seen.of(pending_offer(scene.desk, maria))))
+
+    tab = scene.desk.open_tab("/catalog/{scene.emma}")
+    tab.click("Check in copy 2")
+    expect tab.is_visible("Checked in. Put it aside for Maria (card 1).")
+    wait(30s)
+    expect scene.since.outgoing_calls("MAIL").is_empty()
+    expect scene.desk.send(Server.to_tell.list()).is_empty()
+
+    scene.hand_over(maria)
+    expect scene.copies()[1].loan is some(loan)
+      and loan.borrower == "Maria (card 1)"
+      and loan.due == march(5)
+  })
+}
+
+test "a translation doesn't switch an offer, and a withdrawn offer doesn't switch" {
+  play(() => {
+    scene = emma_is_out()
+    languages = each(a_week.languages, [:english, :german])
+    ann = scene.offered("ann", 1, Wishes { ..a_week, languages })
+    say_yes(ann)
+    in_german = Details { ..hobbit, title: "Emma", language: :german, pages: 200 }
+    german = Scene { ..scene, emma: scene.desk.send(Server.catalog.add(in_german)) }
+    lend_until(scene.desk, german.emma, march(2))
+    expect german.check_in(1) is none
+    expect scene.holders() == ["ann", "nobody"] and scene.news_for("ann").is_empty()
+
+    scene.desk.send(Server.offers.withdraw(id_of(scene.desk, "ann"), Seen.of(offer_to(ann))))
+    expect scene.check_in(2) is none
+    expect choices_of(ann) == List.filled(languages.size, ("Emma", none))
+  })
+}
+
+test "the desk says whom a copy is for, even if they weren't waiting when it was pressed"
+    with test_tabs {
+  play(() => {
+    (scene, _) = (emma_is_out(), asking("ann"))
+    tab = scene.desk.open_tab("/desk")
+    tab.set_network(:late_request(1s))
+    tab.click("Check in Emma, copy 2")
+    scene.desk.send(Server.offers.make(id_of(scene.desk, "ann"), scene.seen(1).value.id))
+    expect becomes_true(10s, () => tab.is_visible("Checked in. Put it aside for ann."))
+  })
+}
+
+test "a check-in whose reply is lost still says whom the copy is for, and mails once"
+    with test_tabs {
+  play(() => {
+    scene = emma_is_out()
+    say_yes(scene.offered("ann", 1))
+    tab = scene.desk.open_tab("/desk")
+    tab.set_network(:lost_reply(1))
+    tab.click("Check in Emma, copy 2")
+    expect becomes_true(10s, () => tab.is_visible("Checked in. Put it aside for ann."))
+    expect scene.news_for("ann") == [is_back]
+  })
+}
+
+test "a librarian's own switch doesn't stop their next press, though someone else's does"
+    with test_tabs {
+  play(() => {
+    scene = emma_is_out()
+    say_yes(scene.offered("ann", 1))
+    (screen, name) = each(("/desk", "Emma, copy"), ("/catalog/{scene.emma}", "copy"))
+    (tab, is_own) = (scene.desk.open_tab(screen), each(true, false))
+    if is_own { tab.click("Check in {name} 2") } else { _ = scene.check_in(2) }
+    wait(1s)
+    tab.click("Check in {name} 1")
+    expect tab.is_visible("Checked in. It can go back on the shelf.") == is_own
+    expect (scene.copies()[0].loan is none) == is_own and scene.holders() == ["nobody", "ann"]
+  })
+}
+
+test "when both copies are checked in at once, just one is put aside" {
+  play(() => {
+    scene = emma_is_out()
+    say_yes(scene.offered("ann", 1))
+    check_ins = [1, 2].map(number => Server.loans.take_back(scene.seen(number)))
+    simulate(only: [], () => {
+      replies = tasks.map(check_ins, call => scene.desk.post_call(call))
+      expect replies.all(it => it.status() < 500)
+      expect replies.count(it => it.status() == 200 and it.contains("ann")) == 1
+      expect scene.copies().filter(it => it.offered_to == "ann") is [kept] and kept.loan is none
+      expect scene.news_for("ann") == [is_back]
+    })
+  })
+}
