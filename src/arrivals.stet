@@ -1,4 +1,5 @@
-// Who gets a copy that has just come in. Someone who is waiting for a book doesn't care which copy.
+// Who gets a copy that has just been checked in or added.
+// Someone who is waiting for a book doesn't care which copy.
 import time { Date }
 import server/backend { Staff, Tx }
 import ./access

@@ -6,7 +6,7 @@ import server/scenarios {
 }
 import ../share/books { Details }
 import ../share/reading { Wishes }
-import ./account { signed_in }
+import ./account { joined, signed_in }
 import ./answers { offer_to, say_no, say_yes }
 import ./beach { new_card, pending_offer }
 import ./calendar { march }
@@ -31,7 +31,7 @@ type Scene { desk: TestClient, emma: Text, since: Checkpoint }
 fn emma_is_out() -> Scene {
   desk = signed_in("admin")
   scene = Scene { desk, emma: shelve(desk, "Emma", 200), since: checkpoint() }
-  desk.send(Server.catalog.add_copy(scene.emma))
+  _ = desk.send(Server.catalog.add_copy(scene.emma))
   for number in [1, 2] {
     desk.send(Server.loans.lend(scene.seen(number), march(2 + number)))
   }
@@ -280,5 +280,62 @@ test "when both copies are checked in at once, just one is put aside" {
       expect scene.copies().filter(it => it.offered_to == "ann") is [kept] and kept.loan is none
       expect scene.news_for("ann") == [is_back]
     })
+  })
+}
+
+// ## A copy that's added
+
+// Ann always asks first. Bo always takes his offer, and leaves on March 8.
+table Rivals         | has_ann_taken: Bool | ann_leaves: Int | winner: Str {
+  alike              | true                | 8               | "ann"
+  ann_has_not_taken  | false               | 8               | "bo"
+  ann_leaves_later   | true                | 9               | "bo"
+  ann_leaves_earlier | true                | 7               | "ann"
+  ann_is_only_urgent | false               | 7               | "bo"
+}
+
+test "an added copy goes to one who has taken it, then by departure, then by who asked first"
+    with test_tabs {
+  play(() => {
+    (scene, rivals) = (emma_is_out(), each(Rivals.all))
+    ann = scene.offered("ann", 1, Wishes { ..a_week, leaves: march(rivals.ann_leaves) })
+    if rivals.has_ann_taken { say_yes(ann) }
+    bo = scene.offered("bo", 2)
+    say_yes(bo)
+    (loser, loser_name) = if rivals.winner == "ann" { (bo, "bo") } else { (ann, "ann") }
+    losers_offer = offer_to(loser)
+
+    tab = scene.desk.open_tab("/catalog/{scene.emma}")
+    tab.click("Add a copy")
+    expect tab.is_visible("Added. Put it aside for {rivals.winner}.")
+    expect scene.holders()
+      == if rivals.winner == "ann" { ["nobody", "bo", "ann"] } else { ["ann", "nobody", "bo"] }
+    expect scene.news_for(rivals.winner) == [is_back] and scene.news_for(loser_name).is_empty()
+    expect offer_to(loser) == losers_offer
+  })
+}
+
+test "whoever asked first gets an added copy, even if they were offered a later one, and last" {
+  play(() => {
+    scene = emma_is_out()
+    (_, _) = (joined("bo"), asking("ann"))
+    signed_in("bo").send(Server.requests.ask(a_week))
+    scene.desk.send(Server.offers.make(id_of(scene.desk, "bo"), scene.seen(1).value.id))
+    scene.desk.send(Server.offers.make(id_of(scene.desk, "ann"), scene.seen(2).value.id))
+    added = List.filled_by(3, _ => scene.desk.send(Server.catalog.add_copy(scene.emma)).kept_for)
+    expect added == [some("ann"), some("bo"), none]
+    expect scene.holders() == ["nobody", "nobody", "ann", "bo", "nobody"]
+  })
+}
+
+test "a librarian who adds a copy can go on to remove the one that it replaces" with test_tabs {
+  play(() => {
+    scene = emma_is_out()
+    say_yes(scene.offered("ann", 1))
+    tab = scene.desk.open_tab("/catalog/{scene.emma}")
+    tab.click("Add a copy")
+    tab.click("Remove copy 1")
+    tab.click("Remove")
+    expect scene.holders() == ["nobody", "ann"] and scene.news_for("ann") == [is_back]
   })
 }

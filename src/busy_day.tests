@@ -72,7 +72,7 @@ pub fn busy_morning() -> BusyDay {
   shelter = stock(desk, "Времеубежище", "Георги Господинов", :bulgarian, :fiction, 372)
   _ = stock(desk, "Бай Ганьо", "Алеко Константинов", :bulgarian, :humor, 176)
   _ = stock(desk, "Solaris", "Stanisław Lem", :polish, :fantasy, 340)
-  desk.send(Server.catalog.add_copy(nile))
+  _ = desk.send(Server.catalog.add_copy(nile))
   for (id, due) in [(copy club, 4), (copy tschick, 1), (copy nile, 2), (copy border, 5)] {
     lend_until(desk, id, march(due))
   }

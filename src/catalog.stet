@@ -3,6 +3,7 @@ import calls { Edit, Seen }
 import time { Date }
 import server/backend { Staff, Tx }
 import ../share/books { Details }
+import ./arrivals { Arrival }
 import ./desk_cards { visitor_name }
 import ./state { Book, BookCopy, State }
 
@@ -106,10 +107,12 @@ export mutation correct(_: Staff, edit db: State, id: Text, change: Edit<Details
   details
 }
 
-export mutation add_copy(_: Staff, edit db: State, edit tx: Tx, book_id: Text) {
+export mutation add_copy(staff: Staff, edit db: State, edit tx: Tx, book_id: Text) -> Arrival {
   _ = stocked_book(db, book_id)
   highest = copies_of(db, book_id).map(shown => shown.number).max() else 0
-  db.copies.insert(tx.new_id(), BookCopy { book_id, number: highest + 1 })
+  id = tx.new_id()
+  db.copies.insert(id, BookCopy { book_id, number: highest + 1 })
+  arrivals.receive(edit db, staff, edit tx, id)
 }
 
 // For a copy that's lost, ruined or given away.

@@ -101,7 +101,10 @@ test "a librarian who is refused a twin can do as they're told, and so stock the
       desk.post_call(Server.catalog.add(hobbit))
     }
 
-    if reply.body.lower_ascii().contains("add a copy") { desk.send(Server.catalog.add_copy(id)) }
+    if reply.body.lower_ascii().contains("add a copy") {
+      _ = desk.send(Server.catalog.add_copy(id))
+    }
+
     if reply.contains("Add it again") { _ = desk.send(Server.catalog.add(hobbit)) }
     expect desk.send(Server.catalog.one(id)).copies.size == if is_in_stock { 2 } else { 1 }
   })

@@ -47,7 +47,7 @@ test "the queue follows offers, declines and the passing days" {
     say_no(fast)
     expect line(desk) == ["greek 0", "hurried 1", "fast 2", "steady 2"]
 
-    desk.send(Server.catalog.add_copy(middling))
+    _ = desk.send(Server.catalog.add_copy(middling))
     expect line(desk) == ["greek 0", "hurried 1", "fast 2", "steady 2"]
     wait(48h)
     expect line(desk) == ["greek 0", "fast 1", "steady 1"]
@@ -64,7 +64,7 @@ test "a book that's someone else's only choice goes last, until there's another 
     expect suggestions[0].needed_by.is_empty() and suggestions[1].needed_by == ["bo"]
     expect options_for(desk, "bo").suggestions[0].needed_by.is_empty()
 
-    desk.send(Server.catalog.add_copy(emma))
+    _ = desk.send(Server.catalog.add_copy(emma))
     expect options_for(desk, "ann").suggestions.map(it => it.book.title) == ["Emma", "Walden"]
   })
 }
@@ -290,7 +290,7 @@ test "each screen names the right copy, librarian and borrower" with test_tabs {
     (desk, (lia, _)) = (signed_in("admin"), invited("lia", :staff))
     (ann, _) = (asking("ann", Wishes { ..a_week, leaves: march(9) }), asking("bo"))
     emma = shelve(desk, "Emma")
-    desk.send(Server.catalog.add_copy(emma))
+    _ = desk.send(Server.catalog.add_copy(emma))
     lend_until(desk, emma, march(1))
     tab = lia.open_tab("/desk/{id_of(desk, "ann")}")
     tab.click("Offer Emma")

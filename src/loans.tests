@@ -73,7 +73,7 @@ test "the catalog says where each copy is" with test_tabs {
   play(() => {
     desk = signed_in("admin")
     id = desk.send(Server.catalog.add(hobbit))
-    desk.send(Server.catalog.add_copy(id))
+    _ = desk.send(Server.catalog.add_copy(id))
     lend_until(desk, id, march(4))
     _ = desk.send(Server.catalog.add(Details { ..hobbit, title: "Emma" }))
     expect desk.open_tab("/catalog").texts(css("td .whereabouts"))

@@ -13,7 +13,7 @@ import ./offer_mail { inbox }
 import ./offers { shelve }
 import ./people { id_of }
 import ./requests { a_week, asking, stage }
-import ./catalog { ShownCopy }
+import ./catalog { Entry, ShownCopy }
 import ./loans
 import ./desk { close_request, options_of }
 import ./codes
@@ -26,11 +26,12 @@ import ./to_tell
 type Who = ann | bo | maria
 type Account = ann | bo
 
-// Emma has two copies.
-table Volume | title: Str | pages: Int {
-  emma       | "Emma"     | 100
-  other_emma | "Emma"     | 100
-  walden     | "Walden"   | 300
+// Emma has two copies, and a third can be added.
+table Volume | title: Str | number: Int | pages: Int {
+  emma       | "Emma"     | 1           | 100
+  other_emma | "Emma"     | 2           | 100
+  walden     | "Walden"   | 1           | 300
+  new_emma   | "Emma"     | 3           | 100
 }
 
 table Speed | pace: Int {
@@ -52,6 +53,7 @@ type Step =
   | collect(Who)
   | lend(Volume, Days)
   | take_back(Volume)
+  | add_copy
   | next_day
   | lend_to_maria
   | tell_maria
@@ -83,7 +85,8 @@ data Model {
   today: Int = 1,
   readers: List<Reader> = [Reader { turn: 0 }, Reader { turn: 1 }, Reader { turn: 2 }],
   requests_made: Int = 3,
-  due: List<Int?> = [none, none, none],
+  due: List<Int?> = [none, none, none, none],
+  volumes: List<Volume> = [:emma, :other_emma, :walden],
 }
 
 fn Model.is_asking(self, reader: Reader) -> Bool { reader.is_open and @today < reader.leaves }
@@ -109,7 +112,7 @@ fn Model.could_have(self, reader: Reader, volume: Volume) -> Bool {
 
 fn Model.choices(self, reader: Reader) -> List<Text> {
   titles: List<Text> = ["Emma", "Walden"]
-  titles.filter(title => Volume.all.any(it => it.title == title and @could_have(reader, it)))
+  titles.filter(title => @volumes.any(it => it.title == title and @could_have(reader, it)))
 }
 
 fn Model.let_offers_lapse(edit self, step: Step) {
@@ -208,8 +211,12 @@ fn card_screen(desk: TestClient, id: Str) -> Text {
 
 type Library { desk: TestClient, visitors: List<TestClient>, ids: List<Text>, opened: Checkpoint }
 
+fn Library.entry(self, volume: Volume) -> Entry {
+  copy @desk.send(Server.catalog.list()).filter(it => it.book.title == volume.title)[0]
+}
+
 fn Library.shown(self, volume: Volume) -> Seen<ShownCopy> {
-  Seen.of(@desk.send(Server.catalog.list()).flat_map(it => it.copies)[Int(volume)])
+  Seen.of(@entry(volume).copies[volume.number - 1])
 }
 
 fn Library.offer_to(self, who: Who) -> Seen<ShownOffer> {
@@ -218,6 +225,11 @@ fn Library.offer_to(self, who: Who) -> Seen<ShownOffer> {
 
 // Takes the step on both, and expects the server to accept just what the model does.
 fn Library.take_step(edit self, edit model: Model, step: Step) {
+  if step is :offer(_, needed) | :lend(needed, _) | :take_back(needed)
+      and not model.volumes.has(needed) {
+    return
+  }
+
   card_id = copy @ids[Int(Who.maria)]
   match step {
     :ask(who, speed) => {
@@ -326,6 +338,11 @@ fn Library.take_step(edit self, edit model: Model, step: Step) {
 
       model.come_in(volume)
     }
+    :add_copy => if not model.volumes.has(:new_emma) {
+      _ = @desk.send(Server.catalog.add_copy(@entry(:emma).id))
+      model.volumes.push(:new_emma)
+      model.come_in(:new_emma)
+    }
     :next_day => {
       wait(24h)
       model.today += 1
@@ -382,12 +399,12 @@ fn Library.expect_to_match(self, model: Model) {
     }
   }
 
-  for volume in Volume.all {
+  for volume in model.volumes {
     shown = @shown(volume).value
     holder_id = model.readers.find_where(it => it.offer == volume).map(i => @ids[i])
     expect shown.loan?.due == model.due[Int(volume)].map(day => march(day))
     expect queue.pending.first_where(
-      it => it.offer.book.title == volume.title and it.copy_number == shown.number
+      it => it.offer.book.title == volume.title and it.copy_number == volume.number
     )?.asker.id == holder_id
   }
 
@@ -402,7 +419,7 @@ fn Library.expect_to_match(self, model: Model) {
 fn play_out(steps: [Step]) {
   play(() => {
     desk = signed_in("admin")
-    desk.send(Server.catalog.add_copy(shelve(desk, "Emma", 100)))
+    _ = desk.send(Server.catalog.add_copy(shelve(desk, "Emma", 100)))
     _ = shelve(desk, "Walden", 300)
     visitors = Account.all.map(who => asking(who.name))
     ids = Account.all.map(who => id_of(desk, who.name)) + [new_card(desk, "Maria")]
@@ -450,6 +467,11 @@ test "the model covers offers that switch" (steps: Steps) with scenarios {
     [:offer(:ann, :emma), :take_offer(:ann), :take_back(:other_emma)],
     [:offer(:maria, :other_emma), :next_day, :next_day, :take_back(:emma)],
     [:offer(:ann, :emma), :offer(:bo, :other_emma), :take_offer(:bo)],
+    [:offer(:bo, :emma), :offer(:maria, :other_emma), :next_day, :ask(:bo, :slow), :add_copy],
+    [
+      :add_copy, :lend(:new_emma, 3), :offer(:maria, :emma), :offer(:bo, :other_emma),
+      :take_back(:new_emma),
+    ],
   )
 
   both_are_out: List<Step> = [:lend(:emma, 2), :lend(:other_emma, 1)]

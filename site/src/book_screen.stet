@@ -4,6 +4,7 @@ import icons { Icon }
 import router
 import time { Date }
 import widgets/dialog
+import widgets/toasts
 import ../../src/calendar
 import ../../src/catalog { ShownCopy }
 import ./book_form { EditBookDialog }
@@ -16,11 +17,18 @@ view BookScreen(id: Text) at "/catalog/{id}" in Shell {
   live today = await Server.calendar.library_day()
   var is_editing = false
 
+  fn add_copy() {
+    arrival = await Server.catalog.add_copy(id)
+    if arrival.kept_for is some(visitor) {
+      toasts.show("Added. Put it aside for {visitor}.", kind: :success)
+    }
+  }
+
   <title>{@entry.book.title}</title>
   <a class="back" href="/catalog"><Icon name={icons.chevron_left}/>"Catalog"</a>
   <Showcase book={@entry.book}>
     <button on.click={@is_editing = true}><Icon name={icons.pencil}/>"Edit"</button>
-    <button on.click={await Server.catalog.add_copy(id)}>
+    <button on.click={await add_copy()}>
       <Icon name={icons.plus}/>"Add a copy"
     </button>
   </Showcase>
