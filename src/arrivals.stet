@@ -8,6 +8,59 @@ import ./desk_cards { visitor_name }
 import ./offer_mail
 import ./state { Card, Offer, State }
 
+// Whether this visitor's offer stands, and is for a copy of this book that's out.
+spec fn is_waiting(db: State, visitor_id: Str, book_id: Str, today: Date) -> Bool {
+  db.standing_offer_to(visitor_id, today) is some(offer)
+    and offer.book_id == book_id
+    and db.copies.row(offer.copy_id)?.loan is not none
+}
+
+// A taken offer goes first, then the earlier departure, and then whoever asked first.
+spec fn may_precede(db: State, first_id: Str, second_id: Str) -> Bool {
+  first = db.card_of(first_id) else return false
+  second = db.card_of(second_id) else return false
+  has_taken = db.offers.row(first_id)?.status == :taken
+  if has_taken != (db.offers.row(second_id)?.status == :taken) { return has_taken }
+  (leaves, other_leaves) = (first.wishes.leaves.day_number(), second.wishes.leaves.day_number())
+  if leaves != other_leaves { return leaves < other_leaves }
+  first.asked_at.ms() <= second.asked_at.ms()
+}
+
+spec fn is_first_waiting(db: State, visitor_id: Str, book_id: Str, today: Date) -> Bool {
+  is_waiting(db, visitor_id, book_id, today) and every id: Text {
+    if is_waiting(db, id, book_id, today) { may_precede(db, visitor_id, id) }
+  }
+}
+
+spec fn is_spoken_for(db: State, copy_id: Str, today: Date) -> Bool {
+  any id: Text { db.standing_offer_to(id, today)?.copy_id == copy_id }
+}
+
+// What has to become of the offers when this copy comes in. `before` has it on the shelf already.
+pub spec fn is_given_out(before: State, after: State, copy_id: Str, today: Date) -> Bool {
+  book_id = before.copies.row(copy_id)?.book_id else return false
+  is_wanted = any id: Text { is_waiting(before, id, book_id, today) }
+  if is_spoken_for(before, copy_id, today) or not is_wanted {
+    return identical(after.offers, before.offers)
+  }
+
+  any id: Text {
+    is_first_waiting(before, id, book_id, today) and only_switches(before, after, id, copy_id)
+  }
+}
+
+// Whether this visitor's offer has switched, and no other has changed unless it had that copy.
+spec fn only_switches(before: State, after: State, visitor_id: Str, copy_id: Str) -> Bool {
+  every id: Text {
+    after.offers.row(id) == match before.offers.row(id) {
+      some(offer) if id == visitor_id => some(Offer { ..offer, copy_id })
+      some(offer) if offer.is_open() and offer.copy_id == copy_id =>
+        some(Offer { ..offer, status: :lapsed })
+      else => before.offers.row(id)
+    }
+  }
+}
+
 // `kept_for` names whom to put the copy aside for. If their offer has switched, `freed_copy_id` is
 // the copy that they were waiting for.
 pub data Arrival { kept_for: Text?, freed_copy_id: Text? }
@@ -16,48 +69,117 @@ pub data Arrival { kept_for: Text?, freed_copy_id: Text? }
 pub fn receive(edit db: State, staff: Staff, edit tx: Tx, copy_id: Str) -> Arrival {
   proved require db.copies.row(copy_id) is some(arrived) and arrived.loan is none
 
-  freed_copy_id = switch_offer(edit db, staff, copy_id, calendar.today(tx.now))
+  claim identical(db, State { ..old db, offers: db.offers })
+  claim is_given_out(old db, db, copy_id, calendar.today(old tx.now))
+
+  // The desk is told who has the copy, and is only told to shelve one that's nobody's.
+  claim (result.kept_for is not none) == is_spoken_for(db, copy_id, calendar.today(old tx.now))
+  claim every id: Text {
+    if db.standing_offer_to(id, calendar.today(old tx.now))?.copy_id == copy_id {
+      result.kept_for == visitor_name(db, id)
+    }
+  }
+
+  today = calendar.today(tx.now)
+  first = next_in_line(db, staff, copy_id, today)
+  if first is some(waiting) {
+    switch_offer(edit db, waiting, copy_id)
+    prove (old db).copies.row(copy_id) is some(saved)
+      and is_first_waiting(old db, waiting.visitor_id, saved.book_id, today)
+      and only_switches(old db, db, waiting.visitor_id, copy_id)
+  }
+
   offer_mail.announce_return(db, edit tx, copy_id)
-  kept_for = db.offers.find(it => it.held_copy, copy_id).map(((id, _)) => visitor_name(db, id))
-  Arrival { kept_for, freed_copy_id }
+  Arrival {
+    kept_for: holder_of(db, staff, copy_id, today).map(it => visitor_name(db, it.visitor_id)),
+    freed_copy_id: first?.offer.copy_id,
+  }
 }
 
-// Returns the copy that the offer was for, or none if no offer has switched.
-fn switch_offer(edit db: State, staff: Staff, copy_id: Str, today: Date) -> Text? {
-  if holder_of(db, staff, copy_id, today) is not none { return none }
+fn switch_offer(edit db: State, waiting: Holder, copy_id: Str) {
+  proved require db.offers.row(waiting.visitor_id) == waiting.offer
+
+  claim identical(db, State { ..old db, offers: db.offers })
+  claim only_switches(old db, db, waiting.visitor_id, copy_id)
 
   // If the change at midnight is late, an offer that it would have ended still has the copy.
   if db.offers.find(it => it.held_copy, copy_id) is some((visitor_id, spoiled)) {
     db.offers.put(visitor_id, Offer { ..spoiled, status: :lapsed })
   }
 
-  arrived = db.copies.get(copy_id) else panic("it has just come in")
-  first = try first_waiting(db, staff, arrived.book_id, today)
-  db.offers.put(first.visitor_id, Offer { ..first.offer, copy_id })
-  first.offer.copy_id
+  db.offers.put(waiting.visitor_id, Offer { ..waiting.offer, copy_id })
 }
 
 // A visitor whose offer stands.
 data Holder { visitor_id: Text, card: Card, offer: Offer }
 
+spec fn Holder.is_saved_in(self, db: State, today: Date) -> Bool {
+  identical(db.card_of(@visitor_id), some(@card))
+    and db.standing_offer_to(@visitor_id, today) == @offer
+}
+
 fn holder_of(db: State, staff: Staff, copy_id: Str, today: Date) -> Holder? {
+  claim every id: Text {
+    (result?.visitor_id == id) == (db.standing_offer_to(id, today)?.copy_id == copy_id)
+  }
+
+  claim if result is some(holder) {
+    holder.is_saved_in(db, today) and holder.offer.copy_id == copy_id
+  }
+
   (visitor_id, _) = try db.offers.find(it => it.held_copy, copy_id)
   card = try access.card_for_librarian(db, staff, visitor_id)
   Holder { visitor_id, card, offer: try db.standing_offer(visitor_id, card, today) }
 }
 
-// Chooses among those whose copy of this book is still out.
-fn first_waiting(db: State, staff: Staff, book_id: Str, today: Date) -> Holder? {
-  db.copies
-    .all_with_key(it => it.book, book_id)
-    .keys()
-    .filter(id => db.copies.get(id)?.loan is not none)
-    .filter_map(id => holder_of(db, staff, id, today))
-    .min_by(
-      it => (
-        it.offer.status is not :taken,
-        it.card.wishes.leaves.day_number(),
-        it.card.asked_at.ms(),
-      )
-    )
+// Returns the visitor whose offer should switch to this copy, if there's one.
+fn next_in_line(db: State, staff: Staff, copy_id: Str, today: Date) -> Holder? {
+  claim db.copies.row(copy_id) is some(saved)
+    and if result is some(first) {
+      first.is_saved_in(db, today)
+        and is_first_waiting(db, first.visitor_id, saved.book_id, today)
+        and not is_spoken_for(db, copy_id, today)
+    } else {
+      is_spoken_for(db, copy_id, today)
+        or every id: Text { not is_waiting(db, id, saved.book_id, today) }
+    }
+
+  arrived = db.copies.get(copy_id) else panic("it has just come in")
+  if holder_of(db, staff, copy_id, today) is not none { return none }
+  waiting_for(db, staff, arrived.book_id, today).min_by(
+    it => (it.offer.status is not :taken, it.card.wishes.leaves.day_number(), it.card.asked_at.ms())
+  )
+}
+
+fn waiting_for(db: State, staff: Staff, book_id: Str, today: Date) -> List<Holder> {
+  claim every it in result {
+    it.is_saved_in(db, today) and is_waiting(db, it.visitor_id, book_id, today)
+  }
+
+  claim every id: Text {
+    if is_waiting(db, id, book_id, today) { result.any(it => it.visitor_id == id) }
+  }
+
+  copy_ids = db.copies.all_with_key(it => it.book, book_id).keys()
+  prove every id: Text { copy_ids.has(id) == (db.copies.row(id)?.book_id == book_id) }
+
+  var waiting = List<Holder>()
+  for done, copy_id in copy_ids {
+    invariant every it in waiting {
+      it.is_saved_in(db, today) and is_waiting(db, it.visitor_id, book_id, today)
+    }
+
+    invariant every id: Text {
+      if is_waiting(db, id, book_id, today)
+          and db.offers.row(id) is some(offer)
+          and copy_ids[..done].has(offer.copy_id) {
+        waiting.any(it => it.visitor_id == id)
+      }
+    }
+
+    if db.copies.get(copy_id)?.loan is none { continue }
+    if holder_of(db, staff, copy_id, today) is some(holder) { waiting.push(holder) }
+  }
+
+  waiting
 }

@@ -4,6 +4,7 @@ import time { Date }
 import server/backend { Staff, Tx }
 import ../share/books { Details }
 import ./arrivals { Arrival }
+import ./calendar
 import ./desk_cards { visitor_name }
 import ./state { Book, BookCopy, State }
 
@@ -108,11 +109,35 @@ export mutation correct(_: Staff, edit db: State, id: Text, change: Edit<Details
 }
 
 export mutation add_copy(staff: Staff, edit db: State, edit tx: Tx, book_id: Text) -> Arrival {
+  // No request changes, and every other copy keeps its reader and its date.
+  claim identical(db, State { ..old db, copies: db.copies, offers: db.offers })
+  claim if succeeds { db.books.has(book_id) }
+  claim if succeeds {
+    any added_id: Text {
+      unswitched = State { ..db, offers: old db.offers }
+      not (old db).copies.has(added_id)
+        and db.copies.differs_only_at(old db.copies, added_id)
+        and db.copies.row(added_id) is some(added)
+        and added.book_id == book_id
+        and added.loan is none
+        and arrivals.is_given_out(unswitched, db, added_id, calendar.today(old tx.now))
+    }
+  }
+
   _ = stocked_book(db, book_id)
   highest = copies_of(db, book_id).map(shown => shown.number).max() else 0
   id = tx.new_id()
   db.copies.insert(id, BookCopy { book_id, number: highest + 1 })
-  arrivals.receive(edit db, staff, edit tx, id)
+  spec stocked = db
+  arrival = arrivals.receive(edit db, staff, edit tx, id)
+  prove identical(stocked, State { ..db, offers: old db.offers })
+  prove arrivals.is_given_out(
+    State { ..db, offers: old db.offers },
+    db,
+    id,
+    calendar.today(old tx.now),
+  )
+  arrival
 }
 
 // For a copy that's lost, ruined or given away.

@@ -6,7 +6,7 @@ import ../share/books { Details }
 import ./arrivals { Arrival }
 import ./calendar
 import ./catalog { ShownCopy }
-import ./state { BookCopy, Loan, State }
+import ./state { BookCopy, Loan, Offer, State }
 
 pub data OutCopy { book: Details, shown: ShownCopy }
 
@@ -61,6 +61,30 @@ export mutation take_back(
   edit tx: Tx,
   seen: Seen<ShownCopy>,
 ) -> Arrival {
+  // No request changes, and every other copy keeps its reader and its date.
+  claim identical(db, State { ..old db, copies: db.copies, offers: db.offers })
+  claim db.copies.differs_only_at(old db.copies, seen.value.id)
+  claim if succeeds {
+    old db.copies.row(seen.value.id) is some(lent)
+      and lent.loan is not none
+      and db.copies.row(seen.value.id) == BookCopy { ..lent, loan: none }
+  }
+
+  claim if succeeds {
+    unswitched = State { ..db, offers: old db.offers }
+    arrivals.is_given_out(unswitched, db, seen.value.id, calendar.today(old tx.now))
+  }
+
+  // Nobody loses an offer that stood, or their answer to it.
+  claim if succeeds {
+    every id: Text {
+      if (old db).standing_offer_to(id, calendar.today(old tx.now)) is some(offer) {
+        db.standing_offer_to(id, calendar.today(old tx.now)) is some(kept)
+          and kept == Offer { ..offer, copy_id: kept.copy_id }
+      }
+    }
+  }
+
   saved = catalog.copy_as_seen(db, seen)
   if saved.loan is none { fail calls.invalid("That copy is on the shelf.") }
   db.copies.put(seen.value.id, BookCopy { ..saved, loan: none })

@@ -86,6 +86,9 @@ export mutation accept(
     db.standing_offer_to(visitor_id, calendar.today(now)) == Offer { ..made, status: :taken }
   }
 
+  claim identical(db, State { ..old db, offers: db.offers })
+  claim db.offers.differs_only_at(old db.offers, visitor_id)
+
   (_, card) = access.desk_card(db, staff, visitor_id)
   offer = offer_with_id(db, visitor_id, card, seen.value.id, now)
   answers.take_offer(edit db, visitor_id, offer, seen)

@@ -25,6 +25,10 @@ fn State.is_out(self, copy_id: Str) -> Bool { @copies.get(copy_id)?.loan is not 
 
 // Midnight may have spoiled the offer that held this copy, which then lapses in the same change.
 fn is_freed_by_lapse(before: State, after: State, copy_id: Str) -> Bool {
-  (visitor_id, _) = before.offers.find(it => it.held_copy, copy_id) else return false
-  after.offers.get(visitor_id)?.status == :lapsed
+  claim result == every id: Text {
+    if held_copy(before.offers.row(id)) == copy_id { after.offers.row(id)?.status == :lapsed }
+  }
+
+  holder_ids = before.offers.all_with_key(it => it.held_copy, copy_id).keys()
+  holder_ids.all(id => after.offers.get(id)?.status == :lapsed)
 }
