@@ -106,4 +106,22 @@ for (const file of readdirSync(source).filter((name) => name.endsWith(".stet")))
   }
 }
 
+// Half of the cards then wait for one book, each for another copy. Only the last takes its offer.
+const greek = { title: "Ζορμπάς", author: "Καζαντζάκης", language: "greek", kind: "crime", pages: 200 };
+const bookId = await desk("catalog/add", { book: greek });
+const rivalIds = cardIds.slice(0, cardCount / 2);
+for (const _ of rivalIds) await desk("catalog/add_copy", { book_id: bookId });
+const copies = async () => (await desk("catalog/one", { id: bookId })).copies;
+const due = new Date(Date.now() + 3 * 86_400_000).toISOString().slice(0, 10);
+for (const [at, seen] of (await copies()).entries()) {
+  await desk("loans/lend", { seen, due });
+  if (rivalIds[at]) await desk("offers/make", { visitor_id: rivalIds[at], copy_id: seen.id });
+}
+
+const { pending } = (await desk("desk/request", { visitor_id: rivalIds.at(-1) })).progress;
+await desk("on_behalf/accept", { visitor_id: rivalIds.at(-1), seen: pending.offer });
+const returned = await desk("loans/take_back", { seen: (await copies()).at(-1) });
+assert.equal(returned.kept_for, pending.asker.name);
+assert.match((await desk("catalog/add_copy", { book_id: bookId })).kept_for, /\(card 1\)$/);
+
 process.exit(0);
