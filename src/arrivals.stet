@@ -6,7 +6,7 @@ import ./access
 import ./calendar
 import ./desk_cards { visitor_name }
 import ./offer_mail
-import ./state { Card, Offer, State }
+import ./state { BookCopy, Card, Offer, State }
 
 // Whether this visitor's offer stands, and is for a copy of this book that's out.
 spec fn is_waiting(db: State, visitor_id: Str, book_id: Str, today: Date) -> Bool {
@@ -36,9 +36,9 @@ spec fn is_spoken_for(db: State, copy_id: Str, today: Date) -> Bool {
   any id: Text { db.standing_offer_to(id, today)?.copy_id == copy_id }
 }
 
-// What has to become of the offers when this copy comes in. `before` has it on the shelf already.
+// What has to become of the offers when this copy comes in.
 pub spec fn is_given_out(before: State, after: State, copy_id: Str, today: Date) -> Bool {
-  book_id = before.copies.row(copy_id)?.book_id else return false
+  book_id = after.copies.row(copy_id)?.book_id else return false
   is_wanted = any id: Text { is_waiting(before, id, book_id, today) }
   if is_spoken_for(before, copy_id, today) or not is_wanted {
     return identical(after.offers, before.offers)
@@ -61,15 +61,32 @@ spec fn only_switches(before: State, after: State, visitor_id: Str, copy_id: Str
   }
 }
 
+// Nobody loses an offer that stood, or their answer to it.
+pub spec fn costs_nobody(before: State, after: State, today: Date) -> Bool {
+  every id: Text {
+    if before.standing_offer_to(id, today) is some(offer) {
+      after.standing_offer_to(id, today) is some(kept)
+        and kept == Offer { ..offer, copy_id: kept.copy_id }
+    }
+  }
+}
+
 // `kept_for` names whom to put the copy aside for. If their offer has switched, `freed_copy_id` is
 // the copy that they were waiting for.
 pub data Arrival { kept_for: Text?, freed_copy_id: Text? }
 
-// Call this once the copy is saved as being on the shelf.
-pub fn receive(edit db: State, staff: Staff, edit tx: Tx, copy_id: Str) -> Arrival {
-  proved require db.copies.row(copy_id) is some(arrived) and arrived.loan is none
+// Saves a copy as being on the shelf, and keeps it for whoever should have it.
+pub fn receive(
+  edit db: State,
+  staff: Staff,
+  edit tx: Tx,
+  copy_id: Str,
+  arrived: BookCopy,
+) -> Arrival {
+  proved require arrived.loan is none
 
-  claim identical(db, State { ..old db, offers: db.offers })
+  claim identical(db, State { ..old db, copies: db.copies, offers: db.offers })
+  claim db.copies.row(copy_id) == arrived and db.copies.differs_only_at(old db.copies, copy_id)
   claim is_given_out(old db, db, copy_id, calendar.today(old tx.now))
 
   // The desk is told who has the copy, and is only told to shelve one that's nobody's.
@@ -81,11 +98,11 @@ pub fn receive(edit db: State, staff: Staff, edit tx: Tx, copy_id: Str) -> Arriv
   }
 
   today = calendar.today(tx.now)
-  first = next_in_line(db, staff, copy_id, today)
+  first = next_in_line(db, staff, copy_id, arrived.book_id, today)
+  db.copies.put(copy_id, arrived)
   if first is some(waiting) {
     switch_offer(edit db, waiting, copy_id)
-    prove (old db).copies.row(copy_id) is some(saved)
-      and is_first_waiting(old db, waiting.visitor_id, saved.book_id, today)
+    prove is_first_waiting(old db, waiting.visitor_id, arrived.book_id, today)
       and only_switches(old db, db, waiting.visitor_id, copy_id)
   }
 
@@ -133,20 +150,17 @@ fn holder_of(db: State, staff: Staff, copy_id: Str, today: Date) -> Holder? {
 }
 
 // Returns the visitor whose offer should switch to this copy, if there's one.
-fn next_in_line(db: State, staff: Staff, copy_id: Str, today: Date) -> Holder? {
-  claim db.copies.row(copy_id) is some(saved)
-    and if result is some(first) {
-      first.is_saved_in(db, today)
-        and is_first_waiting(db, first.visitor_id, saved.book_id, today)
-        and not is_spoken_for(db, copy_id, today)
-    } else {
-      is_spoken_for(db, copy_id, today)
-        or every id: Text { not is_waiting(db, id, saved.book_id, today) }
-    }
+fn next_in_line(db: State, staff: Staff, copy_id: Str, book_id: Str, today: Date) -> Holder? {
+  claim if result is some(first) {
+    first.is_saved_in(db, today)
+      and is_first_waiting(db, first.visitor_id, book_id, today)
+      and not is_spoken_for(db, copy_id, today)
+  } else {
+    is_spoken_for(db, copy_id, today) or every id: Text { not is_waiting(db, id, book_id, today) }
+  }
 
-  arrived = db.copies.get(copy_id) else panic("it has just come in")
   if holder_of(db, staff, copy_id, today) is not none { return none }
-  waiting_for(db, staff, arrived.book_id, today).min_by(
+  waiting_for(db, staff, book_id, today).min_by(
     it => (it.offer.status is not :taken, it.card.wishes.leaves.day_number(), it.card.asked_at.ms())
   )
 }

@@ -114,30 +114,24 @@ export mutation add_copy(staff: Staff, edit db: State, edit tx: Tx, book_id: Tex
   claim if succeeds { db.books.has(book_id) }
   claim if succeeds {
     any added_id: Text {
-      unswitched = State { ..db, offers: old db.offers }
       not (old db).copies.has(added_id)
         and db.copies.differs_only_at(old db.copies, added_id)
         and db.copies.row(added_id) is some(added)
         and added.book_id == book_id
         and added.loan is none
-        and arrivals.is_given_out(unswitched, db, added_id, calendar.today(old tx.now))
+        and arrivals.is_given_out(old db, db, added_id, calendar.today(old tx.now))
     }
+  }
+
+  claim if succeeds {
+    arrivals.costs_nobody(old db, db, calendar.today(old tx.now))
   }
 
   _ = stocked_book(db, book_id)
   highest = copies_of(db, book_id).map(shown => shown.number).max() else 0
   id = tx.new_id()
-  db.copies.insert(id, BookCopy { book_id, number: highest + 1 })
-  spec stocked = db
-  arrival = arrivals.receive(edit db, staff, edit tx, id)
-  prove identical(stocked, State { ..db, offers: old db.offers })
-  prove arrivals.is_given_out(
-    State { ..db, offers: old db.offers },
-    db,
-    id,
-    calendar.today(old tx.now),
-  )
-  arrival
+  if db.copies.has(id) { panic("no copy has a new id") }
+  arrivals.receive(edit db, staff, edit tx, id, BookCopy { book_id, number: highest + 1 })
 }
 
 // For a copy that's lost, ruined or given away.

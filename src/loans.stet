@@ -6,7 +6,7 @@ import ../share/books { Details }
 import ./arrivals { Arrival }
 import ./calendar
 import ./catalog { ShownCopy }
-import ./state { BookCopy, Loan, Offer, State }
+import ./state { BookCopy, Loan, State }
 
 pub data OutCopy { book: Details, shown: ShownCopy }
 
@@ -71,22 +71,14 @@ export mutation take_back(
   }
 
   claim if succeeds {
-    unswitched = State { ..db, offers: old db.offers }
-    arrivals.is_given_out(unswitched, db, seen.value.id, calendar.today(old tx.now))
+    arrivals.is_given_out(old db, db, seen.value.id, calendar.today(old tx.now))
   }
 
-  // Nobody loses an offer that stood, or their answer to it.
   claim if succeeds {
-    every id: Text {
-      if (old db).standing_offer_to(id, calendar.today(old tx.now)) is some(offer) {
-        db.standing_offer_to(id, calendar.today(old tx.now)) is some(kept)
-          and kept == Offer { ..offer, copy_id: kept.copy_id }
-      }
-    }
+    arrivals.costs_nobody(old db, db, calendar.today(old tx.now))
   }
 
   saved = catalog.copy_as_seen(db, seen)
   if saved.loan is none { fail calls.invalid("That copy is on the shelf.") }
-  db.copies.put(seen.value.id, BookCopy { ..saved, loan: none })
-  arrivals.receive(edit db, staff, edit tx, seen.value.id)
+  arrivals.receive(edit db, staff, edit tx, seen.value.id, BookCopy { ..saved, loan: none })
 }

@@ -76,6 +76,29 @@ export mutation withdraw(_: Staff, edit db: State, visitor_id: Text, seen: Seen<
   db.offers.put(visitor_id, Offer { ..offer, status: :withdrawn })
 }
 
+// All that a hand-over changes, which the proofs of the rules go by.
+pub spec fn only_lends(before: State, after: State, visitor_id: Str) -> Bool {
+  offer = before.offers.row(visitor_id) else return false
+  saved = before.copies.row(offer.copy_id) else return false
+  card = before.card_of(visitor_id) else return false
+  loan = after.copies.row(offer.copy_id)?.loan else return false
+  closed = after.card_of(visitor_id) else return false
+  identical(after, State {
+    ..before,
+    copies: after.copies,
+    cards: after.cards,
+    offers: after.offers,
+  })
+    and after.copies.differs_only_at(before.copies, offer.copy_id)
+    and after.cards.differs_only_at(before.cards, visitor_id)
+    and after.offers.differs_only_at(before.offers, visitor_id)
+    and after.copies.row(offer.copy_id) == BookCopy { ..saved, loan }
+    and loan.borrower_id == visitor_id
+    and closed == Card { ..card, status: :closed, borrowed: closed.borrowed }
+    and closed.borrowed == card.borrowed + [offer.book_id]
+    and after.offers.row(visitor_id) is none
+}
+
 // Lends a visitor the copy that they've taken. It's due on the morning after they should finish it.
 export mutation hand_over(
   staff: Staff,
@@ -90,6 +113,8 @@ export mutation hand_over(
       and taken.id == offer_id
       and taken.status is :taken
       and old db.copies.row(taken.copy_id)?.loan is none)
+
+  claim if succeeds { only_lends(old db, db, visitor_id) }
 
   // It's lent to them, is due no later than they leave, and won't be suggested to them again.
   claim if succeeds and standing is some(taken) {

@@ -111,6 +111,8 @@ export mutation lend(
     db.copies.row(made.copy_id)?.loan?.borrower_id == visitor_id
   }
 
+  claim if succeeds { offers.only_lends(old db, db, visitor_id) }
+
   (_, card) = access.desk_card(db, staff, visitor_id)
   offer = offer_with_id(db, visitor_id, card, seen.value.id, now)
   if offer.status is not :taken { seen.check_unchanged(answers.shown(db, offer)) }
