@@ -1,6 +1,6 @@
 # A Book Before I Leave
 
-The request desk of a Bulgarian beach library. A visitor says which languages they read, what they like, how fast they go and when they leave. Librarians see the requests with the fewest choices first, and offer a book that can be finished in time, even one that's still out. The visitor takes it or asks again. Someone with no account gets a desk card, which a librarian speaks for, and which they can later move to an account with a code. NOTES.md has the rules.
+The request desk of a Bulgarian beach library. A visitor says which languages they read, what they like, how fast they go and when they leave. Librarians see the requests with the fewest choices first, and offer a book that can be finished in time, even one that's still out. The visitor takes it or asks again, and if another copy comes back first, they get that one. Someone with no account gets a desk card, which a librarian speaks for, and which they can later move to an account with a code. NOTES.md has the rules.
 
     ADMIN_EMAIL=you@example.com ADMIN_PASSWORD=a-long-password stet run --watch
 
@@ -31,6 +31,7 @@ Anyone can join as a visitor. Under People, a head librarian appoints librarians
 |-|-|
 | Each open offer is in one of its visitor's languages, can be finished before they leave, and isn't a book that they've declined. That's because each change ends by letting any other offer lapse | That a change runs at midnight |
 | An offer that still suits never lapses. It stays until it's declined or withdrawn, or its request closes, and goes with a card that moves | That withdrawing it, and changing, canceling or closing a request, go through |
+| A standing offer only switches from a copy that's still out to one of the same catalog entry that the same change puts on the shelf. It's the same offer, taken or unanswered as it was, and its visitor's request and declines don't change | That only checking in and adding a copy do that |
 | No copy is on offer to two visitors. A copy that's on offer, whether it's in or out, gets no new loan except to the visitor who has taken it, or the desk card that it's offered to | The refusals' words, and people acting at the same moment |
 | A visitor has at most one book, and no open request while they have it | Lending to a walk-in reader, changing a date and checking in |
 | A decline saves both the catalog's entry and the title, author and language that it then has. Neither is ever lost, even in a move, and a book that matches either counts as declined. A copy stays with its book, and no book is added or edited to match another | Which spellings match. A misspelled title is another book |
@@ -47,6 +48,7 @@ Those proofs are about changes, and not about rows that an earlier release saved
 | The choices that a visitor or the desk is sent are just the catalog's books that they could have, each once: in their languages, finishable, not declined or borrowed before, and with a copy that's neither overdue nor on offer | Their order in the reply, the warning that a book is someone else's only choice, and the reasons that the rest are ruled out |
 | The queue has everyone who is waiting, once, and nobody else. Each has their true count of choices. It goes by that count, then by departure, then by who asked first | The list of those who have an offer |
 | Asking, offering, taking, declining and handing over each succeed exactly when they should. So any of a waiting visitor's choices can be offered, and that offer stands. A book that's handed over is due once it could be finished. Changing a request doesn't change when it was made. A decline is saved against the entry that was offered, which is the one that they're shown, as it reads when the decline arrives | That the server passes each call on, and that a save survives a crash or a lost reply |
+| A copy that's checked in or added stays with the visitor who has a standing offer for it. If there's none, it goes to one who is waiting for another copy of that book: a taken offer first, then the earlier departure, and then whoever asked first. Nobody loses an offer that stood, none that has ended is revived, and every other copy keeps its reader and its date | That those calls go through, and that the desk is told whom to put the copy aside for |
 | For a desk card, making it, asking again, taking, declining and lending in one press each succeed exactly when they should. None of them, nor a change, works on an account | That a change goes through, and correcting a name |
 | Entering a code succeeds exactly when its hash is a card's, it hasn't expired, and the card and the account don't both have a request or a book. That card moves, and no other. A refusal changes nothing, and doesn't show whether a code was never given, or is used, replaced or expired | The refusals' words |
 | A visitor's own page, and the replies and refusals when they ask, change, cancel, take, decline or enter a code, don't depend on another visitor's name, request, offer or loan, beyond when each copy is due and whether it's on offer. That includes every desk card but the one whose code they enter | That other routes, or ones added later, tell a visitor nothing, and that the librarians' queries refuse them |
@@ -57,16 +59,17 @@ So a visitor can tell that a book is out or unavailable, but not who has it. A d
 
 | Proved | Only tested |
 |-|-|
-| Given the rows before and after a change, each visitor whose taken offer has ended is picked, once, for a "no longer kept" mail about their own book. A desk card gets a line in "To tell" instead. The exceptions are a hand-over, a disabled account, a card that has moved, and a change to their request or declines that they made, or that was entered for their card, while the offer stood. Nobody is picked whose offer is still kept, was never taken or was handed over, or whose account is disabled | That every change ends with that step, that declining, canceling, changing a request and moving a card send nothing, and that the mail is then queued and sent, even through an outage or a restart. That a card gets no other mail, and that its line stays until "Told" is pressed |
-| A return is only announced for a copy that's on the shelf. By the rules above, it then isn't lent while the offer is open | That checking in announces it, that no other mail says so, and that the mail is dropped once the offer has ended |
+| Given the rows before and after a change, each visitor whose taken offer has ended is picked, once, for a "no longer kept" mail about their own book. A desk card gets a line in "To tell" instead. The exceptions are a hand-over, a disabled account, a card that has moved, and a change to their request or declines that they made, or that was entered for their card, while the offer stood. Nobody is picked whose offer is still kept, has only switched to another copy, was never taken or was handed over, or whose account is disabled | That every change ends with that step, that declining, canceling, changing a request and moving a card send nothing, and that the mail is then queued and sent, even through an outage or a restart. That a card gets no other mail, and that its line stays until "Told" is pressed |
+| A return is only announced for a copy that's on the shelf. By the rules above, it then isn't lent while the offer is open | That checking in or adding a copy announces it, once, that no other mail says so, and that the mail is dropped once the offer has ended |
 | The subject and paragraph that a queued mail is given as it's sent don't depend on another visitor's name, request, offer or loan, beyond when each copy is due and whether it's on offer | That only the book's name is saved with it, that only the link is added, and that it goes to the right address |
 
-The whole server is tested against a plain model, over generated days at the library, and declines over generated changes to the catalog. The model includes each visitor's mail, and a desk card with its moves. What the screens show is tested, and so is each query's memory with 1,500 books, and 500 accounts and 1,000 cards waiting. On the page, only the sums behind the bar of reading days are proved.
+The whole server is tested against a plain model, over generated days at the library, and declines over generated changes to the catalog. The model includes each visitor's mail, offers that switch, and a desk card with its moves. What the screens show is tested, and so is each query's memory with 1,500 books, and 500 accounts and 1,000 cards waiting. On the page, only the sums behind the bar of reading days are proved.
 
 ## The code
 
-- src/state.stet has the saved data, src/rules.stet and src/move_rule.stet what every change has to follow, and src/invariants.stet what's always true of the rows.
+- src/state.stet has the saved data, src/rules.stet, src/move_rule.stet and src/switch_rule.stet what every change has to follow, and src/invariants.stet what's always true of the rows.
 - src/matching.stet and share/reading.stet decide what can be finished, and who goes first. src/shelves.stet ties that to the saved catalog.
+- src/arrivals.stet decides who gets a copy that's checked in or added.
 - src/losses.stet finds who has lost a book that they'd taken, and src/offer_mail.stet writes to them.
 - src/privacy.stet proves what a visitor can't learn.
 - Visitors call src/requests.stet, src/answers.stet and src/moves.stet. Librarians call desk, offers, loans, catalog and people, and for desk cards, desk_cards, on_behalf, to_tell and codes.
