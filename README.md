@@ -25,43 +25,52 @@ Anyone can join as a visitor. Under People, a head librarian appoints librarians
 
 `stet prove` shows the following, taking the store and the sign-in library on trust. `stet test --scripts` runs the tests. Every proof takes today's date as given: which day it is in Bulgaria is only tested.
 
-**For every change,** including any that's added later. These are also checked as each change is saved, and no code may skip them.
+An offer *suits* a visitor if the book is in one of their languages, they haven't declined it, and they can finish it before they leave. A copy that's out is counted from the day that it's due, or from today if it's overdue. An offer *stands* while it's open and suits, and *lapses* when it stops suiting.
+
+**For every change to the saved data,** including any that's programmed later. These are also checked as each change is saved, and no code may skip them.
 
 | Proved | Only tested |
 |-|-|
-| Each open offer is in one of its visitor's languages, can be finished before they leave, and isn't a book that they've declined. That's because each change ends by letting any other offer lapse | That a change runs at midnight |
-| An offer that still suits never lapses. It stays until it's declined or withdrawn, or its request closes, and goes with a card that moves | That withdrawing it, and changing, canceling or closing a request, go through |
-| A standing offer only switches from a copy that's still out to one of the same catalog entry that the same change puts on the shelf. It's the same offer, taken or unanswered as it was, and its visitor's request and declines don't change | That only checking in and adding a copy do that |
-| No copy is on offer to two visitors. A copy that's on offer, whether it's in or out, gets no new loan except to the visitor who has taken it, or the desk card that it's offered to | The refusals' words, and people acting at the same moment |
-| A visitor has at most one book, and no open request while they have it | Lending to a walk-in reader, changing a date and checking in |
-| A decline saves both the catalog's entry and the title, author and language that it then has. Neither is ever lost, even in a move, and a book that matches either counts as declined. A copy stays with its book, and no book is added or edited to match another | Which spellings match. A misspelled title is another book |
-| Only librarians change the catalog, or make or withdraw an offer. Only an account's own user asks, changes what or when they asked, takes an offer or declines one. A librarian can only close their request, and note the book that was lent. The one exception is a move, which brings a card's offer or loan to its caller | Who may appoint or disable whom |
+| After each change, every open offer suits its visitor | That a change runs at midnight, to end the offers that have run out of time |
+| An offer that still suits never lapses. It stays until it's declined or withdrawn, or its request closes. It goes with a card that moves | That withdrawing it, and changing, canceling or closing a request, go through |
+| A standing offer only switches from a copy that's out to a copy of the same catalog entry that has just come in. It stays taken or unanswered as it was, and the visitor's request and declines don't change | That only checking in and adding a copy switch an offer |
+| No copy is on offer to two visitors. While it's on offer, it can only be lent to the visitor who has taken it, or to the desk card that it's offered to | The refusals' words, and people acting at the same moment |
+| A visitor has at most one book, and no open request while they have it. A book that they borrow as a walk-in reader isn't counted | Lending to a walk-in reader, and changing a due date |
+| A decline is never lost, even in a move. It covers the catalog entry, and any entry with the title, author and language that the book had when it was declined | Which spellings match. A misspelled title is another book |
+| A copy stays with its catalog entry, and no entry is added or edited to match another | |
+| Only librarians change the catalog and its loans, or make or withdraw an offer. The one exception is a move, which brings a card's offer or loan to the account | Who may appoint or disable whom |
+| Only an account's own user asks, changes their request or its place in line, takes an offer or declines one. A librarian can only close the request, and note the book that was lent | |
 | Only librarians make or edit a desk card, or speak for one. No number is used twice. A new card never has an account's id, which is checked on every call. That no later account is given a card's id is taken on trust | Finding a card, and what the desk calls it |
-| A card only leaves by moving, while it has a code that hasn't expired, to the caller's account. That gains all of its declines and borrowed books, and its open request with its time and offer, or its book with the due date. The offer lapses just if it no longer suits. Nothing of the card is left, even in "To tell", and a move never replaces an open request or a book | That a code is random, lasts 7 days, replaces the last one and ignores capitals and spaces |
+| A card is only removed by a move, and only while it has a code that hasn't expired. The account gains its declines and borrowed books. It also gains the card's open request, with its place in line and its offer, or the card's book, with its due date | |
+| A move never replaces an account's open request or book, and only ends an offer that no longer suits. Nothing of the card is left, even in "To tell" | |
 
-Those proofs are about changes, and not about rows that an earlier release saved. A release checks that those rows have no copy on offer twice, and no visitor with two books, or with a book and a request. It won't start if they do.
+Those proofs don't cover data that an earlier release saved. A new release checks that data, and won't start if a copy is on offer twice, or a visitor has two books, or both a book and a request.
 
-**For today's calls,** from the saved rows to the reply.
+**For the calls that the server has today,** from the saved data to the reply. It's only tested that the server passes each call on, and that a save survives a crash or a lost reply.
 
 | Proved | Only tested |
 |-|-|
-| The choices that a visitor or the desk is sent are just the catalog's books that they could have, each once: in their languages, finishable, not declined or borrowed before, and with a copy that's neither overdue nor on offer | Their order in the reply, the warning that a book is someone else's only choice, and the reasons that the rest are ruled out |
-| The queue has everyone who is waiting, once, and nobody else. Each has their true count of choices. It goes by that count, then by departure, then by who asked first | The list of those who have an offer |
-| Asking, offering, taking, declining and handing over each succeed exactly when they should. So any of a waiting visitor's choices can be offered, and that offer stands. A book that's handed over is due once it could be finished. Changing a request doesn't change when it was made. A decline is saved against the entry that was offered, which is the one that they're shown, as it reads when the decline arrives | That the server passes each call on, and that a save survives a crash or a lost reply |
+| A visitor's choices, on their page and at the desk, are all of the books that they could have, each once, and no others. Each is in their languages, can be finished in time, hasn't been declined or borrowed before, and has a copy that's neither overdue nor on offer | Their order in the reply, the warning that a book is someone else's only choice, and the reasons that the rest are ruled out |
+| The queue has everyone who is waiting for an offer, once, and nobody else. Each has their true count of choices. It goes by that count, then by departure, then by who asked first | What the desk is shown of those who have an offer |
+| A visitor can ask exactly when they have no book and no open request, and leave between tomorrow and a year away. Changing a request doesn't change when it was made | |
+| Any of a waiting visitor's choices can be offered to them, and nothing else can. That offer then stands | |
+| A visitor can take an offer exactly when it stands and is as they saw it. They can decline only their latest offer, even if it has lapsed or been withdrawn. The decline is saved against the entry that was offered, as it reads when the decline arrives | |
+| A copy can be handed over exactly when it's on the shelf, and its offer stands and is taken. It's due on the morning after they should finish it | |
 | A copy that's checked in or added stays with the visitor who has a standing offer for it. If there's none, it goes to one who is waiting for another copy of that book: a taken offer first, then the earlier departure, and then whoever asked first. Nobody loses an offer that stood, none that has ended is revived, and every other copy keeps its reader and its date | That those calls go through, and that the desk is told whom to put the copy aside for |
-| For a desk card, making it, asking again, taking, declining and lending in one press each succeed exactly when they should. None of them, nor a change, works on an account | That a change goes through, and correcting a name |
-| Entering a code succeeds exactly when its hash is a card's, it hasn't expired, and the card and the account don't both have a request or a book. That card moves, and no other. A refusal changes nothing, and doesn't show whether a code was never given, or is used, replaced or expired | The refusals' words |
-| A visitor's own page, and the replies and refusals when they ask, change, cancel, take, decline or enter a code, don't depend on another visitor's name, request, offer or loan, beyond when each copy is due and whether it's on offer. That includes every desk card but the one whose code they enter | That other routes, or ones added later, tell a visitor nothing, and that the librarians' queries refuse them |
+| A librarian can make a desk card, and ask, take and decline for it on the same terms as a visitor. "Lend it now" works exactly when the offer could be taken and the copy is on the shelf. A librarian can't use those calls, or change a request, for an account | The due date that "Lend it now" sets, that a change goes through, and correcting a name |
+| A code works exactly when it matches a card's, it hasn't expired, and at most one of the card and the account has a request or a book. That card moves, and no other. A refusal changes nothing, and doesn't show whether the code was wrong, used, replaced or expired | That only the right code matches, whatever its capitals and spaces. That a code is random, lasts 7 days and replaces the last one. The refusals' words |
+| A visitor learns nothing of another's name, request, offer or loan, beyond when each copy is due and whether it's on offer. That covers their own page, and the replies when they ask, change, cancel, take, decline or enter a code. They do see which librarian made their offer, and the card whose code they enter | That other routes, or ones added later, tell a visitor nothing, and that the librarians' queries refuse them |
 
 So a visitor can tell that a book is out or unavailable, but not who has it. A due date comes from its borrower's pace, and a book comes free when someone's offer ends, so those hint at requests without saying whose. The proof says nothing of timing. The compiler also checks that only src/access.stet and the rules can open a visitor's saved request and declines.
 
-**For mail about an offer, and "To tell".**
+**For mail about an offer, and "To tell".** The proofs stop short of sending. It's only tested that a mail is queued and reaches the right address, even through an outage or a restart.
 
 | Proved | Only tested |
 |-|-|
-| Given the rows before and after a change, each visitor whose taken offer has ended is picked, once, for a "no longer kept" mail about their own book. A desk card gets a line in "To tell" instead. The exceptions are a hand-over, a disabled account, a card that has moved, and a change to their request or declines that they made, or that was entered for their card, while the offer stood. Nobody is picked whose offer is still kept, has only switched to another copy, was never taken or was handed over, or whose account is disabled | That every change ends with that step, that declining, canceling, changing a request and moving a card send nothing, and that the mail is then queued and sent, even through an outage or a restart. That a card gets no other mail, and that its line stays until "Told" is pressed |
-| A return is only announced for a copy that's on the shelf. By the rules above, it then isn't lent while the offer is open | That checking in or adding a copy announces it, once, that no other mail says so, and that the mail is dropped once the offer has ended |
-| The subject and paragraph that a queued mail is given as it's sent don't depend on another visitor's name, request, offer or loan, beyond when each copy is due and whether it's on offer | That only the book's name is saved with it, that only the link is added, and that it goes to the right address |
+| The step that sends "Your book is no longer kept" picks each visitor whose taken offer has just ended, once, and names their own book. A desk card gets a line in "To tell" instead. It may pass over a visitor who ended a standing offer by changing their own request or declines, or a card for which that was entered | That every change ends with that step. That declining, canceling, changing a request and moving a card send nothing |
+| That step never picks someone who hadn't taken the book, still has it kept, has only switched copies or has been handed it. Nor does it pick a disabled account, or a card that has moved | That a card gets no other mail, and that its line stays until "Told" is pressed |
+| The step that sends "Your book is back" only runs for a copy that's on the shelf | That it writes to the visitor who has taken that copy, once, when it's checked in or added. That no other mail says so, and that the mail is dropped once the offer has ended |
+| A mail's subject and paragraph tell no more about other visitors than the visitor's own page may | That nothing else gets into a mail but the link, and the name of a book that's no longer kept |
 
 The whole server is tested against a plain model, over generated days at the library, and declines over generated changes to the catalog. The model includes each visitor's mail, offers that switch, and a desk card with its moves. What the screens show is tested, and so is each query's memory with 1,500 books, and 500 accounts and 1,000 cards waiting. On the page, only the sums behind the bar of reading days are proved.
 
