@@ -1,6 +1,6 @@
 import test_tabs { css, open_tab }
-import server/scenarios { TestClient, anonymous, checkpoint }
-import ./account { mailed_code, signed_in }
+import server/scenarios { TestClient, anonymous, checkpoint, kill, start, wait }
+import ./account { joined, mailed_code, signed_in }
 import ./main { play }
 import ./people
 import ./reset
@@ -8,10 +8,23 @@ import ./roles { Role }
 
 // Returns someone whom the admin has invited, and their account's id.
 pub fn invited(name: Str, role: Role = :member) -> (TestClient, Text) {
-  (admin, since) = (signed_in("admin"), checkpoint())
-  admin.send(Server.people.invite(name, "{name}@example.com", role))
-  anonymous().send(Server.reset.set_password(mailed_code(name, since), "a-password"))
+  admin = signed_in("admin")
+  expect link_works(send_invitation(admin, name, role))
   (signed_in(name), id_of(admin, name))
+}
+
+// Returns the code in the link that they're mailed.
+pub fn send_invitation(sender: TestClient, name: Str, role: Role) -> Text {
+  since = checkpoint()
+  sender.send(Server.people.invite(name, "{name}@example.com", role))
+  mailed_code(name, since)
+}
+
+// If it works, the invitation has now been accepted.
+pub fn link_works(code: Str) -> Bool {
+  reply = anonymous().post_call(Server.reset.set_password(code, "a-password"))
+  expect reply.status() < 500
+  reply.status() == 200
 }
 
 pub fn id_of(staff: TestClient, name: Str) -> Text {
@@ -64,5 +77,55 @@ test "an admin can disable another, even the first, but not themselves" with sce
     ann.send(Server.people.set_disabled(id_of(ann, "admin"), true))
     expect first.send(Server.people.list()) fails e and e.kind is :signed_out
     expect ann.send(Server.people.set_disabled(ann_id, true)) fails e and e.kind is :forbidden
+  })
+}
+
+// ## The invitations of someone who is disabled or demoted
+
+fn roll(staff: TestClient) -> List<Text> {
+  staff.send(Server.people.list()).map(it => "{it.name}: {it.role.name}").sorted()
+}
+
+test "disabling someone withdraws their invitations for good, and nobody else's" with scenarios {
+  play(() => {
+    (elena, (vera, vera_id)) = (signed_in("admin"), invited("vera", :admin))
+    expect link_works(send_invitation(vera, "di", :staff))
+    links = [send_invitation(vera, "vera2", :admin), send_invitation(vera, "bo", :member)]
+    cys_link = send_invitation(elena, "cy", :member)
+    kill()
+    start([])
+    elena.send(Server.people.set_disabled(vera_id, true))
+    expect roll(elena) == ["Head librarian: admin", "cy: member", "di: staff", "vera: admin"]
+    expect not links.any(link_works)
+
+    wait(11m)  // A second link is never mailed within ten minutes of the first.
+    since = checkpoint()
+    for name in ["vera2", "bo"] {
+      anonymous().send(Server.reset.send_link("{name}@example.com"))
+    }
+
+    wait(1m)
+    expect since.outgoing_calls("MAIL").is_empty()
+    expect link_works(cys_link) and signed_in("di").send(Server.account.me()).role is :staff
+
+    elena.send(Server.people.set_disabled(vera_id, false))
+    expect not links.any(link_works)
+    expect joined("vera2").send(Server.account.me()).role is :member
+  })
+}
+
+test "demoting someone withdraws the invitations that they sent last, and promoting them doesn't"
+    with scenarios {
+  play(() => {
+    (elena, (vera, vera_id)) = (signed_in("admin"), invited("vera", :admin))
+    second_link = send_invitation(vera, "vera2", :admin)
+    _ = send_invitation(vera, "bo", :member)
+    bos_link = send_invitation(elena, "bo", :member)
+    elena.send(Server.people.set_role(vera_id, :staff))
+    expect not link_works(second_link) and link_works(bos_link)
+
+    (cys_link, role) = (send_invitation(vera, "cy", :member), each(Role.all))
+    elena.send(Server.people.set_role(vera_id, role))
+    expect link_works(cys_link) == (role is not :member)
   })
 }
