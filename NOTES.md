@@ -5,7 +5,7 @@ Who may see and do what:
 - A **visitor** is anyone who has joined. They ask for a book, change or cancel their own request, and take or decline what they're offered. They see which books they could finish, but only a librarian can offer one. They never see another visitor's name, request, offer or loan, on the page or in a mail.
 - A **desk card** makes a visitor of someone who has no account. Its holder is in the same queue, under the same rules. Only librarians see cards.
 - A **librarian** keeps the catalog, sees every request, makes and withdraws offers, hands books over and takes them back. They can close any request. They can ask, change a request or answer only for a desk card, and never for someone else's account, even one that a card has moved to.
-- The **head librarian** is a librarian who also appoints the others.
+- The **head librarian** is a librarian who also appoints the others. Once they've disabled or demoted someone, no invitation that's recorded as that person's lets anyone in.
 - Someone who isn't signed in sees nothing of the library.
 
 Suggestions:
@@ -64,6 +64,7 @@ Moving a card to an account:
 - A book leaves the catalog with its last copy. If it's added again it's the same book, so declines still count. Capitals, accents, punctuation and spacing don't make a title or an author different. Two spellings that an earlier release saved as two books stay two entries, though declining one rules out both.
 - Editing a book corrects it, and its declines stay with it. They also still cover the title, author and language that it had when it was declined, in case that book is added later. A decline that an earlier release saved covers only its own entry, and isn't backfilled.
 - Disabling an account closes its request, and frees any copy that was on offer to it.
+- Disabling or demoting someone withdraws each invitation of theirs that hasn't been accepted, whatever its role, and frees its address. An invitation belongs to whoever sent it last, even if someone else has since changed its role. Enabling or promoting them brings none back.
 - Cards are numbered from 1, and no number is used twice. A name has up to 100 characters, may repeat and can be corrected. The desk shows it as "Maria (card 7)".
 - A search finds the card that has exactly that number, and then each whose name has that text, ignoring capitals and accents, with the latest departure first and no cap. A blank search finds none. "New request" makes the same search as the name is typed, and doesn't stop a second card.
 - For a card, one press takes an offer and hands the copy over. If the copy is out, that's refused, and the offer isn't taken.

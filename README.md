@@ -14,6 +14,7 @@ Anyone can join as a visitor. Under People, a head librarian appoints librarians
   - Several accounts. Anyone can join with another address, and each account's 5,000 saves can take about 10 MB of memory and 10 MB of disk.
   - A script that leaves out the Idempotency-Key header, which the page always sends. Its saves aren't counted or refused. They hold no memory, and the store rewrites its log as that grows, but they keep the server busy.
   - Reading, calls that are refused, joining, signing in, and changing or resetting a password. To limit how often anyone may call, use a proxy.
+- Disabling or demoting someone withdraws their open invitations, with two limits. An account that has already accepted one stays as it is. So does an invitation that an earlier release saved, since its sender wasn't recorded. Look for both under People.
 - Without a code, the library can't know that two cards, or a card and an account, are one person. Each has its own request, book and declines, so a book that was declined on one may be suggested to the other.
 - An account may be named like a card, such as "Maria (card 7)". The desk then shows the two alike, in the queue and when it says who to put a copy aside for. The account gets none of a card's buttons, and a search for cards doesn't find it.
 - Entries can't be merged, so another spelling is another book. Someone who declines "Pride & Prejudice" may be offered "Pride and Prejudice".

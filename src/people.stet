@@ -13,7 +13,7 @@ import ./account { UserName }
 import ./account_mail
 import ./roles
 import ./roles { Role }
-import ./state { database, State }
+import ./state { database, Inviter, State }
 
 // If the role went to whoever joined first, a stranger could take over a new server. If no admin
 // can sign in, a new ADMIN_EMAIL adds another, who can then disable the old ones.
@@ -66,21 +66,37 @@ Invitation is backend.Change {
     member = password_reset.invite(edit tx, @email, members.as_staff(staff), database)
     members.set_role(edit tx, member.id, @role.rank(), members.as_staff(staff), database)
     db.names.put(member.id, @name)
+    db.inviters.put(member.id, Inviter { id: staff.id, rank: staff.role })
   }
 }
 
 // Removes someone who hasn't accepted, which ends their link and frees their address.
 export mutation withdraw(staff: Staff, edit db: State, edit tx: Tx, id: Text) {
+  remove_invitee(staff, edit db, edit tx, id)
+}
+
+fn remove_invitee(staff: Staff, edit db: State, edit tx: Tx, id: Str) {
   members.withdraw_invitation(edit tx, id, members.as_staff(staff), database)
   db.names.remove(id)
+  db.inviters.remove(id)
 }
 
-export mutation set_role(staff: Staff, edit _db: State, edit tx: Tx, id: Text, role: Role) {
+// Otherwise someone could get their place back, by an invitation to a second address of theirs.
+fn withdraw_all_from(staff: Staff, edit db: State, edit tx: Tx, inviter_id: Str) {
+  for (id, inviter) in db.inviters.all().to_list() {
+    if inviter.id == inviter_id { remove_invitee(staff, edit db, edit tx, id) }
+  }
+}
+
+export mutation set_role(staff: Staff, edit db: State, edit tx: Tx, id: Text, role: Role) {
   roles.check_at_least(staff.role, :admin)
+  is_demotion = tx.members.get(id) is some(member) and role.rank() < member.role
   members.set_role(edit tx, id, role.rank(), members.as_staff(staff), database)
+  if is_demotion { withdraw_all_from(staff, edit db, edit tx, id) }
 }
 
-// For someone who has left. They're signed out and can't sign in, and their request is closed.
+// For someone who has left. They're signed out and can't sign in, their invitations are withdrawn,
+// and their request is closed.
 export mutation set_disabled(
   staff: Staff,
   edit db: State,
@@ -90,6 +106,7 @@ export mutation set_disabled(
 ) {
   if is_disabled {
     members.disable(edit tx, id, members.as_staff(staff), database)
+    withdraw_all_from(staff, edit db, edit tx, id)
     if access.card_for_librarian(db, staff, id) is some(card) and card.status is :open {
       db.close_request(id, card, :closed_by_desk)
     }

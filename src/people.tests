@@ -1,3 +1,4 @@
+import tasks
 import test_tabs { css, open_tab }
 import server/scenarios { TestClient, anonymous, checkpoint, kill, start, wait }
 import ./account { joined, mailed_code, signed_in }
@@ -127,5 +128,26 @@ test "demoting someone withdraws the invitations that they sent last, and promot
     (cys_link, role) = (send_invitation(vera, "cy", :member), each(Role.all))
     elena.send(Server.people.set_role(vera_id, role))
     expect link_works(cys_link) == (role is not :member)
+  })
+}
+
+test "an invitation that's sent or accepted just as its sender loses their place isn't left open"
+    with scenarios {
+  play(() => {
+    (elena, (vera, vera_id)) = (signed_in("admin"), invited("vera", :admin))
+    (bos_link, is_demoted) = (send_invitation(vera, "bo", :admin), each(false, true))
+    simulate(only: [], () => {
+      statuses = tasks.map_index(3, i => match i {
+        0 if is_demoted => elena.post_call(Server.people.set_role(vera_id, :staff)).status()
+        0 => elena.post_call(Server.people.set_disabled(vera_id, true)).status()
+        1 => vera.post_call(Server.people.invite("cy", "cy@example.com", :admin)).status()
+        else => anonymous().post_call(Server.reset.set_password(bos_link, "a-password")).status()
+      })
+
+      expect statuses[0] == 200 and statuses.all(status => status < 500)
+      everyone = elena.send(Server.people.list())
+      expect not everyone.any(it => it.is_invited)
+      expect everyone.any(it => it.name == "bo") == (statuses[2] == 200)
+    })
   })
 }

@@ -37,7 +37,18 @@ pub State is saved_state.Stored {
 
   // If a rule is broken, nothing is saved.
   fn rules(before: State, after: State, edit tx: saved_state.Tx) {
-    State { names, books, copies, cards, offers, desk_cards, last_card_number, to_tell: _ } = after
+    State {
+      names,
+      books,
+      copies,
+      cards,
+      offers,
+      desk_cards,
+      last_card_number,
+      to_tell: _,
+      inviters,
+    } = after
+
     is_librarian = tx.role >= Role.staff.rank()
 
     moves_are_whole = desk_cards.all_changes(before.desk_cards, (id, _, desk_card) => {
@@ -55,6 +66,14 @@ pub State is saved_state.Stored {
     kept_names =
       tx.keeps_rule("only a librarian sets someone else's name", only_own_name or is_librarian)
     proved require kept_names
+
+    inviters_stay = inviters.all().values().all(inviter => {
+      tx.members.get(inviter.id) is some(member)
+        and not member.disabled
+        and member.role >= inviter.rank
+    })
+
+    tx.guard_rule("an invitation doesn't outlast its sender's place", inviters_stay)
 
     same_catalog = books.all_changes(before.books, (_, _, _) => false)
       and (is_move or copies.all_changes(before.copies, (_, _, _) => false))

@@ -23,6 +23,9 @@ import ./roles { Role }
 pub type UserName = Text
   where not it.is_blank() and it.char_count() <= 100, "Enter a name of up to 100 characters."
 
+// Whoever last sent an invitation that hasn't been accepted, and the rank that they had then.
+pub data Inviter { id: Text, rank: Int }
+
 // A book's row outlasts its last copy, so that it's the same book if it's added again.
 pub data Book { details: Details }
 
@@ -155,6 +158,7 @@ pub type State {
   pub desk_cards: store.Table<Text, DeskCard, store.InMemory, DeskCardIndexes> = store.Table(),
   pub last_card_number: Int = 0,
   pub to_tell: store.Table<Text, List<Loss>> = store.Table(),  // by visitor
+  pub inviters: store.Table<Text, Inviter> = store.Table(),    // by the invitee's id
 }
 
 pub State is store.Tables

@@ -68,6 +68,21 @@ test "only a librarian sets someone else's name" {
   expect not is_allowed("bo", db => db.names.put("ann", "Ann"))
 }
 
+test "an invitation doesn't outlast its sender's place" {
+  var tx = saved_state.fake_tx("lia", march(1).start_of_day(), Role.admin.rank())
+  (role, is_disabled) = (each(Role.all), each(false, true))
+  vera = members.add_account(edit tx, "vera@example.com", members.no_password(), database)
+  members.set_role(edit tx, vera.id, role.rank(), members.allowed_by_app(), database)
+  if is_disabled {
+    members.disable(edit tx, vera.id, members.allowed_by_app(), database)
+  }
+
+  inviting =
+    sample_with(db => db.inviters.put("cy", Inviter { id: vera.id, rank: Role.admin.rank() }))
+  saved_state.run_rules(inviting, inviting, edit tx)
+  expect (tx.broken_rule is none) == (role is :admin and not is_disabled)
+}
+
 test "only a librarian changes the catalog" {
   user_id = each("ann", "lia")
   retitled = Book { details: eden }
