@@ -17,6 +17,7 @@ Suggestions:
 6. The desk lists everyone who is waiting, with the fewest choices first.
 7. An offer that still suits me stands until I decline it, a librarian withdraws it or my request closes.
 8. I have one request, one offer and one book at a time, and can ask again once the book is back.
+9. My request is never saved without a language that its form shows.
 
 Switching an offer to another copy:
 1. My offer only switches from a copy that's out to a copy of the same book that's on the shelf. It's still the same offer.
@@ -43,6 +44,7 @@ Moving a card to an account:
 - A translation is another book, so someone who declines *The Hobbit* may still be offered *Der Hobbit*.
 - A departure has to be from tomorrow to a year away, and an expected return from today to a year away.
 - A book has up to 5,000 pages, and a pace is up to 1,000 a day. Languages and kinds come from fixed lists.
+- While anything but spaces is left typed in the field for languages, a form that asks for a book or changes a request saves nothing. It keeps what was entered, and says to pick the language from the list or clear the text.
 - A request leaves the desk on the day that its visitor does.
 - Choices are counted in books, not copies. A copy that's on offer to someone else isn't a choice.
 - Among requests with as many choices, the earlier departure comes first, and then whoever has waited longer.

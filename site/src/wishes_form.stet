@@ -2,6 +2,7 @@
 import editing { Draft }
 import text_search
 import time { Date }
+import unicode
 import widgets/combobox
 import ../../share/books { Kind, Language }
 import ../../share/reading { Wishes }
@@ -117,6 +118,9 @@ view LanguagePicker(edit wishes: Draft<Wishes>, who: Str) {
   live chosen = @wishes.languages.filter_map(it => it.value()).map(option_for)
   live options = Language.all.map(option_for).filter(it => text_search.contains(it.label, @search))
 
+  // Text that's left in the field looks like a language, but isn't in the draft.
+  live has_text = not unicode.trim(@search).is_empty()
+
   fn choose(picked: List<combobox.Option>) {
     @wishes.languages.clear()
     for option in picked {
@@ -126,13 +130,15 @@ view LanguagePicker(edit wishes: Draft<Wishes>, who: Str) {
     }
   }
 
-  <div class="languages" form-part={edit @wishes.languages}>
+  <div class="languages">
     <label for="languages">"Languages {who} read"</label>
     <combobox.MultiSelect
       id="languages"
       placeholder={if @chosen.is_empty() { "English, Deutsch, Български…" }}
       chosen={@chosen}
       options={@options}
+      form-part={edit @wishes.languages}
+      form-problem={if @has_text { "Pick the language from the list, or clear the text." }}
       on.search={@search = value}
       on.change={choose(value)}
     />
