@@ -1,14 +1,19 @@
 // Plays generated changes to the catalog around a visitor who declines books, and checks what she's
 // suggested against her own memory of them.
 import calls { Edit, Seen }
-import server/scenarios { TestClient }
+import test_tabs { css }
+import server/scenarios { TestClient, kill, start, wait }
 import ../share/books { Details }
 import ../share/reading { Wishes }
 import ./account { signed_in }
-import ./answers { say_no }
+import ./answers { say_no, titles_for }
+import ./beach { at_the_beach }
 import ./catalog { Entry, hobbit }
+import ./desk { options_of }
 import ./main { play }
-import ./offers { offer }
+import ./moves
+import ./offers { offer, shelve }
+import ./people { id_of }
 import ./requests { a_week, asking, queued }
 
 with scenarios
@@ -114,4 +119,39 @@ test "a decline covers just that book, however the catalog changes" (steps: Step
   set_time_limit(2m)
   opening: List<Step> = [:add(:usual), :add(:other_title), :decline(0)]
   play_out(opening + steps)
+}
+
+// ## Through the page
+
+test "a book that's retitled while its decline is being confirmed stays declined" with test_tabs {
+  play(() => {
+    (scene, is_card) = (at_the_beach(), each(false, true))
+    (desk, emma_id) = (scene.desk, scene.book_id("Emma"))
+    if not is_card { scene.ann.send(Server.requests.ask(a_week)) }
+    scene.offer(if is_card { scene.maria } else { id_of(desk, "ann") }, "Emma")
+    tab = if is_card { desk.open_tab("/desk/{scene.maria}") } else { scene.ann.open_tab("/") }
+    tab.click(if is_card { "They decline it" } else { "Ask for another" })
+
+    emma = Details { ..hobbit, title: "Emma", pages: 200 }
+    _ = desk.send(Server.catalog.correct(emma_id, Edit.of(emma, Details {
+      ..emma,
+      title: "Dracula",
+    })))
+
+    wait(5s)
+    expect tab.has_text(css("dialog"), "“Emma”?")
+    tab.click(if is_card { "Yes, decline it" } else { "Yes, ask again" })
+    _ = shelve(desk, "Emma", 200)
+    if is_card {
+      expect options_of(desk, scene.maria).suggestions.map(it => it.book.title) == ["Kim"]
+      scene.ann.send(Server.moves.enter_code(scene.code()))
+    }
+
+    expect titles_for(scene.ann) == ["Kim"]
+    kill()
+    start([])
+    expect titles_for(scene.ann) == ["Kim"]
+    scene.bo.send(Server.requests.ask(a_week))
+    expect titles_for(scene.bo) == ["Dracula", "Emma", "Kim"]
+  })
 }
