@@ -1,13 +1,13 @@
 // Plays generated changes to the catalog around a visitor who declines books, and checks what she's
 // suggested against her own memory of them.
 import calls { Edit, Seen }
-import test_tabs { css }
+import test_tabs { BrowserTab, css }
 import server/scenarios { TestClient, kill, start, wait }
 import ../share/books { Details }
 import ../share/reading { Wishes }
 import ./account { signed_in }
-import ./answers { say_no, titles_for }
-import ./beach { at_the_beach }
+import ./answers { offer_to, titles_for }
+import ./beach { Beach, at_the_beach }
 import ./catalog { Entry, hobbit }
 import ./desk { options_of }
 import ./main { play }
@@ -39,11 +39,13 @@ fn book_of(entry: Entry) -> Int {
   (Wording.all.first_where(it => details_of(it) == entry.book) else panic("it was entered")).book
 }
 
-// A number picks one of the catalog's entries.
-type Step = add(Wording) | correct(u8, Wording) | remove(u8) | decline(u8) | ask_again
+// A number picks one of the catalog's entries. A decline has the corrections that its entry gets
+// between the question and her answer.
+type Step = add(Wording) | correct(u8, Wording) | remove(u8) | decline(u8, Corrections) | ask_again
+type Corrections = List<Wording> where it.size <= 2
 type Steps = List<Step> where it.size <= 12
 
-// The entries that she has declined, and which books they were then.
+// The entries that she has declined, and which books they were at the question and at her answer.
 data Memory { entry_ids: List<Text> = [], books: List<Int> = [] }
 
 fn Memory.has_declined(self, entry: Entry) -> Bool {
@@ -65,7 +67,7 @@ fn take_step(desk: TestClient, ann: TestClient, edit memory: Memory, step: Step)
       entry = pick(desk, number) else return
       desk.send(Server.catalog.remove_copy(Seen.of(entry.copies[0])))
     }
-    :decline(number) => {
+    :decline(number, corrections) => {
       entry = pick(desk, number) else return
       if memory.has_declined(entry) {
         expect offer(desk, "ann", entry.id) fails e and e.message == "They have declined that book."
@@ -73,9 +75,11 @@ fn take_step(desk: TestClient, ann: TestClient, edit memory: Memory, step: Step)
       }
 
       offer(desk, "ann", entry.id)
-      say_no(ann)
+      shown = offer_to(ann)
+      for wording in corrections { take_step(desk, ann, edit memory, :correct(number, wording)) }
+      ann.send(Server.answers.decline(shown.id))
       memory.entry_ids.push(entry.id)
-      memory.books.push(book_of(entry))
+      memory.books.extend([book_of(entry), book_of(desk.send(Server.catalog.one(entry.id)))])
     }
     :ask_again => {
       ann.send(Server.requests.cancel(Seen.of(queued(ann).request)))
@@ -107,51 +111,99 @@ test "a decline covers just that book, whatever its entry becomes and whatever i
   (corrected, added) = (each(Wording.all), each(Wording.all))
   play_out([
     :add(:usual),
-    :decline(0),
+    :decline(0, []),
     :correct(0, corrected),
     :add(added),
     :ask_again,
-    :decline(1),
+    :decline(1, []),
+  ])
+}
+
+test "a decline covers the book that she was asked about, and the one that its entry has become" {
+  set_time_limit(2m)
+  (passing, corrected) = (each(Wording.all), each(Wording.all))
+  play_out([
+    :add(:usual),
+    :decline(0, [passing, corrected]),
+    :correct(0, :other_title),
+    :add(:usual),
+    :add(passing),
+    :add(corrected),
   ])
 }
 
 test "a decline covers just that book, however the catalog changes" (steps: Steps) {
   set_time_limit(2m)
-  opening: List<Step> = [:add(:usual), :add(:other_title), :decline(0)]
+  opening: List<Step> = [:add(:usual), :add(:other_title), :decline(0, [])]
   play_out(opening + steps)
 }
 
 // ## Through the page
 
+const emma = Details { ..hobbit, title: "Emma", pages: 200 }
+
+fn id_for(scene: Beach, is_card: Bool) -> Text {
+  if is_card { scene.maria } else { id_of(scene.desk, "ann") }
+}
+
+// Offers Emma to Maria's card or to Ann, and returns the page that's asking to confirm its decline.
+fn ask_about_emma(scene: Beach, is_card: Bool) -> BrowserTab {
+  if not is_card { scene.ann.send(Server.requests.ask(a_week)) }
+  scene.offer(id_for(scene, is_card), "Emma")
+  tab = if is_card { scene.desk.open_tab("/desk/{scene.maria}") } else { scene.ann.open_tab("/") }
+  tab.click(if is_card { "They decline it" } else { "Ask for another" })
+  tab
+}
+
+fn confirm(tab: BrowserTab, is_card: Bool) {
+  expect tab.has_text(css("dialog"), "“Emma”?")
+  tab.click(if is_card { "Yes, decline it" } else { "Yes, ask again" })
+}
+
+fn choices_of(scene: Beach, is_card: Bool) -> List<Text> {
+  options_of(scene.desk, id_for(scene, is_card)).suggestions.map(it => it.book.title)
+}
+
 test "a book that's retitled while its decline is being confirmed stays declined" with test_tabs {
   play(() => {
     (scene, is_card) = (at_the_beach(), each(false, true))
-    (desk, emma_id) = (scene.desk, scene.book_id("Emma"))
-    if not is_card { scene.ann.send(Server.requests.ask(a_week)) }
-    scene.offer(if is_card { scene.maria } else { id_of(desk, "ann") }, "Emma")
-    tab = if is_card { desk.open_tab("/desk/{scene.maria}") } else { scene.ann.open_tab("/") }
-    tab.click(if is_card { "They decline it" } else { "Ask for another" })
-
-    emma = Details { ..hobbit, title: "Emma", pages: 200 }
-    _ = desk.send(Server.catalog.correct(emma_id, Edit.of(emma, Details {
-      ..emma,
-      title: "Dracula",
-    })))
-
+    tab = ask_about_emma(scene, is_card)
+    retitling = Edit.of(emma, Details { ..emma, title: "Dracula" })
+    _ = scene.desk.send(Server.catalog.correct(scene.book_id("Emma"), retitling))
     wait(5s)
-    expect tab.has_text(css("dialog"), "“Emma”?")
-    tab.click(if is_card { "Yes, decline it" } else { "Yes, ask again" })
-    _ = shelve(desk, "Emma", 200)
-    if is_card {
-      expect options_of(desk, scene.maria).suggestions.map(it => it.book.title) == ["Kim"]
-      scene.ann.send(Server.moves.enter_code(scene.code()))
-    }
+    confirm(tab, is_card)
+    _ = shelve(scene.desk, "Emma", 200)
+    expect choices_of(scene, is_card) == ["Kim"]
 
+    if is_card { scene.ann.send(Server.moves.enter_code(scene.code())) }
     expect titles_for(scene.ann) == ["Kim"]
     kill()
     start([])
     expect titles_for(scene.ann) == ["Kim"]
     scene.bo.send(Server.requests.ask(a_week))
     expect titles_for(scene.bo) == ["Dracula", "Emma", "Kim"]
+  })
+}
+
+// A new language or length also ends the offer, while the decline is on its way.
+test "the page's decline is about the book in its question, whatever the entry has become"
+    with test_tabs {
+  set_time_limit(2m)
+  play(() => {
+    (scene, is_card) = (at_the_beach(), each(false, true))
+    tab = ask_about_emma(scene, is_card)
+    tab.set_network(:late_request(5s))
+    confirm(tab, is_card)
+    become = each(
+      Details { ..emma, title: "Dracula" },
+      Details { ..emma, author: "Charlotte Brontë" },
+      Details { ..emma, language: :german },
+      Details { ..emma, title: "Middlemarch", pages: 880 },
+    )
+
+    _ = scene.desk.send(Server.catalog.correct(scene.book_id("Emma"), Edit.of(emma, become)))
+    wait(10s)
+    _ = shelve(scene.desk, "Emma", 200)
+    expect choices_of(scene, is_card) == ["Kim"]
   })
 }
