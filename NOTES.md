@@ -11,7 +11,7 @@ Who may see and do what:
 Suggestions:
 1. A book that's suggested to me is in one of my languages.
 2. I can finish it at my pace before I leave, counting from the day that I can have it.
-3. A book that I've declined is never suggested to me again, whichever copy or catalog entry it is, even on a later vacation, and whether I declined it on my card or in the account that it moved to.
+3. A book that I've declined is never suggested to me again, whichever copy or catalog entry it is, even on a later vacation, and whether I declined it on my card or in the account that it moved to. That holds however its entry was edited while I was answering.
 4. Those three hold for as long as the offer stands, and not just when it's made.
 5. A copy is on offer to only one visitor at a time, and isn't lent to anyone else meanwhile.
 6. The desk lists everyone who is waiting, with the fewest choices first.
@@ -55,7 +55,7 @@ Moving a card to an account:
 - Nothing else switches an offer, so a copy that's freed on the shelf, as by a decline, doesn't. An offer that has ended isn't revived. One that midnight has spoiled counts as ended even if a check-in is the day's first change, so its copy goes to whoever else is waiting.
 - The desk says who to put a copy aside for as it's checked in or added, even if the screen was out of date. An added copy that nobody is waiting for gets no message.
 - An offer lapses, and the request goes back in the queue, as soon as the book no longer suits: a day passes, its return slips, its details or the request change, or the copy is removed. A lapsed or withdrawn offer isn't a decline, and nor is canceling a request.
-- A decline that arrives after the next offer, or after the request has closed, is refused and doesn't count. The visitor is told.
+- A decline that arrives after the next offer, or after the request has closed, is refused and doesn't count. The visitor is told. If the page hears that an offer has ended while it's still asking whether to decline it, the question closes, and nothing is declined.
 - Withdrawing an offer or closing a request is refused if the offer has changed since the librarian saw it, as when it has just been taken. They can then press again.
 - A book that a visitor takes is kept for them until a librarian hands it over. They can still decline it until then. It's then expected back on the morning after they should finish it.
 - A visitor is mailed when a book is offered to them, and when one that they've taken comes back or is no longer kept. Other news, such as the end of an offer that they never took, is only on their page.
@@ -64,7 +64,7 @@ Moving a card to an account:
 - Any visitor may see when a copy is due, though that can hint at its borrower's pace.
 - Librarians can also lend a copy to a walk-in reader, who has neither an account nor a card.
 - A book leaves the catalog with its last copy. If it's added again it's the same book, so declines still count. Capitals, accents, punctuation and spacing don't make a title or an author different. Two spellings that an earlier release saved as two books stay two entries, though declining one rules out both.
-- Editing a book corrects it, and its declines stay with it. They also still cover the title, author and language that it had when it was declined, in case that book is added later. A decline that an earlier release saved covers only its own entry, and isn't backfilled.
+- Editing a book corrects it, and its declines stay with it. They also still cover the title, author and language that it had in the question that was confirmed, and those that it had when the decline arrived, in case either book is added later. A decline that an earlier release saved covers what it did then, which may be only its own entry, and isn't backfilled.
 - Disabling an account closes its request, and frees any copy that was on offer to it.
 - Disabling or demoting someone withdraws each invitation of theirs that hasn't been accepted, whatever its role, and frees its address. An invitation belongs to whoever sent it last, even if someone else has since changed its role. Enabling or promoting them brings none back.
 - Cards are numbered from 1, and no number is used twice. A name has up to 100 characters, may repeat and can be corrected. The desk shows it as "Maria (card 7)".

@@ -62,7 +62,7 @@ test "a visitor can't tell what another has asked for, or declined" with scenari
     }
 
     _ = worlds.secretly(owner: ann, outsiders: [bo, anonymous()], () => {
-      ann.send(Server.answers.decline(anns_offer.id))
+      ann.send(Server.answers.decline(anns_offer))
       ann.post_call(Server.requests.change(Edit.of(a_week, secret)))
     })
 
@@ -167,6 +167,8 @@ fn use_the_library(desk: TestClient, visitor: TestClient, name: Str) {
   visitor.send(Server.requests.ask(a_week))
   _ = visitor.send(Server.requests.change(Edit.of(a_week, wishes)))
   lend_until(desk, shelve(desk, "Lent {name.size}"), march(5))
+  offer(desk, name, shelve(desk, "Declined {name.size}"))
+  say_no(visitor)
   offer(desk, name, shelve(desk, "Offered {name.size}"))
 }
 

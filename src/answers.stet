@@ -6,6 +6,7 @@ import ../share/books { Details }
 import ./access
 import ./account
 import ./calendar
+import ./shelves
 import ./state { Card, Offer, State }
 
 // The page passes this back to take a book, so that nobody agrees to a wait that they weren't
@@ -52,34 +53,68 @@ pub fn take_offer(edit db: State, visitor_id: Str, offer: Offer, seen: Seen<Show
   db.offers.put(visitor_id, Offer { ..offer, status: :taken })
 }
 
-// The request goes back in the queue. A decline counts even if the offer has just lapsed or been
-// withdrawn, since the visitor has still said no to that book.
-export mutation decline(user: User, edit db: State, offer_id: Text) {
-  claim succeeds
-    == (old db.card_of(user.id) is not none and old db.offers.row(user.id)?.id == offer_id)
+// The offer has ended, and they keep their place in the queue. The decline covers its entry, the
+// book that the entry now is, the book that they were asked about, and nothing else.
+pub spec fn is_declined(
+  before: State,
+  after: State,
+  visitor_id: Str,
+  asked_about: Details,
+) -> Bool {
+  refused = before.offers.row(visitor_id) else return false
+  entry = before.books.row(refused.book_id) else return false
+  earlier = before.card_of(visitor_id) else return false
+  later = after.card_of(visitor_id) else return false
+  (saved, asked) = (state.identity(entry.details), state.identity(asked_about))
+  later.declined == earlier.declined + [refused.book_id]
+    and later.declined_as
+      == if asked == saved {
+        earlier.declined_as + [saved]
+      } else {
+        earlier.declined_as + [saved] + [asked]
+      }
+    and later == Card { ..earlier, declined: later.declined, declined_as: later.declined_as }
+    and after.offers.row(visitor_id) is none
+}
 
-  // It's saved against the book that was offered, and they keep their place in the queue.
-  claim if succeeds {
-    old db.offers.row(user.id) is some(refused)
-      and old db.card_of(user.id) is some(earlier)
-      and db.card_of(user.id) is some(later)
-      and later.declined == earlier.declined + [refused.book_id]
-      and old db.books.row(refused.book_id) is some(book)
-      and later.declined_as == earlier.declined_as + [state.identity(book.details)]
-      and later == Card { ..earlier, declined: later.declined, declined_as: later.declined_as }
-      and db.offers.row(user.id) is none
+// No entry for this book could be suggested to them.
+pub spec fn is_ruled_out(db: State, visitor_id: Str, book: Details) -> Bool {
+  card = db.card_of(visitor_id) else return false
+  every book_id: Text, today: Date {
+    if db.books.row(book_id) is some(entry)
+        and state.identity(entry.details) == state.identity(book) {
+      not shelves.is_choice(db, card, book_id, today)
+    }
   }
+}
+
+// The request goes back in the queue. A decline counts even if the offer has just lapsed or been
+// withdrawn, or its entry has been edited, since the visitor has still said no to that book. So
+// `asked` is the offer as it was in the question, and isn't a `Seen` that has to be unchanged.
+export mutation decline(user: User, edit db: State, asked: ShownOffer) {
+  claim succeeds
+    == (old db.card_of(user.id) is not none and old db.offers.row(user.id)?.id == asked.id)
+  claim if succeeds { is_declined(old db, db, user.id, asked.book) }
+  claim if succeeds { is_ruled_out(db, user.id, asked.book) }
 
   card = access.own_card(db, user) else fail calls.invalid(offer_has_ended)
   offer = db.offers.get(user.id) else fail calls.invalid(offer_has_ended)
-  if offer.id != offer_id { fail calls.invalid(offer_has_ended) }
-  decline_offer(edit db, user.id, card, offer)
+  if offer.id != asked.id { fail calls.invalid(offer_has_ended) }
+  decline_offer(edit db, user.id, card, offer, asked.book)
 }
 
-pub fn decline_offer(edit db: State, visitor_id: Str, card: Card, offer: Offer) {
+pub fn decline_offer(
+  edit db: State,
+  visitor_id: Str,
+  card: Card,
+  offer: Offer,
+  asked_about: Details,
+) {
+  (saved, asked) = (state.identity(db.details_of(offer.book_id)), state.identity(asked_about))
   var declining = copy card
   declining.declined.push(offer.book_id)
-  declining.declined_as.push(state.identity(db.details_of(offer.book_id)))
+  declining.declined_as.push(saved)
+  if asked != saved { declining.declined_as.push(asked) }
   db.put_card(visitor_id, declining)
   db.offers.remove(visitor_id)
 }

@@ -23,7 +23,7 @@ pub fn say_yes(visitor: TestClient) {
   visitor.send(Server.answers.accept(Seen.of(offer_to(visitor))))
 }
 
-pub fn say_no(visitor: TestClient) { visitor.send(Server.answers.decline(offer_to(visitor).id)) }
+pub fn say_no(visitor: TestClient) { visitor.send(Server.answers.decline(offer_to(visitor))) }
 
 pub fn titles_for(visitor: TestClient) -> List<Text> {
   queued(visitor).possibilities.map(it => it.book.title)
@@ -91,7 +91,7 @@ test "an answer to one offer does nothing to another, or to someone else's" {
     (visitor, seen) = each((copy ann, copy first), (copy bo, copy second), (copy desk, copy second))
     expect visitor.send(Server.answers.accept(Seen.of(seen))) fails e
       and e.message == offer_has_ended
-    expect visitor.send(Server.answers.decline(seen.id)) fails e and e.message == offer_has_ended
+    expect visitor.send(Server.answers.decline(seen)) fails e and e.message == offer_has_ended
     expect desk.send(Server.offers.withdraw(id_of(desk, "ann"), Seen.of(first))) fails _
     expect offer_to(ann) == second
   })
@@ -104,7 +104,7 @@ test "a withdrawn book is still a choice, unless the visitor was declining it ju
     shown = offer_to(ann)
     desk.send(Server.offers.withdraw(id_of(desk, "ann"), Seen.of(shown)))
     expect titles_for(ann) == ["Emma"]
-    ann.send(Server.answers.decline(shown.id))
+    ann.send(Server.answers.decline(shown))
     expect titles_for(ann).is_empty()
   })
 }
@@ -173,7 +173,7 @@ test "a decline is saved once, even if the server crashes or its disk fails" {
   play(() => {
     (desk, ann) = (signed_in("admin"), asking("ann"))
     offer(desk, "ann", shelve(desk, "Emma"))
-    declining = Server.answers.decline(offer_to(ann).id)
+    declining = Server.answers.decline(offer_to(ann))
     same_call = ann.with_header("idempotency-key", "no-thanks")
     _ = simulate(() => same_call.post_call(declining))
     same_call.send(declining)

@@ -62,7 +62,7 @@ pub fn Beach.maria_takes(self) {
 }
 
 pub fn Beach.maria_declines(self) {
-  @desk.send(Server.on_behalf.decline(@maria, @offer_to(@maria).id))
+  @desk.send(Server.on_behalf.decline(@maria, @offer_to(@maria)))
 }
 
 pub fn Beach.maria_borrows(self) {

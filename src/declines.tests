@@ -77,7 +77,7 @@ fn take_step(desk: TestClient, ann: TestClient, edit memory: Memory, step: Step)
       offer(desk, "ann", entry.id)
       shown = offer_to(ann)
       for wording in corrections { take_step(desk, ann, edit memory, :correct(number, wording)) }
-      ann.send(Server.answers.decline(shown.id))
+      ann.send(Server.answers.decline(shown))
       memory.entry_ids.push(entry.id)
       memory.books.extend([book_of(entry), book_of(desk.send(Server.catalog.one(entry.id)))])
     }

@@ -294,7 +294,7 @@ fn Library.take_step(edit self, edit model: Model, step: Step) {
     }
     :decline(who) => if model.readers[Int(who)].offer.take() is some(volume) {
       if who is :maria {
-        @desk.send(Server.on_behalf.decline(card_id, @offer_to(who).value.id))
+        @desk.send(Server.on_behalf.decline(card_id, @offer_to(who).value))
       } else {
         say_no(@visitors[Int(who)])
       }

@@ -60,7 +60,7 @@ test "a card brings its declines, its taken offer and its place in the queue" {
       and scene.find("Maria").is_empty()
       and scene.to_tell().is_empty()
     for id in [scene.maria, id_of(desk, "ann")] {
-      expect desk.send(Server.on_behalf.decline(id, kim.id)) fails e and e.kind is :not_found
+      expect desk.send(Server.on_behalf.decline(id, kim)) fails e and e.kind is :not_found
     }
 
     expect scene.subjects_after(() => scene.withdraw(id_of(desk, "ann")))
@@ -279,7 +279,7 @@ test "a decline that's entered as a card moves either goes with it or is refused
     (kim, code) = (scene.offer_to(scene.maria), scene.code())
     simulate(only: [], () => {
       replies = tasks.map_index(2, i => if i == 0 {
-        scene.desk.post_call(Server.on_behalf.decline(scene.maria, kim.id))
+        scene.desk.post_call(Server.on_behalf.decline(scene.maria, kim))
       } else {
         scene.ann.post_call(Server.moves.enter_code(code))
       })

@@ -290,7 +290,7 @@ test "a visitor is mailed once, whichever change is the first after their time r
       :change =>
         _ = scene.ann.send(Server.requests.change(Edit.of(a_week, Wishes { ..a_week, note: "Hi" })))
       :cancel => scene.ann.send(Server.requests.cancel(Seen.of(offered.request)))
-      :decline => scene.ann.send(Server.answers.decline(offered.offer.id))
+      :decline => scene.ann.send(Server.answers.decline(offered.offer))
       :new_offer => scene.desk.send(Server.offers.make(ann_id, kim.id))
       :new_request => scene.ann.send(Server.requests.ask(Wishes { ..a_week, leaves: march(20) }))
     }
@@ -318,7 +318,7 @@ test "of several who end an offer at once, only the first counts" with scenarios
       replies = tasks.map_index(3, i => match i {
         0 => scene.desk.post_call(Server.offers.withdraw(ann_id, Seen.of(taken)))
         1 => scene.desk.post_call(Server.catalog.remove_copy(Seen.of(out)))
-        else => scene.ann.post_call(Server.answers.decline(taken.id))
+        else => scene.ann.post_call(Server.answers.decline(taken))
       })
 
       // The desk's calls are both refused once the offer has ended.

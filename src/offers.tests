@@ -100,12 +100,12 @@ test "a book that's declined as it's handed over is either declined or lent, and
     book_id = shelve(desk, "Emma")
     offer(desk, "ann", book_id)
     say_yes(ann)
-    (offer_id, ann_id) = (offer_to(ann).id, id_of(desk, "ann"))
+    (taken, ann_id) = (offer_to(ann), id_of(desk, "ann"))
     simulate(only: [], () => {
       replies = tasks.map_index(2, i => if i == 0 {
-        ann.post_call(Server.answers.decline(offer_id))
+        ann.post_call(Server.answers.decline(taken))
       } else {
-        desk.post_call(Server.offers.hand_over(ann_id, offer_id))
+        desk.post_call(Server.offers.hand_over(ann_id, taken.id))
       })
 
       (is_declined, is_lent) = (replies[0].status() == 200, replies[1].status() == 200)

@@ -119,23 +119,15 @@ export mutation lend(
   offers.lend_offered_copy(edit db, visitor_id, card, offer, now)
 }
 
-// Like a visitor's own decline, this counts even if the offer has just lapsed or been withdrawn.
-export mutation decline(staff: Staff, edit db: State, visitor_id: Text, offer_id: Text) {
+// Like a visitor's own decline, this counts even if the offer has just ended or been edited.
+export mutation decline(staff: Staff, edit db: State, visitor_id: Text, asked: ShownOffer) {
   claim succeeds
-    == (old db.desk_cards.has(visitor_id) and old db.offers.row(visitor_id)?.id == offer_id)
-  claim if succeeds {
-    old db.offers.row(visitor_id) is some(refused)
-      and old db.books.row(refused.book_id) is some(book)
-      and old db.card_of(visitor_id) is some(earlier)
-      and db.card_of(visitor_id) is some(later)
-      and later.declined == earlier.declined + [refused.book_id]
-      and later.declined_as == earlier.declined_as + [state.identity(book.details)]
-      and later == Card { ..earlier, declined: later.declined, declined_as: later.declined_as }
-      and db.offers.row(visitor_id) is none
-  }
+    == (old db.desk_cards.has(visitor_id) and old db.offers.row(visitor_id)?.id == asked.id)
+  claim if succeeds { answers.is_declined(old db, db, visitor_id, asked.book) }
+  claim if succeeds { answers.is_ruled_out(db, visitor_id, asked.book) }
 
   (_, card) = access.desk_card(db, staff, visitor_id)
   offer = db.offers.get(visitor_id) else fail calls.invalid(offer_has_ended)
-  if offer.id != offer_id { fail calls.invalid(offer_has_ended) }
-  answers.decline_offer(edit db, visitor_id, card, offer)
+  if offer.id != asked.id { fail calls.invalid(offer_has_ended) }
+  answers.decline_offer(edit db, visitor_id, card, offer, asked.book)
 }

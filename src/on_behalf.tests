@@ -63,7 +63,7 @@ test "a librarian can't speak for an account, and a visitor can't use a card" {
 
     for reply in [
       desk.post_call(Server.on_behalf.accept(ann_id, Seen.of(emma))),
-      desk.post_call(Server.on_behalf.decline(ann_id, emma.id)),
+      desk.post_call(Server.on_behalf.decline(ann_id, emma)),
       desk.post_call(Server.on_behalf.lend(ann_id, Seen.of(emma))),
       desk.post_call(Server.on_behalf.change(ann_id, faster)),
       desk.post_call(Server.on_behalf.ask(bo_id, a_week)),
@@ -80,7 +80,7 @@ test "a librarian can't speak for an account, and a visitor can't use a card" {
       ann.post_call(Server.on_behalf.ask(maria, a_week)),
       ann.post_call(Server.on_behalf.change(maria, faster)),
       ann.post_call(Server.on_behalf.accept(maria, Seen.of(kim))),
-      ann.post_call(Server.on_behalf.decline(maria, kim.id)),
+      ann.post_call(Server.on_behalf.decline(maria, kim)),
       ann.post_call(Server.on_behalf.lend(maria, Seen.of(kim))),
       ann.post_call(Server.codes.issue(maria)),
       ann.post_call(Server.to_tell.list()),
@@ -143,7 +143,7 @@ test "a book that two librarians decline and lend at once goes just one way" {
     kim = scene.offer_to(scene.maria)
     simulate(only: [], () => {
       replies = tasks.map_index(2, i => if i == 0 {
-        lia.post_call(Server.on_behalf.decline(scene.maria, kim.id))
+        lia.post_call(Server.on_behalf.decline(scene.maria, kim))
       } else {
         scene.desk.post_call(Server.on_behalf.lend(scene.maria, Seen.of(kim)))
       })

@@ -154,14 +154,14 @@ pub fn declining_tells_nothing(
   edit one: State,
   edit other: State,
   user: User,
-  offer_id: Text,
+  asked: ShownOffer,
 ) -> ProofOnly<Bool> fails nothing {
   proved require one.is_valid() and other.is_valid() and look_alike(one, other, user)
   claim result
   claim look_alike(one, other, user)
 
-  here = outcome(() => answers.decline(user, edit one, offer_id))
-  there = outcome(() => answers.decline(user, edit other, offer_id))
+  here = outcome(() => answers.decline(user, edit one, asked))
+  there = outcome(() => answers.decline(user, edit other, asked))
   proof_only(identical(here, there))
 }
 

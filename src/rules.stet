@@ -265,14 +265,17 @@ fn only_closes(old_card: Card?, new_card: Card?) -> Bool {
     and card == Card { ..earlier, status: card.status, borrowed: card.borrowed }
 }
 
-// A decline saves both the entry and which book it is, so that neither can be suggested again.
+// A decline saves both the entry and which book it is, so that neither can be suggested again. It
+// may save one more, since the entry can have been another book when they were asked.
 fn State.declines_at_most(self, old_card: Card?, new_card: Card?, book_id: Text?) -> Bool {
   (old_ids, new_ids) = (old_card?.declined else [], new_card?.declined else [])
   (old_books, new_books) = (old_card?.declined_as else [], new_card?.declined_as else [])
   if new_ids == old_ids { return new_books == old_books }
   id = book_id else return false
   book = @books.get(id) else return false
-  new_ids == old_ids + [id] and new_books == old_books + [identity(book.details)]
+  new_ids == old_ids + [id]
+    and new_books.starts_with(old_books + [identity(book.details)])
+    and new_books.size <= old_books.size + 2
 }
 
 fn adds_at_most(old_ids: List<Text>, new_ids: List<Text>, book_id: Text?) -> Bool {

@@ -83,7 +83,7 @@ pub type RequestStatus = open | closed | closed_by_desk
 
 // All that the library knows about a visitor's reading. It has their latest request, and the ids of
 // the books that they've ever declined or borrowed. A correction can turn an entry into another
-// book, so `declined_as` has which books they were when they were declined.
+// book, so `declined_as` has which books they were, both in the question and at the answer.
 pub data Card {
   wishes: Wishes,
   status: RequestStatus,

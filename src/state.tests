@@ -159,12 +159,15 @@ test "a card lists only the books that were declined or lent" {
   rule = "a card lists only the books that were declined or lent"
   declining = Card { ..anns_card, declined: ["solaris"], declined_as: [identity(solaris)] }
   expect is_allowed("ann", db => db.put_card("ann", declining))
+  retitled = Card { ..declining, declined_as: [identity(solaris), identity(eden)] }
+  expect is_allowed("ann", db => db.put_card("ann", retitled))
   expect broken_by("bo", sample_state(), db => db.put_card("bo", declining)) == rule
   forged = each(
     Card { ..declining, declined: ["eden"] },
     Card { ..declining, declined: [] },
     Card { ..declining, declined_as: [identity(eden)] },
     Card { ..declining, declined_as: [] },
+    Card { ..retitled, declined_as: retitled.declined_as + [identity(eden)] },
   )
   expect broken_by("ann", sample_state(), db => db.put_card("ann", forged)) == rule
 

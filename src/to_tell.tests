@@ -78,7 +78,7 @@ table Ending      | is_news: Bool {
 }
 
 fn Beach.end(self, ending: Ending) {
-  (emma, offer_id) = (@book_id("Emma"), @offer_to(@maria).id)
+  (emma, shown) = (@book_id("Emma"), @offer_to(@maria))
   match ending {
     :return_slips => @emma_slips()
     :withdrawn => @withdraw(@maria)
@@ -95,7 +95,7 @@ fn Beach.end(self, ending: Ending) {
     )
     :declined_late => {
       move_clock(96h)  // Her time has run out, but this comes before the change at midnight.
-      @desk.send(Server.on_behalf.decline(@maria, offer_id))
+      @desk.send(Server.on_behalf.decline(@maria, shown))
     }
     :declined => @maria_declines()
     :pace_drops => _ =

@@ -16,11 +16,11 @@ pub view MyOffer(offer: ShownOffer, wishes: Wishes, today: Date) {
   action decline() {
     skip if running
 
-    offer_id = offer.id
-    question = "Ask for something other than “{offer.book.title}”?"
+    asked = offer  // It may be edited before they answer.
+    question = "Ask for something other than “{asked.book.title}”?"
     detail = "We won't suggest this book to you again."
     if await dialog.confirm(question, detail, accept: "Yes, ask again", decline: "Not yet") {
-      await Server.answers.decline(offer_id)
+      await Server.answers.decline(asked)
     }
   }
 

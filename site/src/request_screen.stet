@@ -192,11 +192,11 @@ view PendingOffer(pending: Pending, today: Date, has_card: Bool) {
   action decline() {
     skip if running
 
-    offer_id = @offer.id
-    question = "Does {@name} decline “{@offer.book.title}”?"
+    asked = @offer  // It may be edited before they answer.
+    question = "Does {@name} decline “{asked.book.title}”?"
     detail = "It won't be suggested to them again."
     if await dialog.confirm(question, detail, accept: "Yes, decline it", decline: "Not yet") {
-      await Server.on_behalf.decline(pending.asker.id, offer_id)
+      await Server.on_behalf.decline(pending.asker.id, asked)
     }
   }
 
