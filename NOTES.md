@@ -69,6 +69,7 @@ Moving a card to an account:
 - Disabling or demoting someone withdraws each invitation of theirs that hasn't been accepted, whatever its role, and frees its address. An invitation belongs to whoever sent it last, even if someone else has since changed its role. Enabling or promoting them brings none back.
 - Cards are numbered from 1, and no number is used twice. A name has up to 100 characters, may repeat and can be corrected. The desk shows it as "Maria (card 7)".
 - A search finds the card that has exactly that number, and then each whose name has that text, ignoring capitals and accents, with the latest departure first and no cap. A blank search finds none. "New request" makes the same search as the name is typed, and doesn't stop a second card.
+- However "New request" is left, nothing that was typed in it is shown again, and the next one starts afresh. Pressing "New request" while it's open does that too. While it stays open, a save that's refused or fails keeps what was typed. If a save fails after it's left, the desk is only told why. Opening it also dismisses any notice that quotes another form.
 - For a card, one press takes an offer and hands the copy over. If the copy is out, that's refused, and the offer isn't taken.
 - A card's request can't be canceled, only closed by the desk. If they had taken a book, that's listed under "To tell".
 - "To tell" has a line for each book that was lost, even if the card has since had another offer, or its request has ended.
