@@ -1,11 +1,19 @@
 // Long names and titles can be read in full, and push nothing off the screen.
+import calls { Seen }
 import test_tabs { BrowserTab, css }
-import server/scenarios
+import server/scenarios { TestClient }
+import ../share/books { Details }
 import ../share/reading { Wishes }
-import ./beach { at_the_beach, new_card }
+import ./answers { ShownOffer, offer_to }
+import ./beach { at_the_beach, new_card, pending_offer }
+import ./busy_day { named }
 import ./calendar { march }
+import ./catalog { first_copy, hobbit }
+import ./desk { close_request }
 import ./main { play }
 import ./offers { shelve }
+import ./on_behalf
+import ./people { id_of }
 import ./requests { a_week }
 
 with scenarios, test_tabs
@@ -66,5 +74,83 @@ test "a long title leaves its due date in view, and a long name fits the list of
     tab.visit("/desk")
     expect tab.texts(css(".out .badge")) == ["On offer to {name} (card 2)"]
     expect shows_whole(tab, ".out .badge", 390)
+  })
+}
+
+// ## Every screen, with the longest text that's accepted
+
+// Returns `length` characters that end in `mark`, with no spaces unless the word has one.
+fn longest(word: Str, length: Int, mark: Int) -> Text {
+  "{word.repeat(length).first_bytes(length - 1)}{mark}"
+}
+
+fn offered(desk: TestClient, visitor_id: Str, book_id: Str) -> Seen<ShownOffer> {
+  desk.send(Server.offers.make(visitor_id, first_copy(desk, book_id).id))
+  Seen.of(pending_offer(desk, visitor_id))
+}
+
+// These are on both sides of where the navigation moves, and of where the desk splits in two.
+const widths = [390, 640, 720, 832, 840, 1_024, 1_280]
+
+// Lists the widths at which this screen doesn't fit. A table may scroll sideways in its own box.
+fn misfits(tab: BrowserTab) -> List<Text> {
+  var found = List<Text>()
+  for width in widths {
+    tab.resize(width, 800)
+    fits = shows_whole(tab, "header a, header button, main :is(.badge, button):not(table *)", width)
+      and not (tab.is_visible(css(".badge")) and tab.overflows_horizontally(css(".badge")))
+    if not fits { found.push("{tab.address()} at {width}") }
+  }
+
+  found
+}
+
+test "no name or title widens a screen, or cuts off a badge" {
+  set_time_limit(3m)
+  play(() => {
+    word = each("W", "Wide Words ")
+    (name, wishes) = (longest(word, 100, 0), Wishes { ..a_week, leaves: march(20) })
+    (desk, visitor) = (named(name, "elena", :admin), named(name, "ann", :member))
+    book_ids = [1, 2, 3].map(mark => {
+      book = Details { ..hobbit, title: longest(word, 150, mark), author: name }
+      desk.send(Server.catalog.add(book))
+    })
+
+    // One card reads the first book, and the next waits for it. The third has lost the second book.
+    [reader, next, idle, waiting, _, _] =
+      [1, 2, 3, 4, 5, 6].map(_ => new_card(desk, name, wishes)) else panic("there are six")
+    desk.send(Server.on_behalf.lend(reader, offered(desk, reader, book_ids[0])))
+    desk.send(Server.on_behalf.accept(next, offered(desk, next, book_ids[0])))
+    desk.send(Server.on_behalf.accept(idle, offered(desk, idle, book_ids[1])))
+    close_request(desk, idle)
+
+    // That leaves the third book as the only choice of the other cards.
+    visitor.send(Server.requests.ask(wishes))
+    _ = offered(desk, id_of(desk, "ann"), book_ids[1])
+    (tab, visitors_tab) = (desk.open_tab("/"), visitor.open_tab("/my-book"))
+    var found = List<Text>()
+    for screen in [
+      "/desk",
+      "/desk/{reader}",
+      "/desk/{next}",
+      "/desk/{idle}",
+      "/desk/{waiting}",
+      "/desk/cards?search=W",
+      "/desk/new",
+      "/catalog",
+      "/catalog/{book_ids[0]}",
+      "/people",
+      "/account",
+    ] {
+      tab.visit(screen)
+      if screen == "/desk/new" { tab.type("Name", "W") }
+      if screen == "/desk/{waiting}" { tab.click(css("summary")) }
+      found.append(misfits(tab))
+    }
+
+    found.append(misfits(visitors_tab))
+    desk.send(Server.offers.withdraw(id_of(desk, "ann"), Seen.of(offer_to(visitor))))
+    visitors_tab.reload()
+    expect found + misfits(visitors_tab) == []
   })
 }
