@@ -73,6 +73,7 @@ Moving a card to an account:
 - For a card, one press takes an offer and hands the copy over. If the copy is out, that's refused, and the offer isn't taken.
 - A card's request can't be canceled, only closed by the desk. If they had taken a book, that's listed under "To tell".
 - "To tell" has a line for each book that was lost, even if the card has since had another offer, or its request has ended.
+- From 390 to 1,280 px wide, a badge wraps and shows all of its names and titles, and no name or title widens the page. The header shortens the name of whoever is signed in, if it has to.
 - A code is 12 random letters and digits, in which capitals and spaces don't matter. It has none that look alike (0, O, 1, I and L). It works once, for 7 times 24 hours, and a new one replaces it. It's only shown once.
 - A request whose day of departure has come isn't open, so it doesn't stop a move. An account keeps its own last wishes unless it has none, or the card brings a request or a book.
 - If midnight has spoiled an account's taken offer, and entering a code is the day's first change, the account is still mailed about that book.

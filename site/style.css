@@ -29,7 +29,9 @@ body::after {
 h1 { font-size: 1.9rem }
 h2 { font-family: var(--font-heading); font-size: 1.3rem }
 .brand { font-family: var(--font-heading); font-size: 1.1rem; white-space: nowrap }
-.account-link { display: flex; align-items: center; gap: .5rem; color: inherit; text-decoration: none }
+.shell > header > .row { flex-wrap: nowrap; min-width: 0 }
+.account-link { display: flex; align-items: center; gap: .5rem; min-width: 0; color: inherit; text-decoration: none }
+.account-link .wide-only { overflow: hidden; text-overflow: ellipsis; white-space: nowrap }
 .back { display: inline-flex; align-items: center; gap: .25rem; justify-self: start; text-decoration: none }
 .book-title { font-family: var(--font-heading); font-size: 1.1em; font-weight: 600 }
 .row.tight { --gap: .2rem .6rem }
@@ -41,6 +43,10 @@ h2 { font-family: var(--font-heading); font-size: 1.3rem }
 .person h2 { margin: 0; font-size: 1.5rem }
 .wishes { gap: 1.25rem }
 .table-card { --background: var(--card) }
+
+/* Names and titles can be long, and may have no spaces, so whatever shows one has to wrap. */
+.badge { max-width: 100%; white-space: normal }
+.badge, .toast, h2, p, small, .list div { overflow-wrap: anywhere }
 
 /* A card of rows, each with its subject and then its buttons, which wrap under it on a phone. */
 .rows { display: block; margin: 0; padding: 0; list-style: none }

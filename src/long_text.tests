@@ -89,15 +89,16 @@ fn offered(desk: TestClient, visitor_id: Str, book_id: Str) -> Seen<ShownOffer> 
   Seen.of(pending_offer(desk, visitor_id))
 }
 
-// These are on both sides of where the navigation moves, and of where the desk splits in two.
-const widths = [390, 640, 720, 832, 840, 1_024, 1_280]
+// These are on both sides of where the navigation moves, the desk splits and the catalog is a
+// table.
+const widths = [390, 640, 720, 768, 770, 832, 840, 892, 1_024, 1_280]
 
-// Lists the widths at which this screen doesn't fit. A table may scroll sideways in its own box.
+// Lists the widths at which this screen doesn't fit. A table's buttons may need scrolling to.
 fn misfits(tab: BrowserTab) -> List<Text> {
   var found = List<Text>()
   for width in widths {
     tab.resize(width, 800)
-    fits = shows_whole(tab, "header a, header button, main :is(.badge, button):not(table *)", width)
+    fits = shows_whole(tab, "header a, header button, .badge, main button:not(table *)", width)
       and not (tab.is_visible(css(".badge")) and tab.overflows_horizontally(css(".badge")))
     if not fits { found.push("{tab.address()} at {width}") }
   }
@@ -152,5 +153,10 @@ test "no name or title widens a screen, or cuts off a badge" {
     desk.send(Server.offers.withdraw(id_of(desk, "ann"), Seen.of(offer_to(visitor))))
     visitors_tab.reload()
     expect found + misfits(visitors_tab) == []
+
+    tab.visit("/desk")
+    tab.resize(390, 800)
+    tab.click(css(".out button:last-child"))  // Its check-in says whom to put the book aside for.
+    expect shows_whole(tab, ".toast", 390)
   })
 }

@@ -49,7 +49,12 @@ view CatalogScreen() at "/catalog" in Shell {
     </button>
   </header>
   <div class="card stack table-card">
-    <DataTable table={@table} label="Books" empty="The shelves are empty. Add the first book.">
+    <DataTable
+      table={@table}
+      class="in-pane"
+      label="Books"
+      empty="The shelves are empty. Add the first book."
+    >
       view cell(row, field) {
         match field {
           "title" => <a class="row-link book-title" href="/catalog/{row.id}">{row.title}</a>

@@ -10,7 +10,6 @@
 
 .suggestions > li + li { border-top: 1px solid var(--border) }
 .marks { --gap: .5rem; margin-top: .15rem }
-.marks .badge { white-space: normal }
 
 @container (max-width: 44rem) {
   .suggestions > li { grid-template-columns: minmax(0, 1fr) auto }
