@@ -18,8 +18,15 @@ Anyone can join as a visitor. Under People, a head librarian appoints librarians
 - Without a code, the library can't know that two cards, or a card and an account, are one person. Each has its own request, book and declines, so a book that was declined on one may be suggested to the other.
 - An account may be named like a card, such as "Maria (card 7)". The desk then shows the two alike, in the queue and when it says who to put a copy aside for. The account gets none of a card's buttons, and a search for cards doesn't find it.
 - Entries can't be merged, so another spelling is another book. Someone who declines "Pride & Prejudice" may be offered "Pride and Prejudice".
+- Editing an entry counts as a correction, even into another book. Someone who has taken it keeps their offer if it still suits, and isn't mailed. A borrowed book is only remembered by its entry, so it may be suggested again under a new one.
 - Punctuation between digits doesn't tell titles apart. "Naruto 12" is refused as a twin of "Naruto 1-2", and needs other words.
-- A mail is given up if the relay refuses it, or is out of reach for three days. One can be sent twice if the server dies just as the relay takes it.
+- The desk only suggests the copy of a book that can be had soonest, even if a later one would leave that copy for someone who has no other choice.
+- A copy that's freed on the shelf switches no offer. To give it to someone who is waiting for another copy, the desk has to withdraw their offer first.
+- "Check in" doesn't ask first, and can't be undone. It mails whoever has taken that copy.
+- "Disable" doesn't ask first either. It sends no mail, and "Enable" doesn't bring back the request, its place or its book.
+- Changing a request can end its offer, even a taken one, and the form doesn't warn of that.
+- If a card moves to an account while it's under "To tell", that line goes, and the visitor may never be told.
+- A mail is given up if the relay refuses it, even for a full mailbox, or is out of reach for three days. The desk isn't told. One can be sent twice if the server dies just as the relay takes it.
 - The page is in English only.
 
 ## What's proved and what's tested
@@ -47,6 +54,8 @@ An offer *suits* a visitor if the book is in one of their languages, they haven'
 
 Those proofs don't cover data that an earlier release saved. A new release checks that data, and won't start if a copy is on offer twice, or a visitor has two books, or both a book and a request.
 
+Invitations aren't proved. Every change is checked as it's saved, and refused if it would leave a recorded invitation whose sender is disabled, or has a lower role than they sent it with. That each is recorded, that any demotion withdraws them, and that their links then fail are tested, over generated changes to the staff.
+
 **For the calls that the server has today,** from the saved data to the reply. It's only tested that the server passes each call on, and that a save survives a crash or a lost reply.
 
 | Proved | Only tested |
@@ -55,7 +64,8 @@ Those proofs don't cover data that an earlier release saved. A new release check
 | The queue has everyone who is waiting for an offer, once, and nobody else. Each has their true count of choices. It goes by that count, then by departure, then by who asked first | What the desk is shown of those who have an offer |
 | A visitor can ask exactly when they have no book and no open request, and leave between tomorrow and a year away. Changing a request doesn't change when it was made | |
 | Any of a waiting visitor's choices can be offered to them, and nothing else can. That offer then stands | |
-| A visitor can take an offer exactly when it stands and is as they saw it. They can decline only their latest offer, even if it has lapsed or been withdrawn. The decline is saved against the entry that was offered, as it reads when the decline arrives | |
+| A visitor can take an offer exactly when it stands and is as they saw it. They can decline only their latest offer, even if it has lapsed, been withdrawn or been edited | |
+| A decline, a visitor's or a card's, covers the entry that was offered, the book that it is when the decline arrives, the book that the call says they were asked about, and no other. No entry for the book that they were asked about is then a choice | That the page sends the book that its question was about |
 | A copy can be handed over exactly when it's on the shelf, and its offer stands and is taken. It's due on the morning after they should finish it | |
 | A copy that's checked in or added stays with the visitor who has a standing offer for it. If there's none, it goes to one who is waiting for another copy of that book: a taken offer first, then the earlier departure, and then whoever asked first. Nobody loses an offer that stood, none that has ended is revived, and every other copy keeps its reader and its date | That those calls go through, and that the desk is told whom to put the copy aside for |
 | A librarian can make a desk card, and ask, take and decline for it on the same terms as a visitor. "Lend it now" works exactly when the offer could be taken and the copy is on the shelf. A librarian can't use those calls, or change a request, for an account | The due date that "Lend it now" sets, that a change goes through, and correcting a name |
@@ -73,7 +83,7 @@ So a visitor can tell that a book is out or unavailable, but not who has it. A d
 | The step that sends "Your book is back" only runs for a copy that's on the shelf | That it writes to the visitor who has taken that copy, once, when it's checked in or added. That no other mail says so, and that the mail is dropped once the offer has ended |
 | A mail's subject and paragraph tell no more about other visitors than the visitor's own page may | That nothing else gets into a mail but the link, and the name of a book that's no longer kept |
 
-The whole server is tested against a plain model, over generated days at the library, and declines over generated changes to the catalog. The model includes each visitor's mail, offers that switch, and a desk card with its moves. What the screens show is tested, and so is each query's memory with 1,500 books, and 500 accounts and 1,000 cards waiting. On the page, only the sums behind the bar of reading days are proved.
+The whole server is tested against a plain model, over generated days at the library, and declines over generated changes to the catalog. The model includes each visitor's mail, offers that switch, and a desk card with its moves. What the screens show is tested. That includes a language that's typed and not picked, the ways to leave "New request", and the longest names and titles at ten widths, in Chromium. So is each query's memory with 1,500 books, and 500 accounts and 1,000 cards waiting. On the page, only the sums behind the bar of reading days are proved.
 
 ## The code
 
