@@ -3,21 +3,20 @@ import server/access_test { Customer }
 import server/scenarios { Reply, TestClient, anonymous }
 import server/two_worlds
 import ../share/reading { Wishes }
-import ./account { joined, signed_in }
-import ./answers { ShownOffer, offer_to, say_no, say_yes }
-import ./beach { new_card, pending_offer }
-import ./calendar { march }
-import ./catalog { first_copy }
-import ./desk { close_request }
-import ./loans { lend_until }
-import ./main { play }
-import ./offers { offer, shelve }
-import ./people { id_of, invited }
-import ./requests { a_week, asking, queued }
-import ./moves
+import ./answers { ShownOffer }
 import ./codes
 import ./desk_cards
+import ./helpers {
+  a_week, asking, close_request, first_copy, id_of, invited, joined, lend_until, march, new_card,
+  offer, offer_to, pending_offer, queued, say_no, say_yes, shelve, signed_in,
+}
+import ./loans
+import ./main { play }
+import ./moves
+import ./offers
 import ./on_behalf
+import ./people
+import ./requests
 
 // This fails if a user can see or change what's another's, or use what's only for staff. It finds
 // each export by itself.

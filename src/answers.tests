@@ -1,33 +1,19 @@
 import calls { Edit, Seen }
 import test_tabs { css }
-import server/scenarios { TestClient, becomes_true, kill, start, wait }
+import server/scenarios { becomes_true, kill, start, wait }
 import ../share/books { Details }
 import ../share/reading { Wishes }
-import ./account { signed_in }
-import ./calendar { march }
-import ./catalog { first_copy, hobbit }
-import ./loans { lend_until }
+import ./catalog
+import ./helpers {
+  a_week, asking, first_copy, hobbit, id_of, lend_until, march, offer, offer_to, queued, say_no,
+  say_yes, shelve, signed_in, stage, titles_for,
+}
+import ./loans
 import ./main { play }
-import ./offers { offer, shelve }
-import ./people { id_of }
-import ./requests { a_week, asking, queued, stage }
+import ./offers
+import ./requests
 
 with scenarios
-
-pub fn offer_to(visitor: TestClient) -> ShownOffer {
-  :offered(offered) = stage(visitor) else panic("they have no offer")
-  offered.offer
-}
-
-pub fn say_yes(visitor: TestClient) {
-  visitor.send(Server.answers.accept(Seen.of(offer_to(visitor))))
-}
-
-pub fn say_no(visitor: TestClient) { visitor.send(Server.answers.decline(offer_to(visitor))) }
-
-pub fn titles_for(visitor: TestClient) -> List<Text> {
-  queued(visitor).possibilities.map(it => it.book.title)
-}
 
 test "a declined book stays declined, through new copies, a new request and a restart" {
   play(() => {

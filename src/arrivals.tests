@@ -6,18 +6,16 @@ import server/scenarios {
 }
 import ../share/books { Details }
 import ../share/reading { Wishes }
-import ./account { joined, signed_in }
-import ./answers { offer_to, say_no, say_yes }
-import ./beach { new_card, pending_offer }
-import ./calendar { march }
-import ./catalog { ShownCopy, first_copy, hobbit }
-import ./loans { lend_until }
+import ./catalog { ShownCopy }
+import ./helpers {
+  a_week, asking, hobbit, id_of, inbox, joined, lend_until, march, new_card, offer_to,
+  pending_offer, queued, say_no, say_yes, shelve, signed_in,
+}
+import ./loans
 import ./main { play }
-import ./offer_mail { inbox }
-import ./offers { shelve }
+import ./offers
 import ./on_behalf
-import ./people { id_of }
-import ./requests { a_week, asking, queued, stage }
+import ./requests
 import ./to_tell
 
 with scenarios

@@ -2,17 +2,16 @@
 import calls { Seen }
 import server/scenarios { Checkpoint, TestClient, checkpoint, wait }
 import ../share/books { Details }
-import ../share/reading { Wishes }
-import ./account { UserName, joined, signed_in }
 import ./answers { ShownOffer }
-import ./catalog { first_copy, hobbit }
+import ./catalog
 import ./codes
 import ./desk
 import ./desk_cards
+import ./helpers { first_copy, hobbit, joined, new_card, pending_offer, shelve, signed_in }
 import ./loans
-import ./offers { shelve }
+import ./offers
 import ./on_behalf
-import ./requests { a_week }
+import ./requests
 import ./to_tell
 
 // Maria has card 1, and her choices are Emma and Kim. Ann and Bo have accounts, and no request.
@@ -36,10 +35,6 @@ pub fn at_the_beach() -> Beach {
   Beach { desk, ann, bo, maria: new_card(desk, "Maria"), book_ids, since: checkpoint() }
 }
 
-pub fn new_card(desk: TestClient, name: UserName, wishes: Wishes = a_week) -> Text {
-  desk.send(Server.desk_cards.make(wishes, name))
-}
-
 pub fn Beach.book_id(self, title: Str) -> Text { @book_ids.get(title) else panic("no such book") }
 
 pub fn Beach.offer(self, visitor_id: Str, title: Str) {
@@ -51,11 +46,6 @@ pub fn Beach.find(self, typed: Str) -> List<Text> {
 }
 
 pub fn Beach.offer_to(self, visitor_id: Str) -> ShownOffer { pending_offer(@desk, visitor_id) }
-
-pub fn pending_offer(desk: TestClient, visitor_id: Str) -> ShownOffer {
-  pending = desk.send(Server.desk.queue()).pending
-  copy (pending.first_where(it => it.asker.id == visitor_id) else panic("they have no offer")).offer
-}
 
 pub fn Beach.maria_takes(self) {
   @desk.send(Server.on_behalf.accept(@maria, Seen.of(@offer_to(@maria))))

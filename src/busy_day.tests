@@ -3,19 +3,17 @@ import calls { Seen }
 import server/scenarios { TestClient, anonymous, checkpoint, wait }
 import ../share/books { Details, Kind, Language, Pages }
 import ../share/reading { Wishes }
-import ./account { mailed_code, signed_in }
-import ./answers { say_yes }
-import ./beach { new_card, pending_offer }
-import ./calendar { march }
-import ./desk { close_request }
-import ./loans { lend_until }
-import ./people { id_of }
-import ./roles { Role }
-import ./catalog { first_copy }
-import ./reset
-import ./requests
+import ./catalog
+import ./helpers {
+  close_request, first_copy, id_of, lend_until, mailed_code, march, new_card, pending_offer,
+  say_yes, signed_in,
+}
 import ./offers
 import ./on_behalf
+import ./people
+import ./requests
+import ./reset
+import ./roles { Role }
 
 pub type BusyDay {
   pub desk: TestClient,

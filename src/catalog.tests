@@ -1,21 +1,9 @@
 import test_tabs { css }
-import server/scenarios { TestClient }
-import ./account { joined, signed_in }
+import server/scenarios
+import ./helpers { first_copy, hobbit, joined, signed_in }
 import ./main { play }
 
 with scenarios
-
-pub const hobbit = Details {
-  title: "The Hobbit",
-  author: "J. R. R. Tolkien",
-  language: :english,
-  kind: :fantasy,
-  pages: 300,
-}
-
-pub fn first_copy(desk: TestClient, book_id: Str) -> ShownCopy {
-  copy desk.send(Server.catalog.one(book_id)).copies[0]
-}
 
 test "a book can't be entered twice, however it's typed, and only by a librarian" {
   play(() => {

@@ -5,16 +5,15 @@ import test_tabs { BrowserTab, css }
 import server/scenarios { TestClient, kill, start, wait }
 import ../share/books { Details }
 import ../share/reading { Wishes }
-import ./account { signed_in }
-import ./answers { offer_to, titles_for }
+import ./answers
 import ./beach { Beach, at_the_beach }
-import ./catalog { Entry, hobbit }
-import ./desk { options_of }
+import ./catalog { Entry }
+import ./helpers {
+  a_week, asking, hobbit, id_of, offer, offer_to, options_of, queued, shelve, signed_in, titles_for,
+}
 import ./main { play }
 import ./moves
-import ./offers { offer, shelve }
-import ./people { id_of }
-import ./requests { a_week, asking, queued }
+import ./requests
 
 with scenarios
 

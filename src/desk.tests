@@ -1,35 +1,17 @@
 import test_tabs { BrowserTab, css }
 import server/scenarios { TestClient, becomes_true, wait }
-import ./account { signed_in }
-import ./answers { say_no, say_yes }
-import ./calendar { march }
-import ./catalog { first_copy, hobbit }
-import ./loans { lend_until }
+import ./catalog
+import ./helpers {
+  a_week, asking, first_copy, hobbit, id_of, invited, lend_until, line, march, offer, options_of,
+  say_no, say_yes, shelve, signed_in, stage,
+}
+import ./loans
 import ./main { play }
-import ./offers { offer, shelve }
-import ./people { id_of, invited }
-import ./requests { a_week, asking, stage }
+import ./people
 
 with scenarios
 
-pub fn line(desk: TestClient) -> List<Text> {
-  desk.send(Server.desk.queue()).waiting.map(it => "{it.asker.name} {it.choice_count}")
-}
-
 fn options_for(desk: TestClient, name: Str) -> Options { options_of(desk, id_of(desk, name)) }
-
-pub fn options_of(desk: TestClient, visitor_id: Str) -> Options {
-  opened = desk.send(Server.desk.request(visitor_id)) else panic("it isn't open")
-  :choosing(options) = opened.progress else panic("they have an offer")
-  options
-}
-
-// Closes a request as it stands now.
-pub fn close_request(desk: TestClient, visitor_id: Str) {
-  open = desk.send(Server.desk.request(visitor_id)) else panic("they aren't asking")
-  shown = if open.progress is :pending(pending) { some(copy pending.offer) } else { none }
-  desk.send(Server.desk.close(Seen.of(ShownRequest { asker: open.asker, offer: shown })))
-}
 
 test "the queue follows offers, declines and the passing days" {
   play(() => {

@@ -1,13 +1,9 @@
 import tasks
 import test_tabs { css, role }
 import server/scenarios { kill, start, wait }
-import ./beach { at_the_beach, new_card }
-import ./calendar { march }
-import ./catalog { first_copy }
-import ./desk { line, options_of }
+import ./beach { at_the_beach }
+import ./helpers { a_week, first_copy, id_of, line, march, new_card, options_of }
 import ./main { play }
-import ./people { id_of }
-import ./requests { a_week }
 
 with scenarios
 

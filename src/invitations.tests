@@ -1,9 +1,9 @@
 // Plays generated changes to who works at the library, and checks who can still get in against a
 // plain record of the invitations.
 import server/scenarios { TestClient }
-import ./account { mailed_code, signed_in }
+import ./helpers { invited, link_works, send_invitation, signed_in }
 import ./main { play }
-import ./people { Person, invited, link_works, send_invitation }
+import ./people { Person }
 import ./roles { Role }
 
 with scenarios

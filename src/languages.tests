@@ -1,15 +1,14 @@
 // Text that's left in the field for languages, in each form that asks for a book or changes a
 // request.
-import calls { Seen }
 import test_tabs { BrowserTab, css, role }
 import unicode
 import server/scenarios
-import ./answers { titles_for }
 import ./beach { Beach, at_the_beach }
-import ./desk { close_request, options_of }
-import ./main { play }
-import ./requests { a_week, stage }
+import ./desk
 import ./desk_cards
+import ./helpers { a_week, close_request, options_of, stage, titles_for }
+import ./main { play }
+import ./requests
 
 with scenarios, test_tabs
 

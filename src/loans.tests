@@ -1,17 +1,10 @@
 import test_tabs { css }
-import server/scenarios { TestClient, wait }
+import server/scenarios { wait }
 import ../share/books { Details }
-import ./account { signed_in }
-import ./calendar { march }
-import ./catalog { first_copy, hobbit }
+import ./helpers { first_copy, hobbit, lend_until, march, signed_in }
 import ./main { play }
 
 with scenarios
-
-// Lends a book's first copy to someone who has no account.
-pub fn lend_until(desk: TestClient, book_id: Str, due: Date) {
-  desk.send(Server.loans.lend(Seen.of(first_copy(desk, book_id)), due))
-}
 
 test "a return can be expected from today to a year away" {
   play(() => {

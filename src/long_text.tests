@@ -4,17 +4,18 @@ import test_tabs { BrowserTab, css }
 import server/scenarios { TestClient }
 import ../share/books { Details }
 import ../share/reading { Wishes }
-import ./answers { ShownOffer, offer_to }
-import ./beach { at_the_beach, new_card, pending_offer }
+import ./answers { ShownOffer }
+import ./beach { at_the_beach }
 import ./busy_day { named }
-import ./calendar { march }
-import ./catalog { first_copy, hobbit }
-import ./desk { close_request }
+import ./catalog
+import ./helpers {
+  a_week, close_request, first_copy, hobbit, id_of, march, new_card, offer_to, pending_offer,
+  shelve,
+}
 import ./main { play }
-import ./offers { shelve }
+import ./offers
 import ./on_behalf
-import ./people { id_of }
-import ./requests { a_week }
+import ./requests
 
 with scenarios, test_tabs
 

@@ -1,7 +1,6 @@
 // Scenes run the real main on a simulated network, disk and clock.
 import test_tabs { css, open_tab }
 import server/scenarios
-import ./account { joined }  // so that stet eval has it
 import ./busy_day { busy_morning }
 
 // Starts the server and runs a scene. Put any settings that the server needs here, as in "LIMIT=5".

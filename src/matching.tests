@@ -1,8 +1,6 @@
 import ../share/books { Pages }
 import ../share/reading { Wishes }
-import ./calendar { march }
-import ./catalog { hobbit }
-import ./requests { a_week }
+import ./helpers { a_week, hobbit, march }
 
 // Today is March 1. They read 50 pages a day, and leave on the 8th.
 const reader = Card { wishes: a_week, status: :open, asked_at: Moment.epoch() }

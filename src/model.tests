@@ -4,22 +4,21 @@
 import calls { Edit, Seen }
 import server/scenarios { Checkpoint, Reply, TestClient, checkpoint, wait }
 import ../share/reading { Wishes }
-import ./account { signed_in }
-import ./answers { ShownOffer, say_no, say_yes }
-import ./beach { new_card, pending_offer }
-import ./calendar { march }
-import ./main { play }
-import ./offer_mail { inbox }
-import ./offers { shelve }
-import ./people { id_of }
-import ./requests { a_week, asking, stage }
+import ./answers { ShownOffer }
 import ./catalog { Entry, ShownCopy }
-import ./loans
-import ./desk { close_request, options_of }
 import ./codes
+import ./desk
 import ./desk_cards
+import ./helpers {
+  a_week, asking, close_request, id_of, inbox, march, new_card, offer, options_of, pending_offer,
+  say_no, say_yes, shelve, signed_in, stage,
+}
+import ./loans
+import ./main { play }
 import ./moves
+import ./offers
 import ./on_behalf
+import ./requests
 import ./to_tell
 
 // Maria has a desk card. Whenever it moves to an account, another Maria gets a new one.

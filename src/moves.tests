@@ -3,18 +3,16 @@ import tasks
 import test_tabs { BrowserTab, css }
 import server/scenarios { TestClient, checkpoint, kill, move_clock, start, wait }
 import ../share/reading { Wishes }
-import ./answers { offer_to, say_no, say_yes, titles_for }
-import ./beach { Beach, at_the_beach, new_card }
-import ./calendar { march }
-import ./desk { close_request, line }
+import ./account
+import ./beach { Beach, at_the_beach }
+import ./desk_cards
+import ./helpers {
+  a_week, close_request, id_of, inbox, line, march, new_card, offer_to, queued, say_no, say_yes,
+  stage, titles_for,
+}
 import ./main { play }
-import ./offer_mail { inbox }
 import ./offers
 import ./on_behalf
-import ./people { id_of }
-import ./requests { a_week, queued, stage }
-import ./account
-import ./desk_cards
 
 with scenarios
 

@@ -2,8 +2,9 @@
 import test_tabs { BrowserTab, css, role }
 import server/scenarios { wait }
 import ./beach { at_the_beach }
+import ./helpers { invited }
 import ./main { play }
-import ./people { invited }
+import ./people
 
 with scenarios, test_tabs
 

@@ -5,18 +5,20 @@ import server/scenarios {
 }
 import ../share/books { Details, Pages, Title }
 import ../share/reading { Wishes }
-import ./account { signed_in }
-import ./answers { offer_to, say_no, say_yes }
-import ./busy_day
-import ./calendar { march }
-import ./catalog { first_copy, hobbit }
-import ./desk { close_request }
-import ./loans { lend_until }
+import ./answers
+import ./catalog
+import ./desk
+import ./helpers {
+  Received, a_week, asking, close_request, first_copy, hobbit, id_of, inbox, lend_until, march,
+  offer, offer_to, queued, say_no, say_yes, shelve, signed_in, stage,
+}
+import ./loans
 import ./main { play }
-import ./offers { offer, shelve }
-import ./people { id_of }
-import ./requests { a_week, asking, queued, stage }
+import ./offers
+import ./people
+import ./requests
 import ./state { OfferStatus }
+import ./busy_day
 
 fn mail_to(name: Str, since: Checkpoint) -> List<Text> {
   wait(30s)
@@ -45,7 +47,7 @@ test "a visitor is mailed their offer, and its return if they've taken it" with 
 
 test "no mail is sent about an offer that has ended or been replaced" {
   var db = State {}
-  db.books.insert("hobbit", state.Book { details: catalog.hobbit })
+  db.books.insert("hobbit", state.Book { details: hobbit })
   (id, status) = each(
     ("first", OfferStatus.offered),
     ("first", OfferStatus.withdrawn),
@@ -64,18 +66,6 @@ test "no mail is sent about an offer that has ended or been replaced" {
 }
 
 // ## A book that Ann has taken
-
-pub data Received { subject: Text, text: Text }
-
-// Returns the mail that has reached them by now. Several are sent at once, so it's sorted.
-pub fn inbox(name: Str, since: Checkpoint) -> List<Received> {
-  since.outgoing_calls("MAIL {name}@example.com")
-    .map(call => Received {
-      subject: call.header("subject"),
-      text: last_as_reply([copy call]).body,
-    })
-    .sorted_by(it => (it.subject[..], it.text[..]))
-}
 
 fn offer_of(title: Str) -> Received {
   Received {

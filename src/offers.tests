@@ -1,28 +1,18 @@
 import calls { Edit, Seen }
 import tasks
-import server/scenarios { TestClient, wait }
-import ../share/books { Details, Pages }
+import server/scenarios { wait }
+import ../share/books { Details }
 import ../share/reading { Wishes }
-import ./account { joined, signed_in }
-import ./answers { offer_to, say_yes }
-import ./calendar { march }
-import ./catalog { first_copy, hobbit }
-import ./loans { lend_until }
+import ./catalog
+import ./helpers {
+  a_week, asking, first_copy, hobbit, id_of, joined, lend_until, march, offer, offer_to, queued,
+  say_yes, shelve, signed_in, stage,
+}
+import ./loans
 import ./main { play }
-import ./people { id_of }
-import ./requests { a_week, asking, queued, stage }
+import ./requests
 
 with scenarios
-
-// Adds a book in English, and returns its id.
-pub fn shelve(desk: TestClient, title: Str, pages: Pages = 300) -> Text {
-  desk.send(Server.catalog.add(Details { ..hobbit, title, pages }))
-}
-
-// Offers a book's first copy.
-pub fn offer(desk: TestClient, name: Str, book_id: Str) {
-  desk.send(Server.offers.make(id_of(desk, name), first_copy(desk, book_id).id))
-}
 
 test "an offer is refused, with the reason, unless the book suits" {
   play(() => {

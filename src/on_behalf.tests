@@ -1,19 +1,16 @@
 import tasks
 import test_tabs { css }
 import server/scenarios { kill, start, wait }
-import ./account { signed_in }
-import ./answers { offer_to }
 import ./beach { at_the_beach }
-import ./calendar { march }
-import ./catalog { first_copy }
 import ./codes
-import ./desk { line, options_of }
-import ./loans { lend_until }
-import ./main { play }
-import ./people { id_of, invited }
-import ./requests { a_week }
-import ./to_tell
 import ./desk_cards
+import ./helpers {
+  a_week, first_copy, id_of, invited, lend_until, line, march, offer_to, options_of, signed_in,
+}
+import ./loans
+import ./main { play }
+import ./people
+import ./to_tell
 
 with scenarios
 

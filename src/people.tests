@@ -1,37 +1,10 @@
 import tasks
-import test_tabs { css, open_tab }
+import test_tabs { css }
 import server/scenarios { TestClient, anonymous, checkpoint, kill, start, wait }
-import ./account { joined, mailed_code, signed_in }
+import ./helpers { id_of, invited, joined, link_works, mailed_code, send_invitation, signed_in }
 import ./main { play }
-import ./people
 import ./reset
 import ./roles { Role }
-
-// Returns someone whom the admin has invited, and their account's id.
-pub fn invited(name: Str, role: Role = :member) -> (TestClient, Text) {
-  admin = signed_in("admin")
-  expect link_works(send_invitation(admin, name, role))
-  (signed_in(name), id_of(admin, name))
-}
-
-// Returns the code in the link that they're mailed.
-pub fn send_invitation(sender: TestClient, name: Str, role: Role) -> Text {
-  since = checkpoint()
-  sender.send(Server.people.invite(name, "{name}@example.com", role))
-  mailed_code(name, since)
-}
-
-// If it works, the invitation has now been accepted.
-pub fn link_works(code: Str) -> Bool {
-  reply = anonymous().post_call(Server.reset.set_password(code, "a-password"))
-  expect reply.status() < 500
-  reply.status() == 200
-}
-
-pub fn id_of(staff: TestClient, name: Str) -> Text {
-  everyone = staff.send(Server.people.list())
-  copy (everyone.first_where(it => it.email == "{name}@example.com") else panic("not listed")).id
-}
 
 test "an admin invites someone as staff, demotes them, and disables them"
     with scenarios, test_tabs {

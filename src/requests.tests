@@ -1,31 +1,14 @@
 import test_tabs { BrowserTab, css, open_tab, role }
-import server/scenarios { TestClient, anonymous, becomes_true, kill, start, wait }
-import ./account { join_by_form, joined, signed_in }
-import ./answers { offer_to, say_no, say_yes }
-import ./calendar { march }
-import ./catalog { first_copy }
+import server/scenarios { anonymous, becomes_true, kill, start, wait }
+import ./catalog
+import ./helpers {
+  a_week, asking, first_copy, id_of, join_by_form, joined, march, offer, offer_to, queued, say_no,
+  say_yes, shelve, signed_in, stage,
+}
 import ./main { play }
-import ./offers { offer, shelve }
-import ./people { id_of }
+import ./offers
 
 with scenarios
-
-// Seven days at 50 pages is time for 350.
-pub const a_week = Wishes { languages: [:english], pace: 50, leaves: march(8) }
-
-// Returns a new visitor who has asked for a book.
-pub fn asking(name: Str, wishes: Wishes = a_week) -> TestClient {
-  visitor = joined(name)
-  visitor.send(Server.requests.ask(wishes))
-  visitor
-}
-
-pub fn stage(visitor: TestClient) -> Stage { visitor.send(Server.requests.mine()).stage }
-
-pub fn queued(visitor: TestClient) -> Queued {
-  :queued(in_queue) = stage(visitor) else panic("they aren't in the queue")
-  in_queue
-}
 
 test "a departure has to be from tomorrow to a year away" {
   play(() => {

@@ -1,7 +1,7 @@
 // These tests break each rule in `State.rules` on purpose. The mutations never do, so nothing else
 // would notice if a rule were weakened or removed.
 import ../share/books { Title }
-import ./calendar { march }
+import ./helpers { march }
 
 const solaris = Details {
   title: "Solaris",

@@ -3,13 +3,12 @@ import test_tabs { css }
 import server/scenarios { kill, move_clock, start, wait }
 import ../share/reading { Wishes }
 import ./beach { Beach, at_the_beach }
-import ./calendar { march }
-import ./catalog { first_copy, hobbit }
-import ./desk { close_request, line }
-import ./loans { lend_until }
+import ./catalog
+import ./desk
+import ./helpers { a_week, close_request, first_copy, hobbit, lend_until, line, march }
+import ./loans
 import ./main { play }
 import ./on_behalf
-import ./requests { a_week }
 
 with scenarios
 
