@@ -3,14 +3,14 @@ import server/access_test { Customer }
 import server/scenarios { Reply, TestClient, anonymous }
 import server/two_worlds
 import ../share/reading { Wishes }
-import ./answers { ShownOffer }
+import ./answers
 import ./codes
 import ./desk_cards
 import ./helpers {
-  a_week, asking, close_request, first_copy, id_of, invited, joined, lend_until, march, new_card,
-  offer, offer_to, pending_offer, queued, say_no, say_yes, shelve, signed_in,
+  a_week, asking, cancel, check_in, close_request, first_copy, hand_over, id_of, invited, joined,
+  lend_until, march, new_card, offer, offer_by_id, offer_to, say_no, say_yes, shelve, signed_in,
+  withdraw,
 }
-import ./loans
 import ./main { play }
 import ./moves
 import ./offers
@@ -68,7 +68,7 @@ test "a visitor can't tell what another has asked for, or declined" with scenari
     say_yes(bo)
     say_no(bo)
     _ = bo.send(Server.requests.change(Edit.of(a_week, secret)))
-    bo.send(Server.requests.cancel(Seen.of(queued(bo).request)))
+    cancel(bo)
   })
 }
 
@@ -91,7 +91,7 @@ test "a visitor can't tell who has been offered a book, or has borrowed it" with
     say_yes(bo)
     say_no(bo)
     _ = bo.send(Server.requests.change(Edit.of(a_week, Wishes { ..a_week, pace: 60 })))
-    bo.send(Server.requests.cancel(Seen.of(queued(bo).request)))
+    cancel(bo)
     bo.send(Server.requests.ask(a_week))
   })
 }
@@ -159,8 +159,8 @@ fn use_the_library(desk: TestClient, visitor: TestClient, name: Str) {
   visitor.send(Server.requests.ask(a_week))
   offer(desk, name, read_id)
   say_yes(visitor)
-  desk.send(Server.offers.hand_over(id_of(desk, name), offer_to(visitor).id))
-  _ = desk.send(Server.loans.take_back(Seen.of(first_copy(desk, read_id))))
+  hand_over(desk, id_of(desk, name))
+  _ = check_in(desk, read_id)
 
   wishes = Wishes { ..a_week, kinds: [:crime, :humor], note: "Umbrella of {name}" }
   visitor.send(Server.requests.ask(a_week))
@@ -177,16 +177,11 @@ fn served_card(desk: TestClient, name: Str) -> Text {
   (id, book_id) = (new_card(desk, "Card", wishes), shelve(desk, "For a card {name.size}"))
   _ = desk.send(Server.desk_cards.rename(id, Edit.of("Card", "Card of {name}")))
   _ = desk.send(Server.on_behalf.change(id, Edit.of(wishes, Wishes { ..wishes, pace: 60 })))
-  desk.send(Server.on_behalf.accept(id, offer_to_card(desk, id, book_id)))
-  desk.send(Server.offers.withdraw(id, Seen.of(pending_offer(desk, id))))
+  desk.send(Server.on_behalf.accept(id, offer_by_id(desk, id, book_id)))
+  withdraw(desk, id)
   close_request(desk, id)
   desk.send(Server.on_behalf.ask(id, wishes))
-  desk.send(Server.on_behalf.lend(id, offer_to_card(desk, id, book_id)))
-  _ = desk.send(Server.loans.take_back(Seen.of(first_copy(desk, book_id))))
+  desk.send(Server.on_behalf.lend(id, offer_by_id(desk, id, book_id)))
+  _ = check_in(desk, book_id)
   id
-}
-
-fn offer_to_card(desk: TestClient, id: Str, book_id: Str) -> Seen<ShownOffer> {
-  desk.send(Server.offers.make(id, first_copy(desk, book_id).id))
-  Seen.of(pending_offer(desk, id))
 }

@@ -5,10 +5,9 @@ import ../share/books { Details }
 import ../share/reading { Wishes }
 import ./catalog
 import ./helpers {
-  a_week, asking, first_copy, hobbit, id_of, lend_until, march, offer, offer_to, queued, say_no,
-  say_yes, shelve, signed_in, stage, titles_for,
+  a_week, asking, cancel, check_in, hand_over, hobbit, id_of, lend_until, march, move_due, offer,
+  offer_to, queued, remove_copy, say_no, say_yes, shelve, signed_in, stage, titles_for,
 }
-import ./loans
 import ./main { play }
 import ./offers
 import ./requests
@@ -23,9 +22,9 @@ test "a declined book stays declined, through new copies, a new request and a re
     say_no(ann)
     expect titles_for(ann) == ["Emma"]
 
-    desk.send(Server.catalog.remove_copy(Seen.of(first_copy(desk, book_id))))
+    remove_copy(desk, book_id)
     again_id = shelve(desk, "THE HOBBIT")
-    ann.send(Server.requests.cancel(Seen.of(queued(ann).request)))
+    cancel(ann)
     kill()
     start([])
     ann.send(Server.requests.ask(a_week))
@@ -43,7 +42,7 @@ test "a declined book stays declined when it's entered again on another keyboard
     say_no(ann)
     expect shelve(desk, "Salem’s Lot") fails e and e.message.contains("already in the catalog")
 
-    desk.send(Server.catalog.remove_copy(Seen.of(first_copy(desk, book_id))))
+    remove_copy(desk, book_id)
     expect shelve(desk, "Salem’s Lot") == book_id
     expect titles_for(ann).is_empty()
   })
@@ -125,7 +124,7 @@ test "nobody takes a book without seeing that its return has slipped" {
     lend_until(desk, book_id, march(2))
     offer(desk, "ann", book_id)
     seen = offer_to(ann)
-    desk.send(Server.loans.move_due(Seen.of(first_copy(desk, book_id)), march(6)))
+    move_due(desk, book_id, march(6))
     expect ann.send(Server.answers.accept(Seen.of(seen))) fails e and e.code == "changed_elsewhere"
     say_yes(ann)
   })
@@ -143,13 +142,13 @@ test "a book is handed over once it's taken and back, and is due when it should 
     expect desk.send(handing) fails e and e.message.contains("still out")
 
     wait(48h)  // It comes back a day late, which leaves enough time.
-    _ = desk.send(Server.loans.take_back(Seen.of(first_copy(desk, book_id))))
+    _ = check_in(desk, book_id)
     expect ann.send(handing) fails e and e.kind is :forbidden
     desk.send(handing)
     expect stage(ann) is :reading(in_hand) and in_hand.due == march(6)
     expect ann.send(Server.requests.ask(a_week)) fails e and e.message.contains("Bring “Emma” back")
 
-    _ = desk.send(Server.loans.take_back(Seen.of(first_copy(desk, book_id))))
+    _ = check_in(desk, book_id)
     ann.send(Server.requests.ask(Wishes { ..a_week, leaves: march(20) }))
     expect titles_for(ann).is_empty()
   })
@@ -209,9 +208,9 @@ test "a visitor declines one book, takes the next, waits for it and reads it" wi
 
     tab.click("I'll take it")
     expect tab.has_text(css("hgroup"), "It's due back Wed, Mar 3.")
-    _ = desk.send(Server.loans.take_back(Seen.of(first_copy(desk, emma))))
+    _ = check_in(desk, emma)
     expect becomes_true(10s, () => tab.is_visible("Come to the desk and give your name."))
-    desk.send(Server.offers.hand_over(id_of(desk, "ann"), offer_to(ann).id))
+    hand_over(desk, id_of(desk, "ann"))
     expect becomes_true(10s, () => tab.is_visible("Happy reading"))
     expect tab.is_visible("Due back Fri, Mar 5")
   })

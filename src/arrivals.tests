@@ -8,8 +8,9 @@ import ../share/books { Details }
 import ../share/reading { Wishes }
 import ./catalog { ShownCopy }
 import ./helpers {
-  a_week, asking, hobbit, id_of, inbox, joined, lend_until, march, new_card, offer_to,
-  pending_offer, queued, say_no, say_yes, shelve, signed_in,
+  a_week, asking, check_in, hand_over, hobbit, id_of, inbox, joined, lend_until, march, move_due,
+  new_card, numbered_copy, offer_to, pending_offer, queued, say_no, say_yes, shelve, signed_in,
+  withdraw,
 }
 import ./loans
 import ./main { play }
@@ -46,18 +47,10 @@ fn Scene.offered(self, name: Str, number: Int, wishes: Wishes = a_week) -> TestC
 }
 
 fn Scene.copies(self) -> List<ShownCopy> { @desk.send(Server.catalog.one(@emma)).copies }
-fn Scene.seen(self, number: Int) -> Seen<ShownCopy> { Seen.of(@copies()[number - 1]) }
-
-fn Scene.check_in(self, number: Int) -> Text? {
-  @desk.send(Server.loans.take_back(@seen(number))).kept_for
-}
+fn Scene.seen(self, number: Int) -> Seen<ShownCopy> { Seen.of(numbered_copy(@desk, @emma, number)) }
 
 // Says whom each copy is on offer to.
 fn Scene.holders(self) -> List<Text> { @copies().map(it => it.offered_to else "nobody") }
-
-fn Scene.hand_over(self, visitor_id: Str) {
-  @desk.send(Server.offers.hand_over(visitor_id, pending_offer(@desk, visitor_id).id))
-}
 
 // The subjects of their mail about what became of an offer.
 fn Scene.news_for(self, name: Str) -> List<Text> {
@@ -100,13 +93,13 @@ test "an unanswered offer switches, and is still unanswered" {
     scene = emma_is_out()
     (ann, ann_id) = (scene.offered("ann", 1), id_of(scene.desk, "ann"))
     since = checkpoint()
-    expect scene.check_in(2) == "ann" and scene.holders() == ["nobody", "ann"]
-    expect scene.hand_over(ann_id) fails e
+    expect check_in(scene.desk, scene.emma, 2) == "ann" and scene.holders() == ["nobody", "ann"]
+    expect hand_over(scene.desk, ann_id) fails e
       and e.message == "They haven't said that they'll take it yet."
 
     if each(true, false) {
       say_yes(ann)
-      scene.hand_over(ann_id)
+      hand_over(scene.desk, ann_id)
       expect scene.copies()[1].loan?.borrower == "ann"
     } else {
       say_no(ann)
@@ -124,11 +117,11 @@ test "a switch outlasts a restart, and whatever becomes of the first copy" with 
     scene = emma_is_out()
     ann = scene.offered("ann", 1)
     say_yes(ann)
-    expect scene.check_in(2) == "ann" and scene.news_for("ann") == [is_back]
+    expect check_in(scene.desk, scene.emma, 2) == "ann" and scene.news_for("ann") == [is_back]
 
     kill()
     start([])
-    scene.desk.send(Server.loans.move_due(scene.seen(1), march(10)))
+    move_due(scene.desk, scene.emma, march(10))
     expect scene.holders() == ["nobody", "ann"] and offer_to(ann).is_taken
 
     tab = scene.desk.open_tab("/desk")
@@ -148,8 +141,8 @@ test "an offer switches from an overdue copy, on its last day" {
     scene = emma_is_out()
     say_yes(scene.offered("ann", 1))
     pass_days(3)
-    expect scene.check_in(2) == "ann" and scene.news_for("ann") == [is_back]
-    scene.hand_over(id_of(scene.desk, "ann"))
+    expect check_in(scene.desk, scene.emma, 2) == "ann" and scene.news_for("ann") == [is_back]
+    hand_over(scene.desk, id_of(scene.desk, "ann"))
     expect scene.copies()[1].loan?.due == march(8)
   })
 }
@@ -160,7 +153,7 @@ test "an offer that has lapsed isn't revived" {
     ann = scene.offered("ann", 1)
     say_yes(ann)
     pass_days(4)
-    expect scene.check_in(2) is none
+    expect check_in(scene.desk, scene.emma, 2) is none
     expect scene.news_for("ann") == [not_kept] and choices_of(ann).is_empty()
   })
 }
@@ -171,7 +164,7 @@ test "a copy whose own offer has run out of time goes to whoever else is waiting
     say_yes(scene.offered("ann", 1, Wishes { ..a_week, leaves: march(9) }))
     say_yes(scene.offered("bo", 2))
     pass_days(4)
-    expect scene.check_in(2) == "ann" and scene.holders() == ["nobody", "ann"]
+    expect check_in(scene.desk, scene.emma, 2) == "ann" and scene.holders() == ["nobody", "ann"]
     expect scene.news_for("ann") == [is_back] and scene.news_for("bo") == [not_kept]
   })
 }
@@ -181,7 +174,7 @@ test "a copy stays with its own visitor, and switches nobody when they decline i
     scene = emma_is_out()
     say_yes(scene.offered("ann", 1))
     bo = scene.offered("bo", 2, Wishes { ..a_week, leaves: march(20) })
-    expect scene.check_in(2) == "bo" and scene.holders() == ["ann", "bo"]
+    expect check_in(scene.desk, scene.emma, 2) == "bo" and scene.holders() == ["ann", "bo"]
     say_no(bo)
     expect scene.holders() == ["ann", "nobody"] and scene.news_for("ann").is_empty()
   })
@@ -201,7 +194,7 @@ test "a desk card's offer switches, with no mail and nothing to tell" with test_
     expect scene.since.outgoing_calls("MAIL").is_empty()
     expect scene.desk.send(Server.to_tell.list()).is_empty()
 
-    scene.hand_over(maria)
+    hand_over(scene.desk, maria)
     expect scene.copies()[1].loan is some(loan)
       and loan.borrower == "Maria (card 1)"
       and loan.due == march(5)
@@ -215,13 +208,13 @@ test "a translation doesn't switch an offer, and a withdrawn offer doesn't switc
     ann = scene.offered("ann", 1, Wishes { ..a_week, languages })
     say_yes(ann)
     in_german = Details { ..hobbit, title: "Emma", language: :german, pages: 200 }
-    german = Scene { ..scene, emma: scene.desk.send(Server.catalog.add(in_german)) }
-    lend_until(scene.desk, german.emma, march(2))
-    expect german.check_in(1) is none
+    german = scene.desk.send(Server.catalog.add(in_german))
+    lend_until(scene.desk, german, march(2))
+    expect check_in(scene.desk, german) is none
     expect scene.holders() == ["ann", "nobody"] and scene.news_for("ann").is_empty()
 
-    scene.desk.send(Server.offers.withdraw(id_of(scene.desk, "ann"), Seen.of(offer_to(ann))))
-    expect scene.check_in(2) is none
+    withdraw(scene.desk, id_of(scene.desk, "ann"))
+    expect check_in(scene.desk, scene.emma, 2) is none
     expect choices_of(ann) == List.filled(languages.size, ("Emma", none))
   })
 }
@@ -258,7 +251,7 @@ test "a librarian's own switch doesn't stop their next press, though someone els
     say_yes(scene.offered("ann", 1))
     (screen, name) = each(("/desk", "Emma, copy"), ("/catalog/{scene.emma}", "copy"))
     (tab, is_own) = (scene.desk.open_tab(screen), each(true, false))
-    if is_own { tab.click("Check in {name} 2") } else { _ = scene.check_in(2) }
+    if is_own { tab.click("Check in {name} 2") } else { _ = check_in(scene.desk, scene.emma, 2) }
     wait(1s)
     tab.click("Check in {name} 1")
     expect tab.is_visible("Checked in. It can go back on the shelf.") == is_own

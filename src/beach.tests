@@ -2,14 +2,11 @@
 import calls { Seen }
 import server/scenarios { Checkpoint, TestClient, checkpoint, wait }
 import ../share/books { Details }
-import ./answers { ShownOffer }
 import ./catalog
 import ./codes
 import ./desk
 import ./desk_cards
-import ./helpers { first_copy, hobbit, joined, new_card, pending_offer, shelve, signed_in }
-import ./loans
-import ./offers
+import ./helpers { hobbit, joined, new_card, offer_by_id, pending_offer, shelve, signed_in }
 import ./on_behalf
 import ./requests
 import ./to_tell
@@ -38,39 +35,29 @@ pub fn at_the_beach() -> Beach {
 pub fn Beach.book_id(self, title: Str) -> Text { @book_ids.get(title) else panic("no such book") }
 
 pub fn Beach.offer(self, visitor_id: Str, title: Str) {
-  @desk.send(Server.offers.make(visitor_id, first_copy(@desk, @book_id(title)).id))
+  _ = offer_by_id(@desk, visitor_id, @book_id(title))
 }
 
 pub fn Beach.find(self, typed: Str) -> List<Text> {
   @desk.send(Server.desk_cards.find(typed)).map(it => it.label)
 }
 
-pub fn Beach.offer_to(self, visitor_id: Str) -> ShownOffer { pending_offer(@desk, visitor_id) }
-
 pub fn Beach.maria_takes(self) {
-  @desk.send(Server.on_behalf.accept(@maria, Seen.of(@offer_to(@maria))))
+  @desk.send(Server.on_behalf.accept(@maria, Seen.of(pending_offer(@desk, @maria))))
 }
 
 pub fn Beach.maria_declines(self) {
-  @desk.send(Server.on_behalf.decline(@maria, @offer_to(@maria)))
+  @desk.send(Server.on_behalf.decline(@maria, pending_offer(@desk, @maria)))
 }
 
 pub fn Beach.maria_borrows(self) {
-  @desk.send(Server.on_behalf.lend(@maria, Seen.of(@offer_to(@maria))))
-}
-
-pub fn Beach.check_in(self, title: Str) {
-  _ = @desk.send(Server.loans.take_back(Seen.of(first_copy(@desk, @book_id(title)))))
+  @desk.send(Server.on_behalf.lend(@maria, Seen.of(pending_offer(@desk, @maria))))
 }
 
 pub fn Beach.code(self) -> Text { @desk.send(Server.codes.issue(@maria)) }
 
 pub fn Beach.to_tell(self) -> List<Text> {
   @desk.send(Server.to_tell.list()).map(it => "{it.name}: {it.book.title}")
-}
-
-pub fn Beach.withdraw(self, visitor_id: Str) {
-  @desk.send(Server.offers.withdraw(visitor_id, Seen.of(@offer_to(visitor_id))))
 }
 
 pub fn Beach.is_free_of_mail(self) -> Bool {

@@ -1,19 +1,11 @@
 // A realistic morning at the library, for testing the layout and for taking screenshots.
-import calls { Seen }
-import server/scenarios { TestClient, anonymous, checkpoint, wait }
+import server/scenarios { TestClient, wait }
 import ../share/books { Details, Kind, Language, Pages }
 import ../share/reading { Wishes }
 import ./catalog
-import ./helpers {
-  close_request, first_copy, id_of, lend_until, mailed_code, march, new_card, pending_offer,
-  say_yes, signed_in,
-}
-import ./offers
+import ./helpers { close_request, invited, lend_until, march, new_card, offer_by_id, say_yes }
 import ./on_behalf
-import ./people
 import ./requests
-import ./reset
-import ./roles { Role }
 
 pub type BusyDay {
   pub desk: TestClient,
@@ -37,21 +29,14 @@ fn stock(
   desk.send(Server.catalog.add(Details { title, author, language, kind, pages }))
 }
 
-pub fn named(name: Str, login: Str, role: Role) -> TestClient {
-  since = checkpoint()
-  signed_in("admin").send(Server.people.invite(name, "{login}@example.com", role))
-  anonymous().send(Server.reset.set_password(mailed_code(login, since), "a-password"))
-  signed_in(login)
-}
-
-fn arrive(desk: TestClient, name: Str, login: Str, wishes: Wishes) -> (TestClient, Text) {
-  visitor = named(name, login, :member)
+fn arrive(name: Str, login: Str, wishes: Wishes) -> (TestClient, Text) {
+  (visitor, id) = invited(login, full_name: name)
   visitor.send(Server.requests.ask(wishes))
-  (visitor, id_of(desk, login))
+  (visitor, id)
 }
 
 pub fn busy_morning() -> BusyDay {
-  desk = named("Elena Dimitrova", "elena", :admin)
+  (desk, _) = invited("elena", :admin, full_name: "Elena Dimitrova")
   nile = stock(desk, "Death on the Nile", "Agatha Christie", :english, :crime, 288)
   club = stock(desk, "The Thursday Murder Club", "Richard Osman", :english, :crime, 382)
   boat = stock(desk, "Three Men in a Boat", "Jerome K. Jerome", :english, :humor, 184)
@@ -75,7 +60,7 @@ pub fn busy_morning() -> BusyDay {
     lend_until(desk, id, march(due))
   }
 
-  (queued, queued_id) = arrive(desk, "Hannah Becker", "hannah", Wishes {
+  (queued, queued_id) = arrive("Hannah Becker", "hannah", Wishes {
     languages: [:german, :english],
     kinds: [:crime, :humor],
     pace: 60,
@@ -83,49 +68,48 @@ pub fn busy_morning() -> BusyDay {
     note: "Nothing sad, please. I'm on holiday!",
   })
 
-  _ = arrive(desk, "Oliver Whitcombe", "oliver", Wishes {
+  _ = arrive("Oliver Whitcombe", "oliver", Wishes {
     languages: [:english],
     pace: 45,
     leaves: march(5),
   })
 
-  _ = arrive(desk, "Ioana Popescu", "ioana", Wishes {
+  _ = arrive("Ioana Popescu", "ioana", Wishes {
     languages: [:romanian],
     kinds: [:romance],
     leaves: march(9),
   })
 
-  _ = arrive(desk, "Katarzyna Wiśniewska-Nowak", "kasia", Wishes {
+  _ = arrive("Katarzyna Wiśniewska-Nowak", "kasia", Wishes {
     languages: [:polish, :english, :russian],
     pace: 40,
     leaves: march(11),
   })
 
-  (offered, offered_id) = arrive(desk, "Tom Ridley", "tom", Wishes {
+  (offered, offered_id) = arrive("Tom Ridley", "tom", Wishes {
     languages: [:english],
     kinds: [:travel],
     pace: 70,
     leaves: march(14),
   })
 
-  (taker, taken_id) = arrive(desk, "Мария Иванова", "maria", Wishes {
+  (taker, taken_id) = arrive("Мария Иванова", "maria", Wishes {
     languages: [:bulgarian],
     pace: 80,
     leaves: march(10),
   })
 
-  desk.send(Server.offers.make(offered_id, first_copy(desk, border).id))
-  desk.send(Server.offers.make(taken_id, first_copy(desk, shelter).id))
+  _ = offer_by_id(desk, offered_id, border)
+  _ = offer_by_id(desk, taken_id, shelter)
   say_yes(taker)
 
   // One desk card has an offer, and the other has yet to hear that its request was closed.
   in_english = Wishes { languages: [:english], leaves: march(12) }
   card_id = new_card(desk, "Maria Fernanda de los Ángeles Castellanos", in_english)
   idle_card_id = new_card(desk, "Marius", in_english)
-  desk.send(Server.offers.make(idle_card_id, first_copy(desk, boat).id))
-  desk.send(Server.on_behalf.accept(idle_card_id, Seen.of(pending_offer(desk, idle_card_id))))
+  desk.send(Server.on_behalf.accept(idle_card_id, offer_by_id(desk, idle_card_id, boat)))
   close_request(desk, idle_card_id)
-  desk.send(Server.offers.make(card_id, first_copy(desk, boat).id))
+  _ = offer_by_id(desk, card_id, boat)
   wait(24h)
   BusyDay { desk, queued, offered, queued_id, taken_id, book_id: nile, card_id, idle_card_id }
 }

@@ -1,6 +1,6 @@
 import test_tabs { css }
 import server/scenarios
-import ./helpers { first_copy, hobbit, joined, signed_in }
+import ./helpers { hobbit, joined, remove_copy, signed_in }
 import ./main { play }
 
 with scenarios
@@ -39,7 +39,7 @@ test "a book leaves the catalog with its last copy, and comes back as the same b
   play(() => {
     desk = signed_in("admin")
     id = desk.send(Server.catalog.add(hobbit))
-    desk.send(Server.catalog.remove_copy(Seen.of(first_copy(desk, id))))
+    remove_copy(desk, id)
     expect desk.send(Server.catalog.list()).is_empty()
     expect desk.send(Server.catalog.one(id)) fails e and e.kind is :not_found
 
@@ -66,7 +66,7 @@ test "a librarian isn't told to add a copy of a book that has left the catalog" 
   play(() => {
     desk = signed_in("admin")
     gone_id = desk.send(Server.catalog.add(hobbit))
-    desk.send(Server.catalog.remove_copy(Seen.of(first_copy(desk, gone_id))))
+    remove_copy(desk, gone_id)
     typo = Details { ..hobbit, title: "The Hobit" }
     correcting = Server.catalog.correct(desk.send(Server.catalog.add(typo)), Edit.of(typo, hobbit))
     expect desk.send(correcting) fails e and e.message.contains("Add it again")
@@ -79,9 +79,7 @@ test "a librarian who is refused a twin can do as they're told, and so stock the
     desk = signed_in("admin")
     emma = Details { ..hobbit, title: "Emma" }
     (id, emma_id) = (desk.send(Server.catalog.add(hobbit)), desk.send(Server.catalog.add(emma)))
-    if not is_in_stock {
-      desk.send(Server.catalog.remove_copy(Seen.of(first_copy(desk, id))))
-    }
+    if not is_in_stock { remove_copy(desk, id) }
 
     reply = if is_correction {
       desk.post_call(Server.catalog.correct(emma_id, Edit.of(emma, hobbit)))

@@ -9,7 +9,8 @@ import ./answers
 import ./beach { Beach, at_the_beach }
 import ./catalog { Entry }
 import ./helpers {
-  a_week, asking, hobbit, id_of, offer, offer_to, options_of, queued, shelve, signed_in, titles_for,
+  a_week, asking, cancel, hobbit, id_of, offer, offer_to, options_of, queued, shelve, signed_in,
+  titles_for,
 }
 import ./main { play }
 import ./moves
@@ -81,7 +82,7 @@ fn take_step(desk: TestClient, ann: TestClient, edit memory: Memory, step: Step)
       memory.books.extend([book_of(entry), book_of(desk.send(Server.catalog.one(entry.id)))])
     }
     :ask_again => {
-      ann.send(Server.requests.cancel(Seen.of(queued(ann).request)))
+      cancel(ann)
       ann.send(Server.requests.ask(bilingual))
     }
   }

@@ -2,10 +2,9 @@ import test_tabs { BrowserTab, css }
 import server/scenarios { TestClient, becomes_true, wait }
 import ./catalog
 import ./helpers {
-  a_week, asking, first_copy, hobbit, id_of, invited, lend_until, line, march, offer, options_of,
+  a_week, asking, check_in, hobbit, id_of, invited, lend_until, line, march, offer, options_of,
   say_no, say_yes, shelve, signed_in, stage,
 }
-import ./loans
 import ./main { play }
 import ./people
 
@@ -203,7 +202,7 @@ test "the desk only ends an offer that's as the librarian saw it" with test_tabs
     match news {
       :nothing => {}
       :taken => say_yes(ann)
-      :back => _ = desk.send(Server.loans.take_back(Seen.of(first_copy(desk, emma))))
+      :back => _ = check_in(desk, emma)
       :replaced => {
         say_no(ann)
         offer(desk, "ann", walden)

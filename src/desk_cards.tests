@@ -1,8 +1,8 @@
 import tasks
-import test_tabs { css, role }
+import test_tabs { css }
 import server/scenarios { kill, start, wait }
 import ./beach { at_the_beach }
-import ./helpers { a_week, first_copy, id_of, line, march, new_card, options_of }
+import ./helpers { a_week, first_copy, id_of, line, march, new_card, options_of, pick_language }
 import ./main { play }
 
 with scenarios
@@ -79,8 +79,7 @@ test "a librarian is shown matching cards as they type a name, and makes another
     scene = at_the_beach()
     tab = scene.desk.open_tab("/desk")
     tab.click("New request")
-    tab.type("Languages they read", "deu")
-    tab.click(role(:option, "German · Deutsch"))
+    pick_language(tab, "deu", "German · Deutsch", who: "they")
     tab.type("The day they leave", "2027-03-01")
     tab.click("Make a card and ask")
     expect tab.has_text(css("form"), "Enter a name of up to 100 characters.")

@@ -4,7 +4,7 @@
 // `Server.FILE.NAME(…)` makes the call that the page would. A client's `send` sends it and returns
 // the result, or fails as it would on the page. `post_call` returns the whole reply.
 import calls { Seen }
-import test_tabs { BrowserTab }
+import test_tabs { BrowserTab, role }
 import time { Date }
 import server/scenarios {
   Checkpoint, Reply, TestClient, anonymous, as_user, becomes_true, checkpoint, last_as_reply,
@@ -46,17 +46,18 @@ pub fn signed_in(name: Str) -> TestClient {
   as_user(name).with_login(anonymous().post_call(signing_in))
 }
 
-// Returns someone whom the admin has invited, and their account's id.
-pub fn invited(name: Str, role: Role = :member) -> (TestClient, Text) {
+// Returns someone whom the admin has invited, and their account's id. `name` is in their address,
+// and is also what they're called, unless they have a `full_name`.
+pub fn invited(name: Str, role: Role = :member, full_name: Str? = none) -> (TestClient, Text) {
   admin = signed_in("admin")
-  expect link_works(send_invitation(admin, name, role))
+  expect link_works(send_invitation(admin, name, role, full_name))
   (signed_in(name), id_of(admin, name))
 }
 
 // Returns the code in the link that they're mailed.
-pub fn send_invitation(sender: TestClient, name: Str, role: Role) -> Text {
+pub fn send_invitation(sender: TestClient, name: Str, role: Role, full_name: Str? = none) -> Text {
   since = checkpoint()
-  sender.send(Server.people.invite(name, "{name}@example.com", role))
+  sender.send(Server.people.invite(full_name else name, "{name}@example.com", role))
   mailed_code(name, since)
 }
 
@@ -91,9 +92,28 @@ pub fn first_copy(desk: TestClient, book_id: Str) -> ShownCopy {
   copy desk.send(Server.catalog.one(book_id)).copies[0]
 }
 
+pub fn numbered_copy(desk: TestClient, book_id: Str, number: Int) -> ShownCopy {
+  copies = desk.send(Server.catalog.one(book_id)).copies
+  copy (copies.first_where(it => it.number == number) else panic("there's no such copy"))
+}
+
 // Lends a book's first copy to someone who has no account.
 pub fn lend_until(desk: TestClient, book_id: Str, due: Date) {
   desk.send(Server.loans.lend(Seen.of(first_copy(desk, book_id)), due))
+}
+
+// Gives a book's first copy a new day to be back.
+pub fn move_due(desk: TestClient, book_id: Str, due: Date) {
+  desk.send(Server.loans.move_due(Seen.of(first_copy(desk, book_id)), due))
+}
+
+// Returns whom the copy should be put aside for.
+pub fn check_in(desk: TestClient, book_id: Str, number: Int = 1) -> Text? {
+  desk.send(Server.loans.take_back(Seen.of(numbered_copy(desk, book_id, number)))).kept_for
+}
+
+pub fn remove_copy(desk: TestClient, book_id: Str, number: Int = 1) {
+  desk.send(Server.catalog.remove_copy(Seen.of(numbered_copy(desk, book_id, number))))
 }
 
 // ## What a visitor does and sees
@@ -130,6 +150,10 @@ pub fn say_yes(visitor: TestClient) {
 
 pub fn say_no(visitor: TestClient) { visitor.send(Server.answers.decline(offer_to(visitor))) }
 
+pub fn cancel(visitor: TestClient) {
+  visitor.send(Server.requests.cancel(Seen.of(queued(visitor).request)))
+}
+
 // ## What the desk does and sees
 
 pub fn new_card(desk: TestClient, name: UserName, wishes: Wishes = a_week) -> Text {
@@ -146,14 +170,27 @@ pub fn options_of(desk: TestClient, visitor_id: Str) -> Options {
   options
 }
 
-// Offers a book's first copy.
+// Offers a book's first copy to an account or a card, and returns the offer as the desk sees it.
+pub fn offer_by_id(desk: TestClient, visitor_id: Str, book_id: Str) -> Seen<ShownOffer> {
+  desk.send(Server.offers.make(visitor_id, first_copy(desk, book_id).id))
+  Seen.of(pending_offer(desk, visitor_id))
+}
+
 pub fn offer(desk: TestClient, name: Str, book_id: Str) {
-  desk.send(Server.offers.make(id_of(desk, name), first_copy(desk, book_id).id))
+  _ = offer_by_id(desk, id_of(desk, name), book_id)
 }
 
 pub fn pending_offer(desk: TestClient, visitor_id: Str) -> ShownOffer {
   pending = desk.send(Server.desk.queue()).pending
   copy (pending.first_where(it => it.asker.id == visitor_id) else panic("they have no offer")).offer
+}
+
+pub fn withdraw(desk: TestClient, visitor_id: Str) {
+  desk.send(Server.offers.withdraw(visitor_id, Seen.of(pending_offer(desk, visitor_id))))
+}
+
+pub fn hand_over(desk: TestClient, visitor_id: Str) {
+  desk.send(Server.offers.hand_over(visitor_id, pending_offer(desk, visitor_id).id))
 }
 
 // Closes a request as it stands now.
@@ -208,4 +245,10 @@ pub fn sign_in_by_form(tab: BrowserTab, name: Str, password: Str) {
   tab.type("Email", "{name}@example.com")
   tab.type("Password", password)
   tab.click("Sign in")
+}
+
+// `who` is "they" in the desk's forms.
+pub fn pick_language(tab: BrowserTab, typed: Str, option: Str, who: Str = "you") {
+  tab.type("Languages {who} read", typed)
+  tab.click(role(:option, option))
 }

@@ -6,7 +6,7 @@ import server/scenarios
 import ./beach { Beach, at_the_beach }
 import ./desk
 import ./desk_cards
-import ./helpers { a_week, close_request, options_of, stage, titles_for }
+import ./helpers { a_week, close_request, options_of, pick_language, stage, titles_for }
 import ./main { play }
 import ./requests
 
@@ -20,8 +20,7 @@ test "a language that's typed and not picked stops a visitor's request, until th
   play(() => {
     scene = at_the_beach()
     (tab, field) = (scene.ann.open_tab("/"), "Languages you read")
-    tab.type(field, "eng")
-    tab.click(role(:option, "English"))
+    pick_language(tab, "eng", "English")
     tab.type(field, "German")
     tab.type("The day you leave", "2027-03-08")
     tab.type("Anything else? (optional)", "Nothing sad")
@@ -82,8 +81,7 @@ fn fill_in(scene: Beach, form: Form) -> BrowserTab {
   if form is :changing | :desk_change { tab.click("Change") }
   if form is :new_card { tab.type("Name", "Ivo") }
   if form is :asking | :new_card {
-    tab.type(css("#languages"), "eng")
-    tab.click(role(:option, "English"))
+    pick_language(tab, "eng", "English", who: if form is :asking { "you" } else { "they" })
     tab.type(css("[type=date]"), "2027-03-08")
   }
 

@@ -1,19 +1,14 @@
 // Long names and titles can be read in full, and push nothing off the screen.
-import calls { Seen }
 import test_tabs { BrowserTab, css }
-import server/scenarios { TestClient }
+import server/scenarios
 import ../share/books { Details }
 import ../share/reading { Wishes }
-import ./answers { ShownOffer }
 import ./beach { at_the_beach }
-import ./busy_day { named }
 import ./catalog
 import ./helpers {
-  a_week, close_request, first_copy, hobbit, id_of, march, new_card, offer_to, pending_offer,
-  shelve,
+  a_week, close_request, hobbit, id_of, invited, march, new_card, offer_by_id, shelve, withdraw,
 }
 import ./main { play }
-import ./offers
 import ./on_behalf
 import ./requests
 
@@ -85,11 +80,6 @@ fn longest(word: Str, length: Int, mark: Int) -> Text {
   "{word.repeat(length).first_bytes(length - 1)}{mark}"
 }
 
-fn offered(desk: TestClient, visitor_id: Str, book_id: Str) -> Seen<ShownOffer> {
-  desk.send(Server.offers.make(visitor_id, first_copy(desk, book_id).id))
-  Seen.of(pending_offer(desk, visitor_id))
-}
-
 // These are on both sides of where the navigation moves, the desk splits and the catalog is a
 // table.
 const widths = [390, 640, 720, 768, 770, 832, 840, 892, 1_024, 1_280]
@@ -112,7 +102,8 @@ test "no name or title widens a screen, or cuts off a badge" {
   play(() => {
     word = each("W", "Wide Words ")
     (name, wishes) = (longest(word, 100, 0), Wishes { ..a_week, leaves: march(20) })
-    (desk, visitor) = (named(name, "elena", :admin), named(name, "ann", :member))
+    (desk, _) = invited("elena", :admin, full_name: name)
+    (visitor, _) = invited("ann", full_name: name)
     book_ids = [1, 2, 3].map(mark => {
       book = Details { ..hobbit, title: longest(word, 150, mark), author: name }
       desk.send(Server.catalog.add(book))
@@ -121,14 +112,14 @@ test "no name or title widens a screen, or cuts off a badge" {
     // One card reads the first book, and the next waits for it. The third has lost the second book.
     [reader, next, idle, waiting, _, _] =
       [1, 2, 3, 4, 5, 6].map(_ => new_card(desk, name, wishes)) else panic("there are six")
-    desk.send(Server.on_behalf.lend(reader, offered(desk, reader, book_ids[0])))
-    desk.send(Server.on_behalf.accept(next, offered(desk, next, book_ids[0])))
-    desk.send(Server.on_behalf.accept(idle, offered(desk, idle, book_ids[1])))
+    desk.send(Server.on_behalf.lend(reader, offer_by_id(desk, reader, book_ids[0])))
+    desk.send(Server.on_behalf.accept(next, offer_by_id(desk, next, book_ids[0])))
+    desk.send(Server.on_behalf.accept(idle, offer_by_id(desk, idle, book_ids[1])))
     close_request(desk, idle)
 
     // That leaves the third book as the only choice of the other cards.
     visitor.send(Server.requests.ask(wishes))
-    _ = offered(desk, id_of(desk, "ann"), book_ids[1])
+    _ = offer_by_id(desk, id_of(desk, "ann"), book_ids[1])
     (tab, visitors_tab) = (desk.open_tab("/"), visitor.open_tab("/my-book"))
     var found = List<Text>()
     for screen in [
@@ -151,7 +142,7 @@ test "no name or title widens a screen, or cuts off a badge" {
     }
 
     found.append(misfits(visitors_tab))
-    desk.send(Server.offers.withdraw(id_of(desk, "ann"), Seen.of(offer_to(visitor))))
+    withdraw(desk, id_of(desk, "ann"))
     visitors_tab.reload()
     expect found + misfits(visitors_tab) == []
 

@@ -10,8 +10,8 @@ import ./codes
 import ./desk
 import ./desk_cards
 import ./helpers {
-  a_week, asking, close_request, id_of, inbox, march, new_card, offer, options_of, pending_offer,
-  say_no, say_yes, shelve, signed_in, stage,
+  a_week, asking, close_request, id_of, inbox, march, new_card, options_of, pending_offer, say_no,
+  say_yes, shelve, signed_in, stage,
 }
 import ./loans
 import ./main { play }

@@ -1,4 +1,4 @@
-import calls { Seen }
+import calls
 import tasks
 import test_tabs { BrowserTab, css }
 import server/scenarios { TestClient, checkpoint, kill, move_clock, start, wait }
@@ -7,20 +7,15 @@ import ./account
 import ./beach { Beach, at_the_beach }
 import ./desk_cards
 import ./helpers {
-  a_week, close_request, id_of, inbox, line, march, new_card, offer_to, queued, say_no, say_yes,
-  stage, titles_for,
+  a_week, cancel, check_in, close_request, hand_over, id_of, inbox, line, march, new_card, offer_to,
+  pending_offer, queued, say_no, say_yes, stage, titles_for, withdraw,
 }
 import ./main { play }
-import ./offers
 import ./on_behalf
 
 with scenarios
 
 fn enter(visitor: TestClient, code: Str) { visitor.send(Server.moves.enter_code(code)) }
-
-fn cancel(visitor: TestClient) {
-  visitor.send(Server.requests.cancel(Seen.of(queued(visitor).request)))
-}
 
 // Ann asks, and is offered this book.
 fn Beach.offer_to_ann(self, title: Str) {
@@ -51,7 +46,7 @@ test "a card brings its declines, its taken offer and its place in the queue" {
       say_no(bo)
     }
 
-    (kim, code) = (scene.offer_to(scene.maria), scene.code().lower_ascii())
+    (kim, code) = (pending_offer(scene.desk, scene.maria), scene.code().lower_ascii())
     expect scene.subjects_after(() => enter(ann, "{code[..6]} {code[6..]}")).is_empty()
     expect offer_to(ann) == kim and kim.is_taken and ann.send(Server.account.me()).name == "ann"
     expect scene.find("1").is_empty()
@@ -61,7 +56,7 @@ test "a card brings its declines, its taken offer and its place in the queue" {
       expect desk.send(Server.on_behalf.decline(id, kim)) fails e and e.kind is :not_found
     }
 
-    expect scene.subjects_after(() => scene.withdraw(id_of(desk, "ann")))
+    expect scene.subjects_after(() => withdraw(scene.desk, id_of(desk, "ann")))
       == ["Your book is no longer kept"]
     expect titles_for(ann) == ["Kim"] and titles_for(bo) == ["Kim"]
     expect line(desk) == ["ann 1", "bo 1"]
@@ -105,19 +100,19 @@ test "an account's offer lapses, with no mail, just if the card has declined tha
 fn Beach.lend_to_ann(self, title: Str) {
   @offer_to_ann(title)
   say_yes(@ann)
-  @desk.send(Server.offers.hand_over(id_of(@desk, "ann"), offer_to(@ann).id))
+  hand_over(@desk, id_of(@desk, "ann"))
 }
 
 test "a card's offer stands even if the account has borrowed that book before" {
   play(() => {
     scene = at_the_beach()
     scene.lend_to_ann("Kim")
-    scene.check_in("Kim")
+    _ = check_in(scene.desk, scene.book_id("Kim"))
     scene.offer(scene.maria, "Kim")
-    kim = scene.offer_to(scene.maria)
+    kim = pending_offer(scene.desk, scene.maria)
     enter(scene.ann, scene.code())
     expect offer_to(scene.ann) == kim and not kim.is_taken
-    scene.withdraw(id_of(scene.desk, "ann"))
+    withdraw(scene.desk, id_of(scene.desk, "ann"))
     expect titles_for(scene.ann) == ["Emma"]
   })
 }
@@ -134,7 +129,7 @@ test "a card brings its book, once the account has no request" {
     enter(scene.ann, code)
     expect stage(scene.ann) is :reading(held) and held.book.title == "Kim" and held.due == march(3)
     expect scene.ann.send(Server.requests.ask(a_week)) fails e and e.message.contains("“Kim” back")
-    scene.check_in("Kim")
+    _ = check_in(scene.desk, scene.book_id("Kim"))
     scene.ann.send(Server.requests.ask(a_week))
     expect titles_for(scene.ann) == ["Emma"]
   })
@@ -184,7 +179,7 @@ test "a card that moves leaves \"To tell\", and its page says what happened" {
     scene = at_the_beach()
     scene.offer(scene.maria, "Kim")
     scene.maria_takes()
-    scene.withdraw(scene.maria)
+    withdraw(scene.desk, scene.maria)
     expect scene.to_tell() == ["Maria (card 1): Kim"]
     expect scene.subjects_after(() => enter(scene.ann, scene.code())).is_empty()
     expect scene.to_tell().is_empty() and queued(scene.ann).setback?.title == "Kim"
@@ -274,7 +269,7 @@ test "a decline that's entered as a card moves either goes with it or is refused
   play(() => {
     scene = at_the_beach()
     scene.offer(scene.maria, "Kim")
-    (kim, code) = (scene.offer_to(scene.maria), scene.code())
+    (kim, code) = (pending_offer(scene.desk, scene.maria), scene.code())
     simulate(only: [], () => {
       replies = tasks.map_index(2, i => if i == 0 {
         scene.desk.post_call(Server.on_behalf.decline(scene.maria, kim))

@@ -1,8 +1,8 @@
 // The next person at the desk mustn't read what was typed in "New request" for the last.
-import test_tabs { BrowserTab, css, role }
+import test_tabs { BrowserTab, css }
 import server/scenarios { wait }
 import ./beach { at_the_beach }
-import ./helpers { invited }
+import ./helpers { invited, pick_language }
 import ./main { play }
 import ./people
 
@@ -20,11 +20,6 @@ fn start_for_maria(tab: BrowserTab, leaves: Str) -> Text {
   as_new
 }
 
-fn pick_english(tab: BrowserTab) {
-  tab.type("Languages they read", "eng")
-  tab.click(role(:option, "English"))
-}
-
 test "the form is as new after its match has been opened" {
   play(() => {
     tab = at_the_beach().desk.open_tab("/desk")
@@ -39,7 +34,7 @@ test "the form keeps what was typed while its save is refused or fails" {
   play(() => {
     (tab, is_offline) = (at_the_beach().desk.open_tab("/desk"), each(false, true))
     _ = start_for_maria(tab, "2027-03-01")
-    pick_english(tab)
+    pick_language(tab, "eng", "English", who: "they")
     if is_offline { tab.set_network(:offline) }
     tab.click("Make a card and ask")
     wait(45s)
@@ -77,7 +72,12 @@ test "however the form is left and found again, it's as new" {
     (as_new, exit) = (start_for_maria(tab, "2027-03-09"), each(Exit.all))
     tab.click("Crime")
     tab.type("Pages a day", "77")
-    if each(false, true) { pick_english(tab) } else { tab.type("Languages they read", "Klingon") }
+    if each(false, true) {
+      pick_language(tab, "eng", "English", who: "they")
+    } else {
+      tab.type("Languages they read", "Klingon")
+    }
+
     tab.focus("Name")
     leave(tab, exit)
     expect not shows_her_details(tab)
@@ -100,7 +100,7 @@ test "a save that goes wrong after the form is left is reported, without what wa
   play(() => {
     tab = at_the_beach().desk.open_tab("/desk")
     _ = start_for_maria(tab, "2027-03-01")
-    pick_english(tab)
+    pick_language(tab, "eng", "English", who: "they")
     tab.set_network(each(:late_request(3s), :offline, :lost_request(100)))
     tab.click("Make a card and ask")
     leave(tab, each(:catalog, :back, :new_request))

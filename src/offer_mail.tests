@@ -9,16 +9,15 @@ import ./answers
 import ./catalog
 import ./desk
 import ./helpers {
-  Received, a_week, asking, close_request, first_copy, hobbit, id_of, inbox, lend_until, march,
-  offer, offer_to, queued, say_no, say_yes, shelve, signed_in, stage,
+  Received, a_week, asking, cancel, check_in, close_request, first_copy, hobbit, id_of, inbox,
+  invited, lend_until, march, move_due, offer, offer_to, queued, remove_copy, say_no, say_yes,
+  shelve, signed_in, stage,
 }
-import ./loans
 import ./main { play }
 import ./offers
 import ./people
 import ./requests
 import ./state { OfferStatus }
-import ./busy_day
 
 fn mail_to(name: Str, since: Checkpoint) -> List<Text> {
   wait(30s)
@@ -38,7 +37,7 @@ test "a visitor is mailed their offer, and its return if they've taken it" with 
 
     (has_taken, before_return) = (each(true, false), checkpoint())
     if has_taken { say_yes(ann) }
-    _ = desk.send(Server.loans.take_back(Seen.of(first_copy(desk, emma))))
+    _ = check_in(desk, emma)
     expect mail_to("ann", before_return).map(it => it.contains("waiting for you at the desk"))
       == if has_taken { [true] } else { [] }
     expect mail_to("bo", before_offer).is_empty()
@@ -104,29 +103,21 @@ fn Scene.anns_mail(self) -> List<Received> {
   inbox("ann", @since)
 }
 
-fn Scene.move_return(self, day: Int) {
-  @desk.send(Server.loans.move_due(Seen.of(first_copy(@desk, @emma)), march(day)))
-}
-
 test "a visitor is mailed once when their book's return slips too far" with scenarios {
   play(() => {
     scene = ann_waits_for_emma()
-    scene.move_return(5)
+    move_due(scene.desk, scene.emma, march(5))
     expect queued(scene.ann).setback?.title == "Emma"
     expect scene.anns_mail() == [emma_is_not_kept]
 
-    scene.move_return(6)
+    move_due(scene.desk, scene.emma, march(6))
     _ = shelve(scene.desk, "Kim", 100)
     wait(24h)
     kill()
     start([])
-    scene.move_return(3)
+    move_due(scene.desk, scene.emma, march(3))
     expect scene.anns_mail() == [emma_is_not_kept]
   })
-}
-
-fn Scene.check_in(self) {
-  _ = @desk.send(Server.loans.take_back(Seen.of(first_copy(@desk, @emma))))
 }
 
 fn Scene.correct(self, title: Title, pages: Pages) {
@@ -158,11 +149,11 @@ fn Scene.end(self, ending: Ending) {
   ann_id = id_of(@desk, "ann")
   :offered(offered) = stage(@ann) else panic("she has no offer")
   match ending {
-    :return_slips => @move_return(5)
+    :return_slips => move_due(@desk, @emma, march(5))
     :time_runs_out => wait(96h)
     :withdrawn => @desk.send(Server.offers.withdraw(ann_id, Seen.of(offered.offer)))
     :closed => close_request(@desk, ann_id)
-    :copy_removed => @desk.send(Server.catalog.remove_copy(Seen.of(first_copy(@desk, @emma))))
+    :copy_removed => remove_copy(@desk, @emma)
     :book_is_longer => @correct("Emma", 400)
     :book_is_another => @correct("Middlemarch", 880)
     :declined => say_no(@ann)
@@ -170,7 +161,7 @@ fn Scene.end(self, ending: Ending) {
     :pace_drops =>
       _ = @ann.send(Server.requests.change(Edit.of(a_week, Wishes { ..a_week, pace: 10 })))
     :handed_over => {
-      @check_in()
+      _ = check_in(@desk, @emma)
       say_yes(@ann)
       @desk.send(Server.offers.hand_over(ann_id, offered.offer.id))
     }
@@ -197,7 +188,7 @@ test "a book that's never collected is given up at midnight, with nobody at the 
   play(() => {
     scene = ann_waits_for_emma()
     wait(48h)
-    scene.check_in()
+    _ = check_in(scene.desk, scene.emma)
     wait(36h + 49m)
     expect scene.anns_mail() == [emma_is_back]  // It's 23:50 on March 4.
     wait(19m)
@@ -209,9 +200,9 @@ test "a visitor is told that their book is back when it's checked in, and not be
     with scenarios {
   play(() => {
     scene = ann_waits_for_emma()
-    scene.move_return(4)
+    move_due(scene.desk, scene.emma, march(4))
     expect offer_to(scene.ann).is_taken and scene.anns_mail().is_empty()
-    scene.check_in()
+    _ = check_in(scene.desk, scene.emma)
     expect scene.anns_mail() == [emma_is_back]
   })
 }
@@ -219,7 +210,7 @@ test "a visitor is told that their book is back when it's checked in, and not be
 test "a correction that still suits sends no mail" with scenarios {
   play(() => {
     scene = ann_waits_for_emma()
-    scene.check_in()
+    _ = check_in(scene.desk, scene.emma)
     scene.correct("Emma", 210)
     expect scene.anns_mail() == [emma_is_back]
   })
@@ -232,11 +223,7 @@ test "the news of a lost book outlasts an outage, a restart and whatever comes n
     kim = shelve(scene.desk, "Kim", 100)
     if is_down { set_peer("smtp", :down) }
     scene.end(:withdrawn)
-    if is_canceled {
-      scene.ann.send(Server.requests.cancel(Seen.of(queued(scene.ann).request)))
-    } else {
-      offer(scene.desk, "ann", kim)
-    }
+    if is_canceled { cancel(scene.ann) } else { offer(scene.desk, "ann", kim) }
 
     if is_down {
       wait(1m)
@@ -323,13 +310,13 @@ test "a visitor's mail is the same whoever else uses the library" with scenarios
   play(() => {
     (desk, has_bo, since) = (signed_in("admin"), each(false, true), checkpoint())
     if has_bo {
-      bo = busy_day.named("Bo Petrov", "bo", :member)
+      (bo, _) = invited("bo", full_name: "Bo Petrov")
       bo.send(Server.requests.ask(Wishes { ..a_week, note: "Room 12" }))
       offer(desk, "bo", shelve(desk, "Dracula"))
     }
 
     scene = ann_waits_for_emma()
-    scene.check_in()
+    _ = check_in(scene.desk, scene.emma)
     expect scene.anns_mail() == [emma_is_back]
     scene.end(:withdrawn)
     wait(30s)

@@ -5,8 +5,8 @@ import ../share/books { Details }
 import ../share/reading { Wishes }
 import ./catalog
 import ./helpers {
-  a_week, asking, first_copy, hobbit, id_of, joined, lend_until, march, offer, offer_to, queued,
-  say_yes, shelve, signed_in, stage,
+  a_week, asking, check_in, first_copy, hobbit, id_of, joined, lend_until, march, move_due, offer,
+  offer_to, queued, say_yes, shelve, signed_in, stage,
 }
 import ./loans
 import ./main { play }
@@ -128,8 +128,7 @@ test "an offer that no longer suits frees its copy for someone else" {
     expect offer(desk, "bo", book_id) fails _
 
     match each(Spoiler.all) {
-      :later_return =>
-        desk.send(Server.loans.move_due(Seen.of(first_copy(desk, book_id)), march(3)))
+      :later_return => move_due(desk, book_id, march(3))
       :longer_book => _ = desk.send(Server.catalog.correct(book_id, Edit.of(hobbit, Details {
         ..hobbit,
         pages: 301,
@@ -141,7 +140,7 @@ test "an offer that no longer suits frees its copy for someone else" {
       :slower_pace =>
         _ = ann.send(Server.requests.change(Edit.of(a_week, Wishes { ..a_week, pace: 49 })))
       :two_days => {
-        _ = desk.send(Server.loans.take_back(Seen.of(first_copy(desk, book_id))))
+        _ = check_in(desk, book_id)
         wait(48h)
       }
     }

@@ -5,7 +5,8 @@ import ./beach { at_the_beach }
 import ./codes
 import ./desk_cards
 import ./helpers {
-  a_week, first_copy, id_of, invited, lend_until, line, march, offer_to, options_of, signed_in,
+  a_week, check_in, first_copy, id_of, invited, lend_until, line, march, offer_to, options_of,
+  pending_offer, signed_in,
 }
 import ./loans
 import ./main { play }
@@ -30,7 +31,7 @@ test "a card remembers what was declined and borrowed, on a later vacation" {
       and out.shown.loan?.due == march(3)
     expect desk.send(Server.on_behalf.ask(maria, a_week)) fails e
       and e.message == "They still have “Kim”. Check it in first."
-    scene.check_in("Kim")
+    _ = check_in(scene.desk, scene.book_id("Kim"))
 
     kill()
     start([])
@@ -55,7 +56,7 @@ test "a librarian can't speak for an account, and a visitor can't use a card" {
     scene.offer(ann_id, "Emma")
     expect scene.offer(maria, "Emma") fails e and e.message.contains("on offer to another visitor")
     scene.offer(maria, "Kim")
-    (emma, kim, before) = (offer_to(ann), scene.offer_to(maria), scene.screens())
+    (emma, kim, before) = (offer_to(ann), pending_offer(scene.desk, maria), scene.screens())
     faster = Edit.of(a_week, Wishes { ..a_week, pace: 60 })
 
     for reply in [
@@ -106,9 +107,9 @@ test "a copy that's out isn't lent in one press, and stays untaken" {
     scene = at_the_beach()
     lend_until(scene.desk, scene.book_id("Emma"), march(3))
     scene.offer(scene.maria, "Emma")
-    seen = scene.offer_to(scene.maria)
+    seen = pending_offer(scene.desk, scene.maria)
     expect scene.maria_borrows() fails e and e.message.contains("still out")
-    expect scene.offer_to(scene.maria) == seen and not seen.is_taken
+    expect pending_offer(scene.desk, scene.maria) == seen and not seen.is_taken
 
     // Nor is it taken on a date that the librarian didn't see.
     out = first_copy(scene.desk, scene.book_id("Emma"))
@@ -137,7 +138,7 @@ test "a book that two librarians decline and lend at once goes just one way" {
   play(() => {
     (scene, (lia, _)) = (at_the_beach(), invited("lia", :staff))
     scene.offer(scene.maria, "Kim")
-    kim = scene.offer_to(scene.maria)
+    kim = pending_offer(scene.desk, scene.maria)
     simulate(only: [], () => {
       replies = tasks.map_index(2, i => if i == 0 {
         lia.post_call(Server.on_behalf.decline(scene.maria, kim))
@@ -175,7 +176,7 @@ test "a librarian declines for a card, lends in one press, corrects its name and
     tab.click("Save the name")
     expect tab.texts(css(".person h2")) == ["Mariya (card 1)"]
 
-    scene.check_in("Kim")
+    _ = check_in(scene.desk, scene.book_id("Kim"))
     wait(5s)
     tab.type("Pages a day", "100")
     tab.click("Ask again")

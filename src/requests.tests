@@ -1,12 +1,10 @@
-import test_tabs { BrowserTab, css, open_tab, role }
+import test_tabs { css, open_tab }
 import server/scenarios { anonymous, becomes_true, kill, start, wait }
-import ./catalog
 import ./helpers {
-  a_week, asking, first_copy, id_of, join_by_form, joined, march, offer, offer_to, queued, say_no,
-  say_yes, shelve, signed_in, stage,
+  a_week, asking, id_of, join_by_form, joined, march, offer, offer_to, pick_language, queued,
+  remove_copy, say_no, say_yes, shelve, signed_in, stage, withdraw,
 }
 import ./main { play }
-import ./offers
 
 with scenarios
 
@@ -65,11 +63,6 @@ test "a request ends at midnight in Bulgaria, as the day of departure begins" {
 }
 
 // ## Through the page
-
-fn pick_language(tab: BrowserTab, typed: Str, option: Str) {
-  tab.type("Languages you read", typed)
-  tab.click(role(:option, option))
-}
 
 test "a newcomer asks for a book, changes their pace and cancels" with test_tabs {
   play(() => {
@@ -135,8 +128,8 @@ test "a half-made change survives whatever else happens to the request" with tes
       :offered => offer(desk, "ann", emma)
       :taken => say_yes(ann)
       :declined => say_no(ann)
-      :withdrawn => desk.send(Server.offers.withdraw(id_of(desk, "ann"), Seen.of(offer_to(ann))))
-      :lapsed => desk.send(Server.catalog.remove_copy(Seen.of(first_copy(desk, emma))))
+      :withdrawn => withdraw(desk, id_of(desk, "ann"))
+      :lapsed => remove_copy(desk, emma)
     }
 
     wait(5s)

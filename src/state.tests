@@ -355,12 +355,12 @@ fn before_switch(status: OfferStatus) -> State {
   })
 }
 
-fn State.check_in(edit self, copy_id: Str) {
+fn State.end_loan(edit self, copy_id: Str) {
   _ = @copies.update(copy_id, it => { it.loan = none })
 }
 
 fn State.switch_ann(edit self, status: OfferStatus) {
-  @check_in("second")
+  @end_loan("second")
   @offers.put("ann", offer_of("second", status))
 }
 
@@ -389,8 +389,8 @@ test "an offer only switches from a copy that's out to one of its book that has 
   (status, slip) = (each(OfferStatus.offered, :taken), each(BadSwitch.all))
   var before = before_switch(status)
   before.books.put("eden", Book { details: eden })
-  if slip is :to_a_copy_that_was_in { before.check_in("second") }
-  if slip is :from_the_shelf { before.check_in("first") }
+  if slip is :to_a_copy_that_was_in { before.end_loan("second") }
+  if slip is :from_the_shelf { before.end_loan("first") }
 
   // A librarian speaks for her, so only the rule for switches keeps her request as it was.
   before.desk_cards.put("ann", maria)
@@ -404,7 +404,7 @@ test "an offer only switches from a copy that's out to one of its book that has 
         db.copies.insert("third", BookCopy { book_id: "eden", number: 1 })
         db.offers.put("ann", Offer { ..switched, book_id: "eden", copy_id: "third" })
       }
-      :from_a_copy_thats_back => db.check_in("first")
+      :from_a_copy_thats_back => db.end_loan("first")
       :from_a_removed_copy => db.copies.remove("first")
       :to_a_new_offer => db.offers.put("ann", Offer { ..switched, id: "another" })
       :with_a_new_request => db.put_card("ann", Card { ..anns_card, asked_at: Moment.epoch() + 1h })

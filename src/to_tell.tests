@@ -1,12 +1,14 @@
-import calls { Edit, Seen }
+import calls { Edit }
 import test_tabs { css }
 import server/scenarios { kill, move_clock, start, wait }
 import ../share/reading { Wishes }
 import ./beach { Beach, at_the_beach }
 import ./catalog
 import ./desk
-import ./helpers { a_week, close_request, first_copy, hobbit, lend_until, line, march }
-import ./loans
+import ./helpers {
+  a_week, check_in, close_request, hobbit, lend_until, line, march, move_due, pending_offer,
+  remove_copy, withdraw,
+}
 import ./main { play }
 import ./on_behalf
 
@@ -23,9 +25,7 @@ fn maria_waits_for_emma(has_taken: Bool = true) -> Beach {
   scene
 }
 
-fn Beach.emma_slips(self) {
-  @desk.send(Server.loans.move_due(Seen.of(first_copy(@desk, @book_id("Emma"))), march(5)))
-}
+fn Beach.emma_slips(self) { move_due(@desk, @book_id("Emma"), march(5)) }
 
 test "a card is listed once for a lost book, until it's told" {
   play(() => {
@@ -41,7 +41,7 @@ test "a card is listed once for a lost book, until it's told" {
     // Telling her about Emma, even twice, leaves what she hasn't heard about Kim.
     emma = copy scene.desk.send(Server.to_tell.list())[0]
     scene.maria_takes()
-    scene.withdraw(scene.maria)
+    withdraw(scene.desk, scene.maria)
     expect scene.to_tell() == ["Maria (card 1): Emma", "Maria (card 1): Kim"]
     for _ in 0..2 {
       scene.desk.send(Server.to_tell.told(emma.visitor_id, emma.offer_id))
@@ -55,7 +55,7 @@ test "a card that never collects its book is listed at midnight" {
   play(() => {
     scene = maria_waits_for_emma()
     wait(48h)
-    scene.check_in("Emma")
+    _ = check_in(scene.desk, scene.book_id("Emma"))
     wait(36h + 50m)
     expect scene.to_tell().is_empty()  // It's 23:50 on March 4.
     wait(19m)
@@ -77,12 +77,12 @@ table Ending      | is_news: Bool {
 }
 
 fn Beach.end(self, ending: Ending) {
-  (emma, shown) = (@book_id("Emma"), @offer_to(@maria))
+  (emma, shown) = (@book_id("Emma"), pending_offer(@desk, @maria))
   match ending {
     :return_slips => @emma_slips()
-    :withdrawn => @withdraw(@maria)
+    :withdrawn => withdraw(@desk, @maria)
     :closed => close_request(@desk, @maria)
-    :copy_removed => @desk.send(Server.catalog.remove_copy(Seen.of(first_copy(@desk, emma))))
+    :copy_removed => remove_copy(@desk, emma)
     :book_is_another => _ = @desk.send(
       Server.catalog.correct(
         emma,
@@ -100,7 +100,7 @@ fn Beach.end(self, ending: Ending) {
     :pace_drops => _ =
       @desk.send(Server.on_behalf.change(@maria, Edit.of(a_week, Wishes { ..a_week, pace: 10 })))
     :handed_over => {
-      @check_in("Emma")
+      _ = check_in(@desk, @book_id("Emma"))
       @maria_borrows()
     }
   }
