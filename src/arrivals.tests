@@ -8,9 +8,9 @@ import ../share/books { Details }
 import ../share/reading { Wishes }
 import ./catalog { ShownCopy }
 import ./helpers {
-  a_week, asking, check_in, hand_over, hobbit, id_of, inbox, joined, lend_until, march, move_due,
-  new_card, numbered_copy, offer_to, pending_offer, queued, say_no, say_yes, shelve, signed_in,
-  withdraw,
+  a_week, asking, check_in, emma_is_back, emma_is_not_kept, hand_over, hobbit, id_of, inbox,
+  is_nobody_mailed, joined, lend_until, march, move_due, new_card, numbered_copy, offer_to,
+  pending_offer, queued, say_no, say_yes, shelve, signed_in, withdraw,
 }
 import ./loans
 import ./main { play }
@@ -21,8 +21,8 @@ import ./to_tell
 
 with scenarios
 
-const is_back = "Your book is back"
-const not_kept = "Your book is no longer kept"
+// How the subject starts, in a mail about what became of an offer.
+const news = "Your book"
 
 type Scene { desk: TestClient, emma: Text, since: Checkpoint }
 
@@ -52,12 +52,6 @@ fn Scene.seen(self, number: Int) -> Seen<ShownCopy> { Seen.of(numbered_copy(@des
 // Says whom each copy is on offer to.
 fn Scene.holders(self) -> List<Text> { @copies().map(it => it.offered_to else "nobody") }
 
-// The subjects of their mail about what became of an offer.
-fn Scene.news_for(self, name: Str) -> List<Text> {
-  wait(30s)
-  inbox(name, @since).map(it => it.subject).filter(it => it.starts_with("Your book"))
-}
-
 fn choices_of(visitor: TestClient) -> List<(Text, Date?)> {
   queued(visitor).possibilities.map(it => (it.book.title, it.due))
 }
@@ -74,7 +68,8 @@ test "a visitor who has taken a book gets the copy that comes back first" with t
     tab.click("Check in Emma, copy 2")
     expect tab.is_visible("Checked in. Put it aside for ann.")
     expect tab.texts(css(".stats div")).has("To collect 1")
-    expect scene.news_for("ann") == [is_back] and scene.news_for("bo").is_empty()
+    expect inbox("ann", scene.since, about: news) == [emma_is_back]
+      and inbox("bo", scene.since, about: news).is_empty()
     expect offer_to(ann).id == taken.id
     expect ann.open_tab("/").is_visible("Come to the desk and give your name.")
     expect choices_of(bo) == [("Emma", march(3))]
@@ -107,7 +102,6 @@ test "an unanswered offer switches, and is still unanswered" {
       scene.desk.send(Server.loans.lend(scene.seen(2), march(5)))
     }
 
-    wait(30s)
     expect inbox("ann", since).is_empty()
   })
 }
@@ -117,7 +111,8 @@ test "a switch outlasts a restart, and whatever becomes of the first copy" with 
     scene = emma_is_out()
     ann = scene.offered("ann", 1)
     say_yes(ann)
-    expect check_in(scene.desk, scene.emma, 2) == "ann" and scene.news_for("ann") == [is_back]
+    expect check_in(scene.desk, scene.emma, 2) == "ann"
+      and inbox("ann", scene.since, about: news) == [emma_is_back]
 
     kill()
     start([])
@@ -127,7 +122,8 @@ test "a switch outlasts a restart, and whatever becomes of the first copy" with 
     tab = scene.desk.open_tab("/desk")
     tab.click("Check in Emma, copy 1")
     expect tab.is_visible("Checked in. It can go back on the shelf.")
-    expect scene.holders() == ["nobody", "ann"] and scene.news_for("ann") == [is_back]
+    expect scene.holders() == ["nobody", "ann"]
+      and inbox("ann", scene.since, about: news) == [emma_is_back]
   })
 }
 
@@ -141,7 +137,8 @@ test "an offer switches from an overdue copy, on its last day" {
     scene = emma_is_out()
     say_yes(scene.offered("ann", 1))
     pass_days(3)
-    expect check_in(scene.desk, scene.emma, 2) == "ann" and scene.news_for("ann") == [is_back]
+    expect check_in(scene.desk, scene.emma, 2) == "ann"
+      and inbox("ann", scene.since, about: news) == [emma_is_back]
     hand_over(scene.desk, id_of(scene.desk, "ann"))
     expect scene.copies()[1].loan?.due == march(8)
   })
@@ -154,7 +151,8 @@ test "an offer that has lapsed isn't revived" {
     say_yes(ann)
     pass_days(4)
     expect check_in(scene.desk, scene.emma, 2) is none
-    expect scene.news_for("ann") == [not_kept] and choices_of(ann).is_empty()
+    expect inbox("ann", scene.since, about: news) == [emma_is_not_kept]
+      and choices_of(ann).is_empty()
   })
 }
 
@@ -165,7 +163,8 @@ test "a copy whose own offer has run out of time goes to whoever else is waiting
     say_yes(scene.offered("bo", 2))
     pass_days(4)
     expect check_in(scene.desk, scene.emma, 2) == "ann" and scene.holders() == ["nobody", "ann"]
-    expect scene.news_for("ann") == [is_back] and scene.news_for("bo") == [not_kept]
+    expect inbox("ann", scene.since, about: news) == [emma_is_back]
+      and inbox("bo", scene.since, about: news) == [emma_is_not_kept]
   })
 }
 
@@ -176,7 +175,8 @@ test "a copy stays with its own visitor, and switches nobody when they decline i
     bo = scene.offered("bo", 2, Wishes { ..a_week, leaves: march(20) })
     expect check_in(scene.desk, scene.emma, 2) == "bo" and scene.holders() == ["ann", "bo"]
     say_no(bo)
-    expect scene.holders() == ["ann", "nobody"] and scene.news_for("ann").is_empty()
+    expect scene.holders() == ["ann", "nobody"]
+      and inbox("ann", scene.since, about: news).is_empty()
   })
 }
 
@@ -190,8 +190,7 @@ test "a desk card's offer switches, with no mail and nothing to tell" with test_
     tab = scene.desk.open_tab("/catalog/{scene.emma}")
     tab.click("Check in copy 2")
     expect tab.is_visible("Checked in. Put it aside for Maria (card 1).")
-    wait(30s)
-    expect scene.since.outgoing_calls("MAIL").is_empty()
+    expect is_nobody_mailed(scene.since)
     expect scene.desk.send(Server.to_tell.list()).is_empty()
 
     hand_over(scene.desk, maria)
@@ -211,7 +210,8 @@ test "a translation doesn't switch an offer, and a withdrawn offer doesn't switc
     german = scene.desk.send(Server.catalog.add(in_german))
     lend_until(scene.desk, german, march(2))
     expect check_in(scene.desk, german) is none
-    expect scene.holders() == ["ann", "nobody"] and scene.news_for("ann").is_empty()
+    expect scene.holders() == ["ann", "nobody"]
+      and inbox("ann", scene.since, about: news).is_empty()
 
     withdraw(scene.desk, id_of(scene.desk, "ann"))
     expect check_in(scene.desk, scene.emma, 2) is none
@@ -240,7 +240,7 @@ test "a check-in whose reply is lost still says whom the copy is for, and mails 
     tab.set_network(:lost_reply(1))
     tab.click("Check in Emma, copy 2")
     expect becomes_true(10s, () => tab.is_visible("Checked in. Put it aside for ann."))
-    expect scene.news_for("ann") == [is_back]
+    expect inbox("ann", scene.since, about: news) == [emma_is_back]
   })
 }
 
@@ -269,7 +269,7 @@ test "when both copies are checked in at once, just one is put aside" {
       expect replies.all(it => it.status() < 500)
       expect replies.count(it => it.status() == 200 and it.contains("ann")) == 1
       expect scene.copies().filter(it => it.offered_to == "ann") is [kept] and kept.loan is none
-      expect scene.news_for("ann") == [is_back]
+      expect inbox("ann", scene.since, about: news) == [emma_is_back]
     })
   })
 }
@@ -301,7 +301,8 @@ test "an added copy goes to one who has taken it, then by departure, then by who
     expect tab.is_visible("Added. Put it aside for {rivals.winner}.")
     expect scene.holders()
       == if rivals.winner == "ann" { ["nobody", "bo", "ann"] } else { ["ann", "nobody", "bo"] }
-    expect scene.news_for(rivals.winner) == [is_back] and scene.news_for(loser_name).is_empty()
+    expect inbox(rivals.winner, scene.since, about: news) == [emma_is_back]
+      and inbox(loser_name, scene.since, about: news).is_empty()
     expect offer_to(loser) == losers_offer
   })
 }
@@ -327,6 +328,7 @@ test "a librarian who adds a copy can go on to remove the one that it replaces" 
     tab.click("Add a copy")
     tab.click("Remove copy 1")
     tab.click("Remove")
-    expect scene.holders() == ["nobody", "ann"] and scene.news_for("ann") == [is_back]
+    expect scene.holders() == ["nobody", "ann"]
+      and inbox("ann", scene.since, about: news) == [emma_is_back]
   })
 }

@@ -1,6 +1,6 @@
 // The scene that the tests of desk cards start from.
 import calls { Seen }
-import server/scenarios { Checkpoint, TestClient, checkpoint, wait }
+import server/scenarios { Checkpoint, TestClient, checkpoint }
 import ../share/books { Details }
 import ./catalog
 import ./codes
@@ -58,11 +58,6 @@ pub fn Beach.code(self) -> Text { @desk.send(Server.codes.issue(@maria)) }
 
 pub fn Beach.to_tell(self) -> List<Text> {
   @desk.send(Server.to_tell.list()).map(it => "{it.name}: {it.book.title}")
-}
-
-pub fn Beach.is_free_of_mail(self) -> Bool {
-  wait(30s)
-  @since.outgoing_calls("MAIL").is_empty()
 }
 
 // Everything that the desk and the accounts are shown.

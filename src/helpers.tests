@@ -7,7 +7,7 @@ import calls { Seen }
 import test_tabs { BrowserTab, role }
 import time { Date }
 import server/scenarios {
-  Checkpoint, Reply, TestClient, anonymous, as_user, becomes_true, checkpoint, last_as_reply,
+  Checkpoint, Reply, TestClient, anonymous, as_user, becomes_true, checkpoint, last_as_reply, wait,
 }
 import ../share/books { Details, Pages }
 import ../share/joining { anyone_may_join }
@@ -204,14 +204,52 @@ pub fn close_request(desk: TestClient, visitor_id: Str) {
 
 pub data Received { subject: Text, text: Text }
 
-// Returns the mail that has reached them by now. Several are sent at once, so it's sorted.
-pub fn inbox(name: Str, since: Checkpoint) -> List<Received> {
+const link = "\n\nhttps://app.example/my-book\n"
+
+pub fn how_about(title: Str) -> Received {
+  Received {
+    subject: "A book for you",
+    text: "How about “{title}” by J. R. R. Tolkien? Take it, or ask for another:{link}",
+  }
+}
+
+pub const emma_is_back = Received {
+  subject: "Your book is back",
+  text: "“Emma” by J. R. R. Tolkien is waiting for you at the desk.{link}",
+}
+
+pub const emma_is_not_kept = Received {
+  subject: "Your book is no longer kept",
+  text: "“Emma” by J. R. R. Tolkien is no longer being kept for you. See where things stand:{link}",
+}
+
+// Gives mail time to arrive, and returns all that has reached them with a subject that starts with
+// `about`. Several are sent at once, so it's sorted.
+pub fn inbox(
+  name: Str,
+  since: Checkpoint,
+  about: Str = "",
+  after: Duration = 30s,
+) -> List<Received> {
+  wait(after)
   since.outgoing_calls("MAIL {name}@example.com")
     .map(call => Received {
       subject: call.header("subject"),
       text: last_as_reply([copy call]).body,
     })
+    .filter(it => it.subject.starts_with(about))
     .sorted_by(it => (it.subject[..], it.text[..]))
+}
+
+pub fn is_nobody_mailed(since: Checkpoint) -> Bool {
+  wait(30s)
+  since.outgoing_calls("MAIL").is_empty()
+}
+
+// A checkpoint that leaves out the mail about all that has happened so far.
+pub fn after_the_mail() -> Checkpoint {
+  wait(30s)
+  checkpoint()
 }
 
 // Returns the code in the newest mail to them, which starts with that or with a link that ends in

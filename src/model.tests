@@ -393,7 +393,7 @@ fn Library.expect_to_match(self, model: Model) {
       expect @desk.send(Server.to_tell.list()).map(it => "{it.visitor_id} {it.book.title}")
         == reader.mail.filter(it => it.0 == not_kept).map(it => "{id} {it.1}")
     } else {
-      mail = inbox(who.name, @opened).map(it => (it.subject, title_in(it.text)))
+      mail = inbox(who.name, @opened, after: 0s).map(it => (it.subject, title_in(it.text)))
       expect mail.sorted() == reader.mail.sorted()
     }
   }

@@ -1,14 +1,14 @@
 import calls
 import tasks
 import test_tabs { BrowserTab, css }
-import server/scenarios { TestClient, checkpoint, kill, move_clock, start, wait }
+import server/scenarios { TestClient, kill, move_clock, start, wait }
 import ../share/reading { Wishes }
 import ./account
 import ./beach { Beach, at_the_beach }
 import ./desk_cards
 import ./helpers {
-  a_week, cancel, check_in, close_request, hand_over, id_of, inbox, line, march, new_card, offer_to,
-  pending_offer, queued, say_no, say_yes, stage, titles_for, withdraw,
+  a_week, after_the_mail, cancel, check_in, close_request, hand_over, id_of, inbox, line, march,
+  new_card, offer_to, pending_offer, queued, say_no, say_yes, stage, titles_for, withdraw,
 }
 import ./main { play }
 import ./on_behalf
@@ -22,14 +22,6 @@ fn Beach.offer_to_ann(self, title: Str) {
   @ann.send(Server.requests.ask(a_week))
   @offer(id_of(@desk, "ann"), title)
   wait(30s)  // for her mail
-}
-
-fn Beach.subjects_after(self, step: fn()) -> List<Text> {
-  wait(30s)
-  since = checkpoint()
-  step()
-  wait(30s)
-  inbox("ann", since).map(it => it.subject)
 }
 
 test "a card brings its declines, its taken offer and its place in the queue" {
@@ -47,7 +39,9 @@ test "a card brings its declines, its taken offer and its place in the queue" {
     }
 
     (kim, code) = (pending_offer(scene.desk, scene.maria), scene.code().lower_ascii())
-    expect scene.subjects_after(() => enter(ann, "{code[..6]} {code[6..]}")).is_empty()
+    since = after_the_mail()
+    enter(ann, "{code[..6]} {code[6..]}")
+    expect inbox("ann", since).is_empty()
     expect offer_to(ann) == kim and kim.is_taken and ann.send(Server.account.me()).name == "ann"
     expect scene.find("1").is_empty()
       and scene.find("Maria").is_empty()
@@ -56,8 +50,8 @@ test "a card brings its declines, its taken offer and its place in the queue" {
       expect desk.send(Server.on_behalf.decline(id, kim)) fails e and e.kind is :not_found
     }
 
-    expect scene.subjects_after(() => withdraw(scene.desk, id_of(desk, "ann")))
-      == ["Your book is no longer kept"]
+    withdraw(desk, id_of(desk, "ann"))
+    expect inbox("ann", since).map(it => it.subject) == ["Your book is no longer kept"]
     expect titles_for(ann) == ["Kim"] and titles_for(bo) == ["Kim"]
     expect line(desk) == ["ann 1", "bo 1"]
     _ = new_card(desk, "Ivo")
@@ -73,7 +67,9 @@ test "a card's offer lapses, with no mail, if the account has declined that book
     cancel(scene.ann)
     scene.offer(scene.maria, "Kim")
     scene.maria_takes()
-    expect scene.subjects_after(() => enter(scene.ann, scene.code())).is_empty()
+    since = after_the_mail()
+    enter(scene.ann, scene.code())
+    expect inbox("ann", since).is_empty()
     expect titles_for(scene.ann) == ["Emma"] and queued(scene.ann).setback?.title == "Kim"
     expect line(scene.desk) == ["ann 1"] and scene.to_tell().is_empty()
   })
@@ -88,7 +84,9 @@ test "an account's offer lapses, with no mail, just if the card has declined tha
     scene.offer_to_ann(title)
     if has_taken { say_yes(scene.ann) }
     before = stage(scene.ann)
-    expect scene.subjects_after(() => enter(scene.ann, scene.code())).is_empty()
+    since = after_the_mail()
+    enter(scene.ann, scene.code())
+    expect inbox("ann", since).is_empty()
     expect if title == "Emma" {
       titles_for(scene.ann) == ["Kim"]
     } else {
@@ -181,7 +179,9 @@ test "a card that moves leaves \"To tell\", and its page says what happened" {
     scene.maria_takes()
     withdraw(scene.desk, scene.maria)
     expect scene.to_tell() == ["Maria (card 1): Kim"]
-    expect scene.subjects_after(() => enter(scene.ann, scene.code())).is_empty()
+    since = after_the_mail()
+    enter(scene.ann, scene.code())
+    expect inbox("ann", since).is_empty()
     expect scene.to_tell().is_empty() and queued(scene.ann).setback?.title == "Kim"
   })
 }
@@ -194,11 +194,10 @@ test "a move neither revives an account's spoiled offer nor keeps back its mail"
     scene.offer(id_of(scene.desk, "ann"), "Kim")
     say_yes(scene.ann)
     code = scene.code()
-    expect scene.subjects_after(() => {
-      move_clock(48h)
-      enter(scene.ann, code)
-    }) == ["Your book is no longer kept"]
-
+    since = after_the_mail()
+    move_clock(48h)
+    enter(scene.ann, code)
+    expect inbox("ann", since).map(it => it.subject) == ["Your book is no longer kept"]
     expect titles_for(scene.ann) == ["Emma", "Kim"] and queued(scene.ann).setback is none
   })
 }

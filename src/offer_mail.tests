@@ -1,7 +1,7 @@
 import calls { Edit, Seen }
 import tasks
 import server/scenarios {
-  Checkpoint, TestClient, checkpoint, kill, last_as_reply, move_clock, set_peer, start, wait,
+  Checkpoint, TestClient, checkpoint, kill, move_clock, set_peer, start, wait,
 }
 import ../share/books { Details, Pages, Title }
 import ../share/reading { Wishes }
@@ -9,20 +9,15 @@ import ./answers
 import ./catalog
 import ./desk
 import ./helpers {
-  Received, a_week, asking, cancel, check_in, close_request, first_copy, hobbit, id_of, inbox,
-  invited, lend_until, march, move_due, offer, offer_to, queued, remove_copy, say_no, say_yes,
-  shelve, signed_in, stage,
+  a_week, after_the_mail, asking, cancel, check_in, close_request, emma_is_back, emma_is_not_kept,
+  first_copy, hobbit, how_about, id_of, inbox, invited, lend_until, march, move_due, offer,
+  offer_to, queued, remove_copy, say_no, say_yes, shelve, signed_in, stage,
 }
 import ./main { play }
 import ./offers
 import ./people
 import ./requests
 import ./state { OfferStatus }
-
-fn mail_to(name: Str, since: Checkpoint) -> List<Text> {
-  wait(30s)
-  since.outgoing_calls("MAIL {name}@example.com").map(call => Text(last_as_reply([copy call]).body))
-}
 
 test "a visitor is mailed their offer, and its return if they've taken it" with scenarios {
   play(() => {
@@ -31,16 +26,13 @@ test "a visitor is mailed their offer, and its return if they've taken it" with 
     lend_until(desk, emma, march(2))
     before_offer = checkpoint()
     offer(desk, "ann", emma)
-    expect mail_to("ann", before_offer) is [text]
-      and text.contains("How about “Emma” by J. R. R. Tolkien?")
-      and text.contains("https://app.example/my-book")
+    expect inbox("ann", before_offer) == [how_about("Emma")]
 
     (has_taken, before_return) = (each(true, false), checkpoint())
     if has_taken { say_yes(ann) }
     _ = check_in(desk, emma)
-    expect mail_to("ann", before_return).map(it => it.contains("waiting for you at the desk"))
-      == if has_taken { [true] } else { [] }
-    expect mail_to("bo", before_offer).is_empty()
+    expect inbox("ann", before_return) == if has_taken { [emma_is_back] } else { [] }
+    expect inbox("bo", before_offer).is_empty()
   })
 }
 
@@ -66,25 +58,6 @@ test "no mail is sent about an offer that has ended or been replaced" {
 
 // ## A book that Ann has taken
 
-fn offer_of(title: Str) -> Received {
-  Received {
-    subject: "A book for you",
-    text: "How about “{title}” by J. R. R. Tolkien? Take it, or ask for another:{link}",
-  }
-}
-
-const link = "\n\nhttps://app.example/my-book\n"
-
-const emma_is_back = Received {
-  subject: "Your book is back",
-  text: "“Emma” by J. R. R. Tolkien is waiting for you at the desk.{link}",
-}
-
-const emma_is_not_kept = Received {
-  subject: "Your book is no longer kept",
-  text: "“Emma” by J. R. R. Tolkien is no longer being kept for you. See where things stand:{link}",
-}
-
 type Scene { desk: TestClient, ann: TestClient, emma: Text, since: Checkpoint }
 
 // Ann has taken Emma, which is out until March 3. Her last day to collect it is March 4.
@@ -94,13 +67,7 @@ fn ann_waits_for_emma(has_taken: Bool = true) -> Scene {
   lend_until(desk, emma, march(3))
   offer(desk, "ann", emma)
   if has_taken { say_yes(ann) }
-  wait(30s)
-  Scene { desk, ann, emma, since: checkpoint() }
-}
-
-fn Scene.anns_mail(self) -> List<Received> {
-  wait(30s)
-  inbox("ann", @since)
+  Scene { desk, ann, emma, since: after_the_mail() }
 }
 
 test "a visitor is mailed once when their book's return slips too far" with scenarios {
@@ -108,7 +75,7 @@ test "a visitor is mailed once when their book's return slips too far" with scen
     scene = ann_waits_for_emma()
     move_due(scene.desk, scene.emma, march(5))
     expect queued(scene.ann).setback?.title == "Emma"
-    expect scene.anns_mail() == [emma_is_not_kept]
+    expect inbox("ann", scene.since) == [emma_is_not_kept]
 
     move_due(scene.desk, scene.emma, march(6))
     _ = shelve(scene.desk, "Kim", 100)
@@ -116,7 +83,7 @@ test "a visitor is mailed once when their book's return slips too far" with scen
     kill()
     start([])
     move_due(scene.desk, scene.emma, march(3))
-    expect scene.anns_mail() == [emma_is_not_kept]
+    expect inbox("ann", scene.since) == [emma_is_not_kept]
   })
 }
 
@@ -178,7 +145,7 @@ test "a visitor is mailed when a book that they've taken is lost to them, and on
     (has_taken, ending) = (each(true, false), each(Ending.all))
     scene = ann_waits_for_emma(has_taken)
     scene.end(ending)
-    expect scene.anns_mail().filter(it => it.subject != "Your book is back")
+    expect inbox("ann", scene.since).filter(it => it.subject != "Your book is back")
       == if has_taken and ending.is_news { [emma_is_not_kept] } else { [] }
   })
 }
@@ -190,9 +157,9 @@ test "a book that's never collected is given up at midnight, with nobody at the 
     wait(48h)
     _ = check_in(scene.desk, scene.emma)
     wait(36h + 49m)
-    expect scene.anns_mail() == [emma_is_back]  // It's 23:50 on March 4.
+    expect inbox("ann", scene.since) == [emma_is_back]  // It's 23:50 on March 4.
     wait(19m)
-    expect scene.anns_mail() == [emma_is_back, emma_is_not_kept]
+    expect inbox("ann", scene.since) == [emma_is_back, emma_is_not_kept]
   })
 }
 
@@ -201,9 +168,9 @@ test "a visitor is told that their book is back when it's checked in, and not be
   play(() => {
     scene = ann_waits_for_emma()
     move_due(scene.desk, scene.emma, march(4))
-    expect offer_to(scene.ann).is_taken and scene.anns_mail().is_empty()
+    expect offer_to(scene.ann).is_taken and inbox("ann", scene.since).is_empty()
     _ = check_in(scene.desk, scene.emma)
-    expect scene.anns_mail() == [emma_is_back]
+    expect inbox("ann", scene.since) == [emma_is_back]
   })
 }
 
@@ -212,7 +179,7 @@ test "a correction that still suits sends no mail" with scenarios {
     scene = ann_waits_for_emma()
     _ = check_in(scene.desk, scene.emma)
     scene.correct("Emma", 210)
-    expect scene.anns_mail() == [emma_is_back]
+    expect inbox("ann", scene.since) == [emma_is_back]
   })
 }
 
@@ -233,8 +200,8 @@ test "the news of a lost book outlasts an outage, a restart and whatever comes n
       wait(10m)
     }
 
-    expect scene.anns_mail()
-      == if is_canceled { [emma_is_not_kept] } else { [offer_of("Kim"), emma_is_not_kept] }
+    expect inbox("ann", scene.since)
+      == if is_canceled { [emma_is_not_kept] } else { [how_about("Kim"), emma_is_not_kept] }
   })
 }
 
@@ -247,7 +214,7 @@ test "mail that's still waiting isn't sent to an account that has been disabled"
     wait(1m)
     set_peer("smtp", :ok)
     wait(10m)
-    expect scene.anns_mail().is_empty()
+    expect inbox("ann", scene.since).is_empty()
   })
 }
 
@@ -272,7 +239,7 @@ test "a visitor is mailed once, whichever change is the first after their time r
       :new_request => scene.ann.send(Server.requests.ask(Wishes { ..a_week, leaves: march(20) }))
     }
 
-    expect scene.anns_mail().filter(it => it != offer_of("Kim")) == [emma_is_not_kept]
+    expect inbox("ann", scene.since).filter(it => it != how_about("Kim")) == [emma_is_not_kept]
   })
 }
 
@@ -282,7 +249,7 @@ test "a librarian who ends their own offer at the desk is mailed too" with scena
     scene.desk.send(Server.people.set_role(id_of(scene.desk, "ann"), :staff))
     ann = signed_in("ann")
     Scene { ..scene, desk: ann, ann }.end(ending)
-    expect scene.anns_mail() == [emma_is_not_kept]
+    expect inbox("ann", scene.since) == [emma_is_not_kept]
   })
 }
 
@@ -301,7 +268,7 @@ test "of several who end an offer at once, only the first counts" with scenarios
       // The desk's calls are both refused once the offer has ended.
       desk_endings = replies[..2].count(it => it.status() == 200)
       expect desk_endings <= 1 and replies.all(it => it.status() < 500)
-      expect scene.anns_mail() == List.filled(desk_endings, emma_is_not_kept)
+      expect inbox("ann", scene.since) == List.filled(desk_endings, emma_is_not_kept)
     })
   })
 }
@@ -317,20 +284,16 @@ test "a visitor's mail is the same whoever else uses the library" with scenarios
 
     scene = ann_waits_for_emma()
     _ = check_in(scene.desk, scene.emma)
-    expect scene.anns_mail() == [emma_is_back]
+    expect inbox("ann", scene.since) == [emma_is_back]
     scene.end(:withdrawn)
-    wait(30s)
-    expect mail_about_books("ann", since) == [offer_of("Emma"), emma_is_back, emma_is_not_kept]
-    expect mail_about_books("bo", since) == if has_bo { [offer_of("Dracula")] } else { [] }
+    expect inbox("ann", since).filter(it => it.subject != "Your code to join")
+      == [how_about("Emma"), emma_is_back, emma_is_not_kept]
+    expect inbox("bo", since).filter(it => it.subject != "You're invited")
+      == if has_bo { [how_about("Dracula")] } else { [] }
 
     // Nor do the headers have anything of his.
     for secret in ["Petrov", "bo@example.com", "Room 12", "Dracula"] {
       expect not since.outgoing_calls("MAIL ann@example.com").any(it => it.contains(secret))
     }
   })
-}
-
-fn mail_about_books(name: Str, since: Checkpoint) -> List<Received> {
-  inbox(name, since)
-    .filter(it => it.subject != "Your code to join" and it.subject != "You're invited")
 }

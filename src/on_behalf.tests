@@ -5,8 +5,8 @@ import ./beach { at_the_beach }
 import ./codes
 import ./desk_cards
 import ./helpers {
-  a_week, check_in, first_copy, id_of, invited, lend_until, line, march, offer_to, options_of,
-  pending_offer, signed_in,
+  a_week, check_in, first_copy, id_of, invited, is_nobody_mailed, lend_until, line, march, offer_to,
+  options_of, pending_offer, signed_in,
 }
 import ./loans
 import ./main { play }
@@ -43,7 +43,7 @@ test "a card remembers what was declined and borrowed, on a later vacation" {
     expect line(later) == ["Maria (card 1) 0"]
     expect options_of(later, maria).ruled_out.map(it => "{it.book.title} {it.obstacle.name}")
       == ["Emma declined", "Kim borrowed", "Ulysses too_long"]
-    expect scene.is_free_of_mail()
+    expect is_nobody_mailed(scene.since)
   })
 }
 

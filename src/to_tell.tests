@@ -6,8 +6,8 @@ import ./beach { Beach, at_the_beach }
 import ./catalog
 import ./desk
 import ./helpers {
-  a_week, check_in, close_request, hobbit, lend_until, line, march, move_due, pending_offer,
-  remove_copy, withdraw,
+  a_week, check_in, close_request, hobbit, is_nobody_mailed, lend_until, line, march, move_due,
+  pending_offer, remove_copy, withdraw,
 }
 import ./main { play }
 import ./on_behalf
@@ -47,7 +47,7 @@ test "a card is listed once for a lost book, until it's told" {
       scene.desk.send(Server.to_tell.told(emma.visitor_id, emma.offer_id))
     }
 
-    expect scene.to_tell() == ["Maria (card 1): Kim"] and scene.is_free_of_mail()
+    expect scene.to_tell() == ["Maria (card 1): Kim"] and is_nobody_mailed(scene.since)
   })
 }
 
@@ -59,7 +59,7 @@ test "a card that never collects its book is listed at midnight" {
     wait(36h + 50m)
     expect scene.to_tell().is_empty()  // It's 23:50 on March 4.
     wait(19m)
-    expect scene.to_tell() == emma_is_listed and scene.is_free_of_mail()
+    expect scene.to_tell() == emma_is_listed and is_nobody_mailed(scene.since)
   })
 }
 
@@ -115,7 +115,7 @@ test "a card is listed just when an account would be mailed" {
     scene = maria_waits_for_emma(has_taken)
     scene.end(ending)
     expect scene.to_tell() == if has_taken and ending.is_news { emma_is_listed } else { [] }
-    expect scene.is_free_of_mail()
+    expect is_nobody_mailed(scene.since)
   })
 }
 
