@@ -6,10 +6,10 @@ import server/scenarios { TestClient, kill, start, wait }
 import ../share/books { Details }
 import ../share/reading { Wishes }
 import ./answers
-import ./beach { Beach, at_the_beach }
+import ./beach { Beach, Who, at_the_beach, emma }
 import ./catalog { Entry }
 import ./helpers {
-  a_week, asking, cancel, hobbit, id_of, offer, offer_to, options_of, queued, shelve, signed_in,
+  a_week, asking, cancel, hobbit, offer, offer_to, options_of, queued, shelve, signed_in,
   titles_for,
 }
 import ./main { play }
@@ -140,42 +140,40 @@ test "a decline covers just that book, however the catalog changes" (steps: Step
 
 // ## Through the page
 
-const emma = Details { ..hobbit, title: "Emma", pages: 200 }
-
-fn id_for(scene: Beach, is_card: Bool) -> Text {
-  if is_card { scene.maria } else { id_of(scene.desk, "ann") }
-}
-
 // Offers Emma to Maria's card or to Ann, and returns the page that's asking to confirm its decline.
-fn ask_about_emma(scene: Beach, is_card: Bool) -> BrowserTab {
-  if not is_card { scene.ann.send(Server.requests.ask(a_week)) }
-  scene.offer(id_for(scene, is_card), "Emma")
-  tab = if is_card { scene.desk.open_tab("/desk/{scene.maria}") } else { scene.ann.open_tab("/") }
-  tab.click(if is_card { "They decline it" } else { "Ask for another" })
+fn ask_about_emma(scene: Beach, who: Who) -> BrowserTab {
+  if who is :ann { scene.ann.send(Server.requests.ask(a_week)) }
+  scene.offer(scene.visitor_id(who), "Emma")
+  tab = if who is :maria {
+    scene.desk.open_tab("/desk/{scene.maria}")
+  } else {
+    scene.ann.open_tab("/")
+  }
+
+  tab.click(if who is :maria { "They decline it" } else { "Ask for another" })
   tab
 }
 
-fn confirm(tab: BrowserTab, is_card: Bool) {
+fn confirm(tab: BrowserTab, who: Who) {
   expect tab.has_text(css("dialog"), "“Emma”?")
-  tab.click(if is_card { "Yes, decline it" } else { "Yes, ask again" })
+  tab.click(if who is :maria { "Yes, decline it" } else { "Yes, ask again" })
 }
 
-fn choices_of(scene: Beach, is_card: Bool) -> List<Text> {
-  options_of(scene.desk, id_for(scene, is_card)).suggestions.map(it => it.book.title)
+fn choices_of(scene: Beach, who: Who) -> List<Text> {
+  options_of(scene.desk, scene.visitor_id(who)).suggestions.map(it => it.book.title)
 }
 
 test "a book that's retitled while its decline is being confirmed stays declined" with test_tabs {
   play(() => {
-    (scene, is_card) = (at_the_beach(), each(false, true))
-    tab = ask_about_emma(scene, is_card)
-    retitling = Edit.of(emma, Details { ..emma, title: "Dracula" })
-    _ = scene.desk.send(Server.catalog.correct(scene.book_id("Emma"), retitling))
+    (scene, who) = (at_the_beach(), each(Who.all))
+    tab = ask_about_emma(scene, who)
+    scene.correct_emma(Details { ..emma, title: "Dracula" })
     wait(5s)
-    confirm(tab, is_card)
+    confirm(tab, who)
     _ = shelve(scene.desk, "Emma", 200)
-    expect choices_of(scene, is_card) == ["Kim"]
+    expect choices_of(scene, who) == ["Kim"]
 
-    if is_card { scene.ann.send(Server.moves.enter_code(scene.code())) }
+    if who is :maria { scene.ann.send(Server.moves.enter_code(scene.code())) }
     expect titles_for(scene.ann) == ["Kim"]
     kill()
     start([])
@@ -190,10 +188,10 @@ test "the page's decline is about the book in its question, whatever the entry h
     with test_tabs {
   set_time_limit(2m)
   play(() => {
-    (scene, is_card) = (at_the_beach(), each(false, true))
-    tab = ask_about_emma(scene, is_card)
+    (scene, who) = (at_the_beach(), each(Who.all))
+    tab = ask_about_emma(scene, who)
     tab.set_network(:late_request(5s))
-    confirm(tab, is_card)
+    confirm(tab, who)
     become = each(
       Details { ..emma, title: "Dracula" },
       Details { ..emma, author: "Charlotte Brontë" },
@@ -201,9 +199,9 @@ test "the page's decline is about the book in its question, whatever the entry h
       Details { ..emma, title: "Middlemarch", pages: 880 },
     )
 
-    _ = scene.desk.send(Server.catalog.correct(scene.book_id("Emma"), Edit.of(emma, become)))
+    scene.correct_emma(become)
     wait(10s)
     _ = shelve(scene.desk, "Emma", 200)
-    expect choices_of(scene, is_card) == ["Kim"]
+    expect choices_of(scene, who) == ["Kim"]
   })
 }

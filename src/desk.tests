@@ -174,18 +174,18 @@ test "a request isn't closed for want of an answer once its visitor has answered
   })
 }
 
-type Ending = withdraw | close
+type Button = withdraw | close
 type News = nothing | taken | back | replaced
 
-fn press(tab: BrowserTab, ending: Ending) {
-  if ending is :withdraw { return tab.click("Withdraw the offer") }
+fn press(tab: BrowserTab, button: Button) {
+  if button is :withdraw { return tab.click("Withdraw the offer") }
   tab.click("Close request")
   tab.click("Close it")
 }
 
 test "the desk only ends an offer that's as the librarian saw it" with test_tabs {
   set_time_limit(2m)
-  (ending, news, is_press_late) = (each(Ending.all), each(News.all), each(true, false))
+  (button, news, is_press_late) = (each(Button.all), each(News.all), each(true, false))
   play(() => {
     (desk, ann) = (signed_in("admin"), asking("ann"))
     (emma, walden) = (shelve(desk, "Emma", 100), shelve(desk, "Walden"))
@@ -196,7 +196,7 @@ test "the desk only ends an offer that's as the librarian saw it" with test_tabs
     // Either the press is still on its way when the news comes, or the news has only just shown.
     if is_press_late {
       tab.set_network(:late_request(1s))
-      press(tab, ending)
+      press(tab, button)
     }
 
     match news {
@@ -211,12 +211,12 @@ test "the desk only ends an offer that's as the librarian saw it" with test_tabs
 
     wait(5s)
     tab.set_network(:ok)
-    if not is_press_late { press(tab, ending) }
+    if not is_press_late { press(tab, button) }
     expect (stage(ann) is :offered(_)) == (news is not :nothing)
 
     // Once they've been told, they can still go ahead.
-    if news is not :nothing { press(tab, ending) }
-    expect if ending is :close { stage(ann) is :not_asking(_) } else { stage(ann) is :queued(_) }
+    if news is not :nothing { press(tab, button) }
+    expect if button is :close { stage(ann) is :not_asking(_) } else { stage(ann) is :queued(_) }
   })
 }
 

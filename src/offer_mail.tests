@@ -1,17 +1,15 @@
 import calls { Edit, Seen }
 import tasks
-import server/scenarios {
-  Checkpoint, TestClient, checkpoint, kill, move_clock, set_peer, start, wait,
-}
-import ../share/books { Details, Pages, Title }
+import server/scenarios { checkpoint, kill, move_clock, set_peer, start, wait }
+import ../share/books { Details }
 import ../share/reading { Wishes }
 import ./answers
+import ./beach { emma, waiting_for_emma }
 import ./catalog
-import ./desk
 import ./helpers {
-  a_week, after_the_mail, asking, cancel, check_in, close_request, emma_is_back, emma_is_not_kept,
-  first_copy, hobbit, how_about, id_of, inbox, invited, lend_until, march, move_due, offer,
-  offer_to, queued, remove_copy, say_no, say_yes, shelve, signed_in, stage,
+  a_week, after_the_mail, asking, cancel, check_in, emma_is_back, emma_is_not_kept, first_copy,
+  hobbit, how_about, id_of, inbox, invited, lend_until, march, move_due, offer, offer_to, queued,
+  say_yes, shelve, signed_in, stage, withdraw,
 }
 import ./main { play }
 import ./offers
@@ -22,15 +20,15 @@ import ./state { OfferStatus }
 test "a visitor is mailed their offer, and its return if they've taken it" with scenarios {
   play(() => {
     (desk, ann, _) = (signed_in("admin"), asking("ann"), asking("bo"))
-    emma = shelve(desk, "Emma", 100)
-    lend_until(desk, emma, march(2))
+    emma_id = shelve(desk, "Emma", 100)
+    lend_until(desk, emma_id, march(2))
     before_offer = checkpoint()
-    offer(desk, "ann", emma)
+    offer(desk, "ann", emma_id)
     expect inbox("ann", before_offer) == [how_about("Emma")]
 
     (has_taken, before_return) = (each(true, false), checkpoint())
     if has_taken { say_yes(ann) }
-    _ = check_in(desk, emma)
+    _ = check_in(desk, emma_id)
     expect inbox("ann", before_return) == if has_taken { [emma_is_back] } else { [] }
     expect inbox("bo", before_offer).is_empty()
   })
@@ -56,106 +54,31 @@ test "no mail is sent about an offer that has ended or been replaced" {
   expect (words_for(db, letter) is not none) == (id == "first" and status is :offered)
 }
 
-// ## A book that Ann has taken
-
-type Scene { desk: TestClient, ann: TestClient, emma: Text, since: Checkpoint }
-
-// Ann has taken Emma, which is out until March 3. Her last day to collect it is March 4.
-fn ann_waits_for_emma(has_taken: Bool = true) -> Scene {
-  (desk, ann) = (signed_in("admin"), asking("ann"))
-  emma = shelve(desk, "Emma", 200)
-  lend_until(desk, emma, march(3))
-  offer(desk, "ann", emma)
-  if has_taken { say_yes(ann) }
-  Scene { desk, ann, emma, since: after_the_mail() }
-}
+// ## A book that Ann has taken. losses.tests has each way to lose it.
 
 test "a visitor is mailed once when their book's return slips too far" with scenarios {
   play(() => {
-    scene = ann_waits_for_emma()
-    move_due(scene.desk, scene.emma, march(5))
+    scene = waiting_for_emma(:ann)
+    move_due(scene.desk, scene.book_id("Emma"), march(5))
     expect queued(scene.ann).setback?.title == "Emma"
     expect inbox("ann", scene.since) == [emma_is_not_kept]
 
-    move_due(scene.desk, scene.emma, march(6))
-    _ = shelve(scene.desk, "Kim", 100)
+    move_due(scene.desk, scene.book_id("Emma"), march(6))
+    _ = shelve(scene.desk, "Walden", 100)
     wait(24h)
     kill()
     start([])
-    move_due(scene.desk, scene.emma, march(3))
+    move_due(scene.desk, scene.book_id("Emma"), march(3))
     expect inbox("ann", scene.since) == [emma_is_not_kept]
-  })
-}
-
-fn Scene.correct(self, title: Title, pages: Pages) {
-  entered = Details { ..hobbit, title: "Emma", pages: 200 }
-  _ = @desk.send(Server.catalog.correct(@emma, Edit.of(entered, Details {
-    ..hobbit,
-    title,
-    pages,
-  })))
-}
-
-// Each way for her offer to end, and whether that's news to her if she has taken it.
-table Ending      | is_news: Bool {
-  return_slips    | true
-  time_runs_out   | true
-  withdrawn       | true
-  closed          | true
-  copy_removed    | true
-  book_is_longer  | true
-  book_is_another | true
-  declined        | false
-  canceled        | false
-  pace_drops      | false
-  handed_over     | false
-  disabled        | false
-}
-
-fn Scene.end(self, ending: Ending) {
-  ann_id = id_of(@desk, "ann")
-  :offered(offered) = stage(@ann) else panic("she has no offer")
-  match ending {
-    :return_slips => move_due(@desk, @emma, march(5))
-    :time_runs_out => wait(96h)
-    :withdrawn => @desk.send(Server.offers.withdraw(ann_id, Seen.of(offered.offer)))
-    :closed => close_request(@desk, ann_id)
-    :copy_removed => remove_copy(@desk, @emma)
-    :book_is_longer => @correct("Emma", 400)
-    :book_is_another => @correct("Middlemarch", 880)
-    :declined => say_no(@ann)
-    :canceled => @ann.send(Server.requests.cancel(Seen.of(offered.request)))
-    :pace_drops =>
-      _ = @ann.send(Server.requests.change(Edit.of(a_week, Wishes { ..a_week, pace: 10 })))
-    :handed_over => {
-      _ = check_in(@desk, @emma)
-      say_yes(@ann)
-      @desk.send(Server.offers.hand_over(ann_id, offered.offer.id))
-    }
-    :disabled => @desk.send(Server.people.set_disabled(ann_id, true))
-  }
-
-  expect @desk.send(Server.desk.queue()).pending.all(it => it.asker.id != ann_id)
-}
-
-test "a visitor is mailed when a book that they've taken is lost to them, and only then"
-    with scenarios {
-  set_time_limit(2m)
-  play(() => {
-    (has_taken, ending) = (each(true, false), each(Ending.all))
-    scene = ann_waits_for_emma(has_taken)
-    scene.end(ending)
-    expect inbox("ann", scene.since).filter(it => it.subject != "Your book is back")
-      == if has_taken and ending.is_news { [emma_is_not_kept] } else { [] }
   })
 }
 
 test "a book that's never collected is given up at midnight, with nobody at the desk"
     with scenarios {
   play(() => {
-    scene = ann_waits_for_emma()
+    scene = waiting_for_emma(:ann)
     wait(48h)
-    _ = check_in(scene.desk, scene.emma)
+    _ = check_in(scene.desk, scene.book_id("Emma"))
     wait(36h + 49m)
     expect inbox("ann", scene.since) == [emma_is_back]  // It's 23:50 on March 4.
     wait(19m)
@@ -166,19 +89,19 @@ test "a book that's never collected is given up at midnight, with nobody at the 
 test "a visitor is told that their book is back when it's checked in, and not before"
     with scenarios {
   play(() => {
-    scene = ann_waits_for_emma()
-    move_due(scene.desk, scene.emma, march(4))
+    scene = waiting_for_emma(:ann)
+    move_due(scene.desk, scene.book_id("Emma"), march(4))
     expect offer_to(scene.ann).is_taken and inbox("ann", scene.since).is_empty()
-    _ = check_in(scene.desk, scene.emma)
+    _ = check_in(scene.desk, scene.book_id("Emma"))
     expect inbox("ann", scene.since) == [emma_is_back]
   })
 }
 
 test "a correction that still suits sends no mail" with scenarios {
   play(() => {
-    scene = ann_waits_for_emma()
-    _ = check_in(scene.desk, scene.emma)
-    scene.correct("Emma", 210)
+    scene = waiting_for_emma(:ann)
+    _ = check_in(scene.desk, scene.book_id("Emma"))
+    scene.correct_emma(Details { ..emma, pages: 210 })
     expect inbox("ann", scene.since) == [emma_is_back]
   })
 }
@@ -186,11 +109,10 @@ test "a correction that still suits sends no mail" with scenarios {
 test "the news of a lost book outlasts an outage, a restart and whatever comes next"
     with scenarios {
   play(() => {
-    (scene, is_down, is_canceled) = (ann_waits_for_emma(), each(false, true), each(false, true))
-    kim = shelve(scene.desk, "Kim", 100)
+    (scene, is_down, is_canceled) = (waiting_for_emma(:ann), each(false, true), each(false, true))
     if is_down { set_peer("smtp", :down) }
-    scene.end(:withdrawn)
-    if is_canceled { cancel(scene.ann) } else { offer(scene.desk, "ann", kim) }
+    withdraw(scene.desk, scene.visitor_id(:ann))
+    if is_canceled { cancel(scene.ann) } else { scene.offer(scene.visitor_id(:ann), "Kim") }
 
     if is_down {
       wait(1m)
@@ -207,10 +129,10 @@ test "the news of a lost book outlasts an outage, a restart and whatever comes n
 
 test "mail that's still waiting isn't sent to an account that has been disabled" with scenarios {
   play(() => {
-    scene = ann_waits_for_emma()
+    scene = waiting_for_emma(:ann)
     set_peer("smtp", :down)
-    scene.end(:withdrawn)
-    scene.desk.send(Server.people.set_disabled(id_of(scene.desk, "ann"), true))
+    withdraw(scene.desk, scene.visitor_id(:ann))
+    scene.desk.send(Server.people.set_disabled(scene.visitor_id(:ann), true))
     wait(1m)
     set_peer("smtp", :ok)
     wait(10m)
@@ -224,9 +146,8 @@ type FirstCall = change | cancel | decline | new_offer | new_request
 test "a visitor is mailed once, whichever change is the first after their time ran out"
     with scenarios {
   play(() => {
-    scene = ann_waits_for_emma()
-    (kim, ann_id) =
-      (first_copy(scene.desk, shelve(scene.desk, "Kim", 100)), id_of(scene.desk, "ann"))
+    scene = waiting_for_emma(:ann)
+    (kim, ann_id) = (first_copy(scene.desk, scene.book_id("Kim")), scene.visitor_id(:ann))
     :offered(offered) = stage(scene.ann) else panic("she has no offer")
     first = each(FirstCall.all)
     move_clock(if first is :new_request { 168h } else { 96h })
@@ -243,21 +164,11 @@ test "a visitor is mailed once, whichever change is the first after their time r
   })
 }
 
-test "a librarian who ends their own offer at the desk is mailed too" with scenarios {
-  play(() => {
-    (scene, ending) = (ann_waits_for_emma(), each(Ending.return_slips, :withdrawn, :closed))
-    scene.desk.send(Server.people.set_role(id_of(scene.desk, "ann"), :staff))
-    ann = signed_in("ann")
-    Scene { ..scene, desk: ann, ann }.end(ending)
-    expect inbox("ann", scene.since) == [emma_is_not_kept]
-  })
-}
-
 test "of several who end an offer at once, only the first counts" with scenarios {
   play(() => {
-    scene = ann_waits_for_emma()
-    (ann_id, taken) = (id_of(scene.desk, "ann"), offer_to(scene.ann))
-    out = first_copy(scene.desk, scene.emma)
+    scene = waiting_for_emma(:ann)
+    (ann_id, taken) = (scene.visitor_id(:ann), offer_to(scene.ann))
+    out = first_copy(scene.desk, scene.book_id("Emma"))
     simulate(only: [], () => {
       replies = tasks.map_index(3, i => match i {
         0 => scene.desk.post_call(Server.offers.withdraw(ann_id, Seen.of(taken)))
@@ -282,10 +193,14 @@ test "a visitor's mail is the same whoever else uses the library" with scenarios
       offer(desk, "bo", shelve(desk, "Dracula"))
     }
 
-    scene = ann_waits_for_emma()
-    _ = check_in(scene.desk, scene.emma)
-    expect inbox("ann", scene.since) == [emma_is_back]
-    scene.end(:withdrawn)
+    (ann, emma_id) = (asking("ann"), desk.send(Server.catalog.add(emma)))
+    lend_until(desk, emma_id, march(3))
+    offer(desk, "ann", emma_id)
+    say_yes(ann)
+    before_return = after_the_mail()
+    _ = check_in(desk, emma_id)
+    expect inbox("ann", before_return) == [emma_is_back]
+    withdraw(desk, id_of(desk, "ann"))
     expect inbox("ann", since).filter(it => it.subject != "Your code to join")
       == [how_about("Emma"), emma_is_back, emma_is_not_kept]
     expect inbox("bo", since).filter(it => it.subject != "You're invited")
