@@ -216,6 +216,21 @@ test "a visitor declines one book, takes the next, waits for it and reads it" wi
   })
 }
 
+test "a visitor is told that the book they've taken is late coming back" with test_tabs {
+  play(() => {
+    (desk, ann) = (signed_in("admin"), asking("ann"))
+    kim = shelve(desk, "Kim", 100)
+    lend_until(desk, kim, march(2))
+    offer(desk, "ann", kim)
+    say_yes(ann)
+    wait(48h)
+    tab = ann.open_tab("/")
+    expect tab.is_visible("It's late coming back. If time runs short, we'll look for another.")
+    expect tab.is_visible("Overdue, was due yesterday")
+    expect tab.is_visible("Your last day to collect it is Sat, Mar 6.")
+  })
+}
+
 test "an open page shows that an offer has lapsed overnight" with test_tabs {
   play(() => {
     (desk, ann) = (signed_in("admin"), asking("ann"))

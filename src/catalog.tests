@@ -1,6 +1,7 @@
 import test_tabs { css }
 import server/scenarios
-import ./helpers { hobbit, joined, remove_copy, signed_in }
+import ./beach { waiting_for_emma }
+import ./helpers { hobbit, joined, remove_copy, shelve, signed_in }
 import ./main { play }
 
 with scenarios
@@ -118,5 +119,32 @@ test "a librarian corrects a book, and adds and removes its copies" with test_ta
     }
 
     expect tab.address() == "/catalog" and not tab.is_visible("The Hobbit")
+  })
+}
+
+test "a new copy's number follows the highest that's left" {
+  play(() => {
+    desk = signed_in("admin")
+    id = shelve(desk, "Emma", 200)
+    for _ in 0..2 { _ = desk.send(Server.catalog.add_copy(id)) }
+    remove_copy(desk, id, 2)
+    _ = desk.send(Server.catalog.add_copy(id))
+    expect desk.send(Server.catalog.one(id)).copies.map(it => it.number) == [1, 3, 4]
+
+    for number in [3, 4] { remove_copy(desk, id, number) }
+    _ = desk.send(Server.catalog.add_copy(id))
+    expect desk.send(Server.catalog.one(id)).copies.map(it => it.number) == [1, 2]
+  })
+}
+
+test "a librarian is told all that removing a copy would do" with test_tabs {
+  play(() => {
+    scene = waiting_for_emma(:maria, has_taken: false)
+    tab = scene.desk.open_tab("/catalog/{scene.book_id("Emma")}")
+    tab.click("Remove copy 1")
+    expect tab.has_text(css("dialog"), "Remove copy 1?")
+    expect tab.is_visible(
+      "It will no longer be expected back. Maria (card 1) will go back in the queue. It's the last copy, so the book leaves the catalog."
+    )
   })
 }

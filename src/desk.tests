@@ -1,9 +1,10 @@
 import test_tabs { BrowserTab, css }
 import server/scenarios { TestClient, becomes_true, wait }
+import ./beach { at_the_beach }
 import ./catalog
 import ./helpers {
-  a_week, asking, check_in, hobbit, id_of, invited, lend_until, line, march, offer, options_of,
-  say_no, say_yes, shelve, signed_in, stage,
+  a_week, asking, check_in, hobbit, id_of, invited, lend_until, line, march, new_card, offer,
+  options_of, remove_copy, say_no, say_yes, shelve, signed_in, stage,
 }
 import ./main { play }
 import ./people
@@ -109,6 +110,23 @@ test "the desk shows the queue, each visitor's choices and why the rest are rule
     tab.click(css("summary"))
     expect tab.texts(css(".ruled-out li"))
       == ["Long 351 pages Too long to finish", "Late back 120 pages Back too late"]
+  })
+}
+
+test "the desk says why a visitor has no choices" with test_tabs {
+  play(() => {
+    scene = at_the_beach()
+    remove_copy(scene.desk, scene.book_id("Ulysses"))
+    in_polish = new_card(scene.desk, "Olga", Wishes { ..a_week, languages: [:polish] })
+    tab = scene.desk.open_tab("/desk/{in_polish}")
+    expect tab.is_visible("The catalog has nothing in their languages.")
+
+    tab.visit("/desk/{new_card(scene.desk, "Olga", Wishes { ..a_week, leaves: march(2) })}")
+    expect tab.is_visible(
+      "There's nothing that they could finish. A return or a new book may change that."
+    )
+    expect tab.texts(css(".ruled-out li"))
+      == ["Emma 200 pages Too long to finish", "Kim 100 pages Too long to finish"]
   })
 }
 

@@ -1,7 +1,15 @@
 // Scenes run the real main on a simulated network, disk and clock.
 import test_tabs { css, open_tab }
-import server/scenarios
+import server/scenarios { kill, start }
+import ../share/books { Details }
+import ./beach { at_the_beach, emma }
 import ./busy_day { busy_morning }
+import ./catalog
+import ./helpers {
+  invited, link_works, new_card, offer_by_id, offer_to, send_invitation, titles_for, withdraw,
+}
+import ./moves
+import ./on_behalf
 
 // Starts the server and runs a scene. Put any settings that the server needs here, as in "LIMIT=5".
 pub fn play(scene: fn()) {
@@ -14,6 +22,38 @@ pub fn play(scene: fn()) {
   ]
 
   scenarios.run(main, settings: settings, scene)
+}
+
+test "a restart keeps every kind of row, and what each is for" with scenarios {
+  play(() => {
+    (scene, (vera, vera_id)) = (at_the_beach(), invited("vera", :admin))
+    (desk, maria) = (scene.desk, scene.maria)
+    scene.offer(maria, "Kim")
+    scene.maria_takes()
+    withdraw(desk, maria)
+    asked = offer_by_id(desk, maria, scene.book_id("Emma")).value
+    scene.correct_emma(Details { ..emma, title: "Dracula" })
+    desk.send(Server.on_behalf.decline(maria, asked))
+    scene.offer(maria, "Kim")
+    scene.maria_takes()
+    (code, cys_link) = (scene.code(), send_invitation(vera, "cy", :member))
+    (screens, everyone) = (scene.screens(), desk.send(Server.people.list()))
+
+    kill()
+    start([])
+    expect scene.screens() == screens and desk.send(Server.people.list()) == everyone
+    expect scene.to_tell() == ["Maria (card 1): Kim"]
+
+    scene.ann.send(Server.moves.enter_code(code))
+    expect offer_to(scene.ann).book.title == "Kim" and offer_to(scene.ann).is_taken
+    _ = desk.send(Server.catalog.add(emma))
+    withdraw(desk, scene.visitor_id(:ann))
+    expect titles_for(scene.ann) == ["Kim"]
+    _ = new_card(desk, "Olga")
+    expect scene.find("Olga") == ["Olga (card 2)"]
+    desk.send(Server.people.set_disabled(vera_id, true))
+    expect not link_works(cys_link)
+  })
 }
 
 test "every screen fits a phone" with scenarios, test_tabs {

@@ -321,6 +321,25 @@ test "a librarian gets a code, and the visitor enters it on their own page" with
   })
 }
 
+test "an account keeps its last wishes through a move, or gains the card's if it has none"
+    with test_tabs {
+  play(() => {
+    scene = at_the_beach()
+    scene.ann.send(Server.requests.ask(Wishes { ..a_week, kinds: [:crime], pace: 25 }))
+    cancel(scene.ann)
+    for (visitor, language, pace) in [
+      (copy scene.ann, "English", "25"),
+      (copy scene.bo, "German · Deutsch", "80"),
+    ] {
+      id = new_card(scene.desk, "Olga", Wishes { ..a_week, languages: [:german], pace: 80 })
+      close_request(scene.desk, id)
+      enter(visitor, scene.desk.send(Server.codes.issue(id)))
+      tab = visitor.open_tab("/")
+      expect tab.texts(css(".chip")) == ["{language} ×"] and tab.value("Pages a day") == pace
+    }
+  })
+}
+
 test "a librarian whose code was lost on the way can get another" with test_tabs {
   play(() => {
     scene = at_the_beach()

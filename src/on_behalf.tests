@@ -5,8 +5,8 @@ import ./beach { at_the_beach }
 import ./codes
 import ./desk_cards
 import ./helpers {
-  a_week, check_in, first_copy, id_of, invited, is_nobody_mailed, lend_until, line, march, offer_to,
-  options_of, pending_offer, signed_in,
+  a_week, check_in, close_request, first_copy, id_of, invited, is_nobody_mailed, lend_until, line,
+  march, offer_by_id, offer_to, options_of, pending_offer, signed_in, withdraw,
 }
 import ./loans
 import ./main { play }
@@ -89,6 +89,51 @@ test "a librarian can't speak for an account, and a visitor can't use a card" {
 
     expect scene.screens() == before
     expect not ann.post_call(Server.requests.mine()).contains("Maria")
+  })
+}
+
+test "a refusal about a request is worded for whoever made the call" {
+  play(() => {
+    scene = at_the_beach()
+    (desk, ann, maria, ann_id) = (scene.desk, scene.ann, scene.maria, scene.visitor_id(:ann))
+    ann.send(Server.requests.ask(a_week))
+    expect ann.send(Server.requests.ask(a_week)) fails e
+      and e.message == "You've already asked for a book. You can change that request."
+    expect desk.send(Server.on_behalf.ask(maria, a_week)) fails e
+      and e.message == "They've already asked for a book. You can change that request."
+
+    for id in [ann_id, maria] { close_request(desk, id) }
+    faster = Edit.of(a_week, Wishes { ..a_week, pace: 60 })
+    expect ann.send(Server.requests.change(faster)) fails e
+      and e.message == "You have no open request."
+    expect desk.send(Server.on_behalf.change(maria, faster)) fails e
+      and e.message == "They have no open request."
+    expect desk.send(Server.on_behalf.ask(ann_id, a_week)) fails e
+      and e.message == "There's no such desk card. It may have moved to an account."
+  })
+}
+
+test "a withdrawn offer can't be taken or lent, and can be declined once" {
+  play(() => {
+    scene = at_the_beach()
+    (desk, ann, maria, ann_id) = (scene.desk, scene.ann, scene.maria, scene.visitor_id(:ann))
+    ann.send(Server.requests.ask(a_week))
+    emma = offer_by_id(desk, ann_id, scene.book_id("Emma"))
+    kim = offer_by_id(desk, maria, scene.book_id("Kim"))
+    for id in [ann_id, maria] { withdraw(desk, id) }
+    expect ann.send(Server.answers.accept(emma)) fails e
+      and e.message == "That book is no longer on offer to you."
+
+    has_ended = "That offer has already ended."
+    expect desk.send(Server.on_behalf.accept(maria, kim)) fails e and e.message == has_ended
+    expect desk.send(Server.on_behalf.lend(maria, kim)) fails e and e.message == has_ended
+    expect desk.send(Server.offers.hand_over(maria, kim.value.id)) fails e
+      and e.message == has_ended
+
+    declining = Server.on_behalf.decline(maria, kim.value)
+    desk.send(declining)
+    expect options_of(desk, maria).suggestions.map(it => it.book.title) == ["Emma"]
+    expect desk.send(declining) fails e and e.message == has_ended
   })
 }
 

@@ -1,8 +1,8 @@
 import test_tabs { css, open_tab }
 import server/scenarios { anonymous, becomes_true, kill, start, wait }
 import ./helpers {
-  a_week, asking, id_of, join_by_form, joined, march, offer, offer_to, pick_language, queued,
-  remove_copy, say_no, say_yes, shelve, signed_in, stage, withdraw,
+  a_week, asking, cancel, id_of, join_by_form, joined, march, offer, offer_to, pick_language,
+  queued, remove_copy, say_no, say_yes, shelve, signed_in, stage, withdraw,
 }
 import ./main { play }
 
@@ -89,6 +89,20 @@ test "a newcomer asks for a book, changes their pace and cancels" with test_tabs
     expect tab.is_visible("What would you like to read?") and tab.value("Pages a day") == "55"
     tab.click("Ask the librarian")
     expect tab.has_text(css(".wish-summary"), "German or English")
+  })
+}
+
+test "the form starts from the last request, without its note or a day that has come"
+    with test_tabs {
+  play(() => {
+    ann = asking("ann", Wishes { ..a_week, kinds: [:crime], pace: 25, note: "Nothing sad" })
+    cancel(ann)
+    has_left = each(false, true)
+    if has_left { wait(7 * 24h) }
+    tab = ann.open_tab("/")
+    expect tab.texts(css(".chip")) == ["English ×"] and tab.is_checked("Crime")
+    expect tab.value("Pages a day") == "25" and tab.value("Anything else? (optional)") == ""
+    expect tab.value("The day you leave") == if has_left { "" } else { "2027-03-08" }
   })
 }
 

@@ -1,9 +1,13 @@
 // losses.tests has each way for a card to be listed.
 import test_tabs { css }
 import server/scenarios { kill, start, wait }
-import ./beach { waiting_for_emma }
-import ./helpers { check_in, is_nobody_mailed, line, march, move_due, withdraw }
+import ../share/reading { Wishes }
+import ./beach { at_the_beach, waiting_for_emma }
+import ./helpers {
+  a_week, check_in, is_nobody_mailed, line, march, move_due, new_card, offer_by_id, withdraw,
+}
 import ./main { play }
+import ./on_behalf
 
 with scenarios
 
@@ -57,5 +61,21 @@ test "the desk shows whom to tell, until a librarian has" with test_tabs {
       == ["Maria (card 1) “Emma” by J. R. R. Tolkien is no longer kept for them. Told"]
     tab.click("Told Maria (card 1) about Emma")
     expect not tab.is_visible("To tell") and scene.to_tell().is_empty()
+  })
+}
+
+test "\"On offer\" goes by departure, and \"To tell\" by the oldest offer" with test_tabs {
+  play(() => {
+    scene = at_the_beach()
+    desk = scene.desk
+    olga = new_card(desk, "Olga", Wishes { ..a_week, leaves: march(10) })
+    desk.send(Server.on_behalf.accept(olga, offer_by_id(desk, olga, scene.book_id("Kim"))))
+    scene.offer(scene.maria, "Emma")
+    scene.maria_takes()
+    expect desk.open_tab("/desk").texts(css(".pending strong"))
+      == ["Maria (card 1)", "Olga (card 2)"]
+
+    for id in [scene.maria, olga] { withdraw(desk, id) }
+    expect scene.to_tell() == ["Olga (card 2): Kim", "Maria (card 1): Emma"]
   })
 }
