@@ -7,7 +7,7 @@ import ./access
 import ./account
 import ./calendar
 import ./shelves
-import ./state { Card, Offer, State }
+import ./state { Offer, Profile, State }
 
 // The page passes this back to take a book, so that nobody agrees to a wait that they weren't
 // shown. `due` is none for a copy that's on the shelf.
@@ -39,9 +39,9 @@ export mutation accept(user: User, edit db: State, now: Now, seen: Seen<ShownOff
   claim identical(db, State { ..old db, offers: db.offers })
   claim db.offers.differs_only_at(old db.offers, user.id)
 
-  card = access.own_card(db, user) else fail calls.invalid(offer_has_ended)
-  offer =
-    db.standing_offer(user.id, card, calendar.today(now)) else fail calls.invalid(offer_has_ended)
+  profile = access.own_profile(db, user) else fail calls.invalid(offer_has_ended)
+  offer = db.standing_offer(user.id, profile, calendar.today(now))
+    else fail calls.invalid(offer_has_ended)
   if offer.id != seen.value.id { fail calls.invalid(offer_has_ended) }
   take_offer(edit db, user.id, offer, seen)
 }
@@ -63,8 +63,8 @@ pub spec fn is_declined(
 ) -> Bool {
   refused = before.offers.row(visitor_id) else return false
   entry = before.books.row(refused.book_id) else return false
-  earlier = before.card_of(visitor_id) else return false
-  later = after.card_of(visitor_id) else return false
+  earlier = before.profile_of(visitor_id) else return false
+  later = after.profile_of(visitor_id) else return false
   (saved, asked) = (state.identity(entry.details), state.identity(asked_about))
   later.declined == earlier.declined + [refused.book_id]
     and later.declined_as
@@ -73,17 +73,17 @@ pub spec fn is_declined(
       } else {
         earlier.declined_as + [saved] + [asked]
       }
-    and later == Card { ..earlier, declined: later.declined, declined_as: later.declined_as }
+    and later == Profile { ..earlier, declined: later.declined, declined_as: later.declined_as }
     and after.offers.row(visitor_id) is none
 }
 
 // No entry for this book could be suggested to them.
 pub spec fn is_ruled_out(db: State, visitor_id: Str, book: Details) -> Bool {
-  card = db.card_of(visitor_id) else return false
+  profile = db.profile_of(visitor_id) else return false
   every book_id: Text, today: Date {
     if db.books.row(book_id) is some(entry)
         and state.identity(entry.details) == state.identity(book) {
-      not shelves.is_choice(db, card, book_id, today)
+      not shelves.is_choice(db, profile, book_id, today)
     }
   }
 }
@@ -93,28 +93,28 @@ pub spec fn is_ruled_out(db: State, visitor_id: Str, book: Details) -> Bool {
 // `asked` is the offer as it was in the question, and isn't a `Seen` that has to be unchanged.
 export mutation decline(user: User, edit db: State, asked: ShownOffer) {
   claim succeeds
-    == (old db.card_of(user.id) is not none and old db.offers.row(user.id)?.id == asked.id)
+    == (old db.profile_of(user.id) is not none and old db.offers.row(user.id)?.id == asked.id)
   claim if succeeds { is_declined(old db, db, user.id, asked.book) }
   claim if succeeds { is_ruled_out(db, user.id, asked.book) }
 
-  card = access.own_card(db, user) else fail calls.invalid(offer_has_ended)
+  profile = access.own_profile(db, user) else fail calls.invalid(offer_has_ended)
   offer = db.offers.get(user.id) else fail calls.invalid(offer_has_ended)
   if offer.id != asked.id { fail calls.invalid(offer_has_ended) }
-  decline_offer(edit db, user.id, card, offer, asked.book)
+  decline_offer(edit db, user.id, profile, offer, asked.book)
 }
 
 pub fn decline_offer(
   edit db: State,
   visitor_id: Str,
-  card: Card,
+  profile: Profile,
   offer: Offer,
   asked_about: Details,
 ) {
   (saved, asked) = (state.identity(db.details_of(offer.book_id)), state.identity(asked_about))
-  var declining = copy card
+  var declining = copy profile
   declining.declined.push(offer.book_id)
   declining.declined_as.push(saved)
   if asked != saved { declining.declined_as.push(asked) }
-  db.put_card(visitor_id, declining)
+  db.put_profile(visitor_id, declining)
   db.offers.remove(visitor_id)
 }

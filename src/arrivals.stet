@@ -1,15 +1,15 @@
 // Who gets a copy that has just been checked in or added.
-// Someone who is waiting for a book doesn't care which copy.
+// Someone who awaits a book's return doesn't care which copy comes back.
 import time { Date }
 import server/backend { Staff, Tx }
 import ./access
 import ./calendar
 import ./desk_cards { visitor_name }
 import ./offer_mail
-import ./state { BookCopy, Card, Offer, State }
+import ./state { BookCopy, Offer, Profile, State }
 
 // Whether this visitor's offer stands, and is for a copy of this book that's out.
-spec fn is_waiting(db: State, visitor_id: Str, book_id: Str, today: Date) -> Bool {
+spec fn awaits_return(db: State, visitor_id: Str, book_id: Str, today: Date) -> Bool {
   db.standing_offer_to(visitor_id, today) is some(offer)
     and offer.book_id == book_id
     and db.copies.row(offer.copy_id)?.loan is not none
@@ -17,8 +17,8 @@ spec fn is_waiting(db: State, visitor_id: Str, book_id: Str, today: Date) -> Boo
 
 // A taken offer goes first, then the earlier departure, and then whoever asked first.
 spec fn may_precede(db: State, first_id: Str, second_id: Str) -> Bool {
-  first = db.card_of(first_id) else return false
-  second = db.card_of(second_id) else return false
+  first = db.profile_of(first_id) else return false
+  second = db.profile_of(second_id) else return false
   has_taken = db.offers.row(first_id)?.status == :taken
   if has_taken != (db.offers.row(second_id)?.status == :taken) { return has_taken }
   (leaves, other_leaves) = (first.wishes.leaves.day_number(), second.wishes.leaves.day_number())
@@ -26,9 +26,9 @@ spec fn may_precede(db: State, first_id: Str, second_id: Str) -> Bool {
   first.asked_at.ms() <= second.asked_at.ms()
 }
 
-spec fn is_first_waiting(db: State, visitor_id: Str, book_id: Str, today: Date) -> Bool {
-  is_waiting(db, visitor_id, book_id, today) and every id: Text {
-    if is_waiting(db, id, book_id, today) { may_precede(db, visitor_id, id) }
+spec fn is_next_to_switch(db: State, visitor_id: Str, book_id: Str, today: Date) -> Bool {
+  awaits_return(db, visitor_id, book_id, today) and every id: Text {
+    if awaits_return(db, id, book_id, today) { may_precede(db, visitor_id, id) }
   }
 }
 
@@ -39,13 +39,13 @@ spec fn is_spoken_for(db: State, copy_id: Str, today: Date) -> Bool {
 // What has to become of the offers when this copy comes in.
 pub spec fn is_given_out(before: State, after: State, copy_id: Str, today: Date) -> Bool {
   book_id = after.copies.row(copy_id)?.book_id else return false
-  is_wanted = any id: Text { is_waiting(before, id, book_id, today) }
+  is_wanted = any id: Text { awaits_return(before, id, book_id, today) }
   if is_spoken_for(before, copy_id, today) or not is_wanted {
     return identical(after.offers, before.offers)
   }
 
   any id: Text {
-    is_first_waiting(before, id, book_id, today) and only_switches(before, after, id, copy_id)
+    is_next_to_switch(before, id, book_id, today) and only_switches(before, after, id, copy_id)
   }
 }
 
@@ -72,7 +72,7 @@ pub spec fn costs_nobody(before: State, after: State, today: Date) -> Bool {
 }
 
 // `kept_for` names whom to put the copy aside for. If their offer has switched, `freed_copy_id` is
-// the copy that they were waiting for.
+// the copy that it was for.
 pub data Arrival { kept_for: Text?, freed_copy_id: Text? }
 
 // Saves a copy as being on the shelf, and keeps it for whoever should have it.
@@ -98,102 +98,107 @@ pub fn receive(
   }
 
   today = calendar.today(tx.now)
-  first = next_in_line(db, staff, copy_id, arrived.book_id, today)
+  first = next_to_switch(db, staff, copy_id, arrived.book_id, today)
   db.copies.put(copy_id, arrived)
-  if first is some(waiting) {
-    switch_offer(edit db, waiting, copy_id)
-    prove is_first_waiting(old db, waiting.visitor_id, arrived.book_id, today)
-      and only_switches(old db, db, waiting.visitor_id, copy_id)
+  if first is some(offeree) {
+    switch_offer(edit db, offeree, copy_id)
+    prove is_next_to_switch(old db, offeree.visitor_id, arrived.book_id, today)
+      and only_switches(old db, db, offeree.visitor_id, copy_id)
   }
 
   offer_mail.announce_return(db, edit tx, copy_id)
   Arrival {
-    kept_for: holder_of(db, staff, copy_id, today).map(it => visitor_name(db, it.visitor_id)),
+    kept_for: offeree_of(db, staff, copy_id, today).map(it => visitor_name(db, it.visitor_id)),
     freed_copy_id: first?.offer.copy_id,
   }
 }
 
-fn switch_offer(edit db: State, waiting: Holder, copy_id: Str) {
-  proved require db.offers.row(waiting.visitor_id) == waiting.offer
+fn switch_offer(edit db: State, offeree: Offeree, copy_id: Str) {
+  proved require db.offers.row(offeree.visitor_id) == offeree.offer
 
   claim identical(db, State { ..old db, offers: db.offers })
-  claim only_switches(old db, db, waiting.visitor_id, copy_id)
+  claim only_switches(old db, db, offeree.visitor_id, copy_id)
 
   // If the change at midnight is late, an offer that it would have ended still has the copy.
   if db.offers.find(it => it.held_copy, copy_id) is some((visitor_id, spoiled)) {
     db.offers.put(visitor_id, Offer { ..spoiled, status: :lapsed })
   }
 
-  db.offers.put(waiting.visitor_id, Offer { ..waiting.offer, copy_id })
+  db.offers.put(offeree.visitor_id, Offer { ..offeree.offer, copy_id })
 }
 
 // A visitor whose offer stands.
-data Holder { visitor_id: Text, card: Card, offer: Offer }
+data Offeree { visitor_id: Text, profile: Profile, offer: Offer }
 
-spec fn Holder.is_saved_in(self, db: State, today: Date) -> Bool {
-  identical(db.card_of(@visitor_id), some(@card))
+spec fn Offeree.is_saved_in(self, db: State, today: Date) -> Bool {
+  identical(db.profile_of(@visitor_id), some(@profile))
     and db.standing_offer_to(@visitor_id, today) == @offer
 }
 
-fn holder_of(db: State, staff: Staff, copy_id: Str, today: Date) -> Holder? {
+fn offeree_of(db: State, staff: Staff, copy_id: Str, today: Date) -> Offeree? {
   claim every id: Text {
     (result?.visitor_id == id) == (db.standing_offer_to(id, today)?.copy_id == copy_id)
   }
 
-  claim if result is some(holder) {
-    holder.is_saved_in(db, today) and holder.offer.copy_id == copy_id
+  claim if result is some(offeree) {
+    offeree.is_saved_in(db, today) and offeree.offer.copy_id == copy_id
   }
 
   (visitor_id, _) = try db.offers.find(it => it.held_copy, copy_id)
-  card = try access.card_for_librarian(db, staff, visitor_id)
-  Holder { visitor_id, card, offer: try db.standing_offer(visitor_id, card, today) }
+  profile = try access.profile_for_librarian(db, staff, visitor_id)
+  Offeree { visitor_id, profile, offer: try db.standing_offer(visitor_id, profile, today) }
 }
 
 // Returns the visitor whose offer should switch to this copy, if there's one.
-fn next_in_line(db: State, staff: Staff, copy_id: Str, book_id: Str, today: Date) -> Holder? {
+fn next_to_switch(db: State, staff: Staff, copy_id: Str, book_id: Str, today: Date) -> Offeree? {
   claim if result is some(first) {
     first.is_saved_in(db, today)
-      and is_first_waiting(db, first.visitor_id, book_id, today)
+      and is_next_to_switch(db, first.visitor_id, book_id, today)
       and not is_spoken_for(db, copy_id, today)
   } else {
-    is_spoken_for(db, copy_id, today) or every id: Text { not is_waiting(db, id, book_id, today) }
+    is_spoken_for(db, copy_id, today)
+      or every id: Text { not awaits_return(db, id, book_id, today) }
   }
 
-  if holder_of(db, staff, copy_id, today) is not none { return none }
-  waiting_for(db, staff, book_id, today).min_by(
-    it => (it.offer.status is not :taken, it.card.wishes.leaves.day_number(), it.card.asked_at.ms())
+  if offeree_of(db, staff, copy_id, today) is not none { return none }
+  offerees_awaiting_return(db, staff, book_id, today).min_by(
+    it => (
+      it.offer.status is not :taken,
+      it.profile.wishes.leaves.day_number(),
+      it.profile.asked_at.ms(),
+    )
   )
 }
 
-fn waiting_for(db: State, staff: Staff, book_id: Str, today: Date) -> List<Holder> {
+fn offerees_awaiting_return(db: State, staff: Staff, book_id: Str, today: Date) -> List<Offeree> {
   claim every it in result {
-    it.is_saved_in(db, today) and is_waiting(db, it.visitor_id, book_id, today)
+    it.is_saved_in(db, today) and awaits_return(db, it.visitor_id, book_id, today)
   }
 
   claim every id: Text {
-    if is_waiting(db, id, book_id, today) { result.any(it => it.visitor_id == id) }
+    if awaits_return(db, id, book_id, today) { result.any(it => it.visitor_id == id) }
   }
 
   copy_ids = db.copies.all_with_key(it => it.book, book_id).keys()
   prove every id: Text { copy_ids.has(id) == (db.copies.row(id)?.book_id == book_id) }
 
-  var waiting = List<Holder>()
+  var found = List<Offeree>()
   for done, copy_id in copy_ids {
-    invariant every it in waiting {
-      it.is_saved_in(db, today) and is_waiting(db, it.visitor_id, book_id, today)
+    invariant every it in found {
+      it.is_saved_in(db, today) and awaits_return(db, it.visitor_id, book_id, today)
     }
 
     invariant every id: Text {
-      if is_waiting(db, id, book_id, today)
+      if awaits_return(db, id, book_id, today)
           and db.offers.row(id) is some(offer)
           and copy_ids[..done].has(offer.copy_id) {
-        waiting.any(it => it.visitor_id == id)
+        found.any(it => it.visitor_id == id)
       }
     }
 
     if db.copies.get(copy_id)?.loan is none { continue }
-    if holder_of(db, staff, copy_id, today) is some(holder) { waiting.push(holder) }
+    if offeree_of(db, staff, copy_id, today) is some(offeree) { found.push(offeree) }
   }
 
-  waiting
+  found
 }

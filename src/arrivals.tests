@@ -50,7 +50,7 @@ fn Scene.copies(self) -> List<ShownCopy> { @desk.send(Server.catalog.one(@emma))
 fn Scene.seen(self, number: Int) -> Seen<ShownCopy> { Seen.of(numbered_copy(@desk, @emma, number)) }
 
 // Says whom each copy is on offer to.
-fn Scene.holders(self) -> List<Text> { @copies().map(it => it.offered_to else "nobody") }
+fn Scene.offerees(self) -> List<Text> { @copies().map(it => it.offered_to else "nobody") }
 
 fn choices_of(visitor: TestClient) -> List<(Text, Date?)> {
   queued(visitor).possibilities.map(it => (it.book.title, it.due))
@@ -88,7 +88,7 @@ test "an unanswered offer switches, and is still unanswered" {
     scene = emma_is_out()
     (ann, ann_id) = (scene.offered("ann", 1), id_of(scene.desk, "ann"))
     since = checkpoint()
-    expect check_in(scene.desk, scene.emma, 2) == "ann" and scene.holders() == ["nobody", "ann"]
+    expect check_in(scene.desk, scene.emma, 2) == "ann" and scene.offerees() == ["nobody", "ann"]
     expect hand_over(scene.desk, ann_id) fails e
       and e.message == "They haven't said that they'll take it yet."
 
@@ -117,12 +117,12 @@ test "a switch outlasts a restart, and whatever becomes of the first copy" with 
     kill()
     start([])
     move_due(scene.desk, scene.emma, march(10))
-    expect scene.holders() == ["nobody", "ann"] and offer_to(ann).is_taken
+    expect scene.offerees() == ["nobody", "ann"] and offer_to(ann).is_taken
 
     tab = scene.desk.open_tab("/desk")
     tab.click("Check in Emma, copy 1")
     expect tab.is_visible("Checked in. It can go back on the shelf.")
-    expect scene.holders() == ["nobody", "ann"]
+    expect scene.offerees() == ["nobody", "ann"]
       and inbox("ann", scene.since, about: news) == [emma_is_back]
   })
 }
@@ -162,7 +162,7 @@ test "a copy whose own offer has run out of time goes to whoever else is waiting
     say_yes(scene.offered("ann", 1, Wishes { ..a_week, leaves: march(9) }))
     say_yes(scene.offered("bo", 2))
     pass_days(4)
-    expect check_in(scene.desk, scene.emma, 2) == "ann" and scene.holders() == ["nobody", "ann"]
+    expect check_in(scene.desk, scene.emma, 2) == "ann" and scene.offerees() == ["nobody", "ann"]
     expect inbox("ann", scene.since, about: news) == [emma_is_back]
       and inbox("bo", scene.since, about: news) == [emma_is_not_kept]
   })
@@ -173,9 +173,9 @@ test "a copy stays with its own visitor, and switches nobody when they decline i
     scene = emma_is_out()
     say_yes(scene.offered("ann", 1))
     bo = scene.offered("bo", 2, Wishes { ..a_week, leaves: march(20) })
-    expect check_in(scene.desk, scene.emma, 2) == "bo" and scene.holders() == ["ann", "bo"]
+    expect check_in(scene.desk, scene.emma, 2) == "bo" and scene.offerees() == ["ann", "bo"]
     say_no(bo)
-    expect scene.holders() == ["ann", "nobody"]
+    expect scene.offerees() == ["ann", "nobody"]
       and inbox("ann", scene.since, about: news).is_empty()
   })
 }
@@ -210,7 +210,7 @@ test "a translation doesn't switch an offer, and a withdrawn offer doesn't switc
     german = scene.desk.send(Server.catalog.add(in_german))
     lend_until(scene.desk, german, march(2))
     expect check_in(scene.desk, german) is none
-    expect scene.holders() == ["ann", "nobody"]
+    expect scene.offerees() == ["ann", "nobody"]
       and inbox("ann", scene.since, about: news).is_empty()
 
     withdraw(scene.desk, id_of(scene.desk, "ann"))
@@ -255,7 +255,7 @@ test "a librarian's own switch doesn't stop their next press, though someone els
     wait(1s)
     tab.click("Check in {name} 1")
     expect tab.is_visible("Checked in. It can go back on the shelf.") == is_own
-    expect (scene.copies()[0].loan is none) == is_own and scene.holders() == ["nobody", "ann"]
+    expect (scene.copies()[0].loan is none) == is_own and scene.offerees() == ["nobody", "ann"]
   })
 }
 
@@ -299,7 +299,7 @@ test "an added copy goes to one who has taken it, then by departure, then by who
     tab = scene.desk.open_tab("/catalog/{scene.emma}")
     tab.click("Add a copy")
     expect tab.is_visible("Added. Put it aside for {rivals.winner}.")
-    expect scene.holders()
+    expect scene.offerees()
       == if rivals.winner == "ann" { ["nobody", "bo", "ann"] } else { ["ann", "nobody", "bo"] }
     expect inbox(rivals.winner, scene.since, about: news) == [emma_is_back]
       and inbox(loser_name, scene.since, about: news).is_empty()
@@ -316,7 +316,7 @@ test "whoever asked first gets an added copy, even if they were offered a later 
     scene.desk.send(Server.offers.make(id_of(scene.desk, "ann"), scene.seen(2).value.id))
     added = List.filled_by(3, _ => scene.desk.send(Server.catalog.add_copy(scene.emma)).kept_for)
     expect added == [some("ann"), some("bo"), none]
-    expect scene.holders() == ["nobody", "nobody", "ann", "bo", "nobody"]
+    expect scene.offerees() == ["nobody", "nobody", "ann", "bo", "nobody"]
   })
 }
 
@@ -328,7 +328,7 @@ test "a librarian who adds a copy can go on to remove the one that it replaces" 
     tab.click("Add a copy")
     tab.click("Remove copy 1")
     tab.click("Remove")
-    expect scene.holders() == ["nobody", "ann"]
+    expect scene.offerees() == ["nobody", "ann"]
       and inbox("ann", scene.since, about: news) == [emma_is_back]
   })
 }

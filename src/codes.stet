@@ -34,9 +34,9 @@ data NewCode { visitor_id: Text, code: Text }
 
 NewCode is backend.Change {
   fn save(self, staff: Staff, edit db: State, edit tx: Tx) -> Text {
-    (holder, _) = access.desk_card(db, staff, @visitor_id)
+    (card, _) = access.desk_card(db, staff, @visitor_id)
     code = SavedCode { hash: hash(@code), expires: tx.now + 7 * 24h }
-    db.desk_cards.put(@visitor_id, DeskCard { ..holder, code })
+    db.desk_cards.put(@visitor_id, DeskCard { ..card, code })
     tx.mark_response_secret()  // Otherwise the reply would be saved, to answer a repeat.
     @code
   }

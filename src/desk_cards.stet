@@ -11,12 +11,12 @@ import ./account { UserName }
 import ./calendar
 import ./requests
 import ./requests { Reading }
-import ./state { Card, DeskCard, State }
+import ./state { DeskCard, Profile, State }
 
 // What the desk calls a visitor, whether they have an account or a card.
 pub fn visitor_name(db: State, visitor_id: Str) -> Text {
-  holder = db.desk_cards.get(visitor_id) else return account.name_of(db, visitor_id)
-  "{holder.name} (card {holder.number})"
+  card = db.desk_cards.get(visitor_id) else return account.name_of(db, visitor_id)
+  "{card.name} (card {card.number})"
 }
 
 // Makes a card along with its first request, and returns its visitor's id.
@@ -31,13 +31,13 @@ export mutation make(
     == (1 <= wishes.leaves.day_number() - calendar.today(old tx.now).day_number() <= 366)
   claim if succeeds {
     db.desk_cards.row(result) == DeskCard { number: old db.last_card_number + 1, name }
-      and db.card_of(result) == Card { wishes, status: :open, asked_at: old tx.now }
+      and db.profile_of(result) == Profile { wishes, status: :open, asked_at: old tx.now }
   }
 
   number = db.last_card_number + 1
   id = state.desk_card_id(number)
   if tx.members.get(id) is not none
-      or db.cards.has(id)
+      or db.profiles.has(id)
       or requests.book_in_hand(db, id) is not none {
     panic("nobody has a new card's id")
   }
@@ -54,9 +54,9 @@ export mutation rename(
   visitor_id: Text,
   change: Edit<UserName>,
 ) -> UserName {
-  (holder, _) = access.desk_card(db, staff, visitor_id)
-  name = change.over(holder.name)
-  db.desk_cards.put(visitor_id, DeskCard { ..holder, name })
+  (card, _) = access.desk_card(db, staff, visitor_id)
+  name = change.over(card.name)
+  db.desk_cards.put(visitor_id, DeskCard { ..card, name })
   name
 }
 
@@ -66,18 +66,18 @@ pub type Standing = not_asking | waiting | offered(title: Text) | reading(Readin
 pub data ShownCard { key id: Text, name: UserName, label: Text, wishes: Wishes, standing: Standing }
 
 fn shown(db: State, staff: Staff, id: Str, today: Date) -> ShownCard {
-  (holder, card) = access.desk_card(db, staff, id)
+  (card, profile) = access.desk_card(db, staff, id)
   standing: Standing = if requests.book_in_hand(db, id) is some(in_hand) {
     :reading(in_hand)
-  } else if not card.is_asking(today) {
+  } else if not profile.is_asking(today) {
     :not_asking
-  } else if db.standing_offer(id, card, today) is some(offer) {
+  } else if db.standing_offer(id, profile, today) is some(offer) {
     :offered(db.details_of(offer.book_id).title)
   } else {
     :waiting
   }
 
-  ShownCard { id, name: holder.name, label: visitor_name(db, id), wishes: card.wishes, standing }
+  ShownCard { id, name: card.name, label: visitor_name(db, id), wishes: profile.wishes, standing }
 }
 
 // Returns none for a visitor who has an account.

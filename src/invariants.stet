@@ -52,7 +52,7 @@ fn State.is_borrowers_only_book(self, copy_id: Text) -> Bool {
 
 spec fn State.no_borrower_is_asking(self) -> Bool {
   every visitor_id: Text {
-    not @has_lent_to(visitor_id) or @card_of(visitor_id)?.status != :open
+    not @has_lent_to(visitor_id) or @profile_of(visitor_id)?.status != :open
   }
 }
 
@@ -61,7 +61,7 @@ fn State.has_no_borrower_asking(self) -> Bool {
 
   @copies.all_by(it => it.borrower).keys().all(copy_id => {
     visitor_id = borrower_of(@copies.get(copy_id)) else return true
-    opened(@cards.get(visitor_id), private_rows.read_as(visitor_id))?.status != :open
+    opened(@profiles.get(visitor_id), private_rows.read_as(visitor_id))?.status != :open
   })
 }
 

@@ -113,8 +113,8 @@ fn lost_offer(before: State, after: State, tx: saved_state.Tx, visitor_id: Str) 
   claim if is_gone and not is_disabled_now and result is none {
     (tx.user_id == visitor_id or after.desk_cards.has(visitor_id))
       and before.standing_offer_to(visitor_id, calendar.today(tx.now)) is not none
-      and after.card_of(visitor_id) != before.card_of(visitor_id)
-      and after.card_of(visitor_id)?.status != :closed_by_desk
+      and after.profile_of(visitor_id) != before.profile_of(visitor_id)
+      and after.profile_of(visitor_id)?.status != :closed_by_desk
   }
 
   offer = try before.offers.get(visitor_id)
@@ -129,10 +129,10 @@ fn lost_offer(before: State, after: State, tx: saved_state.Tx, visitor_id: Str) 
   // If midnight had already spoiled the offer, their change only noticed that. A librarian who
   // ends their own offer from the desk does so as the desk.
   reader = private_rows.read_as(visitor_id)
-  card = opened(after.cards.get(visitor_id), reader)
+  profile = opened(after.profiles.get(visitor_id), reader)
   is_own_doing = after.is_word_of(visitor_id, tx)
     and before.suits_reader(offer, reader, calendar.today(tx.now))
-    and card != opened(before.cards.get(visitor_id), reader)
-    and card?.status != :closed_by_desk
+    and profile != opened(before.profiles.get(visitor_id), reader)
+    and profile?.status != :closed_by_desk
   if is_own_doing { none } else { offer }
 }

@@ -18,10 +18,10 @@ import ./privacy
 import ./routes
 import ./state { database }
 
-// Only its visitor, a librarian, whoever has its code and the rules can look inside a saved card.
+// Only its visitor, a librarian, whoever has its card's code and the rules can open a profile.
 claim never uses private_rows.read_as except [
-  access.own_card,
-  access.card_for_librarian,
+  access.own_profile,
+  access.profile_for_librarian,
   access.card_with_code,
   state.State.add_to_change,
   state.State.rules,

@@ -3,7 +3,7 @@
 import time { Date }
 import ../share/books { Details }
 import ../share/reading { can_finish, first_day }
-import ./state { Card, Identity }
+import ./state { Identity, Profile }
 
 // `due` is none for a copy that's on the shelf.
 pub data StockCopy { id: Text, number: Int, due: Date?, is_on_offer: Bool }
@@ -17,18 +17,18 @@ pub data Choice { book_id: Text, book: Details, best: StockCopy, has_spare: Bool
 
 fn StockCopy.is_overdue(self, today: Date) -> Bool { @due is some(due) and due < today }
 
-pub fn can_suggest(card: Card, stock: Stock, candidate: StockCopy, today: Date) -> Bool {
+pub fn can_suggest(profile: Profile, stock: Stock, candidate: StockCopy, today: Date) -> Bool {
   claim result
-    == (card.can_read(stock.book, first_day(candidate.due, today))
-      and not card.has_declined(stock.book_id, stock.identity)
-      and not card.borrowed.has(stock.book_id)
+    == (profile.can_read(stock.book, first_day(candidate.due, today))
+      and not profile.has_declined(stock.book_id, stock.identity)
+      and not profile.borrowed.has(stock.book_id)
       and not candidate.is_on_offer
       and (candidate.due else today) >= today)
 
   if candidate.is_on_offer or candidate.is_overdue(today) { return false }
-  if card.borrowed.has(stock.book_id) { return false }
-  card.can_read(stock.book, first_day(candidate.due, today))
-    and not card.has_declined(stock.book_id, stock.identity)
+  if profile.borrowed.has(stock.book_id) { return false }
+  profile.can_read(stock.book, first_day(candidate.due, today))
+    and not profile.has_declined(stock.book_id, stock.identity)
 }
 
 // A copy that's on the shelf comes before any that's out.
@@ -37,24 +37,24 @@ pub spec fn is_sooner(due: Date?, other_due: Date?) -> Bool {
     and (due is none or (due is some(day) and day.day_number() < later.day_number()))
 }
 
-fn choice_from(card: Card, stock: Stock, today: Date) -> Choice? {
-  claim (result is none) == stock.copies.all(it => not can_suggest(card, stock, it, today))
+fn choice_from(profile: Profile, stock: Stock, today: Date) -> Choice? {
+  claim (result is none) == stock.copies.all(it => not can_suggest(profile, stock, it, today))
   claim if result is some(choice) {
     choice.book_id == stock.book_id
       and choice.book == stock.book
       and stock.copies.has(choice.best)
-      and can_suggest(card, stock, choice.best, today)
+      and can_suggest(profile, stock, choice.best, today)
   }
 
-  usable = stock.copies.filter(it => can_suggest(card, stock, it, today))
+  usable = stock.copies.filter(it => can_suggest(profile, stock, it, today))
   best = try usable.min_by(it => it.due?.day_number() else Int.min_value())
   Choice { book_id: stock.book_id, book: stock.book, best, has_spare: usable.size > 1 }
 }
 
-pub fn choices(card: Card, shelves: [Stock], today: Date) -> List<Choice> {
+pub fn choices(profile: Profile, shelves: [Stock], today: Date) -> List<Choice> {
   // No book that could be suggested is left out.
   claim every stock in shelves {
-    if stock.copies.any(it => can_suggest(card, stock, it, today)) {
+    if stock.copies.any(it => can_suggest(profile, stock, it, today)) {
       result.any(choice => choice.book_id == stock.book_id)
     }
   }
@@ -65,50 +65,50 @@ pub fn choices(card: Card, shelves: [Stock], today: Date) -> List<Choice> {
       stock.book_id == choice.book_id
         and stock.book == choice.book
         and stock.copies.has(choice.best)
-        and can_suggest(card, stock, choice.best, today)
+        and can_suggest(profile, stock, choice.best, today)
         and stock.copies.all(
-          it => not can_suggest(card, stock, it, today) or not is_sooner(it.due, choice.best.due)
+          it => not can_suggest(profile, stock, it, today) or not is_sooner(it.due, choice.best.due)
         )
     }
   }
 
   // A book counts once, however many copies it has.
   claim result.size
-    == shelves.count(stock => stock.copies.any(it => can_suggest(card, stock, it, today)))
+    == shelves.count(stock => stock.copies.any(it => can_suggest(profile, stock, it, today)))
   claim if shelves.all_distinct(it => it.book_id) { result.all_distinct(it => it.book_id) }
 
   // Nobody is shown a book that they can't read, have refused or can't have.
   claim every choice in result {
-    card.wishes.languages.has(choice.book.language)
-      and not card.declined.has(choice.book_id)
+    profile.wishes.languages.has(choice.book.language)
+      and not profile.declined.has(choice.book_id)
       and not choice.best.is_on_offer
   }
 
   // Nobody has to leave a book unfinished, even after waiting for it to come back.
   claim every choice in result {
-    can_finish(choice.book.pages, card.wishes, today)
-      and can_finish(choice.book.pages, card.wishes, choice.best.due else today)
+    can_finish(choice.book.pages, profile.wishes, today)
+      and can_finish(choice.book.pages, profile.wishes, choice.best.due else today)
   }
 
-  shelves.filter_map(stock => choice_from(card, stock, today))
+  shelves.filter_map(stock => choice_from(profile, stock, today))
 }
 
 // Puts favorite kinds first, and then whatever can be started sooner.
-pub fn best_first(found: [Choice], card: Card, today: Date) -> List<Choice> {
+pub fn best_first(found: [Choice], profile: Profile, today: Date) -> List<Choice> {
   claim is_permutation(result, found)
   claim every i in 1..result.size {
     (earlier, later) = (result[i - 1], result[i])
-    if card.wishes.kinds.has(earlier.book.kind) == card.wishes.kinds.has(later.book.kind) {
+    if profile.wishes.kinds.has(earlier.book.kind) == profile.wishes.kinds.has(later.book.kind) {
       first_day(earlier.best.due, today).day_number()
         <= first_day(later.best.due, today).day_number()
     } else {
-      card.wishes.kinds.has(earlier.book.kind)
+      profile.wishes.kinds.has(earlier.book.kind)
     }
   }
 
   found.sorted_by(
     it => (
-      not card.wishes.kinds.has(it.book.kind),
+      not profile.wishes.kinds.has(it.book.kind),
       first_day(it.best.due, today).day_number(),
       it.book.title[..],
     )
@@ -127,17 +127,18 @@ pub type Obstacle =
   | back_too_late
 
 // Says what most plainly keeps a book from being a choice, or none if it is one.
-pub fn obstacle(card: Card, stock: Stock, today: Date) -> Obstacle? {
-  claim (result is none) == stock.copies.any(it => can_suggest(card, stock, it, today))
+pub fn obstacle(profile: Profile, stock: Stock, today: Date) -> Obstacle? {
+  claim (result is none) == stock.copies.any(it => can_suggest(profile, stock, it, today))
 
-  if choice_from(card, stock, today) is not none { return none }
-  if not card.wishes.languages.has(stock.book.language) { return :other_language }
-  if card.has_declined(stock.book_id, stock.identity) { return :declined }
-  if card.borrowed.has(stock.book_id) { return :borrowed }
-  if not can_finish(stock.book.pages, card.wishes, today) { return :too_long }
+  if choice_from(profile, stock, today) is not none { return none }
+  if not profile.wishes.languages.has(stock.book.language) { return :other_language }
+  if profile.has_declined(stock.book_id, stock.identity) { return :declined }
+  if profile.borrowed.has(stock.book_id) { return :borrowed }
+  if not can_finish(stock.book.pages, profile.wishes, today) { return :too_long }
 
-  in_time =
-    stock.copies.filter(it => can_finish(stock.book.pages, card.wishes, first_day(it.due, today)))
+  in_time = stock.copies.filter(
+    it => can_finish(stock.book.pages, profile.wishes, first_day(it.due, today))
+  )
   if in_time.is_empty() { return :back_too_late }
   if in_time.any(it => it.is_on_offer) { :on_offer } else { :overdue }
 }
@@ -146,20 +147,20 @@ pub fn obstacle(card: Card, stock: Stock, today: Date) -> Obstacle? {
 
 // This sums up a visitor's choices, since a long queue has no room for everyone's list.
 // `only_copy_id` is the copy without which they would have nothing left, if there's one.
-pub data Waiting { visitor_id: Text, card: Card, choice_count: Int, only_copy_id: Text? }
+pub data Waiting { visitor_id: Text, profile: Profile, choice_count: Int, only_copy_id: Text? }
 
-pub fn Waiting.new(visitor_id: Str, card: Card, found: [Choice]) -> Waiting {
+pub fn Waiting.new(visitor_id: Str, profile: Profile, found: [Choice]) -> Waiting {
   only_copy_id = if found is [only] and not only.has_spare { some(copy only.best.id) } else { none }
-  Waiting { visitor_id, card, choice_count: found.size, only_copy_id }
+  Waiting { visitor_id, profile, choice_count: found.size, only_copy_id }
 }
 
 // Fewer choices go first, then the earlier departure, and then whoever has waited longer.
 pub spec fn may_precede(first: Waiting, second: Waiting) -> Bool {
   if first.choice_count != second.choice_count { return first.choice_count < second.choice_count }
   (leaves, other_leaves) =
-    (first.card.wishes.leaves.day_number(), second.card.wishes.leaves.day_number())
+    (first.profile.wishes.leaves.day_number(), second.profile.wishes.leaves.day_number())
   if leaves != other_leaves { return leaves < other_leaves }
-  first.card.asked_at.ms() <= second.card.asked_at.ms()
+  first.profile.asked_at.ms() <= second.profile.asked_at.ms()
 }
 
 pub fn in_queue_order(take waiting: List<Waiting>) -> List<Waiting> {
@@ -167,6 +168,6 @@ pub fn in_queue_order(take waiting: List<Waiting>) -> List<Waiting> {
   claim every i in 1..result.size { may_precede(result[i - 1], result[i]) }
 
   waiting.sorted_by(
-    it => (it.choice_count, it.card.wishes.leaves.day_number(), it.card.asked_at.ms())
+    it => (it.choice_count, it.profile.wishes.leaves.day_number(), it.profile.asked_at.ms())
   )
 }

@@ -3,7 +3,7 @@ import ../share/reading { Wishes }
 import ./helpers { a_week, hobbit, march }
 
 // Today is March 1. They read 50 pages a day, and leave on the 8th.
-const reader = Card { wishes: a_week, status: :open, asked_at: Moment.epoch() }
+const reader = Profile { wishes: a_week, status: :open, asked_at: Moment.epoch() }
 
 fn shelved(number: Int = 1) -> StockCopy {
   StockCopy { id: "copy {number}", number, due: none, is_on_offer: false }
@@ -25,10 +25,10 @@ fn stock_of(pages: Pages, copies: List<StockCopy>) -> Stock {
 fn why_not(
   pages: Pages,
   copies: List<StockCopy>,
-  card: Card = reader,
+  profile: Profile = reader,
   today: Int = 1,
 ) -> Obstacle? {
-  obstacle(card, stock_of(pages, copies), march(today))
+  obstacle(profile, stock_of(pages, copies), march(today))
 }
 
 test "today is a reading day, and the day of departure isn't" {
@@ -47,15 +47,16 @@ test "a book that's out is counted from the day that it's due" {
 }
 
 test "language, declines, earlier loans and other offers each rule a book out" {
-  expect why_not(50, [shelved()], Card {
+  expect why_not(50, [shelved()], Profile {
     ..reader,
     wishes: Wishes { ..a_week, languages: [:german] },
   }) == :other_language
 
-  expect why_not(50, [shelved(), shelved(2)], Card { ..reader, declined: ["hobbit"] }) == :declined
-  expect why_not(50, [shelved()], Card { ..reader, declined_as: [state.identity(hobbit)] })
+  expect why_not(50, [shelved(), shelved(2)], Profile { ..reader, declined: ["hobbit"] })
     == :declined
-  expect why_not(50, [shelved()], Card { ..reader, borrowed: ["hobbit"] }) == :borrowed
+  expect why_not(50, [shelved()], Profile { ..reader, declined_as: [state.identity(hobbit)] })
+    == :declined
+  expect why_not(50, [shelved()], Profile { ..reader, borrowed: ["hobbit"] }) == :borrowed
   promised = StockCopy { ..shelved(), is_on_offer: true }
   expect why_not(50, [promised, due_on(20, 2)]) == :on_offer
   expect why_not(50, [promised, due_on(5, 2)]) is none
@@ -82,7 +83,7 @@ test "a choice is exactly a book whose last page is reached, reading day by day"
   }
 
   only_copy = if due_day is some(day) { due_on(day) } else { shelved() }
-  found = choices(Card { ..reader, wishes }, [stock_of(book_pages, [only_copy])], march(1))
+  found = choices(Profile { ..reader, wishes }, [stock_of(book_pages, [only_copy])], march(1))
   expect found.is_empty() == (pages_read < book_pages)
 }
 
@@ -92,13 +93,13 @@ fn waiting_for(
   leaves: Int = 8,
   asked_after: Duration = 0s,
 ) -> Waiting {
-  card = Card {
+  profile = Profile {
     ..reader,
     wishes: Wishes { ..a_week, leaves: march(leaves) },
     asked_at: Moment.epoch() + asked_after,
   }
 
-  Waiting(name, card, choices(card, shelves, march(1)))
+  Waiting(name, profile, choices(profile, shelves, march(1)))
 }
 
 test "the queue goes by choices, then by departure, then by who asked first" {

@@ -400,11 +400,11 @@ fn Library.expect_to_match(self, model: Model) {
 
   for volume in model.volumes {
     shown = @shown(volume).value
-    holder_id = model.readers.find_where(it => it.offer == volume).map(i => @ids[i])
+    offeree_id = model.readers.find_where(it => it.offer == volume).map(i => @ids[i])
     expect shown.loan?.due == model.due[Int(volume)].map(day => march(day))
     expect queue.pending.first_where(
       it => it.offer.book.title == volume.title and it.copy_number == volume.number
-    )?.asker.id == holder_id
+    )?.asker.id == offeree_id
   }
 
   places = queue.waiting.map(it => {

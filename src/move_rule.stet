@@ -9,9 +9,10 @@ fn has_moved(before: State, after: State, visitor_id: Str) -> Bool {
 fn is_whole_move(before: State, after: State, card_id: Str, tx: saved_state.Tx) -> Bool {
   (account_id, today) = (tx.user_id, calendar.today(tx.now))
   reader = private_rows.read_as(account_id)
-  card = opened(before.cards.get(card_id), private_rows.read_as(card_id)) else return false
-  own = opened(before.cards.get(account_id), reader)
-  merged = opened(after.cards.get(account_id), reader) else return false
+  card_profile =
+    opened(before.profiles.get(card_id), private_rows.read_as(card_id)) else return false
+  own = opened(before.profiles.get(account_id), reader)
+  merged = opened(after.profiles.get(account_id), reader) else return false
 
   is_allowed = before.desk_cards.get(card_id)?.code is some(code)
     and tx.now < code.expires
@@ -19,24 +20,24 @@ fn is_whole_move(before: State, after: State, card_id: Str, tx: saved_state.Tx) 
     and not before.desk_cards.has(account_id)
     and after.desk_cards.all_changes(before.desk_cards, (id, _, _) => id == card_id)
 
-  is_gone = not after.cards.has(card_id)
+  is_gone = not after.profiles.has(card_id)
     and not after.offers.has(card_id)
     and not after.to_tell.has(card_id)
     and not after.has_book_out(card_id)
 
-  has_both_histories = merged.declined == (own?.declined else []) + card.declined
-    and merged.declined_as == (own?.declined_as else []) + card.declined_as
-    and merged.borrowed == (own?.borrowed else []) + card.borrowed
+  has_both_histories = merged.declined == (own?.declined else []) + card_profile.declined
+    and merged.declined_as == (own?.declined_as else []) + card_profile.declined_as
+    and merged.borrowed == (own?.borrowed else []) + card_profile.borrowed
 
-  has_the_request = if card.is_asking(today) or before.has_book_out(card_id) {
-    is_same_request(merged, card)
+  has_the_request = if card_profile.is_asking(today) or before.has_book_out(card_id) {
+    is_same_request(merged, card_profile)
       and not before.has_book_out(account_id)
       and not (own is some(earlier) and earlier.is_asking(today))
   } else {
-    is_same_request(merged, own else card)
+    is_same_request(merged, own else card_profile)
   }
 
-  offer = before.offers.get(if card.is_asking(today) { card_id } else { account_id })
+  offer = before.offers.get(if card_profile.is_asking(today) { card_id } else { account_id })
   has_the_offer = after.offers.get(account_id)
     == if offer is some(made) and made.is_open() and not after.is_sound(made, merged, today) {
       some(Offer { ..made, status: :lapsed })
@@ -59,7 +60,7 @@ fn is_whole_move(before: State, after: State, card_id: Str, tx: saved_state.Tx) 
     and has_the_book
 }
 
-fn is_same_request(one: Card, other: Card) -> Bool {
+fn is_same_request(one: Profile, other: Profile) -> Bool {
   one.wishes == other.wishes and one.status == other.status and one.asked_at == other.asked_at
 }
 

@@ -6,23 +6,23 @@ import ./access
 import ./calendar
 import ./codes
 import ./requests
-import ./state { BookCopy, Card, Identity, Loan, State }
+import ./state { BookCopy, Identity, Loan, Profile, State }
 
 // Nobody has more than one of these, so a card and an account can't both have one.
 type Business = request | book
 
-fn business_of(db: State, visitor_id: Str, card: Card?, today: Date) -> Business? {
+fn business_of(db: State, visitor_id: Str, profile: Profile?, today: Date) -> Business? {
   claim result
     == if db.has_lent_to(visitor_id) {
       some(Business.book)
-    } else if card is some(saved) and saved.is_asking(today) {
+    } else if profile is some(saved) and saved.is_asking(today) {
       some(Business.request)
     } else {
       none
     }
 
   if requests.book_in_hand(db, visitor_id) is not none { return :book }
-  if card is some(saved) and saved.is_asking(today) { :request } else { none }
+  if profile is some(saved) and saved.is_asking(today) { :request } else { none }
 }
 
 table clash(of_card: Business, of_account: Business) -> Str {
@@ -33,7 +33,8 @@ table clash(of_card: Business, of_account: Business) -> Str {
 }
 
 spec fn is_served(db: State, visitor_id: Str, today: Date) -> Bool {
-  db.has_lent_to(visitor_id) or (db.card_of(visitor_id) is some(card) and card.is_asking(today))
+  db.has_lent_to(visitor_id)
+    or (db.profile_of(visitor_id) is some(profile) and profile.is_asking(today))
 }
 
 const bad_code = "That code doesn't work. Check it, or ask at the desk for a new one."
@@ -62,19 +63,19 @@ export mutation enter_code(user: User, edit db: State, now: Now, code: Text) {
   claim if succeeds {
     every id: Text, book_id: Text, book: Identity {
       if (id == user.id or (old db).has_live_code(id, hash, now))
-          and (old db).card_of(id) is some(earlier)
+          and (old db).profile_of(id) is some(earlier)
           and earlier.has_declined(book_id, book) {
-        db.card_of(user.id) is some(later) and later.has_declined(book_id, book)
+        db.profile_of(user.id) is some(later) and later.has_declined(book_id, book)
       }
     }
   }
 
-  (card_id, card) = access.card_with_code(db, codes.hash(code), now)
+  (card_id, card_profile) = access.card_with_code(db, codes.hash(code), now)
     else fail calls.invalid(bad_code, field: "code")
   if user.id == "" or db.desk_cards.has(user.id) { panic("the caller has an account") }
 
-  (own, today) = (access.own_card(db, user), calendar.today(now))
-  of_card = business_of(db, card_id, card, today)
+  (own, today) = (access.own_profile(db, user), calendar.today(now))
+  of_card = business_of(db, card_id, card_profile, today)
   of_account = business_of(db, user.id, own, today)
   if of_card is some(brought) and of_account is some(had) {
     fail calls.invalid(clash(brought, had))
@@ -82,23 +83,23 @@ export mutation enter_code(user: User, edit db: State, now: Now, code: Text) {
 
   if own is none and of_account is not none { panic("a borrower has asked for a book") }
 
-  latest = if own is some(kept) and of_card is none { kept } else { card }
-  db.put_card(user.id, Card {
+  latest = if own is some(kept) and of_card is none { kept } else { card_profile }
+  db.put_profile(user.id, Profile {
     ..latest,
-    declined: (own?.declined else []) + card.declined,
-    declined_as: (own?.declined_as else []) + card.declined_as,
-    borrowed: (own?.borrowed else []) + card.borrowed,
+    declined: (own?.declined else []) + card_profile.declined,
+    declined_as: (own?.declined_as else []) + card_profile.declined_as,
+    borrowed: (own?.borrowed else []) + card_profile.borrowed,
   })
 
   // An offer that either of them has declined lapses as the change ends.
   offer = db.offers.get(card_id)
   db.offers.remove(card_id)
-  if card.is_asking(today) {
+  if card_profile.is_asking(today) {
     if offer is some(made) { db.offers.put(user.id, made) } else { db.offers.remove(user.id) }
   }
 
   move_loan(edit db, card_id, user.id)
-  db.cards.remove(card_id)
+  db.profiles.remove(card_id)
   db.desk_cards.remove(card_id)
   db.to_tell.remove(card_id)
 }

@@ -29,7 +29,7 @@ pub fn announce_offer(edit tx: Tx, visitor_id: Str, offer_id: Str) {
   Letters {}.add(edit tx, visitor_id, Letter { visitor_id, offer_id, news: :offered })
 }
 
-// Does nothing unless a visitor with an account has taken this copy and is waiting for it.
+// Does nothing unless a visitor with an account has taken this copy.
 pub fn announce_return(db: State, edit tx: Tx, copy_id: Str) {
   // The rules then keep the copy on the shelf for as long as the offer is open.
   proved require db.copies.row(copy_id) is some(returned) and returned.loan is none

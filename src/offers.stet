@@ -9,7 +9,7 @@ import ./calendar
 import ./matching { Obstacle, Stock }
 import ./offer_mail
 import ./shelves
-import ./state { BookCopy, Card, Loan, Offer, State }
+import ./state { BookCopy, Loan, Offer, Profile, State }
 
 pub const offer_has_ended = "That offer has already ended."
 
@@ -29,7 +29,7 @@ export mutation make(staff: Staff, edit db: State, edit tx: Tx, visitor_id: Text
 
   // Any of a waiting visitor's choices can be offered to them, and nothing else can.
   claim succeeds
-    == (old db.card_of(visitor_id) is some(asking)
+    == (old db.profile_of(visitor_id) is some(asking)
       and asking.is_asking(day)
       and (old db).standing_offer(visitor_id, asking, day) is none
       and old db.copies.row(copy_id) is some(chosen)
@@ -37,15 +37,15 @@ export mutation make(staff: Staff, edit db: State, edit tx: Tx, visitor_id: Text
 
   // The offer stands, so it won't lapse as the change ends.
   claim if succeeds {
-    db.card_of(visitor_id) is some(asking)
+    db.profile_of(visitor_id) is some(asking)
       and db.standing_offer(visitor_id, asking, day) is some(made)
       and made.copy_id == copy_id
       and made.status is :offered
   }
 
   today = calendar.today(tx.now)
-  card = access.open_card_for_librarian(db, staff, visitor_id, today)
-  if db.standing_offer(visitor_id, card, today) is not none {
+  profile = access.asking_profile_for_librarian(db, staff, visitor_id, today)
+  if db.standing_offer(visitor_id, profile, today) is not none {
     fail calls.invalid("They already have an offer.")
   }
 
@@ -58,7 +58,7 @@ export mutation make(staff: Staff, edit db: State, edit tx: Tx, visitor_id: Text
     copies: [shelves.stock_copy(db, copy_id, saved)],
   }
 
-  if matching.obstacle(card, stock, today) is some(obstacle) {
+  if matching.obstacle(profile, stock, today) is some(obstacle) {
     fail calls.invalid(refusal(obstacle))
   }
 
@@ -80,22 +80,22 @@ export mutation withdraw(_: Staff, edit db: State, visitor_id: Text, seen: Seen<
 pub spec fn only_lends(before: State, after: State, visitor_id: Str) -> Bool {
   offer = before.offers.row(visitor_id) else return false
   saved = before.copies.row(offer.copy_id) else return false
-  card = before.card_of(visitor_id) else return false
+  profile = before.profile_of(visitor_id) else return false
   loan = after.copies.row(offer.copy_id)?.loan else return false
-  closed = after.card_of(visitor_id) else return false
+  closed = after.profile_of(visitor_id) else return false
   identical(after, State {
     ..before,
     copies: after.copies,
-    cards: after.cards,
+    profiles: after.profiles,
     offers: after.offers,
   })
     and after.copies.differs_only_at(before.copies, offer.copy_id)
-    and after.cards.differs_only_at(before.cards, visitor_id)
+    and after.profiles.differs_only_at(before.profiles, visitor_id)
     and after.offers.differs_only_at(before.offers, visitor_id)
     and after.copies.row(offer.copy_id) == BookCopy { ..saved, loan }
     and loan.borrower_id == visitor_id
-    and closed == Card { ..card, status: :closed, borrowed: closed.borrowed }
-    and closed.borrowed == card.borrowed + [offer.book_id]
+    and closed == Profile { ..profile, status: :closed, borrowed: closed.borrowed }
+    and closed.borrowed == profile.borrowed + [offer.book_id]
     and after.offers.row(visitor_id) is none
 }
 
@@ -120,7 +120,7 @@ export mutation hand_over(
   claim if succeeds and standing is some(taken) {
     db.copies.row(taken.copy_id)?.loan is some(loan)
       and loan.borrower_id == visitor_id
-      and db.card_of(visitor_id) is some(closed)
+      and db.profile_of(visitor_id) is some(closed)
       and loan.due.day_number() <= closed.wishes.leaves.day_number()
       and closed.borrowed.has(taken.book_id)
   }
@@ -129,34 +129,44 @@ export mutation hand_over(
   claim if succeeds and standing is some(taken) {
     db.copies.row(taken.copy_id)?.loan is some(loan)
       and db.books.row(taken.book_id) is some(book)
-      and old db.card_of(visitor_id) is some(asking)
+      and old db.profile_of(visitor_id) is some(asking)
       and reading.days_to_read(book.details.pages, asking.wishes.pace)
         == loan.due.day_number() - calendar.today(now).day_number()
   }
 
   today = calendar.today(now)
-  card = access.open_card_for_librarian(db, staff, visitor_id, today)
-  offer = db.standing_offer(visitor_id, card, today) else fail calls.invalid(offer_has_ended)
+  profile = access.asking_profile_for_librarian(db, staff, visitor_id, today)
+  offer = db.standing_offer(visitor_id, profile, today) else fail calls.invalid(offer_has_ended)
   if offer.id != offer_id { fail calls.invalid(offer_has_ended) }
   if offer.status is not :taken {
     fail calls.invalid("They haven't said that they'll take it yet.")
   }
 
-  lend_offered_copy(edit db, visitor_id, card, offer, now)
+  lend_offered_copy(edit db, visitor_id, profile, offer, now)
 }
 
-pub fn lend_offered_copy(edit db: State, visitor_id: Str, card: Card, offer: Offer, now: Moment) {
+pub fn lend_offered_copy(
+  edit db: State,
+  visitor_id: Str,
+  profile: Profile,
+  offer: Offer,
+  now: Moment,
+) {
   saved = db.copies.get(offer.copy_id) else panic("a standing offer has a copy")
   if saved.loan is not none {
     fail calls.invalid("That copy is still out. Check it in first.")
   }
 
-  days = reading.days_to_read(db.details_of(offer.book_id).pages, card.wishes.pace)
+  days = reading.days_to_read(db.details_of(offer.book_id).pages, profile.wishes.pace)
   due = calendar.today(now).plus_days(days) else panic("that's no later than they leave")
   db.copies.put(offer.copy_id, BookCopy {
     ..saved,
     loan: Loan { borrower_id: visitor_id, since: now, due },
   })
 
-  db.close_request(visitor_id, Card { ..card, borrowed: card.borrowed + [offer.book_id] }, :closed)
+  db.close_request(
+    visitor_id,
+    Profile { ..profile, borrowed: profile.borrowed + [offer.book_id] },
+    :closed,
+  )
 }

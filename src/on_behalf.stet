@@ -10,30 +10,30 @@ import ./calendar
 import ./offers
 import ./offers { offer_has_ended }
 import ./requests
-import ./state { Card, Offer, State }
+import ./state { Offer, Profile, State }
 
 export mutation ask(staff: Staff, edit db: State, now: Now, visitor_id: Text, wishes: Wishes) {
   spec day = calendar.today(now)
   claim succeeds
     == (old db.desk_cards.has(visitor_id)
       and not (old db).has_lent_to(visitor_id)
-      and not (old db.card_of(visitor_id) is some(asking) and asking.is_asking(day))
+      and not (old db.profile_of(visitor_id) is some(asking) and asking.is_asking(day))
       and 1 <= wishes.leaves.day_number() - day.day_number() <= 366)
   claim if succeeds {
-    old db.card_of(visitor_id) is some(earlier)
-      and db.card_of(visitor_id) == Card { ..earlier, wishes, status: :open, asked_at: now }
+    old db.profile_of(visitor_id) is some(earlier)
+      and db.profile_of(visitor_id) == Profile { ..earlier, wishes, status: :open, asked_at: now }
   }
 
-  (_, card) = access.desk_card(db, staff, visitor_id)
+  (_, profile) = access.desk_card(db, staff, visitor_id)
   if requests.book_in_hand(db, visitor_id) is some(in_hand) {
     fail calls.invalid("They still have “{in_hand.book.title}”. Check it in first.")
   }
 
-  if card.is_asking(calendar.today(now)) {
+  if profile.is_asking(calendar.today(now)) {
     fail calls.invalid("They've already asked for a book. You can change that request.")
   }
 
-  requests.open_request(edit db, visitor_id, card, wishes, now)
+  requests.open_request(edit db, visitor_id, profile, wishes, now)
 }
 
 export mutation change(
@@ -46,18 +46,24 @@ export mutation change(
   // Only the wishes change, so the card keeps its place in the queue.
   claim if succeeds {
     old db.desk_cards.has(visitor_id)
-      and old db.card_of(visitor_id) is some(earlier)
-      and db.card_of(visitor_id) == Card { ..earlier, wishes: result }
+      and old db.profile_of(visitor_id) is some(earlier)
+      and db.profile_of(visitor_id) == Profile { ..earlier, wishes: result }
       and 1 <= result.leaves.day_number() - calendar.today(now).day_number() <= 366
   }
 
-  (_, card) = access.desk_card(db, staff, visitor_id)
-  if not card.is_asking(calendar.today(now)) { fail calls.invalid("They have no open request.") }
-  requests.change_wishes(edit db, visitor_id, card, change, now)
+  (_, profile) = access.desk_card(db, staff, visitor_id)
+  if not profile.is_asking(calendar.today(now)) { fail calls.invalid("They have no open request.") }
+  requests.change_wishes(edit db, visitor_id, profile, change, now)
 }
 
-fn offer_with_id(db: State, visitor_id: Str, card: Card, offer_id: Str, now: Moment) -> Offer {
-  if db.standing_offer(visitor_id, card, calendar.today(now)) is some(offer)
+fn offer_with_id(
+  db: State,
+  visitor_id: Str,
+  profile: Profile,
+  offer_id: Str,
+  now: Moment,
+) -> Offer {
+  if db.standing_offer(visitor_id, profile, calendar.today(now)) is some(offer)
       and offer.id == offer_id {
     return offer
   }
@@ -89,8 +95,8 @@ export mutation accept(
   claim identical(db, State { ..old db, offers: db.offers })
   claim db.offers.differs_only_at(old db.offers, visitor_id)
 
-  (_, card) = access.desk_card(db, staff, visitor_id)
-  offer = offer_with_id(db, visitor_id, card, seen.value.id, now)
+  (_, profile) = access.desk_card(db, staff, visitor_id)
+  offer = offer_with_id(db, visitor_id, profile, seen.value.id, now)
   answers.take_offer(edit db, visitor_id, offer, seen)
 }
 
@@ -113,10 +119,10 @@ export mutation lend(
 
   claim if succeeds { offers.only_lends(old db, db, visitor_id) }
 
-  (_, card) = access.desk_card(db, staff, visitor_id)
-  offer = offer_with_id(db, visitor_id, card, seen.value.id, now)
+  (_, profile) = access.desk_card(db, staff, visitor_id)
+  offer = offer_with_id(db, visitor_id, profile, seen.value.id, now)
   if offer.status is not :taken { seen.check_unchanged(answers.shown(db, offer)) }
-  offers.lend_offered_copy(edit db, visitor_id, card, offer, now)
+  offers.lend_offered_copy(edit db, visitor_id, profile, offer, now)
 }
 
 // Like a visitor's own decline, this counts even if the offer has just ended or been edited.
@@ -126,8 +132,8 @@ export mutation decline(staff: Staff, edit db: State, visitor_id: Text, asked: S
   claim if succeeds { answers.is_declined(old db, db, visitor_id, asked.book) }
   claim if succeeds { answers.is_ruled_out(db, visitor_id, asked.book) }
 
-  (_, card) = access.desk_card(db, staff, visitor_id)
+  (_, profile) = access.desk_card(db, staff, visitor_id)
   offer = db.offers.get(visitor_id) else fail calls.invalid(offer_has_ended)
   if offer.id != asked.id { fail calls.invalid(offer_has_ended) }
-  answers.decline_offer(edit db, visitor_id, card, offer, asked.book)
+  answers.decline_offer(edit db, visitor_id, profile, offer, asked.book)
 }

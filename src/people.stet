@@ -107,8 +107,8 @@ export mutation set_disabled(
   if is_disabled {
     members.disable(edit tx, id, members.as_staff(staff), database)
     withdraw_all_from(staff, edit db, edit tx, id)
-    if access.card_for_librarian(db, staff, id) is some(card) and card.status is :open {
-      db.close_request(id, card, :closed_by_desk)
+    if access.profile_for_librarian(db, staff, id) is some(profile) and profile.status is :open {
+      db.close_request(id, profile, :closed_by_desk)
     }
   } else {
     members.enable(edit tx, id, members.as_staff(staff), database)

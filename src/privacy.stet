@@ -37,7 +37,7 @@ spec fn look_alike_to(one: State, other: State, visitor_id: Str) -> Bool {
   identical(one.books, other.books)
     and shelves.have_same_copies(one, other)
     and one.names.row(visitor_id) == other.names.row(visitor_id)
-    and identical(one.card_of(visitor_id), other.card_of(visitor_id))
+    and identical(one.profile_of(visitor_id), other.profile_of(visitor_id))
     and one.offers.row(visitor_id) == other.offers.row(visitor_id)
     and same_loan
     and same_librarian
@@ -74,10 +74,10 @@ pub fn my_book_tells_nothing(one: State, other: State, user: User, now: Now) -> 
   (held_here, held_there) =
     (requests.book_in_hand(one, user.id), requests.book_in_hand(other, user.id))
   prove identical(held_here, held_there)
-  if access.own_card(one, user) is some(card) {
+  if access.own_profile(one, user) is some(profile) {
     today = calendar.today(now)
-    listed_here = requests.possibilities(one, card, today)
-    listed_there = requests.possibilities(other, card, today)
+    listed_here = requests.possibilities(one, profile, today)
+    listed_there = requests.possibilities(other, profile, today)
     prove identical(listed_here, listed_there)
   }
 
@@ -195,8 +195,8 @@ pub fn entering_a_code_tells_nothing(
   here = outcome(() => moves.enter_code(user, edit one, now, code))
   there = outcome(() => moves.enter_code(user, edit other, now, code))
 
-  if here is :replied(_) and found_here is some((card_id, card)) {
-    is_asking = card.is_asking(calendar.today(now))
+  if here is :replied(_) and found_here is some((card_id, profile)) {
+    is_asking = profile.is_asking(calendar.today(now))
     proof frees_one_copy(old one, one, card_id, user.id, is_asking)
     proof frees_one_copy(old other, other, card_id, user.id, is_asking)
   }

@@ -9,7 +9,7 @@ import ./answers { ShownOffer }
 import ./calendar
 import ./matching
 import ./shelves
-import ./state { Card, State }
+import ./state { Profile, State }
 
 // The page passes this back to cancel, so that a late call can't cancel a newer request.
 pub data Request { asked_at: Moment, wishes: Wishes }
@@ -45,8 +45,8 @@ export query mine(user: User, db: State, now: Now) -> MyBook {
 
   // Someone who is asking is shown their offer, or else their choices.
   claim if succeeds
-      and db.card_of(user.id) is some(card)
-      and card.is_asking(calendar.today(now))
+      and db.profile_of(user.id) is some(profile)
+      and profile.is_asking(calendar.today(now))
       and not db.has_lent_to(user.id) {
     if db.standing_offer_to(user.id, calendar.today(now)) is none {
       result.stage is :queued(_)
@@ -56,8 +56,8 @@ export query mine(user: User, db: State, now: Now) -> MyBook {
   }
 
   claim if succeeds and result.stage is :queued(in_queue) {
-    db.card_of(user.id) is some(card)
-      and are_the_choices(in_queue.possibilities, db, card, calendar.today(now))
+    db.profile_of(user.id) is some(profile)
+      and are_the_choices(in_queue.possibilities, db, profile, calendar.today(now))
   }
 
   today = calendar.today(now)
@@ -66,16 +66,16 @@ export query mine(user: User, db: State, now: Now) -> MyBook {
 
 fn stage_of(db: State, user: User, today: Date) -> Stage {
   if book_in_hand(db, user.id) is some(in_hand) { return :reading(in_hand) }
-  card = access.own_card(db, user) else return :not_asking(Idle {})
-  if not card.is_asking(today) {
+  profile = access.own_profile(db, user) else return :not_asking(Idle {})
+  if not profile.is_asking(today) {
     return :not_asking(Idle {
-      last_wishes: card.wishes,
-      was_closed_by_desk: card.status is :closed_by_desk,
+      last_wishes: profile.wishes,
+      was_closed_by_desk: profile.status is :closed_by_desk,
     })
   }
 
-  request = request_on(card)
-  if db.standing_offer(user.id, card, today) is some(offer) {
+  request = request_on(profile)
+  if db.standing_offer(user.id, profile, today) is some(offer) {
     return :offered(Offered { request, offer: answers.shown(db, offer) })
   }
 
@@ -84,7 +84,7 @@ fn stage_of(db: State, user: User, today: Date) -> Stage {
     was_withdrawn: ended.status is :withdrawn,
   })
 
-  :queued(Queued { request, possibilities: possibilities(db, card, today), setback })
+  :queued(Queued { request, possibilities: possibilities(db, profile, today), setback })
 }
 
 pub fn book_in_hand(db: State, visitor_id: Str) -> Reading? {
@@ -105,30 +105,36 @@ pub fn book_in_hand(db: State, visitor_id: Str) -> Reading? {
 }
 
 // Whether this list has each book that the visitor could have, once, and no other.
-spec fn are_the_choices(listed: [Possibility], db: State, card: Card, today: Date) -> Bool {
+spec fn are_the_choices(listed: [Possibility], db: State, profile: Profile, today: Date) -> Bool {
   are_true = every it in listed {
     db.books.row(it.id)?.details == it.book and any copy_id: Text {
-      shelves.could_have(db, card, it.id, copy_id, today)
+      shelves.could_have(db, profile, it.id, copy_id, today)
         and db.copies.row(copy_id)?.loan?.due == it.due
     }
   }
 
   are_true
     and listed.all_distinct(it => it.id)
-    and listed.size == shelves.choice_count(db, card, today)
+    and listed.size == shelves.choice_count(db, profile, today)
 }
 
-pub fn possibilities(db: State, card: Card, today: Date) -> List<Possibility> {
-  claim are_the_choices(result, db, card, today)
+pub fn possibilities(db: State, profile: Profile, today: Date) -> List<Possibility> {
+  claim are_the_choices(result, db, profile, today)
 
-  found = matching.best_first(shelves.choices(db, shelves.stock(db), card, today), card, today)
+  found =
+    matching.best_first(shelves.choices(db, shelves.stock(db), profile, today), profile, today)
   found.map(choice => Possibility { id: choice.book_id, book: choice.book, due: choice.best.due })
 }
 
-fn request_on(card: Card) -> Request { Request { asked_at: card.asked_at, wishes: card.wishes } }
+fn request_on(profile: Profile) -> Request {
+  Request { asked_at: profile.asked_at, wishes: profile.wishes }
+}
 
-fn open_card(db: State, user: User, now: Moment) -> Card {
-  if access.own_card(db, user) is some(card) and card.is_asking(calendar.today(now)) { return card }
+fn own_asking_profile(db: State, user: User, now: Moment) -> Profile {
+  if access.own_profile(db, user) is some(profile) and profile.is_asking(calendar.today(now)) {
+    return profile
+  }
+
   fail calls.invalid("You have no open request.")
 }
 
@@ -144,10 +150,10 @@ export mutation ask(user: User, edit db: State, now: Now, wishes: Wishes) {
   spec day = calendar.today(now)
   claim succeeds
     == (not (old db).has_lent_to(user.id)
-      and not (old db.card_of(user.id) is some(asking) and asking.is_asking(day))
+      and not (old db.profile_of(user.id) is some(asking) and asking.is_asking(day))
       and 1 <= wishes.leaves.day_number() - day.day_number() <= 366)
   claim if succeeds {
-    db.card_of(user.id) is some(saved)
+    db.profile_of(user.id) is some(saved)
       and saved.is_asking(day)
       and saved.wishes == wishes
       and saved.asked_at == now
@@ -157,20 +163,26 @@ export mutation ask(user: User, edit db: State, now: Now, wishes: Wishes) {
     fail calls.invalid("Bring “{in_hand.book.title}” back first, and then ask for your next book.")
   }
 
-  earlier = access.own_card(db, user)
-  if earlier is some(card) and card.is_asking(calendar.today(now)) {
+  earlier = access.own_profile(db, user)
+  if earlier is some(profile) and profile.is_asking(calendar.today(now)) {
     fail calls.invalid("You've already asked for a book. You can change that request.")
   }
 
   open_request(edit db, user.id, earlier, wishes, now)
 }
 
-// `earlier` is their saved card, whose declines and borrowed books they keep.
-pub fn open_request(edit db: State, visitor_id: Str, earlier: Card?, wishes: Wishes, now: Moment) {
+// `earlier` is their saved profile, whose declines and borrowed books they keep.
+pub fn open_request(
+  edit db: State,
+  visitor_id: Str,
+  earlier: Profile?,
+  wishes: Wishes,
+  now: Moment,
+) {
   check_departure(wishes.leaves, now)
-  db.put_card(visitor_id, match earlier {
-    some(card) => Card { ..card, wishes, status: :open, asked_at: now }
-    none => Card { wishes, status: :open, asked_at: now }
+  db.put_profile(visitor_id, match earlier {
+    some(profile) => Profile { ..profile, wishes, status: :open, asked_at: now }
+    none => Profile { wishes, status: :open, asked_at: now }
   })
 
   db.offers.remove(visitor_id)
@@ -179,30 +191,30 @@ pub fn open_request(edit db: State, visitor_id: Str, earlier: Card?, wishes: Wis
 export mutation change(user: User, edit db: State, now: Now, change: Edit<Wishes>) -> Wishes {
   // Only the wishes change, so nobody loses their place in the queue or gains an earlier one.
   claim if succeeds {
-    old db.card_of(user.id) is some(earlier)
-      and db.card_of(user.id) == Card { ..earlier, wishes: result }
+    old db.profile_of(user.id) is some(earlier)
+      and db.profile_of(user.id) == Profile { ..earlier, wishes: result }
       and 1 <= result.leaves.day_number() - calendar.today(now).day_number() <= 366
   }
 
-  card = open_card(db, user, now)
-  change_wishes(edit db, user.id, card, change, now)
+  profile = own_asking_profile(db, user, now)
+  change_wishes(edit db, user.id, profile, change, now)
 }
 
 pub fn change_wishes(
   edit db: State,
   visitor_id: Str,
-  card: Card,
+  profile: Profile,
   change: Edit<Wishes>,
   now: Moment,
 ) -> Wishes {
-  wishes = change.over(card.wishes)
+  wishes = change.over(profile.wishes)
   check_departure(wishes.leaves, now)
-  db.put_card(visitor_id, Card { ..card, wishes })
+  db.put_profile(visitor_id, Profile { ..profile, wishes })
   wishes
 }
 
 export mutation cancel(user: User, edit db: State, now: Now, seen: Seen<Request>) {
-  card = open_card(db, user, now)
-  seen.check_unchanged(request_on(card))
-  db.close_request(user.id, card, :closed)
+  profile = own_asking_profile(db, user, now)
+  seen.check_unchanged(request_on(profile))
+  db.close_request(user.id, profile, :closed)
 }

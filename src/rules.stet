@@ -41,7 +41,7 @@ pub State is saved_state.Stored {
       names,
       books,
       copies,
-      cards,
+      profiles,
       offers,
       desk_cards,
       last_card_number,
@@ -121,54 +121,64 @@ pub State is saved_state.Stored {
 
     // Otherwise a librarian could speak for anyone, by calling them a desk card.
     cards_are_nobodys = desk_cards.all_changes(before.desk_cards, (id, old_card, _) => {
-      old_card is not none or (tx.members.get(id) is none and not before.cards.has(id))
+      old_card is not none or (tx.members.get(id) is none and not before.profiles.has(id))
     })
 
     kept_accounts = tx.keeps_rule("an account never becomes a desk card", cards_are_nobodys)
     proved require kept_accounts
 
-    only_own_card = cards.all_changes(before.cards, (visitor_id, old_card, new_card) => {
-      reader = private_rows.read_as(visitor_id)
-      after.is_word_of(visitor_id, tx)
-        or has_moved(before, after, visitor_id)
-        or (is_librarian and only_closes(opened(old_card, reader), opened(new_card, reader)))
-    })
+    only_own_profile = profiles.all_changes(
+      before.profiles,
+      (visitor_id, old_profile, new_profile) => {
+        reader = private_rows.read_as(visitor_id)
+        after.is_word_of(visitor_id, tx)
+          or has_moved(before, after, visitor_id)
+          or (is_librarian
+            and only_closes(opened(old_profile, reader), opened(new_profile, reader)))
+      },
+    )
 
-    kept_cards =
-      tx.keeps_rule("only a visitor asks, changes their request or declines", only_own_card)
-    proved require kept_cards
+    kept_profiles =
+      tx.keeps_rule("only a visitor asks, changes their request or declines", only_own_profile)
+    proved require kept_profiles
 
-    declines_stay = cards.all_changes(before.cards, (visitor_id, old_card, new_card) => {
-      reader = private_rows.read_as(visitor_id)
-      earlier = opened(old_card, reader) else return true
-      if has_moved(before, after, visitor_id) { return true }
-      opened(new_card, reader) is some(card)
-        and card.declined.starts_with(earlier.declined)
-        and card.declined_as.starts_with(earlier.declined_as)
-    })
+    declines_stay = profiles.all_changes(
+      before.profiles,
+      (visitor_id, old_profile, new_profile) => {
+        reader = private_rows.read_as(visitor_id)
+        earlier = opened(old_profile, reader) else return true
+        if has_moved(before, after, visitor_id) { return true }
+        opened(new_profile, reader) is some(profile)
+          and profile.declined.starts_with(earlier.declined)
+          and profile.declined_as.starts_with(earlier.declined_as)
+      },
+    )
 
     kept_declines = tx.keeps_rule("a decline is never forgotten", declines_stay)
     proved require kept_declines
 
-    history_is_true = cards.all_changes(before.cards, (visitor_id, old_card, new_card) => {
-      if has_moved(before, after, visitor_id) or (is_move and visitor_id == tx.user_id) {
-        return true
-      }
+    history_is_true = profiles.all_changes(
+      before.profiles,
+      (visitor_id, old_profile, new_profile) => {
+        if has_moved(before, after, visitor_id) or (is_move and visitor_id == tx.user_id) {
+          return true
+        }
 
-      reader = private_rows.read_as(visitor_id)
-      (earlier, card) = (opened(old_card, reader), opened(new_card, reader))
-      offer = before.offers.get(visitor_id)
-      is_lent = offer is some(made) and borrower_of(copies.get(made.copy_id)) == visitor_id
-      before.declines_at_most(earlier, card, offer?.book_id)
-        and adds_at_most(
-          earlier?.borrowed else [],
-          card?.borrowed else [],
-          if is_lent { offer?.book_id } else { none },
-        )
-    })
+        reader = private_rows.read_as(visitor_id)
+        (earlier, profile) = (opened(old_profile, reader), opened(new_profile, reader))
+        offer = before.offers.get(visitor_id)
+        is_lent = offer is some(made) and borrower_of(copies.get(made.copy_id)) == visitor_id
+        before.declines_at_most(earlier, profile, offer?.book_id)
+          and adds_at_most(
+            earlier?.borrowed else [],
+            profile?.borrowed else [],
+            if is_lent { offer?.book_id } else { none },
+          )
+      },
+    )
 
     kept_history =
-      tx.keeps_rule("a card lists only the books that were declined or lent", history_is_true)
+      tx.keeps_rule("a profile lists only the books that were declined or lent", history_is_true)
     proved require kept_history
 
     today = calendar.today(tx.now)
@@ -257,19 +267,25 @@ fn State.is_word_of(self, visitor_id: Str, tx: saved_state.Tx) -> Bool {
   visitor_id == tx.user_id or (tx.role >= Role.staff.rank() and @desk_cards.has(visitor_id))
 }
 
-// All that a librarian may do to an account's card is to close it, and note a book that was lent.
-fn only_closes(old_card: Card?, new_card: Card?) -> Bool {
-  earlier = old_card else return false
-  card = new_card else return false
-  card.status is not :open
-    and card == Card { ..earlier, status: card.status, borrowed: card.borrowed }
+// All that a librarian may do to an account's profile is to close it, and note a book that was
+// lent.
+fn only_closes(old_profile: Profile?, new_profile: Profile?) -> Bool {
+  earlier = old_profile else return false
+  profile = new_profile else return false
+  profile.status is not :open
+    and profile == Profile { ..earlier, status: profile.status, borrowed: profile.borrowed }
 }
 
 // A decline saves both the entry and which book it is, so that neither can be suggested again. It
 // may save one more, since the entry can have been another book when they were asked.
-fn State.declines_at_most(self, old_card: Card?, new_card: Card?, book_id: Text?) -> Bool {
-  (old_ids, new_ids) = (old_card?.declined else [], new_card?.declined else [])
-  (old_books, new_books) = (old_card?.declined_as else [], new_card?.declined_as else [])
+fn State.declines_at_most(
+  self,
+  old_profile: Profile?,
+  new_profile: Profile?,
+  book_id: Text?,
+) -> Bool {
+  (old_ids, new_ids) = (old_profile?.declined else [], new_profile?.declined else [])
+  (old_books, new_books) = (old_profile?.declined_as else [], new_profile?.declined_as else [])
   if new_ids == old_ids { return new_books == old_books }
   id = book_id else return false
   book = @books.get(id) else return false
@@ -320,7 +336,7 @@ fn State.may_lend(self, copy_id: Str, borrower_id: Text?) -> Bool {
     and (offer.status is :taken or (offer.status is :offered and @desk_cards.has(visitor_id)))
 }
 
-fn opened(stored: Private<Card>?, reader: private_rows.Reader) -> Card? {
+fn opened(stored: Private<Profile>?, reader: private_rows.Reader) -> Profile? {
   claim (result is not none) == (stored?.owner == reader.owner)
 
   (try stored).read(reader)
@@ -333,5 +349,5 @@ fn State.offer_may_stay(self, reader: private_rows.Reader, today: Date) -> Bool 
 }
 
 fn State.suits_reader(self, offer: Offer, reader: private_rows.Reader, today: Date) -> Bool {
-  opened(@cards.get(reader.owner), reader) is some(card) and @is_sound(offer, card, today)
+  opened(@profiles.get(reader.owner), reader) is some(profile) and @is_sound(offer, profile, today)
 }

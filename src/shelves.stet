@@ -5,30 +5,36 @@ part shelves_lemmas
 import time { Date }
 import ./matching
 import ./matching { Choice, Stock, StockCopy }
-import ./state { BookCopy, Card, State }
+import ./state { BookCopy, Profile, State }
 
-// Whether this copy of this book could be offered to the visitor who has this card. It's worded
-// from NOTES.md, and uses none of the code that it checks.
-pub spec fn could_have(db: State, card: Card, book_id: Str, copy_id: Str, today: Date) -> Bool {
+// Whether this copy of this book could be offered to the visitor who has this profile. It's
+// worded from NOTES.md, and uses none of the code that it checks.
+pub spec fn could_have(
+  db: State,
+  profile: Profile,
+  book_id: Str,
+  copy_id: Str,
+  today: Date,
+) -> Bool {
   book = db.books.row(book_id)?.details else return false
   saved = db.copies.row(copy_id) else return false
   start = (saved.loan?.due else today).day_number()
   saved.book_id == book_id
-    and card.wishes.languages.has(book.language)
+    and profile.wishes.languages.has(book.language)
     and start >= today.day_number()
-    and book.pages <= card.wishes.pace * (card.wishes.leaves.day_number() - start)
-    and not card.declined.has(book_id)
-    and not card.declined_as.has(state.identity(book))
-    and not card.borrowed.has(book_id)
+    and book.pages <= profile.wishes.pace * (profile.wishes.leaves.day_number() - start)
+    and not profile.declined.has(book_id)
+    and not profile.declined_as.has(state.identity(book))
+    and not profile.borrowed.has(book_id)
     and not db.has_offer_of(copy_id)
 }
 
-pub spec fn is_choice(db: State, card: Card, book_id: Str, today: Date) -> Bool {
-  any copy_id: Text { could_have(db, card, book_id, copy_id, today) }
+pub spec fn is_choice(db: State, profile: Profile, book_id: Str, today: Date) -> Bool {
+  any copy_id: Text { could_have(db, profile, book_id, copy_id, today) }
 }
 
-pub spec fn choice_count(db: State, card: Card, today: Date) -> Int {
-  db.books.entries().count(row => is_choice(db, card, row.0, today))
+pub spec fn choice_count(db: State, profile: Profile, today: Date) -> Int {
+  db.books.entries().count(row => is_choice(db, profile, row.0, today))
 }
 
 spec fn is_true_to(db: State, stock: Stock) -> Bool {
@@ -92,37 +98,40 @@ fn stock_of(db: State, book_id: Str) -> Stock {
 }
 
 // The catalog is read once for a whole queue, so this takes it as well as the store.
-pub fn choices(db: State, shelves: [Stock], card: Card, today: Date) -> List<Choice> {
+pub fn choices(db: State, shelves: [Stock], profile: Profile, today: Date) -> List<Choice> {
   proved require is_catalog(db, shelves)
 
   claim every choice in result {
-    could_have(db, card, choice.book_id, choice.best.id, today)
+    could_have(db, profile, choice.book_id, choice.best.id, today)
       and db.books.row(choice.book_id)?.details == choice.book
       and db.copies.row(choice.best.id)?.loan?.due == choice.best.due
   }
 
   claim every book_id: Text {
-    if is_choice(db, card, book_id, today) { result.any(it => it.book_id == book_id) }
+    if is_choice(db, profile, book_id, today) { result.any(it => it.book_id == book_id) }
   }
 
   claim result.all_distinct(it => it.book_id)
-  claim result.size == choice_count(db, card, today)
+  claim result.size == choice_count(db, profile, today)
 
   prove every stock in shelves {
     every it in stock.copies {
-      matching.can_suggest(card, stock, it, today)
-        == could_have(db, card, stock.book_id, it.id, today)
+      matching.can_suggest(profile, stock, it, today)
+        == could_have(db, profile, stock.book_id, it.id, today)
     }
   } by {
-    suggests_as_saved(db, card, stock, today)
+    suggests_as_saved(db, profile, stock, today)
   }
 
-  found = matching.choices(card, shelves, today)
-  prove every choice in found { could_have(db, card, choice.book_id, choice.best.id, today) }
+  found = matching.choices(profile, shelves, today)
+  prove every choice in found {
+    could_have(db, profile, choice.book_id, choice.best.id, today)
+  }
+
   prove every book_id: Text {
-    if is_choice(db, card, book_id, today) { found.any(it => it.book_id == book_id) }
+    if is_choice(db, profile, book_id, today) { found.any(it => it.book_id == book_id) }
   }
 
-  proof counts_each_once(db, card, today, found.map(it => it.book_id))
+  proof counts_each_once(db, profile, today, found.map(it => it.book_id))
   found
 }

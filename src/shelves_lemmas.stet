@@ -1,27 +1,27 @@
 // The longer steps in the proofs about the catalog.
 part of shelves
 
-proof fn suggests_as_saved(db: State, card: Card, stock: Stock, today: Date) {
+proof fn suggests_as_saved(db: State, profile: Profile, stock: Stock, today: Date) {
   require is_true_to(db, stock)
 
   claim every it in stock.copies {
-    matching.can_suggest(card, stock, it, today)
-      == could_have(db, card, stock.book_id, it.id, today)
+    matching.can_suggest(profile, stock, it, today)
+      == could_have(db, profile, stock.book_id, it.id, today)
   }
 }
 
 // Each list has all of the other's books and no repeats, so they're the same size.
-proof fn counts_each_once(db: State, card: Card, today: Date, book_ids: [Text]) {
+proof fn counts_each_once(db: State, profile: Profile, today: Date, book_ids: [Text]) {
   require book_ids.all_distinct(id => id)
-  require every id in book_ids { is_choice(db, card, id, today) }
+  require every id in book_ids { is_choice(db, profile, id, today) }
   require every id: Text {
-    if is_choice(db, card, id, today) { book_ids.has(id) }
+    if is_choice(db, profile, id, today) { book_ids.has(id) }
   }
 
-  claim book_ids.size == choice_count(db, card, today)
+  claim book_ids.size == choice_count(db, profile, today)
 
-  rows = db.books.entries().filter(row => is_choice(db, card, row.0, today))
-  filter_is(db.books.entries(), row => is_choice(db, card, row.0, today))
+  rows = db.books.entries().filter(row => is_choice(db, profile, row.0, today))
+  filter_is(db.books.entries(), row => is_choice(db, profile, row.0, today))
   prove every id in book_ids { db.books.row(id) is not none }
   prove every id in book_ids { db.books.entries().any(row => row.0 == id) }
   prove every id in book_ids { rows.any(row => row.0 == id) }

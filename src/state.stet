@@ -30,7 +30,7 @@ pub data Inviter { id: Text, rank: Int }
 pub data Book { details: Details }
 
 // A book's title, author and language, without what people and keyboards type differently. No new
-// book may have another's. Cards save these, so a change to `plain` has to convert theirs.
+// book may have another's. Profiles save these, so a change to `plain` has to convert theirs.
 pub type Identity = (Text, Text, Text)
 
 pub fn identity(book: Details) -> Identity {
@@ -81,10 +81,11 @@ pub CopyIndexes is store.Indexes<Text, BookCopy> {
 
 pub type RequestStatus = open | closed | closed_by_desk
 
-// All that the library knows about a visitor's reading. It has their latest request, and the ids of
-// the books that they've ever declined or borrowed. A correction can turn an entry into another
-// book, so `declined_as` has which books they were, both in the question and at the answer.
-pub data Card {
+// All that the library knows about a visitor's reading, whether they have an account or a desk
+// card. It has their latest request, and the ids of the books that they've ever declined or
+// borrowed. A correction can turn an entry into another book, so `declined_as` has which books they
+// were, both in the question and at the answer.
+pub data Profile {
   wishes: Wishes,
   status: RequestStatus,
   asked_at: Moment,
@@ -93,18 +94,18 @@ pub data Card {
   declined_as: List<Identity> = [],
 }
 
-pub fn Card.is_asking(self, today: Date) -> Bool {
+pub fn Profile.is_asking(self, today: Date) -> Bool {
   claim result == (@status is :open and today.day_number() < @wishes.leaves.day_number())
 
   @status is :open and today < @wishes.leaves
 }
 
-pub fn Card.has_declined(self, book_id: Str, book: Identity) -> Bool {
+pub fn Profile.has_declined(self, book_id: Str, book: Identity) -> Bool {
   @declined.has(book_id) or @declined_as.has(book)
 }
 
 // Whether they could read this book in time, if they started on `start`.
-pub fn Card.can_read(self, book: Details, start: Date) -> Bool {
+pub fn Profile.can_read(self, book: Details, start: Date) -> Bool {
   claim result
     == (@wishes.languages.has(book.language)
       and book.pages <= @wishes.pace * (@wishes.leaves.day_number() - start.day_number()))
@@ -112,8 +113,8 @@ pub fn Card.can_read(self, book: Details, start: Date) -> Bool {
   @wishes.languages.has(book.language) and reading.can_finish(book.pages, @wishes, start)
 }
 
-// Stands in for the account of a visitor who has none. Their Card, offer and loan are saved like
-// anyone's, under the id that `desk_card_id` gives.
+// Stands in for the account of a visitor who has none. Their profile, offer and loan are saved like
+// anyone's, under the id that `desk_card_id` gives. Wherever the code says "card", it means this.
 pub data DeskCard { number: Int, name: UserName, code: SavedCode? = none }
 
 // Whoever enters the code before it expires gets the card, so only its hash is saved.
@@ -122,8 +123,8 @@ pub data SavedCode { hash: Text, expires: Moment }
 pub data DeskCardIndexes { code: store.Index<Text> }
 
 pub DeskCardIndexes is store.Indexes<Text, DeskCard> {
-  fn add_keys(edit self, _visitor_id: Text, holder: DeskCard) {
-    if holder.code is some(code) { @code.add_unique(code.hash) }
+  fn add_keys(edit self, _visitor_id: Text, card: DeskCard) {
+    if card.code is some(code) { @code.add_unique(code.hash) }
   }
 }
 
@@ -152,7 +153,7 @@ pub type State {
   pub names: store.Table<Text, UserName> = store.Table(),  // by user id
   pub books: store.Table<Text, Book, store.InMemory, BookIndexes> = store.Table(),
   pub copies: store.Table<Text, BookCopy, store.InMemory, CopyIndexes> = store.Table(),
-  pub cards: store.Table<Text, Private<Card>> = store.Table(),                         // by visitor
+  pub profiles: store.Table<Text, Private<Profile>> = store.Table(),                   // by visitor
   pub offers: store.Table<Text, Offer, store.InMemory, OfferIndexes> = store.Table(),  // by visitor
   // by visitor
   pub desk_cards: store.Table<Text, DeskCard, store.InMemory, DeskCardIndexes> = store.Table(),
@@ -161,22 +162,23 @@ pub type State {
   pub inviters: store.Table<Text, Inviter> = store.Table(),    // by the invitee's id
 }
 
-pub State is store.Tables
+// Earlier releases called a profile a card, and saved the table under that name.
+pub State is store.Tables { profiles as "cards" }
 
-// What's inside a visitor's card, for proofs.
-pub spec fn State.card_of(self, visitor_id: Str) -> Card? {
-  opened(@cards.row(visitor_id), private_rows.read_as(visitor_id))
+// What's inside a visitor's profile, for proofs.
+pub spec fn State.profile_of(self, visitor_id: Str) -> Profile? {
+  opened(@profiles.row(visitor_id), private_rows.read_as(visitor_id))
 }
 
-pub fn State.put_card(edit self, visitor_id: Str, take card: Card) {
-  claim identical(@card_of(visitor_id), some(old card))
+pub fn State.put_profile(edit self, visitor_id: Str, take profile: Profile) {
+  claim identical(@profile_of(visitor_id), some(old profile))
 
-  @cards.put(visitor_id, Private(visitor_id, card))
+  @profiles.put(visitor_id, Private(visitor_id, profile))
 }
 
 // Ends a request, along with any offer that was made for it.
-pub fn State.close_request(edit self, visitor_id: Str, card: Card, status: RequestStatus) {
-  @put_card(visitor_id, Card { ..card, status })
+pub fn State.close_request(edit self, visitor_id: Str, profile: Profile, status: RequestStatus) {
+  @put_profile(visitor_id, Profile { ..profile, status })
   @offers.remove(visitor_id)
 }
 
@@ -199,43 +201,43 @@ pub fn State.is_on_offer(self, copy_id: Str) -> Bool {
   @offers.count_by(it => it.held_copy, copy_id) > 0
 }
 
-// Whether this offer is still right for the visitor who has this card.
-pub fn State.is_sound(self, offer: Offer, card: Card, today: Date) -> Bool {
+// Whether this offer is still right for the visitor who has this profile.
+pub fn State.is_sound(self, offer: Offer, profile: Profile, today: Date) -> Bool {
   claim result
-    == (card.status is :open
+    == (profile.status is :open
       and @books.row(offer.book_id) is some(book)
       and @copies.row(offer.copy_id) is some(offered)
       and offered.book_id == offer.book_id
-      and card.can_read(book.details, reading.first_day(offered.loan?.due, today))
-      and not card.declined.has(offer.book_id)
-      and not card.declined_as.has(identity(book.details)))
+      and profile.can_read(book.details, reading.first_day(offered.loan?.due, today))
+      and not profile.declined.has(offer.book_id)
+      and not profile.declined_as.has(identity(book.details)))
 
   book = @books.get(offer.book_id) else return false
   offered = @copies.get(offer.copy_id) else return false
   start = reading.first_day(offered.loan?.due, today)
-  card.status is :open
+  profile.status is :open
     and offered.book_id == offer.book_id
-    and card.can_read(book.details, start)
-    and not card.has_declined(offer.book_id, identity(book.details))
+    and profile.can_read(book.details, start)
+    and not profile.has_declined(offer.book_id, identity(book.details))
 }
 
 // The visitor's offer, if it can still be acted on. This doesn't count on the change at midnight,
 // which may be late.
-pub fn State.standing_offer(self, visitor_id: Str, card: Card, today: Date) -> Offer? {
+pub fn State.standing_offer(self, visitor_id: Str, profile: Profile, today: Date) -> Offer? {
   claim if @offers.row(visitor_id) is some(offer)
       and offer.status is :offered | :taken
-      and @is_sound(offer, card, today) {
+      and @is_sound(offer, profile, today) {
     result == offer
   } else {
     result is none
   }
 
   offer = try @offers.get(visitor_id)
-  if offer.is_open() and @is_sound(offer, card, today) { offer } else { none }
+  if offer.is_open() and @is_sound(offer, profile, today) { offer } else { none }
 }
 
 pub spec fn State.standing_offer_to(self, visitor_id: Str, today: Date) -> Offer? {
-  @standing_offer(visitor_id, try @card_of(visitor_id), today)
+  @standing_offer(visitor_id, try @profile_of(visitor_id), today)
 }
 
 pub spec fn State.has_lent_to(self, visitor_id: Str) -> Bool {

@@ -13,7 +13,7 @@ const solaris = Details {
 
 const eden = Details { ..solaris, title: "Eden" }
 
-const anns_card = Card {
+const anns_profile = Profile {
   wishes: Wishes { languages: [:polish], pace: 50, leaves: march(5) },
   status: :open,
   asked_at: Moment.epoch(),
@@ -30,9 +30,9 @@ fn sample_state() -> State {
   sample.books.insert("solaris", Book { details: solaris })
   sample.copies.insert("first", BookCopy { book_id: "solaris", number: 1 })
   sample.copies.insert("second", BookCopy { book_id: "solaris", number: 2 })
-  sample.put_card("ann", anns_card)
-  sample.put_card("bo", anns_card)
-  sample.put_card("di", Card { ..anns_card, declined: ["solaris"] })
+  sample.put_profile("ann", anns_profile)
+  sample.put_profile("bo", anns_profile)
+  sample.put_profile("di", Profile { ..anns_profile, declined: ["solaris"] })
   sample.offers.insert("ann", offer_of("first"))
   sample
 }
@@ -126,61 +126,61 @@ test "a copy is always of the same book" {
 }
 
 test "only a visitor says what they want" {
-  faster = Card { ..anns_card, wishes: Wishes { ..anns_card.wishes, pace: 90 } }
-  expect is_allowed("ann", db => db.put_card("ann", faster))
-  expect not is_allowed(each("bo", "lia"), db => db.put_card("ann", faster))
-  expect not is_allowed(each("ann", "lia"), db => db.put_card("cy", faster))
+  faster = Profile { ..anns_profile, wishes: Wishes { ..anns_profile.wishes, pace: 90 } }
+  expect is_allowed("ann", db => db.put_profile("ann", faster))
+  expect not is_allowed(each("bo", "lia"), db => db.put_profile("ann", faster))
+  expect not is_allowed(each("ann", "lia"), db => db.put_profile("cy", faster))
 
-  closed = Card { ..anns_card, status: :closed }
-  expect is_allowed("lia", db => db.put_card("bo", closed))
-  expect not is_allowed("ann", db => db.put_card("bo", closed))
+  closed = Profile { ..anns_profile, status: :closed }
+  expect is_allowed("lia", db => db.put_profile("bo", closed))
+  expect not is_allowed("ann", db => db.put_profile("bo", closed))
 }
 
 test "a librarian can't decline for a visitor, or change their place in the queue" {
   forged = each(
-    Card { ..anns_card, declined: ["solaris"] },
-    Card { ..anns_card, asked_at: Moment.epoch() + 1h },
+    Profile { ..anns_profile, declined: ["solaris"] },
+    Profile { ..anns_profile, asked_at: Moment.epoch() + 1h },
   )
   status = each(RequestStatus.all)
-  expect broken_by(each("bo", "lia"), sample_state(), db => db.put_card("ann", Card {
+  expect broken_by(each("bo", "lia"), sample_state(), db => db.put_profile("ann", Profile {
     ..forged,
     status,
   })) == "only a visitor asks, changes their request or declines"
 }
 
 test "a librarian can't reopen a request" {
-  closed = sample_with(db => db.close_request("bo", anns_card, :closed))
+  closed = sample_with(db => db.close_request("bo", anns_profile, :closed))
   user_id = each("bo", "lia")
-  expect (broken_by(user_id, closed, db => db.put_card("bo", anns_card)) is none)
+  expect (broken_by(user_id, closed, db => db.put_profile("bo", anns_profile)) is none)
     == (user_id == "bo")
 }
 
-test "a card lists only the books that were declined or lent" {
-  rule = "a card lists only the books that were declined or lent"
-  declining = Card { ..anns_card, declined: ["solaris"], declined_as: [identity(solaris)] }
-  expect is_allowed("ann", db => db.put_card("ann", declining))
-  retitled = Card { ..declining, declined_as: [identity(solaris), identity(eden)] }
-  expect is_allowed("ann", db => db.put_card("ann", retitled))
-  expect broken_by("bo", sample_state(), db => db.put_card("bo", declining)) == rule
+test "a profile lists only the books that were declined or lent" {
+  rule = "a profile lists only the books that were declined or lent"
+  declining = Profile { ..anns_profile, declined: ["solaris"], declined_as: [identity(solaris)] }
+  expect is_allowed("ann", db => db.put_profile("ann", declining))
+  retitled = Profile { ..declining, declined_as: [identity(solaris), identity(eden)] }
+  expect is_allowed("ann", db => db.put_profile("ann", retitled))
+  expect broken_by("bo", sample_state(), db => db.put_profile("bo", declining)) == rule
   forged = each(
-    Card { ..declining, declined: ["eden"] },
-    Card { ..declining, declined: [] },
-    Card { ..declining, declined_as: [identity(eden)] },
-    Card { ..declining, declined_as: [] },
-    Card { ..retitled, declined_as: retitled.declined_as + [identity(eden)] },
+    Profile { ..declining, declined: ["eden"] },
+    Profile { ..declining, declined: [] },
+    Profile { ..declining, declined_as: [identity(eden)] },
+    Profile { ..declining, declined_as: [] },
+    Profile { ..retitled, declined_as: retitled.declined_as + [identity(eden)] },
   )
-  expect broken_by("ann", sample_state(), db => db.put_card("ann", forged)) == rule
+  expect broken_by("ann", sample_state(), db => db.put_profile("ann", forged)) == rule
 
   taken = sample_with(db => db.offers.put("ann", offer_of("first", :taken)))
-  has_read = Card { ..anns_card, borrowed: ["solaris"] }
+  has_read = Profile { ..anns_profile, borrowed: ["solaris"] }
   expect broken_by("lia", taken, db => db.close_request("ann", has_read, :closed)) == rule
   expect broken_by("lia", taken, db => {
     db.lend("first", Loan { ..walk_in, borrower_id: "ann" })
     db.close_request("ann", has_read, :closed)
   }) is none
 
-  returned = sample_with(db => db.put_card("bo", has_read))
-  expect broken_by("bo", returned, db => db.put_card("bo", anns_card)) == rule
+  returned = sample_with(db => db.put_profile("bo", has_read))
+  expect broken_by("bo", returned, db => db.put_profile("bo", anns_profile)) == rule
 }
 
 test "a decline is never forgotten" {
@@ -189,15 +189,16 @@ test "a decline is never forgotten" {
     db.offers.put("di", Offer { ..offer_of("third", :withdrawn), book_id: "eden" })
   })
 
-  twice = Card { ..anns_card, declined: ["solaris", "eden"], declined_as: [identity(eden)] }
-  expect broken_by("di", offered_eden, db => db.put_card("di", twice)) is none
-  expect broken_by("di", sample_with(db => db.put_card("di", twice)), db => db.put_card("di", Card {
-    ..twice,
-    declined_as: [],
-  })) == "a decline is never forgotten"
+  twice = Profile { ..anns_profile, declined: ["solaris", "eden"], declined_as: [identity(eden)] }
+  expect broken_by("di", offered_eden, db => db.put_profile("di", twice)) is none
+  expect broken_by(
+    "di",
+    sample_with(db => db.put_profile("di", twice)),
+    db => db.put_profile("di", Profile { ..twice, declined_as: [] }),
+  ) == "a decline is never forgotten"
 
-  expect not is_allowed(each("di", "lia"), db => db.put_card("di", anns_card))
-  expect not is_allowed("di", db => db.cards.remove("di"))
+  expect not is_allowed(each("di", "lia"), db => db.put_profile("di", anns_profile))
+  expect not is_allowed("di", db => db.profiles.remove("di"))
 }
 
 test "only a librarian offers a book, and only its visitor takes it" {
@@ -211,7 +212,8 @@ test "only a librarian offers a book, and only its visitor takes it" {
 
   ended = sample_with(db => db.offers.put("ann", offer_of("first", :withdrawn)))
   expect (broken_by(user_id, ended, db => db.offers.remove("ann")) is none) == (user_id != "bo")
-  expect is_allowed(user_id, db => db.close_request("ann", anns_card, :closed)) == (user_id != "bo")
+  expect is_allowed(user_id, db => db.close_request("ann", anns_profile, :closed))
+    == (user_id != "bo")
 }
 
 test "an offer stands for as long as it suits" {
@@ -245,7 +247,7 @@ test "a copy that's on offer isn't offered or lent to anyone else" {
   expect not is_allowed("lia", db => db.offers.put("bo", offer_of("first")))
   loan = Loan { borrower_id: each(none, some("bo")), since: Moment.epoch(), due: march(1) }
   expect is_allowed("lia", db => {
-    db.close_request("bo", anns_card, :closed)
+    db.close_request("bo", anns_profile, :closed)
     db.lend("second", loan)
   })
 
@@ -267,7 +269,7 @@ test "a copy that's out and on offer doesn't go straight to another borrower" {
 }
 
 test "one change can't offer a copy to two visitors" {
-  before = sample_with(db => db.put_card("cy", anns_card))
+  before = sample_with(db => db.put_profile("cy", anns_profile))
   expect broken_by("lia", before, db => {
     db.offers.put("bo", offer_of("second"))
     db.offers.put("cy", offer_of("second"))
@@ -278,14 +280,14 @@ test "a visitor has one book at a time, and asks again once it's back" {
   bos_loan = Loan { ..walk_in, borrower_id: "bo" }
   reading = sample_with(db => {
     db.copies.insert("third", BookCopy { book_id: "solaris", number: 3 })
-    db.close_request("bo", anns_card, :closed)
+    db.close_request("bo", anns_profile, :closed)
     db.lend("second", bos_loan)
   })
 
   expect broken_by("lia", reading, db => db.lend("third", walk_in)) is none
   expect broken_by("lia", reading, db => db.lend("third", bos_loan))
     == "a visitor has one book at a time"
-  expect broken_by("bo", reading, db => db.put_card("bo", anns_card))
+  expect broken_by("bo", reading, db => db.put_profile("bo", anns_profile))
     == "a visitor who has a book has no request"
   expect broken_by("lia", sample_state(), db => db.lend("second", bos_loan))
     == "a visitor who has a book has no request"
@@ -303,11 +305,14 @@ test "every open offer suits its visitor today" {
   expect may_stay(visitor_id, db => db.offers.put(visitor_id, offer_of("second")))
     == (visitor_id == "bo")
   expect not may_stay("ann", db => db.copies.remove("first"))
-  expect not may_stay("ann", db => db.put_card("ann", Card { ..anns_card, status: :closed }))
+  expect not may_stay("ann", db => db.put_profile("ann", Profile {
+    ..anns_profile,
+    status: :closed,
+  }))
 
   // She declined another entry for this book, such as a twin that an earlier release saved.
-  wary = Card { ..anns_card, declined: ["twin"], declined_as: [identity(solaris)] }
-  expect not may_stay("ann", db => db.put_card("ann", wary))
+  wary = Profile { ..anns_profile, declined: ["twin"], declined_as: [identity(solaris)] }
+  expect not may_stay("ann", db => db.put_profile("ann", wary))
 
   spoiled = each(Details { ..solaris, pages: 201 }, Details { ..solaris, language: :czech })
   expect not may_stay("ann", db => db.books.put("solaris", Book { details: spoiled }))
@@ -407,7 +412,8 @@ test "an offer only switches from a copy that's out to one of its book that has 
       :from_a_copy_thats_back => db.end_loan("first")
       :from_a_removed_copy => db.copies.remove("first")
       :to_a_new_offer => db.offers.put("ann", Offer { ..switched, id: "another" })
-      :with_a_new_request => db.put_card("ann", Card { ..anns_card, asked_at: Moment.epoch() + 1h })
+      :with_a_new_request =>
+        db.put_profile("ann", Profile { ..anns_profile, asked_at: Moment.epoch() + 1h })
     }
   }) is not none
 }
@@ -427,7 +433,10 @@ test "a switch only takes a copy from someone whose offer has lapsed" {
   var before = before_switch(:taken)
   before.offers.put("bo", offer_of("second"))
   if is_spoiled {
-    before.put_card("bo", Card { ..anns_card, wishes: Wishes { ..anns_card.wishes, pace: 49 } })
+    before.put_profile("bo", Profile {
+      ..anns_profile,
+      wishes: Wishes { ..anns_profile.wishes, pace: 49 },
+    })
   }
 
   expect (broken_by("lia", before, db => {
@@ -440,10 +449,10 @@ test "a switch only takes a copy from someone whose offer has lapsed" {
 
 const maria = DeskCard { number: 1, name: "Maria" }
 
-fn State.add_desk_card(edit self, id: Str, holder: DeskCard) {
-  @last_card_number = holder.number
-  @desk_cards.put(id, holder)
-  @put_card(id, anns_card)
+fn State.add_desk_card(edit self, id: Str, card: DeskCard) {
+  @last_card_number = card.number
+  @desk_cards.put(id, card)
+  @put_profile(id, anns_profile)
 }
 
 fn with_maria() -> State { sample_with(db => db.add_desk_card("card-1", maria)) }
@@ -470,15 +479,15 @@ test "no card number is used twice" {
 
 test "an account never becomes a desk card" {
   expect not is_allowed("lia", db => db.add_desk_card(each("bo", "cy"), maria))
-  namesake = sample_with(db => db.put_card("card-1", anns_card))
+  namesake = sample_with(db => db.put_profile("card-1", anns_profile))
   expect broken_by("lia", namesake, db => db.add_desk_card("card-1", maria))
     == "an account never becomes a desk card"
 }
 
 test "a librarian says what a desk card wants, and another visitor doesn't" {
   (user_id, id) = (each("ann", "lia"), each("card-1", "bo"))
-  faster = Card { ..anns_card, wishes: Wishes { ..anns_card.wishes, pace: 90 } }
-  expect (broken_by(user_id, with_maria(), db => db.put_card(id, faster)) is none)
+  faster = Profile { ..anns_profile, wishes: Wishes { ..anns_profile.wishes, pace: 90 } }
+  expect (broken_by(user_id, with_maria(), db => db.put_profile(id, faster)) is none)
     == (user_id == "lia" and id == "card-1")
 }
 
@@ -495,25 +504,30 @@ test "a librarian answers for a desk card, and can lend it its own offer at once
 
   (borrower_id, copy_id) = (each("ann", "card-1"), each("first", "second"))
   expect (broken_by("lia", offered, db => {
-    db.close_request(borrower_id, anns_card, :closed)
+    db.close_request(borrower_id, anns_profile, :closed)
     db.lend(copy_id, Loan { ..walk_in, borrower_id })
   }) is none) == (borrower_id == "card-1" and copy_id == "second")
 }
 
 // ## Moving a desk card
 
-const marias_card = Card {
-  ..anns_card,
+const marias_profile = Profile {
+  ..anns_profile,
   asked_at: Moment.epoch() + 1h,
   declined: ["eden"],
   declined_as: [identity(eden)],
   borrowed: ["fiasco"],
 }
 
-const eds_card = Card { ..anns_card, status: :closed, declined: ["golem"], borrowed: ["peace"] }
+const eds_profile = Profile {
+  ..anns_profile,
+  status: :closed,
+  declined: ["golem"],
+  borrowed: ["peace"],
+}
 
-const merged_card = Card {
-  ..marias_card,
+const merged_profile = Profile {
+  ..marias_profile,
   declined: ["golem", "eden"],
   borrowed: ["peace", "fiasco"],
 }
@@ -527,23 +541,23 @@ const coded = DeskCard {
 fn before_move() -> State {
   sample_with(db => {
     db.add_desk_card("card-1", coded)
-    db.put_card("card-1", marias_card)
+    db.put_profile("card-1", marias_profile)
     db.offers.put("card-1", offer_of("second", :taken))
     db.to_tell.put("card-1", [Loss { offer_id: "an earlier offer", book: eden }])
-    db.put_card("ed", eds_card)
+    db.put_profile("ed", eds_profile)
   })
 }
 
 fn State.forget_maria(edit self) {
   @desk_cards.remove("card-1")
-  @cards.remove("card-1")
+  @profiles.remove("card-1")
   @offers.remove("card-1")
   @to_tell.remove("card-1")
 }
 
 fn State.move_to_ed(edit self) {
   @forget_maria()
-  @put_card("ed", merged_card)
+  @put_profile("ed", merged_profile)
   @offers.put("ed", offer_of("second", :taken))
 }
 
@@ -561,18 +575,18 @@ test "a desk card only moves to the caller, and while it has a code" {
 
 test "a move leaves nothing out, and makes nothing up" {
   forged = each(
-    Card { ..merged_card, declined: ["golem"] },
-    Card { ..merged_card, declined: ["eden"] },
-    Card { ..merged_card, declined_as: [] },
-    Card { ..merged_card, borrowed: ["peace"] },
-    Card { ..merged_card, borrowed: ["fiasco"] },
-    Card { ..merged_card, asked_at: Moment.epoch() },
-    Card { ..merged_card, wishes: Wishes { ..merged_card.wishes, pace: 90 } },
+    Profile { ..merged_profile, declined: ["golem"] },
+    Profile { ..merged_profile, declined: ["eden"] },
+    Profile { ..merged_profile, declined_as: [] },
+    Profile { ..merged_profile, borrowed: ["peace"] },
+    Profile { ..merged_profile, borrowed: ["fiasco"] },
+    Profile { ..merged_profile, asked_at: Moment.epoch() },
+    Profile { ..merged_profile, wishes: Wishes { ..merged_profile.wishes, pace: 90 } },
   )
 
   expect broken_by("ed", before_move(), db => {
     db.move_to_ed()
-    db.put_card("ed", forged)
+    db.put_profile("ed", forged)
   }) == move_rule
 }
 
@@ -586,7 +600,7 @@ test "a move takes the offer as it stands, leaves nothing behind and does nothin
       :drops_offer => db.offers.remove("ed")
       :untakes => db.offers.put("ed", offer_of("second"))
       :lapses => db.offers.put("ed", offer_of("second", :lapsed))
-      :keeps_request => db.put_card("card-1", marias_card)
+      :keeps_request => db.put_profile("card-1", marias_profile)
       :keeps_line => db.to_tell.put("card-1", [])
       :lends => db.lend("second", Loan { ..walk_in, borrower_id: "ed" })
       :removes_copy => db.copies.remove("first")
@@ -596,14 +610,14 @@ test "a move takes the offer as it stands, leaves nothing behind and does nothin
 
 test "a move doesn't replace an open request, or let off anyone else's rows" {
   var before = before_move()
-  before.put_card("ed", Card { ..eds_card, status: :open })
+  before.put_profile("ed", Profile { ..eds_profile, status: :open })
   expect broken_by("ed", before, db => db.move_to_ed()) == move_rule
 
   victim = each(0..3)
   expect broken_by("ed", before_move(), db => {
     db.move_to_ed()
     match victim {
-      0 => db.put_card("di", anns_card)
+      0 => db.put_profile("di", anns_profile)
       1 => db.offers.put("ann", offer_of("first", :taken))
       else => db.books.put("eden", Book { details: eden })
     }
@@ -613,13 +627,13 @@ test "a move doesn't replace an open request, or let off anyone else's rows" {
 test "a card's book moves with its due date" {
   marias_loan = Loan { ..walk_in, borrower_id: "card-1" }
   var before = before_move()
-  before.close_request("card-1", marias_card, :closed)
+  before.close_request("card-1", marias_profile, :closed)
   before.lend("second", marias_loan)
   eds_loan = Loan { ..marias_loan, borrower_id: "ed" }
   loan = each(eds_loan, marias_loan, walk_in, Loan { ..eds_loan, due: march(9) })
   expect broken_by("ed", before, db => {
     db.forget_maria()
-    db.put_card("ed", Card { ..merged_card, status: :closed })
+    db.put_profile("ed", Profile { ..merged_profile, status: :closed })
     db.lend("second", loan)
   }) == if loan == eds_loan { none } else { some(move_rule) }
 }

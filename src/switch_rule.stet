@@ -16,7 +16,8 @@ fn is_switch(before: State, after: State, visitor_id: Str, today: Date) -> Bool 
 
   // So it neither takes the book nor declines it.
   is_all_else_kept = switched == Offer { ..offer, copy_id: switched.copy_id }
-    and opened(after.cards.get(visitor_id), reader) == opened(before.cards.get(visitor_id), reader)
+    and opened(after.profiles.get(visitor_id), reader)
+      == opened(before.profiles.get(visitor_id), reader)
 
   was_standing and is_still_out and has_come_in and is_all_else_kept
 }
@@ -29,6 +30,6 @@ fn is_freed_by_lapse(before: State, after: State, copy_id: Str) -> Bool {
     if held_copy(before.offers.row(id)) == copy_id { after.offers.row(id)?.status == :lapsed }
   }
 
-  holder_ids = before.offers.all_with_key(it => it.held_copy, copy_id).keys()
-  holder_ids.all(id => after.offers.get(id)?.status == :lapsed)
+  offeree_ids = before.offers.all_with_key(it => it.held_copy, copy_id).keys()
+  offeree_ids.all(id => after.offers.get(id)?.status == :lapsed)
 }

@@ -34,7 +34,7 @@ view RequestScreen(visitor_id: Text) at "/desk/{visitor_id}" in DeskLayout {
   </div>
   if @request is some(request) {
     offer = if request.progress is :pending(pending) { some(pending.offer) } else { none }
-    <AskerCard asker={request.asker} offer={offer} today={request.today} has_card={@has_card}/>
+    <AskerSummary asker={request.asker} offer={offer} today={request.today} has_card={@has_card}/>
     match request.progress {
       :choosing(options) => <Choosing
         asker={request.asker}
@@ -54,7 +54,7 @@ view RequestScreen(visitor_id: Text) at "/desk/{visitor_id}" in DeskLayout {
   }
 }
 
-view AskerCard(asker: Asker, offer: ShownOffer?, today: Date, has_card: Bool) {
+view AskerSummary(asker: Asker, offer: ShownOffer?, today: Date, has_card: Bool) {
   live decision = calls.deciding_on(ShownRequest { asker, offer })
   var is_changing = false
 
