@@ -1,5 +1,5 @@
-// What a change has to do if it removes a desk card. This takes the place of the rules about who
-// may edit the card's rows and the caller's, and uses none of the code in moves.stet.
+// What a change has to do if it removes a desk card. This takes the place of the rules that
+// exemptions.stet lets it off, and uses none of the code in moves.stet.
 part of state
 
 fn has_moved(before: State, after: State, visitor_id: Str) -> Bool {
@@ -58,6 +58,13 @@ fn is_whole_move(before: State, after: State, card_id: Str, tx: saved_state.Tx) 
     and has_the_request
     and has_the_offer
     and has_the_book
+}
+
+// So being let off the rule on declines costs the account none.
+pub proof fn a_move_keeps_declines(before: State, after: State, card_id: Str, tx: saved_state.Tx) {
+  claim if is_whole_move(before, after, card_id, tx) {
+    keeps_declines(before.profile_of(tx.user_id), after.profile_of(tx.user_id))
+  }
 }
 
 fn is_same_request(one: Profile, other: Profile) -> Bool {

@@ -1,4 +1,6 @@
 // What every change to the State has to follow, whichever mutation, job or sign-up made it.
+// A rule that's kept with `keeps_rule` is checked as each change is saved, and also proved of all
+// the code. exemptions.stet has all that a move or a switch is let off.
 part of state
 
 pub State is saved_state.Stored {
@@ -35,218 +37,47 @@ pub State is saved_state.Stored {
     announce_losses(before, after, edit tx)
   }
 
-  // If a rule is broken, nothing is saved.
+  // Each rule is a function below. If one is broken, nothing is saved.
   fn rules(before: State, after: State, edit tx: saved_state.Tx) {
+    // A new table won't compile until it's listed here, so that its rules aren't forgotten.
     State {
-      names,
-      books,
-      copies,
-      profiles,
-      offers,
-      desk_cards,
-      last_card_number,
+      names: _,
+      inviters: _,
+      books: _,
+      copies: _,
+      desk_cards: _,
+      last_card_number: _,
+      profiles: _,
+      offers: _,
+      // This has no rule of its own. Its lines are only added by `list_losses`, which ends every
+      // change and has its own claims, and a librarian may remove any of them with "Told".
       to_tell: _,
-      inviters,
     } = after
 
-    is_librarian = tx.role >= Role.staff.rank()
+    keep_moves_whole(before, after, edit tx)
 
-    moves_are_whole = desk_cards.all_changes(before.desk_cards, (id, _, desk_card) => {
-      desk_card is not none or is_whole_move(before, after, id, tx)
-    })
+    keep_names_own(before, after, edit tx)
+    guard_invitations(after, edit tx)
 
-    kept_moves = tx.keeps_rule("a desk card only leaves by moving whole", moves_are_whole)
-    proved require kept_moves
+    keep_catalog_for_librarians(before, after, edit tx)
+    keep_every_book(before, after, edit tx)
+    keep_out_twins(before, after, edit tx)
+    keep_copies_with_books(before, after, edit tx)
 
-    // That rule says all that a move does to the copies, and to its card's and its caller's rows.
-    is_move =
-      not desk_cards.all_changes(before.desk_cards, (_, _, desk_card) => desk_card is not none)
+    keep_cards_for_librarians(before, after, edit tx)
+    keep_card_numbers_new(before, after, edit tx)
+    keep_cards_from_accounts(before, after, edit tx)
 
-    only_own_name = names.all_changes(before.names, (user_id, _, _) => user_id == tx.user_id)
-    kept_names =
-      tx.keeps_rule("only a librarian sets someone else's name", only_own_name or is_librarian)
-    proved require kept_names
+    keep_requests_own(before, after, edit tx)
+    keep_every_decline(before, after, edit tx)
+    keep_history_true(before, after, edit tx)
 
-    inviters_stay = inviters.all().values().all(inviter => {
-      tx.members.get(inviter.id) is some(member)
-        and not member.disabled
-        and member.role >= inviter.rank
-    })
-
-    tx.guard_rule("an invitation doesn't outlast its sender's place", inviters_stay)
-
-    same_catalog = books.all_changes(before.books, (_, _, _) => false)
-      and (is_move or copies.all_changes(before.copies, (_, _, _) => false))
-    kept_catalog =
-      tx.keeps_rule("only a librarian changes the catalog", same_catalog or is_librarian)
-    proved require kept_catalog
-
-    books_stay = books.all_changes(before.books, (_, _, book) => book is not none)
-    kept_books = tx.keeps_rule("a book is never forgotten", books_stay)
-    proved require kept_books
-
-    no_new_twins = books.all_new_values(
-      before.books,
-      book => identity(book.details),
-      key => books.count_by(it => it.identity, key) == 1,
-    )
-    kept_twins = tx.keeps_rule("a book isn't entered twice", no_new_twins)
-    proved require kept_twins
-
-    // Otherwise a declined copy could come back under another book.
-    copies_stay = copies.all_changes(before.copies, (_, old_copy, new_copy) => {
-      book_id = new_copy?.book_id else return true
-      if old_copy is some(earlier) { earlier.book_id == book_id } else { books.has(book_id) }
-    })
-
-    kept_copies = tx.keeps_rule("a copy is always of the same book", copies_stay)
-    proved require kept_copies
-
-    desk_keeps_cards = desk_cards.all_changes(before.desk_cards, (_, _, desk_card) => {
-      is_librarian or desk_card is none
-    })
-
-    kept_desk_cards = tx.keeps_rule("only a librarian makes or edits a desk card", desk_keeps_cards)
-    proved require kept_desk_cards
-
-    numbers_are_new = last_card_number >= before.last_card_number
-      and desk_cards.all_changes(before.desk_cards, (id, old_card, new_card) => {
-        number = new_card?.number else return true
-        if old_card is some(earlier) { return number == earlier.number }
-        before.last_card_number < number <= last_card_number and id == desk_card_id(number)
-      })
-
-    kept_numbers = tx.keeps_rule("no card number is used twice", numbers_are_new)
-    proved require kept_numbers
-
-    // Otherwise a librarian could speak for anyone, by calling them a desk card.
-    cards_are_nobodys = desk_cards.all_changes(before.desk_cards, (id, old_card, _) => {
-      old_card is not none or (tx.members.get(id) is none and not before.profiles.has(id))
-    })
-
-    kept_accounts = tx.keeps_rule("an account never becomes a desk card", cards_are_nobodys)
-    proved require kept_accounts
-
-    only_own_profile = profiles.all_changes(
-      before.profiles,
-      (visitor_id, old_profile, new_profile) => {
-        reader = private_rows.read_as(visitor_id)
-        after.is_word_of(visitor_id, tx)
-          or has_moved(before, after, visitor_id)
-          or (is_librarian
-            and only_closes(opened(old_profile, reader), opened(new_profile, reader)))
-      },
-    )
-
-    kept_profiles =
-      tx.keeps_rule("only a visitor asks, changes their request or declines", only_own_profile)
-    proved require kept_profiles
-
-    declines_stay = profiles.all_changes(
-      before.profiles,
-      (visitor_id, old_profile, new_profile) => {
-        reader = private_rows.read_as(visitor_id)
-        earlier = opened(old_profile, reader) else return true
-        if has_moved(before, after, visitor_id) { return true }
-        opened(new_profile, reader) is some(profile)
-          and profile.declined.starts_with(earlier.declined)
-          and profile.declined_as.starts_with(earlier.declined_as)
-      },
-    )
-
-    kept_declines = tx.keeps_rule("a decline is never forgotten", declines_stay)
-    proved require kept_declines
-
-    history_is_true = profiles.all_changes(
-      before.profiles,
-      (visitor_id, old_profile, new_profile) => {
-        if has_moved(before, after, visitor_id) or (is_move and visitor_id == tx.user_id) {
-          return true
-        }
-
-        reader = private_rows.read_as(visitor_id)
-        (earlier, profile) = (opened(old_profile, reader), opened(new_profile, reader))
-        offer = before.offers.get(visitor_id)
-        is_lent = offer is some(made) and borrower_of(copies.get(made.copy_id)) == visitor_id
-        before.declines_at_most(earlier, profile, offer?.book_id)
-          and adds_at_most(
-            earlier?.borrowed else [],
-            profile?.borrowed else [],
-            if is_lent { offer?.book_id } else { none },
-          )
-      },
-    )
-
-    kept_history =
-      tx.keeps_rule("a profile lists only the books that were declined or lent", history_is_true)
-    proved require kept_history
-
-    today = calendar.today(tx.now)
-    right_people = offers.all_changes(before.offers, (visitor_id, old_offer, new_offer) => {
-      if has_moved(before, after, visitor_id) or (is_move and visitor_id == tx.user_id) {
-        return true
-      }
-
-      may_change_offer(old_offer, new_offer, is_librarian, after.is_word_of(visitor_id, tx))
-        or (is_librarian and is_switch(before, after, visitor_id, today))
-    })
-
-    kept_people =
-      tx.keeps_rule("only a librarian offers a book, and only its visitor takes it", right_people)
-    proved require kept_people
-
-    good_offers_stay = offers.all_changes(before.offers, (visitor_id, old_offer, new_offer) => {
-      offer = old_offer else return true
-      reader = private_rows.read_as(visitor_id)
-      is_good = offer.is_open()
-        and before.suits_reader(offer, reader, today)
-        and after.suits_reader(offer, reader, today)
-      not is_good
-        or new_offer?.status is some(:taken | :withdrawn)
-        or is_switch(before, after, visitor_id, today)
-    })
-
-    kept_good_offers = tx.keeps_rule("an offer stands for as long as it suits", good_offers_stay)
-    proved require kept_good_offers
-
-    switches_are_right = offers.all_changes(before.offers, (visitor_id, old_offer, new_offer) => {
-      offer = old_offer else return true
-      copy_id = new_offer?.copy_id else return true
-      was_standing =
-        offer.is_open() and before.suits_reader(offer, private_rows.read_as(visitor_id), today)
-      copy_id == offer.copy_id or not was_standing or is_switch(before, after, visitor_id, today)
-    })
-
-    kept_switches =
-      tx.keeps_rule("an offer only switches to a copy that has come in", switches_are_right)
-    proved require kept_switches
-
-    offers_suit =
-      offers.all().keys().all(id => after.offer_may_stay(private_rows.read_as(id), today))
-    kept_suitable = tx.keeps_rule("every open offer suits its visitor today", offers_suit)
-    proved require kept_suitable
-
-    one_visitor_each = offers.all_changes(before.offers, (visitor_id, old_offer, new_offer) => {
-      copy_id = held_copy(new_offer) else return true
-      if is_move and visitor_id == tx.user_id { return true }
-      held_copy(old_offer) == copy_id
-        or not before.is_on_offer(copy_id)
-        or (is_switch(before, after, visitor_id, today)
-          and is_freed_by_lapse(before, after, copy_id))
-    })
-
-    kept_one_visitor =
-      tx.keeps_rule("a copy that's on offer isn't offered to anyone else", one_visitor_each)
-    proved require kept_one_visitor
-
-    lent_as_promised = copies.all_changes(before.copies, (id, old_copy, new_copy) => {
-      loan = new_copy?.loan else return true
-      is_move or is_same_loan(old_copy?.loan, loan) or before.may_lend(id, loan.borrower_id)
-    })
-
-    kept_promise =
-      tx.keeps_rule("a copy that's on offer isn't lent to anyone else", lent_as_promised)
-    proved require kept_promise
+    keep_answers_own(before, after, edit tx)
+    keep_good_offers(before, after, edit tx)
+    keep_switches_right(before, after, edit tx)
+    keep_offers_suitable(after, edit tx)
+    keep_copy_from_other_offers(before, after, edit tx)
+    keep_copy_from_other_loans(before, after, edit tx)
 
     // No change breaks the invariants below.
     if not tx.skips_proof {
@@ -262,9 +93,121 @@ pub State is saved_state.Stored {
   }
 }
 
-// Whether this change speaks for the visitor. A librarian does so for a desk card.
-fn State.is_word_of(self, visitor_id: Str, tx: saved_state.Tx) -> Bool {
-  visitor_id == tx.user_id or (tx.role >= Role.staff.rank() and @desk_cards.has(visitor_id))
+// ## People
+
+fn keep_names_own(before: State, after: State, edit tx: saved_state.Tx) {
+  holds = is_librarian(tx) or after.names.all_changes(before.names, (id, _, _) => id == tx.user_id)
+
+  kept = tx.keeps_rule("only a librarian sets someone else's name", holds)
+  proved require kept
+}
+
+// This is checked on each change, but not proved. Who is disabled, and what their rank is, are the
+// sign-in library's rows and not the State's, so no fact about the State says that it holds when a
+// change begins.
+fn guard_invitations(after: State, edit tx: saved_state.Tx) {
+  holds = after.inviters.all().values().all(inviter => {
+    tx.members.get(inviter.id) is some(member)
+      and not member.disabled
+      and member.role >= inviter.rank
+  })
+
+  tx.guard_rule("an invitation doesn't outlast its sender's place", holds)
+}
+
+// ## The catalog
+
+// That includes its loans, which are saved with their copies.
+fn keep_catalog_for_librarians(before: State, after: State, edit tx: saved_state.Tx) {
+  holds = is_librarian(tx)
+    or (after.books.all_changes(before.books, (_, _, _) => false)
+      and all_unmoved_copies(before, after, (_, _, _) => false))
+
+  kept = tx.keeps_rule("only a librarian changes the catalog", holds)
+  proved require kept
+}
+
+fn keep_every_book(before: State, after: State, edit tx: saved_state.Tx) {
+  holds = after.books.all_changes(before.books, (_, _, book) => book is not none)
+
+  kept = tx.keeps_rule("a book is never forgotten", holds)
+  proved require kept
+}
+
+// Twins that an earlier release saved may stay, and be corrected.
+fn keep_out_twins(before: State, after: State, edit tx: saved_state.Tx) {
+  holds = after.books.all_new_values(
+    before.books,
+    book => identity(book.details),
+    key => after.books.count_by(it => it.identity, key) == 1,
+  )
+
+  kept = tx.keeps_rule("a book isn't entered twice", holds)
+  proved require kept
+}
+
+// Otherwise a declined copy could come back under another book.
+fn keep_copies_with_books(before: State, after: State, edit tx: saved_state.Tx) {
+  holds = after.copies.all_changes(before.copies, (_, old_copy, new_copy) => {
+    book_id = new_copy?.book_id else return true
+    if old_copy is some(earlier) { earlier.book_id == book_id } else { after.books.has(book_id) }
+  })
+
+  kept = tx.keeps_rule("a copy is always of the same book", holds)
+  proved require kept
+}
+
+// ## Desk cards
+
+// This is checked first, since the exemptions for a move rest on it.
+fn keep_moves_whole(before: State, after: State, edit tx: saved_state.Tx) {
+  holds = after.desk_cards.all_changes(before.desk_cards, (id, _, card) => {
+    card is not none or is_whole_move(before, after, id, tx)
+  })
+
+  kept = tx.keeps_rule("a desk card only leaves by moving whole", holds)
+  proved require kept
+}
+
+fn keep_cards_for_librarians(before: State, after: State, edit tx: saved_state.Tx) {
+  holds = is_librarian(tx)
+    or after.desk_cards.all_changes(before.desk_cards, (_, _, card) => card is none)
+
+  kept = tx.keeps_rule("only a librarian makes or edits a desk card", holds)
+  proved require kept
+}
+
+fn keep_card_numbers_new(before: State, after: State, edit tx: saved_state.Tx) {
+  holds = after.last_card_number >= before.last_card_number
+    and after.desk_cards.all_changes(before.desk_cards, (id, old_card, new_card) => {
+      number = new_card?.number else return true
+      if old_card is some(earlier) { return number == earlier.number }
+      before.last_card_number < number <= after.last_card_number and id == desk_card_id(number)
+    })
+
+  kept = tx.keeps_rule("no card number is used twice", holds)
+  proved require kept
+}
+
+// Otherwise a librarian could speak for anyone, by calling them a desk card.
+fn keep_cards_from_accounts(before: State, after: State, edit tx: saved_state.Tx) {
+  holds = after.desk_cards.all_changes(before.desk_cards, (id, old_card, _) => {
+    old_card is not none or (tx.members.get(id) is none and not before.profiles.has(id))
+  })
+
+  kept = tx.keeps_rule("an account never becomes a desk card", holds)
+  proved require kept
+}
+
+// ## Profiles
+
+fn keep_requests_own(before: State, after: State, edit tx: saved_state.Tx) {
+  holds = all_unmoved_profiles(before, after, tx, (visitor_id, earlier, profile) => {
+    after.is_word_of(visitor_id, tx) or (is_librarian(tx) and only_closes(earlier, profile))
+  })
+
+  kept = tx.keeps_rule("only a visitor asks, changes their request or declines", holds)
+  proved require kept
 }
 
 // All that a librarian may do to an account's profile is to close it, and note a book that was
@@ -274,6 +217,39 @@ fn only_closes(old_profile: Profile?, new_profile: Profile?) -> Bool {
   profile = new_profile else return false
   profile.status is not :open
     and profile == Profile { ..earlier, status: profile.status, borrowed: profile.borrowed }
+}
+
+fn keep_every_decline(before: State, after: State, edit tx: saved_state.Tx) {
+  holds = all_unmoved_profiles(before, after, tx, (_, earlier, profile) => {
+    keeps_declines(earlier, profile)
+  })
+
+  kept = tx.keeps_rule("a decline is never forgotten", holds)
+  proved require kept
+}
+
+fn keeps_declines(old_profile: Profile?, new_profile: Profile?) -> Bool {
+  earlier = old_profile else return true
+  new_profile is some(profile)
+    and profile.declined.starts_with(earlier.declined)
+    and profile.declined_as.starts_with(earlier.declined_as)
+}
+
+// A change can only add the book of their offer: as declined, or as borrowed if they now have it.
+fn keep_history_true(before: State, after: State, edit tx: saved_state.Tx) {
+  holds = all_unmoved_profiles(before, after, tx, (visitor_id, earlier, profile) => {
+    offer = before.offers.get(visitor_id)
+    is_lent = offer is some(made) and borrower_of(after.copies.get(made.copy_id)) == visitor_id
+    before.declines_at_most(earlier, profile, offer?.book_id)
+      and adds_at_most(
+        earlier?.borrowed else [],
+        profile?.borrowed else [],
+        if is_lent { offer?.book_id } else { none },
+      )
+  })
+
+  kept = tx.keeps_rule("a profile lists only the books that were declined or lent", holds)
+  proved require kept
 }
 
 // A decline saves both the entry and which book it is, so that neither can be suggested again. It
@@ -298,27 +274,92 @@ fn adds_at_most(old_ids: List<Text>, new_ids: List<Text>, book_id: Text?) -> Boo
   new_ids == old_ids or (book_id is some(id) and new_ids == old_ids + [id])
 }
 
+// ## Offers
+
+fn keep_answers_own(before: State, after: State, edit tx: saved_state.Tx) {
+  holds = all_unmoved_unswitched_offers(before, after, tx, (visitor_id, old_offer, new_offer) => {
+    may_change_offer(old_offer, new_offer, is_librarian(tx), after.is_word_of(visitor_id, tx))
+  })
+
+  kept = tx.keeps_rule("only a librarian offers a book, and only its visitor takes it", holds)
+  proved require kept
+}
+
 fn may_change_offer(
   old_offer: Offer?,
   new_offer: Offer?,
-  is_librarian: Bool,
+  is_desk: Bool,
   is_its_visitor: Bool,
 ) -> Bool {
-  offer = new_offer else return is_librarian or is_its_visitor
+  offer = new_offer else return is_desk or is_its_visitor
   was_offered = old_offer == Offer { ..offer, status: :offered }
   was_open = was_offered or old_offer == Offer { ..offer, status: :taken }
   match offer.status {
-    :offered => is_librarian
+    :offered => is_desk
     :taken => is_its_visitor and was_offered
-    :withdrawn => is_librarian and was_open
+    :withdrawn => is_desk and was_open
     :lapsed => was_open  // Anyone's change may be the first of a new day.
   }
 }
 
-fn held_copy(offer: Offer?) -> Text? {
-  claim result == if offer?.status is some(:offered | :taken) { offer?.copy_id } else { none }
+// An offer that suits both before and after a change can only be taken or withdrawn.
+fn keep_good_offers(before: State, after: State, edit tx: saved_state.Tx) {
+  today = calendar.today(tx.now)
+  holds = all_unswitched_offers(before, after, tx, (visitor_id, old_offer, new_offer) => {
+    offer = old_offer else return true
+    reader = private_rows.read_as(visitor_id)
+    is_good = offer.is_open()
+      and before.suits_reader(offer, reader, today)
+      and after.suits_reader(offer, reader, today)
+    not is_good or new_offer?.status is some(:taken | :withdrawn)
+  })
 
-  if offer is some(made) and made.is_open() { made.copy_id } else { none }
+  kept = tx.keeps_rule("an offer stands for as long as it suits", holds)
+  proved require kept
+}
+
+// A standing offer keeps its copy, unless the change is all that switch_rule.stet asks for.
+fn keep_switches_right(before: State, after: State, edit tx: saved_state.Tx) {
+  today = calendar.today(tx.now)
+  holds = all_unswitched_offers(before, after, tx, (visitor_id, old_offer, new_offer) => {
+    offer = old_offer else return true
+    copy_id = new_offer?.copy_id else return true
+    was_standing =
+      offer.is_open() and before.suits_reader(offer, private_rows.read_as(visitor_id), today)
+    copy_id == offer.copy_id or not was_standing
+  })
+
+  kept = tx.keeps_rule("an offer only switches to a copy that has come in", holds)
+  proved require kept
+}
+
+// This tests even the offers that haven't changed, since the day may have.
+fn keep_offers_suitable(after: State, edit tx: saved_state.Tx) {
+  today = calendar.today(tx.now)
+  holds = after.offers.all().keys().all(id => after.offer_may_stay(private_rows.read_as(id), today))
+
+  kept = tx.keeps_rule("every open offer suits its visitor today", holds)
+  proved require kept
+}
+
+fn keep_copy_from_other_offers(before: State, after: State, edit tx: saved_state.Tx) {
+  holds = all_unmoved_unswitched_offers(before, after, tx, (_, old_offer, new_offer) => {
+    copy_id = held_copy(new_offer) else return true
+    held_copy(old_offer) == copy_id or not before.is_on_offer(copy_id)
+  })
+
+  kept = tx.keeps_rule("a copy that's on offer isn't offered to anyone else", holds)
+  proved require kept
+}
+
+fn keep_copy_from_other_loans(before: State, after: State, edit tx: saved_state.Tx) {
+  holds = all_unmoved_copies(before, after, (id, old_copy, new_copy) => {
+    loan = new_copy?.loan else return true
+    is_same_loan(old_copy?.loan, loan) or before.may_lend(id, loan.borrower_id)
+  })
+
+  kept = tx.keeps_rule("a copy that's on offer isn't lent to anyone else", holds)
+  proved require kept
 }
 
 // A loan that's only been given a new date is still the same loan.
@@ -334,6 +375,21 @@ fn State.may_lend(self, copy_id: Str, borrower_id: Text?) -> Bool {
   // For a desk card, one change can both take the offer and hand the copy over.
   offer.copy_id == copy_id
     and (offer.status is :taken or (offer.status is :offered and @desk_cards.has(visitor_id)))
+}
+
+// ## What several rules use
+
+fn is_librarian(tx: saved_state.Tx) -> Bool { tx.role >= Role.staff.rank() }
+
+// Whether this change speaks for the visitor. A librarian does so for a desk card.
+fn State.is_word_of(self, visitor_id: Str, tx: saved_state.Tx) -> Bool {
+  visitor_id == tx.user_id or (is_librarian(tx) and @desk_cards.has(visitor_id))
+}
+
+fn held_copy(offer: Offer?) -> Text? {
+  claim result == if offer?.status is some(:offered | :taken) { offer?.copy_id } else { none }
+
+  if offer is some(made) and made.is_open() { made.copy_id } else { none }
 }
 
 fn opened(stored: Private<Profile>?, reader: private_rows.Reader) -> Profile? {

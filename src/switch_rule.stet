@@ -2,6 +2,13 @@
 // in arrivals.stet.
 part of state
 
+fn is_allowed_switch(before: State, after: State, visitor_id: Str, tx: saved_state.Tx) -> Bool {
+  copy_id = after.offers.get(visitor_id)?.copy_id else return false
+  is_librarian(tx)
+    and is_switch(before, after, visitor_id, calendar.today(tx.now))
+    and (not before.is_on_offer(copy_id) or is_freed_by_lapse(before, after, copy_id))
+}
+
 fn is_switch(before: State, after: State, visitor_id: Str, today: Date) -> Bool {
   offer = before.offers.get(visitor_id) else return false
   switched = after.offers.get(visitor_id) else return false
