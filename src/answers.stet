@@ -1,4 +1,5 @@
-// A visitor's side of an offer.
+// A visitor's side of an offer. on_behalf.stet makes the same calls for a desk card, through
+// `accept_for` and `decline_for`.
 import calls { Seen }
 import time { Date }
 import server/backend { Now, User }
@@ -6,6 +7,7 @@ import ../share/books { Details }
 import ./access
 import ./account
 import ./calendar
+import ./refusals { Caller, refusal_to }
 import ./shelves
 import ./state { Offer, Profile, State }
 
@@ -23,35 +25,70 @@ pub fn shown(db: State, offer: Offer) -> ShownOffer {
   }
 }
 
-const offer_has_ended = "That book is no longer on offer to you."
+// ## Taking an offer
+
+// A standing offer can be taken, provided that the caller has seen it as it is now.
+pub spec fn may_take(db: State, visitor_id: Str, seen: Seen<ShownOffer>, today: Date) -> Bool {
+  db.standing_offer_to(visitor_id, today) is some(made)
+    and made.id == seen.value.id
+    and (made.status is :taken or seen.value == shown(db, made))
+}
+
+// The offer that stood still stands, and is taken.
+pub spec fn is_taken(before: State, after: State, visitor_id: Str, today: Date) -> Bool {
+  before.standing_offer_to(visitor_id, today) is some(made)
+    and after.standing_offer_to(visitor_id, today) == Offer { ..made, status: :taken }
+}
+
+pub spec fn only_changes_offer(before: State, after: State, visitor_id: Str) -> Bool {
+  identical(after, State { ..before, offers: after.offers })
+    and after.offers.differs_only_at(before.offers, visitor_id)
+}
 
 export mutation accept(user: User, edit db: State, now: Now, seen: Seen<ShownOffer>) {
-  // A visitor can take a standing offer, provided that they've seen it as it is now.
-  spec standing = (old db).standing_offer_to(user.id, calendar.today(now))
-  claim succeeds
-    == (standing is some(made)
-      and made.id == seen.value.id
-      and (made.status is :taken or seen.value == shown(old db, made)))
-  claim if succeeds and standing is some(made) {
-    db.standing_offer_to(user.id, calendar.today(now)) == Offer { ..made, status: :taken }
+  claim succeeds == may_take(old db, user.id, seen, calendar.today(now))
+  claim if succeeds { is_taken(old db, db, user.id, calendar.today(now)) }
+  claim only_changes_offer(old db, db, user.id)
+
+  profile = access.own_profile(db, user) else fail refusal_to(:visitor, :offer_has_ended)
+  accept_for(edit db, :visitor, user.id, profile, seen, now)
+}
+
+pub fn accept_for(
+  edit db: State,
+  caller: Caller,
+  visitor_id: Str,
+  profile: Profile,
+  seen: Seen<ShownOffer>,
+  now: Moment,
+) {
+  offer = offer_with_id(db, caller, visitor_id, profile, seen.value.id, calendar.today(now))
+  check_as_seen(db, offer, seen)
+  if offer.status is not :taken { db.offers.put(visitor_id, Offer { ..offer, status: :taken }) }
+}
+
+// Returns the visitor's standing offer, provided that it's the one that the caller means.
+pub fn offer_with_id(
+  db: State,
+  caller: Caller,
+  visitor_id: Str,
+  profile: Profile,
+  offer_id: Str,
+  today: Date,
+) -> Offer {
+  if db.standing_offer(visitor_id, profile, today) is some(offer) and offer.id == offer_id {
+    return offer
   }
 
-  claim identical(db, State { ..old db, offers: db.offers })
-  claim db.offers.differs_only_at(old db.offers, user.id)
-
-  profile = access.own_profile(db, user) else fail calls.invalid(offer_has_ended)
-  offer = db.standing_offer(user.id, profile, calendar.today(now))
-    else fail calls.invalid(offer_has_ended)
-  if offer.id != seen.value.id { fail calls.invalid(offer_has_ended) }
-  take_offer(edit db, user.id, offer, seen)
+  fail refusal_to(caller, :offer_has_ended)
 }
 
-pub fn take_offer(edit db: State, visitor_id: Str, offer: Offer, seen: Seen<ShownOffer>) {
-  if offer.status is :taken { return }
-
-  seen.check_unchanged(shown(db, offer))
-  db.offers.put(visitor_id, Offer { ..offer, status: :taken })
+// Once an offer is taken, there's nothing left to agree to.
+pub fn check_as_seen(db: State, offer: Offer, seen: Seen<ShownOffer>) {
+  if offer.status is not :taken { seen.check_unchanged(shown(db, offer)) }
 }
+
+// ## Declining an offer
 
 // The offer has ended, and they keep their place in the queue. The decline covers its entry, the
 // book that the entry now is, the book that they were asked about, and nothing else.
@@ -97,24 +134,25 @@ export mutation decline(user: User, edit db: State, asked: ShownOffer) {
   claim if succeeds { is_declined(old db, db, user.id, asked.book) }
   claim if succeeds { is_ruled_out(db, user.id, asked.book) }
 
-  profile = access.own_profile(db, user) else fail calls.invalid(offer_has_ended)
-  offer = db.offers.get(user.id) else fail calls.invalid(offer_has_ended)
-  if offer.id != asked.id { fail calls.invalid(offer_has_ended) }
-  decline_offer(edit db, user.id, profile, offer, asked.book)
+  profile = access.own_profile(db, user) else fail refusal_to(:visitor, :offer_has_ended)
+  decline_for(edit db, :visitor, user.id, profile, asked)
 }
 
-pub fn decline_offer(
+pub fn decline_for(
   edit db: State,
+  caller: Caller,
   visitor_id: Str,
   profile: Profile,
-  offer: Offer,
-  asked_about: Details,
+  asked: ShownOffer,
 ) {
-  (saved, asked) = (state.identity(db.details_of(offer.book_id)), state.identity(asked_about))
+  offer = db.offers.get(visitor_id) else fail refusal_to(caller, :offer_has_ended)
+  if offer.id != asked.id { fail refusal_to(caller, :offer_has_ended) }
+
+  (saved, asked_about) = (state.identity(db.details_of(offer.book_id)), state.identity(asked.book))
   var declining = copy profile
   declining.declined.push(offer.book_id)
   declining.declined_as.push(saved)
-  if asked != saved { declining.declined_as.push(asked) }
+  if asked_about != saved { declining.declined_as.push(asked_about) }
   db.put_profile(visitor_id, declining)
   db.offers.remove(visitor_id)
 }

@@ -14,6 +14,8 @@ import ./requests
 
 with scenarios
 
+const no_longer_on_offer = "That book is no longer on offer to you."
+
 test "a declined book stays declined, through new copies, a new request and a restart" {
   play(() => {
     (desk, ann) = (signed_in("admin"), asking("ann"))
@@ -75,8 +77,8 @@ test "an answer to one offer does nothing to another, or to someone else's" {
 
     (visitor, seen) = each((copy ann, copy first), (copy bo, copy second), (copy desk, copy second))
     expect visitor.send(Server.answers.accept(Seen.of(seen))) fails e
-      and e.message == offer_has_ended
-    expect visitor.send(Server.answers.decline(seen)) fails e and e.message == offer_has_ended
+      and e.message == no_longer_on_offer
+    expect visitor.send(Server.answers.decline(seen)) fails e and e.message == no_longer_on_offer
     expect desk.send(Server.offers.withdraw(id_of(desk, "ann"), Seen.of(first))) fails _
     expect offer_to(ann) == second
   })
@@ -102,7 +104,8 @@ test "a book can't be taken once there's no time left for it, even if the server
     kill()
     wait(24h)
     start([])
-    expect ann.send(Server.answers.accept(Seen.of(seen))) fails e and e.message == offer_has_ended
+    expect ann.send(Server.answers.accept(Seen.of(seen))) fails e
+      and e.message == no_longer_on_offer
     expect queued(ann).setback?.title == "Emma"
   })
 }

@@ -27,8 +27,7 @@ export mutation make(
   wishes: Wishes,
   name: UserName,
 ) -> Text {
-  claim succeeds
-    == (1 <= wishes.leaves.day_number() - calendar.today(old tx.now).day_number() <= 366)
+  claim succeeds == requests.may_leave_on(wishes.leaves, calendar.today(old tx.now))
   claim if succeeds {
     db.desk_cards.row(result) == DeskCard { number: old db.last_card_number + 1, name }
       and db.profile_of(result) == Profile { wishes, status: :open, asked_at: old tx.now }

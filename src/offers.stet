@@ -3,17 +3,15 @@ import calls { Seen }
 import server/backend { Now, Staff, Tx }
 import ../share/reading
 import ./access
-import ./answers
 import ./answers { ShownOffer }
 import ./calendar
 import ./matching { Obstacle, Stock }
 import ./offer_mail
+import ./refusals { refusal_to }
 import ./shelves
 import ./state { BookCopy, Loan, Offer, Profile, State }
 
-pub const offer_has_ended = "That offer has already ended."
-
-table refusal(obstacle: Obstacle) -> Str {
+table why_not(obstacle: Obstacle) -> Str {
   :other_language => "That book isn't in one of their languages."
   :declined       => "They have declined that book."
   :borrowed       => "They have borrowed that book before."
@@ -59,7 +57,7 @@ export mutation make(staff: Staff, edit db: State, edit tx: Tx, visitor_id: Text
   }
 
   if matching.obstacle(profile, stock, today) is some(obstacle) {
-    fail calls.invalid(refusal(obstacle))
+    fail calls.invalid(why_not(obstacle))
   }
 
   offer = Offer { id: tx.new_id(), book_id, copy_id, librarian_id: staff.id, status: :offered }
@@ -69,8 +67,8 @@ export mutation make(staff: Staff, edit db: State, edit tx: Tx, visitor_id: Text
 
 // This puts the request back in the queue, and doesn't count as a decline.
 export mutation withdraw(_: Staff, edit db: State, visitor_id: Text, seen: Seen<ShownOffer>) {
-  offer = db.offers.get(visitor_id) else fail calls.invalid(offer_has_ended)
-  if not offer.is_open() { fail calls.invalid(offer_has_ended) }
+  offer = db.offers.get(visitor_id) else fail refusal_to(:librarian, :offer_has_ended)
+  if not offer.is_open() { fail refusal_to(:librarian, :offer_has_ended) }
 
   seen.check_unchanged(answers.shown(db, offer))
   db.offers.put(visitor_id, Offer { ..offer, status: :withdrawn })
@@ -136,8 +134,7 @@ export mutation hand_over(
 
   today = calendar.today(now)
   profile = access.asking_profile_for_librarian(db, staff, visitor_id, today)
-  offer = db.standing_offer(visitor_id, profile, today) else fail calls.invalid(offer_has_ended)
-  if offer.id != offer_id { fail calls.invalid(offer_has_ended) }
+  offer = answers.offer_with_id(db, :librarian, visitor_id, profile, offer_id, today)
   if offer.status is not :taken {
     fail calls.invalid("They haven't said that they'll take it yet.")
   }

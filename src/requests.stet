@@ -1,4 +1,5 @@
-// A visitor's own request.
+// A visitor's own request. on_behalf.stet makes the same calls for a desk card, through `ask_for`
+// and `change_for`.
 import calls { Edit, Seen }
 import time { Date }
 import server/backend { Now, User }
@@ -8,6 +9,7 @@ import ./access
 import ./answers { ShownOffer }
 import ./calendar
 import ./matching
+import ./refusals { Caller, refusal_to }
 import ./shelves
 import ./state { Profile, State }
 
@@ -130,12 +132,11 @@ fn request_on(profile: Profile) -> Request {
   Request { asked_at: profile.asked_at, wishes: profile.wishes }
 }
 
-fn own_asking_profile(db: State, user: User, now: Moment) -> Profile {
-  if access.own_profile(db, user) is some(profile) and profile.is_asking(calendar.today(now)) {
-    return profile
-  }
+// ## Asking, changing and canceling
 
-  fail calls.invalid("You have no open request.")
+// A departure is from tomorrow to a year away.
+pub spec fn may_leave_on(leaves: Date, today: Date) -> Bool {
+  1 <= leaves.day_number() - today.day_number() <= 366
 }
 
 fn check_departure(leaves: Date, now: Moment) {
@@ -146,29 +147,46 @@ fn check_departure(leaves: Date, now: Moment) {
   calendar.check_within_a_year(leaves, now, "leaves")
 }
 
+pub spec fn may_ask(db: State, visitor_id: Str, wishes: Wishes, today: Date) -> Bool {
+  not db.has_lent_to(visitor_id)
+    and not (db.profile_of(visitor_id) is some(profile) and profile.is_asking(today))
+    and may_leave_on(wishes.leaves, today)
+}
+
+// They have a new request, and keep any declines and borrowed books.
+pub spec fn has_asked(earlier: Profile?, later: Profile?, wishes: Wishes, now: Moment) -> Bool {
+  later == match earlier {
+    some(profile) => Profile { ..profile, wishes, status: :open, asked_at: now }
+    none => Profile { wishes, status: :open, asked_at: now }
+  }
+}
+
 export mutation ask(user: User, edit db: State, now: Now, wishes: Wishes) {
-  spec day = calendar.today(now)
-  claim succeeds
-    == (not (old db).has_lent_to(user.id)
-      and not (old db.profile_of(user.id) is some(asking) and asking.is_asking(day))
-      and 1 <= wishes.leaves.day_number() - day.day_number() <= 366)
+  claim succeeds == may_ask(old db, user.id, wishes, calendar.today(now))
   claim if succeeds {
-    db.profile_of(user.id) is some(saved)
-      and saved.is_asking(day)
-      and saved.wishes == wishes
-      and saved.asked_at == now
+    has_asked(old db.profile_of(user.id), db.profile_of(user.id), wishes, now)
   }
 
-  if book_in_hand(db, user.id) is some(in_hand) {
-    fail calls.invalid("Bring “{in_hand.book.title}” back first, and then ask for your next book.")
+  ask_for(edit db, :visitor, user.id, access.own_profile(db, user), wishes, now)
+}
+
+pub fn ask_for(
+  edit db: State,
+  caller: Caller,
+  visitor_id: Str,
+  earlier: Profile?,
+  wishes: Wishes,
+  now: Moment,
+) {
+  if book_in_hand(db, visitor_id) is some(in_hand) {
+    fail refusal_to(caller, :has_book(in_hand.book.title))
   }
 
-  earlier = access.own_profile(db, user)
   if earlier is some(profile) and profile.is_asking(calendar.today(now)) {
-    fail calls.invalid("You've already asked for a book. You can change that request.")
+    fail refusal_to(caller, :has_request)
   }
 
-  open_request(edit db, user.id, earlier, wishes, now)
+  open_request(edit db, visitor_id, earlier, wishes, now)
 }
 
 // `earlier` is their saved profile, whose declines and borrowed books they keep.
@@ -188,33 +206,46 @@ pub fn open_request(
   db.offers.remove(visitor_id)
 }
 
-export mutation change(user: User, edit db: State, now: Now, change: Edit<Wishes>) -> Wishes {
-  // Only the wishes change, so nobody loses their place in the queue or gains an earlier one.
-  claim if succeeds {
-    old db.profile_of(user.id) is some(earlier)
-      and db.profile_of(user.id) == Profile { ..earlier, wishes: result }
-      and 1 <= result.leaves.day_number() - calendar.today(now).day_number() <= 366
-  }
-
-  profile = own_asking_profile(db, user, now)
-  change_wishes(edit db, user.id, profile, change, now)
+// Only the wishes have changed, so nobody loses their place in the queue or gains an earlier one.
+pub spec fn has_new_wishes(
+  earlier: Profile?,
+  later: Profile?,
+  wishes: Wishes,
+  today: Date,
+) -> Bool {
+  earlier is some(profile)
+    and later == Profile { ..profile, wishes }
+    and may_leave_on(wishes.leaves, today)
 }
 
-pub fn change_wishes(
+export mutation change(user: User, edit db: State, now: Now, change: Edit<Wishes>) -> Wishes {
+  claim if succeeds {
+    has_new_wishes(old db.profile_of(user.id), db.profile_of(user.id), result, calendar.today(now))
+  }
+
+  profile = access.own_profile(db, user) else fail refusal_to(:visitor, :has_no_request)
+  change_for(edit db, :visitor, user.id, profile, change, now)
+}
+
+pub fn change_for(
   edit db: State,
+  caller: Caller,
   visitor_id: Str,
   profile: Profile,
   change: Edit<Wishes>,
   now: Moment,
 ) -> Wishes {
+  if not profile.is_asking(calendar.today(now)) { fail refusal_to(caller, :has_no_request) }
   wishes = change.over(profile.wishes)
   check_departure(wishes.leaves, now)
   db.put_profile(visitor_id, Profile { ..profile, wishes })
   wishes
 }
 
+// A desk card's request can't be canceled, only closed by the desk.
 export mutation cancel(user: User, edit db: State, now: Now, seen: Seen<Request>) {
-  profile = own_asking_profile(db, user, now)
+  profile = access.own_profile(db, user) else fail refusal_to(:visitor, :has_no_request)
+  if not profile.is_asking(calendar.today(now)) { fail refusal_to(:visitor, :has_no_request) }
   seen.check_unchanged(request_on(profile))
   db.close_request(user.id, profile, :closed)
 }
