@@ -59,6 +59,7 @@ export mutation rename(
   name
 }
 
+// What the desk is shown of a card's position.
 pub type Standing = not_asking | waiting | offered(title: Text) | reading(Reading)
 
 // `label` has both the name and the number. `wishes` are those of their latest request.
@@ -66,14 +67,11 @@ pub data ShownCard { key id: Text, name: UserName, label: Text, wishes: Wishes, 
 
 fn shown(db: State, staff: Staff, id: Str, today: Date) -> ShownCard {
   (card, profile) = access.desk_card(db, staff, id)
-  standing: Standing = if requests.book_in_hand(db, id) is some(in_hand) {
-    :reading(in_hand)
-  } else if not profile.is_asking(today) {
-    :not_asking
-  } else if db.standing_offer(id, profile, today) is some(offer) {
-    :offered(db.details_of(offer.book_id).title)
-  } else {
-    :waiting
+  standing: Standing = match take requests.position_of(db, id, profile, today) {
+    :not_asking => :not_asking
+    :waiting => :waiting
+    :offered(offer) => :offered(db.details_of(offer.book_id).title)
+    :reading(in_hand) => :reading(in_hand)
   }
 
   ShownCard { id, name: card.name, label: visitor_name(db, id), wishes: profile.wishes, standing }

@@ -11,7 +11,7 @@ import ./calendar
 import ./matching
 import ./refusals { Caller, refusal_to }
 import ./shelves
-import ./state { Profile, State }
+import ./state { Offer, Profile, State }
 
 // The page passes this back to cancel, so that a late call can't cancel a newer request.
 pub data Request { asked_at: Moment, wishes: Wishes }
@@ -29,7 +29,7 @@ pub data Queued { request: Request, possibilities: List<Possibility>, setback: S
 pub data Offered { request: Request, offer: ShownOffer }
 pub data Reading { book: Details, due: Date }
 
-// Where a visitor stands.
+// What a visitor's page shows of their position.
 pub type Stage = not_asking(Idle) | queued(Queued) | offered(Offered) | reading(Reading)
 
 pub data MyBook { today: Date, stage: Stage }
@@ -67,26 +67,35 @@ export query mine(user: User, db: State, now: Now) -> MyBook {
 }
 
 fn stage_of(db: State, user: User, today: Date) -> Stage {
-  if book_in_hand(db, user.id) is some(in_hand) { return :reading(in_hand) }
   profile = access.own_profile(db, user) else return :not_asking(Idle {})
-  if not profile.is_asking(today) {
-    return :not_asking(Idle {
+  match take position_of(db, user.id, profile, today) {
+    :reading(in_hand) => :reading(in_hand)
+    :not_asking => :not_asking(Idle {
       last_wishes: profile.wishes,
       was_closed_by_desk: profile.status is :closed_by_desk,
     })
+    :offered(offer) =>
+      :offered(Offered { request: request_on(profile), offer: answers.shown(db, offer) })
+    :waiting => :queued(Queued {
+      request: request_on(profile),
+      possibilities: possibilities(db, profile, today),
+      setback: setback_of(db, user.id),
+    })
   }
+}
 
-  request = request_on(profile)
-  if db.standing_offer(user.id, profile, today) is some(offer) {
-    return :offered(Offered { request, offer: answers.shown(db, offer) })
-  }
+fn setback_of(db: State, visitor_id: Str) -> Setback? {
+  ended = try db.offers.get(visitor_id)
+  Setback { title: db.details_of(ended.book_id).title, was_withdrawn: ended.status is :withdrawn }
+}
 
-  setback = db.offers.get(user.id).map(ended => Setback {
-    title: db.details_of(ended.book_id).title,
-    was_withdrawn: ended.status is :withdrawn,
-  })
+// Where a visitor stands, whether they have an account or a desk card.
+pub type Position = not_asking | waiting | offered(Offer) | reading(Reading)
 
-  :queued(Queued { request, possibilities: possibilities(db, profile, today), setback })
+pub fn position_of(db: State, visitor_id: Str, profile: Profile, today: Date) -> Position {
+  if book_in_hand(db, visitor_id) is some(in_hand) { return :reading(in_hand) }
+  if not profile.is_asking(today) { return :not_asking }
+  :offered(db.standing_offer(visitor_id, profile, today) else return :waiting)
 }
 
 pub fn book_in_hand(db: State, visitor_id: Str) -> Reading? {
