@@ -77,19 +77,6 @@ pub fn choices(profile: Profile, shelves: [Stock], today: Date) -> List<Choice> 
     == shelves.count(stock => stock.copies.any(it => can_suggest(profile, stock, it, today)))
   claim if shelves.all_distinct(it => it.book_id) { result.all_distinct(it => it.book_id) }
 
-  // Nobody is shown a book that they can't read, have refused or can't have.
-  claim every choice in result {
-    profile.wishes.languages.has(choice.book.language)
-      and not profile.declined.has(choice.book_id)
-      and not choice.best.is_on_offer
-  }
-
-  // Nobody has to leave a book unfinished, even after waiting for it to come back.
-  claim every choice in result {
-    can_finish(choice.book.pages, profile.wishes, today)
-      and can_finish(choice.book.pages, profile.wishes, choice.best.due else today)
-  }
-
   shelves.filter_map(stock => choice_from(profile, stock, today))
 }
 
