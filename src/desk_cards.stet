@@ -7,11 +7,10 @@ import server/backend { Now, Staff, Tx }
 import ../share/reading { Wishes }
 import ./access
 import ./account
-import ./account { UserName }
 import ./calendar
 import ./requests
 import ./requests { Reading }
-import ./state { DeskCard, Profile, State }
+import ./state { DeskCard, Profile, State, UserName }
 
 // What the desk calls a visitor, whether they have an account or a card.
 pub fn visitor_name(db: State, visitor_id: Str) -> Text {

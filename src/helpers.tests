@@ -12,7 +12,7 @@ import server/scenarios {
 import ../share/books { Details, Pages }
 import ../share/joining { anyone_may_join }
 import ../share/reading { Wishes }
-import ./account { UserName }
+import ./account
 import ./answers { ShownOffer }
 import ./catalog { ShownCopy }
 import ./desk { Options, ShownRequest }
@@ -23,6 +23,7 @@ import ./people
 import ./requests { Queued, Stage }
 import ./reset
 import ./roles { Role }
+import ./state { UserName }
 
 // Scenes start on Monday, March 1, 2027, just after 11:00 in Bulgaria.
 pub fn march(day: Int) -> Date { Date.of(2027, 3, day) else panic("March has no such day") }

@@ -11,7 +11,7 @@ import ./helpers {
 import ./moves
 import ./on_behalf
 
-// Starts the server and runs a scene. Put any settings that the server needs here, as in "LIMIT=5".
+// Starts the server and runs a scene. These settings add a head librarian and a mail relay.
 pub fn play(scene: fn()) {
   settings: [Str] = [
     "ADMIN_EMAIL=admin@example.com",

@@ -5,7 +5,7 @@ import calls
 // Members are the library's visitors, staff are its librarians, and an admin is a head librarian.
 pub type Role = member | staff | admin
 
-// The gap is for roles that you add later, since a saved rank can't change its meaning.
+// Accounts and invitations save these numbers, so none can change its meaning.
 pub table Role.rank(self) -> Int {
   :member => 0
   :staff  => 1
