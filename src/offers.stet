@@ -41,6 +41,8 @@ export mutation make(staff: Staff, edit db: State, edit tx: Tx, visitor_id: Text
       and made.status is :offered
   }
 
+  claim answers.only_changes_offer(old db, db, visitor_id)
+
   today = calendar.today(tx.now)
   profile = access.asking_profile_for_librarian(db, staff, visitor_id, today)
   if db.standing_offer(visitor_id, profile, today) is not none {

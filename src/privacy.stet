@@ -147,6 +147,11 @@ pub fn taking_tells_nothing(
 
   here = outcome(() => answers.accept(user, edit one, now, seen))
   there = outcome(() => answers.accept(user, edit other, now, seen))
+
+  // Taking an offer leaves the same copies on offer.
+  prove every id: Text { one.has_offer_of(id) == (old one).has_offer_of(id) }
+  prove every id: Text { other.has_offer_of(id) == (old other).has_offer_of(id) }
+
   proof_only(identical(here, there))
 }
 

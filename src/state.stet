@@ -212,6 +212,7 @@ pub fn State.is_sound(self, offer: Offer, profile: Profile, today: Date) -> Bool
       and profile.can_read(book.details, reading.first_day(offered.loan?.due, today))
       and not profile.declined.has(offer.book_id)
       and not profile.declined_as.has(identity(book.details)))
+  claim if result { profile.is_asking(today) }
 
   book = @books.get(offer.book_id) else return false
   offered = @copies.get(offer.copy_id) else return false
