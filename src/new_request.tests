@@ -2,7 +2,7 @@
 import test_tabs { BrowserTab, css }
 import server/scenarios { wait }
 import ./beach { at_the_beach }
-import ./helpers { invited, pick_language }
+import ./helpers { invited, new_card, pick_language }
 import ./main { play }
 import ./people
 
@@ -40,6 +40,16 @@ test "the form keeps what was typed while its save is refused or fails" {
     wait(45s)
     expect tab.has_text(css("form"), if is_offline { "can't be reached" } else { "after today" })
     expect tab.value("Name") == "Maria" and tab.value("Anything else? (optional)") == note
+  })
+}
+
+test "a long list of matches leaves the rest of the form within reach" {
+  play(() => {
+    desk = at_the_beach().desk
+    for _ in 0..9 { _ = new_card(desk, "Maria") }
+    tab = desk.open_tab("/desk/new")
+    tab.type("Name", "Maria")
+    expect tab.count(css(".found li")) == 10 and tab.bounding_box(css(".found")).height <= 256.0
   })
 }
 

@@ -8,6 +8,7 @@ import ./card_search
 import ./catalog_screen
 import ./desk_screen
 import ./my_book_screen
+import ./new_request
 import ./people_screen
 import ./request_screen
 import ./reset_screens

@@ -4,7 +4,7 @@ import widgets/dialog
 import widgets/toasts
 import ../../share/books { Details, Kind, Language }
 import ../../src/catalog
-import ./layout { Field }
+import ./layout { Field, only_record }
 
 pub view NewBookDialog(on.close) {
   var draft = Draft<Details>.blank()
@@ -13,7 +13,7 @@ pub view NewBookDialog(on.close) {
     <h2>"Add a book"</h2>
     <form
       edits={edit @draft}
-      key={1}
+      key={only_record}
       on.submit={
         _ = await Server.catalog.add(form)
         toasts.show("Added “{@draft.title.text()}”.", kind: :success)

@@ -3,5 +3,5 @@
 .found > li { justify-content: start }
 .found a { font-weight: 600 }
 
-/* The rest of the form stays within reach, however many names match. */
-form .found { max-height: 16rem; overflow-y: auto }
+/* In "New request", the rest of the form stays within reach, however many names match. */
+:global(form) .found { max-height: 16rem; overflow-y: auto }

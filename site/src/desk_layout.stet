@@ -5,12 +5,8 @@ import time { Date }
 import ../../src/desk { Asker, InLine, Pending }
 import ./days
 import ./layout { Shell }
+import ./new_request { NewRequestLink }
 import ./wish_summary { languages_of }
-
-// The key of the form in "New request". Its link starts it afresh, even if it's already open.
-pub var new_request_key = 0
-
-pub fn clear_new_request() { @new_request_key += 1 }
 
 pub view DeskLayout(children: view()) in Shell {
   live queue = await Server.desk.queue()
@@ -22,9 +18,7 @@ pub view DeskLayout(children: view()) in Shell {
         <p>"Fewest choices first"</p>
       </hgroup>
       <div class="row">
-        <a class="button" href="/desk/new" on.click={clear_new_request()}>
-          <Icon name={icons.plus}/>"New request"
-        </a>
+        <NewRequestLink/>
         <a class="button ghost" href="/desk/cards"><Icon name={icons.search}/>"Find a card"</a>
       </div>
       if @queue.waiting.is_empty() { <p class="empty">"Nobody is waiting for a suggestion."</p> }

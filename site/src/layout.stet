@@ -73,3 +73,7 @@ fn is_at(section: Str) -> Bool { router.segments().first() == section }
 // An input and its label. If what's typed is refused, Stet puts the reason after the label, inside
 // the div.
 pub view Field(label: Str, ...input) {<div><label>{label} <input .../></label></div>}
+
+// A form that edits a draft needs a `key` to say which record it's for, and starts over when that
+// changes. This is the key of a form that never goes from one record to another while it's drawn.
+pub const only_record = 1

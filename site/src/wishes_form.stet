@@ -9,7 +9,7 @@ import ../../share/reading { Wishes }
 import ../../src/on_behalf
 import ../../src/requests
 import ./book_views { KindIcon }
-import ./layout { Field }
+import ./layout { Field, only_record }
 
 pub view AskForm(last_wishes: Wishes?, today: Date, card_id: Str? = none) {
   var draft = Draft<Wishes>.blank().preset((edit new) => {
@@ -23,7 +23,7 @@ pub view AskForm(last_wishes: Wishes?, today: Date, card_id: Str? = none) {
   <form
     class="card wishes"
     edits={edit @draft}
-    key={1}
+    key={only_record}
     on.submit={
       if card_id is some(id) {
         await Server.on_behalf.ask(id, form)
@@ -47,7 +47,7 @@ pub view ChangeForm(wishes: Wishes, today: Date, card_id: Str? = none, on.close)
   <form
     class="card wishes"
     edits={edit @draft}
-    key={1}
+    key={only_record}
     on.submit={
       if card_id is some(id) {
         await Server.on_behalf.change(id, form)
