@@ -1,12 +1,13 @@
 // Scenes run the real main on a simulated network, disk and clock.
 import test_tabs { css, open_tab }
-import server/scenarios { kill, start }
+import server/scenarios { becomes_true, kill, start, wait }
 import ../share/books { Details }
 import ./beach { at_the_beach, emma }
 import ./busy_day { busy_morning }
 import ./catalog
 import ./helpers {
-  invited, link_works, new_card, offer_by_id, offer_to, send_invitation, titles_for, withdraw,
+  invited, join_by_form, link_works, new_card, offer_by_id, offer_to, pick_language,
+  send_invitation, sign_in_by_form, titles_for, withdraw,
 }
 import ./moves
 import ./on_behalf
@@ -22,6 +23,38 @@ pub fn play(scene: fn()) {
   ]
 
   scenarios.run(main, settings: settings, scene)
+}
+
+test "README.md's first book is lent as it says" with scenarios, test_tabs {
+  play(() => {
+    desk = open_tab("/")
+    sign_in_by_form(desk, "admin", "a-password")
+    desk.click("Catalog")
+    desk.click("Add a book")
+    desk.type("Title", "Emma")
+    desk.type("Author", "Jane Austen")
+    desk.type("Language", "English")
+    desk.type("Kind", "Classics")
+    desk.type("Pages", "200")
+    desk.click("Add to the catalog")
+
+    ann = open_tab("/", browser: "private")
+    join_by_form(ann, "Ann")
+    pick_language(ann, "English", "English")
+    ann.type("The day you leave", "2027-03-08")
+    ann.click("Ask the librarian")
+
+    desk.click("Desk")
+    expect desk.texts(css(".queue a")) == ["1 choice Ann English Leaves Mon, Mar 8"]
+    desk.click(css(".queue a"))
+    desk.click("Offer Emma")
+    expect becomes_true(10s, () => ann.is_visible("How about this one?"))
+    ann.click("I'll take it")
+    wait(5s)
+    desk.click("Hand it over")
+    expect becomes_true(10s, () => ann.is_visible("Happy reading"))
+    expect ann.is_visible("Due back Fri, Mar 5") and desk.is_visible("Check in Emma, copy 1")
+  })
 }
 
 test "a restart keeps every kind of row, and what each is for" with scenarios {
