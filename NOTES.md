@@ -48,7 +48,7 @@ Choices and the queue:
 
 Offers and loans:
 - An offer lapses as soon as it no longer suits or its copy is removed, and the request goes back in the queue. An overdue copy is counted as if it came back today.
-- A copy that's checked in or added stays with the visitor whose offer for it stands, even unanswered. Otherwise it switches an offer for another copy of that entry that's still out, even overdue: a taken offer first, then the earlier departure, and then whoever asked first. All then goes as if their own copy had come back, and that copy can be suggested to others. An offer that has ended, even at a midnight that no change has yet noticed, isn't revived.
+- A copy that's checked in or added stays with the visitor whose offer for it stands, even unanswered. Otherwise it switches an offer for another copy of that entry that's still out, even overdue: a taken offer first, then the earlier departure, and then whoever asked first. All then goes as if their own copy had come back. That one keeps its reader and its date, and can be suggested to others. An offer that has ended, even at a midnight that no change has yet noticed, isn't revived.
 - The desk says who to put such a copy aside for, even if its screen was out of date. An added copy that's for nobody gets no message.
 - Withdrawing an offer or closing a request is refused if the offer has changed since the librarian saw it. They can then press again.
 - A book that's handed over is due on the morning after its reader should finish it. For a card, one press both takes the offer and hands the copy over, or does neither if the copy is out.

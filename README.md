@@ -51,7 +51,7 @@ These go from the saved data to the reply.
 - A copy can be handed over exactly when it's on the shelf, and its offer stands and is taken. It's due on the morning after they should finish it. "Lend it now" takes a card's offer and lends the copy in one press, and its due date is only tested.
 - A copy that's checked in or added goes to the visitor whom NOTES.md says, and nobody loses an offer that stood.
 - A code works exactly when its hash is a card's, it hasn't expired, and at most one of the card and the account has a request or a book. A refusal changes nothing, and doesn't show whether the code was wrong, used, replaced or expired. That a code is random, lasts 7 days and replaces the last one is only tested.
-- A visitor's page, the replies to their requests, answers and codes, and the words of their mail about an offer tell them nothing of another visitor, beyond when each copy is due and whether it's on offer. They do see which librarian made their offer, and the card whose code they enter. This says nothing of timing, and that other routes tell them nothing is only tested.
+- A visitor's page, the replies to their requests, answers and codes, and the words of their mail about an offer tell them nothing of another visitor, beyond when each copy is due and whether it's on offer. A due date can hint at its borrower's pace. They do see which librarian made their offer, and the card whose code they enter. This says nothing of timing, and that other routes tell them nothing is only tested.
 - The step that finds lost books picks each visitor whose taken offer has just ended, once, and nobody who still has theirs. It passes over a disabled account and a card that has moved, and may pass over someone who ended the offer themselves. That every change ends with that step, and that the mail arrives, are only tested.
 
 ### Only tested
@@ -78,7 +78,7 @@ These go from the saved data to the reply.
 
 ### Cards and mail
 
-- Without a code, the library can't know that two cards, or a card and an account, are one person. Each has its own request, book and declines.
+- Without a code, the library can't know that two cards, or a card and an account, are one person. Each has its own request, book and declines, so a book that was declined on one may be suggested to the other.
 - An account may be named like a card, such as "Maria (card 7)", and the desk then shows the two alike. The account gets none of a card's buttons, and a search for cards doesn't find it.
 - If a card moves to an account while it's under "To tell", that line goes, and the visitor may never be told.
 - A mail is given up if the relay refuses it, even for a full mailbox, or is out of reach for three days. The desk isn't told. One can be sent twice if the server dies just as the relay takes it.
@@ -87,7 +87,7 @@ These go from the saved data to the reply.
 
 - "Disable" doesn't ask first, and sends no mail. It closes the account's request and frees any copy that was on offer to it, and "Enable" brings back neither.
 - Disabling or demoting someone doesn't touch an account that has already accepted their invitation, or an invitation that an earlier release saved, whose sender wasn't recorded. Look for both under People.
-- Each account, even a librarian's, can save 5,000 times in a day. A save beyond that is refused and changes nothing, though the account can still read. That's tested for a visitor, and not proved. The limit doesn't cover:
+- Each account, even a librarian's, can save 5,000 times in a day. A save beyond that is refused and changes nothing, and the page says to wait. The account can still read, and others can still save. That's tested for a visitor, and not proved. The limit doesn't cover:
   - Several accounts. Anyone can join with another address, and each account's 5,000 saves can take about 10 MB of memory and 10 MB of disk.
   - A script that leaves out the Idempotency-Key header, which the page always sends. Its saves hold no memory, but keep the server busy.
   - Reading, calls that are refused, joining, signing in, and changing or resetting a password. To limit how often anyone may call, use a proxy.
