@@ -102,9 +102,9 @@ fn keep_names_own(before: State, after: State, edit tx: saved_state.Tx) {
   proved require kept
 }
 
-// This is checked on each change, but not proved. Who is disabled, and what their rank is, are the
-// sign-in library's rows and not the State's, so no fact about the State says that it holds when a
-// change begins.
+// This is checked on each change, but not proved. A proof would need to know that it held when the
+// change began, and `is_valid` can't say that: a sender's rank, and whether they're disabled, are
+// in the sign-in library's rows and not the State's.
 fn guard_invitations(after: State, edit tx: saved_state.Tx) {
   holds = after.inviters.all().values().all(inviter => {
     tx.members.get(inviter.id) is some(member)
@@ -117,7 +117,7 @@ fn guard_invitations(after: State, edit tx: saved_state.Tx) {
 
 // ## The catalog
 
-// That includes its loans, which are saved with their copies.
+// A loan is saved with its copy, so this covers loans too.
 fn keep_catalog_for_librarians(before: State, after: State, edit tx: saved_state.Tx) {
   holds = is_librarian(tx)
     or (after.books.all_changes(before.books, (_, _, _) => false)

@@ -2,6 +2,7 @@
 // in arrivals.stet.
 part of state
 
+// Only a librarian switches an offer, and never to a copy that someone else's offer still holds.
 fn is_allowed_switch(before: State, after: State, visitor_id: Str, tx: saved_state.Tx) -> Bool {
   copy_id = after.offers.get(visitor_id)?.copy_id else return false
   is_librarian(tx)
